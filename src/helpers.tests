@@ -1,0 +1,26 @@
+// What the tests of several modules share.
+
+// Returns every list of `length` different numbers below `count`.
+pub fn arrangements(count: Int, length: Int) -> List<List<Int>> {
+  if length == 0 { return [[]] }
+  var all = List<List<Int>>()
+  for start in arrangements(count, length - 1) {
+    for last in 0..count {
+      if not start.has(last) { all.push(start + [last]) }
+    }
+  }
+
+  all
+}
+
+// Returns the arrows among `count` nodes that the bits choose, with those from a node to itself.
+pub fn arrows_of_bits(count: Int, bits: u64) -> List<(Int, Int)> {
+  List
+    .filled_by(count * count, bit => (bit / count, bit % count))
+    .filter(((from, to)) => (bits >> (from * count + to)) & 1 == 1)
+}
+
+// Writes the arrows as a sketch, in which node 0 is the role r0.
+pub fn drawing(arrows: [(Int, Int)]) -> Text {
+  arrows.map(((from, to)) => "r{from} -> r{to}").join(", ")
+}
