@@ -1,0 +1,69 @@
+// Turns a sketch and an order for its roles into the steps of a search, one for each role.
+import ./sketch { RoleId, Sketch }
+import ./symmetry
+import ./web { Side }
+
+// A step's position in its plan.
+pub type Depth = Int
+
+// A sorted list that a step's species has to be in.
+pub type Source =
+  | neighbors(of: Depth, side: Side)  // the prey or the predators of an earlier step's species
+  | species_with(Side)
+  | cannibals
+
+pub data Step {
+  role: RoleId,
+  // The lists that are joined. There's at least one.
+  sources: List<Source>,
+  // The step whose species has to have a lower number than this one's, to break a symmetry.
+  above: Depth?,
+  // The earlier steps whose species the sources and `above` don't already rule out.
+  distinct_from: List<Depth>,
+  // The fewest neighbors that the species needs on each side, where the sources don't ensure that.
+  min_degrees: List<(Side, Int)>,
+}
+
+pub type Plan { pub readonly steps: List<Step> }
+
+pub fn Plan.new(sketch: Sketch, order: [RoleId]) -> Plan {
+  require order.sorted() == List.filled_by(sketch.roles.size, role => role)
+
+  bounds = symmetry.lower_bounds(sketch, order)
+  Plan { steps: List.filled_by(order.size, depth => step_at(sketch, order, bounds, depth)) }
+}
+
+fn step_at(sketch: Sketch, order: [RoleId], bounds: [Depth?], depth: Depth) -> Step {
+  role = sketch.roles[order[depth]]
+  var sources = List<Source>(), distinct_from = List<Depth>()
+  for earlier, other in order[..depth] {
+    if role.prey.has(other) { sources.push(:neighbors(earlier, :predators)) }
+    if role.predators.has(other) { sources.push(:neighbors(earlier, :prey)) }
+
+    // No species is its own neighbor, so two roles with an arrow between them can't share one.
+    is_linked = role.prey.has(other) or role.predators.has(other)
+    if not is_linked and not is_above(bounds, depth, earlier) { distinct_from.push(earlier) }
+  }
+
+  if role.is_cannibal { sources.push(:cannibals) }
+
+  // Each arrow to a later role calls for the first level of a trie. But those lists are long, so if
+  // there's any other source, it's quicker to look up the degree of each species that it gives.
+  open_sides =
+    Side.all.filter(side => role.neighbors(side).any(other => not order[..depth].has(other)))
+  if sources.is_empty() { sources = open_sides.map(side => Source.species_with(side)) }
+  min_degrees = open_sides.map(side => (side, role.neighbors(side).size))
+
+  Step { role: order[depth], sources, above: bounds[depth], distinct_from, min_degrees }
+}
+
+// Returns whether a chain of lower bounds leads from one step down to another.
+pub fn is_above(bounds: [Depth?], upper: Depth, lower: Depth) -> Bool {
+  var at = upper
+  while bounds[at] is some(next) {
+    if next == lower { return true }
+    at = next
+  }
+
+  false
+}

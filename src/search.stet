@@ -1,0 +1,90 @@
+// Leapfrog triejoin: binds one species at a time, and backs up when a step's join runs out.
+import ./leapfrog { Cursor }
+import ./plan { Depth, Plan, Source, Step }
+import ./web { Species, Web }
+
+// All that a search holds. Its size depends only on the plan.
+type Search {
+  web: read Web,
+  steps: [Step],
+  // For each step, a cursor for each source.
+  cursors: List<List<Cursor>>,
+  // For each step, the lowest species that it has yet to try.
+  untried: List<Species>,
+  // For each step down to the current one, its species.
+  bound: List<Species>,
+}
+
+// Calls `visit` with each occurrence's species, in the order of the sketch's roles, until it
+// returns false.
+pub fn each_match<E>(web: Web, plan: Plan, visit: fn([Species]) -> Bool fails E) {
+  var search = Search.new(web, plan), by_role = List.filled(plan.steps.size, Species(0))
+  var depth = 0
+  while search.next_binding(edit depth, plan.steps.size - 1) {
+    for at, step in plan.steps { by_role[step.role] = search.bound[at] }
+    if not visit(by_role) { return }
+  }
+}
+
+fn Search.new(web: Web, plan: Plan) -> Search {
+  var search = Search {
+    web,
+    steps: plan.steps,
+    cursors: plan.steps.map(step => List<Cursor>.filled(step.sources.size, web.cannibals[..0])),
+    untried: List.filled(plan.steps.size, 0),
+    bound: List.filled(plan.steps.size, 0),
+  }
+
+  search.open(0)
+  search
+}
+
+// Goes on from `depth` to the next way of binding every step down to `last`, and returns false if
+// there is none.
+inline fn Search.next_binding(edit self, edit depth: Depth, last: Depth) -> Bool {
+  loop {
+    if @advance(depth) {
+      if depth == last { return true }
+      depth += 1
+      @open(depth)
+    } else {
+      if depth == 0 { return false }
+      depth -= 1
+    }
+  }
+}
+
+// Puts a step's cursors at the start of the lists that the earlier steps' species choose.
+inline fn Search.open(edit self, depth: Depth) {
+  step = @steps[depth]
+  for at, source in step.sources { @cursors[depth][at] = keys_of(@web, source, @bound) }
+  @untried[depth] = if step.above is some(lower) { @bound[lower] + 1 } else { 0 }
+}
+
+inline fn keys_of(web: Web, source: Source, bound: [Species]) -> Cursor {
+  from web
+
+  match source {
+    :neighbors(depth, side) => web.neighbors_of(bound[depth], side)
+    :species_with(side) => web.species_with(side)
+    :cannibals => web.cannibals
+  }
+}
+
+// Binds a step to its next species, and returns false if there is none.
+inline fn Search.advance(edit self, depth: Depth) -> Bool {
+  while leapfrog.next_common(edit @cursors[depth], @untried[depth]) is some(species) {
+    @untried[depth] = species + 1
+    if @admits(@steps[depth], species) {
+      @bound[depth] = species
+      return true
+    }
+  }
+
+  false
+}
+
+inline fn Search.admits(self, step: Step, species: Species) -> Bool {
+  step.distinct_from.all(earlier => @bound[earlier] != species)
+    and step.min_degrees.all(((side, fewest)) => @web.neighbors_of(species, side).size >= fewest)
+}

@@ -1,0 +1,102 @@
+import random
+import ./brute_force { Arrows }
+import ./helpers { arrangements, arrows_of_bits, drawing }
+import ./sketch { Sketch }
+import ./web { Link }
+
+fn web_of(species_count: Int, links: [(Int, Int)]) -> Web {
+  Web.new(species_count, links.map(((from, to)) => Link {
+    prey: Species(from),
+    predator: Species(to),
+  }))
+}
+
+// Returns the links that each listed match uses, with a match that's listed twice there twice.
+fn listed(web: Web, sketch: Sketch, plan: Plan) -> List<Arrows> {
+  var found = List<Arrows>()
+  each_match(web, plan, species => {
+    expect Set.of(species).size == species.size
+    var used = Arrows()
+    for id, role in sketch.roles {
+      for prey in role.prey { used.push((Int(species[prey]), Int(species[id]))) }
+      if role.is_cannibal { used.push((Int(species[id]), Int(species[id]))) }
+    }
+
+    found.push(used.sorted())
+    true
+  })
+
+  found.sorted()
+}
+
+fn expect_brute_force_in_every_order(
+  species_count: Int,
+  links: [(Int, Int)],
+  pattern: [(Int, Int)],
+) {
+  web = web_of(species_count, links)
+  sketch = Sketch.parse(drawing(pattern))
+  expected = brute_force.occurrences(species_count, links, pattern)
+  for order in arrangements(sketch.roles.size, sketch.roles.size) {
+    plan = Plan.new(sketch, order)
+    expect listed(web, sketch, plan) == expected
+  }
+}
+
+// Each possible link is there with the given chance.
+fn random_links(species_count: Int, chance: F64, seed: Int) -> Arrows {
+  var rng = random.new(seed)
+  arrows_of_bits(species_count, u64.max_value()).filter(_ => rng.chance(chance))
+}
+
+test "every pattern of up to 3 roles agrees with brute force, in every order" {
+  for bits in 1..512 {
+    expect_brute_force_in_every_order(6, random_links(6, 0.7, bits), arrows_of_bits(3, u64(bits)))
+  }
+}
+
+type Node = Int where 0 <= it < 4
+type Tenths = Int where 0 <= it <= 10
+
+test "patterns of up to 4 roles agree with brute force, in every order" (
+  first: (Node, Node),
+  more: List<(Node, Node)>,
+  density: Tenths,
+  seed: u16,
+) {
+  pattern = ([first] + more.first_items(7)).map(((from, to)) => (Int(from), Int(to)))
+  expect_brute_force_in_every_order(6, random_links(6, F64(density) / 10.0, seed), pattern)
+}
+
+test "symmetric patterns of 4 and 5 roles agree with brute force, in every order" {
+  patterns: List<Arrows> = [
+    [(0, 2), (0, 3), (1, 2), (1, 3)],
+    [(0, 1), (0, 2), (1, 3), (2, 3)],
+    [(0, 1), (2, 3)],
+    [(0, 1), (1, 2), (2, 3), (3, 4), (4, 0)],
+    [(0, 1), (0, 2), (0, 3), (0, 4)],
+    [(0, 1), (1, 2), (0, 2), (0, 3), (3, 4), (0, 4)],
+    [(0, 1), (1, 0), (2, 3), (3, 2), (4, 4)],
+  ]
+
+  at = each(0..patterns.size)
+  expect_brute_force_in_every_order(7, random_links(7, 0.5, at), patterns[at])
+}
+
+test "a web with fewer species than roles has no match" {
+  species_count = each(0, 1, 2)
+  expect_brute_force_in_every_order(species_count, random_links(species_count, 1.0, 0), [
+    (0, 1),
+    (1, 2),
+  ])
+}
+
+test "the search stops when it's told to" {
+  var visits = 0
+  each_match(web_of(5, random_links(5, 1.0, 0)), Plan.new(Sketch.parse("a -> b"), [0, 1]), _ => {
+    visits += 1
+    visits < 3
+  })
+
+  expect visits == 3
+}
