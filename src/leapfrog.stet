@@ -24,6 +24,8 @@ pub inline fn seek(keys: [Species], target: Species) -> Int {
   low
 }
 
+pub inline fn has(keys: [Species], key: Species) -> Bool { keys.get(seek(keys, key)) == key }
+
 // Seeks the cursors past one another until they agree, and returns the lowest key that they all
 // have and that's at least `lowest`. Returns none once any of them runs out.
 pub inline fn next_common(edit cursors: [Cursor], lowest: Species) -> Species? {

@@ -1,7 +1,12 @@
 // Leapfrog triejoin: binds one species at a time, and backs up when a step's join runs out.
+import parallel
 import ./leapfrog { Cursor }
 import ./plan { Depth, Plan, Source, Step }
 import ./web { Species, Web }
+
+// A count is split into many more parts than there are threads, since a part with a hub in it takes
+// far longer than the others.
+const max_parts = 4096
 
 // All that a search holds. Its size depends only on the plan.
 type Search {
@@ -24,6 +29,44 @@ pub fn each_match<E>(web: Web, plan: Plan, visit: fn([Species]) -> Bool fails E)
     for at, step in plan.steps { by_role[step.role] = search.bound[at] }
     if not visit(by_role) { return }
   }
+}
+
+// Returns the number of occurrences, using all cores. A loose pattern can have more than 2^63.
+pub fn count(web: Web, plan: Plan) -> i128 {
+  candidates = keys_of(web, plan.steps[0].sources[0], [])
+  parts = candidates.chunks(max(candidates.size.ceil_div(max_parts), 1)).list()
+  parallel.map(parts, part => count_part(web, plan, part)).sum()
+}
+
+// Counts the occurrences whose first step's species is in one part of its first source.
+fn count_part(web: Web, plan: Plan, part: Cursor) -> i128 {
+  var search = Search.new(web, plan)
+  search.cursors[0][0] = part
+  last = plan.steps.size - 1
+  if last == 0 { return search.count_last_step() }
+
+  var total: i128 = 0, depth = 0
+  while search.next_binding(edit depth, last - 1) {
+    search.open(last)
+    total += search.count_last_step()
+  }
+
+  total
+}
+
+// Returns how many species the last step could take. With one source it needn't visit them, as all
+// of that list's will do, apart from those that have another role.
+inline fn Search.count_last_step(edit self) -> Int {
+  last = @steps.size - 1
+  if @cursors[last] is [keys] {
+    rest = keys[leapfrog.seek(keys, @untried[last])..]
+    return rest.size
+      - @steps[last].distinct_from.count(earlier => leapfrog.has(rest, @bound[earlier]))
+  }
+
+  var found = 0
+  while @advance(last) { found += 1 }
+  found
 }
 
 fn Search.new(web: Web, plan: Plan) -> Search {

@@ -40,6 +40,7 @@ fn expect_brute_force_in_every_order(
   for order in arrangements(sketch.roles.size, sketch.roles.size) {
     plan = Plan.new(sketch, order)
     expect listed(web, sketch, plan) == expected
+    expect count(web, plan) == expected.size
   }
 }
 
@@ -99,4 +100,14 @@ test "the search stops when it's told to" {
   })
 
   expect visits == 3
+}
+
+test "a count that's split among threads misses no species and repeats none" {
+  // Each species is eaten by the next two, round a ring, so each is at the bottom of one triangle.
+  size = 2 * max_parts + 1
+  links = List.filled_by(2 * size, at => (at / 2, (at / 2 + 1 + at % 2) % size))
+  web = web_of(size, links)
+  for order in arrangements(3, 3) {
+    expect count(web, Plan.new(Sketch.parse("a -> b -> c, a -> c"), order)) == size
+  }
 }
