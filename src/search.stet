@@ -20,14 +20,13 @@ type Search {
   bound: List<Species>,
 }
 
-// Calls `visit` with each occurrence's species, in the order of the sketch's roles, until it
-// returns false.
-pub fn each_match<E>(web: Web, plan: Plan, visit: fn([Species]) -> Bool fails E) {
+// Calls `visit` with each occurrence's species, in the order of the sketch's roles.
+pub fn each_match<E>(web: Web, plan: Plan, visit: fn([Species]) fails E) {
   var search = Search.new(web, plan), by_role = List.filled(plan.steps.size, Species(0))
   var depth = 0
   while search.next_binding(edit depth, plan.steps.size - 1) {
     for at, step in plan.steps { by_role[step.role] = search.bound[at] }
-    if not visit(by_role) { return }
+    visit(by_role)
   }
 }
 

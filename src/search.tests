@@ -23,7 +23,6 @@ fn listed(web: Web, sketch: Sketch, plan: Plan) -> List<Arrows> {
     }
 
     found.push(used.sorted())
-    true
   })
 
   found.sorted()
@@ -92,12 +91,15 @@ test "a web with fewer species than roles has no match" {
   ])
 }
 
-test "the search stops when it's told to" {
+type Enough {}
+
+test "the search stops when its visitor fails" {
   var visits = 0
-  each_match(web_of(5, random_links(5, 1.0, 0)), Plan.new(Sketch.parse("a -> b"), [0, 1]), _ => {
+  plan = Plan.new(Sketch.parse("a -> b"), [0, 1])
+  expect each_match(web_of(5, random_links(5, 1.0, 0)), plan, _ => {
     visits += 1
-    visits < 3
-  })
+    if visits == 3 { fail Enough {} }
+  }) fails Enough {}
 
   expect visits == 3
 }

@@ -43,7 +43,19 @@ pub fn Sketch.parse(text: Str) -> Sketch {
   sketch
 }
 
-pub fn Sketch.find_role(self, name: Str) -> RoleId? { @roles.find_where(role => role.name == name) }
+// Reads role names with commas between them. Returns none unless each role is there once.
+pub fn Sketch.parse_order(self, text: Str) -> List<RoleId>? {
+  var order = List<RoleId>()
+  for name in text.split(',') {
+    role = try @find_role(name.trim())
+    if order.has(role) { return none }
+    order.push(role)
+  }
+
+  if order.size == @roles.size { order } else { none }
+}
+
+fn Sketch.find_role(self, name: Str) -> RoleId? { @roles.find_where(role => role.name == name) }
 
 fn Sketch.read_chain(edit self, edit scanner: scan.Scanner) {
   var left = @read_role(edit scanner)

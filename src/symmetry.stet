@@ -50,7 +50,7 @@ fn has_symmetry(sketch: Sketch, from: Coloring, to: Coloring) -> Bool {
 
   narrower = pinned(sketch, from, role)
   for image, color in to {
-    if color == from[role] and has_symmetry(sketch, narrower, pinned(sketch, to, image)) {
+    if color == from[role] and has_symmetry(sketch, narrower, pinned(sketch, copy to, image)) {
       return true
     }
   }
