@@ -2,6 +2,7 @@
 import cli
 import io
 import system
+import ./generate
 import ./plan { Plan }
 import ./search
 import ./sketch { RoleId, Sketch }
@@ -10,8 +11,9 @@ import ./web_file { NamedWeb }
 // Finds a feeding pattern in a food web. An arrow goes from the prey to its predator. A web has a
 // line such as `grass -> rabbit` for each link, and a sketch looks like `a -> b -> c, a -> c`.
 type Command =
-  | count(Query)  // print how often the pattern occurs
-  | list(Query)   // print each occurrence, with a column for each role
+  | count(Query)      // print how often the pattern occurs
+  | list(Query)       // print each occurrence, with a column for each role
+  | generate(Recipe)  // make up a web
 
 data Query {
   web: cli.FileOrDash,  // the web's file, or - for standard input
@@ -19,7 +21,14 @@ data Query {
   order: Text?,         // bind the roles in this order, as in b,a,c
 }
 
+data Recipe {
+  species: generate.SpeciesCount,  // how many species to choose from
+  links: Size,                     // how many different links to make
+  seed: Int = 1,                   // the same seed gives the same web
+} where generate.is_possible(species, links), "--links can't be more than the square of --species"
+
 Command is cli.Cli
+Recipe is cli.Cli
 Query is cli.Cli { web as "WEB", sketch as "SKETCH", order as "--order ROLES" }
 
 // Each holds the message for the user.
@@ -48,6 +57,7 @@ fn run(command: Command) {
   match command {
     :count(query) => print_count(prepare(query))
     :list(query) => print_matches(prepare(query))
+    :generate(recipe) => print_web(recipe)
   } catch io.Error(e) {
     fail Failure.unwritten("the output is incomplete: {e}")
   }
@@ -107,5 +117,12 @@ fn print_matches(job: Job) {
 
       add(line)
     })
+  })
+}
+
+fn print_web(recipe: Recipe) {
+  links = generate.links(recipe.species, recipe.links, recipe.seed)
+  io.with_stdout(add => {
+    for link in links { add("s{link.prey} -> s{link.predator}\n") }
   })
 }

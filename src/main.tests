@@ -60,6 +60,15 @@ test "bad input is refused, and nothing is printed" with scenarios {
   })
 }
 
+test "a generated web can be counted" with scenarios {
+  with_tool(() => {
+    complete = run_command("generate --species 6 --links 36").stdout
+    expect run_command("count - a->b->c->a", input: complete) == printed("40\n")
+    expect run_command("generate --species 6 --links 37").exit_code == 2
+    expect run_command("generate --species 0 --links 0").exit_code == 2
+  })
+}
+
 test "a reader that goes away ends the tool with 141" with scenarios {
   with_tool(() => {
     process = start_command("list sea a->b")
