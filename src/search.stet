@@ -32,7 +32,8 @@ pub fn each_match<E>(web: Web, plan: Plan, visit: fn([Species]) fails E) {
 
 // Returns the number of occurrences, using all cores. A loose pattern can have more than 2^63.
 pub fn count(web: Web, plan: Plan) -> i128 {
-  candidates = keys_of(web, plan.steps[0].sources[0], [])
+  whole = Search.new(web, plan)
+  candidates = whole.cursors[0][0]
   parts = candidates.chunks(max(candidates.size.ceil_div(max_parts), 1)).list()
   parallel.map(parts, part => count_part(web, plan, part)).sum()
 }
