@@ -1,4 +1,5 @@
 // What the tests of several modules share.
+import ./web { Link, Species, Web }
 
 // Returns every list of `length` different numbers below `count`.
 pub fn arrangements(count: Int, length: Int) -> List<List<Int>> {
@@ -23,4 +24,11 @@ pub fn arrows_of_bits(count: Int, bits: u64) -> List<(Int, Int)> {
 // Writes the arrows as a sketch, in which node 0 is the role r0.
 pub fn drawing(arrows: [(Int, Int)]) -> Text {
   arrows.map(((from, to)) => "r{from} -> r{to}").join(", ")
+}
+
+pub fn web_of(species_count: Int, links: [(Int, Int)]) -> Web {
+  Web.new(species_count, links.map(((from, to)) => Link {
+    prey: Species(from),
+    predator: Species(to),
+  }))
 }

@@ -4,6 +4,7 @@ import io
 import system
 import ./generate
 import ./plan { Plan }
+import ./planner
 import ./search
 import ./sketch { RoleId, Sketch }
 import ./web_file { NamedWeb }
@@ -69,13 +70,14 @@ fn prepare(query: Query) -> Job {
     fail Failure.bad_input("sketch, line {e.line}, column {e.column}: {e.message}")
   }
 
-  order = if query.order is some(names) {
-    sketch.parse_order(names) else fail bad_order(sketch)
-  } else {
-    List.filled_by(sketch.roles.size, role => role)
+  var given_order: List<RoleId>? = none
+  if query.order is some(names) {
+    given_order = sketch.parse_order(names) else fail bad_order(sketch)
   }
 
-  Job { loaded: load(query.web), plan: Plan.new(sketch, order), sketch }
+  loaded = load(query.web)
+  order = given_order else planner.best_order(loaded.web, sketch)
+  Job { plan: Plan.new(sketch, order), loaded, sketch }
 }
 
 fn bad_order(sketch: Sketch) -> Failure {

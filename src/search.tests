@@ -1,15 +1,7 @@
 import random
 import ./brute_force { Arrows }
-import ./helpers { arrangements, arrows_of_bits, drawing }
+import ./helpers { arrangements, arrows_of_bits, drawing, web_of }
 import ./sketch { Sketch }
-import ./web { Link }
-
-fn web_of(species_count: Int, links: [(Int, Int)]) -> Web {
-  Web.new(species_count, links.map(((from, to)) => Link {
-    prey: Species(from),
-    predator: Species(to),
-  }))
-}
 
 // Returns the links that each listed match uses, with a match that's listed twice there twice.
 fn listed(web: Web, sketch: Sketch, plan: Plan) -> List<Arrows> {

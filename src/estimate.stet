@@ -1,0 +1,127 @@
+// Estimates how many partial matches a search will meet, from the degrees of the web's species.
+//
+// The model is a web whose links are shuffled while each species keeps its degrees. There, the
+// expected number of matches is a product: for each role, the number of ways to choose a species
+// and some of its links for the role's arrows, and for each arrow, the chance that its two chosen
+// ends meet, which is one over the number of links. So hubs get their due weight, which an average
+// degree would hide. Real webs have more triangles than shuffled ones, so tight patterns are
+// underestimated.
+//
+// Every amount is a natural logarithm, since a loose pattern's can be too large for a float.
+import ./leapfrog
+import ./sketch { Role, RoleId, Sketch }
+import ./web { Side, Species, Web }
+
+// Opening a list tends to miss the cache, so it costs about as much as this many seeks.
+const seeks_per_open = 8.0
+
+// The degrees of a species, or the least that a role needs.
+data Degrees { prey: Int, predators: Int, is_cannibal: Bool }
+
+pub type Estimator {
+  sketch: read Sketch,
+  log_links: F64,
+  // How many species have each combination of degrees.
+  census: Map<Degrees, Int>,
+  // The answers of `log_ways`, by what the role needs and how many prey and predators are chosen.
+  known_ways: Map<(Degrees, Int, Int), F64> = Map(),
+}
+
+// What binding one more role does, for each partial match that the search has before it.
+pub data Growth { log_matches: F64, log_seeks: F64 }
+
+pub fn Estimator.new(web: Web, sketch: Sketch) -> Estimator {
+  var census = Map<Degrees, Int>()
+  for number in 0..web.species_count {
+    species = Species(number)
+    census.increment(Degrees {
+      prey: web.neighbors_of(species, :prey).size,
+      predators: web.neighbors_of(species, :predators).size,
+      is_cannibal: leapfrog.has(web.cannibals, species),
+    })
+  }
+
+  Estimator { sketch, log_links: F64(max(web.link_count(), 1)).ln(), census }
+}
+
+// Estimates the step that binds a role, once those that are marked in `is_bound` have been bound.
+pub fn Estimator.growth(edit self, is_bound: [Bool], id: RoleId) -> Growth {
+  role = @sketch.roles[id]
+
+  // The expected length of each list that the step joins.
+  var log_lengths = List<F64>()
+  for other in role.prey {
+    if is_bound[other] { log_lengths.push(@log_length(is_bound, other, :predators)) }
+  }
+
+  for other in role.predators {
+    if is_bound[other] { log_lengths.push(@log_length(is_bound, other, :prey)) }
+  }
+
+  (prey, predators) = bound_neighbors(role, is_bound)
+  log_ways = @log_ways(role, prey, predators)
+  lists = F64(log_lengths.size)
+
+  // A join takes about as long as its shortest list, and a count doesn't visit a last step's only
+  // one.
+  is_only_measured =
+    log_lengths.size == 1 and not role.is_cannibal and is_bound.count(it => not it) == 1
+  visits = if is_only_measured { 0.0 } else { (log_lengths.min_by(it => it) else log_ways).exp() }
+  Growth {
+    log_matches: log_ways + log_lengths.sum() - lists * @log_links,
+    log_seeks: (max(lists, 1.0) * (seeks_per_open + visits)).ln(),
+  }
+}
+
+// Returns the expected number of neighbors that a bound role's species has left on one side.
+fn Estimator.log_length(edit self, is_bound: [Bool], id: RoleId, side: Side) -> F64 {
+  role = @sketch.roles[id]
+  (prey, predators) = bound_neighbors(role, is_bound)
+  with_one_more = @log_ways(role, prey + Int(side == :prey), predators + Int(side == :predators))
+  with_one_more - @log_ways(role, prey, predators)
+}
+
+fn bound_neighbors(role: Role, is_bound: [Bool]) -> (Int, Int) {
+  (role.prey.count(other => is_bound[other]), role.predators.count(other => is_bound[other]))
+}
+
+// Returns the number of ways to choose a species that could fill the role, and then so many of its
+// prey and predators in order. None at all is taken as a half, to keep the logarithms finite.
+fn Estimator.log_ways(edit self, role: Role, prey: Int, predators: Int) -> F64 {
+  needed = Degrees {
+    prey: role.prey.size,
+    predators: role.predators.size,
+    is_cannibal: role.is_cannibal,
+  }
+
+  if @known_ways.get((needed, prey, predators)) is some(known) { return known }
+
+  var total: F64? = none
+  for degrees, species_count in @census {
+    if not degrees.meets(needed) { continue }
+    ways = F64(species_count).ln()
+      + log_choices(degrees.prey, prey)
+      + log_choices(degrees.predators, predators)
+    total = if total is some(so_far) { log_add(so_far, ways) } else { ways }
+  }
+
+  answer = total else F64(0.5).ln()
+  @known_ways[(needed, prey, predators)] = answer
+  answer
+}
+
+fn Degrees.meets(self, needed: Degrees) -> Bool {
+  @prey >= needed.prey
+    and @predators >= needed.predators
+    and (@is_cannibal or not needed.is_cannibal)
+}
+
+// Returns the number of ways to choose `chosen` of `count` things in order.
+fn log_choices(count: Int, chosen: Int) -> F64 {
+  var total = 0.0
+  for taken in 0..chosen { total += F64(count - taken).ln() }
+  total
+}
+
+// Returns the logarithm of a sum, given those of its two terms.
+pub fn log_add(a: F64, b: F64) -> F64 { max(a, b) + (1.0 + (-(a - b).abs()).exp()).ln() }

@@ -1,0 +1,29 @@
+import ./helpers { web_of }
+
+// Species 0 has four predators, and species 1 has two.
+const links: List<(Int, Int)> = [(0, 1), (0, 2), (0, 3), (0, 4), (1, 2), (1, 5), (5, 5)]
+
+fn estimated_matches(text: Str, order: [RoleId]) -> Text {
+  sketch = Sketch.parse(text)
+  web = web_of(6, links)
+  var estimator = Estimator.new(web, sketch), is_bound = List.filled(sketch.roles.size, false)
+  var log_matches = 0.0
+  for role in order {
+    log_matches += estimator.growth(is_bound, role).log_matches
+    is_bound[role] = true
+  }
+
+  log_matches.exp().to_fixed(3)
+}
+
+test "the estimate is exact where the degrees decide the answer" {
+  expect estimated_matches("a -> b", [0]) == "2.000"
+  expect estimated_matches("a -> b", [0, 1]) == "6.000"
+  expect estimated_matches("a -> b, a -> c", [0, 1, 2]) == "14.000"  // 4 * 3 + 2 * 1
+  expect estimated_matches("a -> b, a -> c", [2, 1, 0]) == "14.000"
+  expect estimated_matches("a -> b -> c", [1, 0, 2]) == "2.000"
+  expect estimated_matches("a -> b -> b", [0, 1]) == "1.000"
+}
+
+expect log_add(F64(2).ln(), F64(3).ln()).exp().to_fixed(6) == "5.000000"
+expect log_add(5000.0, 1.0) == 5000.0

@@ -1,0 +1,41 @@
+import ./helpers { drawing, web_of }
+
+fn order_for(web: Web, text: Str) -> Text {
+  sketch = Sketch.parse(text)
+  best_order(web, sketch).map(role => sketch.roles[role].name).join("")
+}
+
+test "the same sketch gets another order when the hubs are on the other side" {
+  // Each of 4 plants has 50 grazers of its own, and each of those has a second food.
+  links =
+    List.filled_by(200, at => (at % 4, 4 + at)) + List.filled_by(200, at => (204 + at / 2, 4 + at))
+  bifan = "a -> x, a -> y, b -> x, b -> y"
+
+  // Pairs of a hub's neighbors are many, so one of the two roles that they'd fill has to come last.
+  expect order_for(web_of(304, links), bifan).last_bytes(1) is "x" | "y"
+  expect order_for(web_of(304, links.map(((from, to)) => (to, from))), bifan).last_bytes(1) is "a"
+    | "b"
+}
+
+test "it starts from a rare role" {
+  ring = List.filled_by(500, at => (at, (at + 1) % 500))
+  expect order_for(web_of(500, ring + [(7, 7)]), "a -> b -> c -> c") == "cba"
+}
+
+type Node = Int where 0 <= it < 7
+
+test "an order has each role once" (
+  first: (Node, Node),
+  more: List<(Node, Node)>,
+  links: List<(Node, Node)>,
+) {
+  sketch = Sketch.parse(drawing(([first] + more).map(((from, to)) => (Int(from), Int(to)))))
+  web = web_of(7, links.map(((from, to)) => (Int(from), Int(to))))
+  expect best_order(web, sketch).sorted() == List.filled_by(sketch.roles.size, role => role)
+}
+
+test "a sketch with too many sets of roles to keep is still planned" {
+  star = List.filled_by(70, leaf => (0, leaf + 1))
+  order = best_order(web_of(71, star), Sketch.parse(drawing(star)))
+  expect order.sorted() == List.filled_by(71, role => role)
+}
