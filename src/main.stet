@@ -2,6 +2,7 @@
 import cli
 import io
 import system
+import ./explain
 import ./generate
 import ./plan { Plan }
 import ./planner
@@ -14,6 +15,7 @@ import ./web_file { NamedWeb }
 type Command =
   | count(Query)      // print how often the pattern occurs
   | list(Query)       // print each occurrence, with a column for each role
+  | explain(Query)    // print the plan for a search, without running it
   | generate(Recipe)  // make up a web
 
 data Query {
@@ -58,6 +60,7 @@ fn run(command: Command) {
   match command {
     :count(query) => print_count(prepare(query))
     :list(query) => print_matches(prepare(query))
+    :explain(query) => print_plan(prepare(query))
     :generate(recipe) => print_web(recipe)
   } catch io.Error(e) {
     fail Failure.unwritten("the output is incomplete: {e}")
@@ -120,6 +123,10 @@ fn print_matches(job: Job) {
       add(line)
     })
   })
+}
+
+fn print_plan(job: Job) {
+  io.with_stdout(add => add(explain.describe(job.loaded.web, job.sketch, job.plan)))
 }
 
 fn print_web(recipe: Recipe) {

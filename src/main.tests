@@ -60,6 +60,13 @@ test "bad input is refused, and nothing is printed" with scenarios {
   })
 }
 
+test "explain shows the planner's order, or the one that's given" with scenarios {
+  with_tool(() => {
+    expect run_command("explain sea a->b->b").stdout.contains("order: b,a\n")
+    expect run_command("explain sea a->b->b --order a,b").stdout.contains("order: a,b\n")
+  })
+}
+
 test "a generated web can be counted" with scenarios {
   with_tool(() => {
     complete = run_command("generate --species 6 --links 36").stdout

@@ -58,7 +58,7 @@ fn step_at(sketch: Sketch, order: [RoleId], bounds: [Depth?], depth: Depth) -> S
 }
 
 // Returns whether a chain of lower bounds leads from one step down to another.
-pub fn is_above(bounds: [Depth?], upper: Depth, lower: Depth) -> Bool {
+fn is_above(bounds: [Depth?], upper: Depth, lower: Depth) -> Bool {
   var at = upper
   while bounds[at] is some(next) {
     if next == lower { return true }

@@ -1,0 +1,79 @@
+// Describes a plan to the person who drew the sketch.
+import ./estimate { Estimator }
+import ./plan { Plan, Source, Step }
+import ./sketch { Sketch }
+import ./web { Web }
+
+pub fn describe(web: Web, sketch: Sketch, plan: Plan) -> Text {
+  names = plan.steps.map(step => sketch.roles[step.role].name)
+  var text = "species: {web.species_count.with_commas()}\n"
+  text.add("links: {(web.link_count() + web.cannibals.size).with_commas()}\n")
+  text.add("cannibals: {web.cannibals.size.with_commas()}\n")
+  text.add("order: {names.join(",")}\n")
+
+  estimates = log_matches_after_each_step(web, sketch, plan)
+  for depth, step in plan.steps {
+    sources = step.sources.map(source => source_text(source, names))
+    text.add("\n{depth + 1}. {names[depth]} is among {sources.join(" and ")}\n")
+    for condition in conditions(step, names) { text.add("   {condition}\n") }
+    kind = if depth + 1 < plan.steps.size { "partial matches" } else { "matches" }
+    text.add("   estimated {kind}: {amount_text(estimates[depth])}\n")
+  }
+
+  text
+}
+
+fn source_text(source: Source, names: [Text]) -> Text {
+  match source {
+    :neighbors(depth, side) => "the {side.name} of {names[depth]}"
+    :species_with(side) => "the species with {side.name}"
+    :cannibals => "the cannibals"
+  }
+}
+
+fn conditions(step: Step, names: [Text]) -> List<Text> {
+  var lines = step.min_degrees.map(((side, fewest)) => match side {
+    :prey => "has at least {fewest} prey"
+    :predators => "has at least {fewest.with_noun("predator", "predators")}"
+  })
+
+  if not step.distinct_from.is_empty() {
+    lines.push("is not {step.distinct_from.map(depth => names[depth]).join(" or ")}")
+  }
+
+  if step.above is some(depth) {
+    lines.push("is first named later in the web than {names[depth]}, to break a symmetry")
+  }
+
+  lines
+}
+
+fn log_matches_after_each_step(web: Web, sketch: Sketch, plan: Plan) -> List<F64> {
+  var estimator = Estimator.new(web, sketch), is_bound = List.filled(sketch.roles.size, false)
+  var log_matches = 0.0, estimates = List<F64>()
+
+  // A step whose species has to be the lowest of n steps' leaves one match in n.
+  var lowest_of = List.filled(plan.steps.size, 1)
+  for step in plan.steps {
+    log_matches += estimator.growth(is_bound, step.role).log_matches
+    is_bound[step.role] = true
+
+    var below = step.above
+    while below is some(depth) {
+      lowest_of[depth] += 1
+      below = plan.steps[depth].above
+    }
+
+    estimates.push(log_matches - lowest_of.sum(n => F64(n).ln()))
+  }
+
+  estimates
+}
+
+fn amount_text(log_amount: F64) -> Text {
+  if log_amount.exp().round().to_int(0, 999_999_999_999) is some(amount) {
+    return amount.with_commas()
+  }
+
+  "10^{(log_amount / F64(10).ln()).to_fixed(0)}"
+}

@@ -1,0 +1,32 @@
+import ./helpers { web_of }
+
+test "each step says what it joins, what it rules out and what it expects to find" {
+  web = web_of(5, [(0, 1), (0, 2), (0, 3), (0, 4), (4, 4)])
+  sketch = Sketch.parse("a <- grass -> b, grass -> c -> c")
+  expect describe(web, sketch, Plan.new(sketch, [1, 0, 2, 3])) == """
+    species: 5
+    links: 5
+    cannibals: 1
+    order: grass,a,b,c
+
+    1. grass is among the species with predators
+       has at least 3 predators
+       estimated partial matches: 1
+
+    2. a is among the predators of grass
+       estimated partial matches: 4
+
+    3. b is among the predators of grass
+       is first named later in the web than a, to break a symmetry
+       estimated partial matches: 6
+
+    4. c is among the predators of grass and the cannibals
+       is not a or b
+       estimated matches: 3
+
+    """
+}
+
+expect amount_text(F64(1234567).ln()) == "1,234,567"
+expect amount_text(-3.0) == "0"
+expect amount_text(1000.0) == "10^434"
