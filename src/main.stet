@@ -4,6 +4,7 @@ import io
 import system
 import ./explain
 import ./generate
+import ./names { TooManySpecies }
 import ./plan { Plan }
 import ./planner
 import ./search
@@ -92,15 +93,19 @@ fn role_names(sketch: Sketch, separator: Str) -> Text {
 }
 
 fn load(file: cli.FileOrDash) -> NamedWeb {
-  var loader = web_file.Loader.new()
-  io.reader_or_stdin(file.path()).each_line(line => loader.add_line(line)) catch e {
+  read_web(file) catch e {
     match e {
       web_file.BadLine(bad) =>
         fail Failure.bad_input("web, line {bad.number}: {bad.problem.message}")
+      TooManySpecies(_) => fail Failure.bad_input("a web can have at most 4,294,967,295 species")
       io.Error(error) => fail Failure.unreadable("{error}")
     }
   }
+}
 
+fn read_web(file: cli.FileOrDash) -> NamedWeb {
+  var loader = web_file.Loader.new()
+  io.reader_or_stdin(file.path()).each_line(line => loader.add_line(line))
   loader.finish()
 }
 
@@ -116,7 +121,7 @@ fn print_matches(job: Job) {
     search.each_match(job.loaded.web, job.plan, members => {
       line.clear()
       for at, species in members {
-        line.extend(job.loaded.names[species])
+        line.extend(job.loaded.names.name(species))
         line.push(if at + 1 < members.size { '\t' } else { '\n' })
       }
 

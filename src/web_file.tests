@@ -7,7 +7,7 @@ fn load(text: [u8]) -> NamedWeb {
 // Returns every link that was loaded, by name and in order.
 fn links_in(text: [u8]) -> List<Text> {
   loaded = load(text)
-  name = loaded.names.map(bytes => bytes.utf8_lossy())
+  name = List.filled_by(loaded.names.count(), number => loaded.names.name(number).utf8_lossy())
   var links = loaded.web.cannibals.map(species => "{name[species]}>{name[species]}")
   for prey in loaded.web.species_with(:predators) {
     for predator in loaded.web.neighbors_of(prey, :predators) {
@@ -54,11 +54,18 @@ test "the links that are written are the links that are read" (pairs: List<(Numb
   expect links_in(text) == expected.keys().sorted()
 }
 
+test "no link is lost between batches" {
+  size = each(batch_size / 2 - 1, batch_size / 2, batch_size / 2 + 1, 3 * batch_size)
+  links = List.filled_by(size, at => "{at}>{at + 1}")
+  expect links_in(links.join("\n").replace(">", "->")) == links.sorted()
+}
+
 test "a damaged line is loaded or else refused by its number" (position: u8, byte: u8) {
   var bytes = copy "sea grass -> turtle # note".bytes
   bytes[Int(position) % bytes.size] = byte
   loaded = load(bytes) catch e {
-    expect 1 <= e.number <= 1 + bytes.count(each_byte => each_byte == '\n')
+    BadLine(bad) = e else panic("one line has few species")
+    expect 1 <= bad.number <= 1 + bytes.count(each_byte => each_byte == '\n')
     return
   }
 
