@@ -2,11 +2,17 @@
 import parallel
 import ./leapfrog { Cursor }
 import ./plan { Depth, Plan, Source, Step }
-import ./web { Species, Web }
+import ./web { Side, Species, Web }
 
-// A count is split into many more parts than there are threads, since a part with a hub in it takes
-// far longer than the others.
-const max_parts = 4096
+// A count is split into many more parts than there are threads, since their times vary widely.
+const wanted_parts = 4096
+
+// One of `count` equal pieces of a list.
+data Share { number: Int = 0, count: Int = 1 }
+
+// The matches whose first species is in `firsts`, and whose second is in a share of its step's
+// first source. Only a hub is shared, as it may have most of the work by itself.
+data Part { firsts: Cursor, share: Share = Share {} }
 
 // All that a search holds. Its size depends only on the plan.
 type Search {
@@ -18,6 +24,8 @@ type Search {
   untried: List<Species>,
   // For each step down to the current one, its species.
   bound: List<Species>,
+  // The piece of the second step's first source that's searched.
+  share: Share = Share {},
 }
 
 // Calls `visit` with each occurrence's species, in the order of the sketch's roles.
@@ -32,19 +40,52 @@ pub fn each_match<E>(web: Web, plan: Plan, visit: fn([Species]) fails E) {
 
 // Returns the number of occurrences, using all cores. A loose pattern can have more than 2^63.
 pub fn count(web: Web, plan: Plan) -> i128 {
-  whole = Search.new(web, plan)
-  candidates = whole.cursors[0][0]
-  parts = candidates.chunks(max(candidates.size.ceil_div(max_parts), 1)).list()
-  parallel.map(parts, part => count_part(web, plan, part)).sum()
+  var whole = Search.new(web, plan)
+  if plan.steps.size == 1 { return whole.count_last_step() }
+  parallel.map(split(web, whole.cursors[0][0]), part => count_part(web, plan, part)).sum()
 }
 
-// Counts the occurrences whose first step's species is in one part of its first source.
-fn count_part(web: Web, plan: Plan, part: Cursor) -> i128 {
-  var search = Search.new(web, plan)
-  search.cursors[0][0] = part
-  last = plan.steps.size - 1
-  if last == 0 { return search.count_last_step() }
+// Divides the first step's candidates into parts that have about as many links each.
+fn split(web: Web, candidates: Cursor) -> List<Part> {
+  from candidates
 
+  links_per_part = max((2 * web.link_count()).ceil_div(wanted_parts), 1)
+  var parts = List<Part>(), start = 0, links = 0
+  for at, species in candidates {
+    degree = Side.all.sum(side => web.neighbors_of(species, side).size)
+    links += degree
+    if degree > links_per_part {
+      parts.push(Part { firsts: candidates[start..at] })
+      shares = degree.ceil_div(links_per_part)
+      for number in 0..shares {
+        parts.push(Part { firsts: candidates[at..at + 1], share: Share { number, count: shares } })
+      }
+    } else if links >= links_per_part {
+      parts.push(Part { firsts: candidates[start..at + 1] })
+    } else {
+      continue
+    }
+
+    start = at + 1
+    links = 0
+  }
+
+  parts.push(Part { firsts: candidates[start..] })
+  parts
+}
+
+fn Share.piece_of(self, keys: Cursor) -> Cursor {
+  from keys
+
+  keys[keys.size * @number / @count..keys.size * (@number + 1) / @count]
+}
+
+fn count_part(web: Web, plan: Plan, part: Part) -> i128 {
+  var search = Search.new(web, plan)
+  search.cursors[0][0] = part.firsts
+  search.share = part.share
+
+  last = plan.steps.size - 1
   var total: i128 = 0, depth = 0
   while search.next_binding(edit depth, last - 1) {
     search.open(last)
@@ -101,6 +142,7 @@ inline fn Search.next_binding(edit self, edit depth: Depth, last: Depth) -> Bool
 inline fn Search.open(edit self, depth: Depth) {
   step = @steps[depth]
   for at, source in step.sources { @cursors[depth][at] = keys_of(@web, source, @bound) }
+  if depth == 1 and @share.count > 1 { @cursors[1][0] = @share.piece_of(@cursors[1][0]) }
   @untried[depth] = if step.above is some(lower) { @bound[lower] + 1 } else { 0 }
 }
 

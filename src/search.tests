@@ -98,10 +98,27 @@ test "the search stops when its visitor fails" {
 
 test "a count that's split among threads misses no species and repeats none" {
   // Each species is eaten by the next two, round a ring, so each is at the bottom of one triangle.
-  size = 2 * max_parts + 1
+  size = 2 * wanted_parts + 1
   links = List.filled_by(2 * size, at => (at / 2, (at / 2 + 1 + at % 2) % size))
   web = web_of(size, links)
   for order in arrangements(3, 3) {
     expect count(web, Plan.new(Sketch.parse("a -> b -> c, a -> c"), order)) == size
   }
+}
+
+test "a hub is shared among threads, between the parts that have small species" {
+  // Each species is eaten by the next and by the hub, which is in the middle of the numbers.
+  size = 3 * wanted_parts
+  hub = size / 2
+  others = List.filled_by(size + 1, species => species).filter(species => species != hub)
+  links =
+    List.filled_by(size - 1, at => (others[at], others[at + 1])) + others.map(prey => (prey, hub))
+  web = web_of(size + 1, links)
+  expect split(web, web.species_with(:prey)).count(part => part.firsts == [Species(hub)]) > 100
+
+  for order in arrangements(3, 3) {
+    expect count(web, Plan.new(Sketch.parse("a -> b -> c, a -> c"), order)) == size - 1
+  }
+
+  expect count(web, Plan.new(Sketch.parse("a -> b <- c"), [1, 0, 2])) == size * (size - 1) / 2
 }
