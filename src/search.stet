@@ -128,7 +128,9 @@ fn Search.new(web: Web, plan: Plan) -> Search {
 inline fn Search.next_binding(edit self, edit depth: Depth, last: Depth) -> Bool {
   loop {
     if @advance(depth) {
+      @look_ahead(depth)
       if depth == last { return true }
+
       depth += 1
       @open(depth)
     } else {
@@ -138,11 +140,23 @@ inline fn Search.next_binding(edit self, edit depth: Depth, last: Depth) -> Bool
   }
 }
 
+// A search mostly waits for memory, so this fetches the rows of the species that a step may take
+// next.
+inline fn Search.look_ahead(self, depth: Depth) {
+  coming = @cursors[depth][0]
+  if coming.get(2) is some(species) { @web.prefetch_neighbors(species) }
+  if coming.get(4) is some(species) { @web.prefetch_bounds(species) }
+}
+
 // Puts a step's cursors at the start of the lists that the earlier steps' species choose.
 inline fn Search.open(edit self, depth: Depth) {
   step = @steps[depth]
   for at, source in step.sources { @cursors[depth][at] = keys_of(@web, source, @bound) }
   if depth == 1 and @share.count > 1 { @cursors[1][0] = @share.piece_of(@cursors[1][0]) }
+  if not step.min_degrees.is_empty() {
+    for species in @cursors[depth][0].first_items(4) { @web.prefetch_bounds(species) }
+  }
+
   @untried[depth] = if step.above is some(lower) { @bound[lower] + 1 } else { 0 }
 }
 

@@ -56,6 +56,16 @@ pub inline fn Web.neighbors_of(self, species: Species, side: Side) -> [Species] 
   @neighbors[@bounds[row]..@bounds[row + 1]]
 }
 
+// Starts fetching the places of a species' rows.
+pub inline fn Web.prefetch_bounds(self, species: Species) {
+  @bounds.prefetch(row_of(species, :prey))
+}
+
+// Starts fetching a species' neighbors, from the middle of its two rows. Fetch their places first.
+pub inline fn Web.prefetch_neighbors(self, species: Species) {
+  @neighbors.prefetch(@bounds[row_of(species, :predators)])
+}
+
 inline fn row_of(species: Species, side: Side) -> Int { 2 * Int(species) + Int(side) }
 
 // A counting sort, which puts each link in one row of each of its species.
