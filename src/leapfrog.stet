@@ -9,14 +9,24 @@ pub type Cursor = [Species]
 // It gallops, so the time depends on how far it goes and not on how many keys there are. That's
 // what makes it cheap to join a short list with a hub's long one.
 pub inline fn seek(keys: [Species], target: Species) -> Int {
+  claim 0 <= result <= keys.size
+  claim if is_ascending(keys) {
+    every at in 0..keys.size { (keys[at] < target) == (at < result) }
+  }
+
   var low = 0, stride = 1
   while stride <= keys.size - low and keys[low + stride - 1] < target {
+    invariant 0 <= low <= keys.size and stride >= 1 and (low == 0 or keys[low - 1] < target)
+
     low += stride
     stride *= 2
   }
 
   var high = min(low + stride - 1, keys.size)
   while low < high {
+    invariant 0 <= low <= high <= keys.size
+    invariant (low == 0 or keys[low - 1] < target) and (high == keys.size or keys[high] >= target)
+
     middle = low + (high - low) / 2
     if keys[middle] < target { low = middle + 1 } else { high = middle }
   }
@@ -24,15 +34,53 @@ pub inline fn seek(keys: [Species], target: Species) -> Int {
   low
 }
 
-pub inline fn has(keys: [Species], key: Species) -> Bool { keys.get(seek(keys, key)) == key }
+pub inline fn has(keys: [Species], key: Species) -> Bool {
+  claim if is_ascending(keys) { result == keys.has(key) }
+
+  keys.get(seek(keys, key)) == key
+}
 
 // Seeks the cursors past one another until they agree, and returns the lowest key that they all
 // have and that's at least `lowest`. Returns none once any of them runs out.
 pub inline fn next_common(edit cursors: [Cursor], lowest: Species) -> Species? {
   require cursors.size > 0
 
+  // It invents no key, and passes over none that the cursors have in common.
+  claim if are_ascending(old cursors) and result is some(found) {
+    found >= lowest and is_common(old cursors, found)
+  }
+
+  claim if are_ascending(old cursors) {
+    every key: Species {
+      if key >= lowest and is_common(old cursors, key) { result is some(found) and found <= key }
+    }
+  }
+
+  // The cursors are left ready for the next call, with all of the keys from that one on.
+  claim if are_ascending(old cursors) and result is some(found) {
+    keep_keys(old cursors, cursors, found)
+  }
+
+  spec before = cursors
   var target = lowest, agreeing = 0, turn = 0
   while agreeing < cursors.size {
+    invariant cursors.size == before.size
+      and 0 <= turn < cursors.size
+      and 0 <= agreeing <= cursors.size
+    invariant if are_ascending(before) { target >= lowest and keep_keys(before, cursors, target) }
+    invariant if are_ascending(before) {
+      every key: Species {
+        if lowest <= key < target { not is_common(before, key) }
+      }
+    }
+
+    // The cursors that agree are those just before `turn`, going round.
+    invariant every at in 0..cursors.size {
+      if turn - agreeing <= at < turn or at >= turn - agreeing + cursors.size {
+        cursors[at].has(target)
+      }
+    }
+
     keys = cursors[turn]
     rest = keys[seek(keys, target)..]
     cursors[turn] = rest
@@ -43,4 +91,27 @@ pub inline fn next_common(edit cursors: [Cursor], lowest: Species) -> Species? {
   }
 
   target
+}
+
+spec fn is_ascending(keys: [Species]) -> Bool {
+  every later in 0..keys.size {
+    every earlier in 0..later { keys[earlier] < keys[later] }
+  }
+}
+
+spec fn are_ascending(cursors: [Cursor]) -> Bool {
+  every at in 0..cursors.size { is_ascending(cursors[at]) }
+}
+
+spec fn is_common(cursors: [Cursor], key: Species) -> Bool {
+  every at in 0..cursors.size { cursors[at].has(key) }
+}
+
+// Each cursor is still in order, and has just the keys that it had from `lowest` on.
+spec fn keep_keys(before: [Cursor], after: [Cursor], lowest: Species) -> Bool {
+  after.size == before.size and are_ascending(after) and every at in 0..after.size {
+    every key: Species {
+      if key >= lowest { after[at].has(key) == before[at].has(key) }
+    }
+  }
 }
