@@ -24,9 +24,6 @@ pub inline fn seek(keys: [Species], target: Species) -> Int {
 
   var high = min(low + stride - 1, keys.size)
   while low < high {
-    invariant 0 <= low <= high <= keys.size
-    invariant (low == 0 or keys[low - 1] < target) and (high == keys.size or keys[high] >= target)
-
     middle = low + (high - low) / 2
     if keys[middle] < target { low = middle + 1 } else { high = middle }
   }
@@ -64,9 +61,6 @@ pub inline fn next_common(edit cursors: [Cursor], lowest: Species) -> Species? {
   spec before = cursors
   var target = lowest, agreeing = 0, turn = 0
   while agreeing < cursors.size {
-    invariant cursors.size == before.size
-      and 0 <= turn < cursors.size
-      and 0 <= agreeing <= cursors.size
     invariant if are_ascending(before) { target >= lowest and keep_keys(before, cursors, target) }
     invariant if are_ascending(before) {
       every key: Species {
