@@ -20,7 +20,7 @@ pub data Step {
   above: Depth?,
   // The earlier steps whose species the sources and `above` don't already rule out.
   distinct_from: List<Depth>,
-  // The fewest neighbors that the species needs on each side, where the sources don't ensure that.
+  // The fewest neighbors that the species needs on each side that has a later role.
   min_degrees: List<(Side, Int)>,
 }
 

@@ -6,12 +6,13 @@ import ./web { Link, Web }
 const batch_size = 256
 
 // A name that has only these needs no closer look.
-const ordinary = ascii_set_where(c => c is ' '..='~' and c != '<' and c != '>')
+const ordinary = ascii_set_where(c => c is ' '..='~' and c is not '<' | '>' | '#')
 
 pub table Problem | message: Literal {
   no_arrow        | "expected a link, such as grass -> rabbit"
   no_name         | "expected a name on each side of the arrow"
   stray_arrow     | "a line has just one plain ->, and a name can't contain < or >, or end with -"
+  stray_hash      | "a comment needs a line of its own, and a name can't contain #"
   not_utf8        | "a name isn't UTF-8"
   control         | "a name can't contain a tab or another control character"
 }
@@ -43,8 +44,8 @@ pub fn Loader.finish(take self) -> NamedWeb {
 }
 
 fn Loader.read_link(edit self, line: [u8]) {
-  text = line.cut('#').0.trim()
-  if text.is_empty() { return }
+  text = line.trim()
+  if text.is_empty() or text.starts_with("#") { return }
   (before, some(after)) = text.cut_bytes("->") else fail Problem.no_arrow
   (prey, predator) = (before.trim(), after.trim())
   check_name(prey)
@@ -69,6 +70,9 @@ fn check_name(name: [u8]) {
   if name.skip(0, ordinary) == name.size { return }
 
   if name.has('<') or name.has('>') { fail Problem.stray_arrow }
+
+  // `worm #2` might be a name, or a name and a comment, and a wrong guess would change the counts.
+  if name.has('#') { fail Problem.stray_hash }
   text = name.utf8() else fail Problem.not_utf8
   for c in text.chars {
     if c.is_unsafe_to_print() { fail Problem.control }

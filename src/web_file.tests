@@ -19,8 +19,9 @@ fn links_in(text: [u8]) -> List<Text> {
 }
 
 test "names may have spaces, and comments, blank lines and repeats are passed over" {
-  expect links_in("# Svalbard\r\n\r\n Arctic cod\t->  ringed seal # winter\r\nräv->räv\nräv -> räv")
-    == ["Arctic cod>ringed seal", "räv>räv"]
+  expect links_in(
+    "# Svalbard\r\n\r\n Arctic cod\t->  ringed seal \r\n # a -> b\r\nräv->räv\nräv -> räv"
+  ) == ["Arctic cod>ringed seal", "räv>räv"]
 }
 
 expect links_in("").is_empty()
@@ -29,7 +30,7 @@ expect links_in("blue-green algae -> Cod\nblue-green algae -> cod").size == 2
 test "a bad line is refused, with its number" {
   expect load("a -> b\n\n# c\na b") fails BadLine { number: 4, problem: :no_arrow }
   expect load("a <- b") fails BadLine { number: 1, problem: :no_arrow }
-  expect load(each("a ->", "-> b", "a -> # b")) fails BadLine { number: 1, problem: :no_name }
+  expect load(each("a ->", "-> b")) fails BadLine { number: 1, problem: :no_name }
   expect load(each("a -> b -> c", "a <-> b", "a --> b", "a ->> b")) fails BadLine {
     number: 1,
     problem: :stray_arrow,
@@ -38,6 +39,11 @@ test "a bad line is refused, with its number" {
   expect load(each("a -> b\t0.5", "a -> b\rc", "a\u{1b}[2J -> b", "a\u{0} -> b")) fails BadLine {
     number: 1,
     problem: :control,
+  }
+
+  expect load(each("a -> # b", "a -> b # note", "worm #1 -> b", "a -> worm #2")) fails BadLine {
+    number: 1,
+    problem: :stray_hash,
   }
 
   expect load([0xff, '-', '>', 'b']) fails BadLine { number: 1, problem: :not_utf8 }
@@ -61,7 +67,7 @@ test "no link is lost between batches" {
 }
 
 test "a damaged line is loaded or else refused by its number" (position: u8, byte: u8) {
-  var bytes = copy "sea grass -> turtle # note".bytes
+  var bytes = copy "# note\nsea grass -> turtle".bytes
   bytes[Int(position) % bytes.size] = byte
   loaded = load(bytes) catch e {
     BadLine(bad) = e else panic("one line has few species")
