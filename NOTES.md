@@ -19,3 +19,15 @@
    counted as something else.
 6. The search stores no partial matches, so its memory doesn't grow with the number that it finds.
 7. Triangles in a sparse web of a few million links take seconds.
+
+## Other rules
+- Names are compared byte for byte once the blanks around them are gone, so `Cod` isn't `cod`.
+- A link that's repeated in a web counts once, and so does an arrow that's repeated in a sketch.
+- A link from a species to itself only matches an arrow from a role to itself.
+- A sketch may be in unconnected pieces, but every role needs an arrow.
+- The order of the roles can change the order of a list's lines, and which of two exchangeable roles
+  a species is shown in. The occurrences are the same.
+- `explain` gives rough estimates, which tend to be low for tight patterns.
+- `generate` makes exactly the number of links asked for, and a seed always gives the same web. A
+  species that gets no link isn't in the file, so a sparse web has a few less than `--species`.
+- A web can have at most 4,294,967,295 species, as they're numbered in 32 bits.
