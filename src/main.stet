@@ -1,4 +1,4 @@
-// The command line, and all input and output.
+// The command line, and all output.
 import cli
 import io
 import system
@@ -7,6 +7,7 @@ import ./generate
 import ./names { TooManySpecies }
 import ./plan { Plan }
 import ./planner
+import ./reading
 import ./search
 import ./sketch { RoleId, Sketch }
 import ./web_file { NamedWeb }
@@ -60,7 +61,7 @@ fn report(exit_code: u8, message: Str) -> u8 {
 fn run(command: Command) {
   match command {
     :count(query) => print_count(prepare(query))
-    :list(query) => print_matches(prepare(query))
+    :list(query) => print_matches(prepare(query, keeps_names: true))
     :explain(query) => print_plan(prepare(query))
     :generate(recipe) => print_web(recipe)
   } catch io.Error(e) {
@@ -69,7 +70,7 @@ fn run(command: Command) {
 }
 
 // The web is read last, so that a slip in the command line is reported at once.
-fn prepare(query: Query) -> Job {
+fn prepare(query: Query, keeps_names: Bool = false) -> Job {
   sketch = Sketch.parse(query.sketch) catch e {
     fail Failure.bad_input("sketch, line {e.line}, column {e.column}: {e.message}")
   }
@@ -79,7 +80,7 @@ fn prepare(query: Query) -> Job {
     given_order = sketch.parse_order(names) else fail bad_order(sketch)
   }
 
-  loaded = load(query.web)
+  loaded = load(query.web, keeps_names)
   order = given_order else planner.best_order(loaded.web, sketch)
   Job { plan: Plan.new(sketch, order), loaded, sketch }
 }
@@ -92,8 +93,8 @@ fn role_names(sketch: Sketch, separator: Str) -> Text {
   sketch.roles.map(role => role.name).join(separator)
 }
 
-fn load(file: cli.FileOrDash) -> NamedWeb {
-  read_web(file) catch e {
+fn load(file: cli.FileOrDash, keeps_names: Bool) -> NamedWeb {
+  reading.read_web(file.path(), keeps_names) catch e {
     match e {
       web_file.BadLine(bad) =>
         fail Failure.bad_input("web, line {bad.number}: {bad.problem.message}")
@@ -101,12 +102,6 @@ fn load(file: cli.FileOrDash) -> NamedWeb {
       io.Error(error) => fail Failure.unreadable("{error}")
     }
   }
-}
-
-fn read_web(file: cli.FileOrDash) -> NamedWeb {
-  var loader = web_file.Loader.new()
-  io.reader_or_stdin(file.path()).each_line(line => loader.add_line(line))
-  loader.finish()
 }
 
 fn print_count(job: Job) {

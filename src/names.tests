@@ -1,19 +1,67 @@
-test "it numbers names as the built-in Map does" (batches: List<List<u8>>) {
-  var table = NameTable.new(), model = Map<Text, Int>(), batch = NameList.new()
-  for numbers in batches {
-    texts = numbers.map(number => "{number}")
-    batch.clear()
-    for text in texts { batch.push(text) }
-    expect table.number_all(batch).map(species => Int(species))
-      == texts.map(text => model.get_or_insert(text, model.size))
+// Looks the names up as one text, and then enrolls those that weren't found.
+fn NameTable.number_all(edit self, group: [Text]) -> List<Int> {
+  var text = List<u8>(), spans = List<(Int, Int)>()
+  for name in group {
+    spans.push((text.size, text.size + name.size))
+    text.extend("{name} ")
+  }
+
+  @number_mentions(text, spans.map(((start, end)) => Mention.of(text, start, end)))
+}
+
+fn NameTable.number_mentions(edit self, text: [u8], mentions: [Mention]) -> List<Int> {
+  var numbers = List<Species>(), strangers = Strangers.new()
+  for group in mentions.chunks(group_size) { @look_up(text, group, edit numbers, edit strangers) }
+
+  // A name that has a number is always found.
+  expect strangers.places.all(place => numbers[place] == nobody)
+  known = @names.count()
+  @enroll(strangers, edit numbers)
+  expect strangers.places.all(place => numbers[place] >= known)
+  numbers.map(species => Int(species))
+}
+
+fn expect_numbered_as_by_map(groups: [List<Text>]) {
+  var table = NameTable.new(), model = Map<Text, Int>()
+  for group in groups {
+    expect table.number_all(group) == group.map(name => model.get_or_insert(name, model.size))
   }
 
   expect table.names.count() == model.size
-  for text, number in model { expect table.names.name(number) == text.bytes }
+  for name, number in model { expect table.names.name(number) == name.bytes }
 }
 
-test "two names with the same hash stay apart, even past the last slot" {
+// The names have from 1 to 73 bytes, differ in one place or two, and may end outside ASCII.
+fn name_of(number: Int) -> Text {
+  "x".repeat(number % 37) + "{number % 3}" + "x".repeat(number % 5 * 8) + "é".repeat(number % 2)
+}
+
+test "it numbers names as the built-in Map does" (groups: List<List<u8>>) {
+  expect_numbered_as_by_map(groups.map(group => group.map(number => name_of(number))))
+}
+
+test "it does so while the table grows to several stretches" {
+  prefix = each("", "a long name ")
+  expect_numbered_as_by_map(List.filled_by(8, round => {
+    List.filled_by(3000, at => "{prefix}{at * (round + 1)}")
+  }))
+}
+
+test "names with the same hash stay apart, even past the last bucket" {
+  // Their home is the last bucket, in a table of any size up to 64.
+  key = List.filled_by(1000, at => hashed | (u64(at) << 32)).max_by(it => mixed(it, 0)) else hashed
+  expect home_of(key, 64) == 63
+
+  // Each name begins with all of the shorter ones.
+  text = "n".repeat(80)
+  mentions = List.filled_by(40, at => Mention { key, start: 0, end: 9 + at })
   var table = NameTable.new()
-  for name in ["a", "b", "c", "d", "e"] { _ = table.number(name, xxh.xxh64(name)) }
-  expect ["x", "y", "x", "y"].map(name => table.number(name, u64.max_value())) == [5, 6, 5, 6]
+  for count in [1, 7, 7, 20, 40, 40] {
+    expect table.number_mentions(text, mentions[..count].reversed()).sorted()
+      == List.filled_by(count, at => at)
+  }
+
+  for at, mention in mentions {
+    expect table.names.name(table.number_mentions(text, [mention])[0]).size == 9 + at
+  }
 }

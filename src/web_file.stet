@@ -1,12 +1,17 @@
 // The text of a food web, which has a line such as `Arctic cod -> ringed seal` for each link.
-import ./names { NameList, NameTable }
-import ./web { Link, Web }
-
-// So many names' cache lines fit in the cache together.
-const batch_size = 256
+//
+// It's loaded in rounds. Threads scan a piece of the text each, and look its names up without
+// changing the table. Then the names that they didn't find are numbered, in the order of the text.
+import masks
+import parallel
+import ./batch { Batch, entry_of }
+import ./names { Mention, NameList, NameTable, Strangers }
+import ./web { Species, Web }
 
 // A name that has only these needs no closer look.
-const ordinary = ascii_set_where(c => c is ' '..='~' and c is not '<' | '>' | '#')
+const ordinary = ascii_set_where(is_ordinary)
+
+inline fn is_ordinary(c: u8) -> Bool { (c -% ' ' <= '~' - ' ') & (c | 2 != '>') & (c != '#') }
 
 pub table Problem | message: Literal {
   no_arrow        | "expected a link, such as grass -> rabbit"
@@ -20,47 +25,138 @@ pub table Problem | message: Literal {
 pub data BadLine { number: Int, problem: Problem }
 
 // The species are numbered in the order of their first mention.
-pub type Loader {
-  table: NameTable,
-  links: List<Link> = [],
-  // The prey and then the predator of each link that has been read, but has no numbers yet.
-  waiting: NameList,
-  line_count: Int = 0,
-}
+pub type Loader { table: NameTable, batches: List<Batch> = [], line_count: Int = 0 }
 
 pub data NamedWeb { web: Web, names: NameList }
 
-pub fn Loader.new() -> Loader { Loader { table: NameTable.new(), waiting: NameList.new() } }
-
-pub fn Loader.add_line(edit self, line: [u8]) {
-  @line_count += 1
-  @read_link(line) catch problem { fail BadLine { number: @line_count, problem } }
-  if @waiting.count() >= batch_size { @number_waiting() }
+// What was in a piece of the text. If there's a problem, it's in the last line that's counted.
+pub type Scan {
+  // The prey and then the predator of each link.
+  numbers: List<Species>,
+  strangers: Strangers,
+  line_count: Int = 0,
+  problem: Problem? = none,
 }
 
-pub fn Loader.finish(take self) -> NamedWeb {
-  @number_waiting()
-  NamedWeb { web: Web.new(@table.names.count(), @links), names: @table.names }
-}
+pub fn Loader.new() -> Loader { Loader { table: NameTable.new() } }
 
-fn Loader.read_link(edit self, line: [u8]) {
-  text = line.trim()
-  if text.is_empty() or text.starts_with("#") { return }
-  (before, some(after)) = text.cut_bytes("->") else fail Problem.no_arrow
-  (prey, predator) = (before.trim(), after.trim())
-  check_name(prey)
-  check_name(predator)
-  @waiting.push(prey)
-  @waiting.push(predator)
-}
+// Scans some whole lines. The last needn't have a line break.
+pub simd fn Loader.scan(self, text: [u8]) -> Scan {
+  var scan = Scan { numbers: [], strangers: Strangers.new() }
+  scan.numbers.reserve(text.size / 8)
+  var mentions = [Mention { key: 0, start: 0, end: 0 }; names.group_size], at = 0, line_count = 0
+  while at < text.size {
+    var count = 0
+    while count < mentions.size - 1 and at < text.size {
+      line_count += 1
+      line = usual_line(text, at)
+        else (any_line(text, at) catch problem { return Scan { ..scan, line_count, problem } })
 
-fn Loader.number_waiting(edit self) {
-  numbers = @table.number_all(@waiting)
-  for at in 0..numbers.size by 2 {
-    @links.push(Link { prey: numbers[at], predator: numbers[at + 1] })
+      at = line.next
+      if line.prey_start == line.prey_end { continue }
+      prey = Mention.of(text, line.prey_start, line.prey_end)
+      predator = Mention.of(text, line.predator_start, line.predator_end)
+      @table.prefetch(prey.key)
+      @table.prefetch(predator.key)
+      (mentions[count], mentions[count + 1]) = (prey, predator)
+      count += 2
+    }
+
+    @table.look_up(text, mentions[..count], edit scan.numbers, edit scan.strangers)
   }
 
-  @waiting.clear()
+  Scan { ..scan, line_count }
+}
+
+// Adds the scans of the next pieces of the text.
+pub fn Loader.add(edit self, take scans: List<Scan>) {
+  for edit scan in scans {
+    @line_count += scan.line_count
+    if scan.problem is some(problem) { fail BadLine { number: @line_count, problem } }
+    @table.enroll(scan.strangers, edit scan.numbers)
+  }
+
+  species_count = @table.names.count()
+  @batches.append(parallel.map(scans, scan => {
+    numbers = scan.numbers[..]
+    Batch.pack(
+      species_count,
+      numbers.size / 2,
+      at => entry_of(numbers[2 * at], numbers[2 * at + 1]),
+    )
+  }))
+}
+
+// Only a list needs the names, so the others free them before the index is built.
+pub fn Loader.finish(take self, keeps_names: Bool) -> NamedWeb {
+  species_count = @table.names.count()
+  table = replace(edit @table, NameTable.new())
+  names = if keeps_names { table.into_names() } else { NameList.new() }
+  NamedWeb { web: Web.of_batches(species_count, take @batches), names }
+}
+
+// Where a line's names are, and where the next line starts. With no link, the names are empty.
+data Line { prey_start: Int, prey_end: Int, predator_start: Int, predator_end: Int, next: Int }
+
+// Reads a line of two ordinary names, with at most a space on each side of their arrow. Returns
+// none for any other, and near the end of the text.
+inline fn usual_line(text: [u8], start: Int) -> Line? {
+  if start + 130 > text.size { return none }
+  window = text[start..start + 130]
+  marks = marks_in(window[..64])
+  point = marks.trailing_zeros()
+  if point < 2 or point == 64 { return none }
+  var end = masks.clear_first_set_bit(marks).trailing_zeros()
+  if end == 64 { end += marks_in(window[64..128]).trailing_zeros() }
+
+  prey_end = point - 1 - Int(window[point - 2] == ' ')
+  predator_start = point + 1 + Int(window[point + 1] == ' ')
+  line_feed = end + Int(window[end] == '\r')
+  if prey_end == 0 or predator_start >= end { return none }
+  is_usual = window.load_le16(point - 1) == arrow
+    and window[line_feed] == '\n'
+    and window[0] != ' '
+    and window[predator_start] != ' '
+    and window[prey_end - 1] is not ' ' | '-'
+    and window[end - 1] is not ' ' | '-'
+  if not is_usual { return none }
+
+  Line {
+    prey_start: start,
+    prey_end: start + prey_end,
+    predator_start: start + predator_start,
+    predator_end: start + end,
+    next: start + line_feed + 1,
+  }
+}
+
+const arrow = "->".bytes.load_le16(0)
+
+// Returns a bit for each byte that isn't ordinary.
+inline fn marks_in(block: [u8]) -> u64 {
+  require block.size == 64
+
+  masks.bitmask_x64(at => not is_ordinary(block[at]))
+}
+
+fn any_line(text: [u8], start: Int) -> Line {
+  end = start + text[start..].find_or_end('\n')
+  (first, last) = trimmed(text, start, end)
+  if first == last or text[first] == '#' {
+    return Line { prey_start: 0, prey_end: 0, predator_start: 0, predator_end: 0, next: end + 1 }
+  }
+
+  dash = first + (text[first..last].find_bytes("->") else fail Problem.no_arrow)
+  (prey_start, prey_end) = trimmed(text, first, dash)
+  (predator_start, predator_end) = trimmed(text, dash + 2, last)
+  check_name(text[prey_start..prey_end])
+  check_name(text[predator_start..predator_end])
+  Line { prey_start, prey_end, predator_start, predator_end, next: end + 1 }
+}
+
+fn trimmed(text: [u8], start: Int, end: Int) -> (Int, Int) {
+  rest = text[start..end].trim_start()
+  (end - rest.size, end - rest.size + rest.trim_end().size)
 }
 
 // Refuses what's probably a mistake, such as the rest of a <-> or a -->, or a column of weights.

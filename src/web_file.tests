@@ -1,21 +1,15 @@
+import ./plain_file { contents_of }
+
 fn load(text: [u8]) -> NamedWeb {
   var loader = Loader.new()
-  for line in text.split('\n') { loader.add_line(line) }
-  loader.finish()
+  loader.add([loader.scan(text)])
+  loader.finish(keeps_names: true)
 }
 
 // Returns every link that was loaded, by name and in order.
 fn links_in(text: [u8]) -> List<Text> {
-  loaded = load(text)
-  name = List.filled_by(loaded.names.count(), number => loaded.names.name(number).utf8_lossy())
-  var links = loaded.web.cannibals.map(species => "{name[species]}>{name[species]}")
-  for prey in loaded.web.species_with(:predators) {
-    for predator in loaded.web.neighbors_of(prey, :predators) {
-      links.push("{name[prey]}>{name[predator]}")
-    }
-  }
-
-  links.sorted()
+  found = contents_of(load(text))
+  found.links.map(((prey, predator)) => "{found.names[prey]}>{found.names[predator]}").sorted()
 }
 
 test "names may have spaces, and comments, blank lines and repeats are passed over" {
@@ -60,8 +54,9 @@ test "the links that are written are the links that are read" (pairs: List<(Numb
   expect links_in(text) == expected.keys().sorted()
 }
 
-test "no link is lost between batches" {
-  size = each(batch_size / 2 - 1, batch_size / 2, batch_size / 2 + 1, 3 * batch_size)
+test "no link is lost between groups" {
+  full = names.group_size / 2
+  size = each(full - 1, full, full + 1, 6 * full)
   links = List.filled_by(size, at => "{at}>{at + 1}")
   expect links_in(links.join("\n").replace(">", "->")) == links.sorted()
 }
@@ -76,4 +71,48 @@ test "a damaged line is loaded or else refused by its number" (position: u8, byt
   }
 
   expect loaded.web.link_count() <= 1
+}
+
+// The quick way to read a line isn't used near the end of a text, so this adds a long comment.
+fn expect_read_the_plain_way(lines: [u8]) {
+  text = concat([lines, "\n", "#".repeat(140)])
+  expected = plain_file.load(text) catch bad {
+    expect load(text) fails BadLine(ours) and ours == bad
+    return
+  }
+
+  expect contents_of(load(text)) == expected
+}
+
+test "every line of up to 5 tricky pieces is read the plain way" {
+  set_time_limit(120s)
+  pieces: List<Text> = ["a", " ", "-", "->", "\r", "#"]
+  for length in 1..=5 {
+    for number in 0..pieces.size.pow(length) {
+      line = List.filled_by(length, at => pieces[number / pieces.size.pow(at) % pieces.size])
+      expect_read_the_plain_way(line.join(""))
+    }
+  }
+}
+
+type NameSize = Int where 1 <= it <= 70
+
+test "names of any size, with one byte damaged or none, are read the plain way" (
+  prey: NameSize,
+  predator: NameSize,
+  position: u8,
+  byte: u8,
+) {
+  line = "p".repeat(prey) + each(" -> ", "->", "  ->\t") + "q".repeat(predator) + each("\n", "\r\n")
+  var bytes = copy line.repeat(2).bytes
+  expect_read_the_plain_way(bytes)
+  bytes[Int(position) % line.size] = byte
+  expect_read_the_plain_way(bytes)
+}
+
+test "each byte is ordinary or not, as the plain way has it" {
+  for byte in 0..256 {
+    expect_read_the_plain_way(concat(["a", [u8(byte)], "b -> c"]))
+    expect_read_the_plain_way(concat(["a -> b", [u8(byte)], "c"]))
+  }
 }

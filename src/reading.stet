@@ -1,0 +1,120 @@
+// Cuts a web's file or stream into pieces of whole lines, and has all cores scan them.
+import cores
+import io
+import parallel
+import ./web_file { Loader, NamedWeb }
+
+// A piece is scanned while it's still in the cache of the core that read it.
+const largest_piece = 512 * 1024
+const smallest_piece = 8 * 1024
+const pieces_per_round = 16
+
+// Reads standard input if there's no path.
+pub fn read_web(path: Path?, keeps_names: Bool) -> NamedWeb {
+  var loader = Loader.new()
+  match regular_file(path) {
+    some(file) if file.size() > smallest_piece => read_file(file, edit loader)
+    some(file) => read_stream(file.reader(), edit loader)
+    none => read_stream(io.reader_or_stdin(path), edit loader)
+  }
+
+  loader.finish(keeps_names)
+}
+
+// Opens the input, if it can be read at any place.
+fn regular_file(path: Path?) -> io.File? {
+  name = path else return io.open_stdin()
+  stat = try (io.stat(name) catch _ { none })  // Opening it as a stream will say what's wrong.
+  if stat.kind is :file { io.open(name) } else { none }
+}
+
+// One thread handles each mention of a name that was new when its round began. So rounds start
+// small, and grow with what has been read.
+fn piece_size(bytes_read: Int) -> Int {
+  (bytes_read / (2 * pieces_per_round)).clamp(smallest_piece, largest_piece)
+}
+
+fn read_file(file: io.File, edit loader: Loader) {
+  size = file.size()
+  var at = 0
+  while at < size {
+    step = piece_size(at)
+    starts = List.filled_by(min(pieces_per_round, (size - at).ceil_div(step)), n => at + n * step)
+    loader.add(cores.map(starts, start => {
+      (bytes, first) = lines_starting_in(file, size, start, min(start + step, size))
+      loader.scan(bytes[first..])
+    }))
+
+    at += starts.size * step
+  }
+}
+
+// Reads the lines whose first bytes are in `start..end`, and returns where they begin in the bytes.
+fn lines_starting_in(file: io.File, size: Int, start: Int, end: Int) -> (List<u8>, Int) {
+  from = max(start - 1, 0)
+  var bytes = read_range(file, from, min(end + 256, size))
+  first = if start == 0 { mark_size(bytes) } else { bytes.find_or_end('\n') + 1 }
+  if from + first >= end { return ([], 0) }
+
+  var searched = end - 1 - from
+  loop {
+    if bytes[searched..].find('\n') is some(found) {
+      bytes.truncate(searched + found + 1)
+      return (bytes, first)
+    }
+
+    searched = bytes.size
+    if from + searched == size { return (bytes, first) }
+    bytes.append(read_range(file, from + searched, min(from + 2 * searched, size)))
+  }
+}
+
+// As with a Reader, it's an error if the file has become shorter since it was opened.
+fn read_range(file: io.File, start: Int, end: Int) -> List<u8> {
+  file.read_exact(start, end - start) else fail file.error(:busy)
+}
+
+fn read_stream(take reader: io.Reader, edit loader: Loader) {
+  var unfinished = List<u8>(), bytes_read = 0, has_ended = false
+  while not has_ended {
+    var pieces = List<List<u8>>()
+    (round_start, step) = (bytes_read, piece_size(bytes_read))
+    while not has_ended
+        and bytes_read - round_start <= min(round_start / 2, step * pieces_per_round) {
+      var piece = unfinished.take()
+      has_ended = not read_lines(edit reader, min(step, round_start), edit piece, edit unfinished)
+      if bytes_read == 0 { piece.remove_range(0, mark_size(piece)) }
+      bytes_read += piece.size
+      pieces.push(piece)
+    }
+
+    loader.add(parallel.map(pieces, piece => loader.scan(piece)))
+  }
+}
+
+// Adds to `piece` until it has `wanted` bytes or so and ends a line, and leaves what came after
+// that in `rest`. Returns false if the input ended first.
+fn read_lines(
+  edit reader: io.Reader,
+  wanted: Int,
+  edit piece: List<u8>,
+  edit rest: List<u8>,
+) -> Bool {
+  piece.reserve(wanted)
+  while reader.fill(1) > 0 {
+    chunk = reader.buffered()
+    last = if piece.size + chunk.size >= wanted { chunk.find_last('\n') } else { none }
+    cut = if last is some(at) { at + 1 } else { chunk.size }
+    piece.extend(chunk[..cut])
+    rest.extend(chunk[cut..])
+    reader.skip(chunk.size)
+    if last is not none { return true }
+  }
+
+  false
+}
+
+// Returns the size of the byte-order mark that a text begins with, or 0.
+fn mark_size(text: [u8]) -> Int {
+  if text.starts_with("\u{feff}") { 3 } else { 0 }
+}
