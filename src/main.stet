@@ -113,15 +113,19 @@ fn print_matches(job: Job) {
   io.with_stdout(add => {
     add("{role_names(job.sketch, "\t")}\n")
     var line = List<u8>()
-    search.each_match(job.loaded.web, job.plan, members => {
-      line.clear()
-      for at, species in members {
-        line.extend(job.loaded.names.name(species))
-        line.push(if at + 1 < members.size { '\t' } else { '\n' })
-      }
+    searcher = search.Searcher.new(job.loaded.web, job.plan)
+    depths = job.plan.depths_of_roles()
+    for part in searcher.parts() {
+      searcher.each_match(part, members => {
+        line.clear()
+        for role, depth in depths {
+          line.extend(job.loaded.names.name(members[depth]))
+          line.push(if role + 1 < members.size { '\t' } else { '\n' })
+        }
 
-      add(line)
-    })
+        add(line)
+      })
+    }
   })
 }
 

@@ -1,5 +1,5 @@
 // Turns a sketch and an order for its roles into the steps of a search, one for each role.
-import ./sketch { RoleId, Sketch }
+import ./sketch { Role, RoleId, Sketch }
 import ./symmetry
 import ./web { Side }
 
@@ -22,6 +22,8 @@ pub data Step {
   distinct_from: List<Depth>,
   // The fewest neighbors that the species needs on each side that has a later role.
   min_degrees: List<(Side, Int)>,
+  // The fewest species that its rows need in common, as later roles may have to be in them all too.
+  min_common: Int,
 }
 
 pub type Plan { pub readonly steps: List<Step> }
@@ -31,6 +33,13 @@ pub fn Plan.new(sketch: Sketch, order: [RoleId]) -> Plan {
 
   bounds = symmetry.lower_bounds(sketch, order)
   Plan { steps: List.filled_by(order.size, depth => step_at(sketch, order, bounds, depth)) }
+}
+
+// Returns the step that binds each role.
+pub fn Plan.depths_of_roles(self) -> List<Depth> {
+  var depths = List.filled(@steps.size, 0)
+  for depth, step in @steps { depths[step.role] = depth }
+  depths
 }
 
 fn step_at(sketch: Sketch, order: [RoleId], bounds: [Depth?], depth: Depth) -> Step {
@@ -54,7 +63,16 @@ fn step_at(sketch: Sketch, order: [RoleId], bounds: [Depth?], depth: Depth) -> S
   if sources.is_empty() { sources = open_sides.map(side => Source.species_with(side)) }
   min_degrees = open_sides.map(side => (side, role.neighbors(side).size))
 
-  Step { role: order[depth], sources, above: bounds[depth], distinct_from, min_degrees }
+  min_common =
+    order[depth..].count(other => has_links_of(sketch.roles[other], role, order[..depth]))
+  Step { role: order[depth], sources, above: bounds[depth], distinct_from, min_degrees, min_common }
+}
+
+// Returns whether a role has each arrow that a model has with some bound roles.
+fn has_links_of(role: Role, model: Role, bound: [RoleId]) -> Bool {
+  Side.all.all(side => {
+    model.neighbors(side).all(other => role.neighbors(side).has(other) or not bound.has(other))
+  })
 }
 
 // Returns whether a chain of lower bounds leads from one step down to another.

@@ -20,6 +20,13 @@ pub inline fn Rows.degree(self, species: Species) -> Int {
   end - start
 }
 
+// Starts fetching the first keys of a species' row. Prefetch its place in `starts` first.
+pub inline fn Rows.prefetch_row(self, species: Species) {
+  start = @starts.at(species)
+  @neighbors.prefetch(start)
+  @neighbors.prefetch(start + 7)
+}
+
 // A link from a species to itself is in neither direction's rows.
 pub data Index { forward: Rows, backward: Rows, self_linked: List<Species> }
 

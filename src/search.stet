@@ -1,189 +1,265 @@
 // Leapfrog triejoin: binds one species at a time, and backs up when a step's join runs out.
 import parallel
 import ./leapfrog { Cursor }
+import ./parts { Part, Share }
 import ./plan { Depth, Plan, Source, Step }
+import ./rows { Rows }
+import ./sieve { Sieve }
 import ./web { Side, Species, Web }
 
-// A count is split into many more parts than there are threads, since their times vary widely.
-const wanted_parts = 4096
+// A sieve reads a whole list, and a leapfrog doesn't. So it's used only on a list that's at most
+// this many times as long as the one that it was made from.
+const sieve_ratio = 16
 
-// One of `count` equal pieces of a list.
-data Share { number: Int = 0, count: Int = 1 }
+// How many candidates ahead a search fetches a row. It fetches the row's place twice as early.
+const lead = 12
 
-// The matches whose first species is in `firsts`, and whose second is in a share of its step's
-// first source. Only a hub is shared, as it may have most of the work by itself.
-data Part { firsts: Cursor, share: Share = Share {} }
+// What all the parts of a search share.
+pub type Searcher {
+  web: read Web,
+  steps: [Step],
+  // For each side, the species that have it, if a step after the first has to try them all.
+  species_with: List<List<Species>>,
+}
+
+pub fn Searcher.new(web: Web, plan: Plan) -> Searcher {
+  species_with = Side.all.map(side => {
+    is_used = plan.steps[1..].any(step => step.sources.has(:species_with(side)))
+    if is_used { web.species_with(side) } else { [] }
+  })
+
+  Searcher { web, steps: plan.steps, species_with }
+}
+
+pub fn Searcher.parts(self) -> List<Part> { parts.split(@web, may_share: @steps.size > 1) }
+
+// Calls `visit` with the species of each occurrence in a part, in the order of the plan's steps.
+pub fn Searcher.each_match<E>(self, part: Part, visit: fn([Species]) fails E) {
+  var search = Search.new(self, part, counted_from: none)
+  search.bind_first(part, visit)
+}
+
+// Returns the number of occurrences, using all cores. A loose pattern can have more than 2^63.
+pub fn count(web: Web, plan: Plan) -> i128 {
+  if plan.steps.size == 1 { return web.cannibals.size }
+  searcher = Searcher.new(web, plan)
+  parallel
+    .map(searcher.parts(), part => {
+      var search = Search.new(searcher, part, counted_from: plan.steps.size - 1)
+      search.bind_first(part, _ => {})
+      search.total
+    })
+    .sum()
+}
 
 // All that a search holds. Its size depends only on the plan.
 type Search {
   web: read Web,
   steps: [Step],
-  // For each step, a cursor for each source.
+  species_with: [List<Species>],
+  // The piece of the second step's first source that's searched.
+  share: Share,
+  // For each step, a cursor for each source, and a sieve for the first if it joins rows.
   cursors: List<List<Cursor>>,
-  // For each step, the lowest species that it has yet to try.
-  untried: List<Species>,
+  sieves: List<Sieve>,
   // For each step down to the current one, its species.
   bound: List<Species>,
-  // The piece of the second step's first source that's searched.
-  share: Share = Share {},
+  // In a count, the step whose species are added to `total`, and not bound.
+  counted_from: Depth?,
+  total: i128 = 0,
+  // The second step has prefetched the rows of its source's keys up to here.
+  fetched: Int = 0,
 }
 
-// Calls `visit` with each occurrence's species, in the order of the sketch's roles.
-pub fn each_match<E>(web: Web, plan: Plan, visit: fn([Species]) fails E) {
-  var search = Search.new(web, plan), by_role = List.filled(plan.steps.size, Species(0))
-  var depth = 0
-  while search.next_binding(edit depth, plan.steps.size - 1) {
-    for at, step in plan.steps { by_role[step.role] = search.bound[at] }
-    visit(by_role)
+fn Search.new(searcher: Searcher, part: Part, counted_from: Depth?) -> Search {
+  (web, steps) = (searcher.web, searcher.steps)
+  Search {
+    web,
+    steps,
+    species_with: searcher.species_with,
+    share: part.share,
+    cursors: steps.map(step => List<Cursor>.filled(step.sources.size, web.cannibals[..0])),
+    sieves: steps.map(step => Sieve.new(if joins_rows(step) { web.species_count } else { 0 })),
+    bound: List.filled(steps.size, 0),
+    counted_from,
   }
 }
 
-// Returns the number of occurrences, using all cores. A loose pattern can have more than 2^63.
-pub fn count(web: Web, plan: Plan) -> i128 {
-  var whole = Search.new(web, plan)
-  if plan.steps.size == 1 { return whole.count_last_step() }
-  parallel.map(split(web, whole.cursors[0][0]), part => count_part(web, plan, part)).sum()
-}
+inline fn joins_rows(step: Step) -> Bool { step.sources is [_, :neighbors(_, _), ..] }
 
-// Divides the first step's candidates into parts that have about as many links each.
-fn split(web: Web, candidates: Cursor) -> List<Part> {
-  from candidates
-
-  links_per_part = max((2 * web.link_count()).ceil_div(wanted_parts), 1)
-  var parts = List<Part>(), start = 0, links = 0
-  for at, species in candidates {
-    degree = Side.all.sum(side => web.neighbors_of(species, side).size)
-    links += degree
-    if degree > links_per_part {
-      parts.push(Part { firsts: candidates[start..at] })
-      shares = degree.ceil_div(links_per_part)
-      for number in 0..shares {
-        parts.push(Part { firsts: candidates[at..at + 1], share: Share { number, count: shares } })
-      }
-    } else if links >= links_per_part {
-      parts.push(Part { firsts: candidates[start..at + 1] })
-    } else {
-      continue
+fn Search.bind_first<E>(edit self, part: Part, visit: fn([Species]) fails E) {
+  step = @steps[0]
+  if step.sources is [:cannibals] {
+    cannibals = @web.cannibals[..]
+    for species in cannibals[leapfrog.seek(cannibals, Species(part.first))..] {
+      if species >= part.end { break }
+      @try_species(0, species, visit)
     }
-
-    start = at + 1
-    links = 0
+  } else {
+    for number in part.first..part.end { @try_species(0, Species(number), visit) }
   }
-
-  parts.push(Part { firsts: candidates[start..] })
-  parts
 }
 
-fn Share.piece_of(self, keys: Cursor) -> Cursor {
-  from keys
-
-  keys[keys.size * @number / @count..keys.size * (@number + 1) / @count]
+// Goes on with a species that's in all of its step's sources, if it passes the step's other tests.
+inline fn Search.try_species<E>(
+  edit self,
+  depth: Depth,
+  species: Species,
+  visit: fn([Species]) fails E,
+) {
+  step = @steps[depth]
+  if step.distinct_from.any(earlier => @bound[earlier] == species) { return }
+  if step.min_degrees.any(((side, fewest)) => @web.rows(side).degree(species) < fewest) { return }
+  @bound[depth] = species
+  @bind(depth + 1, visit)
 }
 
-fn count_part(web: Web, plan: Plan, part: Part) -> i128 {
-  var search = Search.new(web, plan)
-  search.cursors[0][0] = part.firsts
-  search.share = part.share
-
-  last = plan.steps.size - 1
-  var total: i128 = 0, depth = 0
-  while search.next_binding(edit depth, last - 1) {
-    search.open(last)
-    total += search.count_last_step()
+// Finds every way to bind the steps from `depth` on.
+simd fn Search.bind<E>(edit self, depth: Depth, visit: fn([Species]) fails E) {
+  if depth == @steps.size { return visit(@bound) }
+  step = @steps[depth]
+  lowest = if step.above is some(lower) { @bound[lower] + 1 } else { 0 }
+  if depth == @counted_from {
+    @total += @count_candidates(depth, lowest)
+  } else if step.sources is [:neighbors(of, side)] {
+    @bind_from_row(depth, of, side, lowest, visit)
+  } else {
+    var untried = lowest
+    is_sieved = @open(depth)
+    while @next_common(depth, untried, is_sieved) is some(species) {
+      @try_species(depth, species, visit)
+      untried = species + 1
+    }
   }
-
-  total
 }
 
-// Returns how many species the last step could take. With one source it needn't visit them, as all
-// of that list's will do, apart from those that have another role.
-inline fn Search.count_last_step(edit self) -> Int {
-  last = @steps.size - 1
-  if @cursors[last] is [keys] {
-    rest = keys[leapfrog.seek(keys, @untried[last])..]
-    return rest.size
-      - @steps[last].distinct_from.count(earlier => leapfrog.has(rest, @bound[earlier]))
+// Returns how many species a step could take. With one source it needn't visit them, as all of that
+// list's will do, apart from those that have another role.
+inline fn Search.count_candidates(edit self, depth: Depth, lowest: Species) -> Int {
+  is_sieved = @open(depth)
+  distinct_from = @steps[depth].distinct_from[..]
+  if @cursors[depth] is [keys] {
+    rest = keys[leapfrog.seek(keys, lowest)..]
+    return rest.size - distinct_from.count(earlier => leapfrog.has(rest, @bound[earlier]))
   }
 
-  var found = 0
-  while @advance(last) { found += 1 }
+  var found = 0, untried = lowest
+  while @next_common(depth, untried, is_sieved) is some(species) {
+    found += Int(distinct_from.all(earlier => @bound[earlier] != species))
+    untried = species + 1
+  }
+
   found
 }
 
-fn Search.new(web: Web, plan: Plan) -> Search {
-  var search = Search {
-    web,
-    steps: plan.steps,
-    cursors: plan.steps.map(step => List<Cursor>.filled(step.sources.size, web.cannibals[..0])),
-    untried: List.filled(plan.steps.size, 0),
-    bound: List.filled(plan.steps.size, 0),
-  }
-
-  search.open(0)
-  search
-}
-
-// Goes on from `depth` to the next way of binding every step down to `last`, and returns false if
-// there is none.
-inline fn Search.next_binding(edit self, edit depth: Depth, last: Depth) -> Bool {
-  loop {
-    if @advance(depth) {
-      @look_ahead(depth)
-      if depth == last { return true }
-
-      depth += 1
-      @open(depth)
-    } else {
-      if depth == 0 { return false }
-      depth -= 1
-    }
-  }
-}
-
-// A search mostly waits for memory, so this fetches the rows of the species that a step may take
-// next.
-inline fn Search.look_ahead(self, depth: Depth) {
-  coming = @cursors[depth][0]
-  if coming.get(2) is some(species) { @web.prefetch_neighbors(species) }
-  if coming.get(4) is some(species) { @web.prefetch_bounds(species) }
-}
-
-// Puts a step's cursors at the start of the lists that the earlier steps' species choose.
-inline fn Search.open(edit self, depth: Depth) {
+// Puts a step's cursors at the start of the lists that the earlier steps' species choose. Returns
+// whether to sieve the second list's keys by the first.
+inline fn Search.open(edit self, depth: Depth) -> Bool {
   step = @steps[depth]
-  for at, source in step.sources { @cursors[depth][at] = keys_of(@web, source, @bound) }
-  if depth == 1 and @share.count > 1 { @cursors[1][0] = @share.piece_of(@cursors[1][0]) }
-  if not step.min_degrees.is_empty() {
-    for species in @cursors[depth][0].first_items(4) { @web.prefetch_bounds(species) }
+  for at, source in step.sources {
+    @cursors[depth][at] = keys_of(@web, @species_with, source, @bound)
   }
 
-  @untried[depth] = if step.above is some(lower) { @bound[lower] + 1 } else { 0 }
+  first = @cursors[depth][0]
+  if depth == 1 {
+    (start, end) = @share.span(first.size)
+    @cursors[1][0] = first[start..end]
+  }
+
+  [:neighbors(of, _), :neighbors(_, _), ..] = step.sources else return false
+  @sieves[depth].offer(@bound[of], first, 1)
+  @sieves[depth].is_ready and @cursors[depth][1].size <= sieve_ratio * first.size
 }
 
-inline fn keys_of(web: Web, source: Source, bound: [Species]) -> Cursor {
-  from web
+inline fn keys_of(
+  web: Web,
+  species_with: [List<Species>],
+  source: Source,
+  bound: [Species],
+) -> Cursor {
+  from web, species_with
 
   match source {
     :neighbors(depth, side) => web.neighbors_of(bound[depth], side)
-    :species_with(side) => web.species_with(side)
+    :species_with(side) => species_with[Int(side)]
     :cannibals => web.cannibals
   }
 }
 
-// Binds a step to its next species, and returns false if there is none.
-inline fn Search.advance(edit self, depth: Depth) -> Bool {
-  while leapfrog.next_common(edit @cursors[depth], @untried[depth]) is some(species) {
-    @untried[depth] = species + 1
-    if @admits(@steps[depth], species) {
-      @bound[depth] = species
-      return true
-    }
-  }
-
-  false
+// Returns the lowest species from `lowest` on that's in all of a step's lists.
+inline fn Search.next_common(
+  edit self,
+  depth: Depth,
+  lowest: Species,
+  is_sieved: Bool,
+) -> Species? {
+  edit cursors = @cursors[depth][..]
+  if not is_sieved { return leapfrog.next_common(edit cursors, lowest) }
+  (keys, sieve) = (cursors[1], @sieves[depth])
+  at = try keys.find_where(key => sieve.may_have(key) & (key >= lowest))
+  cursors[1] = keys[at..]
+  leapfrog.next_common(edit cursors, keys[at])
 }
 
-inline fn Search.admits(self, step: Step, species: Species) -> Bool {
-  step.distinct_from.all(earlier => @bound[earlier] != species)
-    and step.min_degrees.all(((side, fewest)) => @web.neighbors_of(species, side).size >= fewest)
+// Binds a step whose only source is a row. A search of a sparse web spends most of its time here,
+// waiting for the rows of these species, and finding that the next step's join with them is empty.
+inline fn Search.bind_from_row<E>(
+  edit self,
+  depth: Depth,
+  of: Depth,
+  side: Side,
+  lowest: Species,
+  visit: fn([Species]) fails E,
+) {
+  (web, steps) = (@web, @steps)
+  keys = web.rows(side).neighbors[..]
+  var (start, end) = web.rows(side).starts.span(@bound[of])
+  if depth == 1 {
+    (from, to) = @share.span(end - start)
+    (start, end) = (start + from, start + to)
+  }
+
+  if lowest > 0 { start += leapfrog.seek(keys[start..end], lowest) }
+  [(open_side, _), ..] = steps[depth].min_degrees else {
+    for species in keys[start..end] { @try_species(depth, species, visit) }
+    return
+  }
+
+  // The next step may join a row of this step's species with one that stays the same.
+  next = steps[depth + 1]
+  var joined_side = open_side, longest_sieved = -1
+  if next.sources is [:neighbors(owner, fixed_side), .., :neighbors(newest, its_side)]
+      and newest == depth
+      and owner < depth {
+    fixed = web.neighbors_of(@bound[owner], fixed_side)
+    if fixed.size < next.min_common { return }
+    @sieves[depth + 1].offer(@bound[owner], fixed, end - start)
+    joined_side = its_side
+    if @sieves[depth + 1].is_ready { longest_sieved = sieve_ratio * fixed.size }
+  }
+
+  // The first step takes species in order, so the second's next rows follow this one.
+  joined = web.rows(joined_side)
+  coming = if depth == 1 { keys } else { keys[..end] }
+  if depth > 1 or start - @fetched > 4 * lead {
+    for species in coming[start..].first_items(2 * lead) { joined.starts.prefetch(species) }
+    for species in coming[start..].first_items(lead) { joined.prefetch_row(species) }
+  } else {
+    for at in @fetched..start { look_ahead(joined, coming, at) }
+  }
+
+  if depth == 1 { @fetched = end }
+  for at in start..end {
+    look_ahead(joined, coming, at)
+    (first, last) = joined.starts.span(keys[at])
+    if last - first > longest_sieved
+        or @sieves[depth + 1].count_in(joined.neighbors, first, last) >= next.min_common {
+      @try_species(depth, keys[at], visit)
+    }
+  }
+}
+
+inline fn look_ahead(rows: Rows, keys: [Species], at: Int) {
+  if keys.get(at + 2 * lead) is some(species) { rows.starts.prefetch(species) }
+  if keys.get(at + lead) is some(species) { rows.prefetch_row(species) }
 }

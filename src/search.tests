@@ -1,7 +1,17 @@
 import random
 import ./brute_force { Arrows }
 import ./helpers { arrangements, arrows_of_bits, drawing, web_of }
+import ./generate
+import ./plain_search
 import ./sketch { Sketch }
+
+// Calls `visit` with each occurrence's species, in the order of the sketch's roles.
+fn each_match<E>(web: Web, plan: Plan, visit: fn([Species]) fails E) {
+  searcher = Searcher.new(web, plan)
+  for part in searcher.parts() {
+    searcher.each_match(part, bound => visit(plan.depths_of_roles().map(depth => bound[depth])))
+  }
+}
 
 // Returns the links that each listed match uses, with a match that's listed twice there twice.
 fn listed(web: Web, sketch: Sketch, plan: Plan) -> List<Arrows> {
@@ -98,7 +108,7 @@ test "the search stops when its visitor fails" {
 
 test "a count that's split among threads misses no species and repeats none" {
   // Each species is eaten by the next two, round a ring, so each is at the bottom of one triangle.
-  size = 2 * wanted_parts + 1
+  size = 8 * parts.wanted_parts + 1
   links = List.filled_by(2 * size, at => (at / 2, (at / 2 + 1 + at % 2) % size))
   web = web_of(size, links)
   for order in arrangements(3, 3) {
@@ -108,17 +118,62 @@ test "a count that's split among threads misses no species and repeats none" {
 
 test "a hub is shared among threads, between the parts that have small species" {
   // Each species is eaten by the next and by the hub, which is in the middle of the numbers.
-  size = 3 * wanted_parts
+  size = 12 * parts.wanted_parts
   hub = size / 2
   others = List.filled_by(size + 1, species => species).filter(species => species != hub)
   links =
     List.filled_by(size - 1, at => (others[at], others[at + 1])) + others.map(prey => (prey, hub))
   web = web_of(size + 1, links)
-  expect split(web, web.species_with(:prey)).count(part => part.firsts == [Species(hub)]) > 100
+  expect parts.split(web, may_share: true).count(part => (part.first, part.end) == (hub, hub + 1))
+    > 100
 
   for order in arrangements(3, 3) {
     expect count(web, Plan.new(Sketch.parse("a -> b -> c, a -> c"), order)) == size - 1
   }
 
   expect count(web, Plan.new(Sketch.parse("a -> b <- c"), [1, 0, 2])) == size * (size - 1) / 2
+}
+
+const larger_patterns: List<Text> = [
+  "a -> b -> c, a -> c",
+  "a -> b -> c -> a",
+  "a -> b -> d, a -> c -> d",
+  "x <- a -> y, x <- b -> y",
+  "a -> b -> c -> d, a -> c, a -> d, b -> d",
+  "a -> b -> c -> d, a -> d",
+  "a -> b -> d, a -> c -> d, a -> d",
+  "a <-> b -> c, a -> c",
+  "a -> b -> c -> c, a -> c",
+]
+
+// Has hubs, and rows of many sizes. A dense one has mutual predation and cannibals too.
+fn generated_web(species_count: Int, link_count: Int, seed: Int) -> Web {
+  Web.new(species_count, generate.links(species_count, link_count, seed))
+}
+
+test "on larger webs, it lists just what the plain search does, in the same order" (
+  seed: u16,
+  order_number: u8,
+) {
+  (species_count, link_count) = each((200, 500), (20, 150))
+  web = generated_web(species_count, link_count, seed)
+  for text in larger_patterns {
+    sketch = Sketch.parse(text)
+    orders = arrangements(sketch.roles.size, sketch.roles.size)
+    order = orders[Int(order_number) % orders.size]
+    plan = Plan.new(sketch, order)
+
+    var found = List<List<Species>>()
+    each_match(web, plan, species => found.push(order.map(role => species[role])))
+    expect found == plain_search.matches(web, sketch, order)
+    expect count(web, plan) == found.size
+  }
+}
+
+test "species that share a cell of a sieve aren't taken for each other" {
+  far = 1 << 15
+  web = web_of(2 * far, [(0, 1), (0, 2), (1, 2 + far), (0, 3), (1, 3), (1 + far, 2)])
+  for order in arrangements(3, 3) {
+    expect count(web, Plan.new(Sketch.parse("a -> b -> c, a -> c"), order)) == 1
+  }
 }

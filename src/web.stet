@@ -20,8 +20,6 @@ pub type Web {
   pub readonly cannibals: List<Species>,
   prey: Rows,
   predators: Rows,
-  with_prey: List<Species>,
-  with_predators: List<Species>,
 }
 
 // The links may come in any order, and one that's repeated counts once.
@@ -34,25 +32,20 @@ pub fn Web.new(species_count: Size, links: [Link]) -> Web {
 // In each batch, an entry's row is the prey, and its neighbor the predator.
 pub fn Web.of_batches(species_count: Size, take batches: List<Batch>) -> Web {
   rows.Index { forward, backward, self_linked } = rows.index(species_count, batches)
-  Web {
-    species_count,
-    cannibals: self_linked,
-    with_prey: species_with_rows(backward, species_count),
-    with_predators: species_with_rows(forward, species_count),
-    prey: backward,
-    predators: forward,
-  }
+  Web { species_count, cannibals: self_linked, prey: backward, predators: forward }
 }
 
 // Returns the number of links between two different species.
 pub fn Web.link_count(self) -> Int { @prey.neighbors.size }
 
 // Returns the first level of a trie: the species that have a neighbor on this side.
-pub fn Web.species_with(self, side: Side) -> [Species] {
-  match side {
-    :prey => @with_prey
-    :predators => @with_predators
+pub fn Web.species_with(self, side: Side) -> List<Species> {
+  var found = List<Species>()
+  for number in 0..@species_count {
+    if @rows(side).degree(Species(number)) > 0 { found.push(Species(number)) }
   }
+
+  found
 }
 
 pub inline fn Web.rows(self, side: Side) -> read Rows {
@@ -65,23 +58,4 @@ pub inline fn Web.rows(self, side: Side) -> read Rows {
 // Returns the second level of a trie: the prey or the predators of one species.
 pub inline fn Web.neighbors_of(self, species: Species, side: Side) -> [Species] {
   @rows(side).of(species)
-}
-
-// Starts fetching the places of a species' rows.
-pub inline fn Web.prefetch_bounds(self, species: Species) {
-  for side in Side.all { @rows(side).starts.prefetch(species) }
-}
-
-// Starts fetching a species' neighbors. Fetch their places first.
-pub inline fn Web.prefetch_neighbors(self, species: Species) {
-  for side in Side.all { @neighbors_of(species, side).prefetch(0) }
-}
-
-fn species_with_rows(rows: Rows, species_count: Size) -> List<Species> {
-  var found = List<Species>()
-  for number in 0..species_count {
-    if rows.degree(Species(number)) > 0 { found.push(Species(number)) }
-  }
-
-  found
 }
