@@ -8,7 +8,8 @@
 // underestimated.
 //
 // Every amount is a natural logarithm, since a loose pattern's can be too large for a float.
-import ./leapfrog
+import parallel
+import ./parts { Share }
 import ./sketch { Role, RoleId, Sketch }
 import ./web { Side, Species, Web }
 
@@ -16,7 +17,7 @@ import ./web { Side, Species, Web }
 const seeks_per_open = 8.0
 
 // The degrees of a species, or the least that a role needs.
-data Degrees { prey: Int, predators: Int, is_cannibal: Bool }
+data Degrees { prey: Int, predators: Int, is_cannibal: Bool = false }
 
 pub type Estimator {
   sketch: read Sketch,
@@ -31,17 +32,54 @@ pub type Estimator {
 pub data Growth { log_matches: F64, log_seeks: F64 }
 
 pub fn Estimator.new(web: Web, sketch: Sketch) -> Estimator {
+  Estimator { sketch, log_links: F64(max(web.link_count(), 1)).ln(), census: census_of(web) }
+}
+
+// Most species have fewer prey and predators than this, and are counted without a Map.
+const few = 64
+
+fn census_of(web: Web) -> Map<Degrees, Int> {
+  part_count = min(web.species_count.ceil_div(10_000), 16)
   var census = Map<Degrees, Int>()
-  for number in 0..web.species_count {
-    species = Species(number)
-    census.increment(Degrees {
-      prey: web.neighbors_of(species, :prey).size,
-      predators: web.neighbors_of(species, :predators).size,
-      is_cannibal: leapfrog.has(web.cannibals, species),
-    })
+  for counts in parallel.filled_by(part_count, number => {
+    (first, end) = Share { number, count: part_count }.span(web.species_count)
+    count_degrees(web, first, end)
+  }) {
+    for degrees, count in counts { census.get_or_insert(degrees, 0) += count }
   }
 
-  Estimator { sketch, log_links: F64(max(web.link_count(), 1)).ln(), census }
+  for species in web.cannibals {
+    degrees = degrees_of(web, species)
+    census[degrees] -= 1
+    census.increment(Degrees { ..degrees, is_cannibal: true })
+  }
+
+  census.retain((_, count) => count > 0)
+  census
+}
+
+fn count_degrees(web: Web, first: Int, end: Int) -> Map<Degrees, Int> {
+  var counts = Map<Degrees, Int>(), common = List.filled(few * few, u32(0))
+  for number in first..end {
+    degrees = degrees_of(web, Species(number))
+    if max(degrees.prey, degrees.predators) < few {
+      common[degrees.prey * few + degrees.predators] += 1
+    } else {
+      counts.increment(degrees)
+    }
+  }
+
+  for cell, count in common {
+    if count > 0 {
+      counts[Degrees { prey: cell / few, predators: cell % few }] = count
+    }
+  }
+
+  counts
+}
+
+inline fn degrees_of(web: Web, species: Species) -> Degrees {
+  Degrees { prey: web.rows(:prey).degree(species), predators: web.rows(:predators).degree(species) }
 }
 
 // Estimates the step that binds a role, once those that are marked in `is_bound` have been bound.
@@ -96,16 +134,24 @@ fn Estimator.log_ways(edit self, role: Role, prey: Int, predators: Int) -> F64 {
 
   if @known_ways.get((needed, prey, predators)) is some(known) { return known }
 
-  var total: F64? = none
+  // Logarithms are slow, so only a term that's too large for a plain sum is added as one.
+  var plain_total = 0.0, log_total: F64? = none
   for degrees, species_count in @census {
     if not degrees.meets(needed) { continue }
-    ways = F64(species_count).ln()
+    ways = F64(species_count) * choices(degrees.prey, prey) * choices(degrees.predators, predators)
+    if ways < 1e290 {
+      plain_total += ways
+      continue
+    }
+
+    log_term = F64(species_count).ln()
       + log_choices(degrees.prey, prey)
       + log_choices(degrees.predators, predators)
-    total = if total is some(so_far) { log_add(so_far, ways) } else { ways }
+    log_total = if log_total is some(so_far) { log_add(so_far, log_term) } else { log_term }
   }
 
-  answer = total else F64(0.5).ln()
+  log_plain = max(plain_total, 0.5).ln()
+  answer = if log_total is some(large) { log_add(large, log_plain) } else { log_plain }
   @known_ways[(needed, prey, predators)] = answer
   answer
 }
@@ -117,6 +163,12 @@ fn Degrees.meets(self, needed: Degrees) -> Bool {
 }
 
 // Returns the number of ways to choose `chosen` of `count` things in order.
+fn choices(count: Int, chosen: Int) -> F64 {
+  var product = 1.0
+  for taken in 0..chosen { product *= F64(count - taken) }
+  product
+}
+
 fn log_choices(count: Int, chosen: Int) -> F64 {
   var total = 0.0
   for taken in 0..chosen { total += F64(count - taken).ln() }

@@ -1,4 +1,5 @@
-import ./helpers { web_of }
+import ./generate
+import ./helpers { drawing, web_of }
 
 // Species 0 has four predators, and species 1 has two.
 const links: List<(Int, Int)> = [(0, 1), (0, 2), (0, 3), (0, 4), (1, 2), (1, 5), (5, 5)]
@@ -27,3 +28,27 @@ test "the estimate is exact where the degrees decide the answer" {
 
 expect log_add(F64(2).ln(), F64(3).ln()).exp().to_fixed(6) == "5.000000"
 expect log_add(5000.0, 1.0) == 5000.0
+
+test "the census is what counting one species at a time gives" {
+  (species_count, link_count) = each((0, 0), (100, 5000), (25_000, 30_000))
+  made = if species_count == 0 { [] } else { generate.links(species_count, link_count, 1) }
+  web = Web.new(species_count, made)
+  var expected = Map<Degrees, Int>()
+  for number in 0..species_count {
+    species = Species(number)
+    expected.increment(Degrees {
+      prey: web.neighbors_of(species, :prey).size,
+      predators: web.neighbors_of(species, :predators).size,
+      is_cannibal: web.cannibals.has(species),
+    })
+  }
+
+  expect census_of(web) == expected
+}
+
+test "an amount that's too large for a float is still estimated" {
+  star = List.filled_by(200, leaf => (0, leaf + 1))
+  sketch = Sketch.parse(drawing(star))
+  var estimator = Estimator.new(web_of(201, star), sketch)
+  expect estimator.log_ways(sketch.roles[0], 0, 200).to_fixed(3) == "863.232"  // ln(200!)
+}
