@@ -16,6 +16,9 @@ import ./web { Side, Species, Web }
 // Opening a list tends to miss the cache, so it costs about as much as this many seeks.
 const seeks_per_open = 8.0
 
+// Keys that are read in a row, to sieve or mark them, take much less time than seeks.
+const sieved_per_seek = 4.0
+
 // The degrees of a species, or the least that a role needs.
 data Degrees { prey: Int, predators: Int, is_cannibal: Bool = false }
 
@@ -83,32 +86,73 @@ inline fn degrees_of(web: Web, species: Species) -> Degrees {
 }
 
 // Estimates the step that binds a role, once those that are marked in `is_bound` have been bound.
-pub fn Estimator.growth(edit self, is_bound: [Bool], id: RoleId) -> Growth {
+// `newest` is the last of those.
+pub fn Estimator.growth(edit self, is_bound: [Bool], id: RoleId, newest: RoleId? = none) -> Growth {
   role = @sketch.roles[id]
 
   // The expected length of each list that the step joins.
-  var log_lengths = List<F64>()
-  for other in role.prey {
-    if is_bound[other] { log_lengths.push(@log_length(is_bound, other, :predators)) }
-  }
-
-  for other in role.predators {
-    if is_bound[other] { log_lengths.push(@log_length(is_bound, other, :prey)) }
+  var log_lengths = List<F64>(), log_sieved = F64.infinity()
+  for side in Side.all {
+    for other in role.neighbors(side) {
+      if not is_bound[other] { continue }
+      log_length = @log_length(is_bound, other, side.opposite())
+      log_lengths.push(log_length)
+      if other == newest { log_sieved = log_length }
+    }
   }
 
   (prey, predators) = bound_neighbors(role, is_bound)
   log_ways = @log_ways(role, prey, predators)
   lists = F64(log_lengths.size)
 
-  // A join takes about as long as its shortest list, and a count doesn't visit a last step's only
-  // one.
-  is_only_measured =
-    log_lengths.size == 1 and not role.is_cannibal and is_bound.count(it => not it) == 1
-  visits = if is_only_measured { 0.0 } else { (log_lengths.min_by(it => it) else log_ways).exp() }
+  // A join seeks about as often as its shortest list has keys, and further in a longer list. Or it
+  // sieves the newest role's row. A count doesn't visit a last step's only list.
+  shortest = log_lengths.min_by(it => it) else log_ways
+  visits = if log_lengths.size >= 2 {
+    longest = log_lengths.max_by(it => it) else shortest
+    min(shortest.exp() * (1.0 + longest - shortest), log_sieved.exp() / sieved_per_seek)
+  } else if lists == 1.0 and not role.is_cannibal and is_bound.count(it => not it) == 1 {
+    0.0
+  } else {
+    shortest.exp()
+  }
+
   Growth {
     log_matches: log_ways + log_lengths.sum() - lists * @log_links,
     log_seeks: (max(lists, 1.0) * (seeks_per_open + visits)).ln(),
   }
+}
+
+// Estimates three steps: one that binds a role to the species that are met twice from a bound role,
+// and one for each of two go-betweens.
+pub fn Estimator.loop_growth(
+  edit self,
+  is_bound: [Bool],
+  id: RoleId,
+  first: RoleId,
+  second: RoleId,
+) -> Growth {
+  log_rows = @log_matches_of(is_bound, [first])
+  log_keys = @log_matches_of(is_bound, [first, id])
+  log_matches = @log_matches_of(is_bound, [first, id, second])
+  log_candidates = min(min(log_keys, log_matches) - F64(2).ln(), @log_matches_of(is_bound, [id]))
+
+  var with_both = copy is_bound
+  with_both[id] = true
+  log_finding = log_add(log_rows + seeks_per_open.ln(), log_keys - sieved_per_seek.ln())
+  log_joining = log_candidates + @growth(with_both, first).log_seeks
+  Growth { log_matches, log_seeks: log_add(log_finding, log_joining) }
+}
+
+// Returns how many times as many partial matches there are once some more roles have been bound.
+pub fn Estimator.log_matches_of(edit self, is_bound: [Bool], more: [RoleId]) -> F64 {
+  var bound = copy is_bound, total = 0.0
+  for id in more {
+    total += @growth(bound, id).log_matches
+    bound[id] = true
+  }
+
+  total
 }
 
 // Returns the expected number of neighbors that a bound role's species has left on one side.

@@ -1,7 +1,7 @@
 // Describes a plan to the person who drew the sketch.
 import ./estimate { Estimator }
 import ./plan { Plan, Source, Step }
-import ./sketch { Sketch }
+import ./sketch { RoleId, Sketch }
 import ./web { Web }
 
 pub fn describe(web: Web, sketch: Sketch, plan: Plan) -> Text {
@@ -27,6 +27,8 @@ fn source_text(source: Source, names: [Text]) -> Text {
   match source {
     :neighbors(depth, side) => "the {side.name} of {names[depth]}"
     :species_with(side) => "the species with {side.name}"
+    :met_twice(depth, route) =>
+      "the {route.second.name} of two or more {route.first.name} of {names[depth]}"
     :cannibals => "the cannibals"
   }
 }
@@ -54,9 +56,18 @@ fn log_matches_after_each_step(web: Web, sketch: Sketch, plan: Plan) -> List<F64
 
   // A step whose species has to be the lowest of n steps' leaves one match in n.
   var lowest_of = List.filled(plan.steps.size, 1)
+  var go_betweens = List<RoleId>()
   for step in plan.steps {
     log_matches += estimator.growth(is_bound, step.role).log_matches
     is_bound[step.role] = true
+
+    // Such a step takes only species that its go-betweens can be bound for.
+    if step.sources is [:met_twice(of, route)] {
+      go_betweens = copy sketch.go_betweens(plan.steps[of].role, route, step.role)[..2]
+    }
+
+    go_betweens.retain(id => not is_bound[id])
+    log_kept = min(estimator.log_matches_of(is_bound, go_betweens), 0.0)
 
     var below = step.above
     while below is some(depth) {
@@ -64,7 +75,7 @@ fn log_matches_after_each_step(web: Web, sketch: Sketch, plan: Plan) -> List<F64
       below = plan.steps[depth].above
     }
 
-    estimates.push(log_matches - lowest_of.sum(n => F64(n).ln()))
+    estimates.push(log_matches + log_kept - lowest_of.sum(n => F64(n).ln()))
   }
 
   estimates

@@ -1,5 +1,5 @@
 // Turns a sketch and an order for its roles into the steps of a search, one for each role.
-import ./sketch { Role, RoleId, Sketch }
+import ./sketch { Role, RoleId, Route, Sketch }
 import ./symmetry
 import ./web { Side }
 
@@ -10,6 +10,7 @@ pub type Depth = Int
 pub type Source =
   | neighbors(of: Depth, side: Side)  // the prey or the predators of an earlier step's species
   | species_with(Side)
+  | met_twice(of: Depth, Route)  // those that two or more routes lead to from an earlier species
   | cannibals
 
 pub data Step {
@@ -35,6 +36,15 @@ pub fn Plan.new(sketch: Sketch, order: [RoleId]) -> Plan {
   Plan { steps: List.filled_by(order.size, depth => step_at(sketch, order, bounds, depth)) }
 }
 
+// Returns whether it ends with two more steps that choose from the same species, the second above
+// the first. Then n candidates make n(n - 1) / 2 matches.
+pub fn Plan.ends_with_pair(self) -> Bool {
+  [_, .., first, second] = @steps else return false
+  second.above == @steps.size - 2
+    and second.sources == first.sources
+    and second.distinct_from == first.distinct_from
+}
+
 // Returns the step that binds each role.
 pub fn Plan.depths_of_roles(self) -> List<Depth> {
   var depths = List.filled(@steps.size, 0)
@@ -55,6 +65,11 @@ fn step_at(sketch: Sketch, order: [RoleId], bounds: [Depth?], depth: Depth) -> S
   }
 
   if role.is_cannibal { sources.push(:cannibals) }
+  for earlier, other in reverse order[..depth] {
+    if sources.is_empty() and sketch.double_route(other, order[depth]) is some(route) {
+      sources.push(:met_twice(earlier, route))
+    }
+  }
 
   // Each arrow to a later role calls for the first level of a trie. But those lists are long, so if
   // there's any other source, it's quicker to look up the degree of each species that it gives.

@@ -1,10 +1,10 @@
 // Chooses the order in which to bind a sketch's roles.
 //
-// What a step costs depends on which roles are bound before it, and not on their order. So this
-// grows orders a role at a time, and keeps only the cheapest for each set of roles. A large sketch
-// has too many sets, and then only the most promising are kept.
-import ./estimate { Estimator, log_add }
-import ./sketch { RoleId, Sketch }
+// What a step costs depends on which roles are bound before it, and much less on their order. So
+// this grows orders a role or a loop at a time, and keeps only the cheapest for each set of roles.
+// A large sketch has too many sets, and then only the most promising are kept.
+import ./estimate { Estimator, Growth, log_add }
+import ./sketch { Role, RoleId, Sketch }
 import ./web { Web }
 
 // Planning takes time in proportion to this. It's enough to keep every set of up to 12 roles.
@@ -14,52 +14,88 @@ const effort = 140_000
 // them.
 data Draft { order: List<RoleId>, is_bound: List<Bool>, log_matches: F64, log_seeks: F64 }
 
+// Two roles with two go-betweens on one route, like the two ends of a diamond.
+data Loop { from: RoleId, to: RoleId, first: RoleId, second: RoleId }
+
+// The cheapest draft for each set of roles. Both orders of the first two are kept, since the second
+// one's rows are those that get sieved.
+type Cheapest = Map<(List<Bool>, RoleId?), Draft>
+
 pub fn best_order(web: Web, sketch: Sketch) -> List<RoleId> {
   role_count = sketch.roles.size
+  loops = loops_of(sketch)
   var estimator = Estimator.new(web, sketch)
+  var by_size = List.filled(role_count + 1, Cheapest())
   var drafts: List<Draft> = [
     Draft { order: [], is_bound: List.filled(role_count, false), log_matches: 0.0, log_seeks: 0.0 },
   ]
 
-  for _ in 0..role_count {
-    var cheapest = Map<List<Bool>, Draft>()
+  for size in 1..=role_count {
     for draft in drafts {
       for role in next_roles(sketch, draft.is_bound) {
-        longer = draft.extended(edit estimator, role)
-        if cheapest.get(longer.is_bound) is some(rival) and rival.log_seeks <= longer.log_seeks {
-          continue
-        }
+        growth = estimator.growth(draft.is_bound, role, newest: draft.order.last())
+        keep_if_cheapest(edit by_size[size], draft.extended([role], growth))
+      }
 
-        cheapest[longer.is_bound] = longer
+      for Loop { to, first, second, .. } in loops.filter(
+        it => it.is_ready(sketch, draft.is_bound)
+      ) {
+        growth = estimator.loop_growth(draft.is_bound, to, first, second)
+        keep_if_cheapest(edit by_size[size + 2], draft.extended([to, first, second], growth))
       }
     }
 
     // Each partial match will cost the next step something too.
-    drafts = cheapest.values().sorted_by(draft => log_add(draft.log_seeks, draft.log_matches))
+    drafts = replace(edit by_size[size], Cheapest()).values()
+    drafts.sort_by(draft => log_add(draft.log_seeks, draft.log_matches))
     drafts.truncate(max(effort / (role_count * role_count), 1))
   }
 
   drafts[0].order
 }
 
+fn keep_if_cheapest(edit cheapest: Cheapest, take draft: Draft) {
+  key = (draft.is_bound, if draft.order.size == 2 { some(draft.order[0]) } else { none })
+  if cheapest.get(key) is some(rival) and rival.log_seeks <= draft.log_seeks { return }
+  cheapest[key] = draft
+}
+
+fn loops_of(sketch: Sketch) -> List<Loop> {
+  var loops = List<Loop>()
+  for from in 0..sketch.roles.size {
+    for to, role in sketch.roles {
+      if to != from and not role.is_cannibal and sketch.double_route(from, to) is some(route) {
+        between = sketch.go_betweens(from, route, to)
+        loops.push(Loop { from, to, first: between[0], second: between[1] })
+      }
+    }
+  }
+
+  loops
+}
+
+// Returns whether a plan would now look for its far end among the species that are met twice.
+fn Loop.is_ready(self, sketch: Sketch, is_bound: [Bool]) -> Bool {
+  is_bound[@from] and not is_bound[@to] and not has_bound_neighbor(sketch.roles[@to], is_bound)
+}
+
+fn has_bound_neighbor(role: Role, is_bound: [Bool]) -> Bool {
+  role.prey.any(other => is_bound[other]) or role.predators.any(other => is_bound[other])
+}
+
 // Returns the unbound roles that have an arrow to a bound one, or if there is none, all of them.
 // Any other would pair each partial match with each of its candidates.
 fn next_roles(sketch: Sketch, is_bound: [Bool]) -> List<RoleId> {
   unbound = List.filled_by(is_bound.size, id => id).filter(id => not is_bound[id])
-  linked = unbound.filter(id => {
-    role = sketch.roles[id]
-    role.prey.any(other => is_bound[other]) or role.predators.any(other => is_bound[other])
-  })
-
+  linked = unbound.filter(id => has_bound_neighbor(sketch.roles[id], is_bound))
   if linked.is_empty() { unbound } else { linked }
 }
 
-fn Draft.extended(self, edit estimator: Estimator, role: RoleId) -> Draft {
-  growth = estimator.growth(@is_bound, role)
+fn Draft.extended(self, roles: [RoleId], growth: Growth) -> Draft {
   var is_bound = copy @is_bound
-  is_bound[role] = true
+  for role in roles { is_bound[role] = true }
   Draft {
-    order: @order + [role],
+    order: @order + roles,
     is_bound,
     log_matches: @log_matches + growth.log_matches,
     log_seeks: log_add(@log_seeks, @log_matches + growth.log_seeks),

@@ -27,6 +27,13 @@ pub inline fn Rows.prefetch_row(self, species: Species) {
   @neighbors.prefetch(start + 7)
 }
 
+// Starts fetching the last keys of a species' row.
+pub inline fn Rows.prefetch_row_end(self, species: Species) {
+  end = @starts.at(Int(species) + 1)
+  @neighbors.prefetch(end - 16)
+  @neighbors.prefetch(end)
+}
+
 // A link from a species to itself is in neither direction's rows.
 pub data Index { forward: Rows, backward: Rows, self_linked: List<Species> }
 

@@ -1,10 +1,12 @@
 // Leapfrog triejoin: binds one species at a time, and backs up when a step's join runs out.
 import parallel
 import ./leapfrog { Cursor }
+import ./meetings { Meetings }
 import ./parts { Part, Share }
 import ./plan { Depth, Plan, Source, Step }
 import ./rows { Rows }
 import ./sieve { Sieve }
+import ./sketch { Route }
 import ./web { Side, Species, Web }
 
 // A sieve reads a whole list, and a leapfrog doesn't. So it's used only on a list that's at most
@@ -43,16 +45,19 @@ pub fn Searcher.each_match<E>(self, part: Part, visit: fn([Species]) fails E) {
 pub fn count(web: Web, plan: Plan) -> i128 {
   if plan.steps.size == 1 { return web.cannibals.size }
   searcher = Searcher.new(web, plan)
-  parallel
-    .map(searcher.parts(), part => {
-      var search = Search.new(searcher, part, counted_from: plan.steps.size - 1)
-      search.bind_first(part, _ => {})
-      search.total
-    })
-    .sum()
+  counted_from = plan.steps.size - if plan.ends_with_pair() { 2 } else { 1 }
+
+  // A step that's counted needs all of its candidates at once.
+  totals = parallel.map(parts.split(web, may_share: counted_from > 1), part => {
+    var search = Search.new(searcher, part, counted_from)
+    search.bind_first(part, _ => {})
+    search.total
+  })
+
+  totals.sum()
 }
 
-// All that a search holds. Its size depends only on the plan.
+// All that a search holds. Its size doesn't depend on what it finds.
 type Search {
   web: read Web,
   steps: [Step],
@@ -62,9 +67,10 @@ type Search {
   // For each step, a cursor for each source, and a sieve for the first if it joins rows.
   cursors: List<List<Cursor>>,
   sieves: List<Sieve>,
+  meetings: List<Meetings>,
   // For each step down to the current one, its species.
   bound: List<Species>,
-  // In a count, the step whose species are added to `total`, and not bound.
+  // In a count, the last step or pair of steps, whose matches are added to `total` and not bound.
   counted_from: Depth?,
   total: i128 = 0,
   // The second step has prefetched the rows of its source's keys up to here.
@@ -80,6 +86,9 @@ fn Search.new(searcher: Searcher, part: Part, counted_from: Depth?) -> Search {
     share: part.share,
     cursors: steps.map(step => List<Cursor>.filled(step.sources.size, web.cannibals[..0])),
     sieves: steps.map(step => Sieve.new(if joins_rows(step) { web.species_count } else { 0 })),
+    meetings: steps.map(step => {
+      Meetings.new(if step.sources is [:met_twice(_, _)] { web.species_count } else { 0 })
+    }),
     bound: List.filled(steps.size, 0),
     counted_from,
   }
@@ -120,7 +129,10 @@ simd fn Search.bind<E>(edit self, depth: Depth, visit: fn([Species]) fails E) {
   step = @steps[depth]
   lowest = if step.above is some(lower) { @bound[lower] + 1 } else { 0 }
   if depth == @counted_from {
-    @total += @count_candidates(depth, lowest)
+    found = i128(@count_candidates(depth, lowest))
+    @total += if depth + 1 == @steps.size { found } else { (found * (found - 1)) >> 1 }
+  } else if step.sources is [:met_twice(of, route)] {
+    @bind_met_twice(depth, of, route, lowest, visit)
   } else if step.sources is [:neighbors(of, side)] {
     @bind_from_row(depth, of, side, lowest, visit)
   } else {
@@ -183,6 +195,7 @@ inline fn keys_of(
     :neighbors(depth, side) => web.neighbors_of(bound[depth], side)
     :species_with(side) => species_with[Int(side)]
     :cannibals => web.cannibals
+    :met_twice(_, _) => panic("such a step has no other source, and isn't among the last two")
   }
 }
 
@@ -238,17 +251,8 @@ inline fn Search.bind_from_row<E>(
     if @sieves[depth + 1].is_ready { longest_sieved = sieve_ratio * fixed.size }
   }
 
-  // The first step takes species in order, so the second's next rows follow this one.
   joined = web.rows(joined_side)
-  coming = if depth == 1 { keys } else { keys[..end] }
-  if depth > 1 or start - @fetched > 4 * lead {
-    for species in coming[start..].first_items(2 * lead) { joined.starts.prefetch(species) }
-    for species in coming[start..].first_items(lead) { joined.prefetch_row(species) }
-  } else {
-    for at in @fetched..start { look_ahead(joined, coming, at) }
-  }
-
-  if depth == 1 { @fetched = end }
+  coming = @start_fetching(depth, joined, keys, start, end)
   for at in start..end {
     look_ahead(joined, coming, at)
     (first, last) = joined.starts.span(keys[at])
@@ -257,6 +261,65 @@ inline fn Search.bind_from_row<E>(
       @try_species(depth, keys[at], visit)
     }
   }
+}
+
+// Binds a step to each species that a route leads to in two or more ways.
+inline fn Search.bind_met_twice<E>(
+  edit self,
+  depth: Depth,
+  of: Depth,
+  route: Route,
+  lowest: Species,
+  visit: fn([Species]) fails E,
+) {
+  web = @web
+  (keys, rows) = (web.rows(route.first).neighbors[..], web.rows(route.second))
+  (start, end) = web.rows(route.first).starts.span(@bound[of])
+  var from = lowest, to = Species.max_value()
+  if depth == 1 and @share.count > 1 {
+    piece = @share.span(web.species_count)
+    (from, to) = (max(lowest, Species(piece.0)), Species(piece.1))
+  }
+
+  coming = @start_fetching(depth, rows, keys, start, end)
+  @meetings[depth].find(rows, keys[start..end], from, to, at => {
+    if coming.get(start + at + 2 * lead) is some(species) { rows.starts.prefetch(species) }
+    if coming.get(start + at + lead) is some(species) { rows.prefetch_row_end(species) }
+  })
+
+  joined = web.rows(route.second.opposite())
+  while @meetings[depth].next_batch() {
+    for species in @meetings[depth].batch.first_items(2 * lead) { joined.starts.prefetch(species) }
+    for species in @meetings[depth].batch.first_items(lead) { joined.prefetch_row(species) }
+    for at in 0..@meetings[depth].batch.size {
+      look_ahead(joined, @meetings[depth].batch, at)
+      @try_species(depth, @meetings[depth].batch[at], visit)
+    }
+  }
+}
+
+// Prefetches the rows of the first few of keys[start..end], and returns the keys to look ahead in.
+// The first step takes species in order, so the second can look past its row, into the next ones.
+inline fn Search.start_fetching(
+  edit self,
+  depth: Depth,
+  rows: Rows,
+  keys: [Species],
+  start: Int,
+  end: Int,
+) -> [Species] {
+  from keys
+
+  coming = if depth == 1 { keys } else { keys[..end] }
+  if depth > 1 or start - @fetched > 4 * lead {
+    for species in coming[start..].first_items(2 * lead) { rows.starts.prefetch(species) }
+    for species in coming[start..].first_items(lead) { rows.prefetch_row(species) }
+  } else {
+    for at in @fetched..start { look_ahead(rows, coming, at) }
+  }
+
+  if depth == 1 { @fetched = end }
+  coming
 }
 
 inline fn look_ahead(rows: Rows, keys: [Species], at: Int) {

@@ -25,6 +25,26 @@ pub fn Role.neighbors(self, side: Side) -> [RoleId] {
 // The roles are in the order of their first mention. There's at least one, and each has an arrow.
 pub type Sketch { pub readonly roles: List<Role> }
 
+// A way from one role to another: to a neighbor on the first side, and on to one of its own.
+pub data Route { first: Side, second: Side }
+
+// Returns the roles in the middle of the ways that follow a route from one role to another.
+pub fn Sketch.go_betweens(self, from: RoleId, route: Route, to: RoleId) -> List<RoleId> {
+  @roles[from].neighbors(route.first).filter(id => @roles[id].neighbors(route.second).has(to))
+}
+
+// Returns a route that leads from one role to another in two or more ways.
+pub fn Sketch.double_route(self, from: RoleId, to: RoleId) -> Route? {
+  for first in Side.all {
+    for second in Side.all {
+      route = Route { first, second }
+      if @go_betweens(from, route, to).size >= 2 { return route }
+    }
+  }
+
+  none
+}
+
 type Arrow = right | left | both
 
 const blank = ascii_set(" \t\r")

@@ -14,6 +14,13 @@ pub data Link { prey: Species, predator: Species }
 // The two kinds of neighbor that a species has.
 pub type Side = prey | predators
 
+pub fn Side.opposite(self) -> Side {
+  match self {
+    :prey => :predators
+    :predators => :prey
+  }
+}
+
 // A link from a species to itself is kept only in `cannibals`, so no species is its own neighbor.
 pub type Web {
   pub readonly species_count: Size,
