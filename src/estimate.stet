@@ -9,6 +9,7 @@
 //
 // Every amount is a natural logarithm, since a loose pattern's can be too large for a float.
 import parallel
+import ./dense
 import ./parts { Share }
 import ./sketch { Role, RoleId, Sketch }
 import ./web { Side, Species, Web }
@@ -25,6 +26,8 @@ data Degrees { prey: Int, predators: Int, is_cannibal: Bool = false }
 pub type Estimator {
   sketch: read Sketch,
   log_links: F64,
+  // In a dense web, a join takes the same time whatever its rows have.
+  log_dense_join: F64?,
   // How many species have each combination of degrees.
   census: Map<Degrees, Int>,
   // The answers of `log_ways`, by what the role needs and how many prey and predators are chosen.
@@ -35,7 +38,12 @@ pub type Estimator {
 pub data Growth { log_matches: F64, log_seeks: F64 }
 
 pub fn Estimator.new(web: Web, sketch: Sketch) -> Estimator {
-  Estimator { sketch, log_links: F64(max(web.link_count(), 1)).ln(), census: census_of(web) }
+  Estimator {
+    sketch,
+    log_links: F64(max(web.link_count(), 1)).ln(),
+    log_dense_join: if dense.suits(web) { F64(dense.width_of(web) + 1).ln() } else { none },
+    census: census_of(web),
+  }
 }
 
 // Most species have fewer prey and predators than this, and are counted without a Map.
@@ -119,7 +127,7 @@ pub fn Estimator.growth(edit self, is_bound: [Bool], id: RoleId, newest: RoleId?
 
   Growth {
     log_matches: log_ways + log_lengths.sum() - lists * @log_links,
-    log_seeks: (max(lists, 1.0) * (seeks_per_open + visits)).ln(),
+    log_seeks: @log_dense_join else (max(lists, 1.0) * (seeks_per_open + visits)).ln(),
   }
 }
 
@@ -135,7 +143,12 @@ pub fn Estimator.loop_growth(
   log_rows = @log_matches_of(is_bound, [first])
   log_keys = @log_matches_of(is_bound, [first, id])
   log_matches = @log_matches_of(is_bound, [first, id, second])
-  log_candidates = min(min(log_keys, log_matches) - F64(2).ln(), @log_matches_of(is_bound, [id]))
+  log_everyone = @log_matches_of(is_bound, [id])
+  if @log_dense_join is some(log_join) {
+    return Growth { log_matches, log_seeks: log_everyone + log_join }
+  }
+
+  log_candidates = min(min(log_keys, log_matches) - F64(2).ln(), log_everyone)
 
   var with_both = copy is_bound
   with_both[id] = true

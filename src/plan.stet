@@ -36,13 +36,16 @@ pub fn Plan.new(sketch: Sketch, order: [RoleId]) -> Plan {
   Plan { steps: List.filled_by(order.size, depth => step_at(sketch, order, bounds, depth)) }
 }
 
-// Returns whether it ends with two more steps that choose from the same species, the second above
-// the first. Then n candidates make n(n - 1) / 2 matches.
-pub fn Plan.ends_with_pair(self) -> Bool {
-  [_, .., first, second] = @steps else return false
-  second.above == @steps.size - 2
+// Returns the step whose candidates a count needn't bind. That's the last, unless the last two
+// choose from the same species, the second above the first. Then n candidates make n(n - 1) / 2
+// matches.
+pub fn Plan.counted_from(self) -> Depth {
+  last = @steps.size - 1
+  [_, .., first, second] = @steps else return last
+  is_pair = second.above == last - 1
     and second.sources == first.sources
     and second.distinct_from == first.distinct_from
+  if is_pair { last - 1 } else { last }
 }
 
 // Returns the step that binds each role.

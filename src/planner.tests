@@ -1,3 +1,4 @@
+import ./generate
 import ./helpers { drawing, web_of }
 
 fn order_for(web: Web, text: Str) -> Text {
@@ -38,4 +39,10 @@ test "a sketch with too many sets of roles to keep is still planned" {
   star = List.filled_by(70, leaf => (0, leaf + 1))
   order = best_order(web_of(71, star), Sketch.parse(drawing(star)))
   expect order.sorted() == List.filled_by(71, role => role)
+}
+
+test "it binds both ends of a diamond first, in a sparse web and a dense one" {
+  (species_count, link_count) = each((2000, 10_000), (100, 3000))
+  web = Web.new(species_count, generate.links(species_count, link_count, 1))
+  expect order_for(web, "a -> b -> d, a -> c -> d") is "adbc" | "dabc"
 }

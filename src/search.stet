@@ -1,5 +1,6 @@
 // Leapfrog triejoin: binds one species at a time, and backs up when a step's join runs out.
 import parallel
+import ./dense
 import ./leapfrog { Cursor }
 import ./meetings { Meetings }
 import ./parts { Part, Share }
@@ -44,8 +45,12 @@ pub fn Searcher.each_match<E>(self, part: Part, visit: fn([Species]) fails E) {
 // Returns the number of occurrences, using all cores. A loose pattern can have more than 2^63.
 pub fn count(web: Web, plan: Plan) -> i128 {
   if plan.steps.size == 1 { return web.cannibals.size }
+  if dense.suits(web) { dense.count(web, plan) } else { count_in_lists(web, plan) }
+}
+
+fn count_in_lists(web: Web, plan: Plan) -> i128 {
   searcher = Searcher.new(web, plan)
-  counted_from = plan.steps.size - if plan.ends_with_pair() { 2 } else { 1 }
+  counted_from = plan.counted_from()
 
   // A step that's counted needs all of its candidates at once.
   totals = parallel.map(parts.split(web, may_share: counted_from > 1), part => {

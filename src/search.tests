@@ -3,6 +3,7 @@ import ./brute_force { Arrows }
 import ./helpers { arrangements, arrows_of_bits, drawing, web_of }
 import ./generate
 import ./plain_search
+import ./planner
 import ./sketch { Sketch }
 
 // Calls `visit` with each occurrence's species, in the order of the sketch's roles.
@@ -30,6 +31,14 @@ fn listed(web: Web, sketch: Sketch, plan: Plan) -> List<Arrows> {
   found.sorted()
 }
 
+// Counts in both kinds of row, whichever suits the web.
+fn expect_counts(web: Web, plan: Plan, expected: Int) {
+  expect count(web, plan) == expected
+  if plan.steps.size == 1 { return }
+  expect count_in_lists(web, plan) == expected
+  if web.species_count > 0 { expect dense.count(web, plan) == expected }
+}
+
 fn expect_brute_force_in_every_order(
   species_count: Int,
   links: [(Int, Int)],
@@ -41,7 +50,7 @@ fn expect_brute_force_in_every_order(
   for order in arrangements(sketch.roles.size, sketch.roles.size) {
     plan = Plan.new(sketch, order)
     expect listed(web, sketch, plan) == expected
-    expect count(web, plan) == expected.size
+    expect_counts(web, plan, expected.size)
   }
 }
 
@@ -166,7 +175,22 @@ test "on larger webs, it lists just what the plain search does, in the same orde
     var found = List<List<Species>>()
     each_match(web, plan, species => found.push(order.map(role => species[role])))
     expect found == plain_search.matches(web, sketch, order)
-    expect count(web, plan) == found.size
+    expect_counts(web, plan, found.size)
+  }
+}
+
+test "rows of several blocks count the same as lists, in the planner's order" {
+  // The links are among a few species, on both sides of where blocks and words end.
+  species_count = each(512, 513, 1100)
+  spots = [0, 1, 63, 64, 65, 255, 256, 257, 510, 511, 512, 513, 549, 550, 1024, 1099].filter(
+    spot => spot < species_count
+  )
+  links = generate.links(spots.size, 5 * spots.size, 1)
+  web = web_of(species_count, links.map(link => (spots[link.prey], spots[link.predator])))
+  for text in larger_patterns {
+    sketch = Sketch.parse(text)
+    order = planner.best_order(web, sketch)
+    expect_counts(web, Plan.new(sketch, order), plain_search.matches(web, sketch, order).size)
   }
 }
 
