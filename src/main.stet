@@ -4,6 +4,7 @@ import io
 import system
 import ./explain
 import ./generate
+import ./listing
 import ./names { TooManySpecies }
 import ./plan { Plan }
 import ./planner
@@ -36,8 +37,8 @@ Command is cli.Cli
 Recipe is cli.Cli
 Query is cli.Cli { web as "WEB", sketch as "SKETCH", order as "--order ROLES" }
 
-// Each holds the message for the user.
-type Failure = bad_input(Text) | unreadable(Text) | unwritten(Text)
+// A Text is the message for the user.
+type Failure = bad_input(Text) | unreadable(Text) | unwritten(Text) | reader_left
 
 data Job { sketch: Sketch, loaded: NamedWeb, plan: Plan }
 
@@ -48,6 +49,7 @@ fn main() -> u8 {
       :bad_input(message) => report(1, message)
       :unreadable(message) => report(2, message)
       :unwritten(message) => report(3, message)
+      :reader_left => 141  // As for any program whose output goes to `head`.
     }
   }
 
@@ -65,6 +67,7 @@ fn run(command: Command) {
     :explain(query) => print_plan(prepare(query))
     :generate(recipe) => print_web(recipe)
   } catch io.Error(e) {
+    if e.reason is :closed { fail Failure.reader_left }
     fail Failure.unwritten("the output is incomplete: {e}")
   }
 }
@@ -110,23 +113,9 @@ fn print_count(job: Job) {
 }
 
 fn print_matches(job: Job) {
-  io.with_stdout(add => {
-    add("{role_names(job.sketch, "\t")}\n")
-    var line = List<u8>()
-    searcher = search.Searcher.new(job.loaded.web, job.plan)
-    depths = job.plan.depths_of_roles()
-    for part in searcher.parts() {
-      searcher.each_match(part, members => {
-        line.clear()
-        for role, depth in depths {
-          line.extend(job.loaded.names.name(members[depth]))
-          line.push(if role + 1 < members.size { '\t' } else { '\n' })
-        }
-
-        add(line)
-      })
-    }
-  })
+  io.write_stdout("{role_names(job.sketch, "\t")}\n")
+  most_waiting = listing.usual_most_waiting(job.loaded)
+  listing.write_lines(job.loaded, job.plan, most_waiting, lines => io.write_stdout(lines))
 }
 
 fn print_plan(job: Job) {

@@ -29,6 +29,39 @@ pub inline fn NameList.push(edit self, name: [u8]) {
   @starts.push(@bytes.size)
 }
 
+// Returns the species' names in lines of so many columns, with tabs between those.
+pub fn NameList.table_of(self, species: [Species], columns: Int) -> List<u8> {
+  var size = 0
+  for at, number in species {
+    if species.get(at + 16) is some(later) { @starts.prefetch(later) }
+    (start, end) = @starts.span(number)
+    size += end - start
+  }
+
+  // A name is copied as 32 bytes if it fits, so the last needs room to spare.
+  var lines = List.filled(size + 32, u8(0)), filled = 0, column = 0
+  for at, number in species {
+    if species.get(at + 16) is some(later) {
+      @bytes.prefetch(@starts.at(later))
+      @bytes.prefetch(@starts.at(later) + 31)
+    }
+
+    (start, end) = @starts.span(number)
+    if end - start <= 32 and start + 32 <= @bytes.size {
+      lines[filled..filled + 32].copy_from(@bytes[start..start + 32])
+    } else {
+      lines[filled..filled + end - start].copy_from(@bytes[start..end])
+    }
+
+    filled += end - start
+    column = if column + 1 == columns { 0 } else { column + 1 }
+    lines[filled - 1] = if column == 0 { '\n' } else { '\t' }
+  }
+
+  lines.truncate(size)
+  lines
+}
+
 // A name of up to 8 bytes is its own key, if that leaves the top bit clear. Any other's key has
 // that bit, and a hash in the rest of its high half. In the table, its low half then has the low
 // bits of the name's place in the NameList.
