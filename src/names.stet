@@ -6,6 +6,7 @@
 import masks
 import parallel
 import ./offsets { Offsets }
+import ./ranked_set { RankedSet }
 import ./web { Species }
 
 // It follows each name in a NameList, so that a name can be checked without looking up its size.
@@ -27,6 +28,12 @@ pub inline fn NameList.push(edit self, name: [u8]) {
   @bytes.extend(name)
   @bytes.push(terminator)
   @starts.push(@bytes.size)
+}
+
+fn NameList.append(edit self, more: NameList) {
+  start = @bytes.size
+  @bytes.extend(more.bytes)
+  @starts.append(more.starts, start)
 }
 
 // Returns the species' names in lines of so many columns, with tabs between those.
@@ -138,32 +145,49 @@ inline fn Bucket.matches(self, key: Key) -> u32 {
   found
 }
 
-// A name is in the first bucket that had room, from its home on. Some bucket always has room.
-pub type NameTable { pub readonly names: NameList, buckets: List<Bucket> }
+// The table is in shards of one size, so that threads can add names to it together.
+const shards = 16
 
-pub fn NameTable.new() -> NameTable { NameTable { names: NameList.new(), buckets: [empty_bucket] } }
+// A name is in the first bucket that had room, from its home on, going round its shard. Some bucket
+// in each shard always has room.
+pub type NameTable { pub readonly names: NameList, buckets: List<Bucket>, shard_counts: List<Int> }
+
+pub fn NameTable.new() -> NameTable {
+  NameTable {
+    names: NameList.new(),
+    buckets: List.filled(shards, empty_bucket),
+    shard_counts: List.filled(shards, 0),
+  }
+}
 
 pub fn NameTable.into_names(take self) -> NameList { take @names }
 
-// Homes keep their order as the table grows.
-inline fn home_of(key: Key, bucket_count: Size) -> Int {
-  Int(mixed(key, 0).mul_high(u64(bucket_count)))
+// The high bits of this choose a name's shard, and then its home, in a table of any size.
+inline fn hash_of(key: Key) -> u64 { mixed(key, 0) }
+
+inline fn scaled(hash: u64, count: Size) -> Int { Int(hash.mul_high(u64(count))) }
+
+inline fn within_shard(hash: u64) -> u64 { hash *% shards }
+
+pub inline fn NameTable.prefetch(self, key: Key) {
+  @buckets.prefetch(scaled(hash_of(key), @buckets.size))
 }
 
-pub inline fn NameTable.prefetch(self, key: Key) { @buckets.prefetch(home_of(key, @buckets.size)) }
+// The mentions in some text whose names weren't in the table. `names` has each one's, in order.
+pub type Strangers { names: NameList, by_shard: List<List<Stranger>> }
 
-// The mentions in some text whose names weren't in the table, in order.
-pub type Strangers { names: NameList, keys: List<Key>, places: List<Int> }
+// `number` is its position among the text's strangers, and `place` among all of its mentions.
+data Stranger { key: Key, number: u32, place: u32 }
 
-pub fn Strangers.new() -> Strangers { Strangers { names: NameList.new(), keys: [], places: [] } }
-
-pub fn Strangers.count(self) -> Int { @keys.size }
+pub fn Strangers.new() -> Strangers {
+  Strangers { names: NameList.new(), by_shard: List.filled(shards, List<Stranger>()) }
+}
 
 // How many mentions to pass to `look_up`, so that their lines fit in the cache together.
 pub const group_size = 256
 
 // Adds the number of each mention to `numbers`. A name that has none yet is added to `strangers`,
-// and `enroll` fills in its place. Prefetch each key first.
+// and its place is left for `Enrollment.fill_in`. Prefetch each key first.
 pub simd fn NameTable.look_up(
   self,
   text: [u8],
@@ -181,8 +205,7 @@ pub simd fn NameTable.look_up(
   var starts = [u32(0); group_size], all_keys: Key = 0
   (buckets, stored) = (@buckets[..], @names.bytes[..])
   for at, mention in mentions {
-    home = home_of(mention.key, buckets.size)
-    bucket = buckets[home]
+    bucket = buckets[scaled(hash_of(mention.key), buckets.size)]
     matches = bucket.matches(mention.key)
     slot = min(matches.trailing_zeros(), slots - 1)
     found[at] = bucket.species[slot] | if matches == 0 { nobody } else { 0 }
@@ -211,17 +234,18 @@ pub simd fn NameTable.look_up(
   }
 
   for at in doubtful[..doubts] {
-    buckets.prefetch(home_of(mentions[at].key, buckets.size) + 1)
+    home = scaled(hash_of(mentions[at].key), buckets.size)
+    buckets.prefetch(home + Int(buckets[home].count == slots))
   }
 
   for at in doubtful[..doubts] {
     mention = mentions[at]
-    name = text[mention.start..mention.end]
-    found[at] = @probe(mention.key, name).0
+    found[at] = @probe(text, mention)
     if found[at] == nobody {
-      strangers.names.push(name)
-      strangers.keys.push(mention.key)
-      strangers.places.push(first_place + at)
+      (number, place) = (u32(strangers.names.count()), u32(first_place + at))
+      shard = scaled(hash_of(mention.key), shards)
+      strangers.by_shard[shard].push(Stranger { key: mention.key, number, place })
+      strangers.names.push(text[mention.start..mention.end])
     }
   }
 }
@@ -239,99 +263,164 @@ inline fn is_stored_at(stored: [u8], start: Size, text: [u8], mention: Mention) 
     and stored[start..start + size] == text[mention.start..mention.end]
 }
 
-// Returns the name's number, or `nobody`, and the bucket where the search ended.
-inline fn NameTable.probe(self, key: Key, name: [u8]) -> (Species, Int) {
-  var at = home_of(key, @buckets.size)
+// Returns the name's number, or `nobody`.
+inline fn NameTable.probe(self, text: [u8], mention: Mention) -> Species {
+  (key, hash, stored) = (mention.key, hash_of(mention.key), @names.bytes[..])
+  shard = @buckets.chunk(scaled(hash, shards), @buckets.size / shards)
+  var at = scaled(within_shard(hash), shard.size)
   loop {
-    bucket = @buckets[at]
+    bucket = shard[at]
     var matches = bucket.matches(key)
     while matches != 0 {
-      species = bucket.species[matches.trailing_zeros()]
-      if not is_hashed(key) or @names.name(species) == name { return (species, at) }
+      slot = matches.trailing_zeros()
+      species = bucket.species[slot]
+      if not is_hashed(key) { return species }
+      start = if stored.size <= u32.max_value() {
+        Int(u32.wrap(bucket.keys[slot]))
+      } else {
+        @names.starts.at(species)
+      }
+
+      if is_stored_at(stored, start, text, mention) { return species }
       matches &= matches - 1
     }
 
-    if bucket.count < slots { return (nobody, at) }
-    at = if at + 1 == @buckets.size { 0 } else { at + 1 }
+    if bucket.count < slots { return nobody }
+    at = if at + 1 == shard.size { 0 } else { at + 1 }
   }
 }
 
-// Fills in the strangers' places in `numbers`. A name that's still new gets the next number.
-pub fn NameTable.enroll(edit self, strangers: Strangers, edit numbers: [Species]) {
-  @reserve(strangers.count())
-  for key in strangers.keys.first_items(16) { @prefetch(key) }
-  for at, key in strangers.keys {
-    if strangers.keys.get(at + 16) is some(later) { @prefetch(later) }
-    name = strangers.names.name(at)
-    var (species, bucket) = @probe(key, name)
-    if species == nobody {
-      species = Species(@names.count())
-      if species == nobody { fail TooManySpecies {} }
-      start = u64(u32.wrap(@names.bytes.size))
-      @buckets[bucket].add(key | (start & ~name_bits(key)), species)
-      @names.push(name)
+// The numbers that some texts' strangers got. Here a stranger is known by its position among those
+// of all the texts, and a newcomer is one that's the first with its name.
+pub type Enrollment {
+  // The position of each text's first stranger.
+  text_starts: List<Int>,
+  shards: List<ShardNews>,
+  newcomers: RankedSet,
+  first_number: Int,
+}
+
+// `firsts` has the newcomer for each of the shard's strangers in each text.
+data ShardNews { firsts: List<List<u32>>, newcomers: List<Newcomer> }
+
+data Newcomer { key: Key, position: u32, text: u32 }
+
+// Gives the next numbers to the names of the strangers in some texts, in the order of their first
+// mention. They have to be from lookups in the table as it is now.
+pub fn NameTable.enroll(edit self, texts: [Strangers]) -> Enrollment {
+  var text_starts: List<Int> = [0]
+  for at, text in texts { text_starts.push(text_starts[at] + text.names.count()) }
+  news = parallel.filled_by(shards, shard => find_newcomers(texts, text_starts, shard))
+  newcomers = RankedSet.new(text_starts[texts.size], add => {
+    for shard in news {
+      for newcomer in shard.newcomers { add(newcomer.position) }
     }
-
-    numbers[strangers.places[at]] = species
-  }
-}
-
-inline fn Bucket.add(edit self, key: Key, species: Species) {
-  @keys[@count] = key
-  @species[@count] = species
-  @count += 1
-}
-
-// Keeps the table under 70% full, and leaves it 45% full when it has to grow.
-fn NameTable.reserve(edit self, more: Int) {
-  needed = @names.count() + more
-  if 100 * needed < 70 * slots * @buckets.size { return }
-  @buckets = spread_out(@buckets, (100 * needed).ceil_div(45 * slots))
-}
-
-// Copies the names to a larger table. Each thread fills a stretch of it from one of the old.
-fn spread_out(old_buckets: [Bucket], bucket_count: Size) -> List<Bucket> {
-  var buckets = List.filled(bucket_count, empty_bucket)
-  bounds = List.filled_by(bucket_count.ceil_div(4096) + 1, at => min(4096 * at, bucket_count))
-  spilled = parallel.map_parts(edit buckets, bounds, (number, edit stretch) => {
-    fill_stretch(old_buckets, bucket_count, bounds[number], edit stretch)
   })
 
-  for (key, species) in spilled.flatten() {
-    var at = home_of(key & name_bits(key), bucket_count)
-    while buckets[at].count == slots { at = (at + 1) % bucket_count }
-    buckets[at].add(key, species)
+  first_number = @names.count()
+  if first_number + newcomers.count > nobody { fail TooManySpecies {} }
+  enrollment = Enrollment { text_starts, shards: news, newcomers, first_number }
+  for more in parallel.filled_by(texts.size, at => enrollment.new_names(at, texts[at])) {
+    @names.append(more)
   }
 
-  buckets
+  for shard, added in enrollment.shards { @shard_counts[shard] += added.newcomers.size }
+  @reserve(@shard_counts.max() else 0)
+  (names, shard_size) = (@names, @buckets.size / shards)
+  @buckets.parallel_chunks(shard_size, (start, edit shard) => {
+    added = enrollment.shards[start / shard_size].newcomers[..]
+    for at, newcomer in added {
+      if added.get(at + 16) is some(later) { shard.prefetch(home_in(shard, later.key)) }
+      species = enrollment.number_of(newcomer.position)
+      place = if is_hashed(newcomer.key) { u32.wrap(names.starts.at(species)) } else { 0 }
+      insert(edit shard, newcomer.key | place, species)
+    }
+  })
+
+  enrollment
 }
 
-// Adds the names whose new homes are in the stretch, and returns those that ran off its end.
-fn fill_stretch(
-  old_buckets: [Bucket],
-  bucket_count: Size,
-  first: Int,
-  edit stretch: [Bucket],
-) -> List<(Key, Species)> {
-  old_home = Int(i128(first) * old_buckets.size / bucket_count)
-  last_old_home = Int(i128(first + stretch.size) * old_buckets.size / bucket_count)
-  var spilled = List<(Key, Species)>()
-  for from in old_home..old_home + old_buckets.size {
-    bucket = old_buckets[if from < old_buckets.size { from } else { from - old_buckets.size }]
-    for slot in 0..bucket.count {
-      key = bucket.keys[slot]
-      var at = home_of(key & name_bits(key), bucket_count) - first
-      if at < 0 or at >= stretch.size { continue }
-      while at < stretch.size and stretch[at].count == slots { at += 1 }
-      if at < stretch.size {
-        stretch[at].add(key, bucket.species[slot])
-      } else {
-        spilled.push((key, bucket.species[slot]))
-      }
-    }
+fn find_newcomers(texts: [Strangers], text_starts: [Int], shard: Int) -> ShardNews {
+  count = texts.sum(text => text.by_shard[shard].size)
+  var newcomers = List<Newcomer>(), firsts = List<List<u32>>()
+  newcomers.reserve(count)
 
-    if from >= last_old_home and bucket.count < slots { break }
+  // A small table with linear probing. A cell has a newcomer's index plus 1, or 0.
+  var cells = List.filled(4 * count + 1, u32(0))
+  for text, strangers in texts {
+    firsts.push(strangers.by_shard[shard].map(stranger => {
+      var at = scaled(within_shard(hash_of(stranger.key)), cells.size)
+      while cells[at] != 0 {
+        known = newcomers[cells[at] - 1]
+        if known.key == stranger.key
+            and (not is_hashed(known.key)
+              or texts[known.text].names.name(known.position - text_starts[known.text])
+                == strangers.names.name(stranger.number)) {
+          return known.position
+        }
+
+        at = if at + 1 == cells.size { 0 } else { at + 1 }
+      }
+
+      position = u32(text_starts[text] + stranger.number)
+      newcomers.push(Newcomer { key: stranger.key, position, text: u32(text) })
+      cells[at] = u32(newcomers.size)
+      position
+    }))
   }
 
-  spilled
+  ShardNews { firsts, newcomers }
+}
+
+inline fn Enrollment.number_of(self, newcomer: u32) -> Species {
+  Species(@first_number + @newcomers.count_below(newcomer))
+}
+
+fn Enrollment.new_names(self, text: Int, strangers: Strangers) -> NameList {
+  var names = NameList.new()
+  names.bytes.reserve(strangers.names.bytes.size)
+  for number in 0..strangers.names.count() {
+    if @newcomers.has(@text_starts[text] + number) { names.push(strangers.names.name(number)) }
+  }
+
+  names
+}
+
+// Fills in the places that `look_up` left for one of the texts.
+pub fn Enrollment.fill_in(self, text: Int, strangers: Strangers, edit numbers: [Species]) {
+  for shard, news in @shards {
+    for at, stranger in strangers.by_shard[shard] {
+      numbers[stranger.place] = @number_of(news.firsts[text][at])
+    }
+  }
+}
+
+inline fn home_in(shard: [Bucket], stored_key: Key) -> Int {
+  scaled(within_shard(hash_of(stored_key & name_bits(stored_key))), shard.size)
+}
+
+inline fn insert(edit shard: [Bucket], stored_key: Key, species: Species) {
+  var at = home_in(shard, stored_key)
+  while shard[at].count == slots {
+    at = if at + 1 == shard.size { 0 } else { at + 1 }
+  }
+
+  edit bucket = shard[at]
+  slot = bucket.count
+  (bucket.keys[slot], bucket.species[slot], bucket.count) = (stored_key, species, slot + 1)
+}
+
+// Keeps every shard under 70% full, and leaves the fullest 40% full when the table has to grow.
+fn NameTable.reserve(edit self, fullest: Int) {
+  old_size = @buckets.size / shards
+  if 100 * fullest < 70 * slots * old_size { return }
+  size = (100 * fullest).ceil_div(40 * slots)
+  old_buckets = replace(edit @buckets, List.filled(size * shards, empty_bucket))
+  @buckets.parallel_chunks(size, (start, edit shard) => {
+    // Reading a new page before writing it would make the system map it twice.
+    shard.fill(empty_bucket)
+    for bucket in old_buckets.chunk(start / size, old_size) {
+      for slot in 0..bucket.count { insert(edit shard, bucket.keys[slot], bucket.species[slot]) }
+    }
+  })
 }

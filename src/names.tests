@@ -9,16 +9,25 @@ fn NameTable.number_all(edit self, group: [Text]) -> List<Int> {
   @number_mentions(text, spans.map(((start, end)) => Mention.of(text, start, end)))
 }
 
+// Each hundred mentions are looked up as a text of their own, and all are enrolled together.
 fn NameTable.number_mentions(edit self, text: [u8], mentions: [Mention]) -> List<Int> {
-  var numbers = List<Species>(), strangers = Strangers.new()
-  for group in mentions.chunks(group_size) { @look_up(text, group, edit numbers, edit strangers) }
+  var numbers = List<List<Species>>(), strangers = List<Strangers>()
+  for at, group in mentions.chunks(100).list() {
+    numbers.push([])
+    strangers.push(Strangers.new())
+    @look_up(text, group, edit numbers[at], edit strangers[at])
+  }
 
-  // A name that has a number is always found.
-  expect strangers.places.all(place => numbers[place] == nobody)
   known = @names.count()
-  @enroll(strangers, edit numbers)
-  expect strangers.places.all(place => numbers[place] >= known)
-  numbers.map(species => Int(species))
+  enrollment = @enroll(strangers)
+  for at in 0..numbers.size {
+    enrollment.fill_in(at, strangers[at], edit numbers[at])
+
+    // A name that has a number is always found.
+    expect strangers[at].by_shard.flatten().all(stranger => numbers[at][stranger.place] >= known)
+  }
+
+  numbers.flatten().map(species => Int(species))
 }
 
 fn expect_numbered_as_by_map(groups: [List<Text>]) {
@@ -40,17 +49,17 @@ test "it numbers names as the built-in Map does" (groups: List<List<u8>>) {
   expect_numbered_as_by_map(groups.map(group => group.map(number => name_of(number))))
 }
 
-test "it does so while the table grows to several stretches" {
+test "it does so while the table grows, with names that are new in several texts" {
   prefix = each("", "a long name ")
   expect_numbered_as_by_map(List.filled_by(8, round => {
-    List.filled_by(3000, at => "{prefix}{at * (round + 1)}")
+    List.filled_by(3000, at => "{prefix}{at % 2000 * (round + 1)}")
   }))
 }
 
 test "names with the same hash stay apart, even past the last bucket" {
-  // Their home is the last bucket, in a table of any size up to 64.
-  key = List.filled_by(1000, at => hashed | (u64(at) << 32)).max_by(it => mixed(it, 0)) else hashed
-  expect home_of(key, 64) == 63
+  // Their home is the last bucket, in a table of any size up to 512.
+  key = List.filled_by(1000, at => hashed | (u64(at) << 32)).max_by(it => hash_of(it)) else hashed
+  expect scaled(hash_of(key), 512) == 511
 
   // Each name begins with all of the shorter ones.
   text = "n".repeat(80)

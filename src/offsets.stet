@@ -28,6 +28,18 @@ pub inline fn Offsets.push(edit self, position: Int) {
   @low.push(u32.wrap(position))
 }
 
+// Adds the positions after another list's first, each moved up by `shift`.
+pub fn Offsets.append(edit self, more: Offsets, shift: Size) {
+  if shift + more.at(more.count() - 1) > u32.max_value() {
+    for index in 1..more.count() { @push(shift + more.at(index)) }
+    return
+  }
+
+  (first, low_shift) = (@low.size, u32(shift))
+  @low.extend(more.low[1..])
+  for edit position in @low[first..] { position += low_shift }
+}
+
 pub inline fn Offsets.at(self, index: Int) -> Int {
   if @carries.is_empty() { Int(@low[index]) } else { @wide_at(index) }
 }

@@ -21,3 +21,14 @@ test "positions come back from their low bits" (steps: List<u32>) {
   low = positions.map(position => u32.wrap(position))
   expect_positions(Offsets.of_low_bits(low, positions[positions.size - 1]), positions)
 }
+
+test "two lists are joined" (steps: List<u32>, cut: u8) {
+  shift = each(0, 16)
+  positions = running_totals(steps.map(step => Int(step) >> shift))
+  middle = Int(cut) % positions.size
+  var front = Offsets.new(), back = Offsets.new()
+  for position in positions[1..middle + 1] { front.push(position) }
+  for position in positions[middle + 1..] { back.push(position - positions[middle]) }
+  front.append(back, positions[middle])
+  expect_positions(front, positions)
+}

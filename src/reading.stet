@@ -28,7 +28,7 @@ fn regular_file(path: Path?) -> io.File? {
   if stat.kind is :file { io.open(name) } else { none }
 }
 
-// One thread handles each mention of a name that was new when its round began. So rounds start
+// It takes longer to number a mention if its name was new when its round began. So rounds start
 // small, and grow with what has been read.
 fn piece_size(bytes_read: Int) -> Int {
   (bytes_read / (2 * pieces_per_round)).clamp(smallest_piece, largest_piece)

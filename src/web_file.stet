@@ -70,21 +70,28 @@ pub simd fn Loader.scan(self, text: [u8]) -> Scan {
 
 // Adds the scans of the next pieces of the text.
 pub fn Loader.add(edit self, take scans: List<Scan>) {
-  for edit scan in scans {
+  for scan in scans {
     @line_count += scan.line_count
     if scan.problem is some(problem) { fail BadLine { number: @line_count, problem } }
-    @table.enroll(scan.strangers, edit scan.numbers)
   }
 
+  var strangers = List<Strangers>(), numbers = List<List<Species>>()
+  for scan in take scans {
+    strangers.push(take scan.strangers)
+    numbers.push(take scan.numbers)
+  }
+
+  enrollment = @table.enroll(strangers)
   species_count = @table.names.count()
-  @batches.append(parallel.map(scans, scan => {
-    numbers = scan.numbers[..]
-    Batch.pack(
-      species_count,
-      numbers.size / 2,
-      at => entry_of(numbers[2 * at], numbers[2 * at + 1]),
-    )
-  }))
+  var batches = List.filled(numbers.size, Batch.pack(0, 0, _ => 0))
+  parallel.each_index(numbers.size, text => {
+    edit pairs = numbers[text]
+    enrollment.fill_in(text, strangers[text], edit pairs)
+    batches[text] =
+      Batch.pack(species_count, pairs.size / 2, at => entry_of(pairs[2 * at], pairs[2 * at + 1]))
+  })
+
+  @batches.append(batches)
 }
 
 // Only a list needs the names, so the others free them before the index is built.
