@@ -1,5 +1,6 @@
 // Links on their way into the index: packed tightly, and sorted into up to 256 buckets by their
 // row, so that each bucket's rows can later be built by one thread, in its own cache.
+import ./counting_sort
 import ./web { Species }
 
 const bucket_bits = 8
@@ -34,24 +35,10 @@ pub type Batch { layout: Layout, starts: List<Int>, bytes: List<u8> }
 pub inline fn Batch.pack(species_count: Size, count: Size, entry_at: fn(Int) -> Entry) -> Batch {
   layout = Layout.of(species_count)
   shift = 32 + min(layout.row_bits, 31)
-  var places = [0; 1 << bucket_bits]
-  for at in 0..count { places[entry_at(at) >> shift] += 1 }
-
-  var starts: List<Int> = [0], total = 0
-  for bucket in 0..min(species_count, places.size) {
-    total += replace(edit places[bucket], total)
-    starts.push(total)
-  }
-
   var sorted = List.filled(count, Entry(0))
-  for at in 0..count {
-    entry = entry_at(at)
-    edit place = places[entry >> shift]
-    sorted[place] = entry
-    place += 1
-  }
-
-  Batch { layout, starts, bytes: narrowed(sorted, layout) }
+  buckets = min(species_count, 1 << bucket_bits)
+  ends = counting_sort.sort_into(edit sorted, buckets, entry_at, entry => entry >> shift, it => it)
+  Batch { layout, starts: [0] + ends, bytes: narrowed(sorted, layout) }
 }
 
 fn narrowed(entries: [Entry], layout: Layout) -> List<u8> {

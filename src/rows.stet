@@ -1,6 +1,7 @@
 // One direction of a web's index: for each species, its neighbors in ascending order, once each.
 import parallel
 import ./batch { Batch, Bits, Entry, Layout, entry_of, neighbor_of, row_of }
+import ./counting_sort
 import ./offsets { Offsets }
 import ./web { Species }
 
@@ -58,9 +59,10 @@ pub fn index(species_count: Size, take batches: List<Batch>) -> Index {
   ends = parallel.map_parts(edit back, back_bounds, (number, edit room) => {
     var entries = List.filled(room.size, Entry(0))
     batch.unpack(batches, layout, number, edit entries)
-    distribute(entries, rows_in(species_count, number), row_of, (place, entry) => {
-      room[place] = neighbor_of(entry)
-    }).map(end => u32.wrap(end))
+    row_count = rows_in(species_count, number)
+    counting_sort
+      .sort_into(edit room, row_count, at => entries[at], entry => entry >> 32, neighbor_of)
+      .map(end => u32.wrap(end))
   })
 
   batches = []
@@ -102,7 +104,7 @@ fn sort_bucket(
   entries = radix_sorted(entries, layout)
 
   first_row = Species(bucket << layout.row_bits)
-  var ends = List.filled(rows_in(species_count, bucket), u32(0))
+  var ends = List.filled(rows_in(species_count, bucket), 0)
   var self_linked = List<Species>(), kept = 0, previous = Entry.max_value()
   for at in 0..entries.size {
     entry = entries[at]
@@ -116,12 +118,18 @@ fn sort_bucket(
     room[kept] = neighbor
     entries[kept] = entry_of(neighbor, species)
     kept += 1
-    ends[row_of(entry)] = ends[row_of(entry)] +% 1
+    ends[row_of(entry)] = kept
   }
 
-  for row in 1..ends.size { ends[row] = ends[row] +% ends[row - 1] }
+  // A row with no neighbors ends where the one before it does.
+  var reached = 0
+  low_ends = ends.map(end => {
+    reached = max(reached, end)
+    u32.wrap(reached)
+  })
+
   reversed = Batch.pack(species_count, kept, at => entries[at])
-  SortedBucket { kept, ends, self_linked, reversed }
+  SortedBucket { kept, ends: low_ends, self_linked, reversed }
 }
 
 fn radix_sorted(take entries: List<Entry>, layout: Layout) -> List<Entry> {
@@ -142,33 +150,16 @@ fn radix_sorted(take entries: List<Entry>, layout: Layout) -> List<Entry> {
 type Shift = Int where 0 <= it < 64
 
 fn sort_by_digit(entries: [Entry], edit sorted: [Entry], shift: Shift, width: Bits) {
+  require entries.size == sorted.size
+
   mask = (u64(1) << width) - 1
-  _ = distribute(
-    entries,
+  _ = counting_sort.sort_into(
+    edit sorted,
     1 << width,
-    entry => u32.wrap((entry >> shift) & mask),
-    (place, entry) => { sorted[place] = entry },
+    at => entries[at],
+    entry => (entry >> shift) & mask,
+    it => it,
   )
-}
-
-// A stable counting sort, which tells `put` each entry's place, and returns where each key's end.
-inline fn distribute(
-  entries: [Entry],
-  key_count: Int,
-  key: fn(Entry) -> u32,
-  put: fn(Int, Entry),
-) -> List<Int> {
-  var places = List.filled(key_count, 0), total = 0
-  for entry in entries { places[key(entry)] += 1 }
-  for edit place in places { total += replace(edit place, total) }
-  for entry in entries {
-    edit place = places[key(entry)]
-    at = place
-    place = at + 1
-    put(at, entry)
-  }
-
-  places
 }
 
 // Moves each bucket's neighbors down over the room that repeats left, and returns the new bounds.
