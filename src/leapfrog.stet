@@ -9,30 +9,32 @@ pub type Cursor = [Species]
 // It gallops, so the time depends on how far it goes and not on how many keys there are. That's
 // what makes it cheap to join a short list with a hub's long one.
 pub inline fn seek(keys: [Species], target: Species) -> Int {
-  claim 0 <= result <= keys.size
-  claim if is_ascending(keys) {
+  tested claim 0 <= result <= keys.size
+  tested claim if is_ascending(keys) {
     every at in 0..keys.size { (keys[at] < target) == (at < result) }
   }
 
-  var low = 0, stride = 1
-  while stride <= keys.size - low and keys[low + stride - 1] < target {
-    invariant 0 <= low <= keys.size and stride >= 1 and (low == 0 or keys[low - 1] < target)
-
+  if keys.is_empty() or keys[0] >= target { return 0 }
+  var low = 0, stride = 16
+  while stride < keys.size - low and keys[low + stride] < target {
     low += stride
-    stride *= 2
+    stride *= 8
   }
 
-  var high = min(low + stride - 1, keys.size)
-  while low < high {
-    middle = low + (high - low) / 2
-    if keys[middle] < target { low = middle + 1 } else { high = middle }
+  // The answer is after `low`, by at most `span`. Which half it's in can't be predicted, so that
+  // takes no branch.
+  var span = min(stride, keys.size - low)
+  while span > 1 {
+    half = span / 2
+    low = if keys[low + half] < target { low + half } else { low }
+    span -= half
   }
 
-  low
+  low + 1
 }
 
 pub inline fn has(keys: [Species], key: Species) -> Bool {
-  claim if is_ascending(keys) { result == keys.has(key) }
+  tested claim if is_ascending(keys) { result == keys.has(key) }
 
   keys.get(seek(keys, key)) == key
 }
@@ -43,18 +45,18 @@ pub inline fn next_common(edit cursors: [Cursor], lowest: Species) -> Species? {
   require cursors.size > 0
 
   // It invents no key, and passes over none that the cursors have in common.
-  claim if are_ascending(old cursors) and result is some(found) {
+  tested claim if are_ascending(old cursors) and result is some(found) {
     found >= lowest and is_common(old cursors, found)
   }
 
-  claim if are_ascending(old cursors) {
+  tested claim if are_ascending(old cursors) {
     every key: Species {
       if key >= lowest and is_common(old cursors, key) { result is some(found) and found <= key }
     }
   }
 
   // The cursors are left ready for the next call, with all of the keys from that one on.
-  claim if are_ascending(old cursors) and result is some(found) {
+  tested claim if are_ascending(old cursors) and result is some(found) {
     keep_keys(old cursors, cursors, found)
   }
 

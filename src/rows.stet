@@ -28,11 +28,18 @@ pub inline fn Rows.prefetch_row(self, species: Species) {
   @neighbors.prefetch(start + 7)
 }
 
+// Starts fetching up to 16 cache lines of a species' row.
+pub inline fn Rows.prefetch_long_row(self, species: Species) {
+  (start, end) = @starts.span(species)
+  for at in start..min(end + 15, start + 256) by 16 { @neighbors.prefetch(at) }
+}
+
 // Starts fetching the last keys of a species' row.
 pub inline fn Rows.prefetch_row_end(self, species: Species) {
-  end = @starts.at(Int(species) + 1)
+  (start, end) = @starts.span(species)
+  @neighbors.prefetch(end - 1)
   @neighbors.prefetch(end - 16)
-  @neighbors.prefetch(end)
+  @neighbors.prefetch(max(end - 32, start))
 }
 
 // A link from a species to itself is in neither direction's rows.

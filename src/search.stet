@@ -90,7 +90,7 @@ fn Search.new(searcher: Searcher, part: Part, counted_from: Depth?) -> Search {
     species_with: searcher.species_with,
     share: part.share,
     cursors: steps.map(step => List<Cursor>.filled(step.sources.size, web.cannibals[..0])),
-    sieves: steps.map(step => Sieve.new(if joins_rows(step) { web.species_count } else { 0 })),
+    sieves: List.filled(steps.size, Sieve.new(web.species_count)),
     meetings: steps.map(step => {
       Meetings.new(if step.sources is [:met_twice(_, _)] { web.species_count } else { 0 })
     }),
@@ -98,8 +98,6 @@ fn Search.new(searcher: Searcher, part: Part, counted_from: Depth?) -> Search {
     counted_from,
   }
 }
-
-inline fn joins_rows(step: Step) -> Bool { step.sources is [_, :neighbors(_, _), ..] }
 
 fn Search.bind_first<E>(edit self, part: Part, visit: fn([Species]) fails E) {
   step = @steps[0]
@@ -212,11 +210,19 @@ inline fn Search.next_common(
   is_sieved: Bool,
 ) -> Species? {
   edit cursors = @cursors[depth][..]
-  if not is_sieved { return leapfrog.next_common(edit cursors, lowest) }
-  (keys, sieve) = (cursors[1], @sieves[depth])
-  at = try keys.find_where(key => sieve.may_have(key) & (key >= lowest))
-  cursors[1] = keys[at..]
-  leapfrog.next_common(edit cursors, keys[at])
+  var target = lowest
+
+  // The first two lists leapfrog by themselves until they agree, the second by way of the sieve.
+  while is_sieved {
+    keys = cursors[1][leapfrog.seek(cursors[1], target)..]
+    cursors[1] = keys[@sieves[depth].find_in(keys)..]
+    key = try cursors[1].first()
+    cursors[0] = cursors[0][leapfrog.seek(cursors[0], key)..]
+    target = try cursors[0].first()
+    if target == key { break }
+  }
+
+  leapfrog.next_common(edit cursors, target)
 }
 
 // Binds a step whose only source is a row. A search of a sparse web spends most of its time here,
@@ -295,9 +301,11 @@ inline fn Search.bind_met_twice<E>(
   joined = web.rows(route.second.opposite())
   while @meetings[depth].next_batch() {
     for species in @meetings[depth].batch.first_items(2 * lead) { joined.starts.prefetch(species) }
-    for species in @meetings[depth].batch.first_items(lead) { joined.prefetch_row(species) }
+    for species in @meetings[depth].batch.first_items(2) { joined.prefetch_long_row(species) }
     for at in 0..@meetings[depth].batch.size {
-      look_ahead(joined, @meetings[depth].batch, at)
+      batch = @meetings[depth].batch[..]
+      if batch.get(at + 2 * lead) is some(species) { joined.starts.prefetch(species) }
+      if batch.get(at + 2) is some(species) { joined.prefetch_long_row(species) }
       @try_species(depth, @meetings[depth].batch[at], visit)
     }
   }

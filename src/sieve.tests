@@ -1,6 +1,7 @@
 test "a sieve lets all of its row through, whatever rows it had before" (rows: List<List<u32>>) {
+  long = List.filled_by(500, at => Species(4001 * at))
   var sieve = Sieve.new(each(1, 100, 1_000_000))
-  for owner, row in rows {
+  for owner, row in rows + [long] + rows {
     sieve.offer(Species(owner), row, row.size)
     expect sieve.is_ready and row.all(key => sieve.may_have(key))
   }
@@ -24,13 +25,15 @@ test "a long row waits for enough joins" {
   }
 }
 
-test "it counts the same keys in blocks as one at a time" {
+test "it counts and finds the same keys in blocks as one at a time" {
   var sieve = Sieve.new(100)
-  sieve.offer(0, [0, 1, 7, 8, 15, 16, 17, 29], 1)
-  keys = List.filled_by(30, key => Species(key))
+  sieve.offer(0, [0, 1, 7, 8, 15, 16, 17, 29, 66], 1)
+  keys = List.filled_by(70, key => Species(key))
   for end in 0..=keys.size {
     for start in 0..=end {
       expect sieve.count_in(keys, start, end) == keys[start..end].count(key => sieve.may_have(key))
+      rest = keys[start..end]
+      expect sieve.find_in(rest) == (rest.find_where(key => sieve.may_have(key)) else rest.size)
     }
   }
 }
