@@ -12,6 +12,12 @@ pub inline fn Share.span(self, size: Int) -> (Int, Int) {
   if @count == 1 { (0, size) } else { (size * @number / @count, size * (@number + 1) / @count) }
 }
 
+// Returns a range of species with its share of the web's links. Each one that has a link is in one.
+pub fn Share.species_in(self, web: Web) -> (Int, Int) {
+  (low, high) = @span(2 * web.link_count())
+  (last_within(web, 0, low), last_within(web, 0, high))
+}
+
 // The matches whose first species is in `first..end`, and whose second is in a share of its step's
 // first source. Only a hub is shared, as it may have most of the work by itself.
 pub data Part { first: Int, end: Int, share: Share = Share {} }
@@ -21,7 +27,8 @@ pub fn split(web: Web, may_share: Bool) -> List<Part> {
   links_per_part = max((2 * web.link_count()).ceil_div(wanted_parts), 16)
   var parts = List<Part>(), first = 0
   while first < web.species_count {
-    end = end_of_part(web, first, links_per_part)
+    // A part has one species, or else as many as fit.
+    end = last_within(web, first + 1, links_before(web, first) + links_per_part)
     links = links_before(web, end) - links_before(web, first)
     shares = if may_share { max(links.ceil_div(links_per_part), 1) } else { 1 }
     for number in 0..shares {
@@ -34,10 +41,10 @@ pub fn split(web: Web, may_share: Bool) -> List<Part> {
   parts
 }
 
-// A part has one species, or else as many as fit.
-fn end_of_part(web: Web, first: Int, links: Int) -> Int {
-  limit = links_before(web, first) + links
-  var low = first + 1, high = web.species_count
+// Returns the last species from `first` on with at most `limit` links before it, or else `first`.
+// That may be one past the web's last.
+fn last_within(web: Web, first: Int, limit: Int) -> Int {
+  var low = first, high = web.species_count
   while low < high {
     middle = (low + high + 1) / 2
     if links_before(web, middle) <= limit { low = middle } else { high = middle - 1 }

@@ -17,12 +17,15 @@ const sieve_ratio = 16
 // How many candidates ahead a search fetches a row. It fetches the row's place twice as early.
 const lead = 12
 
+const most_paired = 1024
+
 // What all the parts of a search share.
 pub type Searcher {
   web: read Web,
   steps: [Step],
   // For each side, the species that have it, if a step after the first has to try them all.
   species_with: List<List<Species>>,
+  pair_from: Depth?,
 }
 
 pub fn Searcher.new(web: Web, plan: Plan) -> Searcher {
@@ -31,7 +34,10 @@ pub fn Searcher.new(web: Web, plan: Plan) -> Searcher {
     if is_used { web.species_with(side) } else { [] }
   })
 
-  Searcher { web, steps: plan.steps, species_with }
+  // The second step may be shared among parts, and a pair needs all of its candidates.
+  depth = plan.counted_from()
+  pair_from = if 1 < depth < plan.steps.size - 1 { some(depth) } else { none }
+  Searcher { web, steps: plan.steps, species_with, pair_from }
 }
 
 pub fn Searcher.parts(self) -> List<Part> { parts.split(@web, may_share: @steps.size > 1) }
@@ -39,6 +45,7 @@ pub fn Searcher.parts(self) -> List<Part> { parts.split(@web, may_share: @steps.
 // Calls `visit` with the species of each occurrence in a part, in the order of the plan's steps.
 pub fn Searcher.each_match<E>(self, part: Part, visit: fn([Species]) fails E) {
   var search = Search.new(self, part, counted_from: none)
+  search.pair_from = @pair_from
   search.bind_first(part, visit)
 }
 
@@ -78,6 +85,9 @@ type Search {
   // In a count, the last step or pair of steps, whose matches are added to `total` and not bound.
   counted_from: Depth?,
   total: i128 = 0,
+  // In a list, the first of such a pair of steps, and their candidates.
+  pair_from: Depth? = none,
+  paired: List<Species> = [],
   // The second step has prefetched the rows of its source's keys up to here.
   fetched: Int = 0,
 }
@@ -139,6 +149,7 @@ simd fn Search.bind<E>(edit self, depth: Depth, visit: fn([Species]) fails E) {
   } else if step.sources is [:neighbors(of, side)] {
     @bind_from_row(depth, of, side, lowest, visit)
   } else {
+    if depth == @pair_from and @bind_pair(depth, lowest, visit) { return }
     var untried = lowest
     is_sieved = @open(depth)
     while @next_common(depth, untried, is_sieved) is some(species) {
@@ -146,6 +157,38 @@ simd fn Search.bind<E>(edit self, depth: Depth, visit: fn([Species]) fails E) {
       untried = species + 1
     }
   }
+}
+
+// Binds the last two steps from one join, and not from one for each species of the first. Returns
+// false and does nothing if they have too many candidates to hold, which then have so many pairs
+// that it hardly matters.
+simd fn Search.bind_pair<E>(
+  edit self,
+  depth: Depth,
+  lowest: Species,
+  visit: fn([Species]) fails E,
+) -> Bool {
+  @paired.clear()
+  var untried = lowest
+  is_sieved = @open(depth)
+  while @next_common(depth, untried, is_sieved) is some(species) {
+    if @paired.size == most_paired { return false }
+    if @steps[depth].distinct_from.all(earlier => @bound[earlier] != species) {
+      @paired.push(species)
+    }
+
+    untried = species + 1
+  }
+
+  for at, first in @paired {
+    @bound[depth] = first
+    for second in @paired[at + 1..] {
+      @bound[depth + 1] = second
+      visit(@bound)
+    }
+  }
+
+  true
 }
 
 // Returns how many species a step could take. With one source it needn't visit them, as all of that
@@ -288,7 +331,7 @@ inline fn Search.bind_met_twice<E>(
   (start, end) = web.rows(route.first).starts.span(@bound[of])
   var from = lowest, to = Species.max_value()
   if depth == 1 and @share.count > 1 {
-    piece = @share.span(web.species_count)
+    piece = @share.species_in(web)
     (from, to) = (max(lowest, Species(piece.0)), Species(piece.1))
   }
 

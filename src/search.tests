@@ -201,3 +201,13 @@ test "species that share a cell of a sieve aren't taken for each other" {
     expect count(web, Plan.new(Sketch.parse("a -> b -> c, a -> c"), order)) == 1
   }
 }
+
+test "a pair of roles with too many candidates to hold is still listed in full" {
+  set_time_limit(120s)
+  size = most_paired + 1
+  web = web_of(size + 2, List.filled_by(2 * size, at => (at % 2, 2 + at / 2)))
+  searcher = Searcher.new(web, Plan.new(Sketch.parse("a -> x <- b, a -> y <- b"), [0, 2, 1, 3]))
+  var found = 0
+  searcher.each_match(Part { first: 0, end: size + 2 }, _ => { found += 1 })
+  expect found == size * (size - 1) / 2
+}
