@@ -19,7 +19,7 @@ test "the lines are the plain search's, whether a part waits or is written as it
       .join("")
     + List.filled_by(220, at => "hub -> {at}\n").join("")
   var loader = Loader.new()
-  loader.add([loader.scan(text)])
+  loader.add([loader.scan_of(text)])
   loaded = loader.finish(keeps_names: true)
 
   sketch = Sketch.parse("a <- food -> b")

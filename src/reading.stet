@@ -2,9 +2,11 @@
 import cores
 import io
 import parallel
-import ./web_file { Loader, NamedWeb }
+import ./web_file { Loader, NamedWeb, Scan }
 
-// A piece is scanned while it's still in the cache of the core that read it.
+// Text is scanned while it's still in the cache of the core that read it.
+const buffer_size = 64 * 1024
+
 const largest_piece = 512 * 1024
 const smallest_piece = 8 * 1024
 const pieces_per_round = 16
@@ -41,37 +43,52 @@ fn read_file(file: io.File, edit loader: Loader) {
     step = piece_size(at)
     starts = List.filled_by(min(pieces_per_round, (size - at).ceil_div(step)), n => at + n * step)
     loader.add(cores.map(starts, start => {
-      (bytes, first) = lines_starting_in(file, size, start, min(start + step, size))
-      loader.scan(bytes[first..])
+      scan_piece(file, size, start, min(start + step, size), loader)
     }))
 
     at += starts.size * step
   }
 }
 
-// Reads the lines whose first bytes are in `start..end`, and returns where they begin in the bytes.
-fn lines_starting_in(file: io.File, size: Int, start: Int, end: Int) -> (List<u8>, Int) {
-  from = max(start - 1, 0)
-  var bytes = read_range(file, from, min(end + 256, size))
-  first = if start == 0 { mark_size(bytes) } else { bytes.find_or_end('\n') + 1 }
-  if from + first >= end { return ([], 0) }
+// Scans the lines whose first bytes are in `start..end`, a buffer at a time.
+fn scan_piece(file: io.File, size: Int, start: Int, end: Int, loader: Loader) -> Scan {
+  var scan = Scan.new(end - start)
+  var buffer = List.filled(min(end - start + 256, buffer_size), u8(0))
 
-  var searched = end - 1 - from
-  loop {
-    if bytes[searched..].find('\n') is some(found) {
-      bytes.truncate(searched + found + 1)
-      return (bytes, first)
+  // The piece begins after the first line break from the byte before it on.
+  var at = max(start - 1, 0), is_in_line = start > 0
+  while at < end and not scan.has_problem() {
+    edit bytes = buffer.first_items(size - at)
+
+    // As with a Reader, it's an error if the file has become shorter since it was opened.
+    if file.read_at(at, edit bytes) < bytes.size { fail file.error(:busy) }
+    first = if is_in_line {
+      bytes.find_or_end('\n') + 1
+    } else if at == 0 {
+      mark_size(bytes)
+    } else {
+      0
     }
 
-    searched = bytes.size
-    if from + searched == size { return (bytes, first) }
-    bytes.append(read_range(file, from + searched, min(from + 2 * searched, size)))
+    if first > bytes.size {
+      at += bytes.size
+    } else if at + first >= end {
+      break
+    } else if lines_end(bytes, end - at, at + bytes.size == size) is some(last) {
+      loader.scan(bytes[first..last], edit scan)
+      (at, is_in_line) = (at + last, false)
+    } else {
+      buffer.grow_by(buffer.size, 0)
+    }
   }
+
+  scan
 }
 
-// As with a Reader, it's an error if the file has become shorter since it was opened.
-fn read_range(file: io.File, start: Int, end: Int) -> List<u8> {
-  file.read_exact(start, end - start) else fail file.error(:busy)
+// Returns the end of the whole lines that start before `limit`, or none if there is no whole line.
+fn lines_end(bytes: [u8], limit: Int, is_at_end: Bool) -> Int? {
+  if limit <= bytes.size and bytes[limit - 1..].find('\n') is some(at) { return limit + at }
+  if is_at_end { bytes.size } else { bytes.find_last('\n').map(at => at + 1) }
 }
 
 fn read_stream(take reader: io.Reader, edit loader: Loader) {
@@ -88,7 +105,7 @@ fn read_stream(take reader: io.Reader, edit loader: Loader) {
       pieces.push(piece)
     }
 
-    loader.add(parallel.map(pieces, piece => loader.scan(piece)))
+    loader.add(parallel.map(pieces, piece => loader.scan_of(piece)))
   }
 }
 

@@ -40,17 +40,33 @@ pub type Scan {
 
 pub fn Loader.new() -> Loader { Loader { table: NameTable.new() } }
 
-// Scans some whole lines. The last needn't have a line break.
-pub simd fn Loader.scan(self, text: [u8]) -> Scan {
-  var scan = Scan { numbers: [], strangers: Strangers.new() }
-  scan.numbers.reserve(text.size / 8)
-  var mentions = [Mention { key: 0, start: 0, end: 0 }; names.group_size], at = 0, line_count = 0
+// Starts the scan of a piece of about this many bytes.
+pub fn Scan.new(size: Size) -> Scan {
+  var numbers = List<Species>()
+  numbers.reserve(size / 8)
+  Scan { numbers, strangers: Strangers.new() }
+}
+
+pub fn Scan.has_problem(self) -> Bool { @problem is not none }
+
+pub fn Loader.scan_of(self, text: [u8]) -> Scan {
+  var scan = Scan.new(text.size)
+  @scan(text, edit scan)
+  scan
+}
+
+// Adds some whole lines to a scan. The last needn't have a line break.
+pub simd fn Loader.scan(self, text: [u8], edit scan: Scan) {
+  var mentions = [Mention { key: 0, start: 0, end: 0 }; names.group_size]
+  var at = 0, line_count = scan.line_count
   while at < text.size {
     var count = 0
     while count < mentions.size - 1 and at < text.size {
       line_count += 1
-      line = usual_line(text, at)
-        else (any_line(text, at) catch problem { return Scan { ..scan, line_count, problem } })
+      line = usual_line(text, at) else (any_line(text, at) catch problem {
+        (scan.line_count, scan.problem) = (line_count, problem)
+        return
+      })
 
       at = line.next
       if line.prey_start == line.prey_end { continue }
@@ -65,7 +81,7 @@ pub simd fn Loader.scan(self, text: [u8]) -> Scan {
     @table.look_up(text, mentions[..count], edit scan.numbers, edit scan.strangers)
   }
 
-  Scan { ..scan, line_count }
+  scan.line_count = line_count
 }
 
 // Adds the scans of the next pieces of the text.
@@ -97,9 +113,12 @@ pub fn Loader.add(edit self, take scans: List<Scan>) {
 // Only a list needs the names, so the others free them before the index is built.
 pub fn Loader.finish(take self, keeps_names: Bool) -> NamedWeb {
   species_count = @table.names.count()
-  table = replace(edit @table, NameTable.new())
-  names = if keeps_names { table.into_names() } else { NameList.new() }
+  names = names_of(take @table, keeps_names)
   NamedWeb { web: Web.of_batches(species_count, take @batches), names }
+}
+
+fn names_of(take table: NameTable, keeps_names: Bool) -> NameList {
+  if keeps_names { table.into_names() } else { NameList.new() }
 }
 
 // Where a line's names are, and where the next line starts. With no link, the names are empty.

@@ -2,7 +2,7 @@ import ./plain_file { contents_of }
 
 fn load(text: [u8]) -> NamedWeb {
   var loader = Loader.new()
-  loader.add([loader.scan(text)])
+  loader.add([loader.scan_of(text)])
   loader.finish(keeps_names: true)
 }
 
