@@ -24,31 +24,47 @@ pub fn Layout.of(species_count: Size) -> Layout {
   Layout { species_bits, row_bits: max(species_bits - bucket_bits, 0) }
 }
 
-// An entry is stored without its bucket's number, which leaves 4 bytes for a million species.
-fn Layout.entry_bytes(self) -> Int { (@row_bits + @species_bits).ceil_div(8) }
-
 // A batch has the layout of the species that were known when it was packed. So its buckets may be
 // narrower than those of the finished web, and then several of them make up one of those.
-pub type Batch { layout: Layout, starts: List<Int>, bytes: List<u8> }
+//
+// An entry is stored without its bucket's number, and with its neighbor counted from the batch's
+// first. For a million species that leaves 3 or 4 bytes.
+pub type Batch { format: Format, starts: List<Int>, bytes: List<u8> }
+
+data Format { row_bits: Bits, first_neighbor: Species, neighbor_bits: Bits }
+
+fn Format.entry_bytes(self) -> Int { (@row_bits + @neighbor_bits).ceil_div(8) }
 
 // Packs `count` entries, of species below `species_count`. Each bucket keeps them in order.
 pub inline fn Batch.pack(species_count: Size, count: Size, entry_at: fn(Int) -> Entry) -> Batch {
-  layout = Layout.of(species_count)
-  shift = 32 + min(layout.row_bits, 31)
+  Batch.pack_near(species_count, 0, Layout.of(species_count).species_bits, count, entry_at)
+}
+
+// Packs entries whose neighbors are among the 2^neighbor_bits species from `first_neighbor` on.
+pub inline fn Batch.pack_near(
+  species_count: Size,
+  first_neighbor: Species,
+  neighbor_bits: Bits,
+  count: Size,
+  entry_at: fn(Int) -> Entry,
+) -> Batch {
+  format = Format { row_bits: Layout.of(species_count).row_bits, first_neighbor, neighbor_bits }
+  shift = 32 + min(format.row_bits, 31)
   var sorted = List.filled(count, Entry(0))
   buckets = min(species_count, 1 << bucket_bits)
   ends = counting_sort.sort_into(edit sorted, buckets, entry_at, entry => entry >> shift, it => it)
-  Batch { layout, starts: [0] + ends, bytes: narrowed(sorted, layout) }
+  Batch { format, starts: [0] + ends, bytes: narrowed(sorted, format) }
 }
 
-fn narrowed(entries: [Entry], layout: Layout) -> List<u8> {
-  width = layout.entry_bytes()
-  row_mask = (u64(1) << layout.row_bits) - 1
+fn narrowed(entries: [Entry], format: Format) -> List<u8> {
+  width = format.entry_bytes()
+  row_mask = (u64(1) << format.row_bits) - 1
 
   // Each entry is written and read as 8 bytes, so the last needs room to spare.
   var bytes = List.filled(entries.size * width + 8, u8(0)), at = 0
   for entry in entries {
-    bytes.store_le64(at, (((entry >> 32) & row_mask) <<% layout.species_bits) | neighbor_of(entry))
+    neighbor = neighbor_of(entry) - format.first_neighbor
+    bytes.store_le64(at, (((entry >> 32) & row_mask) <<% format.neighbor_bits) | neighbor)
     at += width
   }
 
@@ -72,7 +88,7 @@ pub fn unpack(batches: [Batch], whole: Layout, bucket: Int, edit entries: [Entry
     (first, end) = batch.own_buckets(whole, bucket)
     for own in first..end {
       count = batch.starts[own + 1] - batch.starts[own]
-      first_row = u64(own - first) << batch.layout.row_bits
+      first_row = u64(own - first) << batch.format.row_bits
       batch.widen(batch.starts[own], first_row, edit entries[filled..filled + count])
       filled += count
     }
@@ -80,20 +96,21 @@ pub fn unpack(batches: [Batch], whole: Layout, bucket: Int, edit entries: [Entry
 }
 
 inline fn Batch.widen(self, start: Int, first_row: u64, edit entries: [Entry]) {
-  width = @layout.entry_bytes()
-  species_bits = @layout.species_bits
-  (species_mask, row_mask) = ((u64(1) << species_bits) - 1, (u64(1) << @layout.row_bits) - 1)
+  width = @format.entry_bytes()
+  Format { row_bits, first_neighbor, neighbor_bits } = @format
+  (neighbor_mask, row_mask) = ((u64(1) << neighbor_bits) - 1, (u64(1) << row_bits) - 1)
   bytes = @bytes[..]
   var at = start * width
   for edit entry in entries {
     packed = bytes.load_le64(at)
-    entry = ((first_row | ((packed >> species_bits) & row_mask)) <<% 32) | (packed & species_mask)
+    row = first_row | ((packed >> neighbor_bits) & row_mask)
+    entry = (row <<% 32) | ((packed & neighbor_mask) + first_neighbor)
     at += width
   }
 }
 
 inline fn Batch.own_buckets(self, whole: Layout, bucket: Int) -> (Int, Int) {
-  finer = whole.row_bits - @layout.row_bits
+  finer = whole.row_bits - @format.row_bits
   (min(bucket << finer, @starts.size - 1), min((bucket + 1) << finer, @starts.size - 1))
 }
 
@@ -103,7 +120,7 @@ inline fn Batch.prefetch_start(self, whole: Layout, bucket: Int) {
 
 inline fn Batch.prefetch_entries(self, whole: Layout, bucket: Int) {
   (first, end) = @own_buckets(whole, bucket)
-  width = @layout.entry_bytes()
+  width = @format.entry_bytes()
   start = @starts[first] * width
   for at in start..min(@starts[end] * width + 63, start + 512) by 64 { @bytes.prefetch(at) }
 }

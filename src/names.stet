@@ -325,7 +325,7 @@ pub fn NameTable.enroll(edit self, texts: [Strangers]) -> Enrollment {
   }
 
   for shard, added in enrollment.shards { @shard_counts[shard] += added.newcomers.size }
-  @reserve(@shard_counts.max() else 0)
+  @reserve(@shard_counts.max() else 0, newcomers.count.ceil_div(shards))
   (names, shard_size) = (@names, @buckets.size / shards)
   @buckets.parallel_chunks(shard_size, (start, edit shard) => {
     added = enrollment.shards[start / shard_size].newcomers[..]
@@ -410,11 +410,13 @@ inline fn insert(edit shard: [Bucket], stored_key: Key, species: Species) {
   (bucket.keys[slot], bucket.species[slot], bucket.count) = (stored_key, species, slot + 1)
 }
 
-// Keeps every shard under 70% full, and leaves the fullest 40% full when the table has to grow.
-fn NameTable.reserve(edit self, fullest: Int) {
+// Keeps every shard under 70% full. A table that has to grow gets room for twelve more enrollments
+// like the latest, so it grows quickly at first, and by little once few names are new.
+fn NameTable.reserve(edit self, fullest: Int, latest: Int) {
   old_size = @buckets.size / shards
   if 100 * fullest < 70 * slots * old_size { return }
-  size = (100 * fullest).ceil_div(40 * slots)
+  expected = fullest + (12 * latest).clamp(fullest / 4, 2 * fullest)
+  size = 100 * expected / (70 * slots) + 1
   old_buckets = replace(edit @buckets, List.filled(size * shards, empty_bucket))
   @buckets.parallel_chunks(size, (start, edit shard) => {
     // Reading a new page before writing it would make the system map it twice.

@@ -33,7 +33,7 @@ fn regular_file(path: Path?) -> io.File? {
 // It takes longer to number a mention if its name was new when its round began. So rounds start
 // small, and grow with what has been read.
 fn piece_size(bytes_read: Int) -> Int {
-  (bytes_read / (2 * pieces_per_round)).clamp(smallest_piece, largest_piece)
+  (bytes_read / (4 * pieces_per_round)).clamp(smallest_piece, largest_piece)
 }
 
 fn read_file(file: io.File, edit loader: Loader) {

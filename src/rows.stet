@@ -135,7 +135,7 @@ fn sort_bucket(
     u32.wrap(reached)
   })
 
-  reversed = Batch.pack(species_count, kept, at => entries[at])
+  reversed = Batch.pack_near(species_count, first_row, layout.row_bits, kept, at => entries[at])
   SortedBucket { kept, ends: low_ends, self_linked, reversed }
 }
 
