@@ -84,13 +84,6 @@ inline fn name_bits(key: Key) -> u64 {
   if is_hashed(key) { high_half } else { u64.max_value() }
 }
 
-// A name in a text.
-pub data Mention { key: Key, start: Int, end: Int }
-
-pub inline fn Mention.of(text: [u8], start: Int, end: Int) -> Mention {
-  Mention { key: key_of(text, start, end), start, end }
-}
-
 inline fn key_of(text: [u8], start: Int, end: Int) -> Key {
   size = end - start
   if size > 8 { return hashed_key(text[start..end]) }
@@ -138,11 +131,20 @@ data Bucket { keys: [Key; slots], species: [Species; slots], count: u32 }
 const empty_bucket = Bucket { keys: [0; slots], species: [0; slots], count: 0 }
 
 // Returns a bit for each slot that may have the name with this key.
-inline fn Bucket.matches(self, key: Key) -> u32 {
-  mask = name_bits(key)
+inline fn Bucket.matches(self, key: Key) -> u32 { @matches_in(key, name_bits(key)) }
+
+// The first four slots are compared as one vector.
+inline fn Bucket.matches_in(self, key: Key, mask: u64) -> u32 {
   var found: u32 = 0
-  for slot in 0..slots { found |= u32(@keys[slot] & mask == key) << slot }
-  found
+  for slot in 0..4 { found |= u32(@keys[slot] & mask == key) << slot }
+  found | (u32(@keys[4] & mask == key) << 4)
+}
+
+// Returns the first of the matches, or if there is none, any slot.
+inline fn first_slot(matches: u32) -> Int { (matches | (1 << (slots - 1))).trailing_zeros() }
+
+inline fn Bucket.species_in(self, matches: u32) -> Species {
+  @species[first_slot(matches)] | if matches == 0 { nobody } else { 0 }
 }
 
 // The table is in shards of one size, so that threads can add names to it together.
@@ -169,8 +171,15 @@ inline fn scaled(hash: u64, count: Size) -> Int { Int(hash.mul_high(u64(count)))
 
 inline fn within_shard(hash: u64) -> u64 { hash *% shards }
 
-pub inline fn NameTable.prefetch(self, key: Key) {
-  @buckets.prefetch(scaled(hash_of(key), @buckets.size))
+// A name in a text, and its home in the table.
+pub data Mention { key: Key = 0, start: Size = 0, end: Size = 0, home: Size = 0 }
+
+// Returns a mention of text[start..end], and starts fetching its home.
+pub inline fn NameTable.mention(self, text: [u8], start: Size, end: Size) -> Mention {
+  key = key_of(text, start, end)
+  home = scaled(hash_of(key), @buckets.size)
+  @buckets.prefetch(home)
+  Mention { key, start, end, home }
 }
 
 // The mentions in some text whose names weren't in the table. `names` has each one's, in order.
@@ -187,7 +196,7 @@ pub fn Strangers.new() -> Strangers {
 pub const group_size = 256
 
 // Adds the number of each mention to `numbers`. A name that has none yet is added to `strangers`,
-// and its place is left for `Enrollment.fill_in`. Prefetch each key first.
+// and its place is left for `Enrollment.fill_in`.
 pub simd fn NameTable.look_up(
   self,
   text: [u8],
@@ -197,57 +206,57 @@ pub simd fn NameTable.look_up(
 ) {
   require mentions.size <= group_size
 
-  first_place = numbers.size
-  numbers.grow_by(mentions.size, nobody)
-  edit found = numbers[first_place..]
-
   // Most names are in the first slot of their home that has their key.
-  var starts = [u32(0); group_size], all_keys: Key = 0
   (buckets, stored) = (@buckets[..], @names.bytes[..])
+  var found = [Species(0); group_size], starts = [u32(0); group_size], has_hashed = false
   for at, mention in mentions {
-    bucket = buckets[scaled(hash_of(mention.key), buckets.size)]
-    matches = bucket.matches(mention.key)
-    slot = min(matches.trailing_zeros(), slots - 1)
-    found[at] = bucket.species[slot] | if matches == 0 { nobody } else { 0 }
-    all_keys |= mention.key
+    bucket = buckets[mention.home]
     if is_hashed(mention.key) {
-      starts[at] = u32.wrap(bucket.keys[slot])
-      stored.prefetch(starts[at])
-      stored.prefetch(starts[at] + 31)
+      matches = bucket.matches_in(mention.key, high_half)
+      found[at] = bucket.species_in(matches)
+      start = u32.wrap(bucket.keys[first_slot(matches)])
+      stored.prefetch(start)
+      stored.prefetch(Int(start) + 31)
+      (starts[at], has_hashed) = (start, true)
+    } else {
+      found[at] = bucket.species_in(bucket.matches_in(mention.key, u64.max_value()))
     }
   }
 
-  if is_hashed(all_keys) {
+  if has_hashed {
     are_starts_whole = stored.size <= u32.max_value()
     for at, mention in mentions {
-      if is_hashed(mention.key)
-          and not (are_starts_whole and is_stored_at(stored, starts[at], text, mention)) {
-        found[at] = nobody
-      }
+      if not is_hashed(mention.key) { continue }
+      is_right = are_starts_whole and is_stored_at(stored, starts[at], text, mention)
+      found[at] |= if is_right { 0 } else { nobody }
     }
   }
 
   var doubtful = [u8(0); group_size], doubts = 0
-  for at, species in found {
-    doubtful[doubts] = u8(at)
-    doubts += Int(species == nobody)
-  }
-
-  for at in doubtful[..doubts] {
-    home = scaled(hash_of(mentions[at].key), buckets.size)
-    buckets.prefetch(home + Int(buckets[home].count == slots))
+  for first in 0..group_size by 64 {
+    var unknown = masks.bitmask_x64(lane => found[first + lane] == nobody)
+    while unknown != 0 {
+      at = first + masks.first_set_bit(unknown)
+      unknown = masks.clear_first_set_bit(unknown)
+      home = mentions[at].home
+      buckets.prefetch(home + Int(buckets[home].count == slots))
+      doubtful[doubts] = u8(at)
+      doubts += 1
+    }
   }
 
   for at in doubtful[..doubts] {
     mention = mentions[at]
     found[at] = @probe(text, mention)
     if found[at] == nobody {
-      (number, place) = (u32(strangers.names.count()), u32(first_place + at))
+      (number, place) = (u32(strangers.names.count()), u32(numbers.size + at))
       shard = scaled(hash_of(mention.key), shards)
       strangers.by_shard[shard].push(Stranger { key: mention.key, number, place })
       strangers.names.push(text[mention.start..mention.end])
     }
   }
+
+  numbers.extend(found[..mentions.size])
 }
 
 // Returns whether the stored name that begins at `start` is the one that's mentioned.

@@ -6,7 +6,7 @@ fn NameTable.number_all(edit self, group: [Text]) -> List<Int> {
     text.extend("{name} ")
   }
 
-  @number_mentions(text, spans.map(((start, end)) => Mention.of(text, start, end)))
+  @number_mentions(text, spans.map(((start, end)) => @mention(text, start, end)))
 }
 
 // Each hundred mentions are looked up as a text of their own, and all are enrolled together.
@@ -15,7 +15,8 @@ fn NameTable.number_mentions(edit self, text: [u8], mentions: [Mention]) -> List
   for at, group in mentions.chunks(100).list() {
     numbers.push([])
     strangers.push(Strangers.new())
-    @look_up(text, group, edit numbers[at], edit strangers[at])
+    homed = group.map(it => Mention { ..it, home: scaled(hash_of(it.key), @buckets.size) })
+    @look_up(text, homed, edit numbers[at], edit strangers[at])
   }
 
   known = @names.count()

@@ -11,6 +11,9 @@ const largest_piece = 512 * 1024
 const smallest_piece = 8 * 1024
 const pieces_per_round = 16
 
+// Huge pages save a few percent of the time, but would double a small web's memory.
+const large_file = 16 * 1024 * 1024
+
 // Reads standard input if there's no path.
 pub fn read_web(path: Path?, keeps_names: Bool) -> NamedWeb {
   var loader = Loader.new()
@@ -38,6 +41,7 @@ fn piece_size(bytes_read: Int) -> Int {
 
 fn read_file(file: io.File, edit loader: Loader) {
   size = file.size()
+  if size > large_file { cores.use_huge_pages() }
   var at = 0
   while at < size {
     step = piece_size(at)

@@ -57,8 +57,8 @@ pub fn Loader.scan_of(self, text: [u8]) -> Scan {
 
 // Adds some whole lines to a scan. The last needn't have a line break.
 pub simd fn Loader.scan(self, text: [u8], edit scan: Scan) {
-  var mentions = [Mention { key: 0, start: 0, end: 0 }; names.group_size]
-  var at = 0, line_count = scan.line_count
+  var mentions = [Mention {}; names.group_size]
+  var at: Size = 0, line_count = scan.line_count
   while at < text.size {
     var count = 0
     while count < mentions.size - 1 and at < text.size {
@@ -70,11 +70,8 @@ pub simd fn Loader.scan(self, text: [u8], edit scan: Scan) {
 
       at = line.next
       if line.prey_start == line.prey_end { continue }
-      prey = Mention.of(text, line.prey_start, line.prey_end)
-      predator = Mention.of(text, line.predator_start, line.predator_end)
-      @table.prefetch(prey.key)
-      @table.prefetch(predator.key)
-      (mentions[count], mentions[count + 1]) = (prey, predator)
+      mentions[count] = @table.mention(text, line.prey_start, line.prey_end)
+      mentions[count + 1] = @table.mention(text, line.predator_start, line.predator_end)
       count += 2
     }
 
@@ -122,11 +119,11 @@ fn names_of(take table: NameTable, keeps_names: Bool) -> NameList {
 }
 
 // Where a line's names are, and where the next line starts. With no link, the names are empty.
-data Line { prey_start: Int, prey_end: Int, predator_start: Int, predator_end: Int, next: Int }
+data Line { prey_start: Size, prey_end: Size, predator_start: Size, predator_end: Size, next: Size }
 
-// Reads a line of two ordinary names, with at most a space on each side of their arrow. Returns
-// none for any other, and near the end of the text.
-inline fn usual_line(text: [u8], start: Int) -> Line? {
+// Reads a line of two ordinary names, with a space on each side of their arrow or on neither.
+// Returns none for any other, and near the end of the text.
+inline fn usual_line(text: [u8], start: Size) -> Line? {
   if start + 130 > text.size { return none }
   window = text[start..start + 130]
   marks = marks_in(window[..64])
@@ -135,12 +132,20 @@ inline fn usual_line(text: [u8], start: Int) -> Line? {
   var end = masks.clear_first_set_bit(marks).trailing_zeros()
   if end == 64 { end += marks_in(window[64..128]).trailing_zeros() }
 
-  prey_end = point - 1 - Int(window[point - 2] == ' ')
-  predator_start = point + 1 + Int(window[point + 1] == ' ')
-  line_feed = end + Int(window[end] == '\r')
-  if prey_end == 0 or predator_start >= end { return none }
-  is_usual = window.load_le16(point - 1) == arrow
-    and window[line_feed] == '\n'
+  // A file tends to keep to one style, so these branches are predicted.
+  var prey_end = point - 2, predator_start = point + 2, next = end + 1
+  if window.load_le32(point - 2) != spaced_arrow {
+    if window.load_le16(point - 1) != arrow { return none }
+    (prey_end, predator_start) = (point - 1, point + 1)
+  }
+
+  if window[end] != '\n' {
+    if window.load_le16(end) != crlf { return none }
+    next += 1
+  }
+
+  is_usual = prey_end > 0
+    and predator_start < end
     and window[0] != ' '
     and window[predator_start] != ' '
     and window[prey_end - 1] is not ' ' | '-'
@@ -152,11 +157,13 @@ inline fn usual_line(text: [u8], start: Int) -> Line? {
     prey_end: start + prey_end,
     predator_start: start + predator_start,
     predator_end: start + end,
-    next: start + line_feed + 1,
+    next: start + next,
   }
 }
 
 const arrow = "->".bytes.load_le16(0)
+const spaced_arrow = " -> ".bytes.load_le32(0)
+const crlf = "\r\n".bytes.load_le16(0)
 
 // Returns a bit for each byte that isn't ordinary.
 inline fn marks_in(block: [u8]) -> u64 {
