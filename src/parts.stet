@@ -23,14 +23,14 @@ pub fn Share.species_in(self, web: Web) -> (Int, Int) {
 pub data Part { first: Int, end: Int, share: Share = Share {} }
 
 // Returns parts that have about as many links each, in the order of their matches.
-pub fn split(web: Web, may_share: Bool) -> List<Part> {
+pub fn split(web: Web, most_shares: Int) -> List<Part> {
   links_per_part = max((2 * web.link_count()).ceil_div(wanted_parts), 16)
   var parts = List<Part>(), first = 0
   while first < web.species_count {
     // A part has one species, or else as many as fit.
     end = last_within(web, first + 1, links_before(web, first) + links_per_part)
     links = links_before(web, end) - links_before(web, first)
-    shares = if may_share { max(links.ceil_div(links_per_part), 1) } else { 1 }
+    shares = links.ceil_div(links_per_part).clamp(1, most_shares)
     for number in 0..shares {
       parts.push(Part { first, end, share: Share { number, count: shares } })
     }

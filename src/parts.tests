@@ -7,7 +7,7 @@ test "the parts have each species in order, and the shares each one that has a l
 ) {
   web = web_of(30, links.map(((from, to)) => (Int(from), Int(to))))
   everyone = List.filled_by(30, species => species)
-  expect split(web, may_share: false).flat_map(part => copy everyone[part.first..part.end])
+  expect split(web, most_shares: 1).flat_map(part => copy everyone[part.first..part.end])
     == everyone
 
   count = each(1, 2, 7, 100)

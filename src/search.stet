@@ -40,7 +40,16 @@ pub fn Searcher.new(web: Web, plan: Plan) -> Searcher {
   Searcher { web, steps: plan.steps, species_with, pair_from }
 }
 
-pub fn Searcher.parts(self) -> List<Part> { parts.split(@web, may_share: @steps.size > 1) }
+pub fn Searcher.parts(self) -> List<Part> {
+  most_shares = match @steps {
+    [_] => 1
+    // Each share of such a step has to open all of the hub's neighbors' rows.
+    [_, second, ..] if second.sources is [:met_twice(_, _)] => 8
+    else => parts.wanted_parts
+  }
+
+  parts.split(@web, most_shares)
+}
 
 // Calls `visit` with the species of each occurrence in a part, in the order of the plan's steps.
 pub fn Searcher.each_match<E>(self, part: Part, visit: fn([Species]) fails E) {
@@ -60,7 +69,8 @@ fn count_in_lists(web: Web, plan: Plan) -> i128 {
   counted_from = plan.counted_from()
 
   // A step that's counted needs all of its candidates at once.
-  totals = parallel.map(parts.split(web, may_share: counted_from > 1), part => {
+  divided = if counted_from > 1 { searcher.parts() } else { parts.split(web, most_shares: 1) }
+  totals = parallel.map(divided, part => {
     var search = Search.new(searcher, part, counted_from)
     search.bind_first(part, _ => {})
     search.total

@@ -133,7 +133,8 @@ test "a hub is shared among threads, between the parts that have small species" 
   links =
     List.filled_by(size - 1, at => (others[at], others[at + 1])) + others.map(prey => (prey, hub))
   web = web_of(size + 1, links)
-  expect parts.split(web, may_share: true).count(part => (part.first, part.end) == (hub, hub + 1))
+  expect parts.split(web, parts.wanted_parts)
+      .count(part => (part.first, part.end) == (hub, hub + 1))
     > 100
 
   for order in arrangements(3, 3) {
