@@ -192,6 +192,8 @@ pub fn Strangers.new() -> Strangers {
   Strangers { names: NameList.new(), by_shard: List.filled(shards, List<Stranger>()) }
 }
 
+pub fn Strangers.count(self) -> Int { @names.count() }
+
 // How many mentions to pass to `look_up`, so that their lines fit in the cache together.
 pub const group_size = 256
 

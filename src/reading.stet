@@ -33,24 +33,25 @@ fn regular_file(path: Path?) -> io.File? {
   if stat.kind is :file { io.open(name) } else { none }
 }
 
-// It takes longer to number a mention if its name was new when its round began. So rounds start
-// small, and grow with what has been read.
-fn piece_size(bytes_read: Int) -> Int {
-  (bytes_read / (4 * pieces_per_round)).clamp(smallest_piece, largest_piece)
+// Returns the size of the next round's pieces, given the last's.
+fn next_size(size: Int, loader: Loader) -> Int {
+  (F64(size) * loader.pace).to_int_clamped(smallest_piece, largest_piece)
 }
 
 fn read_file(file: io.File, edit loader: Loader) {
   size = file.size()
   if size > large_file { cores.use_huge_pages() }
-  var at = 0
+  var at = 0, piece_size = smallest_piece
   while at < size {
-    step = piece_size(at)
+    // Even the last round has a few pieces for each core.
+    step = min(piece_size, max((size - at).ceil_div(pieces_per_round), smallest_piece))
     starts = List.filled_by(min(pieces_per_round, (size - at).ceil_div(step)), n => at + n * step)
     loader.add(cores.map(starts, start => {
       scan_piece(file, size, start, min(start + step, size), loader)
     }))
 
     at += starts.size * step
+    piece_size = next_size(piece_size, loader)
   }
 }
 
@@ -96,10 +97,12 @@ fn lines_end(bytes: [u8], limit: Int, is_at_end: Bool) -> Int? {
 }
 
 fn read_stream(take reader: io.Reader, edit loader: Loader) {
-  var unfinished = List<u8>(), bytes_read = 0, has_ended = false
+  var unfinished = List<u8>(), bytes_read = 0, step = smallest_piece, has_ended = false
   while not has_ended {
     var pieces = List<List<u8>>()
-    (round_start, step) = (bytes_read, piece_size(bytes_read))
+
+    // The first rounds take only what has come, so a bad line that's typed is refused at once.
+    round_start = bytes_read
     while not has_ended
         and bytes_read - round_start <= min(round_start / 2, step * pieces_per_round) {
       var piece = unfinished.take()
@@ -110,6 +113,7 @@ fn read_stream(take reader: io.Reader, edit loader: Loader) {
     }
 
     loader.add(parallel.map(pieces, piece => loader.scan_of(piece)))
+    step = next_size(step, loader)
   }
 }
 

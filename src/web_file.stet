@@ -25,7 +25,14 @@ pub table Problem | message: Literal {
 pub data BadLine { number: Int, problem: Problem }
 
 // The species are numbered in the order of their first mention.
-pub type Loader { table: NameTable, batches: List<Batch> = [], line_count: Int = 0 }
+pub type Loader {
+  table: NameTable,
+  batches: List<Batch> = [],
+  line_count: Int = 0,
+  // How many times as large as the last round the next should be. A mention takes longer if its
+  // name was new when its round began, so rounds stay small while many are.
+  pub readonly pace: F64 = 1.0,
+}
 
 pub data NamedWeb { web: Web, names: NameList }
 
@@ -96,6 +103,9 @@ pub fn Loader.add(edit self, take scans: List<Scan>) {
 
   enrollment = @table.enroll(strangers)
   species_count = @table.names.count()
+  wanted_strangers = F64(max(species_count / 5, 10_000))
+  @pace = min(wanted_strangers / F64(strangers.sum(text => text.count()) + 1), 4.0)
+
   var batches = List.filled(numbers.size, Batch.pack(0, 0, _ => 0))
   parallel.each_index(numbers.size, text => {
     edit pairs = numbers[text]
