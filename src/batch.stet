@@ -5,6 +5,9 @@ import ./web { Species }
 
 const bucket_bits = 8
 
+// A small web has fewer buckets, since each costs some time for every batch.
+const fewest_row_bits = 6
+
 // One end of a link, as the row's species in the high half and its neighbor in the low half.
 pub type Entry = u64
 
@@ -21,7 +24,7 @@ pub data Layout { species_bits: Bits, row_bits: Bits }
 
 pub fn Layout.of(species_count: Size) -> Layout {
   species_bits = u32(max(species_count - 1, 0)).bit_width()
-  Layout { species_bits, row_bits: max(species_bits - bucket_bits, 0) }
+  Layout { species_bits, row_bits: max(species_bits - bucket_bits, fewest_row_bits) }
 }
 
 // A batch has the layout of the species that were known when it was packed. So its buckets may be
@@ -51,7 +54,7 @@ pub inline fn Batch.pack_near(
   format = Format { row_bits: Layout.of(species_count).row_bits, first_neighbor, neighbor_bits }
   shift = 32 + min(format.row_bits, 31)
   var sorted = List.filled(count, Entry(0))
-  buckets = min(species_count, 1 << bucket_bits)
+  buckets = species_count.ceil_div(1 << format.row_bits)
   ends = counting_sort.sort_into(edit sorted, buckets, entry_at, entry => entry >> shift, it => it)
   Batch { format, starts: [0] + ends, bytes: narrowed(sorted, format) }
 }

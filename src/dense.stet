@@ -114,16 +114,23 @@ simd fn Search.count_from(edit self, depth: Depth, edit cursors: [Block]) -> i12
   matrix = @matrix
   cursors.edit_split(matrix.width, (edit common, edit later) => {
     @join(depth, depth, edit common)
-    if depth == @counted_from { return @matches_of(count_common(common, common)) }
+    if depth == @counted_from {
+      found = count_common(common, common)
+      return if depth + 1 == @steps.size { i128(found) } else { i128(pairs_among(found)) }
+    }
+
     if depth == 1 { keep_range(edit common, @seconds.0, @seconds.1) }
 
     var total: i128 = 0
     if depth + 1 == @counted_from and @only_tie(depth + 1, depth) is some(side) {
       edit fixed = later[..matrix.width]
       @join(depth + 1, depth, edit fixed)
-      each_species(common, species => {
-        total += @matches_of(count_common(fixed, matrix.row(species, side)))
-      })
+      rows = matrix.rows[Int(side)][..]
+      total = if depth + 2 == @steps.size {
+        count_singles(common, fixed, rows)
+      } else {
+        count_pairs(common, fixed, rows)
+      }
     } else {
       each_species(common, species => {
         @bound[depth] = species
@@ -135,10 +142,24 @@ simd fn Search.count_from(edit self, depth: Depth, edit cursors: [Block]) -> i12
   })
 }
 
-inline fn Search.matches_of(self, candidates: u32) -> u64 {
-  n = u64(candidates)
-  if @counted_from + 1 == @steps.size { n } else { (n * n - n) / 2 }
+// Returns how many of the `fixed` species are in each owner's row, added up.
+inline fn count_singles(owners: [Block], fixed: [Block], rows: [Block]) -> i128 {
+  var counts = no_species
+  each_species(owners, owner => add_common(edit counts, fixed, rows.chunk(owner, fixed.size)))
+  sum_of(counts)
 }
+
+// Returns how many pairs of the `fixed` species are in each owner's row, added up.
+inline fn count_pairs(owners: [Block], fixed: [Block], rows: [Block]) -> i128 {
+  var total: i128 = 0
+  each_species(owners, owner => {
+    total += pairs_among(count_common(fixed, rows.chunk(owner, fixed.size)))
+  })
+
+  total
+}
+
+inline fn pairs_among(count: u32) -> u64 { (u64(count) * count - count) / 2 }
 
 // Returns a side if all that a step asks about an earlier one is to be in its row on that side.
 inline fn Search.only_tie(self, depth: Depth, earlier: Depth) -> Side? {
@@ -168,20 +189,28 @@ inline fn Search.join(self, depth: Depth, known: Depth, edit common: [Block]) {
 }
 
 inline fn count_common(first: [Block], second: [Block]) -> u32 {
+  var counts = no_species
+  add_common(edit counts, first, second)
+  u32(sum_of(counts))
+}
+
+// Adds to each lane's count. Neither they nor their sum can wrap, as they count at most one bit for
+// each pair of species.
+inline fn add_common(edit counts: Block, first: [Block], second: [Block]) {
   require first.size == second.size
 
-  // No lane's count can wrap, as a row has fewer than 2^32 bits.
-  var counts = no_species
   for at in 0..first.size {
     (ours, theirs) = (first[at], second[at])
     for lane in 0..lanes {
       counts[lane] = counts[lane] +% u64((ours[lane] & theirs[lane]).count_ones())
     }
   }
+}
 
+inline fn sum_of(counts: Block) -> u64 {
   var total: u64 = 0
   for lane in 0..lanes { total = total +% counts[lane] }
-  u32(total)
+  total
 }
 
 inline fn each_species(row: [Block], visit: fn(Species)) {

@@ -15,7 +15,7 @@ fn Rows.pairs(self) -> List<(Species, Species)> {
 }
 
 test "the rows are the sorted pairs, though the web grew between batches" (seed: u16, size: u8) {
-  species_count = each(1, 2, 255, 256, 257, 1000, 2049, 5000)
+  species_count = each(1, 2, 64, 65, 255, 256, 257, 1000, 2049, 5000, 33_000)
   var rng = random.new(seed), pairs = List<(Species, Species)>(), batches = List<Batch>()
   for known in [1, species_count.ceil_div(9), species_count.ceil_div(2), species_count] {
     some_species = List.filled_by(12, _ => Species(rng.below(known))) + [Species(known - 1)]
@@ -35,15 +35,16 @@ test "the rows are the sorted pairs, though the web grew between batches" (seed:
 test "entries are unpacked and sorted at every width, up to the most species" (seed: u16) {
   species_count = min(1 << each(9..=32), 0xffff_ffff)
   layout = Layout.of(species_count)
-  first_row = 255 << layout.row_bits
+  last = (species_count - 1) >> layout.row_bits
+  first_row = last << layout.row_bits
   var rng = random.new(seed)
   entries = List.filled_by(20, _ => {
     entry_of(Species(rng.below(species_count - first_row)), Species(rng.below(species_count)))
   })
 
   packed = Batch.pack(species_count, 20, at => entries[at] + entry_of(Species(first_row), 0))
-  var unpacked = List.filled(packed.count_in(layout, 255), Entry(0))
-  batch.unpack([packed], layout, 255, edit unpacked)
+  var unpacked = List.filled(packed.count_in(layout, last), Entry(0))
+  batch.unpack([packed], layout, last, edit unpacked)
   expect unpacked == entries
   expect radix_sorted(unpacked, layout) == entries.sorted()
 }
