@@ -9,14 +9,16 @@ pub type Cursor = [Species]
 // It gallops, so the time depends on how far it goes and not on how many keys there are. That's
 // what makes it cheap to join a short list with a hub's long one.
 pub inline fn seek(keys: [Species], target: Species) -> Int {
-  tested claim 0 <= result <= keys.size
-  tested claim if is_ascending(keys) {
+  claim 0 <= result <= keys.size
+  claim if is_ascending(keys) {
     every at in 0..keys.size { (keys[at] < target) == (at < result) }
   }
 
   if keys.is_empty() or keys[0] >= target { return 0 }
   var low = 0, stride = 16
   while stride < keys.size - low and keys[low + stride] < target {
+    invariant 0 <= low < keys.size and stride >= 1 and keys[low] < target
+
     low += stride
     stride *= 8
   }
@@ -25,6 +27,9 @@ pub inline fn seek(keys: [Species], target: Species) -> Int {
   // takes no branch.
   var span = min(stride, keys.size - low)
   while span > 1 {
+    invariant 0 <= low and span >= 1 and low + span <= keys.size and keys[low] < target
+    invariant if is_ascending(keys) { low + span == keys.size or keys[low + span] >= target }
+
     half = span / 2
     low = if keys[low + half] < target { low + half } else { low }
     span -= half
@@ -34,7 +39,7 @@ pub inline fn seek(keys: [Species], target: Species) -> Int {
 }
 
 pub inline fn has(keys: [Species], key: Species) -> Bool {
-  tested claim if is_ascending(keys) { result == keys.has(key) }
+  claim if is_ascending(keys) { result == keys.has(key) }
 
   keys.get(seek(keys, key)) == key
 }
@@ -45,18 +50,18 @@ pub inline fn next_common(edit cursors: [Cursor], lowest: Species) -> Species? {
   require cursors.size > 0
 
   // It invents no key, and passes over none that the cursors have in common.
-  tested claim if are_ascending(old cursors) and result is some(found) {
+  claim if are_ascending(old cursors) and result is some(found) {
     found >= lowest and is_common(old cursors, found)
   }
 
-  tested claim if are_ascending(old cursors) {
+  claim if are_ascending(old cursors) {
     every key: Species {
       if key >= lowest and is_common(old cursors, key) { result is some(found) and found <= key }
     }
   }
 
   // The cursors are left ready for the next call, with all of the keys from that one on.
-  tested claim if are_ascending(old cursors) and result is some(found) {
+  claim if are_ascending(old cursors) and result is some(found) {
     keep_keys(old cursors, cursors, found)
   }
 

@@ -17,6 +17,7 @@ const sieve_ratio = 16
 // How many candidates ahead a search fetches a row. It fetches the row's place twice as early.
 const lead = 12
 
+// How many candidates a list holds for a last pair of steps.
 const most_paired = 1024
 
 // What all the parts of a search share.
