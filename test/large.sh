@@ -13,6 +13,7 @@ expect_count() {
 }
 
 triangle='a -> b -> c, a -> c'
+diamond='a -> b -> d, a -> c -> d'
 
 # A million species stand in a ring, and each is eaten by the next three. So each is at the bottom
 # of three triangles, whose short sides span 1 and 1, 1 and 2, or 2 and 1.
@@ -24,6 +25,23 @@ awk 'BEGIN {
   }
 }' > ring
 expect_count 3000000 ring "$triangle"
+
+# A species reaches those 3, 4 and 5 further on in 2, 3 and 2 ways, which make 5 pairs.
+expect_count 5000000 ring "$diamond"
+
+# A pipe is cut into pieces in another way than a file. Both refuse the first bad line.
+cat ring | expect_count 3000000 - "$triangle"
+sed '2000000s/->/-/; 2000900s/->/-/' ring > damaged
+for web in damaged -; do
+  cat damaged | motifs count "$web" "$triangle" 2> refusal && exit 1
+  grep -q 'web, line 2000000: expected a link' refusal
+done
+
+# In a dense web, each of 1,200 species is eaten by all the later ones. So any three make a triangle,
+# and any four a diamond.
+awk 'BEGIN { for (i = 0; i < 1200; i++) for (j = i + 1; j < 1200; j++) print i, "->", j }' > dense
+expect_count $((1200 * 1199 * 1198 / 6)) dense "$triangle"
+expect_count $((1200 * 1199 * 1198 * 1197 / 24)) dense "$diamond"
 
 # One plant has 300,000 grazers, and each of those is eaten by the next. Joining two arrows at a
 # time would meet 45 billion pairs of grazers.
@@ -38,5 +56,13 @@ occurrences=$(tail -n +2 listed | sort -u | wc -l)
 [ "$occurrences" -gt 100000 ]
 [ "$(wc -l < listed)" -eq $((occurrences + 1)) ]
 expect_count $((occurrences)) made "$triangle"
+
+# Binding a diamond's ends first finds the same as going round it.
+motifs list made "$diamond" --order a,d,b,c > ends_first
+motifs list made "$diamond" --order b,a,d,c | sort > going_round
+sort ends_first | cmp - going_round
+expect_count $(($(wc -l < ends_first) - 1)) made "$diamond"
+
 export STET_CORES=1
+motifs list made "$triangle" | cmp - listed
 expect_count $((occurrences)) made "$triangle" --order c,a,b
