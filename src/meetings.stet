@@ -5,7 +5,6 @@
 // It holds two bits for each species and a batch of them, however many it finds. It only proposes
 // candidates, and the later steps' leapfrogs find what they have in common.
 import masks
-import cpu/simd
 import sorted/numbers
 import ./leapfrog
 import ./rows { Rows }
@@ -22,8 +21,7 @@ const long_row = 2 * block
 const keys_per_seek = 128
 
 pub type Meetings {
-  // A bit for each species that has been met, and one for each that has been met again. Their size
-  // is a power of two.
+  // A bit for each species that has been met, and one for each that has been met again.
   once: List<u32>,
   twice: List<u32>,
   // The keys that are waiting to be marked, or whose marks are waiting to be erased.
@@ -37,7 +35,7 @@ pub type Meetings {
 type Progress = few | many | finished
 
 pub fn Meetings.new(species_count: Size) -> Meetings {
-  words = 1 << u32(max(species_count - 1, 0) / 32).bit_width()
+  words = species_count.ceil_div(32)
   Meetings {
     once: List.filled(words, 0),
     twice: List.filled(words, 0),
@@ -160,11 +158,8 @@ inline fn Meetings.look_up(edit self, row: [Species], lowest: Species) {
 inline fn marked_in(words: [u32], keys: [Species]) -> u16 {
   require keys.size == block
 
-  // The mask changes no key's word, but a gather needs an index that's plainly in range.
-  simd.enable_gathers()
-  mask = u32(words.size - 1)
   var found = [u32(0); block]
-  for lane in 0..block { found[lane] = words[(keys[lane] >> 5) & mask] }
+  for lane in 0..block { found[lane] = words[keys[lane] >> 5] }
   masks.bitmask_x16(lane => (found[lane] >> (keys[lane] & 31)) & 1 == 1)
 }
 

@@ -1,7 +1,5 @@
 // A rising list of positions, in four bytes each however large they get.
 
-import hint
-
 // `low` has the low 32 bits of each position. `carries` has an index for each time that they
 // wrapped around, so it's empty unless a position is over four billion.
 pub type Offsets { low: List<u32>, carries: List<Int> }
@@ -53,6 +51,5 @@ pub inline fn Offsets.span(self, index: Int) -> (Int, Int) {
 pub inline fn Offsets.prefetch(self, index: Int) { @low.prefetch(index) }
 
 fn Offsets.wide_at(self, index: Int) -> Int {
-  hint.no_inline()
   (@carries.partition_point(carry => carry <= index) << 32) + @low[index]
 }

@@ -3,7 +3,6 @@
 // In a sparse web nearly every join is empty, and one of its lists is the same for many joins in a
 // row. A sieve of that list lets the search pass over keys that it can't have. It never decides
 // that a key is there, which is left to the leapfrog.
-import cpu/simd
 import ./web { Species }
 
 // Species share a cell if their low bits are the same. A short row uses few cells, which stay in
@@ -16,10 +15,9 @@ const cells_per_key = 128
 const keys_per_join = 32
 
 // A cell is marked if it has the current stamp, so a new row needn't erase the last one's marks.
-// Cells are read four at a time, so there are three to spare.
 pub type Sieve {
   species_count: Size,
-  cells: List<u8> = [0, 0, 0, 0],
+  cells: List<u8> = [0],
   mask: u32 = 0,
   stamp: u8 = 0,
   // No cell beyond this has been marked since the stamps started over.
@@ -55,7 +53,7 @@ fn Sieve.make_room(edit self, mask: u32) {
     @stamp = 0
   }
 
-  @cells.grow_to(Int(mask) + 4, 0)
+  @cells.grow_to(Int(mask) + 1, 0)
   @widest_mask = mask
 }
 
@@ -66,12 +64,10 @@ pub inline fn Sieve.may_have(self, key: Species) -> Bool { @cells[key & @mask] =
 inline fn Sieve.passes<n>(self, keys: [Species]) -> u32 {
   require keys.size == n
 
-  simd.enable_gathers()
-  (mask, stamp) = (@mask, u32(@stamp))
-  cells = @cells[..Int(mask) + 4]
-  var found = [u32(0); n], passed: u32 = 0
-  for lane in 0..n { found[lane] = cells.load_le32(keys[lane] & mask) }
-  for lane in 0..n { passed |= u32(found[lane] & 0xff == stamp) << lane }
+  (mask, stamp) = (@mask, @stamp)
+  cells = @cells[..Int(mask) + 1]
+  var passed: u32 = 0
+  for lane in 0..n { passed |= u32(cells[keys[lane] & mask] == stamp) << lane }
   passed
 }
 
