@@ -1,5 +1,5 @@
 import ./generate
-import ./helpers { drawing, web_of }
+import ./helpers { drawing, web_of, web_of_links }
 
 // Species 0 has four predators, and species 1 has two.
 const links: List<(Int, Int)> = [(0, 1), (0, 2), (0, 3), (0, 4), (1, 2), (1, 5), (5, 5)]
@@ -32,7 +32,7 @@ expect log_add(5000.0, 1.0) == 5000.0
 test "the census is what counting one species at a time gives" {
   (species_count, link_count) = each((0, 0), (100, 5000), (25_000, 30_000))
   made = if species_count == 0 { [] } else { generate.links(species_count, link_count, 1) }
-  web = Web.new(species_count, made)
+  web = web_of_links(species_count, made)
   var expected = Map<Degrees, Int>()
   for number in 0..species_count {
     species = Species(number)

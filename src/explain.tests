@@ -27,6 +27,13 @@ test "each step says what it joins, what it rules out and what it expects to fin
     """
 }
 
+test "the far end of a loop is among the species that are met twice" {
+  web = web_of(5, [(0, 1), (0, 2), (1, 3), (2, 3), (2, 4)])
+  sketch = Sketch.parse("a -> b -> d, a -> c -> d")
+  expect describe(web, sketch, Plan.new(sketch, [0, 2, 1, 3]))
+    .contains("2. d is among the predators of two or more predators of a\n")
+}
+
 expect amount_text(F64(1234567).ln()) == "1,234,567"
 expect amount_text(-3.0) == "0"
 expect amount_text(1000.0) == "10^434"

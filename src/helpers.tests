@@ -1,4 +1,5 @@
 // What the tests of several modules share.
+import ./batch { Batch, entry_of }
 import ./web { Link, Species, Web }
 
 // Returns every list of `length` different numbers below `count`.
@@ -26,8 +27,14 @@ pub fn drawing(arrows: [(Int, Int)]) -> Text {
   arrows.map(((from, to)) => "r{from} -> r{to}").join(", ")
 }
 
+pub fn web_of_links(species_count: Size, links: [Link]) -> Web {
+  Web.of_batches(species_count, links.chunks(1000).map(chunk => {
+    Batch.pack(species_count, chunk.size, at => entry_of(chunk[at].prey, chunk[at].predator))
+  }))
+}
+
 pub fn web_of(species_count: Int, links: [(Int, Int)]) -> Web {
-  Web.new(species_count, links.map(((from, to)) => Link {
+  web_of_links(species_count, links.map(((from, to)) => Link {
     prey: Species(from),
     predator: Species(to),
   }))

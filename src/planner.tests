@@ -1,5 +1,5 @@
 import ./generate
-import ./helpers { drawing, web_of }
+import ./helpers { drawing, web_of, web_of_links }
 
 fn order_for(web: Web, text: Str) -> Text {
   sketch = Sketch.parse(text)
@@ -43,6 +43,6 @@ test "a sketch with too many sets of roles to keep is still planned" {
 
 test "it binds both ends of a diamond first, in a sparse web and a dense one" {
   (species_count, link_count) = each((2000, 10_000), (100, 3000))
-  web = Web.new(species_count, generate.links(species_count, link_count, 1))
+  web = web_of_links(species_count, generate.links(species_count, link_count, 1))
   expect order_for(web, "a -> b -> d, a -> c -> d") is "adbc" | "dabc"
 }

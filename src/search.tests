@@ -1,6 +1,6 @@
 import random
 import ./brute_force { Arrows }
-import ./helpers { arrangements, arrows_of_bits, drawing, web_of }
+import ./helpers { arrangements, arrows_of_bits, drawing, web_of, web_of_links }
 import ./generate
 import ./plain_search
 import ./planner
@@ -158,7 +158,7 @@ const larger_patterns: List<Text> = [
 
 // Has hubs, and rows of many sizes. A dense one has mutual predation and cannibals too.
 fn generated_web(species_count: Int, link_count: Int, seed: Int) -> Web {
-  Web.new(species_count, generate.links(species_count, link_count, seed))
+  web_of_links(species_count, generate.links(species_count, link_count, seed))
 }
 
 test "on larger webs, it lists just what the plain search does, in the same order" (
@@ -211,4 +211,16 @@ test "a pair of roles with too many candidates to hold is still listed in full" 
   var found = 0
   searcher.each_match(Part { first: 0, end: size + 2 }, _ => { found += 1 })
   expect found == size * (size - 1) / 2
+}
+
+test "a hub's loops are shared among threads, and none is lost or repeated" {
+  // The hub has 60 grazers, and each three in a row have a hunter.
+  links = List.filled_by(60, at => (0, 1 + at))
+    + List.filled_by(174, at => (1 + at / 3 + at % 3, 61 + at / 3))
+  web = web_of(119, links)
+  sketch = Sketch.parse("a -> b -> d, a -> c -> d")
+  plan = Plan.new(sketch, [0, 2, 1, 3])
+  expect Searcher.new(web, plan).parts()[0].share.count > 1
+  expect_counts(web, plan, 58 * 3)
+  expect Set.of(listed(web, sketch, plan)).size == 58 * 3
 }

@@ -1,9 +1,8 @@
 // A food web, with its links sorted in both directions.
 //
 // Each direction is a trie of two levels: the species that have any neighbor on that side, and
-// below each of them, those neighbors. Every level is a slice in ascending order, without repeats.
-import parallel
-import ./batch { Batch, entry_of }
+// below each of them, those neighbors. Every level is in ascending order, without repeats.
+import ./batch { Batch }
 import ./rows { Rows }
 
 // Species are numbered from 0.
@@ -29,14 +28,8 @@ pub type Web {
   predators: Rows,
 }
 
-// The links may come in any order, and one that's repeated counts once.
-pub fn Web.new(species_count: Size, links: [Link]) -> Web {
-  Web.of_batches(species_count, parallel.map(links.chunks(1 << 15).list(), chunk => {
-    Batch.pack(species_count, chunk.size, at => entry_of(chunk[at].prey, chunk[at].predator))
-  }))
-}
-
-// In each batch, an entry's row is the prey, and its neighbor the predator.
+// In each batch, an entry's row is the prey, and its neighbor the predator. The links may come in
+// any order, and one that's repeated counts once.
 pub fn Web.of_batches(species_count: Size, take batches: List<Batch>) -> Web {
   rows.Index { forward, backward, self_linked } = rows.index(species_count, batches)
   Web { species_count, cannibals: self_linked, prey: backward, predators: forward }

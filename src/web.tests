@@ -1,8 +1,10 @@
+import ./helpers { web_of_links }
+
 // With so few species, generated links are often repeated, mutual or cannibal.
 type Few = u32 where it < 6
 
 test "both directions hold just the given links, in order and once each" (pairs: List<(Few, Few)>) {
-  web = Web.new(6, pairs.map(((prey, predator)) => Link { prey, predator }))
+  web = web_of_links(6, pairs.map(((prey, predator)) => Link { prey, predator }))
   everyone = List.filled_by(6, number => Species(number))
   var link_count = 0
   for species in everyone {
@@ -22,6 +24,6 @@ test "both directions hold just the given links, in order and once each" (pairs:
 }
 
 test "a web may be empty" {
-  web = Web.new(0, [])
+  web = web_of_links(0, [])
   expect web.link_count() == 0 and web.species_with(:prey).is_empty()
 }
