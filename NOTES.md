@@ -9,6 +9,13 @@
 - **Which way does an arrow point?** Here it goes from the prey to its predator, as ecologists draw
   it. Webs and sketches use the same arrows, so someone who reads both the other way round gets the
   same counts.
+- **How much may the search hold beside its iterators?** The spec says "little more". Here a thread
+  also holds, for a step, a sieve of up to 256 KB, or about two bits for each species and 1,024
+  candidates. Those only spare it empty joins. A tally for each species could count diamonds with no
+  join at all, but that wouldn't be leapfrog triejoin.
+- **Is it still a leapfrog in rows of bits?** A count in a dense web follows the same plan, one species
+  at a time, but its iterators move together through rows of bits, and don't seek. Those rows are a
+  second index, of up to about four times the size of the lists.
 
 ## Rules that must always hold
 1. My count is the one that trying every combination of species would give.
@@ -17,7 +24,8 @@
 4. A symmetric pattern counts each occurrence once, and the list has just what was counted.
 5. A web or a sketch that can't be understood is refused, with the place of the mistake. It's never
    counted as something else.
-6. The search stores no partial matches, so its memory doesn't grow with the number that it finds.
+6. The search stores no partial matches, so its memory doesn't grow with the number that it finds. A
+   list holds only a bounded number of lines while they wait their turn.
 7. Triangles in a sparse web of a few million links take seconds.
 
 ## Other rules
@@ -26,7 +34,9 @@
 - A link from a species to itself only matches an arrow from a role to itself.
 - A sketch may be in unconnected pieces, but every role needs an arrow.
 - The order of the roles can change the order of a list's lines, and which of two exchangeable roles
-  a species is shown in. The occurrences are the same.
+  a species is shown in. The occurrences are the same. The number of threads changes neither.
+- A web in a pipe is read in growing rounds, so a bad line far into it is refused only once its round
+  has come, which is at most about 8 MB more.
 - `explain` gives rough estimates, which tend to be low for tight patterns.
 - `generate` makes exactly the number of links asked for, and a seed always gives the same web. A
   species that gets no link isn't in the file, so a sparse web has a few less than `--species`.
