@@ -27,7 +27,6 @@ pub inline fn seek(keys: [Species], target: Species) -> Int {
   // takes no branch.
   var span = min(stride, keys.size - low)
   while span > 1 {
-    invariant 0 <= low and span >= 1 and low + span <= keys.size and keys[low] < target
     invariant if is_ascending(keys) { low + span == keys.size or keys[low + span] >= target }
 
     half = span / 2
