@@ -1,0 +1,61 @@
+#!/usr/bin/env python3
+"""Checks that the memory of the built program, $PROGRAM, doesn't grow with the number of matches.
+
+Each run's peak is compared with that of counting the same web's links, which takes just the indexes.
+"""
+import math
+import os
+import subprocess
+import time
+
+# Each run finds at least 12 million matches, so keeping even 4 bytes of each would take 48 MB.
+ALLOWED_MB = 24
+
+# Each thread may have some lines waiting, so their number mustn't depend on the machine.
+os.environ["STET_CORES"] = "4"
+
+
+def write_web(name, links):
+    with open(name, "w") as web:
+        web.writelines(f"s{prey} -> s{predator}\n" for prey, predator in links)
+
+
+def ring(size, predators):
+    return ((prey, (prey + k) % size) for prey in range(size) for k in range(1, predators + 1))
+
+
+def run(verb, web, sketch, pause=0):
+    """Returns the number of matches, and the peak in MB. Nothing is read for `pause` seconds."""
+    command = [os.environ["PROGRAM"], verb, web, sketch]
+    process = subprocess.Popen(command, stdout=subprocess.PIPE)
+    time.sleep(pause)
+    if verb == "count":
+        matches = int(process.stdout.read())
+    else:
+        matches = sum(chunk.count(b"\n") for chunk in iter(process.stdout.read1, b"")) - 1
+    _, status, usage = os.wait4(process.pid, 0)
+    assert status == 0, f"{command} ended with status {status}"
+    return matches, usage.ru_maxrss / 1024
+
+
+def expect_flat(verb, web, sketch, expected, pause=0):
+    _, indexes = run("count", web, "a -> b")
+    matches, peak = run(verb, web, sketch, pause)
+    job = f"{verb} {web} '{sketch}'"
+    print(f"{job}: {matches} matches in {peak:.0f} MB, and the indexes take {indexes:.0f} MB")
+    assert matches == expected, f"{job}: expected {expected} matches"
+    assert peak <= indexes + ALLOWED_MB, f"{job}: its memory grew"
+
+
+write_web("sparse", ring(20_000, 9))
+write_web("dense", ring(500, 30))
+write_web("hub", ((0, grazer) for grazer in range(1, 5001)))
+
+# A count visits every way to fill all of these roles but the last.
+expect_flat("count", "sparse", "a -> b -> c -> d -> e", 20_000 * 9**4)
+expect_flat("count", "dense", "a -> b -> c -> d -> e", 500 * 30**4)
+
+# The ring's parts are small enough to wait their turn, and the hub's are written as they go.
+for pause in [0, 3]:
+    expect_flat("list", "sparse", "a -> b -> c -> d", 20_000 * 9**3, pause)
+    expect_flat("list", "hub", "a <- plant -> b", math.comb(5000, 2), pause)
