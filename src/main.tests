@@ -76,6 +76,27 @@ test "a generated web can be counted" with scenarios {
   })
 }
 
+test "a seed gives the web that it always has" with scenarios {
+  web = """
+    s1 -> s2
+    s0 -> s7
+    s2 -> s3
+    s0 -> s5
+    s2 -> s7
+    s0 -> s3
+    s1 -> s7
+    s0 -> s0
+    s3 -> s4
+    s1 -> s5
+    s5 -> s4
+    s6 -> s0
+    """
+
+  with_tool(() => {
+    expect run_command("generate --species 8 --links 12 --seed 7") == printed("{web}\n")
+  })
+}
+
 test "a reader that goes away ends the tool with 141" with scenarios {
   with_tool(() => {
     process = start_command("list sea a->b")

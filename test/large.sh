@@ -49,6 +49,12 @@ awk 'BEGIN { for (i = 1; i <= 300000; i++) printf "plant -> g%d\ng%d -> g%d\n", 
 expect_count 299999 hub "$triangle" --order a,b,c
 expect_count 44999850000 hub 'a <- plant -> b'
 
+# README.md's web is the same to the byte, and has the count that it shows. A separate program, which
+# intersected sets of names, got that count too.
+motifs generate --species 1000000 --links 5000000 > huge
+[ "$(cksum < huge)" = '331786147 90975954' ] || { echo "the default seed's web has changed"; exit 1; }
+expect_count 621061 huge 'prey -> small -> big, prey -> big'
+
 # On a generated web, the list, another order and a single thread all agree with the count.
 motifs generate --species 600000 --links 3000000 > made
 motifs list made "$triangle" > listed
