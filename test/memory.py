@@ -24,9 +24,9 @@ def ring(size, predators):
     return ((prey, (prey + k) % size) for prey in range(size) for k in range(1, predators + 1))
 
 
-def run(verb, web, sketch, pause=0):
+def run(verb, web, sketch, options=(), pause=0):
     """Returns the number of matches, and the peak in MB. Nothing is read for `pause` seconds."""
-    command = [os.environ["PROGRAM"], verb, web, sketch]
+    command = [os.environ["PROGRAM"], verb, web, sketch, *options]
     process = subprocess.Popen(command, stdout=subprocess.PIPE)
     time.sleep(pause)
     if verb == "count":
@@ -38,9 +38,9 @@ def run(verb, web, sketch, pause=0):
     return matches, usage.ru_maxrss / 1024
 
 
-def expect_flat(verb, web, sketch, expected, pause=0):
+def expect_flat(verb, web, sketch, expected, options=(), pause=0):
     _, indexes = run("count", web, "a -> b")
-    matches, peak = run(verb, web, sketch, pause)
+    matches, peak = run(verb, web, sketch, options, pause)
     job = f"{verb} {web} '{sketch}'"
     print(f"{job}: {matches} matches in {peak:.0f} MB, and the indexes take {indexes:.0f} MB")
     assert matches == expected, f"{job}: expected {expected} matches"
@@ -49,13 +49,15 @@ def expect_flat(verb, web, sketch, expected, pause=0):
 
 write_web("sparse", ring(20_000, 9))
 write_web("dense", ring(500, 30))
-write_web("hub", ((0, grazer) for grazer in range(1, 5001)))
+write_web("hub", [(0, 1)] + [(1, grazer) for grazer in range(2, 5002)])
 
 # A count visits every way to fill all of these roles but the last.
 expect_flat("count", "sparse", "a -> b -> c -> d -> e", 20_000 * 9**4)
 expect_flat("count", "dense", "a -> b -> c -> d -> e", 500 * 30**4)
 
-# The ring's parts are small enough to wait their turn, and the hub's are written as they go.
+# The ring has many parts, each small enough to wait its turn. The hub's matches all begin with one
+# link, so they're in one part, which has to be written as it goes.
 for pause in [0, 3]:
-    expect_flat("list", "sparse", "a -> b -> c -> d", 20_000 * 9**3, pause)
-    expect_flat("list", "hub", "a <- plant -> b", math.comb(5000, 2), pause)
+    expect_flat("list", "sparse", "a -> b -> c -> d", 20_000 * 9**3, pause=pause)
+    order = ["--order", "soil,plant,a,b"]
+    expect_flat("list", "hub", "soil -> plant, a <- plant -> b", math.comb(5000, 2), order, pause)
