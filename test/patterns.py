@@ -1,0 +1,116 @@
+#!/usr/bin/env python3
+"""Compares the built program, $PROGRAM, with a search that shares none of its code.
+
+The patterns are made up, with 5 to 7 roles, and most have a symmetry. The sparse web has more species
+than a sieve has cells, and hubs that are shared among threads. The dense one is counted in bits.
+"""
+import collections
+import itertools
+import os
+import random
+import subprocess
+
+rng = random.Random(1)
+
+
+def motifs(*args):
+    command = [os.environ["PROGRAM"], *args]
+    return subprocess.run(command, stdout=subprocess.PIPE, text=True, check=True).stdout
+
+
+def make_pattern(size):
+    """Returns the arrows among roles 0..size. Each role from the third on is tied to two earlier
+    ones, or is the twin of one that is, so a search in that order stays small."""
+    arrows = {(0, 1)}
+    for role in range(2, size):
+        if role > 2 and rng.random() < 0.5:
+            twin = rng.randrange(2, role)
+            arrows |= {tuple(role if end == twin else end for end in a) for a in arrows if twin in a}
+        else:
+            for other in rng.sample(range(role), 2):
+                arrows.add(rng.choice([(other, role), (role, other)]))
+    if rng.random() < 0.3:
+        arrows.add(rng.choice(sorted(arrows))[::-1])
+    if rng.random() < 0.3:
+        arrows.add((rng.randrange(size),) * 2)
+    return sorted(arrows)
+
+
+def make_web(patterns, species, links, hubs, hub_links, copies):
+    """Returns random links, with copies of each pattern, of which some have a hub or lack a link."""
+    web = {(rng.randrange(species), rng.randrange(species)) for _ in range(links)}
+    for hub in range(hubs):
+        web |= {(hub, other)[::rng.choice([1, -1])] for other in rng.sample(range(species), hub_links)}
+    for arrows in patterns * copies:
+        filling = rng.sample(range(hubs, species), 7)
+        if rng.random() < 0.5:
+            filling[rng.randrange(7)] = rng.randrange(hubs)
+        web |= {(filling[a], filling[b]) for a, b in arrows if rng.random() < 0.95}
+    return web
+
+
+def used_links(arrows, filling):
+    return tuple(sorted((filling[a], filling[b]) for a, b in arrows))
+
+
+def occurrences(web, arrows, size):
+    """Returns each set of links that the arrows land on, with a different species in each role."""
+    prey, predators = collections.defaultdict(set), collections.defaultdict(set)
+    for eaten, eater in web:
+        prey[eater].add(eaten)
+        predators[eaten].add(eater)
+    fillings = [(species,) for species in list(predators)]
+    for role in range(1, size):
+        ties = [(predators, a) for a, b in arrows if a < b == role]
+        ties += [(prey, b) for a, b in arrows if b < a == role]
+        fillings = [
+            (*filling, species)
+            for filling in fillings
+            for species in set.intersection(*(rows[filling[other]] for rows, other in ties))
+            if species not in filling
+        ]
+    found = {used_links(arrows, filling) for filling in fillings}
+    return sorted(links for links in found if web.issuperset(links))
+
+
+def make_order(arrows, size, wants_loop):
+    """Returns an order in which each role has an arrow to an earlier one. If a loop is wanted and
+    there is one, its far end comes second, and is looked for among the species that are met twice."""
+    linked = set(arrows) | {arrow[::-1] for arrow in arrows}
+
+    def is_loop(near, far):
+        routes = itertools.product([1, -1], repeat=2)
+        return (near, far) not in linked and (far, far) not in linked and any(
+            sum((near, m)[::i] in arrows and (m, far)[::j] in arrows for m in range(size)) >= 2
+            for i, j in routes
+        )
+
+    loops = [pair for pair in itertools.permutations(range(size), 2) if is_loop(*pair)]
+    order = list(rng.choice(loops)) if wants_loop and loops else [rng.randrange(size)]
+    while len(order) < size:
+        # A role with the most ties comes next, as a loose order around a hub would take minutes.
+        rest = [role for role in range(size) if role not in order]
+        order.append(max(rest, key=lambda r: sum((r, o) in linked for o in order) + rng.random()))
+    return ["--order", ",".join(f"r{role}" for role in order)]
+
+
+def check(name, web, patterns):
+    with open(name, "w") as file:
+        file.writelines(f"{a} -> {b}\n" for a, b in rng.sample(sorted(web), len(web)))
+    for arrows in patterns:
+        size = max(map(max, arrows)) + 1
+        sketch = ", ".join(f"r{a} -> r{b}" for a, b in arrows)
+        expected = occurrences(web, arrows, size)
+        assert expected, f"{name} should have a copy of {sketch}"
+        for order in [[], make_order(arrows, size, False), make_order(arrows, size, True)]:
+            job = [name, sketch, *order]
+            assert int(motifs("count", *job)) == len(expected), f"count {job} is wrong"
+            header, *lines = (line.split("\t") for line in motifs("list", *job).splitlines())
+            roles = [int(role[1:]) for role in header]
+            listed = [used_links(arrows, dict(zip(roles, map(int, line)))) for line in lines]
+            assert sorted(listed) == expected, f"list {job} is wrong"
+
+
+patterns = [make_pattern(5 + number % 3) for number in range(30)]
+check("sparse", make_web(patterns, 12_000, 15_000, hubs=3, hub_links=300, copies=12), patterns)
+check("dense", make_web(patterns[:12], 600, 3000, hubs=1, hub_links=30, copies=12), patterns[:12])
