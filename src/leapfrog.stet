@@ -93,10 +93,15 @@ pub inline fn next_common(edit cursors: [Cursor], lowest: Species) -> Species? {
   target
 }
 
-spec fn is_ascending(keys: [Species]) -> Bool {
+pub spec fn is_ascending(keys: [Species]) -> Bool {
   every later in 0..keys.size {
     every earlier in 0..later { keys[earlier] < keys[later] }
   }
+}
+
+pub proof fn rising_is_ascending(keys: [Species]) {
+  require every at in 1..keys.size { keys[at - 1] < keys[at] }
+  claim is_ascending(keys)
 }
 
 spec fn are_ascending(cursors: [Cursor]) -> Bool {

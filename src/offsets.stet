@@ -21,6 +21,13 @@ pub fn Offsets.of_low_bits(take low: List<u32>, last: Int) -> Offsets {
 
 pub inline fn Offsets.count(self) -> Int { @low.size }
 
+pub spec fn Offsets.position(self, index: Int) -> Int {
+  opaque
+
+  if not (0 <= index < @low.size) { return 0 }
+  (@carries.partition_point(carry => carry <= index) << 32) + @low[index]
+}
+
 pub inline fn Offsets.push(edit self, position: Int) {
   while @carries.size < position >> 32 { @carries.push(@low.size) }
   @low.push(u32.wrap(position))
@@ -39,11 +46,15 @@ pub fn Offsets.append(edit self, more: Offsets, shift: Size) {
 }
 
 pub inline fn Offsets.at(self, index: Int) -> Int {
+  claim 0 <= index < @count() and result == @position(index)
+
   if @carries.is_empty() { Int(@low[index]) } else { @wide_at(index) }
 }
 
 // Returns the positions at `index` and after it.
 pub inline fn Offsets.span(self, index: Int) -> (Int, Int) {
+  claim 0 <= index < @count() - 1 and result == (@position(index), @position(index + 1))
+
   if @carries.is_empty() { return (Int(@low[index]), Int(@low[index + 1])) }
   (@wide_at(index), @wide_at(index + 1))
 }

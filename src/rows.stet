@@ -2,22 +2,148 @@
 import parallel
 import ./batch { Batch, Bits, Entry, Layout, entry_of, neighbor_of, row_of }
 import ./counting_sort
+import ./leapfrog { is_ascending }
 import ./offsets { Offsets }
 import ./web { Species }
 
 // A radix sort's counts for a digit of this size stay in the fastest cache.
 const widest_digit = 12
 
+const rows_per_check = 4096
+const short_row = 32
+
 // The row of species s is neighbors[starts.at(s)..starts.at(s + 1)].
 pub type Rows { pub readonly starts: Offsets, pub readonly neighbors: List<Species> }
+  claim every species in 0..@starts.count() - 1 { is_sound_row(@starts, @neighbors, species) }
+
+// A species' row is in ascending order, and has only other species of the same web.
+spec fn is_sound_row(starts: Offsets, neighbors: [Species], species: Int) -> Bool {
+  opaque
+
+  (start, end) = (starts.position(species), starts.position(species + 1))
+  0 <= start <= end <= neighbors.size
+    and is_ascending(neighbors[start..end])
+    and every key in neighbors[start..end] { key != species and key < starts.count() - 1 }
+}
+
+// The sorts that make the rows aren't proved, and a leapfrog would miss matches in a row that's out
+// of order. So every row is checked before a search can see it.
+fn Rows.checked(take starts: Offsets, take neighbors: List<Species>) -> Rows {
+  count = starts.count() - 1
+  verdicts = parallel.filled_by(count.ceil_div(rows_per_check), number => {
+    first = number * rows_per_check
+    are_sound_rows(starts, neighbors, first, min(first + rows_per_check, count))
+  })
+
+  if verdicts.has(false) { panic("the web's index is out of order") }
+  prove every species in 0..count { is_sound_row(starts, neighbors, species) } by {
+    prove verdicts[species / rows_per_check]
+  }
+
+  Rows { starts, neighbors }
+}
+
+// Most rows have a few keys, and a loop for each would mostly wait on mispredicted branches. So
+// this notes which row each key is in, and then tests all of them in one loop.
+simd fn are_sound_rows(starts: Offsets, neighbors: [Species], first: Size, end: Size) -> Bool {
+  require first <= end < starts.count(), end - first <= rows_per_check
+  claim if result {
+    every species in first..end { is_sound_row(starts, neighbors, species) }
+  }
+
+  base = starts.at(first)
+  keys = neighbors[base..starts.at(end)]
+  var rows = List.filled(keys.size + short_row, u16(0))
+  for row in 0..end - first {
+    invariant base <= starts.position(first + row)
+    invariant every done in first..first + row {
+      base <= starts.position(done) <= starts.position(done + 1) <= starts.position(first + row)
+    }
+
+    invariant every done in first..first + row {
+      every at in starts.position(done) - base..starts.position(done + 1) - base {
+        at < rows.size and rows[at] == done - first
+      }
+    }
+
+    // The next rows write over what a short one has too many.
+    (start, stop) = starts.span(first + row)
+    if start > stop { return false }
+    rows[start - base..start - base + short_row].fill(u16(row))
+    if stop - start > short_row { rows[start - base..stop - base].fill(u16(row)) }
+  }
+
+  is_sound = are_sound_keys(keys, rows[..keys.size], Species(first), Species(starts.count() - 1))
+  prove if is_sound {
+    every species in first..end { is_sound_row(starts, neighbors, species) }
+  } by {
+    prove every species in first..end { is_sound_row(starts, neighbors, species) } by {
+      spec (start, stop) = (starts.position(species), starts.position(species + 1))
+      prove every at in start..stop {
+        rows[at - base] == species - first and keys[at - base] == neighbors[at]
+      }
+
+      prove every at in start + 1..stop { neighbors[at - 1] < neighbors[at] }
+      leapfrog.rising_is_ascending(neighbors[start..stop])
+    }
+  }
+
+  is_sound
+}
+
+// The key at each position is in the row of species `first + rows[at]`.
+inline fn are_sound_keys(keys: [Species], rows: [u16], first: Species, limit: Species) -> Bool {
+  require rows.size == keys.size
+  claim if result {
+    every at, key in keys { key < limit and key != first + rows[at] }
+  }
+
+  claim if result {
+    every at in 1..keys.size { rows[at - 1] != rows[at] or keys[at - 1] < keys[at] }
+  }
+
+  var is_sound = true
+  for at, key in keys { is_sound &= (key < limit) & (key != first +% u32(rows[at])) }
+  for at in 1..keys.size {
+    is_sound &= (rows[at - 1] != rows[at]) | (keys[at - 1] < keys[at])
+  }
+
+  is_sound
+}
+
+pub spec fn Rows.species_count(self) -> Int { @starts.count() - 1 }
+
+// A species' neighbors, for claims. A number that isn't a species has none.
+pub spec fn Rows.row(self, species: Int) -> [Species] {
+  opaque
+
+  claim is_ascending(result)
+  claim every key in result { key != species and key < @species_count() }
+
+  if not (0 <= species < @species_count()) { return [] }
+  prove is_sound_row(@starts, @neighbors, species)
+  @neighbors[@starts.position(species)..@starts.position(species + 1)]
+}
+
+// Returns where a species' row starts and ends among the neighbors.
+pub inline fn Rows.span(self, species: Species) -> (Int, Int) {
+  claim species < @species_count() and 0 <= result.0 <= result.1 <= @neighbors.size
+  claim @neighbors[result.0..result.1] == @row(species)
+
+  @starts.span(species)
+}
 
 pub inline fn Rows.of(self, species: Species) -> [Species] {
-  (start, end) = @starts.span(species)
+  claim result == @row(species)
+
+  (start, end) = @span(species)
   @neighbors[start..end]
 }
 
 pub inline fn Rows.degree(self, species: Species) -> Int {
-  (start, end) = @starts.span(species)
+  claim result == @row(species).size
+
+  (start, end) = @span(species)
   end - start
 }
 
@@ -56,7 +182,7 @@ pub fn index(species_count: Size, take batches: List<Batch>) -> Index {
 
   batches = []
   kept = close_gaps(edit neighbors, bounds, buckets.map(bucket => bucket.kept))
-  forward = Rows { starts: joined(buckets.map(bucket => bucket.ends[..]), kept), neighbors }
+  forward = Rows.checked(joined(buckets.map(bucket => bucket.ends[..]), kept), neighbors)
   self_linked = buckets.flat_map(bucket => bucket.self_linked)
   for bucket in take buckets { batches.push(take bucket.reversed) }
 
@@ -73,7 +199,7 @@ pub fn index(species_count: Size, take batches: List<Batch>) -> Index {
   })
 
   batches = []
-  backward = Rows { starts: joined(ends.map(list => list[..]), back_bounds), neighbors: back }
+  backward = Rows.checked(joined(ends.map(list => list[..]), back_bounds), back)
   Index { forward, backward, self_linked }
 }
 

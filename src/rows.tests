@@ -48,3 +48,20 @@ test "entries are unpacked and sorted at every width, up to the most species" (s
   expect unpacked == entries
   expect radix_sorted(unpacked, layout) == entries.sorted()
 }
+
+// Each species has a row, and the empty ones start where the next does.
+fn is_sound(rows: [List<Species>]) -> Bool {
+  var starts = Offsets.new()
+  for count in 1..=rows.size { starts.push(rows[..count].sum(row => row.size)) }
+  are_sound_rows(starts, rows.flat_map(row => row), 0, rows.size)
+}
+
+test is_sound {
+  []                          => true
+  [[], [0, 2, 3], [], [0, 1]] => true
+  [[], [0, 3, 2], [], [0, 1]] => false
+  [[], [0, 2, 2], [], [0, 1]] => false
+  [[], [0, 1, 3], [], [0, 1]] => false
+  [[], [0, 2, 4], [], [0, 1]] => false
+  [[], [0, 2, 3], [], [0, 3]] => false
+}

@@ -3,6 +3,7 @@
 // Each direction is a trie of two levels: the species that have any neighbor on that side, and
 // below each of them, those neighbors. Every level is in ascending order, without repeats.
 import ./batch { Batch }
+import ./leapfrog { is_ascending }
 import ./rows { Rows }
 
 // Species are numbered from 0.
@@ -27,11 +28,20 @@ pub type Web {
   prey: Rows,
   predators: Rows,
 }
+  claim @species_count <= Species.max_value()
+  claim @prey.species_count() == @species_count and @predators.species_count() == @species_count
+  claim is_ascending(@cannibals) and every species in @cannibals { species < @species_count }
 
 // In each batch, an entry's row is the prey, and its neighbor the predator. The links may come in
 // any order, and one that's repeated counts once.
 pub fn Web.of_batches(species_count: Size, take batches: List<Batch>) -> Web {
+  require species_count <= Species.max_value()
+
   rows.Index { forward, backward, self_linked } = rows.index(species_count, batches)
+  is_sound = [forward.starts.count(), backward.starts.count()] == [species_count + 1; 2]
+    and (every at in 1..self_linked.size { self_linked[at - 1] < self_linked[at] })
+    and self_linked.all(species => species < species_count)
+  if not is_sound { panic("the web's index is out of order") }
   Web { species_count, cannibals: self_linked, prey: backward, predators: forward }
 }
 
@@ -40,8 +50,16 @@ pub fn Web.link_count(self) -> Int { @prey.neighbors.size }
 
 // Returns the first level of a trie: the species that have a neighbor on this side.
 pub fn Web.species_with(self, side: Side) -> List<Species> {
+  claim is_ascending(result)
+  claim every species: Species { result.has(species) == (@row(species, side).size > 0) }
+
   var found = List<Species>()
   for number in 0..@species_count {
+    invariant is_ascending(found) and every species in found { species < number }
+    invariant every species: Species {
+      found.has(species) == (species < number and @row(species, side).size > 0)
+    }
+
     if @rows(side).degree(Species(number)) > 0 { found.push(Species(number)) }
   }
 
@@ -54,6 +72,8 @@ pub inline fn Web.rows(self, side: Side) -> read Rows {
     :predators => @predators
   }
 }
+
+pub spec fn Web.row(self, species: Int, side: Side) -> [Species] { @rows(side).row(species) }
 
 // Returns the second level of a trie: the prey or the predators of one species.
 pub inline fn Web.neighbors_of(self, species: Species, side: Side) -> [Species] {
