@@ -1,6 +1,6 @@
 // Turns a sketch and an order for its roles into the steps of a search, one for each role.
 import ./sketch { Role, RoleId, Route, Sketch }
-import ./symmetry
+import ./symmetry { point_back }
 import ./web { Side }
 
 // A step's position in its plan.
@@ -28,24 +28,121 @@ pub data Step {
 }
 
 pub type Plan { pub readonly steps: List<Step> }
+  claim is_well_formed(@steps)
+
+// What a search relies on, whatever the sketch was.
+pub spec fn is_well_formed(steps: [Step]) -> Bool {
+  steps.size > 0
+    and (steps.size > 1 or steps[0].sources.has(:cannibals))
+    and steps[steps.size - 1].min_degrees.is_empty()
+    and point_back(bounds_of(steps))
+    and every depth, step in steps { step.is_well_formed(bounds_of(steps), depth) }
+}
+
+pub spec fn bounds_of(steps: [Step]) -> [Depth?] { steps.map(step => step.above) }
+
+pub spec fn Step.is_well_formed(self, bounds: [Depth?], depth: Depth) -> Bool {
+  opaque
+
+  (every source in @sources {
+    match source {
+      :neighbors(of, _) | :met_twice(of, _) => 0 <= of < depth
+      :species_with(_) => not @min_degrees.is_empty()
+      :cannibals => depth > 0 or @sources.size == 1
+    }
+  })
+    and @distinct_from.all_distinct(earlier => earlier)
+    and (every earlier in @distinct_from { 0 <= earlier < depth and not @is_linked_to(earlier) })
+    and every earlier in 0..depth {
+      @is_linked_to(earlier) or @distinct_from.has(earlier) or leads_down(bounds, depth, earlier)
+    }
+}
+
+pub spec fn Step.is_linked_to(self, earlier: Depth) -> Bool {
+  @sources.has(:neighbors(earlier, :prey)) or @sources.has(:neighbors(earlier, :predators))
+}
+
+// A chain of lower bounds leads from one step down to another.
+pub spec fn leads_down(bounds: [Depth?], upper: Int, lower: Int) -> Bool {
+  decreases upper
+
+  0 <= upper < bounds.size
+    and bounds[upper] is some(next)
+    and 0 <= next < upper
+    and (next == lower or leads_down(bounds, next, lower))
+}
+
+// The steps ask for just the sketch's arrows, and their shortcuts come from its later roles.
+pub spec fn follows(steps: [Step], sketch: Sketch, order: [RoleId]) -> Bool {
+  sketch.is_order(order)
+    and steps.size == order.size
+    and every depth, step in steps { step.follows(sketch, order, depth) }
+}
+
+pub spec fn Step.follows(self, sketch: Sketch, order: [RoleId], depth: Depth) -> Bool {
+  opaque
+
+  if not (0 <= depth < order.size and 0 <= order[depth] < sketch.roles.size) { return false }
+  role = sketch.roles[order[depth]]
+  @role == order[depth]
+    and (every earlier in 0..depth {
+      @sources.has(:neighbors(earlier, :predators)) == role.prey.has(order[earlier])
+        and @sources.has(:neighbors(earlier, :prey)) == role.predators.has(order[earlier])
+    })
+    and @sources.has(:cannibals) == role.is_cannibal
+    and (every source in @sources {
+      match source {
+        :neighbors(of, _) => 0 <= of < depth
+        :species_with(side) => role.neighbors(side).size > 0
+        :met_twice(of, route) => 0 <= of < depth and sketch.has_two_ways(order[of], route, @role)
+        :cannibals => true
+      }
+    })
+    and (every (side, fewest) in @min_degrees { fewest <= role.neighbors(side).size })
+    and @min_common
+      <= order[depth..].count(other => shares_links(sketch, other, role, order[..depth]))
+}
+
+// A role has each arrow that a model has with some bound roles.
+pub spec fn shares_links(sketch: Sketch, id: RoleId, model: Role, bound: [RoleId]) -> Bool {
+  every other in bound {
+    (not model.prey.has(other) or sketch.is_neighbor(id, :prey, other))
+      and (not model.predators.has(other) or sketch.is_neighbor(id, :predators, other))
+  }
+}
 
 pub fn Plan.new(sketch: Sketch, order: [RoleId]) -> Plan {
-  require order.sorted() == List.filled_by(sketch.roles.size, role => role)
+  require sketch.is_order(order)
+  claim follows(result.steps, sketch, order)
+  claim bounds_of(result.steps) == symmetry.lower_bounds(sketch, order)
 
   bounds = symmetry.lower_bounds(sketch, order)
-  Plan { steps: List.filled_by(order.size, depth => step_at(sketch, order, bounds, depth)) }
+  steps = List.filled_by(order.size, depth => step_at(sketch, order, bounds, depth))
+  prove bounds_of(steps) == bounds
+  Plan { steps }
 }
 
 // Returns the step whose candidates a count needn't bind. That's the last, unless the last two
 // choose from the same species, the second above the first. Then n candidates make n(n - 1) / 2
 // matches.
 pub fn Plan.counted_from(self) -> Depth {
+  claim result == @steps.size - 1 or (result == @steps.size - 2 and ends_in_pair(@steps))
+
   last = @steps.size - 1
   [_, .., first, second] = @steps else return last
   is_pair = second.above == last - 1
     and second.sources == first.sources
     and second.distinct_from == first.distinct_from
+    and first.min_degrees.is_empty()
   if is_pair { last - 1 } else { last }
+}
+
+pub spec fn ends_in_pair(steps: [Step]) -> Bool {
+  steps is [_, .., first, second]
+    and second.above == steps.size - 2
+    and second.sources == first.sources
+    and second.distinct_from == first.distinct_from
+    and first.min_degrees.is_empty()
 }
 
 // Returns the step that binds each role.
@@ -56,9 +153,32 @@ pub fn Plan.depths_of_roles(self) -> List<Depth> {
 }
 
 fn step_at(sketch: Sketch, order: [RoleId], bounds: [Depth?], depth: Depth) -> Step {
+  proved require sketch.is_order(order) and point_back(bounds)
+  claim result.follows(sketch, order, depth) and result.is_well_formed(bounds, depth)
+  claim result.above == bounds[depth]
+  claim depth < order.size - 1 or result.min_degrees.is_empty()
+
   role = sketch.roles[order[depth]]
   var sources = List<Source>(), distinct_from = List<Depth>()
   for earlier, other in order[..depth] {
+    invariant every source in sources { source is :neighbors(of, _) and 0 <= of < earlier }
+    invariant every done in 0..earlier {
+      sources.has(:neighbors(done, :predators)) == role.prey.has(order[done])
+        and sources.has(:neighbors(done, :prey)) == role.predators.has(order[done])
+    }
+
+    invariant distinct_from.all_distinct(it => it)
+    invariant every done in distinct_from {
+      0 <= done < earlier and not role.prey.has(order[done]) and not role.predators.has(order[done])
+    }
+
+    invariant every done in 0..earlier {
+      role.prey.has(order[done])
+        or role.predators.has(order[done])
+        or distinct_from.has(done)
+        or leads_down(bounds, depth, done)
+    }
+
     if role.prey.has(other) { sources.push(:neighbors(earlier, :predators)) }
     if role.predators.has(other) { sources.push(:neighbors(earlier, :prey)) }
 
@@ -68,10 +188,25 @@ fn step_at(sketch: Sketch, order: [RoleId], bounds: [Depth?], depth: Depth) -> S
   }
 
   if role.is_cannibal { sources.push(:cannibals) }
+  spec joined = sources
   for earlier, other in reverse order[..depth] {
+    invariant sources == joined
+      or (joined.is_empty()
+        and sources is [:met_twice(of, route)]
+        and 0 <= of < depth
+        and sketch.has_two_ways(order[of], route, order[depth]))
+
     if sources.is_empty() and sketch.double_route(other, order[depth]) is some(route) {
       sources.push(:met_twice(earlier, route))
     }
+  }
+
+  prove if depth == order.size - 1 {
+    every side: Side {
+      every other in role.neighbors(side) { order[..depth].has(other) }
+    }
+  } by {
+    prove every other in 0..order.size { other == order[depth] or order[..depth].has(other) }
   }
 
   // Each arrow to a later role calls for the first level of a trie. But those lists are long, so if
@@ -95,8 +230,13 @@ fn has_links_of(role: Role, model: Role, bound: [RoleId]) -> Bool {
 
 // Returns whether a chain of lower bounds leads from one step down to another.
 fn is_above(bounds: [Depth?], upper: Depth, lower: Depth) -> Bool {
+  proved require point_back(bounds)
+  claim result == leads_down(bounds, upper, lower)
+
   var at = upper
   while bounds[at] is some(next) {
+    invariant leads_down(bounds, at, lower) == leads_down(bounds, upper, lower)
+
     if next == lower { return true }
     at = next
   }

@@ -125,6 +125,11 @@ pub spec fn Rows.row(self, species: Int) -> [Species] {
   @neighbors[@starts.position(species)..@starts.position(species + 1)]
 }
 
+// The number of owners whose rows have a key.
+pub spec fn Rows.times_met(self, owners: [Species], key: Species) -> Int {
+  owners.count(owner => @row(owner).has(key))
+}
+
 // Returns where a species' row starts and ends among the neighbors.
 pub inline fn Rows.span(self, species: Species) -> (Int, Int) {
   claim species < @species_count() and 0 <= result.0 <= result.1 <= @neighbors.size

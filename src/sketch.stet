@@ -24,6 +24,25 @@ pub fn Role.neighbors(self, side: Side) -> [RoleId] {
 
 // The roles are in the order of their first mention. There's at least one, and each has an arrow.
 pub type Sketch { pub readonly roles: List<Role> }
+  claim are_consistent(@roles) and could_be_whole(@roles)
+
+// Each arrow between two roles is recorded once at each of its ends.
+spec fn are_consistent(roles: [Role]) -> Bool {
+  every id, role in roles {
+    role.prey.all_distinct(other => other)
+      and role.predators.all_distinct(other => other)
+      and (every other in role.prey {
+        0 <= other < roles.size and other != id and roles[other].predators.has(id)
+      })
+      and every other in role.predators {
+        0 <= other < roles.size and other != id and roles[other].prey.has(id)
+      }
+  }
+}
+
+spec fn could_be_whole(roles: [Role]) -> Bool {
+  roles.size > 1 or (roles.size == 1 and roles[0].is_cannibal)
+}
 
 // A way from one role to another: to a neighbor on the first side, and on to one of its own.
 pub data Route { first: Side, second: Side }
@@ -35,6 +54,8 @@ pub fn Sketch.go_betweens(self, from: RoleId, route: Route, to: RoleId) -> List<
 
 // Returns a route that leads from one role to another in two or more ways.
 pub fn Sketch.double_route(self, from: RoleId, to: RoleId) -> Route? {
+  claim if result is some(route) { @has_two_ways(from, route, to) }
+
   for first in Side.all {
     for second in Side.all {
       route = Route { first, second }
@@ -45,6 +66,24 @@ pub fn Sketch.double_route(self, from: RoleId, to: RoleId) -> Route? {
   none
 }
 
+pub spec fn Sketch.has_two_ways(self, from: RoleId, route: Route, to: RoleId) -> Bool {
+  opaque
+
+  0 <= from < @roles.size
+    and @roles[from].neighbors(route.first).count(id => @is_neighbor(id, route.second, to)) >= 2
+}
+
+pub spec fn Sketch.is_neighbor(self, of: Int, side: Side, other: RoleId) -> Bool {
+  0 <= of < @roles.size and @roles[of].neighbors(side).has(other)
+}
+
+// Returns whether an order has each role once.
+pub fn Sketch.is_order(self, order: [RoleId]) -> Bool {
+  order.size == @roles.size
+    and (every role in 0..order.size { order.has(role) })
+    and every at, role in order { 0 <= role < order.size and not order[..at].has(role) }
+}
+
 type Arrow = right | left | both
 
 const blank = ascii_set(" \t\r")
@@ -52,22 +91,28 @@ const separators = ascii_set(" \t\r\n,;")
 
 // Reads chains of roles and arrows, with a comma, a semicolon or a line break between them.
 pub fn Sketch.parse(text: Str) -> Sketch {
-  var sketch = Sketch { roles: [] }, scanner = scan.new(text)
+  var roles = List<Role>(), scanner = scan.new(text)
   loop {
+    invariant are_consistent(roles) and (roles.is_empty() or could_be_whole(roles))
+
     scanner.skip_while(separators)
     if scanner.is_at_end() { break }
-    if scanner.eat("#") { _ = scanner.eat_until('\n') } else { sketch.read_chain(edit scanner) }
+    if scanner.eat("#") {
+      _ = scanner.eat_until('\n')
+    } else {
+      read_chain(edit roles, edit scanner)
+    }
   }
 
-  if sketch.roles.is_empty() { fail scanner.error("expected a pattern, such as a -> b") }
-  sketch
+  if roles.is_empty() { fail scanner.error("expected a pattern, such as a -> b") }
+  Sketch { roles }
 }
 
 // Reads role names with commas between them. Returns none unless each role is there once.
 pub fn Sketch.parse_order(self, text: Str) -> List<RoleId>? {
   var order = List<RoleId>()
   for name in text.split(',') {
-    role = try @find_role(name.trim())
+    role = try find_role(@roles, name.trim())
     if order.has(role) { return none }
     order.push(role)
   }
@@ -75,30 +120,40 @@ pub fn Sketch.parse_order(self, text: Str) -> List<RoleId>? {
   if order.size == @roles.size { order } else { none }
 }
 
-fn Sketch.find_role(self, name: Str) -> RoleId? { @roles.find_where(role => role.name == name) }
+fn find_role(roles: [Role], name: Str) -> RoleId? { roles.find_where(role => role.name == name) }
 
-fn Sketch.read_chain(edit self, edit scanner: scan.Scanner) {
-  var left = @read_role(edit scanner)
+fn read_chain(edit roles: List<Role>, edit scanner: scan.Scanner) {
+  proved require are_consistent(roles)
+  claim if succeeds { are_consistent(roles) and could_be_whole(roles) }
+
+  var left = read_role(edit roles, edit scanner)
   loop {
+    invariant are_consistent(roles) and 0 <= left < roles.size
+
     arrow = read_arrow(edit scanner)
-    right = @read_role(edit scanner)
-    if arrow is :right | :both { @add_arrow(left, right) }
-    if arrow is :left | :both { @add_arrow(right, left) }
+    right = read_role(edit roles, edit scanner)
+    if arrow is :right | :both { add_arrow(edit roles, left, right) }
+    if arrow is :left | :both { add_arrow(edit roles, right, left) }
     if scanner.peek_byte() is none | some(',' | ';' | '\n' | '#') { return }
     left = right
   }
 }
 
 // Reads a name and the blanks around it, and adds the role if it's new.
-fn Sketch.read_role(edit self, edit scanner: scan.Scanner) -> RoleId {
+fn read_role(edit roles: List<Role>, edit scanner: scan.Scanner) -> RoleId {
+  proved require are_consistent(roles)
+  claim if succeeds {
+    are_consistent(roles) and 0 <= result < roles.size and roles.size >= old roles.size
+  }
+
   scanner.skip_while(blank)
   name = scanner.eat_chars_while(c => unicode.is_letter(c) or c.is_digit() or c == '_')
   if name.is_empty() { fail scanner.error("expected a role's name") }
   scanner.skip_while(blank)
 
-  if @find_role(name) is some(known) { return known }
-  @roles.push(Role { name })
-  @roles.size - 1
+  if find_role(roles, name) is some(known) { return known }
+  roles.push(Role { name })
+  roles.size - 1
 }
 
 fn read_arrow(edit scanner: scan.Scanner) -> Arrow {
@@ -108,11 +163,14 @@ fn read_arrow(edit scanner: scan.Scanner) -> Arrow {
   fail scanner.error("expected an arrow: ->, <- or <->")
 }
 
-fn Sketch.add_arrow(edit self, prey: RoleId, predator: RoleId) {
+fn add_arrow(edit roles: List<Role>, prey: RoleId, predator: RoleId) {
+  proved require are_consistent(roles)
+  claim are_consistent(roles) and could_be_whole(roles) and roles.size == old roles.size
+
   if prey == predator {
-    @roles[prey].is_cannibal = true
+    roles[prey].is_cannibal = true
   } else {
-    @roles[predator].prey.push_unique(prey)
-    @roles[prey].predators.push_unique(predator)
+    roles[predator].prey.push_unique(prey)
+    roles[prey].predators.push_unique(predator)
   }
 }

@@ -12,15 +12,25 @@ type Coloring = List<Int>
 // For each position in the order, returns the earlier position whose species it has to exceed.
 // If there are several, the last of them is enough, because that one has to exceed the rest.
 pub fn lower_bounds(sketch: Sketch, order: [RoleId]) -> List<Int?> {
+  claim result.size == order.size and point_back(result)
+
   // In colorings[i], the first i roles of the order stay put.
   var colorings: List<Coloring> = [refined(sketch, sketch.roles.map(role => Int(role.is_cannibal)))]
   var bounds = List<Int?>()
   for position, role in order {
+    invariant bounds.size == position and point_back(bounds)
+
     bounds.push(last_exchangeable(sketch, order[..position], colorings, role))
     colorings.push(pinned(sketch, colorings[position], role))
   }
 
   bounds
+}
+
+pub spec fn point_back(bounds: [Int?]) -> Bool {
+  every position, bound in bounds {
+    if bound is some(earlier) { 0 <= earlier < position }
+  }
 }
 
 fn last_exchangeable(
@@ -29,6 +39,8 @@ fn last_exchangeable(
   colorings: [Coloring],
   role: RoleId,
 ) -> Int? {
+  claim if result is some(position) { 0 <= position < earlier.size }
+
   for position, other in reverse earlier {
     colors = colorings[position]
     if colors[other] != colors[role] { continue }

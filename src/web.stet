@@ -75,6 +75,17 @@ pub inline fn Web.rows(self, side: Side) -> read Rows {
 
 pub spec fn Web.row(self, species: Int, side: Side) -> [Species] { @rows(side).row(species) }
 
+// Each link is in both directions' rows. The loader is only tested to see to that.
+pub spec fn Web.is_mirrored(self) -> Bool {
+  opaque
+
+  every species: Species {
+    every side: Side {
+      every other in @row(species, side) { @row(other, side.opposite()).has(species) }
+    }
+  }
+}
+
 // Returns the second level of a trie: the prey or the predators of one species.
 pub inline fn Web.neighbors_of(self, species: Species, side: Side) -> [Species] {
   @rows(side).of(species)

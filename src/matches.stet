@@ -1,0 +1,142 @@
+// What a plan's steps match, in the terms that the searches' claims use. None of this is compiled.
+//
+// `bound` always has the species of the first few steps.
+part proofs/matches
+
+import ./leapfrog
+import ./plan { Source, Step }
+import ./sketch { RoleId, Route, Sketch }
+import ./web { Side, Species, Web }
+
+// A species can take the next step. This knows nothing of the plan's shortcuts.
+pub spec fn fits(web: Web, step: Step, bound: [Species], species: Species) -> Bool {
+  opaque
+
+  species < web.species_count
+    and not bound.has(species)
+    and species >= lowest_for(step, bound)
+    and every source in step.sources { has_link(web, source, bound, species) }
+}
+
+pub spec fn lowest_for(step: Step, bound: [Species]) -> Int {
+  if step.above is some(lower) and 0 <= lower < bound.size { Int(bound[lower]) + 1 } else { 0 }
+}
+
+pub spec fn has_link(web: Web, source: Source, bound: [Species], species: Species) -> Bool {
+  match source {
+    :neighbors(of, side) => 0 <= of < bound.size and web.row(bound[of], side).has(species)
+    :cannibals => web.cannibals.has(species)
+    :species_with(_) | :met_twice(_, _) => true
+  }
+}
+
+pub spec fn is_partial_match(web: Web, steps: [Step], bound: [Species]) -> Bool {
+  opaque
+
+  bound.size <= steps.size
+    and every depth, species in bound { fits(web, steps[depth], bound[..depth], species) }
+}
+
+pub spec fn is_match(web: Web, steps: [Step], bound: [Species]) -> Bool {
+  bound.size == steps.size and is_partial_match(web, steps, bound)
+}
+
+// The number of ways to take the rest of the steps.
+pub spec fn ways(web: Web, steps: [Step], bound: [Species]) -> Int {
+  opaque
+
+  decreases (steps.size - bound.size, 2, 0)
+  claim result >= 0
+
+  if bound.size >= steps.size { 1 } else { ways_below(web, steps, bound, web.species_count) }
+}
+
+// Those in which the next step's species is below a limit.
+pub spec fn ways_below(web: Web, steps: [Step], bound: [Species], limit: Int) -> Int {
+  opaque
+
+  decreases (steps.size - bound.size, 1, limit)
+  claim result >= 0
+
+  if limit <= 0 or bound.size >= steps.size { return 0 }
+  ways_below(web, steps, bound, limit - 1) + ways_with(web, steps, bound, limit - 1)
+}
+
+// Those in which the next step has this species.
+pub spec fn ways_with(web: Web, steps: [Step], bound: [Species], number: Int) -> Int {
+  opaque
+
+  decreases (steps.size - bound.size, 0, 0)
+  claim result >= 0
+
+  if not (0 <= number < web.species_count and bound.size < steps.size) { return 0 }
+  species = Species(number)
+  if fits(web, steps[bound.size], bound, species) { ways(web, steps, bound + [species]) } else { 0 }
+}
+
+// Every match passes the tests by which a search passes over candidates.
+pub spec fn shortcuts_are_safe(web: Web, steps: [Step]) -> Bool {
+  opaque
+
+  every filled: List<Species> {
+    if is_match(web, steps, filled) {
+      every depth, step in steps { passes_shortcuts(web, step, filled[..depth], filled[depth]) }
+    }
+  }
+}
+
+pub spec fn passes_shortcuts(web: Web, step: Step, bound: [Species], species: Species) -> Bool {
+  has_degrees(web, step, species)
+    and (every source in step.sources { is_proposed(web, source, bound, species) })
+    and has_enough_common(web, step, bound)
+}
+
+pub spec fn has_degrees(web: Web, step: Step, species: Species) -> Bool {
+  every (side, fewest) in step.min_degrees { web.row(species, side).size >= fewest }
+}
+
+pub spec fn is_proposed(web: Web, source: Source, bound: [Species], species: Species) -> Bool {
+  match source {
+    :species_with(side) => web.row(species, side).size > 0
+    :met_twice(of, route) => 0 <= of < bound.size
+      and web.rows(route.second).times_met(web.row(bound[of], route.first), species) >= 2
+    :neighbors(_, _) | :cannibals => true
+  }
+}
+
+// Any two of a step's rows have at least `min_common` species in common.
+pub spec fn has_enough_common(web: Web, step: Step, bound: [Species]) -> Bool {
+  opaque
+
+  every first in step.sources {
+    every second in step.sources {
+      if first is :neighbors(of, side) and second is :neighbors(other, its_side) {
+        0 <= of < bound.size
+          and 0 <= other < bound.size
+          and common_count(web.row(bound[of], side), web.row(bound[other], its_side))
+            >= step.min_common
+      }
+    }
+  }
+}
+
+pub spec fn common_count(first: [Species], second: [Species]) -> Int {
+  second.count(key => first.has(key))
+}
+
+// A plan's shortcuts lose no match: neither the fewest neighbors that a species needs, nor the
+// fewest that two rows need in common, nor trying only the species that are met twice.
+pub proof fn shortcuts_lose_nothing(web: Web, steps: [Step], sketch: Sketch, order: [RoleId]) {
+  require web.is_mirrored(), plan.follows(steps, sketch, order)
+  claim shortcuts_are_safe(web, steps)
+
+  prove every filled: List<Species> {
+    every depth in 0..steps.size {
+      if is_match(web, steps, filled) {
+        passes_shortcuts(web, steps[depth], filled[..depth], filled[depth])
+      }
+    }
+  } by {
+    match_passes_shortcuts(web, steps, sketch, order, filled, depth)
+  }
+}
