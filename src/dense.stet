@@ -3,21 +3,22 @@
 // It follows the same plan as search.stet, and binds one species at a time. But a seek in such a
 // row takes no search, so a step's iterators move together, a block of species at a time, and agree
 // where all of them have a bit.
-import masks
+part proofs/dense
+
 import parallel
+import ./bit_rows { Block, Counts, Members, block_size, count_common, is_set, no_species }
+import ./matches {
+  fits, fitting_below, is_partial_match, shortcuts_are_safe, ways, ways_below, ways_of, ways_with,
+}
 import ./parts { Share }
-import ./plan { Depth, Plan, Step }
+import ./plan { Depth, Plan, Source, Step }
 import ./web { Side, Species, Web }
-
-const lanes = 8
-
-// A bit for each of 512 species.
-type Block = [u64; lanes]
-
-const no_species: Block = [0; lanes]
 
 // The second step is divided into shares whose rows take about this much of a core's cache.
 const blocks_per_share = 8192
+
+// Hubs tend to be named early, so a part takes first species from all over, this far apart.
+const stride = 128
 
 // Returns whether at least one in 128 of the possible links is there. The rows of bits then take
 // at most about four times the memory of the lists.
@@ -26,144 +27,347 @@ pub fn suits(web: Web) -> Bool {
 }
 
 // Returns how many blocks a row has.
-pub fn width_of(web: Web) -> Size { web.species_count.ceil_div(64 * lanes) }
+pub fn width_of(web: Web) -> Size { web.species_count.ceil_div(block_size) }
 
 type Matrix {
+  web: read Web,
+  steps: [Step],
   width: Size,
   // For each side, each species' row.
   rows: List<List<Block>>,
   // For each step, the species that pass the tests that don't depend on other steps.
   eligible: List<List<Block>>,
 }
+  claim plan.is_well_formed(@steps) and @width == width_of(@web)
+  claim @rows.size == 2 and every side: Side { has_rows(@rows[Int(side)], @web, side) }
+  claim @eligible.size == @steps.size
+    and every depth, row in @eligible { has_eligible(row, @web, @steps[depth]) }
+
+// Each species' row of bits has just the species in its list.
+spec fn has_rows(rows: [Block], web: Web, side: Side) -> Bool {
+  opaque
+
+  every species in 0..web.species_count {
+    has_just(row_in(rows, species, width_of(web)), web.row(species, side))
+  }
+}
+
+spec fn row_in(rows: [Block], species: Int, width: Int) -> [Block] {
+  opaque
+
+  start = species * width
+  if 0 <= start <= start + width <= rows.size { rows[start..start + width] } else { [] }
+}
+
+spec fn has_just(row: [Block], keys: [Species]) -> Bool {
+  opaque
+
+  every species: Species { is_set(row, species) == keys.has(species) }
+}
+
+spec fn has_eligible(row: [Block], web: Web, step: Step) -> Bool {
+  row.size == width_of(web)
+    and every species: Species { is_set(row, species) == is_eligible(web, step, species) }
+}
+
+spec fn is_eligible(web: Web, step: Step, species: Species) -> Bool {
+  species < web.species_count
+    and (not step.sources.has(:cannibals) or web.cannibals.has(species))
+    and matches.has_degrees(web, step, species)
+}
 
 fn Matrix.new(web: Web, plan: Plan) -> Matrix {
-  width = width_of(web)
-  Matrix {
-    width,
-    rows: Side.all.map(side => {
-      var rows = List.filled(width * web.species_count, no_species)
-      rows.parallel_chunks(width, (start, edit row) => {
-        for species in web.neighbors_of(Species(start / width), side) { add(edit row, species) }
-      })
+  claim identical(result.web, web) and identical(result.steps, plan.steps)
 
-      rows
-    }),
+  Matrix {
+    web,
+    steps: plan.steps,
+    width: width_of(web),
+    rows: [rows_for(web, :prey), rows_for(web, :predators)],
     eligible: plan.steps.map(step => eligible_for(web, step)),
   }
 }
 
-fn eligible_for(web: Web, step: Step) -> List<Block> {
-  var row = List.filled(width_of(web), no_species)
-  everyone = List.filled_by(web.species_count, number => Species(number))
-  for species in if step.sources.has(:cannibals) { web.cannibals[..] } else { everyone[..] } {
-    if step.min_degrees.all(((side, fewest)) => web.rows(side).degree(species) >= fewest) {
-      add(edit row, species)
+fn rows_for(web: Web, side: Side) -> List<Block> {
+  claim has_rows(result, web, side)
+
+  width = width_of(web)
+  var rows = List.filled(width * web.species_count, no_species)
+  rows.parallel_chunks(width, (start, edit row) => {
+    invariant every species in 0..start / width {
+      has_just(rows[species * width..species * width + width], web.row(species, side))
     }
+
+    bit_rows.set_to(edit row, web.neighbors_of(Species(start / width), side))
+  })
+
+  rows
+}
+
+fn eligible_for(web: Web, step: Step) -> List<Block> {
+  claim has_eligible(result, web, step)
+
+  everyone = List.filled_by(web.species_count, number => Species(number))
+  candidates = if step.sources.has(:cannibals) { web.cannibals[..] } else { everyone[..] }
+  prove every species: Species { everyone.has(species) == (species < web.species_count) } by {
+    prove species >= web.species_count or everyone[species] == species
   }
 
+  var row = List.filled(width_of(web), no_species)
+  bit_rows.set_to(edit row, candidates.filter(species => matches.meets_degrees(web, step, species)))
   row
 }
 
 inline fn Matrix.row(self, species: Species, side: Side) -> [Block] {
+  proved require species < @web.species_count
+  claim has_just(result, @web.row(species, side))
+
+  prove has_rows(@rows[Int(side)], @web, side)
+  prove has_just(row_in(@rows[Int(side)], species, @width), @web.row(species, side))
   @rows[Int(side)].chunk(species, @width)
 }
 
 // Returns the number of occurrences of a pattern of two or more roles, using all cores.
 pub fn count(web: Web, plan: Plan) -> i128 {
   require plan.steps.size >= 2, web.species_count > 0
+  claim if shortcuts_are_safe(web, plan.steps) { result == ways(web, plan.steps, []) }
 
   matrix = Matrix.new(web, plan)
   counted_from = plan.counted_from()
   shares = if counted_from > 1 { max(matrix.rows[0].size / blocks_per_share, 2) } else { 1 }
-
-  // Hubs tend to be named early, so a part takes first species from all over.
-  stride = min(web.species_count, 128)
   totals = parallel.filled_by(stride * shares, number => {
-    var search = Search {
-      matrix,
-      steps: plan.steps,
-      counted_from,
-      seconds: Share { number: number / stride, count: shares }.span(web.species_count),
-      bound: List.filled(plan.steps.size, 0),
-    }
-
-    var cursors = List.filled(plan.steps.size * matrix.width, no_species), total: i128 = 0
-    for first in number % stride..web.species_count by stride {
-      if not has(matrix.eligible[0], Species(first)) { continue }
-      search.bound[0] = Species(first)
-      total += search.count_from(1, edit cursors)
-    }
-
-    total
+    count_part(matrix, counted_from, number % stride, Share {
+      number: number / stride,
+      count: shares,
+    })
   })
 
+  proof if shortcuts_are_safe(web, plan.steps) { parts_add_up(web, plan.steps, totals, shares) }
   totals.sum()
+}
+
+// Counts the matches whose first species is `lowest` or some strides above it, and whose second is
+// in a share of the species.
+fn count_part(matrix: Matrix, counted_from: Depth, lowest: Size, share: Share) -> i128 {
+  require lowest < stride,
+    0 <= share.number < share.count,
+    counted_from > 1 or (counted_from == 1 and share.count == 1)
+  require counted_from == matrix.steps.size - 1 or counted_from == matrix.steps.size - 2
+  spec web = matrix.web
+  spec steps = matrix.steps
+  claim if shortcuts_are_safe(web, steps) and plan.can_count_from(steps, counted_from) {
+    result == in_part(web, steps, lowest, share.number, share.count)
+  }
+
+  (species_count, width) = (matrix.web.species_count, matrix.width)
+  seconds = share.span(species_count)
+  var search = Search { matrix, counted_from, seconds, bound: List.filled(matrix.steps.size, 0) }
+  var cursors = List.filled(matrix.steps.size * width, no_species), total: i128 = 0
+  var first = lowest
+  proof strided_gap(web, steps, lowest, seconds.0, 0, lowest)
+  proof strided_gap(web, steps, lowest, seconds.1, 0, lowest)
+  while first < species_count {
+    invariant first >= 0 and first % stride == lowest
+    invariant identical(search, Search { matrix, counted_from, seconds, bound: search.bound })
+      and search.bound.size == steps.size
+    invariant if search.is_sound() {
+      total
+        == strided(web, steps, lowest, seconds.1, first)
+          - strided(web, steps, lowest, seconds.0, first)
+    }
+
+    proof first_step(web, steps, Species(first), seconds.0, seconds.1)
+    if bit_rows.has(matrix.eligible[0], Species(first)) {
+      search.bound[0] = Species(first)
+      prove search.bound[..1] == [Species(first)]
+      total += search.count_from(1, edit cursors[..width], edit cursors[width..])
+    }
+
+    proof strided_gap(web, steps, lowest, seconds.0, first + 1, first + stride)
+    proof strided_gap(web, steps, lowest, seconds.1, first + 1, first + stride)
+    first += stride
+  }
+
+  proof strided_gap(web, steps, lowest, seconds.0, species_count, first)
+  proof strided_gap(web, steps, lowest, seconds.1, species_count, first)
+  total
 }
 
 type Search {
   matrix: read Matrix,
-  steps: [Step],
   counted_from: Depth,
   // The range of species that the second step tries.
   seconds: (Int, Int),
   bound: List<Species>,
 }
 
-// Returns the number of ways to bind the steps from `depth` on. `cursors` has a row for each.
-simd fn Search.count_from(edit self, depth: Depth, edit cursors: [Block]) -> i128 {
+spec fn Search.is_sound(self) -> Bool {
+  shortcuts_are_safe(@matrix.web, @matrix.steps)
+    and plan.can_count_from(@matrix.steps, @counted_from)
+}
+
+// Returns the number of ways to bind the steps from `depth` on. It's lent a row for this step, and
+// one for each of the later ones.
+simd fn Search.count_from(
+  edit self,
+  depth: Depth,
+  edit common: [Block],
+  edit later: [Block],
+) -> i128 {
+  spec web = old @matrix.web
+  spec steps = old @matrix.steps
+  spec start = (old @bound)[..depth]
+  spec low = if depth == 1 { old @seconds.0 } else { 0 }
+  spec high = if depth == 1 { old @seconds.1 } else { web.species_count }
+  proved require @bound.size == steps.size and 1 <= depth <= @counted_from < steps.size
+  proved require common.size == @matrix.width and is_partial_match(web, steps, start)
+  proved require 0 <= @seconds.0 <= @seconds.1 <= web.species_count
+  proved require @counted_from > 1 or @seconds == (0, web.species_count)
+  claim identical(self, Search { ..old self, bound: @bound })
+    and @bound.size == steps.size
+    and @bound[..depth] == start
+  claim if @is_sound() {
+    result == ways_below(web, steps, start, high) - ways_below(web, steps, start, low)
+  }
+
   matrix = @matrix
-  cursors.edit_split(matrix.width, (edit common, edit later) => {
-    @join(depth, depth, edit common)
-    if depth == @counted_from {
-      found = count_common(common, common)
-      return if depth + 1 == @steps.size { i128(found) } else { i128(pairs_among(found)) }
+  width = matrix.width
+  @join(depth, depth, edit common)
+  proof joined_fit(web, steps, @bound, depth, common)
+  if depth == @counted_from {
+    found = count_common(common, common)
+    proof if @is_sound() { counted(web, steps, start, common, common) }
+    return if depth + 1 == matrix.steps.size { i128(found) } else { i128(pairs_among(found)) }
+  }
+
+  if depth == 1 { bit_rows.keep_range(edit common, @seconds.0, @seconds.1) }
+  prove has_candidates(common, web, steps, start, low, high)
+
+  if depth + 1 == @counted_from and @only_tie(depth + 1, depth) is some(side) {
+    edit fixed = later[..width]
+    @join(depth + 1, depth, edit fixed)
+    proof if @is_sound() {
+      tied_by_one_row(matrix, @bound, depth, side, common, fixed, low, high)
     }
 
-    if depth == 1 { keep_range(edit common, @seconds.0, @seconds.1) }
+    rows = matrix.rows[Int(side)][..]
+    is_pair = depth + 2 < matrix.steps.size
+    proof if @is_sound() {
+      rows_add_up(
+        web,
+        steps,
+        start,
+        common,
+        fixed,
+        rows,
+        is_pair,
+        low,
+        high,
+        block_size * common.size,
+      )
+    }
 
-    var total: i128 = 0
-    if depth + 1 == @counted_from and @only_tie(depth + 1, depth) is some(side) {
-      edit fixed = later[..matrix.width]
-      @join(depth + 1, depth, edit fixed)
-      rows = matrix.rows[Int(side)][..]
-      total = if depth + 2 == @steps.size {
-        count_singles(common, fixed, rows)
-      } else {
-        count_pairs(common, fixed, rows)
-      }
+    return if is_pair {
+      count_pairs(common, fixed, rows)
     } else {
-      each_species(common, species => {
-        @bound[depth] = species
-        total += @count_from(depth + 1, edit later)
-      })
+      count_singles(common, fixed, rows)
+    }
+  }
+
+  spec before = self
+  var total: i128 = 0, members = Members.of(common)
+  loop {
+    invariant identical(members.row, common)
+    invariant identical(self, Search { ..before, bound: @bound })
+      and @bound.size == steps.size
+      and @bound[..depth] == start
+    invariant members.from == 0 or low < members.from <= high
+    invariant if @is_sound() {
+      total
+        == ways_below(web, steps, start, max(members.from, low))
+          - ways_below(web, steps, start, low)
     }
 
-    total
-  })
+    spec from = max(members.from, low)
+    species = members.next() else {
+      proof if @is_sound() {
+        pass_over_unset(web, steps, start, common, low, high, from, high)
+      }
+
+      return total
+    }
+
+    proof if @is_sound() {
+      pass_over_unset(web, steps, start, common, low, high, from, species)
+    }
+
+    proof matches.take_step(web, steps, start, species)
+    @bound[depth] = species
+    prove @bound[..depth + 1] == start + [species]
+    total += @count_from(depth + 1, edit later[..width], edit later[width..])
+    prove @bound[..depth] == @bound[..depth + 1][..depth]
+  }
 }
 
 // Returns how many of the `fixed` species are in each owner's row, added up.
 inline fn count_singles(owners: [Block], fixed: [Block], rows: [Block]) -> i128 {
-  var counts = no_species
-  each_species(owners, owner => add_common(edit counts, fixed, rows.chunk(owner, fixed.size)))
-  sum_of(counts)
+  proved require owners.size == fixed.size <= 1 << 23 and not is_set(owners, Species.max_value())
+  claim result == in_rows(owners, fixed, rows, false, block_size * owners.size)
+
+  var counts: Counts = no_species, members = Members.of(owners)
+  loop {
+    invariant identical(members.row, owners)
+    invariant bit_rows.total_of(counts) == in_rows(owners, fixed, rows, false, members.from)
+    invariant bit_rows.total_of(counts) <= members.from << 32
+      and members.from <= Species.max_value()
+
+    spec from: Int = members.from
+    owner = members.next() else {
+      proof in_rows_gap(owners, fixed, rows, false, from, block_size * owners.size)
+      return bit_rows.sum_of(counts)
+    }
+
+    proof in_rows_gap(owners, fixed, rows, false, from, owner)
+    row = rows.chunk(owner, fixed.size)
+    prove row == row_in(rows, owner, fixed.size)
+    bit_rows.add_common(edit counts, fixed, row)
+  }
 }
 
 // Returns how many pairs of the `fixed` species are in each owner's row, added up.
 inline fn count_pairs(owners: [Block], fixed: [Block], rows: [Block]) -> i128 {
-  var total: i128 = 0
-  each_species(owners, owner => {
-    total += pairs_among(count_common(fixed, rows.chunk(owner, fixed.size)))
-  })
+  proved require fixed.size <= 1 << 23
+  claim result == in_rows(owners, fixed, rows, true, block_size * owners.size)
 
-  total
+  var total: i128 = 0, members = Members.of(owners)
+  loop {
+    invariant identical(members.row, owners)
+      and total == in_rows(owners, fixed, rows, true, members.from)
+
+    spec from: Int = members.from
+    owner = members.next() else {
+      proof in_rows_gap(owners, fixed, rows, true, from, block_size * owners.size)
+      return total
+    }
+
+    proof in_rows_gap(owners, fixed, rows, true, from, owner)
+    row = rows.chunk(owner, fixed.size)
+    prove row == row_in(rows, owner, fixed.size)
+    total += pairs_among(count_common(fixed, row))
+  }
 }
 
-inline fn pairs_among(count: u32) -> u64 { (u64(count) * count - count) / 2 }
+inline fn pairs_among(count: u32) -> u64 {
+  claim result == ways_of(count, is_pair: true)
+
+  (u64(count) * count - count) / 2
+}
 
 // Returns a side if all that a step asks about an earlier one is to be in its row on that side.
 inline fn Search.only_tie(self, depth: Depth, earlier: Depth) -> Side? {
-  step = @steps[depth]
+  claim if result is some(side) { is_only_tie(@matrix.steps[depth], earlier, side) }
+
+  step = @matrix.steps[depth]
   (is_prey, is_predator) = (
     step.sources.has(:neighbors(earlier, :prey)),
     step.sources.has(:neighbors(earlier, :predators)),
@@ -174,90 +378,68 @@ inline fn Search.only_tie(self, depth: Depth, earlier: Depth) -> Side? {
 
 // Sets `common` to the species that a step could take, going by the steps before `known`.
 inline fn Search.join(self, depth: Depth, known: Depth, edit common: [Block]) {
-  step = @steps[depth]
-  for at, block in @matrix.eligible[depth] { common[at] = block }
-  for source in step.sources {
+  spec web = @matrix.web
+  spec step = @matrix.steps[depth]
+  proved require 0 <= known <= depth < @matrix.steps.size and @bound.size == @matrix.steps.size
+  proved require common.size == @matrix.width
+    and is_partial_match(web, @matrix.steps, @bound[..known])
+  claim is_join(common, web, step, @bound, known)
+
+  proof matches.are_species(web, @matrix.steps, @bound[..known])
+  prove step.is_well_formed(plan.bounds_of(@matrix.steps), depth)
+  this = @matrix.steps[depth]
+  common.copy_from(@matrix.eligible[depth])
+  prove common == @matrix.eligible[depth]
+  for at, source in this.sources {
+    invariant every species: Species {
+      is_set(common, species)
+        == (is_eligible(web, step, species)
+          and in_known_rows(web, step.sources[..at], @bound, known, species))
+    }
+
     if source is :neighbors(of, side) and of < known {
-      for at, block in @matrix.row(@bound[of], side) {
-        for lane in 0..lanes { common[at][lane] &= block[lane] }
-      }
+      bit_rows.keep_common(edit common, @matrix.row(@bound[of], side))
     }
   }
 
-  for earlier in step.distinct_from { remove(edit common, @bound[earlier]) }
-  if step.above is some(lower) { remove_below(edit common, Int(@bound[lower]) + 1) }
-}
-
-inline fn count_common(first: [Block], second: [Block]) -> u32 {
-  var counts = no_species
-  add_common(edit counts, first, second)
-  u32(sum_of(counts))
-}
-
-// Adds to each lane's count. Neither they nor their sum can wrap, as they count at most one bit for
-// each pair of species.
-inline fn add_common(edit counts: Block, first: [Block], second: [Block]) {
-  require first.size == second.size
-
-  for at in 0..first.size {
-    (ours, theirs) = (first[at], second[at])
-    for lane in 0..lanes {
-      counts[lane] = counts[lane] +% u64((ours[lane] & theirs[lane]).count_ones())
+  spec linked = common
+  for at, earlier in this.distinct_from {
+    invariant every species: Species {
+      is_set(common, species)
+        == (is_set(linked, species) and every other in step.distinct_from[..at] {
+          0 <= other < @bound.size and @bound[other] != species
+        })
     }
+
+    bit_rows.remove(edit common, @bound[earlier])
+  }
+
+  if this.above is some(lower) {
+    bit_rows.keep_range(edit common, Int(@bound[lower]) + 1, block_size * common.size)
   }
 }
 
-inline fn sum_of(counts: Block) -> u64 {
-  var total: u64 = 0
-  for lane in 0..lanes { total = total +% counts[lane] }
-  total
-}
-
-inline fn each_species(row: [Block], visit: fn(Species)) {
-  for at, block in row {
-    var occupied: u32 = 0
-    for lane in 0..lanes { occupied |= u32(block[lane] != 0) << lane }
-    while occupied != 0 {
-      lane = occupied.trailing_zeros()
-      occupied &= occupied - 1
-      var word = block[lane]
-      while word != 0 {
-        visit(Species(64 * (lanes * at + lane) + masks.first_set_bit(word)))
-        word = masks.clear_first_set_bit(word)
-      }
-    }
+// A join has the species that are in all of its step's rows, as a leapfrog's does.
+spec fn is_join(row: [Block], web: Web, step: Step, bound: [Species], known: Depth) -> Bool {
+  row.size == width_of(web) and every species: Species {
+    is_set(row, species)
+      == (is_eligible(web, step, species)
+        and in_known_rows(web, step.sources, bound, known, species)
+        and (every other in step.distinct_from {
+          0 <= other < bound.size and bound[other] != species
+        })
+        and species >= matches.lowest_for(step, bound))
   }
 }
 
-inline fn word_at(row: [Block], number: Size) -> edit u64 { row[number / lanes][number % lanes] }
-
-inline fn bit_of(species: Species) -> u64 { u64(1) << (species % 64) }
-
-inline fn has(row: [Block], species: Species) -> Bool {
-  word_at(row, species / 64) & bit_of(species) != 0
-}
-
-inline fn add(edit row: [Block], species: Species) {
-  word_at(edit row, species / 64) |= bit_of(species)
-}
-
-inline fn remove(edit row: [Block], species: Species) {
-  word_at(edit row, species / 64) &= ~bit_of(species)
-}
-
-inline fn remove_below(edit row: [Block], lowest: Size) {
-  keep_range(edit row, lowest, 64 * lanes * row.size)
-}
-
-inline fn keep_range(edit row: [Block], first: Size, end: Size) {
-  for at in 0..row.size {
-    for lane in 0..lanes {
-      start = 64 * (lanes * at + lane)
-      row[at][lane] &= bits_from(first - start) & ~bits_from(end - start)
-    }
+spec fn in_known_rows(
+  web: Web,
+  sources: [Source],
+  bound: [Species],
+  known: Depth,
+  species: Species,
+) -> Bool {
+  every source in sources {
+    if source is :neighbors(of, _) and of < known { matches.has_link(web, source, bound, species) }
   }
-}
-
-inline fn bits_from(lowest: Int) -> u64 {
-  if lowest >= 64 { 0 } else { u64.max_value() <<% max(lowest, 0) }
 }

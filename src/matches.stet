@@ -1,7 +1,7 @@
-// What a plan's steps match, in the terms that the searches' claims use. None of this is compiled.
+// What a plan's steps match, in the terms that the searches' claims use.
 //
 // `bound` always has the species of the first few steps.
-part proofs/matches
+part proofs/matches, proofs/ways
 
 import ./leapfrog
 import ./plan { Source, Step }
@@ -74,6 +74,17 @@ pub spec fn ways_with(web: Web, steps: [Step], bound: [Species], number: Int) ->
   if fits(web, steps[bound.size], bound, species) { ways(web, steps, bound + [species]) } else { 0 }
 }
 
+// The number of species below a limit that can take the next step.
+pub spec fn fitting_below(web: Web, step: Step, bound: [Species], limit: Int) -> Int {
+  opaque
+
+  claim 0 <= result <= max(limit, 0)
+
+  if limit <= 0 { return 0 }
+  fitting_below(web, step, bound, limit - 1)
+    + Int(limit <= web.species_count and fits(web, step, bound, Species(limit - 1)))
+}
+
 // Every match passes the tests by which a search passes over candidates.
 pub spec fn shortcuts_are_safe(web: Web, steps: [Step]) -> Bool {
   opaque
@@ -93,6 +104,12 @@ pub spec fn passes_shortcuts(web: Web, step: Step, bound: [Species], species: Sp
 
 pub spec fn has_degrees(web: Web, step: Step, species: Species) -> Bool {
   every (side, fewest) in step.min_degrees { web.row(species, side).size >= fewest }
+}
+
+pub inline fn meets_degrees(web: Web, step: Step, species: Species) -> Bool {
+  claim result == has_degrees(web, step, species)
+
+  step.min_degrees.all(((side, fewest)) => web.rows(side).degree(species) >= fewest)
 }
 
 pub spec fn is_proposed(web: Web, source: Source, bound: [Species], species: Species) -> Bool {

@@ -126,7 +126,7 @@ pub fn Plan.new(sketch: Sketch, order: [RoleId]) -> Plan {
 // choose from the same species, the second above the first. Then n candidates make n(n - 1) / 2
 // matches.
 pub fn Plan.counted_from(self) -> Depth {
-  claim result == @steps.size - 1 or (result == @steps.size - 2 and ends_in_pair(@steps))
+  claim can_count_from(@steps, result)
 
   last = @steps.size - 1
   [_, .., first, second] = @steps else return last
@@ -135,6 +135,10 @@ pub fn Plan.counted_from(self) -> Depth {
     and second.distinct_from == first.distinct_from
     and first.min_degrees.is_empty()
   if is_pair { last - 1 } else { last }
+}
+
+pub spec fn can_count_from(steps: [Step], depth: Int) -> Bool {
+  depth == steps.size - 1 or (depth == steps.size - 2 and ends_in_pair(steps))
 }
 
 pub spec fn ends_in_pair(steps: [Step]) -> Bool {

@@ -9,7 +9,7 @@ import ./web { Species }
 // A radix sort's counts for a digit of this size stay in the fastest cache.
 const widest_digit = 12
 
-const rows_per_check = 4096
+const rows_per_check = 512
 const short_row = 32
 
 // The row of species s is neighbors[starts.at(s)..starts.at(s + 1)].

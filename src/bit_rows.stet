@@ -1,0 +1,315 @@
+// Sets of species with a bit for each, which are the rows of a dense web.
+import masks
+import ./web { Species }
+
+const lanes = 8
+
+// A bit for each of 512 species.
+pub type Block = [u64; lanes]
+
+pub const block_size = 64 * lanes
+
+pub const no_species: Block = [0; lanes]
+
+// A count for each lane. They're added up just once, at the end.
+pub type Counts = [u64; lanes]
+
+pub spec fn is_set(row: [Block], species: Int) -> Bool {
+  opaque
+
+  0 <= species < block_size * row.size
+    and has_bit(row[species / block_size][species / 64 % lanes], species % 64)
+}
+
+// The number of species below a limit that are in both rows.
+pub spec fn common_below(first: [Block], second: [Block], limit: Int) -> Int {
+  opaque
+
+  claim 0 <= result <= max(limit, 0)
+
+  if limit <= 0 { return 0 }
+  common_below(first, second, limit - 1)
+    + Int(is_set(first, limit - 1) and is_set(second, limit - 1))
+}
+
+pub spec fn common(first: [Block], second: [Block]) -> Int {
+  common_below(first, second, block_size * first.size)
+}
+
+pub spec fn total_of(counts: Counts) -> Int {
+  Int(counts[0]) + counts[1] + counts[2] + counts[3] + counts[4] + counts[5] + counts[6] + counts[7]
+}
+
+inline fn word_at(row: [Block], number: Size) -> edit u64 { row[number / lanes][number % lanes] }
+
+inline fn bit_of(species: Species) -> u64 {
+  claim every bit in 0..64 { has_bit(result, bit) == (bit == species % 64) }
+
+  u64(1) << (species % 64)
+}
+
+pub inline fn has(row: [Block], species: Species) -> Bool {
+  claim result == is_set(row, species)
+
+  word_at(row, species / 64) & bit_of(species) != 0
+}
+
+inline fn add(edit row: [Block], species: Species) {
+  claim every other: Int {
+    is_set(row, other) == (is_set(old row, other) or other == species)
+  }
+
+  word_at(edit row, species / 64) |= bit_of(species)
+}
+
+pub inline fn set_to(edit row: [Block], keys: [Species]) {
+  claim every species: Species { is_set(row, species) == keys.has(species) }
+
+  row.fill(no_species)
+  for at, key in keys {
+    invariant every species: Species { is_set(row, species) == keys[..at].has(species) }
+
+    add(edit row, key)
+  }
+}
+
+pub inline fn remove(edit row: [Block], species: Species) {
+  claim every other: Int {
+    is_set(row, other) == (is_set(old row, other) and other != species)
+  }
+
+  word_at(edit row, species / 64) &= ~bit_of(species)
+}
+
+pub inline fn keep_common(edit row: [Block], other: [Block]) {
+  require row.size == other.size
+  claim every species: Int {
+    is_set(row, species) == (is_set(old row, species) and is_set(other, species))
+  }
+
+  spec before = row
+  for at, block in other {
+    invariant every number in 0..row.size {
+      every lane in 0..lanes {
+        row[number][lane]
+          == if number < at {
+            before[number][lane] & other[number][lane]
+          } else {
+            before[number][lane]
+          }
+      }
+    }
+
+    for lane in 0..lanes { row[at][lane] &= block[lane] }
+  }
+}
+
+pub inline fn keep_range(edit row: [Block], first: Size, end: Size) {
+  claim every species: Int {
+    is_set(row, species) == (is_set(old row, species) and first <= species < end)
+  }
+
+  spec before = row
+  for at in 0..row.size {
+    invariant every number in 0..row.size {
+      every lane in 0..lanes {
+        row[number][lane]
+          == if number < at {
+            within(before[number][lane], 64 * (lanes * number + lane), first, end)
+          } else {
+            before[number][lane]
+          }
+      }
+    }
+
+    for lane in 0..lanes {
+      row[at][lane] = within(row[at][lane], 64 * (lanes * at + lane), first, end)
+    }
+  }
+}
+
+// Keeps the species in `first..end` of a word that begins with species `start`.
+inline fn within(word: u64, start: Int, first: Size, end: Size) -> u64 {
+  claim every bit in 0..64 {
+    has_bit(result, bit) == (has_bit(word, bit) and first <= start + bit < end)
+  }
+
+  word & bits_from(first - start) & ~bits_from(end - start)
+}
+
+inline fn bits_from(lowest: Int) -> u64 {
+  claim every bit in 0..64 { has_bit(result, bit) == (bit >= lowest) }
+
+  if lowest >= 64 { 0 } else { u64.max_value() <<% max(lowest, 0) }
+}
+
+pub inline fn count_common(first: [Block], second: [Block]) -> u32 {
+  proved require first.size <= 1 << 23
+  claim result == common(first, second)
+
+  var counts: Counts = [0; lanes]
+  add_common(edit counts, first, second)
+  u32(sum_of(counts))
+}
+
+// Adds to each lane's count.
+pub inline fn add_common(edit counts: Counts, first: [Block], second: [Block]) {
+  require first.size == second.size
+  proved require total_of(counts) + block_size * first.size <= u64.max_value()
+  claim total_of(counts) == total_of(old counts) + common(first, second)
+
+  spec before = total_of(counts)
+  for at in 0..first.size {
+    invariant total_of(counts) == before + common_below(first, second, block_size * at)
+
+    (ours, theirs) = (first[at], second[at])
+    for lane in 0..lanes {
+      invariant total_of(counts)
+        == before + common_below(first, second, block_size * at + 64 * lane)
+
+      proof word_counts(first, second, at, lane, 64)
+      counts[lane] = counts[lane] +% u64((ours[lane] & theirs[lane]).count_ones())
+    }
+  }
+}
+
+pub inline fn sum_of(counts: Counts) -> u64 {
+  proved require total_of(counts) <= u64.max_value()
+  claim result == total_of(counts)
+
+  var total: u64 = 0
+  for lane in 0..lanes { total = total +% counts[lane] }
+  total
+}
+
+proof fn word_counts(first: [Block], second: [Block], at: Int, lane: Int, bits: Int) {
+  require 0 <= at < first.size, first.size == second.size, 0 <= lane < lanes, 0 <= bits <= 64
+  decreases bits
+  claim common_below(first, second, block_size * at + 64 * lane + bits)
+    == common_below(first, second, block_size * at + 64 * lane)
+      + ones_below(first[at][lane] & second[at][lane], bits)
+  claim bits < 64
+    or ones_below(first[at][lane] & second[at][lane], bits)
+      == (first[at][lane] & second[at][lane]).count_ones()
+
+  if bits > 0 {
+    word_counts(first, second, at, lane, bits - 1)
+    one_more_bit(first[at][lane] & second[at][lane], bits - 1)
+    species = block_size * at + 64 * lane + bits - 1
+    prove species / block_size == at and species / 64 % lanes == lane and species % 64 == bits - 1
+    prove is_set(first, species) == has_bit(first[at][lane], bits - 1)
+    prove is_set(second, species) == has_bit(second[at][lane], bits - 1)
+  }
+}
+
+spec fn ones_below(word: u64, bits: Int) -> Int {
+  if bits <= 0 {
+    0
+  } else if bits >= 64 {
+    word.count_ones()
+  } else {
+    (word & ((u64(1) <<% bits) -% 1)).count_ones()
+  }
+}
+
+proof fn one_more_bit(word: u64, bit: Int) {
+  require 0 <= bit < 64
+  claim ones_below(word, bit + 1) == ones_below(word, bit) + Int(has_bit(word, bit)) by {
+    cases bit
+  }
+}
+
+// Goes through a row's species in ascending order.
+pub type Members {
+  pub readonly row: [Block],
+  // It has opened this many blocks, and `occupied` has the last one's lanes that it has yet to
+  // read.
+  opened: Size = 0,
+  occupied: u64 = 0,
+  // What's left of the lane that it's in, and the species that begins that lane.
+  word: u64 = 0,
+  start: Species = 0,
+  // It has given just the species below this.
+  pub readonly from: ProofOnly<Int> = proof_only(0),
+}
+  claim is_reading(@row, @opened, @occupied, @word, @start, @from)
+
+spec fn is_reading(
+  row: [Block],
+  opened: Int,
+  occupied: u64,
+  word: u64,
+  start: Int,
+  from: Int,
+) -> Bool {
+  block_start = block_size * (opened - 1)
+  0 <= opened <= row.size
+    and 0 <= from <= block_size * opened
+    and start % 64 == 0
+    and (opened > 0 or occupied == 0)
+    and (every lane in 0..64 {
+      if has_bit(occupied, lane) {
+        lane < lanes
+          and from <= block_start + 64 * lane
+          and (word == 0 or start < block_start + 64 * lane)
+      }
+    })
+    and (every bit in 0..64 {
+      if has_bit(word, bit) {
+        is_set(row, start + bit) and from <= start + bit < block_size * opened
+      }
+    })
+    and every species in from..block_size * opened {
+      if is_set(row, species) {
+        (species >= block_start and has_bit(occupied, species / 64 % lanes))
+          or (start <= species < start + 64 and has_bit(word, species % 64))
+      }
+    }
+}
+
+pub inline fn Members.of(row: [Block]) -> Members {
+  claim result.row == row and result.from == 0
+
+  Members { row }
+}
+
+pub inline fn Members.next(edit self) -> Species? {
+  claim identical(@row, old @row)
+  claim if result is some(species) {
+    is_set(@row, species) and species >= old @from and @from == species + 1
+  }
+
+  claim every other: Int {
+    if other >= old @from and is_set(@row, other) { result is some(species) and species <= other }
+  }
+
+  while @word == 0 {
+    invariant is_reading(@row, @opened, @occupied, @word, @start, @from)
+
+    while @occupied == 0 {
+      invariant is_reading(@row, @opened, @occupied, @word, @start, @from)
+
+      if @opened == @row.size { return none }
+      @occupied = occupied_lanes(@row[@opened])
+      @opened += 1
+    }
+
+    lane = masks.first_set_bit(@occupied)
+    @occupied = masks.clear_first_set_bit(@occupied)
+    @word = @row[@opened - 1][lane]
+    @start = Species(block_size * (@opened - 1) + 64 * lane)
+  }
+
+  species = @start +% u32(masks.first_set_bit(@word))
+  @word = masks.clear_first_set_bit(@word)
+  @from = proof_only(Int(species) + 1)
+  species
+}
+
+inline fn occupied_lanes(block: Block) -> u64 {
+  claim every lane in 0..64 { has_bit(result, lane) == (lane < lanes and block[lane] != 0) }
+
+  var occupied: u32 = 0
+  for lane in 0..lanes { occupied |= u32(block[lane] != 0) << lane }
+  occupied
+}

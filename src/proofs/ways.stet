@@ -1,0 +1,264 @@
+// How to add up a plan's ways, for both kinds of search.
+part of matches
+
+// A search compares a species with only some of the earlier ones. The others can't be the same.
+pub proof fn fits_by_parts(web: Web, steps: [Step], bound: [Species], species: Species) {
+  require plan.is_well_formed(steps), bound.size < steps.size, is_partial_match(web, steps, bound)
+
+  spec step = steps[bound.size]
+  claim fits(web, step, bound, species)
+    == (species < web.species_count
+      and species >= lowest_for(step, bound)
+      and (every source in step.sources { has_link(web, source, bound, species) })
+      and every earlier in step.distinct_from {
+        0 <= earlier < bound.size and bound[earlier] != species
+      })
+
+  prove step.is_well_formed(plan.bounds_of(steps), bound.size)
+  unfold step.is_well_formed(plan.bounds_of(steps), bound.size)
+  unfold fits(web, step, bound, species)
+  if species >= lowest_for(step, bound)
+      and (every source in step.sources { has_link(web, source, bound, species) })
+      and every earlier in step.distinct_from { bound[earlier] != species } {
+    prove every earlier in 0..bound.size { bound[earlier] != species } by {
+      if step.is_linked_to(earlier) {
+        prove web.row(bound[earlier], :prey).has(species)
+          or web.row(bound[earlier], :predators).has(species)
+      } else if step.above is some(next)
+          and next != earlier
+          and not step.distinct_from.has(earlier) {
+        chain_rises(web, steps, bound, next, earlier)
+      }
+    }
+  }
+}
+
+proof fn chain_rises(web: Web, steps: [Step], bound: [Species], upper: Int, lower: Int) {
+  require is_partial_match(web, steps, bound), upper < bound.size
+  require plan.leads_down(plan.bounds_of(steps), upper, lower)
+  decreases upper
+  claim 0 <= lower < upper and bound[lower] < bound[upper]
+
+  prove fits(web, steps[upper], bound[..upper], bound[upper])
+
+  unfold fits(web, steps[upper], bound[..upper], bound[upper])
+  if steps[upper].above is some(next) and next != lower {
+    chain_rises(web, steps, bound, next, lower)
+  }
+}
+
+// Species that lead nowhere can be passed over.
+pub proof fn pass_over(web: Web, steps: [Step], bound: [Species], low: Int, high: Int) {
+  require low <= high, every number in low..high { ways_with(web, steps, bound, number) == 0 }
+  decreases high - low
+  claim ways_below(web, steps, bound, high) == ways_below(web, steps, bound, low)
+
+  if low < high { pass_over(web, steps, bound, low, high - 1) }
+}
+
+pub proof fn all_ways(web: Web, steps: [Step], bound: [Species], limit: Int) {
+  require bound.size < steps.size, limit >= web.species_count
+  claim ways_below(web, steps, bound, limit) == ways(web, steps, bound)
+
+  pass_over(web, steps, bound, web.species_count, limit)
+}
+
+// Returns a species below the limit that leads to a match, if there is one.
+spec fn useful_below(web: Web, steps: [Step], bound: [Species], limit: Int) -> Int {
+  opaque
+
+  claim if ways_below(web, steps, bound, limit) > 0 { ways_with(web, steps, bound, result) > 0 }
+
+  if limit <= 0 or ways_with(web, steps, bound, limit - 1) > 0 {
+    limit - 1
+  } else {
+    useful_below(web, steps, bound, limit - 1)
+  }
+}
+
+// A partial match that leads anywhere is the start of a match, so each of its steps passed the
+// shortcuts.
+proof fn has_passed(web: Web, steps: [Step], bound: [Species], depth: Int) {
+  require shortcuts_are_safe(web, steps), is_partial_match(web, steps, bound)
+  require ways(web, steps, bound) > 0, 0 <= depth < bound.size
+  decreases steps.size - bound.size
+  claim bound.size <= steps.size
+    and passes_shortcuts(web, steps[depth], bound[..depth], bound[depth])
+
+  if bound.size < steps.size {
+    number = useful_below(web, steps, bound, web.species_count)
+    prove ways_with(web, steps, bound, number) > 0
+    longer = bound + [Species(number)]
+    one_more(web, steps, bound, Species(number))
+    has_passed(web, steps, longer, depth)
+    prove longer[..depth] == bound[..depth]
+  } else {
+    prove is_match(web, steps, bound)
+    unfold shortcuts_are_safe(web, steps)
+  }
+}
+
+pub proof fn useful_species_passes(web: Web, steps: [Step], bound: [Species], species: Species) {
+  require is_partial_match(web, steps, bound), bound.size < steps.size
+  claim if ways_with(web, steps, bound, species) > 0 {
+    fits(web, steps[bound.size], bound, species)
+      and (not shortcuts_are_safe(web, steps)
+        or passes_shortcuts(web, steps[bound.size], bound, species))
+  }
+
+  if shortcuts_are_safe(web, steps) and ways_with(web, steps, bound, species) > 0 {
+    one_more(web, steps, bound, species)
+    has_passed(web, steps, bound + [species], bound.size)
+    prove (bound + [species])[..bound.size] == bound
+  }
+}
+
+pub proof fn useful_start_passes(web: Web, steps: [Step], bound: [Species]) {
+  require shortcuts_are_safe(web, steps),
+    is_partial_match(web, steps, bound),
+    bound.size < steps.size
+  claim if ways(web, steps, bound) > 0 { has_enough_common(web, steps[bound.size], bound) }
+
+  if ways(web, steps, bound) > 0 {
+    number = useful_below(web, steps, bound, web.species_count)
+    prove ways_with(web, steps, bound, number) > 0
+    useful_species_passes(web, steps, bound, Species(number))
+  }
+}
+
+// Each species that can take the last step makes one match.
+pub proof fn last_step(web: Web, steps: [Step], bound: [Species], limit: Int) {
+  require bound.size == steps.size - 1
+  decreases limit
+  claim ways_below(web, steps, bound, limit) == fitting_below(web, steps[bound.size], bound, limit)
+
+  if limit > 0 {
+    last_step(web, steps, bound, limit - 1)
+    unfold ways_with(web, steps, bound, limit - 1)
+  }
+}
+
+// The second of a last pair takes any of the first's species that's above the one that it took.
+pub proof fn second_fits(
+  web: Web,
+  steps: [Step],
+  bound: [Species],
+  first: Species,
+  second: Species,
+) {
+  require plan.is_well_formed(steps), plan.ends_in_pair(steps), bound.size == steps.size - 2
+  require fits(web, steps[bound.size], bound, first)
+  claim fits(web, steps[bound.size + 1], bound + [first], second)
+    == (second > first and fits(web, steps[bound.size], bound, second))
+
+  prove steps[bound.size].is_well_formed(plan.bounds_of(steps), bound.size)
+
+  unfold steps[bound.size].is_well_formed(plan.bounds_of(steps), bound.size)
+  prove every source in steps[bound.size].sources {
+    has_link(web, source, bound + [first], second) == has_link(web, source, bound, second)
+  }
+
+  unfold fits(web, steps[bound.size + 1], bound + [first], second)
+  unfold fits(web, steps[bound.size], bound, second)
+  unfold fits(web, steps[bound.size], bound, first)
+}
+
+pub proof fn seconds_below(web: Web, steps: [Step], bound: [Species], first: Species, limit: Int) {
+  require plan.is_well_formed(steps), plan.ends_in_pair(steps), bound.size == steps.size - 2
+  require fits(web, steps[bound.size], bound, first)
+  decreases limit
+  claim ways_below(web, steps, bound + [first], limit)
+    == if limit <= first + 1 {
+      0
+    } else {
+      fitting_below(web, steps[bound.size], bound, limit)
+        - fitting_below(web, steps[bound.size], bound, first + 1)
+    }
+
+  last_step(web, steps, bound + [first], limit)
+  if limit > 0 {
+    seconds_below(web, steps, bound, first, limit - 1)
+    last_step(web, steps, bound + [first], limit - 1)
+    if limit <= web.species_count { second_fits(web, steps, bound, first, Species(limit - 1)) }
+  }
+}
+
+proof fn pairs_below(web: Web, steps: [Step], bound: [Species], limit: Int) {
+  require plan.is_well_formed(steps), plan.ends_in_pair(steps), bound.size == steps.size - 2
+  require 0 <= limit <= web.species_count
+  decreases limit
+
+  spec all = fitting_below(web, steps[bound.size], bound, web.species_count)
+  spec passed = fitting_below(web, steps[bound.size], bound, limit)
+  claim 2 * ways_below(web, steps, bound, limit) == passed * (2 * all - passed - 1)
+
+  if limit > 0 {
+    pairs_below(web, steps, bound, limit - 1)
+    first = Species(limit - 1)
+    unfold ways_with(web, steps, bound, limit - 1)
+    if fits(web, steps[bound.size], bound, first) {
+      seconds_below(web, steps, bound, first, web.species_count)
+      prove ways_with(web, steps, bound, limit - 1) == all - passed
+      prove fitting_below(web, steps[bound.size], bound, limit - 1) == passed - 1
+    }
+  }
+}
+
+// The matches that n candidates for the counted step make: n, or n(n - 1) / 2 for a last pair.
+pub spec fn ways_of(candidates: Int, is_pair: Bool) -> Int {
+  opaque
+
+  if is_pair { candidates * (candidates - 1) / 2 } else { candidates }
+}
+
+pub proof fn counted_ways(web: Web, steps: [Step], bound: [Species]) {
+  require plan.is_well_formed(steps), plan.can_count_from(steps, bound.size)
+  claim ways(web, steps, bound) == ways_of(
+    fitting_below(web, steps[bound.size], bound, web.species_count),
+    bound.size < steps.size - 1,
+  )
+
+  if bound.size == steps.size - 1 {
+    last_step(web, steps, bound, web.species_count)
+  } else {
+    pairs_below(web, steps, bound, web.species_count)
+  }
+}
+
+pub proof fn are_species(web: Web, steps: [Step], bound: [Species]) {
+  require is_partial_match(web, steps, bound)
+  claim every depth in 0..bound.size { bound[depth] < web.species_count } by {
+    prove fits(web, steps[depth], bound[..depth], bound[depth])
+  }
+}
+
+pub proof fn take_step(web: Web, steps: [Step], bound: [Species], species: Species) {
+  require is_partial_match(web, steps, bound), bound.size < steps.size
+  require fits(web, steps[bound.size], bound, species)
+  claim species < web.species_count and is_partial_match(web, steps, bound + [species])
+  claim ways_below(web, steps, bound, species + 1)
+    == ways_below(web, steps, bound, species) + ways(web, steps, bound + [species])
+
+  one_more(web, steps, bound, species)
+}
+
+pub proof fn ways_rise(web: Web, steps: [Step], bound: [Species], low: Int, high: Int) {
+  require low <= high
+  decreases high - low
+  claim ways_below(web, steps, bound, low) <= ways_below(web, steps, bound, high)
+
+  if low < high { ways_rise(web, steps, bound, low, high - 1) }
+}
+
+pub proof fn first_fits(web: Web, steps: [Step], first: Species) {
+  require plan.is_well_formed(steps)
+  claim is_partial_match(web, steps, [])
+    and is_partial_match(web, steps, [first]) == fits(web, steps[0], [], first)
+  claim fits(web, steps[0], [], first)
+    == (first < web.species_count
+      and (not steps[0].sources.has(:cannibals) or web.cannibals.has(first)))
+
+  one_more(web, steps, [], first)
+  prove steps[0].is_well_formed(plan.bounds_of(steps), 0)
+  unfold steps[0].is_well_formed(plan.bounds_of(steps), 0)
+}
