@@ -23,16 +23,35 @@ pub type Sieve {
   // No cell beyond this has been marked since the stamps started over.
   widest_mask: u32 = 0,
   // Whose row was last offered, and how many joins with it there have been.
-  owner: Species? = none,
+  pub readonly owner: Species? = none,
   joins: Int = 0,
   pub readonly is_ready: Bool = false,
 }
 
 pub fn Sieve.new(species_count: Size) -> Sieve { Sieve { species_count } }
 
+pub spec fn Sieve.is_ready_for(self, owner: Species) -> Bool { @is_ready and @owner == owner }
+
+pub spec fn Sieve.lets_through(self, key: Species) -> Bool {
+  key & @mask < @cells.size and @cells[key & @mask] == @stamp
+}
+
+pub spec fn Sieve.lets_all_through(self, row: [Species]) -> Bool {
+  opaque
+
+  every key in row { @lets_through(key) }
+}
+
 // Says that `joins` more joins with the owner's row are coming. The sieve becomes ready for that
 // row once they're worth the marking, so a hub that's only met in passing costs nothing.
 pub inline fn Sieve.offer(edit self, owner: Species, row: [Species], joins: Int) {
+  claim @owner == owner
+  claim if (old self).is_ready_for(owner) {
+    identical(self, old self)
+  } else {
+    not @is_ready or @lets_all_through(row)
+  }
+
   if @owner != owner { (@owner, @joins, @is_ready) = (owner, 0, false) }
   if @is_ready { return }
   @joins += joins
@@ -43,7 +62,12 @@ pub inline fn Sieve.offer(edit self, owner: Species, row: [Species], joins: Int)
   if @stamp == 255 or mask > @widest_mask { @make_room(mask) }
   stamp = @stamp + 1
   edit cells = @cells[..Int(mask) + 1]
-  for key in row { cells[key & mask] = stamp }
+  for at, key in row {
+    invariant every done in row[..at] { done & mask < cells.size and cells[done & mask] == stamp }
+
+    cells[key & mask] = stamp
+  }
+
   (@mask, @stamp, @is_ready) = (mask, stamp, true)
 }
 
@@ -58,36 +82,88 @@ fn Sieve.make_room(edit self, mask: u32) {
 }
 
 // Returns true for each key of the row that it's ready for, and for few others.
-pub inline fn Sieve.may_have(self, key: Species) -> Bool { @cells[key & @mask] == @stamp }
+pub inline fn Sieve.may_have(self, key: Species) -> Bool {
+  claim result == @lets_through(key)
+
+  @cells[key & @mask] == @stamp
+}
 
 // Returns a bit for each of n keys that it may have.
 inline fn Sieve.passes<n>(self, keys: [Species]) -> u32 {
   require keys.size == n
+  claim every lane in 0..32 {
+    has_bit32(result, lane) == (lane < n and @lets_through(keys[lane]))
+  }
 
   (mask, stamp) = (@mask, @stamp)
   cells = @cells[..Int(mask) + 1]
   var passed: u32 = 0
-  for lane in 0..n { passed |= u32(cells[keys[lane] & mask] == stamp) << lane }
+  for lane in 0..n {
+    invariant every other in 0..32 {
+      has_bit32(passed, other) == (other < lane and @lets_through(keys[other]))
+    }
+
+    passed |= u32(cells[keys[lane] & mask] == stamp) << lane
+  }
+
   passed
 }
 
 // Returns how many of keys[start..end] it may have. It reads whole blocks, since most rows fit in
 // one, and then no branch depends on their sizes.
 pub inline fn Sieve.count_in(self, keys: [Species], start: Size, end: Size) -> Int {
+  proved require start <= end <= keys.size
+  claim result == keys[start..end].count(key => @lets_through(key))
+
   if end + 8 > keys.size { return keys[start..end].count(key => @may_have(key)) }
   var found = 0, at = start
   while end - at > 8 {
-    found += @passes<8>(keys[at..at + 8]).count_ones()
+    invariant start <= at <= end and found == keys[start..at].count(key => @lets_through(key))
+
+    found += @count_among(keys[at..at + 8], 8)
+    prove keys[start..at + 8] == keys[start..at] + keys[at..at + 8][..8]
     at += 8
   }
 
-  found + (@passes<8>(keys[at..at + 8]) & ((1 << (end - at)) - 1)).count_ones()
+  prove keys[start..end] == keys[start..at] + keys[at..at + 8][..end - at]
+  found + @count_among(keys[at..at + 8], end - at)
+}
+
+// Returns how many of a block's first keys it may have.
+inline fn Sieve.count_among(self, block: [Species], wanted: Int) -> Int {
+  require block.size == 8, 0 <= wanted <= 8
+  claim result == block[..wanted].count(key => @lets_through(key))
+
+  passed = @passes<8>(block)
+  proof bits_count_keys(self, block, passed, wanted)
+  (passed & ((1 << wanted) - 1)).count_ones()
+}
+
+proof fn bits_count_keys(sieve: Sieve, block: [Species], passed: u32, wanted: Int) {
+  require block.size == 8, 0 <= wanted <= 8
+  require every lane in 0..8 { has_bit32(passed, lane) == sieve.lets_through(block[lane]) }
+  decreases wanted
+  claim (passed & u32((1 << wanted) - 1)).count_ones()
+    == block[..wanted].count(key => sieve.lets_through(key))
+
+  if wanted > 0 {
+    bits_count_keys(sieve, block, passed, wanted - 1)
+    prove (passed & u32((1 << wanted) - 1)).count_ones()
+        == (passed & u32((1 << (wanted - 1)) - 1)).count_ones()
+          + Int(has_bit32(passed, wanted - 1)) by {
+      cases wanted
+    }
+  }
 }
 
 // Returns the position of the first key that it may have, or the size if there is none.
 pub inline fn Sieve.find_in(self, keys: [Species]) -> Int {
+  claim 0 <= result <= keys.size and every at in 0..result { not @lets_through(keys[at]) }
+
   var at = 0
   while at + 16 <= keys.size {
+    invariant 0 <= at <= keys.size and every done in 0..at { not @lets_through(keys[done]) }
+
     passed = @passes<16>(keys[at..at + 16])
     if passed != 0 { return at + passed.trailing_zeros() }
     at += 16
