@@ -9,10 +9,9 @@ pub type Cursor = [Species]
 // It gallops, so the time depends on how far it goes and not on how many keys there are. That's
 // what makes it cheap to join a short list with a hub's long one.
 pub inline fn seek(keys: [Species], target: Species) -> Int {
+  proved require is_ascending(keys)
   claim 0 <= result <= keys.size
-  claim if is_ascending(keys) {
-    every at in 0..keys.size { (keys[at] < target) == (at < result) }
-  }
+  claim every at in 0..keys.size { (keys[at] < target) == (at < result) }
 
   if keys.is_empty() or keys[0] >= target { return 0 }
   var low = 0, stride = 16
@@ -27,7 +26,7 @@ pub inline fn seek(keys: [Species], target: Species) -> Int {
   // takes no branch.
   var span = min(stride, keys.size - low)
   while span > 1 {
-    invariant if is_ascending(keys) { low + span == keys.size or keys[low + span] >= target }
+    invariant low + span == keys.size or keys[low + span] >= target
 
     half = span / 2
     low = if keys[low + half] < target { low + half } else { low }
@@ -37,8 +36,18 @@ pub inline fn seek(keys: [Species], target: Species) -> Int {
   low + 1
 }
 
+// Returns the keys from `lowest` on.
+pub inline fn keys_from(keys: [Species], lowest: Species) -> [Species] {
+  proved require is_ascending(keys)
+  claim is_ascending(result)
+  claim every key: Species { result.has(key) == (key >= lowest and keys.has(key)) }
+
+  keys[seek(keys, lowest)..]
+}
+
 pub inline fn has(keys: [Species], key: Species) -> Bool {
-  claim if is_ascending(keys) { result == keys.has(key) }
+  proved require is_ascending(keys)
+  claim result == keys.has(key)
 
   keys.get(seek(keys, key)) == key
 }
@@ -47,31 +56,23 @@ pub inline fn has(keys: [Species], key: Species) -> Bool {
 // have and that's at least `lowest`. Returns none once any of them runs out.
 pub inline fn next_common(edit cursors: [Cursor], lowest: Species) -> Species? {
   require cursors.size > 0
+  proved require are_ascending(cursors)
 
   // It invents no key, and passes over none that the cursors have in common.
-  claim if are_ascending(old cursors) and result is some(found) {
-    found >= lowest and is_common(old cursors, found)
-  }
-
-  claim if are_ascending(old cursors) {
-    every key: Species {
-      if key >= lowest and is_common(old cursors, key) { result is some(found) and found <= key }
-    }
+  claim if result is some(found) { found >= lowest and is_common(old cursors, found) }
+  claim every key: Species {
+    if key >= lowest and is_common(old cursors, key) { result is some(found) and found <= key }
   }
 
   // The cursors are left ready for the next call, with all of the keys from that one on.
-  claim if are_ascending(old cursors) and result is some(found) {
-    keep_keys(old cursors, cursors, found)
-  }
+  claim if result is some(found) { keep_keys(old cursors, cursors, found) }
 
   spec before = cursors
   var target = lowest, agreeing = 0, turn = 0
   while agreeing < cursors.size {
-    invariant if are_ascending(before) { target >= lowest and keep_keys(before, cursors, target) }
-    invariant if are_ascending(before) {
-      every key: Species {
-        if lowest <= key < target { not is_common(before, key) }
-      }
+    invariant target >= lowest and keep_keys(before, cursors, target)
+    invariant every key: Species {
+      if lowest <= key < target { not is_common(before, key) }
     }
 
     // The cursors that agree are those just before `turn`, going round.
@@ -104,11 +105,11 @@ pub proof fn rising_is_ascending(keys: [Species]) {
   claim is_ascending(keys)
 }
 
-spec fn are_ascending(cursors: [Cursor]) -> Bool {
+pub spec fn are_ascending(cursors: [Cursor]) -> Bool {
   every at in 0..cursors.size { is_ascending(cursors[at]) }
 }
 
-spec fn is_common(cursors: [Cursor], key: Species) -> Bool {
+pub spec fn is_common(cursors: [Cursor], key: Species) -> Bool {
   every at in 0..cursors.size { cursors[at].has(key) }
 }
 

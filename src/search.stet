@@ -264,18 +264,7 @@ inline fn Search.next_common(
   is_sieved: Bool,
 ) -> Species? {
   edit cursors = @cursors[depth][..]
-  var target = lowest
-
-  // The first two lists leapfrog by themselves until they agree, the second by way of the sieve.
-  while is_sieved {
-    keys = cursors[1][leapfrog.seek(cursors[1], target)..]
-    cursors[1] = keys[@sieves[depth].find_in(keys)..]
-    key = try cursors[1].first()
-    cursors[0] = cursors[0][leapfrog.seek(cursors[0], key)..]
-    target = try cursors[0].first()
-    if target == key { break }
-  }
-
+  target = if is_sieved { try @sieves[depth].sift(edit cursors, lowest) } else { lowest }
   leapfrog.next_common(edit cursors, target)
 }
 

@@ -3,6 +3,7 @@
 // In a sparse web nearly every join is empty, and one of its lists is the same for many joins in a
 // row. A sieve of that list lets the search pass over keys that it can't have. It never decides
 // that a key is there, which is left to the leapfrog.
+import ./leapfrog { Cursor, are_ascending, is_common }
 import ./web { Species }
 
 // Species share a cell if their low bits are the same. A short row uses few cells, which stay in
@@ -171,4 +172,53 @@ pub inline fn Sieve.find_in(self, keys: [Species]) -> Int {
 
   while at < keys.size and not @may_have(keys[at]) { at += 1 }
   at
+}
+
+// Has the first two cursors leapfrog by themselves until they agree, the second by way of the
+// sieve. Returns the key that they agree on, and passes over none that all of the cursors have.
+pub inline fn Sieve.sift(self, edit cursors: [Cursor], lowest: Species) -> Species? {
+  proved require are_ascending(cursors)
+  proved require every key: Species {
+    if key >= lowest and is_common(cursors, key) { @lets_through(key) }
+  }
+
+  claim every key: Species {
+    if key >= lowest and is_common(old cursors, key) { result is some(found) and found <= key }
+  }
+
+  claim if result is some(found) { found >= lowest and keep_common(old cursors, cursors, found) }
+
+  spec before = cursors
+  var target = lowest
+  loop {
+    invariant target >= lowest and keep_common(before, cursors, target)
+    invariant every key: Species {
+      if lowest <= key < target { not is_common(before, key) }
+    }
+
+    spec last = cursors
+    keys = leapfrog.keys_from(cursors[1], target)
+    cursors[1] = keys[@find_in(keys)..]
+    prove every key: Species {
+      if key >= target and is_common(last, key) { cursors[1].has(key) }
+    } by {
+      prove keys.has(key) and @lets_through(key)
+    }
+
+    key = try cursors[1].first()
+    cursors[0] = leapfrog.keys_from(cursors[0], key)
+    prove every other: Species {
+      is_common(cursors, other) == (other >= target and is_common(last, other))
+    }
+
+    target = try cursors[0].first()
+    if target == key { return target }
+  }
+}
+
+// The cursors are still in order, and have the same keys in common from `lowest` on.
+pub spec fn keep_common(before: [Cursor], after: [Cursor], lowest: Species) -> Bool {
+  after.size == before.size and are_ascending(after) and every key: Species {
+    if key >= lowest { is_common(after, key) == is_common(before, key) }
+  }
 }
