@@ -74,6 +74,14 @@ pub spec fn ways_with(web: Web, steps: [Step], bound: [Species], number: Int) ->
   if fits(web, steps[bound.size], bound, species) { ways(web, steps, bound + [species]) } else { 0 }
 }
 
+// The number of matches that come before those that begin this way, in the order of their species.
+pub spec fn rank(web: Web, steps: [Step], bound: [Species]) -> Int {
+  opaque
+
+  last = bound.last() else return 0
+  rank(web, steps, bound[..bound.size - 1]) + ways_below(web, steps, bound[..bound.size - 1], last)
+}
+
 // The number of species below a limit that can take the next step.
 pub spec fn fitting_below(web: Web, step: Step, bound: [Species], limit: Int) -> Int {
   opaque

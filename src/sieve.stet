@@ -29,7 +29,11 @@ pub type Sieve {
   pub readonly is_ready: Bool = false,
 }
 
-pub fn Sieve.new(species_count: Size) -> Sieve { Sieve { species_count } }
+pub fn Sieve.new(species_count: Size) -> Sieve {
+  claim not result.is_ready
+
+  Sieve { species_count }
+}
 
 pub spec fn Sieve.is_ready_for(self, owner: Species) -> Bool { @is_ready and @owner == owner }
 
@@ -174,9 +178,33 @@ pub inline fn Sieve.find_in(self, keys: [Species]) -> Int {
   at
 }
 
+// Does as `leapfrog.next_common`, but first passes over keys by way of the sieve, if it's sieved.
+pub inline fn Sieve.next_common(
+  self,
+  edit cursors: [Cursor],
+  lowest: Species,
+  is_sieved: Bool,
+) -> Species? {
+  proved require are_ascending(cursors)
+  proved require every key: Species {
+    if is_sieved and key >= lowest and is_common(cursors, key) { @lets_through(key) }
+  }
+
+  claim every key: Species {
+    if key >= lowest and is_common(old cursors, key) { result is some(found) and found <= key }
+  }
+
+  claim if result is some(found) {
+    found >= lowest and is_common(old cursors, found) and keep_common(old cursors, cursors, found)
+  }
+
+  target = if is_sieved { try @sift(edit cursors, lowest) } else { lowest }
+  leapfrog.next_common(edit cursors, target)
+}
+
 // Has the first two cursors leapfrog by themselves until they agree, the second by way of the
 // sieve. Returns the key that they agree on, and passes over none that all of the cursors have.
-pub inline fn Sieve.sift(self, edit cursors: [Cursor], lowest: Species) -> Species? {
+inline fn Sieve.sift(self, edit cursors: [Cursor], lowest: Species) -> Species? {
   proved require are_ascending(cursors)
   proved require every key: Species {
     if key >= lowest and is_common(cursors, key) { @lets_through(key) }

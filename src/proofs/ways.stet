@@ -262,3 +262,112 @@ pub proof fn first_fits(web: Web, steps: [Step], first: Species) {
   prove steps[0].is_well_formed(plan.bounds_of(steps), 0)
   unfold steps[0].is_well_formed(plan.bounds_of(steps), 0)
 }
+
+pub proof fn rank_of_longer(web: Web, steps: [Step], bound: [Species], species: Species) {
+  claim rank(web, steps, bound + [species])
+    == rank(web, steps, bound) + ways_below(web, steps, bound, species)
+  claim ways_below(web, steps, bound + [species], 0) == 0
+
+  prove (bound + [species])[..bound.size] == bound
+}
+
+pub proof fn none_fit(web: Web, step: Step, bound: [Species], low: Int, high: Int) {
+  require 0 <= low <= high
+  require every species: Species {
+    if low <= species < high { not fits(web, step, bound, species) }
+  }
+
+  decreases high - low
+  claim fitting_below(web, step, bound, high) == fitting_below(web, step, bound, low)
+
+  if low < high { none_fit(web, step, bound, low, high - 1) }
+}
+
+// How many of some keys are below a limit and among other keys.
+spec fn shared_below(keys: [Species], others: [Species], limit: Int) -> Int {
+  keys.count(key => key < limit and others.has(key))
+}
+
+proof fn one_more_shared(keys: [Species], others: [Species], next: Species) {
+  require keys.all_distinct(key => key)
+  decreases keys.size
+  claim shared_below(keys, others, next + 1)
+    == shared_below(keys, others, next) + Int(keys.has(next) and others.has(next))
+
+  if keys.size > 0 { one_more_shared(keys[..keys.size - 1], others, next) }
+}
+
+proof fn fitting_below_in_list(
+  web: Web,
+  step: Step,
+  bound: [Species],
+  keys: [Species],
+  taken: [Species],
+  limit: Int,
+) {
+  require keys.all_distinct(key => key),
+    taken.all_distinct(key => key),
+    0 <= limit <= web.species_count
+  require every species: Species {
+    fits(web, step, bound, species) == (keys.has(species) and not taken.has(species))
+  }
+
+  decreases limit
+  claim fitting_below(web, step, bound, limit)
+    == shared_below(keys, keys, limit) - shared_below(taken, keys, limit)
+
+  if limit > 0 {
+    fitting_below_in_list(web, step, bound, keys, taken, limit - 1)
+    one_more_shared(keys, keys, Species(limit - 1))
+    one_more_shared(taken, keys, Species(limit - 1))
+  }
+}
+
+// A step takes all the keys of one list, apart from those that are taken.
+pub proof fn fitting_in_list(
+  web: Web,
+  step: Step,
+  bound: [Species],
+  keys: [Species],
+  taken: [Species],
+) {
+  require leapfrog.is_ascending(keys),
+    taken.all_distinct(key => key),
+    every key in keys { key < web.species_count }
+  require every species: Species {
+    fits(web, step, bound, species) == (keys.has(species) and not taken.has(species))
+  }
+
+  claim fitting_below(web, step, bound, web.species_count)
+    == keys.size - taken.count(key => keys.has(key))
+
+  fitting_below_in_list(web, step, bound, keys, taken, web.species_count)
+  prove shared_below(keys, keys, web.species_count) == keys.size
+  prove shared_below(taken, keys, web.species_count) == taken.count(key => keys.has(key))
+}
+
+pub proof fn no_more_ways(web: Web, steps: [Step], bound: [Species], limit: Int) {
+  claim ways_below(web, steps, bound, limit) <= ways(web, steps, bound)
+
+  if bound.size < steps.size {
+    ways_rise(web, steps, bound, limit, max(limit, web.species_count))
+    all_ways(web, steps, bound, max(limit, web.species_count))
+  }
+}
+
+pub proof fn pair_has_enough(
+  web: Web,
+  step: Step,
+  bound: [Species],
+  first: Source,
+  second: Source,
+) {
+  require has_enough_common(web, step, bound), step.sources.has(first), step.sources.has(second)
+  claim if first is :neighbors(of, side) and second is :neighbors(other, its_side) {
+    0 <= of < bound.size
+      and 0 <= other < bound.size
+      and common_count(web.row(bound[of], side), web.row(bound[other], its_side)) >= step.min_common
+  }
+
+  unfold has_enough_common(web, step, bound)
+}
