@@ -1,7 +1,9 @@
 // What a count has to be, said without a plan or a search. None of this is compiled.
 import ./matches { fits, is_partial_match, ways, ways_below, ways_with }
-import ./plan { Depth, Step }
+import ./plan { Depth, Plan, Step }
+import ./search
 import ./sketch { RoleId, Sketch }
+import ./symmetry
 import ./web { Species, Web }
 
 // The roles are filled in `order`, and `bounds` says which earlier species each has to be above.
@@ -47,6 +49,23 @@ spec fn Question.count_below(self, start: [Species], limit: Int) -> Int {
 
   if not (0 < limit <= @web.species_count and start.size < @order.size) { return 0 }
   @count_below(start, limit - 1) + @count(start + [Species(limit - 1)])
+}
+
+// The count is the one that trying every combination gives, in lists or in bits, for any order.
+// - That the web's two directions have the same links is only tested.
+// - So is that the bounds let just one way of filling each occurrence through.
+pub proof fn count_is_right(web: Web, sketch: Sketch, order: List<RoleId>) {
+  require web.is_mirrored(), sketch.is_order(order)
+  claim if symmetry.lower_bounds(sketch, order) returns bounds
+      and Plan.new(sketch, order) returns made
+      and search.count(web, made) returns total {
+    total == Question { web, sketch, order, bounds }.count([])
+  }
+
+  if symmetry.lower_bounds(sketch, order) returns bounds and Plan.new(sketch, order) returns made {
+    matches.shortcuts_lose_nothing(web, made.steps, sketch, order)
+    ways_are_answers(Question { web, sketch, order, bounds }, made.steps, [])
+  }
 }
 
 pub spec fn Question.is_asked_by(self, steps: [Step]) -> Bool {
