@@ -1,5 +1,6 @@
 // What a count has to be, said without a plan or a search. None of this is compiled.
 import ./matches { fits, is_partial_match, ways, ways_below, ways_with }
+import ./occurrences { are_right_bounds, is_symmetry, passes, rearranged }
 import ./plan { Depth, Plan, Step }
 import ./search
 import ./sketch { RoleId, Sketch }
@@ -53,19 +54,153 @@ spec fn Question.count_below(self, start: [Species], limit: Int) -> Int {
 
 // The count is the one that trying every combination gives, in lists or in bits, for any order.
 // - That the web's two directions have the same links is only tested.
-// - So is that the bounds let just one way of filling each occurrence through.
 pub proof fn count_is_right(web: Web, sketch: Sketch, order: List<RoleId>) {
   require web.is_mirrored(), sketch.is_order(order)
-  claim if symmetry.lower_bounds(sketch, order) returns bounds
-      and Plan.new(sketch, order) returns made
-      and search.count(web, made) returns total {
-    total == Question { web, sketch, order, bounds }.count([])
+  claim if Plan.new(sketch, order) returns made and search.count(web, made) returns total {
+    are_right_bounds(sketch, order, plan.bounds_of(made.steps))
+      and total == Question { web, sketch, order, bounds: plan.bounds_of(made.steps) }.count([])
   }
 
-  if symmetry.lower_bounds(sketch, order) returns bounds and Plan.new(sketch, order) returns made {
+  if Plan.new(sketch, order) returns made {
     matches.shortcuts_lose_nothing(web, made.steps, sketch, order)
-    ways_are_answers(Question { web, sketch, order, bounds }, made.steps, [])
+    ways_are_answers(
+      Question { web, sketch, order, bounds: plan.bounds_of(made.steps) },
+      made.steps,
+      [],
+    )
   }
+}
+
+// A species for each role, whatever the order: no species fills two, and each arrow lands on a
+// link.
+pub spec fn is_in_web(web: Web, sketch: Sketch, filling: [Species]) -> Bool {
+  opaque
+
+  filling.size == sketch.roles.size
+    and filling.all_distinct(species => species)
+    and every id, role in sketch.roles {
+      filling[id] < web.species_count
+        and (not role.is_cannibal or web.cannibals.has(filling[id]))
+        and every prey in role.prey { web.row(filling[id], :prey).has(filling.get(prey) else 0) }
+    }
+}
+
+pub spec fn Question.accepts(self, filling: [Species]) -> Bool {
+  filling.size == @order.size and @is_answered_by(rearranged(filling, @order))
+}
+
+// Each occurrence is one answer. Of the fillings that the symmetries turn into one another, one is
+// accepted and no other, and nothing is accepted that isn't in the web.
+pub proof fn each_occurrence_is_one_answer(question: Question, filling: [Species]) {
+  spec sketch = question.sketch
+
+  require sketch.is_order(question.order), are_right_bounds(sketch, question.order, question.bounds)
+
+  claim if question.accepts(filling) { is_in_web(question.web, sketch, filling) }
+  claim if is_in_web(question.web, sketch, filling) {
+    any images: List<RoleId> {
+      is_symmetry(sketch, images) and question.accepts(rearranged(filling, images))
+    }
+  }
+
+  claim every images: List<RoleId> {
+    if is_symmetry(sketch, images)
+        and question.accepts(filling)
+        and question.accepts(rearranged(filling, images)) {
+      rearranged(filling, images) == filling
+    }
+  } by {
+    accepts_what_passes(question, rearranged(filling, images))
+    occurrences.only_one_passes(sketch, question.order, question.bounds, filling, images)
+  }
+
+  symmetry.order_is_shuffle(sketch, question.order)
+  accepts_what_passes(question, filling)
+  if is_in_web(question.web, sketch, filling) {
+    unfold is_in_web(question.web, sketch, filling)
+    occurrences.one_passes(sketch, question.order, question.bounds, filling)
+    unfold occurrences.can_pass(sketch, question.order, question.bounds, filling)
+    prove every images: List<RoleId> {
+      if is_symmetry(sketch, images)
+          and passes(rearranged(filling, images), question.order, question.bounds) {
+        question.accepts(rearranged(filling, images))
+      }
+    } by {
+      stays_in_web(question.web, sketch, filling, images)
+      accepts_what_passes(question, rearranged(filling, images))
+    }
+  }
+}
+
+proof fn stays_in_web(web: Web, sketch: Sketch, filling: [Species], images: [RoleId]) {
+  require is_in_web(web, sketch, filling), is_symmetry(sketch, images)
+  claim is_in_web(web, sketch, rearranged(filling, images))
+
+  unfold is_in_web(web, sketch, filling)
+  unfold is_symmetry(sketch, images)
+  moved = rearranged(filling, images)
+  prove every id, image in images { moved[id] == filling[image] }
+  prove moved.all_distinct(species => species)
+  prove every id, role in sketch.roles {
+    every prey in role.prey { web.row(moved[id], :prey).has(moved.get(prey) else 0) }
+  } by {
+    prove 0 <= prey < images.size and sketch.roles[images[id]].prey.has(images[prey])
+  }
+}
+
+proof fn accepts_what_passes(question: Question, filling: [Species]) {
+  spec sketch = question.sketch
+  spec order = question.order
+
+  require sketch.is_order(order), are_right_bounds(sketch, order, question.bounds)
+
+  claim question.accepts(filling)
+    == (is_in_web(question.web, sketch, filling) and passes(filling, order, question.bounds))
+
+  symmetry.order_is_shuffle(sketch, order)
+  filled = rearranged(filling, order)
+  unfold question.is_answered_by(filled)
+  unfold is_in_web(question.web, sketch, filling)
+  if filling.size == order.size {
+    prove every at, role in order {
+      filled[at] == filling[role] and filled[at] == occurrences.species_at(filling, order, at)
+    }
+
+    if question.accepts(filling) {
+      prove every id in 0..order.size {
+        0 <= place_of(order, id) < order.size and order[place_of(order, id)] == id
+      } by {
+        prove order.has(id)
+      }
+
+      prove every later in 0..order.size {
+        every earlier in 0..later { filling[earlier] != filling[later] }
+      } by {
+        prove filled[place_of(order, earlier)] != filled[place_of(order, later)]
+      }
+
+      prove every id, role in sketch.roles {
+        filling[id] < question.web.species_count
+          and (not role.is_cannibal or question.web.cannibals.has(filling[id]))
+      } by {
+        prove filled[place_of(order, id)] == filling[id]
+      }
+
+      prove every id, role in sketch.roles {
+        every prey in role.prey {
+          question.web.row(filling[id], :prey).has(filling.get(prey) else 0)
+        }
+      } by {
+        prove 0 <= prey < order.size
+          and order[place_of(order, prey)] == prey
+          and order[place_of(order, id)] == id
+      }
+    }
+  }
+}
+
+spec fn place_of(order: [RoleId], role: Int) -> Int {
+  order.find_where(other => other == role) else 0
 }
 
 pub spec fn Question.is_asked_by(self, steps: [Step]) -> Bool {

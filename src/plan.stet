@@ -1,4 +1,5 @@
 // Turns a sketch and an order for its roles into the steps of a search, one for each role.
+import ./occurrences
 import ./sketch { Role, RoleId, Route, Sketch }
 import ./symmetry { point_back }
 import ./web { Side }
@@ -114,8 +115,9 @@ pub spec fn shares_links(sketch: Sketch, id: RoleId, model: Role, bound: [RoleId
 pub fn Plan.new(sketch: Sketch, order: [RoleId]) -> Plan {
   require sketch.is_order(order)
   claim follows(result.steps, sketch, order)
-  claim bounds_of(result.steps) == symmetry.lower_bounds(sketch, order)
+  claim occurrences.are_right_bounds(sketch, order, bounds_of(result.steps))
 
+  proof symmetry.order_is_shuffle(sketch, order)
   bounds = symmetry.lower_bounds(sketch, order)
   steps = List.filled_by(order.size, depth => step_at(sketch, order, bounds, depth))
   prove bounds_of(steps) == bounds
