@@ -66,11 +66,7 @@ pub inline fn set_to(edit row: [Block], keys: [Species]) {
   claim every species: Species { is_set(row, species) == keys.has(species) }
 
   row.fill(no_species)
-  for at, key in keys {
-    invariant every species: Species { is_set(row, species) == keys[..at].has(species) }
-
-    add(edit row, key)
-  }
+  for key in keys { add(edit row, key) }
 }
 
 pub inline fn remove(edit row: [Block], species: Species) {
@@ -160,8 +156,6 @@ pub inline fn add_common(edit counts: Counts, first: [Block], second: [Block]) {
 
   spec before = total_of(counts)
   for at in 0..first.size {
-    invariant total_of(counts) == before + common_below(first, second, block_size * at)
-
     (ours, theirs) = (first[at], second[at])
     for lane in 0..lanes {
       invariant total_of(counts)
@@ -196,7 +190,6 @@ proof fn word_counts(first: [Block], second: [Block], at: Int, lane: Int, bits: 
     word_counts(first, second, at, lane, bits - 1)
     one_more_bit(first[at][lane] & second[at][lane], bits - 1)
     species = block_size * at + 64 * lane + bits - 1
-    prove species / block_size == at and species / 64 % lanes == lane and species % 64 == bits - 1
     prove is_set(first, species) == has_bit(first[at][lane], bits - 1)
     prove is_set(second, species) == has_bit(second[at][lane], bits - 1)
   }
@@ -214,9 +207,7 @@ spec fn ones_below(word: u64, bits: Int) -> Int {
 
 proof fn one_more_bit(word: u64, bit: Int) {
   require 0 <= bit < 64
-  claim ones_below(word, bit + 1) == ones_below(word, bit) + Int(has_bit(word, bit)) by {
-    cases bit
-  }
+  claim ones_below(word, bit + 1) == ones_below(word, bit) + Int(has_bit(word, bit))
 }
 
 // Goes through a row's species in ascending order.
@@ -287,8 +278,6 @@ pub inline fn Members.next(edit self) -> Species? {
     invariant is_reading(@row, @opened, @occupied, @word, @start, @from)
 
     while @occupied == 0 {
-      invariant is_reading(@row, @opened, @occupied, @word, @start, @from)
-
       if @opened == @row.size { return none }
       @occupied = occupied_lanes(@row[@opened])
       @opened += 1

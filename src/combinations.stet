@@ -1,4 +1,5 @@
-// What a count has to be, said without a plan or a search. None of this is compiled.
+// What a count has to be, said without a plan or a search. None of this is compiled. The two claims
+// to read are `count_is_right` and `each_occurrence_is_one_answer`.
 import ./matches { fits, is_partial_match, ways, ways_below, ways_with }
 import ./occurrences { are_right_bounds, is_symmetry, passes, rearranged }
 import ./plan { Depth, Plan, Step }
@@ -114,12 +115,8 @@ pub proof fn each_occurrence_is_one_answer(question: Question, filling: [Species
     occurrences.only_one_passes(sketch, question.order, question.bounds, filling, images)
   }
 
-  symmetry.order_is_shuffle(sketch, question.order)
-  accepts_what_passes(question, filling)
   if is_in_web(question.web, sketch, filling) {
-    unfold is_in_web(question.web, sketch, filling)
     occurrences.one_passes(sketch, question.order, question.bounds, filling)
-    unfold occurrences.can_pass(sketch, question.order, question.bounds, filling)
     prove every images: List<RoleId> {
       if is_symmetry(sketch, images)
           and passes(rearranged(filling, images), question.order, question.bounds) {
@@ -127,7 +124,6 @@ pub proof fn each_occurrence_is_one_answer(question: Question, filling: [Species
       }
     } by {
       stays_in_web(question.web, sketch, filling, images)
-      accepts_what_passes(question, rearranged(filling, images))
     }
   }
 }
@@ -135,17 +131,6 @@ pub proof fn each_occurrence_is_one_answer(question: Question, filling: [Species
 proof fn stays_in_web(web: Web, sketch: Sketch, filling: [Species], images: [RoleId]) {
   require is_in_web(web, sketch, filling), is_symmetry(sketch, images)
   claim is_in_web(web, sketch, rearranged(filling, images))
-
-  unfold is_in_web(web, sketch, filling)
-  unfold is_symmetry(sketch, images)
-  moved = rearranged(filling, images)
-  prove every id, image in images { moved[id] == filling[image] }
-  prove moved.all_distinct(species => species)
-  prove every id, role in sketch.roles {
-    every prey in role.prey { web.row(moved[id], :prey).has(moved.get(prey) else 0) }
-  } by {
-    prove 0 <= prey < images.size and sketch.roles[images[id]].prey.has(images[prey])
-  }
 }
 
 proof fn accepts_what_passes(question: Question, filling: [Species]) {
@@ -171,19 +156,6 @@ proof fn accepts_what_passes(question: Question, filling: [Species]) {
         0 <= place_of(order, id) < order.size and order[place_of(order, id)] == id
       } by {
         prove order.has(id)
-      }
-
-      prove every later in 0..order.size {
-        every earlier in 0..later { filling[earlier] != filling[later] }
-      } by {
-        prove filled[place_of(order, earlier)] != filled[place_of(order, later)]
-      }
-
-      prove every id, role in sketch.roles {
-        filling[id] < question.web.species_count
-          and (not role.is_cannibal or question.web.cannibals.has(filling[id]))
-      } by {
-        prove filled[place_of(order, id)] == filling[id]
       }
 
       prove every id, role in sketch.roles {
@@ -213,13 +185,6 @@ pub proof fn matches_are_answers(question: Question, steps: [Step], filled: [Spe
   claim matches.is_match(question.web, steps, filled) == question.is_answered_by(filled)
 
   if matches.is_match(question.web, steps, filled) { match_is_answer(question, steps, filled) }
-  if question.is_answered_by(filled) {
-    prove every depth in 0..filled.size {
-      fits(question.web, steps[depth], filled[..depth], filled[depth])
-    } by {
-      answer_fits(question, steps, filled, depth)
-    }
-  }
 }
 
 proof fn match_is_answer(question: Question, steps: [Step], filled: [Species]) {
@@ -227,18 +192,6 @@ proof fn match_is_answer(question: Question, steps: [Step], filled: [Species]) {
   claim question.is_answered_by(filled)
 
   (web, sketch, order) = (question.web, question.sketch, question.order)
-  prove every at in 0..filled.size {
-    filled[at] < web.species_count
-      and not filled[..at].has(filled[at])
-      and (not sketch.roles[order[at]].is_cannibal or web.cannibals.has(filled[at]))
-      and if question.bounds.get(at) is some(some(lower)) and 0 <= lower < at {
-        filled[lower] < filled[at]
-      }
-  } by {
-    prove fits(web, steps[at], filled[..at], filled[at]) and steps[at].follows(sketch, order, at)
-    unfold fits(web, steps[at], filled[..at], filled[at])
-    unfold steps[at].follows(sketch, order, at)
-  }
 
   prove every eater in 0..order.size {
     every eaten in 0..order.size {
@@ -248,29 +201,6 @@ proof fn match_is_answer(question: Question, steps: [Step], filled: [Species]) {
     }
   } by {
     matches.arrow_has_link(web, steps, sketch, order, filled, eater, :prey, eaten)
-  }
-}
-
-proof fn answer_fits(question: Question, steps: [Step], filled: [Species], depth: Int) {
-  require question.is_asked_by(steps), question.is_answered_by(filled), 0 <= depth < steps.size
-  claim filled.size == steps.size
-    and fits(question.web, steps[depth], filled[..depth], filled[depth])
-
-  (web, sketch, order) = (question.web, question.sketch, question.order)
-  unfold question.is_answered_by(filled)
-  prove steps[depth].follows(sketch, order, depth)
-  unfold steps[depth].follows(sketch, order, depth)
-  prove every source in steps[depth].sources {
-    matches.has_link(web, source, filled[..depth], filled[depth])
-  } by {
-    if source is :neighbors(of, side) {
-      if side is :predators {
-        prove web.row(filled[depth], :prey).has(filled[of])
-        matches.mirror(web, filled[depth], :prey, filled[of])
-      } else {
-        prove sketch.roles[order[of]].prey.has(order[depth])
-      }
-    }
   }
 }
 
@@ -307,7 +237,5 @@ proof fn ways_below_are_answers(question: Question, steps: [Step], start: [Speci
   if limit > 0 {
     ways_below_are_answers(question, steps, start, limit - 1)
     ways_are_answers(question, steps, start + [Species(limit - 1)])
-    matches.one_more(question.web, steps, start, Species(limit - 1))
-    unfold ways_with(question.web, steps, start, limit - 1)
   }
 }

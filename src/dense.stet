@@ -109,9 +109,6 @@ fn eligible_for(web: Web, step: Step) -> List<Block> {
 
   everyone = List.filled_by(web.species_count, number => Species(number))
   candidates = if step.sources.has(:cannibals) { web.cannibals[..] } else { everyone[..] }
-  prove every species: Species { everyone.has(species) == (species < web.species_count) } by {
-    prove species >= web.species_count or everyone[species] == species
-  }
 
   var row = List.filled(width_of(web), no_species)
   bit_rows.set_to(edit row, candidates.filter(species => matches.meets_degrees(web, step, species)))
@@ -122,8 +119,6 @@ inline fn Matrix.row(self, species: Species, side: Side) -> [Block] {
   proved require species < @web.species_count
   claim has_just(result, @web.row(species, side))
 
-  prove has_rows(@rows[Int(side)], @web, side)
-  prove has_just(row_in(@rows[Int(side)], species, @width), @web.row(species, side))
   @rows[Int(side)].chunk(species, @width)
 }
 
@@ -164,8 +159,6 @@ fn count_part(matrix: Matrix, counted_from: Depth, lowest: Size, share: Share) -
   var search = Search { matrix, counted_from, seconds, bound: List.filled(matrix.steps.size, 0) }
   var cursors = List.filled(matrix.steps.size * width, no_species), total: i128 = 0
   var first = lowest
-  proof strided_gap(web, steps, lowest, seconds.0, 0, lowest)
-  proof strided_gap(web, steps, lowest, seconds.1, 0, lowest)
   while first < species_count {
     invariant first >= 0 and first % stride == lowest
     invariant identical(search, Search { matrix, counted_from, seconds, bound: search.bound })
@@ -179,7 +172,6 @@ fn count_part(matrix: Matrix, counted_from: Depth, lowest: Size, share: Share) -
     proof first_step(web, steps, Species(first), seconds.0, seconds.1)
     if bit_rows.has(matrix.eligible[0], Species(first)) {
       search.bound[0] = Species(first)
-      prove search.bound[..1] == [Species(first)]
       total += search.count_from(1, edit cursors[..width], edit cursors[width..])
     }
 
@@ -241,7 +233,6 @@ simd fn Search.count_from(
   }
 
   if depth == 1 { bit_rows.keep_range(edit common, @seconds.0, @seconds.1) }
-  prove has_candidates(common, web, steps, start, low, high)
 
   if depth + 1 == @counted_from and @only_tie(depth + 1, depth) is some(side) {
     edit fixed = later[..width]
@@ -277,11 +268,9 @@ simd fn Search.count_from(
   spec before = self
   var total: i128 = 0, members = Members.of(common)
   loop {
-    invariant identical(members.row, common)
     invariant identical(self, Search { ..before, bound: @bound })
       and @bound.size == steps.size
       and @bound[..depth] == start
-    invariant members.from == 0 or low < members.from <= high
     invariant if @is_sound() {
       total
         == ways_below(web, steps, start, max(members.from, low))
@@ -303,9 +292,7 @@ simd fn Search.count_from(
 
     proof matches.take_step(web, steps, start, species)
     @bound[depth] = species
-    prove @bound[..depth + 1] == start + [species]
     total += @count_from(depth + 1, edit later[..width], edit later[width..])
-    prove @bound[..depth] == @bound[..depth + 1][..depth]
   }
 }
 
@@ -316,16 +303,12 @@ inline fn count_singles(owners: [Block], fixed: [Block], rows: [Block]) -> i128 
 
   var counts: Counts = no_species, members = Members.of(owners)
   loop {
-    invariant identical(members.row, owners)
     invariant bit_rows.total_of(counts) == in_rows(owners, fixed, rows, false, members.from)
     invariant bit_rows.total_of(counts) <= members.from << 32
       and members.from <= Species.max_value()
 
     spec from: Int = members.from
-    owner = members.next() else {
-      proof in_rows_gap(owners, fixed, rows, false, from, block_size * owners.size)
-      return bit_rows.sum_of(counts)
-    }
+    owner = members.next() else return bit_rows.sum_of(counts)
 
     proof in_rows_gap(owners, fixed, rows, false, from, owner)
     row = rows.chunk(owner, fixed.size)
@@ -345,10 +328,7 @@ inline fn count_pairs(owners: [Block], fixed: [Block], rows: [Block]) -> i128 {
       and total == in_rows(owners, fixed, rows, true, members.from)
 
     spec from: Int = members.from
-    owner = members.next() else {
-      proof in_rows_gap(owners, fixed, rows, true, from, block_size * owners.size)
-      return total
-    }
+    owner = members.next() else return total
 
     proof in_rows_gap(owners, fixed, rows, true, from, owner)
     row = rows.chunk(owner, fixed.size)
@@ -385,11 +365,8 @@ inline fn Search.join(self, depth: Depth, known: Depth, edit common: [Block]) {
     and is_partial_match(web, @matrix.steps, @bound[..known])
   claim is_join(common, web, step, @bound, known)
 
-  proof matches.are_species(web, @matrix.steps, @bound[..known])
-  prove step.is_well_formed(plan.bounds_of(@matrix.steps), depth)
   this = @matrix.steps[depth]
   common.copy_from(@matrix.eligible[depth])
-  prove common == @matrix.eligible[depth]
   for at, source in this.sources {
     invariant every species: Species {
       is_set(common, species)

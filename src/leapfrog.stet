@@ -16,6 +16,7 @@ pub inline fn seek(keys: [Species], target: Species) -> Int {
   if keys.is_empty() or keys[0] >= target { return 0 }
   var low = 0, stride = 16
   while stride < keys.size - low and keys[low + stride] < target {
+    // It only gallops to a key that's still too low.
     invariant 0 <= low < keys.size and stride >= 1 and keys[low] < target
 
     low += stride
@@ -98,11 +99,6 @@ pub spec fn is_ascending(keys: [Species]) -> Bool {
   every later in 0..keys.size {
     every earlier in 0..later { keys[earlier] < keys[later] }
   }
-}
-
-pub proof fn rising_is_ascending(keys: [Species]) {
-  require every at in 1..keys.size { keys[at - 1] < keys[at] }
-  claim is_ascending(keys)
 }
 
 pub spec fn are_ascending(cursors: [Cursor]) -> Bool {

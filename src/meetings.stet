@@ -94,12 +94,8 @@ pub inline fn Meetings.find(
   (@progress, @unread_word) = (:few, 0)
   neighbors = rows.neighbors[..]
   spec limit = min(end, rows.species_count())
-  proof blank_has_no_marks(@once)
-  proof blank_has_no_marks(@twice)
   var waiting = 0, has_all_keys = true, longest = (0, 0)
   for at, owner in owners {
-    invariant @is_gathering(waiting, has_all_keys, lowest, limit)
-    invariant is_piece(neighbors, longest.0, longest.1, limit)
     invariant every key: Species {
       if lowest <= key < end {
         @times(key, waiting) + Int(neighbors[longest.0..longest.1].has(key))
@@ -109,7 +105,6 @@ pub inline fn Meetings.find(
 
     before_row(at)
     var (first, last) = span_below(rows, owner, end)
-    proof one_more_owner(rows, owners, at)
 
     // One hub often has most of the keys. It's left for last, and then needs no marks of its own.
     if last - first > max(longest.1 - longest.0, long_row) {
@@ -119,7 +114,6 @@ pub inline fn Meetings.find(
     @gather(neighbors, first, last, lowest, edit waiting, edit has_all_keys, proof_only(limit))
   }
 
-  prove owners[..owners.size] == owners
   @finish(neighbors[longest.0..longest.1], lowest, waiting, has_all_keys, proof_only(limit))
 }
 
@@ -134,7 +128,6 @@ inline fn span_below(rows: Rows, owner: Species, end: Species) -> (Int, Int) {
   (first, last) = rows.span(owner)
   if end == Species.max_value() { return (first, last) }
   size = leapfrog.seek(rows.neighbors[first..last], end)
-  prove rows.neighbors[first..first + size] == rows.row(owner)[..size]
   (first, first + size)
 }
 
@@ -177,19 +170,12 @@ inline fn Meetings.gather(
     }
 
     spec middle = self
-    prove @is_gathering(waiting, has_all_keys, lowest, limit)
     taken = copy_last_keys(neighbors, first, left, lowest, edit @keys[waiting..waiting + block])
-    prove @keys[..waiting] == middle.keys[..waiting]
-    prove @keys[waiting..waiting + block][..taken] == @keys[waiting..waiting + taken]
     proof more_are_waiting(middle, self, waiting, taken, neighbors[left - taken..left])
-    prove neighbors[left - taken..last] == neighbors[left - taken..left] + neighbors[left..last]
-    prove every key in neighbors[left - taken..left] { neighbors[first..last].has(key) }
     waiting += taken
     left -= taken
     if taken < block { break }
   }
-
-  prove neighbors[first..last] == neighbors[first..left] + neighbors[left..last]
 }
 
 // Marks the keys that are still waiting, meets the hub's, and erases the first marks.
@@ -215,7 +201,6 @@ inline fn Meetings.finish(
   spec marked = self
   if has_all_keys and hub.size > keys_per_seek * waiting {
     for at in 0..waiting {
-      invariant @is_collecting() and @once == marked.once and @keys == marked.keys
       invariant every key: Species {
         @has_found(key) == (marked.has_found(key) or (hub.has(key) and @keys[..at].has(key)))
       }
@@ -224,10 +209,6 @@ inline fn Meetings.finish(
     }
   } else {
     @look_up(hub, lowest)
-  }
-
-  prove every key: Species {
-    @has_found(key) == (marked.has_found(key) or (hub.has(key) and is_marked(marked.once, key)))
   }
 
   if has_all_keys { erase(edit @once, @keys[..waiting]) } else { @once.fill(0) }
@@ -251,7 +232,7 @@ inline fn erase(edit words: [u32], keys: [Species]) {
     words[key >> 5] = 0
   }
 
-  prove every number in 0..words.size { words[number] == 0 } by { word_has_key(before, number) }
+  prove every number in 0..words.size { words[number] == 0 }
 }
 
 // Copies up to a block of the last keys of neighbors[first..last] that are at least `lowest`, and
@@ -277,7 +258,6 @@ inline fn copy_last_keys(
     keys = neighbors[first..last]
     wanted = keys[leapfrog.seek(keys, lowest)..]
     to[..wanted.size].copy_from(wanted)
-    prove to[..wanted.size] == neighbors[last - wanted.size..last]
     return wanted.size
   }
 
@@ -288,15 +268,8 @@ inline fn copy_last_keys(
   too_low = masks.bitmask_x16(lane => backward[lane] < lowest)
   taken = min(too_low.trailing_zeros(), last - first)
   prove every lane in 0..block { to[lane] == neighbors[last - 1 - lane] }
-  prove every at in last - taken..last {
-    neighbors[at] == to[last - 1 - at] and neighbors[at] >= lowest
-  } by {
-    prove not has_bit(too_low, last - 1 - at)
-  }
 
-  prove taken == block or taken == last - first or neighbors[last - 1 - taken] < lowest by {
-    prove taken == block or taken == last - first or has_bit(too_low, taken)
-  }
+  prove taken == block or taken == last - first or neighbors[last - 1 - taken] < lowest
 
   taken
 }
@@ -327,20 +300,8 @@ inline fn Meetings.mark(edit self, count: Int) {
     if @has_found(key) { (old self).has_found(key) or @keys[..count].has(key) }
   }
 
-  spec before = self
   for at in 0..count {
-    invariant @is_collecting() and @keys == before.keys
-    invariant every key: Species { @times(key, 0) == min(before.times(key, at), 2) }
-    invariant every key: Species {
-      is_marked(@once, key) == (is_marked(before.once, key) or @keys[..at].has(key))
-    }
-
-    invariant every key: Species {
-      if @has_found(key) { before.has_found(key) or @keys[..at].has(key) }
-    }
-
     next = @keys[at]
-    prove @keys[..at + 1] == @keys[..at] + [next]
     if put_mark(edit @once, next) { @meet_again(next) }
   }
 }
@@ -357,23 +318,11 @@ inline fn Meetings.look_up(edit self, row: [Species], lowest: Species) {
     @has_found(key) == ((old self).has_found(key) or (row.has(key) and is_marked(@once, key)))
   }
 
-  spec before = self
   var end = row.size
   while end > 0 and row[end - 1] >= lowest {
-    invariant @is_collecting()
-      and @once == before.once
-      and @keys == before.keys
-      and 0 <= end <= row.size
-    invariant every key: Species {
-      @has_found(key) == (before.has_found(key) or (row[end..].has(key) and is_marked(@once, key)))
-    }
-
     // The row is longer than a block, so its first block can overlap the second.
     start = max(end - block, 0)
     @meet_marked(row[start..start + block])
-    prove every key: Species {
-      row[start..].has(key) == (row[start..start + block].has(key) or row[end..].has(key))
-    }
 
     end = start
   }
@@ -456,27 +405,16 @@ pub inline fn Meetings.next_batch(edit self) -> Bool {
   }
 
   match @progress {
-    :finished => {
-      proof blank_has_no_marks(@twice)
-      return false
-    }
+    :finished => return false
     :few => {
       @progress = :finished
       sort(edit @batch)
       erase(edit @twice, @batch)
-      proof blank_has_no_marks(@twice)
     }
     :many => {
       @batch.clear()
       spec before = @twice
       while @unread_word < @twice.size and @batch.size + 32 <= batch_size {
-        invariant 0 <= @unread_word <= @twice.size == before.size
-        invariant every at, word in @twice {
-          word == if at < @unread_word { 0 } else { before[at] }
-        }
-
-        invariant lists_marks_below(@batch, before, 32 * @unread_word)
-
         push_marks(
           edit @batch,
           replace(edit @twice[@unread_word], 0),
@@ -484,10 +422,6 @@ pub inline fn Meetings.next_batch(edit self) -> Bool {
           proof_only(before),
         )
         @unread_word += 1
-      }
-
-      prove every key: Species {
-        is_marked(@twice, key) == (key >= 32 * @unread_word and is_marked(before, key))
       }
     }
   }
@@ -500,8 +434,6 @@ inline fn sort(edit keys: [Species]) {
   claim is_ascending(keys) and every key: Species { keys.has(key) == (old keys).has(key) }
 
   if keys.size > 1 { numbers.sort_u32s(edit keys) }
-  prove keys.all_distinct(key => key)
-  proof leapfrog.rising_is_ascending(keys)
 }
 
 // Adds the species that are marked in one of some words.

@@ -97,9 +97,6 @@ pub proof fn only_one_passes(
   claim rearranged(filling, images) == filling
 
   stay_put(sketch, order, bounds, filling, images, order.size)
-  prove every role in 0..order.size { images.get(role) == role } by {
-    prove order[order.find(role) else 0] == role
-  }
 }
 
 // No occurrence is lost.
@@ -109,8 +106,6 @@ pub proof fn one_passes(sketch: Sketch, order: [RoleId], bounds: [Int?], filling
   claim can_pass(sketch, order, bounds, filling)
 
   unchanged = range_list(0, order.size)
-  prove every role in 0..order.size { unchanged[role] == role and unchanged.has(role) }
-  prove is_symmetry(sketch, unchanged)
   descend(sketch, order, bounds, filling, unchanged)
 }
 
@@ -139,14 +134,9 @@ proof fn joined_is_symmetry(sketch: Sketch, first: [RoleId], second: [RoleId]) {
   claim is_symmetry(sketch, both)
     and every role in 0..first.size { both[role] == second[first[role]] }
 
-  unfold is_symmetry(sketch, first)
-  unfold is_symmetry(sketch, second)
-  prove every role in 0..first.size { both[role] == second[first[role]] }
   prove every role in 0..first.size { both.has(role) } by {
     prove both[first.find(second.find(role) else 0) else 0] == role
   }
-
-  prove is_shuffle(both, sketch.roles.size)
 }
 
 proof fn undone_is_symmetry(sketch: Sketch, images: [RoleId]) {
@@ -158,14 +148,11 @@ proof fn undone_is_symmetry(sketch: Sketch, images: [RoleId]) {
     and is_symmetry(sketch, back)
   claim every role in 0..images.size { back[images[role]] == role and images[back[role]] == role }
 
-  unfold is_symmetry(sketch, images)
   prove every role in 0..images.size {
     0 <= back[role] < images.size and images[back[role]] == role
   }
 
   prove every role in 0..images.size { back[images[role]] == role }
-  prove every role in 0..images.size { back.has(role) } by { prove back[images[role]] == role }
-  prove is_shuffle(back, sketch.roles.size)
 }
 
 // The last bound is enough, because a chain of them leads down to each of the others.
@@ -183,9 +170,8 @@ proof fn exceeds_all(
   decreases later
   claim species_at(filling, order, earlier) < species_at(filling, order, later)
 
-  undone_is_symmetry(sketch, images)
   prove can_exchange(sketch, order, earlier, later)
-  prove is_right_bound(sketch, order, later, bounds[later])
+
   if bounds[later] is some(lower) and lower != earlier {
     prove every other: List<RoleId> {
       if exchanges(sketch, order, other, lower, later) {
@@ -196,8 +182,6 @@ proof fn exceeds_all(
       joined_is_symmetry(sketch, images, undone(other))
       exceeds_all(sketch, order, bounds, filling, joined(images, undone(other)), earlier, lower)
     }
-
-    unfold can_exchange(sketch, order, lower, later)
   }
 }
 
@@ -284,7 +268,6 @@ proof fn descend(
 
   claim can_pass(sketch, order, bounds, filling)
 
-  undone_is_symmetry(sketch, images)
   prove every position in 0..order.size {
     every other: List<RoleId> {
       if bounds[position] is some(lower)
@@ -297,8 +280,6 @@ proof fn descend(
     broken = bounds[position] else 0
     joined_is_symmetry(sketch, other, images)
     next = rearranged(filling, joined(other, images))
-    prove every role in 0..order.size { next[role] == now[other[role]] }
-    prove species_at(now, order, broken) != species_at(now, order, position)
     is_smaller(next, now, order, broken, order.size)
     descend(sketch, order, bounds, filling, joined(other, images))
   }
@@ -308,8 +289,5 @@ proof fn descend(
         and species_at(now, order, lower) >= species_at(now, order, position) {
       can_pass(sketch, order, bounds, filling)
     }
-  } by {
-    prove is_right_bound(sketch, order, position, bounds[position])
-    unfold can_exchange(sketch, order, bounds[position] else 0, position)
   }
 }

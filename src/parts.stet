@@ -71,9 +71,6 @@ pub fn split(web: Web, most_shares: Int) -> List<Part> {
   links_per_part = max((2 * web.link_count()).ceil_div(wanted_parts), 16)
   var parts = List<Part>(), first = 0
   while first < web.species_count {
-    invariant 0 <= first <= web.species_count and reach(parts, first, 0, 1)
-    invariant every part in parts { part.is_within(web, most_shares) }
-
     // A part has one species, or else as many as fit.
     end = last_within(web, first + 1, links_before(web, first) + links_per_part)
     links = links_before(web, end) - links_before(web, first)
@@ -103,8 +100,6 @@ fn last_within(web: Web, first: Int, limit: Int) -> Int {
 
   var low = first, high = web.species_count
   while low < high {
-    invariant searched(web, low, high, limit) == searched(web, first, web.species_count, limit)
-
     middle = low + (high - low + 1) / 2
     if links_before(web, middle) <= limit { low = middle } else { high = middle - 1 }
   }

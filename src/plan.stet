@@ -117,9 +117,12 @@ pub fn Plan.new(sketch: Sketch, order: [RoleId]) -> Plan {
   claim follows(result.steps, sketch, order)
   claim occurrences.are_right_bounds(sketch, order, bounds_of(result.steps))
 
+  // The symmetries' proofs have their own word for an order.
   proof symmetry.order_is_shuffle(sketch, order)
   bounds = symmetry.lower_bounds(sketch, order)
   steps = List.filled_by(order.size, depth => step_at(sketch, order, bounds, depth))
+
+  // Each step keeps the bound that it was given.
   prove bounds_of(steps) == bounds
   Plan { steps }
 }
@@ -241,8 +244,6 @@ fn is_above(bounds: [Depth?], upper: Depth, lower: Depth) -> Bool {
 
   var at = upper
   while bounds[at] is some(next) {
-    invariant leads_down(bounds, at, lower) == leads_down(bounds, upper, lower)
-
     if next == lower { return true }
     at = next
   }

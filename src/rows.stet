@@ -55,7 +55,6 @@ simd fn are_sound_rows(starts: Offsets, neighbors: [Species], first: Size, end: 
   keys = neighbors[base..starts.at(end)]
   var rows = List.filled(keys.size + short_row, u16(0))
   for row in 0..end - first {
-    invariant base <= starts.position(first + row)
     invariant every done in first..first + row {
       base <= starts.position(done) <= starts.position(done + 1) <= starts.position(first + row)
     }
@@ -79,12 +78,8 @@ simd fn are_sound_rows(starts: Offsets, neighbors: [Species], first: Size, end: 
   } by {
     prove every species in first..end { is_sound_row(starts, neighbors, species) } by {
       spec (start, stop) = (starts.position(species), starts.position(species + 1))
-      prove every at in start..stop {
-        rows[at - base] == species - first and keys[at - base] == neighbors[at]
-      }
 
       prove every at in start + 1..stop { neighbors[at - 1] < neighbors[at] }
-      leapfrog.rising_is_ascending(neighbors[start..stop])
     }
   }
 

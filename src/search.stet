@@ -206,21 +206,15 @@ fn Search.bind_first<E>(edit self, visit: fn([Species]) fails E) {
       invariant every other in cannibals[at..] { other >= from }
 
       if species >= part.end { break }
-      proof pass_over_firsts(self, from, species)
-      proof matches.first_fits(@web, @steps, species)
       @try_first(species, visit)
       spec from = Int(species) + 1
     }
 
     proof pass_over_firsts(self, from, part.end)
   } else {
-    prove not @steps[0].sources.has(:cannibals) by {
-      unfold @steps[0].is_well_formed(plan.bounds_of(@steps), 0)
-    }
+    prove not @steps[0].sources.has(:cannibals)
 
     for number in part.first..part.end {
-      invariant @is_ready(0) and @keeps(before, 0) and @has_begun(number)
-
       proof matches.first_fits(@web, @steps, Species(number))
       @try_first(Species(number), visit)
     }
@@ -236,12 +230,8 @@ inline fn Search.try_first<E>(edit self, species: Species, visit: fn([Species]) 
 
   proof first_is_tried(self, species)
   if not matches.meets_degrees(@web, @steps[0], species) { return }
-  spec before = self
   @bound[0] = species
-  proof has_bound(before, self, 0, species)
-  spec middle = self
   @bind(1, visit)
-  proof has_returned(before, middle, self, 0, species)
 }
 
 // Goes on with a species that's in all of its step's sources, if it passes the step's other tests.
@@ -263,7 +253,6 @@ inline fn Search.try_species<E>(
   if not matches.meets_degrees(@web, step, species) { return }
   spec before = self
   @bound[depth] = species
-  proof has_bound(before, self, depth, species)
   spec middle = self
   @bind(depth + 1, visit)
   proof has_returned(before, middle, self, depth, species)
@@ -344,9 +333,7 @@ inline fn Search.bind_from_join<E>(
     species = @next_common(depth, untried, is_sieved) else break
     proof pass_over_unjoined(self, depth, from, species)
     proof candidate_is_linked(self, depth, species)
-    spec joined = self
     @try_species(depth, species, visit)
-    proof still_joining(joined, self, depth, species, is_sieved)
     untried = species + 1
     spec from = Int(untried)
   }
@@ -370,12 +357,10 @@ simd fn Search.bind_pair<E>(
   }
 
   if not @find_paired(depth, lowest) { return false }
-  spec before = self
   spec start = @bound[..depth]
   proof fitting_are_useful(@web, @steps, start, @paired)
   proof list_begins(@web, @steps, start, @paired, 0, @web.species_count)
   for at in 0..@paired.size {
-    invariant identical(self, Search { ..before, bound: @bound, total: @total })
     invariant @bound.size == @steps.size and @bound[..depth] == start
     invariant @is_at(depth, mark(@paired, at, @web.species_count))
 
@@ -383,7 +368,6 @@ simd fn Search.bind_pair<E>(
     @bind_seconds(depth, at, visit)
   }
 
-  proof only_total_changed(before, self, depth)
   true
 }
 
@@ -395,13 +379,11 @@ inline fn Search.find_paired(edit self, depth: Depth, lowest: Species) -> Bool {
     lists_fitting(@paired, @web, @steps[depth], @bound[..depth], @web.species_count)
   }
 
-  spec before = self
   @paired.clear()
   var untried = lowest
   is_sieved = @open(depth)
   proof candidates_fit(self, depth)
   loop {
-    invariant @is_ready(depth) and @keeps(before, depth) and @total == before.total
     invariant @is_joining(depth, untried, is_sieved) and untried >= lowest
     invariant lists_fitting(@paired, @web, @steps[depth], @bound[..depth], untried)
 
@@ -432,30 +414,21 @@ inline fn Search.bind_seconds<E>(edit self, depth: Depth, at: Int, visit: fn([Sp
     @bound.size == @steps.size and @bound[..depth] == start and @is_at(depth, @paired[at] + 1)
   }
 
-  spec before = self
   spec longer = start + [@paired[at]]
   spec seconds = @paired[at + 1..]
   proof seconds_follow(@web, @steps, start, @paired, at)
   proof matches.take_step(@web, @steps, start, @paired[at])
   proof matches.rank_of_longer(@web, @steps, start, @paired[at])
-  proof list_begins(@web, @steps, longer, seconds, 0, @web.species_count)
   @bound[depth] = @paired[at]
   for later in at + 1..@paired.size {
-    invariant identical(self, Search { ..before, bound: @bound, total: @total })
-    invariant @bound.size == @steps.size and @bound[..depth + 1] == longer
     invariant @is_at(depth + 1, mark(seconds, later - at - 1, @web.species_count))
 
     second = @paired[later]
-    prove seconds[later - at - 1] == second
     proof list_goes_on(@web, @steps, longer, seconds, 0, @web.species_count, later - at - 1)
     proof matches.take_step(@web, @steps, longer, second)
-    proof matches.rank_of_longer(@web, @steps, longer, second)
     @bound[depth + 1] = second
-    prove @bound == longer + [second]
     @report(visit)
   }
-
-  prove @bound[..depth] == @bound[..depth + 1][..depth]
 }
 
 inline fn Search.is_distinct(self, depth: Depth, species: Species) -> Bool {
@@ -473,7 +446,6 @@ inline fn Search.count_candidates(edit self, depth: Depth, lowest: Species) -> I
     result == fitting_below(@web, @steps[depth], @bound[..depth], @web.species_count)
   }
 
-  spec before = self
   spec start = @bound[..depth]
   is_sieved = @open(depth)
   proof if @is_sound() { candidates_fit(self, depth) }
@@ -486,11 +458,9 @@ inline fn Search.count_candidates(edit self, depth: Depth, lowest: Species) -> I
   var found = 0, untried = lowest
   proof if @is_sound() { matches.none_fit(@web, @steps[depth], start, 0, lowest) }
   loop {
-    invariant @is_ready(depth) and @keeps(before, depth) and @total == before.total
     invariant @is_joining(depth, untried, is_sieved) and lowest <= untried <= @web.species_count
     invariant if @is_sound() { found == fitting_below(@web, @steps[depth], start, untried) }
 
-    proof if @is_sound() { candidates_fit(self, depth) }
     species = @next_common(depth, untried, is_sieved) else break
     proof if @is_sound() {
       matches.none_fit(@web, @steps[depth], start, untried, species)
@@ -513,12 +483,7 @@ inline fn count_taken(keys: [Species], depths: [Depth], bound: [Species]) -> Int
   claim result == depths.count(depth => keys.has(bound.get(depth) else 0))
 
   var taken = 0
-  for at, depth in depths {
-    invariant taken == depths[..at].count(earlier => keys.has(bound.get(earlier) else 0))
-
-    taken += Int(leapfrog.has(keys, bound[depth]))
-  }
-
+  for depth in depths { taken += Int(leapfrog.has(keys, bound[depth])) }
   taken
 }
 
@@ -530,9 +495,7 @@ inline fn Search.open(edit self, depth: Depth) -> Bool {
   claim @total == old @total and @paired == old @paired
 
   spec before = self
-  spec start = @bound[..depth]
   step = @steps[depth]
-  proof step_is_well_formed(@steps, depth)
   point_at_lists(edit @cursors[depth], @web, @species_with, step.sources, @bound)
   first = @cursors[depth][0]
   spec whole = @cursors[depth]
@@ -542,7 +505,6 @@ inline fn Search.open(edit self, depth: Depth) -> Bool {
   }
 
   proof lists_are_opened(before, depth, whole, @cursors[depth])
-  proof only_cursors_changed(before, self, depth)
   [:neighbors(of, _), :neighbors(_, _), ..] = step.sources else return false
   @offer(depth, of, first, 1, proof_only(depth))
   @sieves[depth].is_ready and @cursors[depth][1].size <= sieve_ratio * first.size
@@ -582,14 +544,7 @@ inline fn point_at_lists(
   proved require cursors.size == sources.size
   claim are_lists(cursors, web, species_with, sources, bound)
 
-  for at, source in sources {
-    invariant every done in 0..at {
-      sources[done] is not :met_twice(_, _)
-        and cursors[done] == list_of(web, species_with, sources[done], bound)
-    }
-
-    cursors[at] = keys_of(web, species_with, source, bound)
-  }
+  for at, source in sources { cursors[at] = keys_of(web, species_with, source, bound) }
 }
 
 inline fn keys_of(
@@ -630,10 +585,7 @@ inline fn Search.next_common(
     if key >= lowest and @is_candidate(depth, key) { result is some(found) and found <= key }
   }
 
-  spec before = self
-  found = @sieves[depth].next_common(edit @cursors[depth], lowest, is_sieved)
-  proof only_cursors_changed(before, self, depth)
-  found
+  @sieves[depth].next_common(edit @cursors[depth], lowest, is_sieved)
 }
 
 // Binds a step whose only source is a row. A search of a sparse web spends most of its time here,
@@ -659,13 +611,11 @@ inline fn Search.bind_from_row<E>(
   spec row = keys[start..end]
   spec low = @low(depth)
   spec high = @high(depth)
-  proof list_begins(web, steps, @bound[..depth], row, low, high)
   [(open_side, _), ..] = steps[depth].min_degrees else {
     for at, species in keys[start..end] {
       invariant @is_ready(depth) and @keeps(before, depth) and @is_at(depth, mark(row, at, high))
 
       proof list_goes_on(web, steps, before.bound[..depth], row, low, high, at)
-      prove before.is_linked(depth, species)
       @try_species(depth, species, visit)
     }
 
@@ -678,7 +628,6 @@ inline fn Search.bind_from_row<E>(
   if next.sources is [:neighbors(owner, fixed_side), .., :neighbors(newest, its_side)]
       and newest == depth
       and owner < depth {
-    proof step_is_well_formed(steps, depth + 1)
     fixed = web.neighbors_of(@bound[owner], fixed_side)
     if fixed.size < next.min_common {
       proof fixed_row_is_short(self, depth, its_side, low, high)
@@ -699,9 +648,7 @@ inline fn Search.bind_from_row<E>(
     invariant longest_sieved == -1 or @is_sieving_next(depth, joined_side)
 
     look_ahead(joined, coming, at)
-    prove row[at - start] == keys[at]
     proof list_goes_on(web, steps, before.bound[..depth], row, low, high, at - start)
-    prove before.is_linked(depth, keys[at])
     (first, last) = joined.span(keys[at])
     if last - first > longest_sieved
         or @sieves[depth + 1].count_in(joined.neighbors, first, last) >= next.min_common {
@@ -739,13 +686,8 @@ inline fn Search.span_of_candidates(
   (from, to) = if depth == 1 { @part.share.span(last - first) } else { (0, last - first) }
   piece = rows.neighbors[first + from..first + to]
   proof step_is_well_formed(@steps, depth)
-  prove piece == @web.row(@bound[of], side)[from..to]
   proof piece_is_share(self, depth, @web.row(@bound[of], side), from, to)
   too_low = if lowest > 0 { leapfrog.seek(piece, lowest) } else { 0 }
-  prove keys[first + from + too_low..first + to] == piece[too_low..]
-  prove every species: Species {
-    piece[too_low..].has(species) == (species >= lowest and piece.has(species))
-  }
 
   proof row_has_useful(self, depth, of, side, piece[too_low..])
   (first + from + too_low, first + to)
@@ -772,7 +714,6 @@ inline fn Search.bind_met_twice<E>(
   joined = @web.rows(route.second.opposite())
   loop {
     invariant @is_inside(depth) and @keeps(before, depth) and @is_at(depth, reached)
-    invariant @meetings[depth].is_giving() and @has_met(depth, [], reached)
 
     if not @next_batch(depth, proof_only(reached)) { break }
     for species in @meetings[depth].batch.first_items(2 * lead) { joined.starts.prefetch(species) }
@@ -787,10 +728,7 @@ inline fn Search.bind_met_twice<E>(
       if batch.get(at + 2) is some(species) { joined.prefetch_long_row(species) }
       met = batch[at]
       proof meets_next(self, depth, given.batch[at..], reached)
-      prove given.batch[at..][1..] == given.batch[at + 1..]
-      spec middle = self
       @try_species(depth, met, visit)
-      proof still_met(middle, self, depth, given.batch[at + 1..], met + 1)
       spec reached = Int(met) + 1
     }
   }
@@ -801,7 +739,6 @@ inline fn Search.find_met_twice(edit self, depth: Depth, of: Depth, route: Route
   claim @is_inside(depth) and @keeps(old self, depth) and @total == old @total
   claim @meetings[depth].is_giving() and @has_met(depth, [], @low(depth))
 
-  spec before = self
   web = @web
   (keys, rows) = (web.rows(route.first).neighbors[..], web.rows(route.second))
   (start, end) = web.rows(route.first).span(@bound[of])
@@ -819,7 +756,6 @@ inline fn Search.find_met_twice(edit self, depth: Depth, of: Depth, route: Route
     if coming.get(start + at + lead) is some(species) { rows.prefetch_row_end(species) }
   })
 
-  proof only_meetings_changed(before, self, depth)
   proof step_is_well_formed(@steps, depth)
   proof found_all_useful(self, depth, of, route)
 }
@@ -835,14 +771,7 @@ inline fn Search.next_batch(edit self, depth: Depth, reached: ProofOnly<Int>) ->
 
   claim if not result { @is_ready(depth) and @is_done(depth) }
 
-  spec before = self
-  has_batch = @meetings[depth].next_batch()
-  proof only_meetings_changed(before, self, depth)
-  proof if not has_batch and @is_sound() {
-    matches.pass_over(@web, @steps, @bound[..depth], reached, @high(depth))
-  }
-
-  has_batch
+  @meetings[depth].next_batch()
 }
 
 // Prefetches the rows of the first few of keys[start..end], and returns the keys to look ahead in.

@@ -67,12 +67,7 @@ pub inline fn Sieve.offer(edit self, owner: Species, row: [Species], joins: Int)
   if @stamp == 255 or mask > @widest_mask { @make_room(mask) }
   stamp = @stamp + 1
   edit cells = @cells[..Int(mask) + 1]
-  for at, key in row {
-    invariant every done in row[..at] { done & mask < cells.size and cells[done & mask] == stamp }
-
-    cells[key & mask] = stamp
-  }
-
+  for key in row { cells[key & mask] = stamp }
   (@mask, @stamp, @is_ready) = (mask, stamp, true)
 }
 
@@ -103,14 +98,7 @@ inline fn Sieve.passes<n>(self, keys: [Species]) -> u32 {
   (mask, stamp) = (@mask, @stamp)
   cells = @cells[..Int(mask) + 1]
   var passed: u32 = 0
-  for lane in 0..n {
-    invariant every other in 0..32 {
-      has_bit32(passed, other) == (other < lane and @lets_through(keys[other]))
-    }
-
-    passed |= u32(cells[keys[lane] & mask] == stamp) << lane
-  }
-
+  for lane in 0..n { passed |= u32(cells[keys[lane] & mask] == stamp) << lane }
   passed
 }
 
@@ -126,11 +114,9 @@ pub inline fn Sieve.count_in(self, keys: [Species], start: Size, end: Size) -> I
     invariant start <= at <= end and found == keys[start..at].count(key => @lets_through(key))
 
     found += @count_among(keys[at..at + 8], 8)
-    prove keys[start..at + 8] == keys[start..at] + keys[at..at + 8][..8]
     at += 8
   }
 
-  prove keys[start..end] == keys[start..at] + keys[at..at + 8][..end - at]
   found + @count_among(keys[at..at + 8], end - at)
 }
 
@@ -154,10 +140,7 @@ proof fn bits_count_keys(sieve: Sieve, block: [Species], passed: u32, wanted: In
   if wanted > 0 {
     bits_count_keys(sieve, block, passed, wanted - 1)
     prove (passed & u32((1 << wanted) - 1)).count_ones()
-        == (passed & u32((1 << (wanted - 1)) - 1)).count_ones()
-          + Int(has_bit32(passed, wanted - 1)) by {
-      cases wanted
-    }
+      == (passed & u32((1 << (wanted - 1)) - 1)).count_ones() + Int(has_bit32(passed, wanted - 1))
   }
 }
 
@@ -167,8 +150,6 @@ pub inline fn Sieve.find_in(self, keys: [Species]) -> Int {
 
   var at = 0
   while at + 16 <= keys.size {
-    invariant 0 <= at <= keys.size and every done in 0..at { not @lets_through(keys[done]) }
-
     passed = @passes<16>(keys[at..at + 16])
     if passed != 0 { return at + passed.trailing_zeros() }
     at += 16
@@ -224,20 +205,11 @@ inline fn Sieve.sift(self, edit cursors: [Cursor], lowest: Species) -> Species? 
       if lowest <= key < target { not is_common(before, key) }
     }
 
-    spec last = cursors
     keys = leapfrog.keys_from(cursors[1], target)
     cursors[1] = keys[@find_in(keys)..]
-    prove every key: Species {
-      if key >= target and is_common(last, key) { cursors[1].has(key) }
-    } by {
-      prove keys.has(key) and @lets_through(key)
-    }
 
     key = try cursors[1].first()
     cursors[0] = leapfrog.keys_from(cursors[0], key)
-    prove every other: Species {
-      is_common(cursors, other) == (other >= target and is_common(last, other))
-    }
 
     target = try cursors[0].first()
     if target == key { return target }

@@ -93,8 +93,6 @@ const separators = ascii_set(" \t\r\n,;")
 pub fn Sketch.parse(text: Str) -> Sketch {
   var roles = List<Role>(), scanner = scan.new(text)
   loop {
-    invariant are_consistent(roles) and (roles.is_empty() or could_be_whole(roles))
-
     scanner.skip_while(separators)
     if scanner.is_at_end() { break }
     if scanner.eat("#") {
@@ -128,8 +126,6 @@ fn read_chain(edit roles: List<Role>, edit scanner: scan.Scanner) {
 
   var left = read_role(edit roles, edit scanner)
   loop {
-    invariant are_consistent(roles) and 0 <= left < roles.size
-
     arrow = read_arrow(edit scanner)
     right = read_role(edit roles, edit scanner)
     if arrow is :right | :both { add_arrow(edit roles, left, right) }

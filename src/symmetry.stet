@@ -53,8 +53,6 @@ fn last_exchangeable(sketch: Sketch, order: [RoleId], colorings: [Coloring], lat
 
   role = order[later]
   for earlier in reverse 0..later {
-    invariant every tried in earlier..later { not can_exchange(sketch, order, tried, later) }
-
     colors = colorings[earlier]
     proof exchange_keeps_colors(sketch, order, earlier, later)
     if colors[order[earlier]] != colors[role] { continue }
@@ -136,10 +134,6 @@ fn shared_color(colors: Coloring) -> RoleId? {
   }
 
   for role, color in colors {
-    invariant every done in 0..role {
-      every later in done + 1..colors.size { colors[done] != colors[later] }
-    }
-
     if colors[role + 1..].has(color) { return role }
   }
 
@@ -150,8 +144,7 @@ fn pair_by_color(from: Coloring, to: Coloring) -> List<RoleId> {
   claim relates(result, from, to)
 
   var images = List<RoleId>(), unpaired = to.map(color => some(color))
-  for role, color in from {
-    invariant relates(images, from[..role], to)
+  for color in from {
     invariant unpaired.size == to.size
       and every image, left in unpaired { left is none or left == to[image] }
 
@@ -208,12 +201,7 @@ fn refined(sketch: Sketch, take colors: Coloring) -> Coloring {
   proved require colors.size == sketch.roles.size
   claim result == after_rounds(sketch, old colors, sketch.roles.size + 1)
 
-  // Each round but the first has to split a color, or else it's the last.
-  spec all = after_rounds(sketch, colors, sketch.roles.size + 1)
   for round in 0..sketch.roles.size + 1 {
-    invariant colors.size == sketch.roles.size
-      and after_rounds(sketch, colors, sketch.roles.size + 1 - round) == all
-
     ranks = ranked(sketch, colors)
     if ranks == colors {
       proof stays_settled(sketch, colors, sketch.roles.size + 1 - round)
@@ -287,6 +275,5 @@ fn in_order(colors: [Int]) -> List<Int> {
   claim result == sorted_colors(colors)
 
   sorted = colors.sorted()
-  proof permutation_sorted(sorted, sorted_colors(colors), (first, second) => first < second)
   sorted
 }

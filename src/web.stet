@@ -56,9 +56,6 @@ pub fn Web.species_with(self, side: Side) -> List<Species> {
   var found = List<Species>()
   for number in 0..@species_count {
     invariant is_ascending(found) and every species in found { species < number }
-    invariant every species: Species {
-      found.has(species) == (species < number and @row(species, side).size > 0)
-    }
 
     if @rows(side).degree(Species(number)) > 0 { found.push(Species(number)) }
   }

@@ -24,10 +24,6 @@ proof fn joined_fit(web: Web, steps: [Step], bound: [Species], depth: Depth, row
   claim has_candidates(row, web, steps, bound[..depth], 0, web.species_count)
 
   (step, start) = (steps[depth], bound[..depth])
-  prove step.is_well_formed(plan.bounds_of(steps), depth)
-  unfold step.is_well_formed(plan.bounds_of(steps), depth)
-  prove plan.bounds_of(steps)[depth] == step.above
-  prove matches.lowest_for(step, bound) == matches.lowest_for(step, start)
   prove every species: Species {
     is_set(row, species)
       == (species < web.species_count
@@ -35,9 +31,6 @@ proof fn joined_fit(web: Web, steps: [Step], bound: [Species], depth: Depth, row
         and matches.has_degrees(web, step, species))
   } by {
     matches.fits_by_parts(web, steps, start, species)
-    prove every source in step.sources {
-      matches.has_link(web, source, bound, species) == matches.has_link(web, source, start, species)
-    }
   }
 }
 
@@ -58,10 +51,10 @@ proof fn pass_over_unset(
   claim ways_below(web, steps, start, to) == ways_below(web, steps, start, from)
 
   prove every number in from..to { ways_with(web, steps, start, number) == 0 } by {
-    prove not is_set(row, Species(number))
     matches.useful_species_passes(web, steps, start, Species(number))
   }
 
+  // So none of them adds anything.
   matches.pass_over(web, steps, start, from, to)
 }
 
@@ -101,8 +94,6 @@ proof fn common_are_fitting(
 
   if limit > 0 {
     common_are_fitting(web, step, start, first, second, limit - 1)
-    last = Species(limit - 1)
-    prove (is_set(first, last) and is_set(second, last)) == fits(web, step, start, last)
   }
 }
 
@@ -169,13 +160,10 @@ proof fn tied_by_one_row(
     start = bound[..depth] + [owner]
     row = row_in(matrix.rows[Int(side)], owner, fixed.size)
     matches.take_step(web, steps, bound[..depth], owner)
-    prove has_rows(matrix.rows[Int(side)], web, side)
-    prove has_just(row, web.row(owner, side))
     prove every species: Species {
       (is_set(fixed, species) and is_set(row, species))
         == fits(web, steps[depth + 1], start, species)
     } by {
-      prove is_set(row, species) == web.row(owner, side).has(species)
       fits_by_tie(web, steps, bound, depth, side, fixed, owner, species)
     }
 
@@ -209,26 +197,6 @@ proof fn fits_by_tie(
     == (is_set(fixed, species) and web.row(owner, side).has(species))
 
   matches.fits_by_parts(web, steps, start, species)
-  prove step.is_well_formed(plan.bounds_of(steps), depth + 1)
-  unfold step.is_well_formed(plan.bounds_of(steps), depth + 1)
-  prove step.min_degrees.is_empty() and plan.bounds_of(steps)[depth + 1] == step.above
-  prove matches.lowest_for(step, bound) == matches.lowest_for(step, start)
-  prove every earlier in step.distinct_from {
-    0 <= earlier < depth and bound[earlier] == start[earlier]
-  }
-
-  prove every source in step.sources {
-    matches.has_link(web, source, start, species)
-      == if source == :neighbors(depth, side) {
-        web.row(owner, side).has(species)
-      } else {
-        matches.has_link(web, source, bound, species)
-      }
-  }
-
-  prove every source in step.sources {
-    if source is :neighbors(of, _) { of < depth or source == :neighbors(depth, side) }
-  }
 }
 
 proof fn rows_add_up(
@@ -261,9 +229,7 @@ proof fn rows_add_up(
   if limit > 0 {
     rows_add_up(web, steps, start, owners, fixed, rows, is_pair, low, high, limit - 1)
     owner = Species(limit - 1)
-    if is_set(owners, owner) {
-      matches.take_step(web, steps, start, owner)
-    } else if low <= owner < high {
+    if is_set(owners, owner) {} else if low <= owner < high {
       pass_over_unset(web, steps, start, owners, low, high, limit - 1, limit)
     }
   }
@@ -291,9 +257,7 @@ proof fn first_step(web: Web, steps: [Step], first: Species, low: Int, high: Int
       or (begun(web, steps, first, low) == 0 and begun(web, steps, first, high) == 0)
   }
 
-  matches.first_fits(web, steps, first)
   matches.useful_species_passes(web, steps, [], first)
-  matches.ways_rise(web, steps, [first], low, high)
   matches.ways_rise(web, steps, [first], high, web.species_count)
 }
 
@@ -359,12 +323,7 @@ proof fn strides_cover(web: Web, steps: [Step], limit: Int) {
     == ways_below(web, steps, [], limit)
 
   one_more_first(web, steps, stride, 0, limit)
-  one_more_first(web, steps, stride, web.species_count, limit)
-  if limit > 0 {
-    strides_cover(web, steps, limit - 1)
-    prove begun(web, steps, limit - 1, 0) == 0
-    prove begun(web, steps, limit - 1, web.species_count) == ways_with(web, steps, [], limit - 1)
-  }
+  if limit > 0 { strides_cover(web, steps, limit - 1) }
 }
 
 proof fn some_parts_add_up(web: Web, steps: [Step], totals: [i128], shares: Int, count: Int) {
@@ -384,13 +343,7 @@ proof fn some_parts_add_up(web: Web, steps: [Step], totals: [i128], shares: Int,
       + all_strided(web, steps, lowest, cut_at(web, share + 1, shares), all)
       - all_strided(web, steps, lowest, cut_at(web, share, shares), all)
 
-  if count > 0 {
-    some_parts_add_up(web, steps, totals, shares, count - 1)
-    prove totals[..count].sum() == totals[..count - 1].sum() + totals[count - 1]
-    (last_share, last) = ((count - 1) / stride, (count - 1) % stride)
-    unfold all_strided(web, steps, last + 1, cut_at(web, last_share, shares), all)
-    unfold all_strided(web, steps, last + 1, cut_at(web, last_share + 1, shares), all)
-  }
+  if count > 0 { some_parts_add_up(web, steps, totals, shares, count - 1) }
 }
 
 // The parts cover each match once.
@@ -404,5 +357,4 @@ proof fn parts_add_up(web: Web, steps: [Step], totals: [i128], shares: Int) {
 
   some_parts_add_up(web, steps, totals, shares, totals.size)
   strides_cover(web, steps, web.species_count)
-  prove cut_at(web, 0, shares) == 0 and cut_at(web, shares, shares) == web.species_count
 }

@@ -32,15 +32,6 @@ pub proof fn species_differ(web: Web, steps: [Step], bound: [Species]) {
   claim every later in 0..bound.size {
     every earlier in 0..later { bound[earlier] != bound[later] }
   }
-
-  prove every depth in 0..bound.size { not bound[..depth].has(bound[depth]) } by {
-    prove fits(web, steps[depth], bound[..depth], bound[depth])
-  }
-}
-
-pub proof fn mirror(web: Web, species: Species, side: Side, other: Species) {
-  require web.is_mirrored(), web.row(species, side).has(other)
-  claim web.row(other, side.opposite()).has(species)
 }
 
 pub proof fn arrow_has_link(
@@ -58,19 +49,12 @@ pub proof fn arrow_has_link(
   require sketch.is_neighbor(order[from], side, order[to])
   claim web.row(filled[from], side).has(filled[to])
 
-  prove from != to and sketch.is_neighbor(order[to], side.opposite(), order[from])
-
   if from < to {
     prove steps[to].follows(sketch, order, to)
-    prove steps[to].sources.has(:neighbors(from, side))
     prove fits(web, steps[to], filled[..to], filled[to])
-    prove has_link(web, :neighbors(from, side), filled[..to], filled[to])
   } else {
-    prove steps[from].follows(sketch, order, from)
     prove steps[from].sources.has(:neighbors(to, side.opposite()))
     prove fits(web, steps[from], filled[..from], filled[from])
-    prove has_link(web, :neighbors(to, side.opposite()), filled[..from], filled[from])
-    mirror(web, filled[to], side.opposite(), filled[from])
   }
 }
 
@@ -137,10 +121,6 @@ proof fn has_its_neighbors(
   require sketch.is_order(order), is_embedding(web, sketch, order, filled), 0 <= depth < order.size
   claim web.row(filled[depth], side).size >= sketch.roles[order[depth]].neighbors(side).size
 
-  prove every other in sketch.roles[order[depth]].neighbors(side) {
-    0 <= other < order.size and sketch.is_neighbor(order[depth], side, other)
-  }
-
   roles_need_room(
     web,
     sketch,
@@ -168,17 +148,13 @@ proof fn is_met_twice(
   (start, end, species) = (order[of], order[depth], filled[depth])
   near = sketch.roles[start].neighbors(route.first)
   between = near.filter(id => sketch.is_neighbor(id, route.second, end))
-  filter_keeps_distinct(near, id => sketch.is_neighbor(id, route.second, end))
   first_row = web.row(filled[of], route.first)
   owners = first_row.filter(owner => web.rows(route.second).row(owner).has(species))
-  prove between.size >= 2
   prove every id in between {
     0 <= id < order.size and owners.has(filler(order, filled, id))
   } by {
-    prove sketch.is_neighbor(start, route.first, id) and sketch.is_neighbor(id, route.second, end)
     prove first_row.has(filler(order, filled, id))
     prove web.row(filler(order, filled, id), route.second).has(species)
-    filter_is(first_row, owner => web.rows(route.second).row(owner).has(species))
   }
 
   roles_need_room(web, sketch, order, filled, between, owners)
@@ -242,11 +218,9 @@ proof fn match_passes_shortcuts(
   claim passes_shortcuts(web, steps[depth], filled[..depth], filled[depth])
 
   step = steps[depth]
-  prove step.follows(sketch, order, depth)
   match_is_embedding(web, steps, sketch, order, filled)
   has_its_neighbors(web, sketch, order, filled, depth, :prey)
   has_its_neighbors(web, sketch, order, filled, depth, :predators)
-  prove has_degrees(web, step, filled[depth])
   prove every source in step.sources {
     is_proposed(web, source, filled[..depth], filled[depth])
   } by {
@@ -267,19 +241,4 @@ proof fn match_passes_shortcuts(
   } by {
     rows_have_enough(web, sketch, order, filled, step, depth, first, second)
   }
-}
-
-pub proof fn one_more(web: Web, steps: [Step], bound: [Species], species: Species) {
-  require bound.size < steps.size
-  claim is_partial_match(web, steps, bound + [species])
-    == (is_partial_match(web, steps, bound) and fits(web, steps[bound.size], bound, species))
-
-  longer = bound + [species]
-  prove every depth in 0..bound.size {
-    longer[..depth] == bound[..depth] and longer[depth] == bound[depth]
-  }
-
-  prove longer[..bound.size] == bound and longer[bound.size] == species
-  unfold is_partial_match(web, steps, longer)
-  unfold is_partial_match(web, steps, bound)
 }

@@ -10,22 +10,6 @@ spec fn is_blank(words: [u32]) -> Bool {
   every word in words { word == 0 }
 }
 
-proof fn blank_has_no_marks(words: [u32]) {
-  require is_blank(words)
-  claim every key: Species { not is_marked(words, key) }
-}
-
-proof fn word_has_key(words: [u32], number: Int) {
-  require 0 <= number < words.size <= 1 << 27
-
-  spec bit = words[number].trailing_zeros()
-  claim if words[number] != 0 {
-    bit < 32
-      and is_marked(words, Species(32 * number + bit))
-      and Species(32 * number + bit) >> 5 == number
-  }
-}
-
 spec fn lists_marks(batch: [Species], words: [u32]) -> Bool {
   batch.all_distinct(key => key) and every key: Species { batch.has(key) == is_marked(words, key) }
 }
@@ -69,14 +53,6 @@ spec fn Meetings.is_gathering(
     }
 }
 
-proof fn one_more_owner(rows: Rows, owners: [Species], at: Int) {
-  require 0 <= at < owners.size
-  claim every key: Species {
-    rows.times_met(owners[..at + 1], key)
-      == rows.times_met(owners[..at], key) + Int(rows.row(owners[at]).has(key))
-  }
-}
-
 proof fn more_are_waiting(
   before: Meetings,
   after: Meetings,
@@ -103,9 +79,5 @@ proof fn more_are_waiting(
     after.times(key, waiting + taken) >= before.times(key, waiting) + Int(added.has(key))
   } by {
     count_of_concat(after.keys[..waiting], after.keys[waiting..waiting + taken], key)
-    count_of_positive(after.keys[waiting..waiting + taken], key)
   }
-
-  prove after.keys[..waiting + taken]
-    == after.keys[..waiting] + after.keys[waiting..waiting + taken]
 }

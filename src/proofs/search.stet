@@ -314,24 +314,13 @@ proof fn step_is_well_formed(steps: [Step], depth: Depth) {
   }
 
   claim every earlier in step.distinct_from { 0 <= earlier < depth }
-
-  prove plan.bounds_of(steps)[depth] == step.above
-  prove step.is_well_formed(plan.bounds_of(steps), depth)
-  unfold step.is_well_formed(plan.bounds_of(steps), depth)
 }
 
 proof fn only_cannibals(web: Web, steps: [Step]) {
   require plan.is_well_formed(steps), steps.size == 1
   claim ways(web, steps, []) == web.cannibals.size
 
-  prove every species: Species {
-    fits(web, steps[0], [], species) == web.cannibals.has(species)
-  } by {
-    matches.first_fits(web, steps, species)
-  }
-
   matches.fitting_in_list(web, steps[0], [], web.cannibals, [])
-  matches.last_step(web, steps, [], web.species_count)
 }
 
 proof fn first_share(web: Web, steps: [Step], lists: [List<Species>], first: Int, count: Int) {
@@ -356,9 +345,7 @@ proof fn some_parts_add_up(searcher: Searcher, divided: [Part], totals: [i128], 
   claim totals[..count].sum() == end_of(web, steps, lists, divided[count - 1])
 
   part = divided[count - 1]
-  prove parts.is_next(divided[..count - 1].last(), part.first, part.share.number, part.share.count)
   first_share(web, steps, lists, part.first, part.share.count)
-  prove totals[..count].sum() == totals[..count - 1].sum() + totals[count - 1]
   if count > 1 { some_parts_add_up(searcher, divided, totals, count - 1) }
 }
 
@@ -394,11 +381,7 @@ proof fn pass_over_firsts(search: Search, from: Int, to: Int) {
 
   claim search.has_begun(to)
 
-  if from < to {
-    matches.first_fits(web, steps, Species(from))
-    first_is_tried(search, Species(from))
-    pass_over_firsts(search, from + 1, to)
-  }
+  if from < to { pass_over_firsts(search, from + 1, to) }
 }
 
 // Where a search is before and after a first species.
@@ -440,27 +423,13 @@ proof fn first_is_tried(search: Search, first: Species) {
           }
   }
 
-  first_share(web, steps, lists, first + 1, share.count)
-  matches.first_fits(web, steps, first)
   matches.useful_species_passes(web, steps, [], first)
-  matches.rank_of_longer(web, steps, [], first)
-  prove ways_below(web, steps, [], first + 1)
-    == ways_below(web, steps, [], first) + ways_with(web, steps, [], first)
-  unfold ways_with(web, steps, [], first)
   matches.no_more_ways(
     web,
     steps,
     [first],
     cut(web, steps, lists, [first], share.number, share.count),
   )
-  matches.no_more_ways(
-    web,
-    steps,
-    [first],
-    cut(web, steps, lists, [first], share.number + 1, share.count),
-  )
-  unfold rank_at(web, steps, lists, first, share.number, share.count)
-  unfold rank_at(web, steps, lists, first, share.number + 1, share.count)
 }
 
 proof fn species_is_tried(search: Search, depth: Depth, species: Species) {
@@ -478,24 +447,8 @@ proof fn species_is_tried(search: Search, depth: Depth, species: Species) {
     ways_below(web, steps, start, species + 1) == ways_below(web, steps, start, species)
   }
 
-  step_is_well_formed(steps, depth)
-  unfold is_linked(web, steps[depth], start, species)
   matches.fits_by_parts(web, steps, start, species)
   matches.useful_species_passes(web, steps, start, species)
-}
-
-proof fn has_bound(before: Search, after: Search, depth: Depth, species: Species) {
-  require before.is_inside(depth), depth < before.steps.size
-  require fits(before.web, before.steps[depth], before.start(depth), species)
-  require identical(after, Search { ..before, bound: after.bound }),
-    after.bound == before.bound.with_item_at(depth, species)
-  claim after.is_ready(depth + 1) and after.start(depth + 1) == before.start(depth) + [species]
-  claim if depth > 0 and before.is_at(depth, species) { after.is_at(depth + 1, 0) }
-
-  prove after.start(depth + 1) == before.start(depth) + [species]
-
-  matches.take_step(before.web, before.steps, before.start(depth), species)
-  matches.rank_of_longer(before.web, before.steps, before.start(depth), species)
 }
 
 proof fn has_returned(
@@ -515,9 +468,6 @@ proof fn has_returned(
 
   prove after.start(depth + 1) == before.start(depth) + [species]
   prove after.start(depth) == after.start(depth + 1)[..depth] == before.start(depth)
-
-  matches.take_step(before.web, before.steps, before.start(depth), species)
-  matches.rank_of_longer(before.web, before.steps, before.start(depth), species)
 }
 
 proof fn only_total_changed(before: Search, after: Search, depth: Depth) {
@@ -525,30 +475,6 @@ proof fn only_total_changed(before: Search, after: Search, depth: Depth) {
     identical(after, Search { ..before, bound: after.bound, total: after.total })
   require after.bound.size == before.bound.size, after.start(depth) == before.start(depth)
   claim after.is_ready(depth) and after.keeps(before, depth)
-}
-
-proof fn only_cursors_changed(before: Search, after: Search, depth: Depth) {
-  require before.is_ready(depth),
-    depth < before.steps.size,
-    identical(after, Search { ..before, cursors: after.cursors })
-  require after.cursors.size == before.cursors.size,
-    after.cursors[depth].size == before.cursors[depth].size
-  require every at in 0..after.cursors.size {
-    at == depth or identical(after.cursors[at], before.cursors[at])
-  }
-
-  claim after.is_ready(depth) and after.keeps(before, depth)
-}
-
-proof fn only_meetings_changed(before: Search, after: Search, depth: Depth) {
-  require before.is_inside(depth),
-    identical(after, Search { ..before, meetings: after.meetings, fetched: after.fetched })
-  require after.meetings.size == before.meetings.size
-  require every at in 0..after.meetings.size {
-    at == depth or identical(after.meetings[at], before.meetings[at])
-  }
-
-  claim after.is_inside(depth) and after.keeps(before, depth)
 }
 
 // Every list that a step joins is in order, and has only the web's species.
@@ -565,14 +491,6 @@ proof fn list_is_ascending(search: Search, depth: Depth, source: Source) {
       list.has(species) == (search.web.row(species, side).size > 0)
     }
   }
-
-  unfold has_lists(search.web, search.steps, search.species_with)
-  if source is :species_with(side) {
-    prove is_list_for(list, search.web, search.steps, side)
-    prove every key in list { key < search.web.species_count } by {
-      prove search.web.row(key, side).size > 0
-    }
-  }
 }
 
 spec fn Search.first_list(self, depth: Depth) -> [Species] {
@@ -581,22 +499,6 @@ spec fn Search.first_list(self, depth: Depth) -> [Species] {
   } else {
     []
   }
-}
-
-// Where a share of a list starts.
-spec fn place(size: Int, number: Int, count: Int) -> Int {
-  opaque
-
-  claim if size >= 0 { 0 <= result <= size }
-
-  if number <= 0 { 0 } else if number >= count { size } else { size * number / count }
-}
-
-proof fn places_rise(size: Int, number: Int, count: Int) {
-  require size >= 0, 0 <= number < count
-  claim place(size, number, count) == size * number / count
-    and place(size, number + 1, count) == size * (number + 1) / count
-  claim place(size, number, count) <= place(size, number + 1, count)
 }
 
 // A share of a step's first list has that list's species in `low..high`.
@@ -621,39 +523,18 @@ proof fn piece_is_share(search: Search, depth: Depth, keys: [Species], from: Int
       == (keys.has(species) and search.low(depth) <= species < search.high(depth))
   }
 
-  unfold has_only_lists(search.steps[depth])
   list_is_ascending(search, depth, search.steps[depth].sources[0])
   if depth == 1 {
-    places_rise(keys.size, share.number, share.count)
-    prove search.low(1)
-      == if share.number == 0 { 0 } else { mark(keys, from, search.web.species_count) }
     prove search.high(1) == mark(keys, to, search.web.species_count)
-  }
-
-  prove every at, key in keys {
-    (from <= at < to) == (search.low(depth) <= key < search.high(depth))
   }
 }
 
 proof fn share_is_a_range(search: Search, depth: Depth) {
-  spec keys = search.first_list(depth)
-  spec share = search.part.share
-
   require 1 <= depth < search.steps.size,
     search.is_inside(depth),
     has_only_lists(search.steps[depth])
 
   claim 0 <= search.low(depth) <= search.high(depth) <= search.web.species_count
-
-  if depth == 1 {
-    piece_is_share(
-      search,
-      1,
-      keys,
-      keys.size * share.number / share.count,
-      keys.size * (share.number + 1) / share.count,
-    )
-  }
 }
 
 proof fn lists_are_opened(search: Search, depth: Depth, whole: [Cursor], cursors: [Cursor]) {
@@ -687,19 +568,8 @@ proof fn lists_are_opened(search: Search, depth: Depth, whole: [Cursor], cursors
   }
 
   step_is_well_formed(search.steps, depth)
-  prove every at, source in step.sources {
-    whole[at] == list_of(search.web, search.species_with, source, search.start(depth))
-  }
-
-  prove every at in 0..whole.size { is_ascending(whole[at]) } by {
-    list_is_ascending(search, depth, step.sources[at])
-  }
 
   piece_is_share(search, depth, whole[0], from, to)
-  prove every species: Species {
-    is_common(whole, species)
-      == in_lists(search.web, search.species_with, step, search.start(depth), species)
-  }
 }
 
 proof fn candidate_is_linked(search: Search, depth: Depth, species: Species) {
@@ -709,12 +579,6 @@ proof fn candidate_is_linked(search: Search, depth: Depth, species: Species) {
   require search.is_candidate(depth, species), species >= search.lowest(depth)
 
   claim search.is_linked(depth, species)
-
-  share_is_a_range(search, depth)
-  unfold in_lists(search.web, search.species_with, step, search.start(depth), species)
-  prove every source in step.sources {
-    matches.has_link(search.web, source, search.start(depth), species)
-  }
 }
 
 proof fn useful_is_in_lists(search: Search, depth: Depth, species: Species) {
@@ -731,15 +595,6 @@ proof fn useful_is_in_lists(search: Search, depth: Depth, species: Species) {
     and in_lists(search.web, search.species_with, step, start, species)
 
   matches.useful_species_passes(search.web, search.steps, start, species)
-  unfold fits(search.web, step, start, species)
-  unfold has_only_lists(step)
-  prove every source in step.sources {
-    list_of(search.web, search.species_with, source, start).has(species)
-  } by {
-    list_is_ascending(search, depth, source)
-    prove matches.has_link(search.web, source, start, species)
-      and matches.is_proposed(search.web, source, start, species)
-  }
 }
 
 proof fn pass_over_unjoined(search: Search, depth: Depth, from: Int, to: Int) {
@@ -755,35 +610,12 @@ proof fn pass_over_unjoined(search: Search, depth: Depth, from: Int, to: Int) {
 
   claim search.is_at(depth, to)
 
-  share_is_a_range(search, depth)
   if search.is_sound() {
     prove every number in from..to {
       ways_with(search.web, search.steps, search.start(depth), number) == 0
     } by {
       useful_is_in_lists(search, depth, Species(number))
     }
-
-    matches.pass_over(search.web, search.steps, search.start(depth), from, to)
-  }
-}
-
-proof fn still_joining(
-  before: Search,
-  after: Search,
-  depth: Depth,
-  species: Species,
-  is_sieved: Bool,
-) {
-  require 1 <= depth < before.steps.size,
-    before.is_ready(depth),
-    before.is_joining(depth, species, is_sieved)
-  require after.is_inside(depth), after.keeps_iterators(before, depth)
-  claim after.is_ready(depth) and after.is_joining(depth, species + 1, is_sieved)
-
-  prove identical(after.cursors[depth], before.cursors[depth])
-    and identical(after.sieves[depth], before.sieves[depth])
-  prove every key: Species {
-    after.is_candidate(depth, key) == before.is_candidate(depth, key)
   }
 }
 
@@ -806,20 +638,6 @@ proof fn candidates_fit(search: Search, depth: Depth) {
         and differs(step, search.bound, species))
   } by {
     matches.fits_by_parts(web, search.steps, start, species)
-    prove every source in step.sources {
-      list_of(web, search.species_with, source, start).has(species)
-        == matches.has_link(web, source, start, species)
-    }
-
-    unfold in_lists(web, search.species_with, step, start, species)
-  }
-
-  matches.are_species(web, search.steps, start)
-  step_is_well_formed(search.steps, depth)
-  prove step.min_degrees.is_empty() and step.is_well_formed(plan.bounds_of(search.steps), depth)
-  prove every source in step.sources { source is :neighbors(_, _) | :cannibals } by {
-    unfold step.is_well_formed(plan.bounds_of(search.steps), depth)
-    unfold has_only_lists(step)
   }
 }
 
@@ -841,17 +659,8 @@ proof fn one_list_counts(search: Search, depth: Depth, keys: [Species]) {
     == keys.size - step.distinct_from.count(earlier => keys.has(bound.get(earlier) else 0))
 
   candidates_fit(search, depth)
-  step_is_well_formed(search.steps, depth)
-  matches.species_differ(search.web, search.steps, start)
-  prove step.distinct_from.all_distinct(earlier => earlier) by {
-    prove step.is_well_formed(plan.bounds_of(search.steps), depth)
-    unfold step.is_well_formed(plan.bounds_of(search.steps), depth)
-  }
 
   taken = step.distinct_from.map(earlier => bound.get(earlier) else 0)
-  prove every at, earlier in step.distinct_from { taken[at] == start[earlier] }
-  prove taken.all_distinct(key => key)
-  prove every species: Species { differs(step, bound, species) == not taken.has(species) }
   matches.fitting_in_list(search.web, step, start, keys, taken)
 }
 
@@ -884,9 +693,6 @@ proof fn list_begins(
 ) {
   require has_useful(keys, web, steps, start, low, high)
   claim ways_below(web, steps, start, mark(keys, 0, high)) == ways_below(web, steps, start, low)
-
-  unfold has_useful(keys, web, steps, start, low, high)
-  matches.pass_over(web, steps, start, low, mark(keys, 0, high))
 }
 
 proof fn list_goes_on(
@@ -901,9 +707,6 @@ proof fn list_goes_on(
   require has_useful(keys, web, steps, start, low, high), 0 <= at < keys.size
   claim ways_below(web, steps, start, mark(keys, at + 1, high))
     == ways_below(web, steps, start, keys[at] + 1)
-
-  unfold has_useful(keys, web, steps, start, low, high)
-  matches.pass_over(web, steps, start, keys[at] + 1, mark(keys, at + 1, high))
 }
 
 spec fn lists_fitting(keys: [Species], web: Web, step: Step, start: [Species], limit: Int) -> Bool {
@@ -930,15 +733,6 @@ proof fn seconds_follow(web: Web, steps: [Step], start: [Species], paired: [Spec
   }
 
   claim has_useful(paired[at + 1..], web, steps, start + [paired[at]], 0, web.species_count)
-
-  prove every key: Species {
-    paired[at + 1..].has(key)
-      == (key < web.species_count and fits(web, steps[start.size + 1], start + [paired[at]], key))
-  } by {
-    matches.second_fits(web, steps, start, paired[at], key)
-  }
-
-  fitting_are_useful(web, steps, start + [paired[at]], paired[at + 1..])
 }
 
 proof fn row_has_useful(search: Search, depth: Depth, of: Depth, side: Side, keys: [Species]) {
@@ -960,14 +754,6 @@ proof fn row_has_useful(search: Search, depth: Depth, of: Depth, side: Side, key
 
   claim has_useful(keys, web, search.steps, start, search.low(depth), search.high(depth))
   claim every species in keys { search.is_linked(depth, species) }
-
-  prove every number in search.low(depth)..search.high(depth) {
-    keys.has(Species(number)) or ways_with(web, search.steps, start, number) == 0
-  } by {
-    prove fits(web, step, start, Species(number))
-    unfold fits(web, step, start, Species(number))
-    prove matches.has_link(web, step.sources[0], start, Species(number))
-  }
 }
 
 // The next step joins a row that's already known with one of this step's species.
@@ -1006,9 +792,7 @@ proof fn useful_has_common(search: Search, depth: Depth, side: Side, species: Sp
 
   if search.fixed_row(depth, side) is some(fixed) and ways_with(web, steps, start, species) > 0 {
     (longer, sources) = (start + [species], steps[depth + 1].sources)
-    matches.take_step(web, steps, start, species)
     matches.useful_start_passes(web, steps, longer)
-    matches.pair_has_enough(web, steps[depth + 1], longer, sources[0], sources[sources.size - 1])
     matches.pair_has_enough(web, steps[depth + 1], longer, sources[0], sources[0])
   }
 }
@@ -1028,17 +812,7 @@ proof fn fixed_row_is_short(search: Search, depth: Depth, side: Side, low: Int, 
     } by {
       useful_has_common(search, depth, side, Species(number))
     }
-
-    matches.pass_over(search.web, search.steps, search.start(depth), low, high)
   }
-}
-
-proof fn more_get_through(sieve: Sieve, fixed: [Species], keys: [Species]) {
-  require sieve.lets_all_through(fixed)
-  decreases keys.size
-  claim matches.common_count(fixed, keys) <= keys.count(key => sieve.lets_through(key))
-
-  if keys.size > 0 { more_get_through(sieve, fixed, keys[..keys.size - 1]) }
 }
 
 proof fn sieve_says_no(search: Search, depth: Depth, side: Side, species: Species) {
@@ -1056,8 +830,6 @@ proof fn sieve_says_no(search: Search, depth: Depth, side: Side, species: Specie
 
   if search.is_sound() and search.fixed_row(depth, side) is some(fixed) {
     useful_has_common(search, depth, side, species)
-    prove is_true(sieve, search.web, search.steps[depth + 1])
-    more_get_through(sieve, fixed, search.web.row(species, side))
   }
 }
 
@@ -1127,12 +899,6 @@ proof fn found_all_useful(search: Search, depth: Depth, of: Depth, route: Route)
       or ways_with(web, search.steps, start, number) == 0
   } by {
     matches.useful_species_passes(web, search.steps, start, Species(number))
-    unfold fits(web, step, start, Species(number))
-    prove matches.is_proposed(web, step.sources[0], start, Species(number))
-  }
-
-  prove every key: Species {
-    if search.meetings[depth].has_found(key) { is_linked(web, step, start, key) }
   }
 }
 
@@ -1143,15 +909,7 @@ proof fn meets_next(search: Search, depth: Depth, batch: [Species], from: Int) {
     and search.is_linked(depth, batch[0])
     and search.has_met(depth, batch[1..], batch[0] + 1)
 
-  prove batch.has(batch[0])
-  prove every key: Species { batch[1..].has(key) == (batch.has(key) and key > batch[0]) }
-
   if search.is_sound() {
     matches.pass_over(search.web, search.steps, search.start(depth), from, batch[0])
   }
-}
-
-proof fn still_met(before: Search, after: Search, depth: Depth, batch: [Species], from: Int) {
-  require before.has_met(depth, batch, from), after.keeps_iterators(before, depth), depth >= 1
-  claim after.has_met(depth, batch, from)
 }

@@ -39,8 +39,6 @@ spec fn sorted_colors(colors: [Int]) -> List<Int> {
 proof fn has_source(images: [RoleId], count: Int, image: Int) {
   require is_shuffle(images, count), 0 <= image < count
   claim 0 <= source_of(images, image) < count and images[source_of(images, image)] == image
-
-  prove images.has(image)
 }
 
 spec fn source_of(images: [RoleId], image: Int) -> Int {
@@ -135,30 +133,15 @@ pub proof fn order_is_shuffle(sketch: Sketch, order: [RoleId]) {
   claim sketch.is_order(order) == is_shuffle(order, sketch.roles.size)
 }
 
-proof fn appears_once(roles: [Int], role: Int) {
-  require roles.all_distinct(it => it)
-  decreases roles.size
-  claim roles.count_of(role) == Int(roles.has(role))
-
-  if roles.size > 0 { appears_once(roles[..roles.size - 1], role) }
-}
-
 proof fn same_roles(first: [Int], second: [Int]) {
   require first.all_distinct(it => it), second.all_distinct(it => it)
   require every role in first { second.has(role) }, every role in second { first.has(role) }
   claim is_permutation(first, second)
-
-  prove every role in first + second { first.count_of(role) == second.count_of(role) } by {
-    appears_once(first, role)
-    appears_once(second, role)
-  }
 }
 
 proof fn sort_alike(first: [Int], second: [Int]) {
   require is_permutation(first, second)
   claim sorted_colors(first) == sorted_colors(second)
-
-  prove is_permutation(sorted_colors(first), sorted_colors(second))
 
   permutation_sorted(sorted_colors(first), sorted_colors(second), (a, b) => a < b)
 }
@@ -172,21 +155,12 @@ proof fn neighbors_map(sketch: Sketch, images: [RoleId], id: Int, side: Side) {
     sketch.roles[images[id]].neighbors(side),
   )
 
-  unfold is_symmetry(sketch, images)
   (ours, theirs) = (sketch.roles[id].neighbors(side), sketch.roles[images[id]].neighbors(side))
-  prove ours.all_distinct(it => it) and every other in ours { 0 <= other < images.size }
-  prove theirs.all_distinct(it => it) and every other in theirs { 0 <= other < images.size }
-  prove every other in 0..images.size { ours.has(other) == theirs.has(images[other]) } by {
-    prove sketch.roles[other].prey.has(id) == sketch.roles[images[other]].prey.has(images[id])
-  }
+  prove every other in 0..images.size { ours.has(other) == theirs.has(images[other]) }
 
   mapped = ours.map(other => images.get(other) else 0)
-  prove every at, other in ours { mapped[at] == images[other] }
   prove every image in theirs { mapped.has(image) } by {
     has_source(images, sketch.roles.size, image)
-    source = source_of(images, image)
-    prove images[source] == image and ours.has(source)
-    prove mapped[ours.find_where(other => other == source) else 0] == image
   }
 
   same_roles(mapped, theirs)
@@ -207,7 +181,6 @@ proof fn neighbors_are_alike(
 
   neighbors_map(sketch, images, id, side)
   (ours, theirs) = (sketch.roles[id].neighbors(side), sketch.roles[images[id]].neighbors(side))
-  prove every other in ours { 0 <= other < images.size }
   mapped = ours.map(other => images.get(other) else 0)
   permutation_map(mapped, theirs, other => to.get(other) else 0)
   prove mapped.map(other => to.get(other) else 0) == ours.map(other => from.get(other) else 0)
@@ -268,15 +241,9 @@ proof fn round_keeps_related(sketch: Sketch, images: [RoleId], from: [Int], to: 
   }
 
   (ours, theirs) = (signatures_of(sketch, from), signatures_of(sketch, to))
-  permutation_map(images, range_list(0, images.size), id => signature(sketch, to, id))
   prove images.map(id => signature(sketch, to, id)) == ours
   prove is_permutation(ours, theirs)
-  prove every one in ours { rank_among(ours, one) == rank_among(theirs, one) } by {
-    ranks_ignore_order(ours, theirs, one)
-  }
-
-  unfold after_round(sketch, from)
-  unfold after_round(sketch, to)
+  prove every one in ours { rank_among(ours, one) == rank_among(theirs, one) }
 }
 
 proof fn rounds_keep_related(
@@ -312,7 +279,6 @@ proof fn pinning_keeps_related(
   require is_symmetry(sketch, images), relates(images, from, to), 0 <= role < images.size
   claim relates(images, after_pinning(sketch, from, role), after_pinning(sketch, to, images[role]))
 
-  images_are_all(sketch, images)
   count = sketch.roles.size
   rounds_keep_related(
     sketch,
@@ -332,7 +298,6 @@ proof fn keeps_colors(sketch: Sketch, order: [RoleId], images: [RoleId], positio
   claim relates(images, coloring_at(sketch, order, position), coloring_at(sketch, order, position))
 
   if position == 0 {
-    unfold is_symmetry(sketch, images)
     first = sketch.roles.map(role => Int(role.is_cannibal))
     rounds_keep_related(sketch, images, first, first, sketch.roles.size + 1)
   } else {
@@ -366,11 +331,8 @@ proof fn only_way(sketch: Sketch, images: [RoleId], paired: [RoleId], from: [Int
   require to.size == from.size, from.all_distinct(color => color)
   claim images == paired
 
-  images_are_all(sketch, images)
   prove every role in 0..images.size { images[role] == paired[role] } by {
     has_source(images, sketch.roles.size, paired[role])
-    source = source_of(images, paired[role])
-    prove images[source] == paired[role] and from[source] == from[role]
   }
 }
 
@@ -388,7 +350,6 @@ proof fn has_no_more_prey(sketch: Sketch, images: [RoleId], id: Int, eaten: Int)
   claim sketch.roles[images[id]].prey.has(images[eaten]) == sketch.roles[id].prey.has(eaten)
 
   ours = sketch.roles[id].prey
-  prove ours.all_distinct(it => it) and every prey in ours { 0 <= prey < images.size }
   pigeonhole(ours, prey => images.get(prey) else 0, sketch.roles[images[id]].prey)
 }
 
@@ -403,11 +364,6 @@ proof fn prey_decide(sketch: Sketch, images: [RoleId]) {
       has_same_prey(sketch.roles[id], sketch.roles[images[id]], images)
     } by {
       neighbors_map(sketch, images, id, :prey)
-      permutation_size(
-        sketch.roles[id].prey.map(other => images.get(other) else 0),
-        sketch.roles[images[id]].prey,
-      )
-      unfold is_symmetry(sketch, images)
     }
   }
 

@@ -14,17 +14,11 @@ pub proof fn fits_by_parts(web: Web, steps: [Step], bound: [Species], species: S
         0 <= earlier < bound.size and bound[earlier] != species
       })
 
-  prove step.is_well_formed(plan.bounds_of(steps), bound.size)
-  unfold step.is_well_formed(plan.bounds_of(steps), bound.size)
-  unfold fits(web, step, bound, species)
   if species >= lowest_for(step, bound)
       and (every source in step.sources { has_link(web, source, bound, species) })
       and every earlier in step.distinct_from { bound[earlier] != species } {
     prove every earlier in 0..bound.size { bound[earlier] != species } by {
-      if step.is_linked_to(earlier) {
-        prove web.row(bound[earlier], :prey).has(species)
-          or web.row(bound[earlier], :predators).has(species)
-      } else if step.above is some(next)
+      if step.is_linked_to(earlier) {} else if step.above is some(next)
           and next != earlier
           and not step.distinct_from.has(earlier) {
         chain_rises(web, steps, bound, next, earlier)
@@ -39,9 +33,6 @@ proof fn chain_rises(web: Web, steps: [Step], bound: [Species], upper: Int, lowe
   decreases upper
   claim 0 <= lower < upper and bound[lower] < bound[upper]
 
-  prove fits(web, steps[upper], bound[..upper], bound[upper])
-
-  unfold fits(web, steps[upper], bound[..upper], bound[upper])
   if steps[upper].above is some(next) and next != lower {
     chain_rises(web, steps, bound, next, lower)
   }
@@ -54,13 +45,6 @@ pub proof fn pass_over(web: Web, steps: [Step], bound: [Species], low: Int, high
   claim ways_below(web, steps, bound, high) == ways_below(web, steps, bound, low)
 
   if low < high { pass_over(web, steps, bound, low, high - 1) }
-}
-
-pub proof fn all_ways(web: Web, steps: [Step], bound: [Species], limit: Int) {
-  require bound.size < steps.size, limit >= web.species_count
-  claim ways_below(web, steps, bound, limit) == ways(web, steps, bound)
-
-  pass_over(web, steps, bound, web.species_count, limit)
 }
 
 // Returns a species below the limit that leads to a match, if there is one.
@@ -87,14 +71,17 @@ proof fn has_passed(web: Web, steps: [Step], bound: [Species], depth: Int) {
 
   if bound.size < steps.size {
     number = useful_below(web, steps, bound, web.species_count)
-    prove ways_with(web, steps, bound, number) > 0
+
+    // That species makes a longer partial match, with the same start.
+    prove ways_with(web, steps, bound, number) > 0 and 0 <= number < web.species_count
     longer = bound + [Species(number)]
-    one_more(web, steps, bound, Species(number))
+
+    // It fits, and leads somewhere too.
+    take_step(web, steps, bound, Species(number))
     has_passed(web, steps, longer, depth)
+
+    // The step in question is in both.
     prove longer[..depth] == bound[..depth]
-  } else {
-    prove is_match(web, steps, bound)
-    unfold shortcuts_are_safe(web, steps)
   }
 }
 
@@ -107,9 +94,7 @@ pub proof fn useful_species_passes(web: Web, steps: [Step], bound: [Species], sp
   }
 
   if shortcuts_are_safe(web, steps) and ways_with(web, steps, bound, species) > 0 {
-    one_more(web, steps, bound, species)
     has_passed(web, steps, bound + [species], bound.size)
-    prove (bound + [species])[..bound.size] == bound
   }
 }
 
@@ -121,7 +106,6 @@ pub proof fn useful_start_passes(web: Web, steps: [Step], bound: [Species]) {
 
   if ways(web, steps, bound) > 0 {
     number = useful_below(web, steps, bound, web.species_count)
-    prove ways_with(web, steps, bound, number) > 0
     useful_species_passes(web, steps, bound, Species(number))
   }
 }
@@ -132,35 +116,7 @@ pub proof fn last_step(web: Web, steps: [Step], bound: [Species], limit: Int) {
   decreases limit
   claim ways_below(web, steps, bound, limit) == fitting_below(web, steps[bound.size], bound, limit)
 
-  if limit > 0 {
-    last_step(web, steps, bound, limit - 1)
-    unfold ways_with(web, steps, bound, limit - 1)
-  }
-}
-
-// The second of a last pair takes any of the first's species that's above the one that it took.
-pub proof fn second_fits(
-  web: Web,
-  steps: [Step],
-  bound: [Species],
-  first: Species,
-  second: Species,
-) {
-  require plan.is_well_formed(steps), plan.ends_in_pair(steps), bound.size == steps.size - 2
-  require fits(web, steps[bound.size], bound, first)
-  claim fits(web, steps[bound.size + 1], bound + [first], second)
-    == (second > first and fits(web, steps[bound.size], bound, second))
-
-  prove steps[bound.size].is_well_formed(plan.bounds_of(steps), bound.size)
-
-  unfold steps[bound.size].is_well_formed(plan.bounds_of(steps), bound.size)
-  prove every source in steps[bound.size].sources {
-    has_link(web, source, bound + [first], second) == has_link(web, source, bound, second)
-  }
-
-  unfold fits(web, steps[bound.size + 1], bound + [first], second)
-  unfold fits(web, steps[bound.size], bound, second)
-  unfold fits(web, steps[bound.size], bound, first)
+  if limit > 0 { last_step(web, steps, bound, limit - 1) }
 }
 
 pub proof fn seconds_below(web: Web, steps: [Step], bound: [Species], first: Species, limit: Int) {
@@ -176,11 +132,7 @@ pub proof fn seconds_below(web: Web, steps: [Step], bound: [Species], first: Spe
     }
 
   last_step(web, steps, bound + [first], limit)
-  if limit > 0 {
-    seconds_below(web, steps, bound, first, limit - 1)
-    last_step(web, steps, bound + [first], limit - 1)
-    if limit <= web.species_count { second_fits(web, steps, bound, first, Species(limit - 1)) }
-  }
+  if limit > 0 { seconds_below(web, steps, bound, first, limit - 1) }
 }
 
 proof fn pairs_below(web: Web, steps: [Step], bound: [Species], limit: Int) {
@@ -195,11 +147,8 @@ proof fn pairs_below(web: Web, steps: [Step], bound: [Species], limit: Int) {
   if limit > 0 {
     pairs_below(web, steps, bound, limit - 1)
     first = Species(limit - 1)
-    unfold ways_with(web, steps, bound, limit - 1)
     if fits(web, steps[bound.size], bound, first) {
       seconds_below(web, steps, bound, first, web.species_count)
-      prove ways_with(web, steps, bound, limit - 1) == all - passed
-      prove fitting_below(web, steps[bound.size], bound, limit - 1) == passed - 1
     }
   }
 }
@@ -218,18 +167,7 @@ pub proof fn counted_ways(web: Web, steps: [Step], bound: [Species]) {
     bound.size < steps.size - 1,
   )
 
-  if bound.size == steps.size - 1 {
-    last_step(web, steps, bound, web.species_count)
-  } else {
-    pairs_below(web, steps, bound, web.species_count)
-  }
-}
-
-pub proof fn are_species(web: Web, steps: [Step], bound: [Species]) {
-  require is_partial_match(web, steps, bound)
-  claim every depth in 0..bound.size { bound[depth] < web.species_count } by {
-    prove fits(web, steps[depth], bound[..depth], bound[depth])
-  }
+  if bound.size == steps.size - 1 {} else { pairs_below(web, steps, bound, web.species_count) }
 }
 
 pub proof fn take_step(web: Web, steps: [Step], bound: [Species], species: Species) {
@@ -238,8 +176,6 @@ pub proof fn take_step(web: Web, steps: [Step], bound: [Species], species: Speci
   claim species < web.species_count and is_partial_match(web, steps, bound + [species])
   claim ways_below(web, steps, bound, species + 1)
     == ways_below(web, steps, bound, species) + ways(web, steps, bound + [species])
-
-  one_more(web, steps, bound, species)
 }
 
 pub proof fn ways_rise(web: Web, steps: [Step], bound: [Species], low: Int, high: Int) {
@@ -257,18 +193,12 @@ pub proof fn first_fits(web: Web, steps: [Step], first: Species) {
   claim fits(web, steps[0], [], first)
     == (first < web.species_count
       and (not steps[0].sources.has(:cannibals) or web.cannibals.has(first)))
-
-  one_more(web, steps, [], first)
-  prove steps[0].is_well_formed(plan.bounds_of(steps), 0)
-  unfold steps[0].is_well_formed(plan.bounds_of(steps), 0)
 }
 
 pub proof fn rank_of_longer(web: Web, steps: [Step], bound: [Species], species: Species) {
   claim rank(web, steps, bound + [species])
     == rank(web, steps, bound) + ways_below(web, steps, bound, species)
   claim ways_below(web, steps, bound + [species], 0) == 0
-
-  prove (bound + [species])[..bound.size] == bound
 }
 
 pub proof fn none_fit(web: Web, step: Step, bound: [Species], low: Int, high: Int) {
@@ -286,15 +216,6 @@ pub proof fn none_fit(web: Web, step: Step, bound: [Species], low: Int, high: In
 // How many of some keys are below a limit and among other keys.
 spec fn shared_below(keys: [Species], others: [Species], limit: Int) -> Int {
   keys.count(key => key < limit and others.has(key))
-}
-
-proof fn one_more_shared(keys: [Species], others: [Species], next: Species) {
-  require keys.all_distinct(key => key)
-  decreases keys.size
-  claim shared_below(keys, others, next + 1)
-    == shared_below(keys, others, next) + Int(keys.has(next) and others.has(next))
-
-  if keys.size > 0 { one_more_shared(keys[..keys.size - 1], others, next) }
 }
 
 proof fn fitting_below_in_list(
@@ -318,8 +239,6 @@ proof fn fitting_below_in_list(
 
   if limit > 0 {
     fitting_below_in_list(web, step, bound, keys, taken, limit - 1)
-    one_more_shared(keys, keys, Species(limit - 1))
-    one_more_shared(taken, keys, Species(limit - 1))
   }
 }
 
@@ -343,16 +262,10 @@ pub proof fn fitting_in_list(
 
   fitting_below_in_list(web, step, bound, keys, taken, web.species_count)
   prove shared_below(keys, keys, web.species_count) == keys.size
-  prove shared_below(taken, keys, web.species_count) == taken.count(key => keys.has(key))
 }
 
 pub proof fn no_more_ways(web: Web, steps: [Step], bound: [Species], limit: Int) {
   claim ways_below(web, steps, bound, limit) <= ways(web, steps, bound)
-
-  if bound.size < steps.size {
-    ways_rise(web, steps, bound, limit, max(limit, web.species_count))
-    all_ways(web, steps, bound, max(limit, web.species_count))
-  }
 }
 
 pub proof fn pair_has_enough(
@@ -368,6 +281,4 @@ pub proof fn pair_has_enough(
       and 0 <= other < bound.size
       and common_count(web.row(bound[of], side), web.row(bound[other], its_side)) >= step.min_common
   }
-
-  unfold has_enough_common(web, step, bound)
 }
