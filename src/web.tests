@@ -1,3 +1,4 @@
+import ./generate
 import ./helpers { web_of_links }
 
 // With so few species, generated links are often repeated, mutual or cannibal.
@@ -26,4 +27,26 @@ test "both directions hold just the given links, in order and once each" (pairs:
 test "a web may be empty" {
   web = web_of_links(0, [])
   expect web.link_count() == 0 and web.species_with(:prey).is_empty()
+}
+
+// The proof of a count takes this for granted.
+test "each link of a web with hubs is in both directions' rows, and no other is" (seed: u16) {
+  (species_count, link_count) = each((100, 3000), (20_000, 4000))
+  links = generate.links(species_count, link_count, seed)
+  web = web_of_links(species_count, links + links[..500])
+  expected = Set.of(links.filter(link => link.prey != link.predator))
+  for side in Side.all {
+    var found = List<Link>()
+    for number in 0..species_count {
+      species = Species(number)
+      for other in web.neighbors_of(species, side) {
+        found.push(match side {
+          :prey => Link { prey: other, predator: species }
+          :predators => Link { prey: species, predator: other }
+        })
+      }
+    }
+
+    expect found.size == expected.size and Set.of(found) == expected
+  }
 }
