@@ -104,3 +104,10 @@ test "a reader that goes away ends the tool with 141" with scenarios {
     expect process.wait_for_exit(1m) == 141
   })
 }
+
+test "a comment doesn't hide the lines after a carriage return" with scenarios {
+  with_tool(() => {
+    expect run_command("count - a->b->c", input: "# sea\rkrill -> cod\rcod -> seal\r")
+      == refused(1, "web, line 1: a line has to end with LF or CR LF")
+  })
+}

@@ -9,6 +9,7 @@ test "there are many ways to draw one pattern" {
     "a -> b; c <- b;",
     "# a chain, with a -> c left out\r\n\ta -> b  # first\r\n\r\nb -> c\r\n",
     "a -> b, b -> c, a -> b",
+    "a -> b  # first\rb -> c",
   )
 
   expect Sketch.parse(drawing).roles == Sketch.parse("a -> b, b -> c").roles
