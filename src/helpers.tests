@@ -39,3 +39,15 @@ pub fn web_of(species_count: Int, links: [(Int, Int)]) -> Web {
     predator: Species(to),
   }))
 }
+
+// Each way to end a line that Unicode knows of (UAX 14's mandatory breaks).
+pub const line_endings: List<Text> = [
+  "\n",
+  "\r\n",
+  "\r",
+  "\u{b}",
+  "\u{c}",
+  "\u{85}",
+  "\u{2028}",
+  "\u{2029}",
+]

@@ -1,3 +1,5 @@
+import ./helpers { line_endings }
+
 test "an arrow goes from the prey to its predator" {
   expect Sketch.parse("fish -> seal").roles
     == [Role { name: "fish", predators: [1] }, Role { name: "seal", prey: [0] }]
@@ -39,4 +41,16 @@ test "a damaged sketch is refused, or else every role has an arrow" (position: u
   bytes[Int(position) % bytes.size] = byte
   sketch = Sketch.parse(bytes.utf8_lossy()) catch _ { return }
   expect sketch.roles.all(role => role.is_cannibal or role.prey.size + role.predators.size > 0)
+}
+
+test "however its lines end, a sketch is refused or else has all of its arrows" {
+  (before, after) =
+    (line_endings[each(0..line_endings.size)], line_endings[each(0..line_endings.size)])
+  middle = each("", "#", " # note ", "a -> b", "a -> b # note")
+  sketch = Sketch.parse("a -> b{before}{middle}{after}b -> c{after}") catch _ {
+    expect not (before.ends_with("\n") and after.ends_with("\n"))
+    return
+  }
+
+  expect sketch.roles == Sketch.parse("a -> b -> c").roles
 }

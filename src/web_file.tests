@@ -1,3 +1,4 @@
+import ./helpers { line_endings }
 import ./plain_file { contents_of }
 
 fn load(text: [u8]) -> NamedWeb {
@@ -41,6 +42,18 @@ test "a bad line is refused, with its number" {
   }
 
   expect load([0xff, '-', '>', 'b']) fails BadLine { number: 1, problem: :not_utf8 }
+}
+
+test "however its lines end, a web is refused or else has all of its links" {
+  (before, after) =
+    (line_endings[each(0..line_endings.size)], line_endings[each(0..line_endings.size)])
+  middle = each("", "#", " # note ", "a -> b")
+  links = links_in("a -> b{before}{middle}{after}b -> c{after}") catch _ {
+    expect not (before.ends_with("\n") and after.ends_with("\n"))
+    return
+  }
+
+  expect links == ["a>b", "b>c"]
 }
 
 type Number = Int where 0 <= it < 20
