@@ -1,4 +1,5 @@
 // Reads a web's text in the plainest way: a line at a time, with the built-in Map for the names.
+import ./helpers { line_endings }
 import ./web_file { BadLine, NamedWeb, Problem }
 
 // The names in the order of their first mention, and the links in order, once each.
@@ -30,7 +31,11 @@ pub fn load(text: [u8]) -> Contents {
 
 fn link_in(line: [u8]) -> (Text, Text)? {
   text = line.trim()
-  if text.is_empty() or text.starts_with("#") { return none }
+  if text.is_empty() or text.starts_with("#") {
+    if line_endings.any(ending => text.contains(ending)) { fail Problem.line_ending }
+    return none
+  }
+
   (before, some(after)) = text.cut_bytes("->") else fail Problem.no_arrow
   (checked(before.trim()), checked(after.trim()))
 }

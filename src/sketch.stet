@@ -1,6 +1,7 @@
 // A feeding pattern, and the parser for its text, such as `fish -> seal -> orca, fish -> orca`.
 import scan
 import unicode
+import ./characters
 import ./web { Side }
 
 // A role's position in its sketch.
@@ -96,7 +97,7 @@ pub fn Sketch.parse(text: Str) -> Sketch {
     scanner.skip_while(separators)
     if scanner.is_at_end() { break }
     if scanner.eat("#") {
-      _ = scanner.eat_until('\n')
+      _ = scanner.eat_chars_while(c => not characters.is_line_break(c))
     } else {
       read_chain(edit roles, edit scanner)
     }

@@ -5,6 +5,7 @@
 import masks
 import parallel
 import ./batch { Batch, entry_of }
+import ./characters
 import ./names { Mention, NameList, NameTable, Strangers }
 import ./web { Species, Web }
 
@@ -20,6 +21,7 @@ pub table Problem | message: Literal {
   stray_hash      | "a comment needs a line of its own, and a name can't contain #"
   not_utf8        | "a name isn't UTF-8"
   control         | "a name can't contain a tab or another control character"
+  line_ending     | "a line has to end with LF or CR LF"
 }
 
 pub data BadLine { number: Int, problem: Problem }
@@ -186,6 +188,7 @@ fn any_line(text: [u8], start: Int) -> Line {
   end = start + text[start..].find_or_end('\n')
   (first, last) = trimmed(text, start, end)
   if first == last or text[first] == '#' {
+    check_comment(text[first..last])
     return Line { prey_start: 0, prey_end: 0, predator_start: 0, predator_end: 0, next: end + 1 }
   }
 
@@ -200,6 +203,14 @@ fn any_line(text: [u8], start: Int) -> Line {
 fn trimmed(text: [u8], start: Int, end: Int) -> (Int, Int) {
   rest = text[start..end].trim_start()
   (end - rest.size, end - rest.size + rest.trim_end().size)
+}
+
+// With another kind of line ending, the links after a comment would be skipped as part of it.
+fn check_comment(comment: [u8]) {
+  text = comment.utf8_lossy()
+  for c in text.chars {
+    if characters.is_line_break(c) { fail Problem.line_ending }
+  }
 }
 
 // Refuses what's probably a mistake, such as the rest of a <-> or a -->, or a column of weights.
