@@ -111,3 +111,14 @@ test "a comment doesn't hide the lines after a carriage return" with scenarios {
       == refused(1, "web, line 1: a line has to end with LF or CR LF")
   })
 }
+
+test "a character that can't be seen doesn't make a second cod" with scenarios {
+  // Two files with byte-order marks were joined, or a name was pasted with a no-break space.
+  web = each("\u{feff}krill -> cod\n\u{feff}cod -> seal\n", "krill -> cod\ncod\u{a0} -> seal\n")
+  with_tool(() => {
+    expect run_command("count - a->b->c", input: web) == refused(
+      1,
+      "web, line 2: a name begins or ends with an invisible character, like a no-break space",
+    )
+  })
+}
