@@ -1,3 +1,4 @@
+import unicode
 import ./helpers { line_endings }
 import ./plain_file { contents_of }
 
@@ -54,6 +55,28 @@ test "however its lines end, a web is refused or else has all of its links" {
   }
 
   expect links == ["a>b", "b>c"]
+}
+
+test "nothing invisible beside a name makes it another species" {
+  ranges = unicode.property_ranges(each("White_Space", "Default_Ignorable_Code_Point"))
+    else panic("Unicode has both")
+  for range in ranges.chunks(2) {
+    for code in range[0]..=range[1] {
+      c = Char.of(u32(code)) else panic("no surrogate has either property")
+      for name in ["{c}cod", "cod {c}", "cod{c}"] {
+        // A joiner or a variation selector is part of the letter before it, and may change its
+        // shape.
+        if unicode.grapheme_count(name) == 3 { continue }
+        loaded = load("cod -> {name}") catch _ { continue }
+        expect loaded.web.species_count == 1
+      }
+    }
+  }
+}
+
+test "a name may have such a character inside it, or as part of its last letter" {
+  name = each("Gadus\u{a0}morhua", "🐿\u{fe0f}", "മീന്\u{200d}")
+  expect links_in("{name} -> {name}") == ["{name}>{name}"]
 }
 
 type Number = Int where 0 <= it < 20
