@@ -30,6 +30,8 @@
 
 ## Other rules
 - Names are compared byte for byte once the blanks around them are gone, so `Cod` isn't `cod`.
+- A name that begins or ends with something else that can't be seen, such as a no-break space, is
+  refused. So is a byte-order mark at the start of any line but the first.
 - A link that's repeated in a web counts once, and so does an arrow that's repeated in a sketch.
 - A link from a species to itself only matches an arrow from a role to itself.
 - A sketch may be in unconnected pieces, but every role needs an arrow.

@@ -1,4 +1,18 @@
 // Characters that would make a text mean something other than what an editor shows.
+import unicode
 
 // Returns whether an editor may start a new line after it.
 pub fn is_line_break(c: Char) -> Bool { c is '\n'..='\r' | '\u{85}' | '\u{2028}' | '\u{2029}' }
+
+// Returns whether a name begins or ends with something that leaves no mark. A joiner or a variation
+// selector at the end doesn't count, as it belongs to the letter before it.
+pub fn has_invisible_end(name: Str) -> Bool {
+  require not name.is_empty()
+
+  is_invisible_at(name, 0) or is_invisible_at(name, unicode.grapheme_start(name, name.size - 1))
+}
+
+fn is_invisible_at(text: Str, at: Size) -> Bool {
+  (c, _) = text.bytes.decode_char(at) else panic("a character begins there")
+  c.is_space() or unicode.is_default_ignorable(c)
+}

@@ -1,4 +1,5 @@
 // Reads a web's text in the plainest way: a line at a time, with the built-in Map for the names.
+import unicode
 import ./helpers { line_endings }
 import ./web_file { BadLine, NamedWeb, Problem }
 
@@ -46,5 +47,10 @@ fn checked(name: [u8]) -> Text {
   if name.has('#') { fail Problem.stray_hash }
   text = name.utf8() else fail Problem.not_utf8
   if text.char_list().any(c => c.is_unsafe_to_print()) { fail Problem.control }
+  letters = unicode.graphemes(text).map(letter => letter.char_list()[0])
+  for c in [letters[0], letters[letters.size - 1]] {
+    if c.is_space() or unicode.is_default_ignorable(c) { fail Problem.invisible }
+  }
+
   text
 }

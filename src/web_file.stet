@@ -21,6 +21,7 @@ pub table Problem | message: Literal {
   stray_hash      | "a comment needs a line of its own, and a name can't contain #"
   not_utf8        | "a name isn't UTF-8"
   control         | "a name can't contain a tab or another control character"
+  invisible       | "a name begins or ends with an invisible character, like a no-break space"
   line_ending     | "a line has to end with LF or CR LF"
 }
 
@@ -227,4 +228,6 @@ fn check_name(name: [u8]) {
   for c in text.chars {
     if c.is_unsafe_to_print() { fail Problem.control }
   }
+
+  if characters.has_invisible_end(text) { fail Problem.invisible }
 }
