@@ -8,7 +8,8 @@ import os
 import subprocess
 import time
 
-# Each run finds at least 12 million matches, so keeping even 4 bytes of each would take 48 MB.
+# Each run with short names finds at least 12 million matches, so keeping even 4 bytes of each would
+# take 48 MB.
 ALLOWED_MB = 24
 
 # Each thread may have some lines waiting, so their number mustn't depend on the machine.
@@ -61,3 +62,7 @@ for pause in [0, 3]:
     expect_flat("list", "sparse", "a -> b -> c -> d", 20_000 * 9**3, pause=pause)
     order = ["--order", "soil,plant,a,b"]
     expect_flat("list", "hub", "soil -> plant, a <- plant -> b", math.comb(5000, 2), order, pause)
+
+# Long names, such as lineages or DNA barcodes, mustn't make the waiting lines take more.
+write_web("barcodes", [("ACGT" * 250, "ACGT" * 250 + str(grazer)) for grazer in range(2000)])
+expect_flat("list", "barcodes", "a <- plant -> b", math.comb(2000, 2))
