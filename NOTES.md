@@ -25,7 +25,7 @@
 5. A web or a sketch that can't be understood is refused, with the place of the mistake. It's never
    counted as something else.
 6. The search stores no partial matches, so its memory doesn't grow with the number that it finds. A
-   list holds only a bounded number of lines while they wait their turn.
+   list holds only a bounded number of bytes while its lines wait their turn, however long the names.
 7. Triangles in a sparse web of a few million links take seconds.
 
 ## Other rules

@@ -8,9 +8,13 @@ import ./search { Searcher }
 import ./web { Species }
 import ./web_file { NamedWeb }
 
+// Lines are made at most this many bytes at a time, for each name that may wait.
+const bytes_per_name = 16
+
 // A part's lines wait in memory until its turn comes. If it has too many for that, it's searched
 // again in its turn, and written as it goes. So memory doesn't grow with the number of lines.
-type Outcome = lines(List<u8>) | too_many(Part)
+// If their names are too long, they wait as numbers.
+type Outcome = lines(List<u8>) | too_long(List<Species>) | too_many(Part)
 
 type TooMany {}
 
@@ -23,14 +27,16 @@ pub fn write_lines<E: Copy>(
 ) {
   searcher = Searcher.new(loaded.web, plan)
   depths = plan.depths_of_roles()
+  most_bytes = bytes_per_name * most_waiting
   _ = cores.fold(
     searcher.parts(),
     :in_order,
     0,
-    part => try_part(searcher, part, depths, loaded.names, most_waiting),
+    part => try_part(searcher, part, depths, loaded.names, most_waiting, most_bytes),
     (edit _, take outcome) => match outcome {
       :lines(bytes) => if not bytes.is_empty() { write(bytes) }
-      :too_many(part) => stream_part(searcher, part, depths, loaded.names, write)
+      :too_long(found) => write_table(found, depths.size, loaded.names, most_bytes, write)
+      :too_many(part) => stream_part(searcher, part, depths, loaded.names, most_bytes, write)
     },
   )
 }
@@ -44,6 +50,7 @@ fn try_part(
   depths: [Depth],
   names: NameList,
   most_waiting: Int,
+  most_bytes: Int,
 ) -> Outcome {
   var found = List<Species>()
   searcher.each_match(part, bound => {
@@ -53,7 +60,8 @@ fn try_part(
     return :too_many(part)
   }
 
-  :lines(names.table_of(found, depths.size))
+  lines = names.table_of(found, depths.size, most_bytes) else return :too_long(found)
+  :lines(lines)
 }
 
 fn stream_part<E>(
@@ -61,16 +69,31 @@ fn stream_part<E>(
   part: Part,
   depths: [Depth],
   names: NameList,
+  most_bytes: Int,
   write: fn([u8]) fails E,
 ) {
   var found = List<Species>()
   searcher.each_match(part, bound => {
     for depth in depths { found.push(bound[depth]) }
     if found.size >= 8192 {
-      write(names.table_of(found, depths.size))
+      write_table(found, depths.size, names, most_bytes, write)
       found.clear()
     }
   })
 
-  write(names.table_of(found, depths.size))
+  write_table(found, depths.size, names, most_bytes, write)
+}
+
+// Writes the lines in pieces that each have at most `most_bytes`, or else just one line.
+fn write_table<E>(
+  found: [Species],
+  columns: Int,
+  names: NameList,
+  most_bytes: Int,
+  write: fn([u8]) fails E,
+) {
+  if names.table_of(found, columns, most_bytes) is some(lines) { return write(lines) }
+  half = found.size / columns / 2 * columns
+  write_table(found[..half], columns, names, most_bytes, write)
+  write_table(found[half..], columns, names, most_bytes, write)
 }

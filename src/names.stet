@@ -36,14 +36,20 @@ fn NameList.append(edit self, more: NameList) {
   @starts.append(more.starts, start)
 }
 
-// Returns the species' names in lines of so many columns, with tabs between those.
-pub fn NameList.table_of(self, species: [Species], columns: Int) -> List<u8> {
+// Returns the species' names in lines of so many columns, with tabs between those. Returns none if
+// there are several lines, and they'd take more than `most_bytes`.
+pub fn NameList.table_of(self, species: [Species], columns: Int, most_bytes: Int) -> List<u8>? {
+  claim if result is some(table) { table.size <= most_bytes or species.size <= columns }
+  claim if species.size <= columns { result is not none }
+
   var size = 0
   for at, number in species {
     if species.get(at + 16) is some(later) { @starts.prefetch(later) }
     (start, end) = @starts.span(number)
     size += end - start
   }
+
+  if size > most_bytes and species.size > columns { return none }
 
   // A name is copied as 32 bytes if it fits, so the last needs room to spare.
   var lines = List.filled(size + 32, u8(0)), filled = 0, column = 0
