@@ -55,6 +55,13 @@ motifs generate --species 1000000 --links 5000000 > huge
 [ "$(cksum < huge)" = '331786147 90975954' ] || { echo "the default seed's web has changed"; exit 1; }
 expect_count 621061 huge 'prey -> small -> big, prey -> big'
 
+# That web gets a plant that 100,000 species eat, and a hunter that eats as many. Two triangles that
+# share a side are still tight, but a plan that paired the plant's grazers would take hours.
+awk 'BEGIN { for (i = 0; i < 100000; i++) printf "plant -> s%d\ns%d -> hunter\n", 10 * i, 7 * i }' |
+  cat huge - > two_hubs
+two_triangles="$diamond, a -> d"
+expect_count "$(motifs count two_hubs "$two_triangles" --order a,d,b,c)" two_hubs "$two_triangles"
+
 # On a generated web, the list, another order and a single thread all agree with the count.
 motifs generate --species 600000 --links 3000000 > made
 motifs list made "$triangle" > listed
