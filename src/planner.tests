@@ -1,5 +1,6 @@
 import ./generate
 import ./helpers { drawing, web_of, web_of_links }
+import ./plan { Plan }
 
 fn order_for(web: Web, text: Str) -> Text {
   sketch = Sketch.parse(text)
@@ -45,4 +46,25 @@ test "it binds both ends of a diamond first, in a sparse web and a dense one" {
   (species_count, link_count) = each((2000, 10_000), (100, 3000))
   web = web_of_links(species_count, generate.links(species_count, link_count, 1))
   expect order_for(web, "a -> b -> d, a -> c -> d") is "adbc" | "dabc"
+}
+
+test "around hubs, a pattern of triangles never gets an order that pairs a hub's neighbors" {
+  size = 2000
+  ring = List.filled_by(size, at => (2 + at, 2 + (at + 1) % size))
+  (from_hub, to_hub) = (List.filled_by(size, at => (0, 2 + at)), each(0, 1))
+  web = web_of(size + 2, ring + from_hub + List.filled_by(size, at => (2 + at, to_hub)))
+
+  // Two triangles that share a side, or four roles that are all linked, with arrows in any
+  // direction.
+  sides = [(0, 1), (0, 2), (1, 2), (0, 3), (1, 3), (2, 3)]
+  side_count = each(5, 6)
+  for flips in 0..1 << side_count {
+    sketch = Sketch.parse(drawing(List.filled_by(side_count, at => {
+      if (flips >> at) & 1 == 1 { (sides[at].1, sides[at].0) } else { sides[at] }
+    })))
+
+    // A later step with just one row would try all of it, for each key of an earlier step's row.
+    steps = Plan.new(sketch, best_order(web, sketch)).steps
+    for step in steps[2..] { expect step.sources is not [:neighbors(_, _)] }
+  }
 }
