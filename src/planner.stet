@@ -76,19 +76,25 @@ fn loops_of(sketch: Sketch) -> List<Loop> {
 
 // Returns whether a plan would now look for its far end among the species that are met twice.
 fn Loop.is_ready(self, sketch: Sketch, is_bound: [Bool]) -> Bool {
-  is_bound[@from] and not is_bound[@to] and not has_bound_neighbor(sketch.roles[@to], is_bound)
+  is_bound[@from] and not is_bound[@to] and count_bound_neighbors(sketch.roles[@to], is_bound) == 0
 }
 
-fn has_bound_neighbor(role: Role, is_bound: [Bool]) -> Bool {
-  role.prey.any(other => is_bound[other]) or role.predators.any(other => is_bound[other])
+fn count_bound_neighbors(role: Role, is_bound: [Bool]) -> Int {
+  role.prey.count(other => is_bound[other])
+    + role.predators.count(other => is_bound[other] and not role.prey.has(other))
 }
 
-// Returns the unbound roles that have an arrow to a bound one, or if there is none, all of them.
-// Any other would pair each partial match with each of its candidates.
+// Returns the unbound roles that are linked to two or more bound ones, or failing that to one, or
+// else all of them. Any other would pair each partial match with each of its candidates. The
+// estimates can't be left to decide that, as they give two hubs thousands of links to one another.
 fn next_roles(sketch: Sketch, is_bound: [Bool]) -> List<RoleId> {
   unbound = List.filled_by(is_bound.size, id => id).filter(id => not is_bound[id])
-  linked = unbound.filter(id => has_bound_neighbor(sketch.roles[id], is_bound))
-  if linked.is_empty() { unbound } else { linked }
+  for fewest in [2, 1] {
+    linked = unbound.filter(id => count_bound_neighbors(sketch.roles[id], is_bound) >= fewest)
+    if not linked.is_empty() { return linked }
+  }
+
+  unbound
 }
 
 fn Draft.extended(self, roles: [RoleId], growth: Growth) -> Draft {
