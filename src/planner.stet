@@ -5,7 +5,7 @@
 // A large sketch has too many sets, and then only the most promising are kept.
 import ./estimate { Estimator, Growth, log_add }
 import ./sketch { Role, RoleId, Sketch }
-import ./web { Web }
+import ./web { Side, Web }
 
 // Planning takes time in proportion to this. It's enough to keep every set of up to 12 roles.
 const effort = 140_000
@@ -35,6 +35,13 @@ pub fn best_order(web: Web, sketch: Sketch) -> List<RoleId> {
       for role in next_roles(sketch, draft.is_bound) {
         growth = estimator.growth(draft.is_bound, role, newest: draft.order.last())
         keep_if_cheapest(edit by_size[size], draft.extended([role], growth))
+
+        // The last two roles take just one join, if they choose from the same species.
+        if size + 1 == role_count and unbound_twin(sketch, draft.is_bound, role) is some(twin) {
+          log_matches = estimator.log_matches_of(draft.is_bound, [role, twin])
+          both = draft.extended([role, twin], Growth { ..growth, log_matches })
+          keep_if_cheapest(edit by_size[role_count], both)
+        }
       }
 
       for Loop { to, first, second, .. } in loops.filter(
@@ -58,6 +65,19 @@ fn keep_if_cheapest(edit cheapest: Cheapest, take draft: Draft) {
   key = (draft.is_bound, if draft.order.size == 2 { some(draft.order[0]) } else { none })
   if cheapest.get(key) is some(rival) and rival.log_seeks <= draft.log_seeks { return }
   cheapest[key] = draft
+}
+
+// Returns another unbound role that has the same arrows as this one.
+fn unbound_twin(sketch: Sketch, is_bound: [Bool], id: RoleId) -> RoleId? {
+  role = sketch.roles[id]
+  for other_id, other in sketch.roles {
+    if other_id == id or is_bound[other_id] or other.is_cannibal != role.is_cannibal { continue }
+    if Side.all.all(side => other.neighbors(side).sorted() == role.neighbors(side).sorted()) {
+      return other_id
+    }
+  }
+
+  none
 }
 
 fn loops_of(sketch: Sketch) -> List<Loop> {

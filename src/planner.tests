@@ -68,3 +68,10 @@ test "around hubs, a pattern of triangles never gets an order that pairs a hub's
     for step in steps[2..] { expect step.sources is not [:neighbors(_, _)] }
   }
 }
+
+test "two roles with the same arrows come last, where their pairs needn't be tried" {
+  // Each of 2,000 grazers eats one plant, and one hunter eats them all, and the plant too.
+  links = List.filled_by(2000, at => (0, 2 + at)) + List.filled_by(2000, at => (2 + at, 1))
+  expect order_for(web_of(2002, links + [(0, 1)]), "a -> b -> d, a -> c -> d, a -> d") is "adbc"
+    | "dabc"
+}
