@@ -15,7 +15,12 @@
   join at all, but that wouldn't be leapfrog triejoin.
 - **Is it still a leapfrog in rows of bits?** A count in a dense web follows the same plan, one species
   at a time, but its iterators move together through rows of bits, and don't seek. Those rows are a
-  second index, of up to about four times the size of the lists.
+  second index, of up to about four times the size of the lists. Seeking in lists there too would take
+  about 4 times as long for triangles in README.md's dense web, and 15 times for diamonds.
+- **Should a name that looks like a slip be refused?** Here it may have commas, semicolons and
+  numbers, as in `Gadus morhua L., 1758`. So `krill -> cod, seal`, `krill -> cod;` and
+  `krill -> cod 0.5` each name one predator that isn't `cod`, with no warning. Likewise `ä` as one
+  character isn't `a` with a combining mark.
 
 ## Rules that must always hold
 1. My count is the one that trying every combination of species would give.
@@ -35,6 +40,9 @@
 - A link that's repeated in a web counts once, and so does an arrow that's repeated in a sketch.
 - A link from a species to itself only matches an arrow from a role to itself.
 - A sketch may be in unconnected pieces, but every role needs an arrow.
+- A role's name can't have a combining mark, so most Hindi or Thai words are refused there.
+- Finding the symmetries can take minutes or more for a sketch of over 20 roles, if it has many
+  exchangeable roles, and also parts that look alike but differ. `explain` waits for that too.
 - The order of the roles can change the order of a list's lines, and which of two exchangeable roles
   a species is shown in. The occurrences are the same. The number of threads changes neither.
 - A web in a pipe is read in growing rounds, so a bad line far into it is refused only once its round
