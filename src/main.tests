@@ -1,5 +1,5 @@
 // These tests run the real main on a simulated machine.
-import server/scenarios { CommandResult, run_command, start_command }
+import server/scenarios { CommandResult, run_command, start_command, write_file }
 
 const sea = """
   krill -> Arctic cod
@@ -120,5 +120,27 @@ test "a character that can't be seen doesn't make a second cod" with scenarios {
       1,
       "web, line 2: a name begins or ends with an invisible character, like a no-break space",
     )
+  })
+}
+
+test "a stray comma or semicolon doesn't make a second cod" with scenarios {
+  message = "a name can't begin or end with a comma or a semicolon"
+  with_tool(() => {
+    web = "krill -> cod;\nkrill -> seal;\ncod -> seal;\n"
+    expect run_command("count - a->b->c,a->c", input: web) == refused(1, "web, line 1: {message}")
+
+    write_file("stray", "# krill, cod, seal;\nkrill -> cod\n , krill -> seal\ncod -> seal, \n")
+    expect run_command("list stray a->b->c,a->c") == refused(1, "web, line 3: {message}")
+  })
+}
+
+test "a name may have commas, semicolons and numbers inside it" with scenarios {
+  (worm, cod, seal) = ("Nematode sp. 2", "Gadus morhua L., 1758", "Phocidae;Pusa")
+  web = "{worm} -> {cod}\n{worm} -> {seal}\n{cod} -> {seal}\n"
+  with_tool(() => {
+    expect run_command("list - a->b->c,a->c", input: web)
+      == printed("a\tb\tc\n{worm}\t{cod}\t{seal}\n")
+    expect run_command("list - a->b", input: "krill -> cod, seal\nkrill -> cod 0.5\n")
+      == printed("a\tb\nkrill\tcod, seal\nkrill\tcod 0.5\n")
   })
 }
