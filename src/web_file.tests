@@ -146,6 +146,28 @@ test "names of any size, with one byte damaged or none, are read the plain way" 
   expect_read_the_plain_way(bytes)
 }
 
+test "a comma or a semicolon is refused at either end of a name, and kept inside it" (
+  size: NameSize,
+  position: u8,
+) {
+  (letter, mark) = (each("n", "ä"), each(",", ";"))
+  before = each(0, size, Int(position) % size)
+  name = letter.repeat(before) + mark + letter.repeat(size - before)
+  for (prey, predator) in [(name[..], "cod"), ("cod", name[..])] {
+    for line in ["{prey} -> {predator}", "{prey}->{predator}\r", " {prey}\t->  {predator} "] {
+      // A line is read in another way near the end of a text.
+      for rest in ["", "\n" + "#".repeat(140)] {
+        text = "# krill, cod;\n{line}{rest}"
+        if 0 < before < size {
+          expect links_in(text) == ["{prey}>{predator}"]
+        } else {
+          expect links_in(text) fails BadLine { number: 2, .. }
+        }
+      }
+    }
+  }
+}
+
 test "each byte is ordinary or not, as the plain way has it" {
   for byte in 0..256 {
     expect_read_the_plain_way(concat(["a", [u8(byte)], "b -> c"]))
