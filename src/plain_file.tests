@@ -52,5 +52,9 @@ fn checked(name: [u8]) -> Text {
     if c.is_space() or unicode.is_default_ignorable(c) { fail Problem.invisible }
   }
 
+  for mark in [",", ";"] {
+    if text.starts_with(mark) or text.ends_with(mark) { fail Problem.stray_separator }
+  }
+
   text
 }

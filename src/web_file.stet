@@ -14,11 +14,14 @@ const ordinary = ascii_set_where(is_ordinary)
 
 inline fn is_ordinary(c: u8) -> Bool { (c -% ' ' <= '~' - ' ') & (c | 2 != '>') & (c != '#') }
 
+inline fn is_separator(c: u8) -> Bool { c is ',' | ';' }
+
 pub table Problem | message: Literal {
   no_arrow        | "expected a link, such as grass -> rabbit"
   no_name         | "expected a name on each side of the arrow"
   stray_arrow     | "a line has just one plain ->, and a name can't contain < or >, or end with -"
   stray_hash      | "a comment needs a line of its own, and a name can't contain #"
+  stray_separator | "a name can't begin or end with a comma or a semicolon"
   not_utf8        | "a name isn't UTF-8"
   control         | "a name can't contain a tab or another control character"
   invisible       | "a name begins or ends with an invisible character, like a no-break space"
@@ -159,10 +162,10 @@ inline fn usual_line(text: [u8], start: Size) -> Line? {
 
   is_usual = prey_end > 0
     and predator_start < end
-    and window[0] != ' '
-    and window[predator_start] != ' '
-    and window[prey_end - 1] is not ' ' | '-'
-    and window[end - 1] is not ' ' | '-'
+    and can_begin_name(window[0])
+    and can_begin_name(window[predator_start])
+    and can_end_name(window[prey_end - 1])
+    and can_end_name(window[end - 1])
   if not is_usual { return none }
 
   Line {
@@ -173,6 +176,10 @@ inline fn usual_line(text: [u8], start: Size) -> Line? {
     next: start + next,
   }
 }
+
+inline fn can_begin_name(c: u8) -> Bool { c != ' ' and not is_separator(c) }
+
+inline fn can_end_name(c: u8) -> Bool { c != '-' and can_begin_name(c) }
 
 const arrow = "->".bytes.load_le16(0)
 const spaced_arrow = " -> ".bytes.load_le32(0)
@@ -218,8 +225,11 @@ fn check_comment(comment: [u8]) {
 fn check_name(name: [u8]) {
   if name.is_empty() { fail Problem.no_name }
   if name.ends_with("-") { fail Problem.stray_arrow }
-  if name.skip(0, ordinary) == name.size { return }
+  if name.skip(0, ordinary) < name.size { check_unusual_name(name) }
+  if is_separator(name[0]) or is_separator(name[name.size - 1]) { fail Problem.stray_separator }
+}
 
+fn check_unusual_name(name: [u8]) {
   if name.has('<') or name.has('>') { fail Problem.stray_arrow }
 
   // `worm #2` might be a name, or a name and a comment, and a wrong guess would change the counts.
