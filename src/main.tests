@@ -144,3 +144,22 @@ test "a name may have commas, semicolons and numbers inside it" with scenarios {
       == printed("a\tb\nkrill\tcod, seal\nkrill\tcod 0.5\n")
   })
 }
+
+test "roles may be named in Hindi or Thai" with scenarios {
+  web = "krill -> cod\nkrill -> seal\ncod -> seal\n"
+  with_tool(() => {
+    expect run_command("list - 'शिकार -> शिकारी -> ผู้ล่า' --order ผู้ล่า,शिकारी,शिकार", input: web)
+      == printed("शिकार\tशिकारी\tผู้ล่า\nkrill\tcod\tseal\n")
+    expect run_command("count sea शिकार->ผู้ล่า --order शिकार")
+      == refused(1, "--order has to name each role once, as in शिकार,ผู้ล่า")
+  })
+}
+
+test "a name that only looks like another doesn't make a second role" with scenarios {
+  with_tool(() => {
+    expect run_command("count sea 'proie -> pr\u{e9}dateur\npre\u{301}dateur -> sommet'")
+      == refused(1, "sketch, line 2, column 1: this name was typed with other characters earlier")
+    expect run_command("count sea 'a -> b\nb\u{fe0f} -> c'")
+      == refused(1, "sketch, line 2, column 2: a role's name can't have an invisible mark")
+  })
+}
