@@ -1,3 +1,4 @@
+import unicode
 import ./helpers { line_endings }
 
 test "an arrow goes from the prey to its predator" {
@@ -53,4 +54,68 @@ test "however its lines end, a sketch is refused or else has all of its arrows" 
   }
 
   expect sketch.roles == Sketch.parse("a -> b -> c").roles
+}
+
+fn characters_with(property: Str) -> List<Char> {
+  ranges = unicode.property_ranges(property) else panic("Unicode has that property")
+  var found = List<Char>()
+  for range in ranges.chunks(2) {
+    for code in range[0]..=range[1] {
+      found.push(Char.of(u32(code)) else panic("no surrogate has that property"))
+    }
+  }
+
+  found
+}
+
+test "each combining mark may follow a name's first character, unless it can't be seen" {
+  invisible = Set.of(characters_with("Default_Ignorable_Code_Point"))
+  for mark in characters_with("Combining_Mark") {
+    (last, inner) = ("b{mark}", "b{mark}{mark}c")
+    expect refusal("a -> {mark}b") == "1:6 expected a role's name"
+    if invisible.has(mark) {
+      for name in [last, inner] {
+        expect refusal("a -> {name}") == "1:7 a role's name can't have an invisible mark"
+      }
+    } else {
+      sketch = Sketch.parse("b->{last}->{inner}, b->{last}")
+      expect sketch.roles.map(role => role.name) == ["b", last, inner]
+      expect sketch.parse_order("{inner},b,{last}") is some([2, 0, 1])
+    }
+  }
+}
+
+// The spellings in each row are canonically equivalent, and no others are.
+const spellings: List<List<Text>> = [
+  ["e"],
+  ["\u{e9}", "e\u{301}", "e\u{341}"],
+  ["\u{c9}", "E\u{301}"],
+  // The order of two marks matters only if they're on the same side of their letter.
+  ["\u{1ec7}", "e\u{323}\u{302}", "e\u{302}\u{323}", "\u{ea}\u{323}", "\u{1eb9}\u{302}"],
+  ["\u{1ebf}", "e\u{302}\u{301}"],
+  ["\u{e9}\u{302}", "e\u{301}\u{302}"],
+  // Hindi, Thai and Korean.
+  ["\u{95b}", "\u{91c}\u{93c}"],
+  ["\u{e1c}\u{e39}\u{e49}", "\u{e1c}\u{e49}\u{e39}"],
+  ["\u{acf0}", "\u{ace0}\u{11b7}", "\u{1100}\u{1169}\u{11b7}"],
+  // The sign for angstroms is the letter, but a ligature is only like its two letters.
+  ["\u{c5}", "\u{212b}", "A\u{30a}"],
+  ["\u{fb01}"],
+  ["fi"],
+]
+
+test "two spellings are refused if they're equivalent, and are otherwise two roles" {
+  all = spellings.flat_map(row => row)
+  for first in all {
+    for second in all {
+      text = "x{first} -> a\na -> x{second}"
+      if first == second {
+        expect Sketch.parse(text).roles.map(role => role.name) == ["x{first}", "a"]
+      } else if spellings.any(row => row.has(first) and row.has(second)) {
+        expect refusal(text) == "2:6 this name was typed with other characters earlier"
+      } else {
+        expect Sketch.parse(text).roles.map(role => role.name) == ["x{first}", "a", "x{second}"]
+      }
+    }
+  }
 }
