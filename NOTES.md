@@ -26,7 +26,9 @@
 - A link that's repeated in a web counts once, and so does an arrow that's repeated in a sketch.
 - A link from a species to itself only matches an arrow from a role to itself.
 - A sketch may be in unconnected pieces, but every role needs an arrow.
-- A role's name can't have a combining mark, so most Hindi or Thai words are refused there.
+- In a role's name, a mark that can't be seen is one that Unicode calls default-ignorable. Zero-width
+  joiners are refused there too, and the digits are 0 to 9 alone.
+- `--order` has to spell each role with the same characters as the sketch does.
 - Finding the symmetries may take minutes or more for a sketch of over 20 roles, if it has many
   exchangeable roles, and also parts that look alike but differ. `explain` waits for that too. The
   owner accepts this limit.

@@ -4,6 +4,13 @@ import unicode
 // Returns whether an editor may start a new line after it.
 pub fn is_line_break(c: Char) -> Bool { c is '\n'..='\r' | '\u{85}' | '\u{2028}' | '\u{2029}' }
 
+// Returns whether it combines with the character before it, as an accent or a vowel sign does.
+pub fn is_mark(c: Char) -> Bool {
+  unicode.category(c) is :nonspacing_mark | :spacing_mark | :enclosing_mark
+}
+
+pub fn is_visible_mark(c: Char) -> Bool { is_mark(c) and not unicode.is_default_ignorable(c) }
+
 // Returns whether a name begins or ends with something that leaves no mark. A joiner or a variation
 // selector at the end doesn't count, as it belongs to the letter before it.
 pub fn has_invisible_end(name: Str) -> Bool {

@@ -144,14 +144,37 @@ fn read_role(edit roles: List<Role>, edit scanner: scan.Scanner) -> RoleId {
   }
 
   scanner.skip_while(blank)
-  name = scanner.eat_chars_while(c => unicode.is_letter(c) or c.is_digit() or c == '_')
-  if name.is_empty() { fail scanner.error("expected a role's name") }
+  start = scanner.offset()
+  name = read_name(edit scanner)
   scanner.skip_while(blank)
 
   if find_role(roles, name) is some(known) { return known }
+
+  // An é may be one character, or an e and a mark, and nobody could tell two such roles apart.
+  normal = unicode.nfd(name)
+  if roles.any(role => unicode.nfd(role.name) == normal) {
+    fail scanner.error_at(start, "this name was typed with other characters earlier")
+  }
+
   roles.push(Role { name })
   roles.size - 1
 }
+
+fn read_name(edit scanner: scan.Scanner) -> Text {
+  start = scanner.offset()
+  if scanner.eat_chars_while(can_begin_name).is_empty() {
+    fail scanner.error("expected a role's name")
+  }
+
+  _ = scanner.eat_chars_while(c => can_begin_name(c) or characters.is_visible_mark(c))
+  if scanner.peek() is some(next) and characters.is_mark(next) {
+    fail scanner.error("a role's name can't have an invisible mark")
+  }
+
+  scanner.text_since(start)
+}
+
+fn can_begin_name(c: Char) -> Bool { unicode.is_letter(c) or c.is_digit() or c == '_' }
 
 fn read_arrow(edit scanner: scan.Scanner) -> Arrow {
   if scanner.eat("->") { return :right }
