@@ -10,6 +10,7 @@
 6. The search stores no partial matches, so its memory doesn't grow with the number that it finds. A
    list holds only a bounded number of bytes while its lines wait their turn, however long the names.
 7. Triangles in a sparse web of a few million links take seconds.
+8. The index that `explain` names is the one that `count` uses.
 
 ## Other rules
 - A match may have more links than the sketch draws, so a chain `a -> b -> c` is counted even where
@@ -37,6 +38,8 @@
 - A web in a pipe is read in growing rounds, so a bad line far into it is refused only once its round
   has come, which is at most about 8 MB more.
 - `explain` gives rough estimates, which tend to be low for tight patterns.
+- For a sketch of one role, `explain` says `count joins: lists` in any web, since that count only reads
+  the list of cannibals.
 - `generate` makes exactly the number of links asked for, and a seed always gives the same web. A
   species that gets no link isn't in the file, so a sparse web has a few less than `--species`.
 - A web can have at most 4,294,967,295 species, as they're numbered in 32 bits.

@@ -1,6 +1,7 @@
 // Describes a plan to the person who drew the sketch.
 import ./estimate { Estimator }
 import ./plan { Plan, Source, Step }
+import ./search
 import ./sketch { RoleId, Sketch }
 import ./web { Web }
 
@@ -10,6 +11,7 @@ pub fn describe(web: Web, sketch: Sketch, plan: Plan) -> Text {
   text.add("links: {(web.link_count() + web.cannibals.size).with_commas()}\n")
   text.add("cannibals: {web.cannibals.size.with_commas()}\n")
   text.add("order: {names.join(",")}\n")
+  text.add("count joins: {search.index_for(web, plan).title}\n")
 
   estimates = log_matches_after_each_step(web, sketch, plan)
   for depth, step in plan.steps {

@@ -8,6 +8,7 @@ test "each step says what it joins, what it rules out and what it expects to fin
     links: 5
     cannibals: 1
     order: grass,a,b,c
+    count joins: rows of bits
 
     1. grass is among the species with predators
        has at least 3 predators
@@ -32,6 +33,20 @@ test "the far end of a loop is among the species that are met twice" {
   sketch = Sketch.parse("a -> b -> d, a -> c -> d")
   expect describe(web, sketch, Plan.new(sketch, [0, 2, 1, 3]))
     .contains("2. d is among the predators of two or more predators of a\n")
+}
+
+test "the index depends on how dense the web is, and on whether there are two roles to join" {
+  (species_count, link_count, text, index) = each(
+    (256, 512, "a -> b", "rows of bits"),
+    (256, 511, "a -> b", "lists"),
+    (256, 512, "a -> a", "lists"),
+    (0, 0, "a -> b", "lists"),
+  )
+
+  links = List.filled_by(link_count, at => (at / 2, (at / 2 + 1 + at % 2) % species_count))
+  sketch = Sketch.parse(text)
+  plan = Plan.new(sketch, List.filled_by(sketch.roles.size, id => id))
+  expect describe(web_of(species_count, links), sketch, plan).lines()[4] == "count joins: {index}"
 }
 
 expect amount_text(F64(1234567).ln()) == "1,234,567"

@@ -67,6 +67,30 @@ test "explain shows the planner's order, or the one that's given" with scenarios
   })
 }
 
+test "explain names the index that count would join" with scenarios {
+  (links, index) = each((1, "rows of bits"), (80, "lists"))
+  web = List.filled_by(links, at => "p{at} -> h{at}\n").join("")
+  expected = """
+    species: {2 * links}
+    links: {links}
+    cannibals: 0
+    order: a,b
+    count joins: {index}
+
+    1. a is among the species with predators
+       has at least 1 predator
+       estimated partial matches: {links}
+
+    2. b is among the predators of a
+       estimated matches: {links}
+
+    """
+
+  with_tool(() => {
+    expect run_command("explain - a->b --order a,b", input: web) == printed(expected)
+  })
+}
+
 test "a generated web can be counted" with scenarios {
   with_tool(() => {
     complete = run_command("generate --species 6 --links 36").stdout

@@ -96,16 +96,33 @@ fn Searcher.search<E>(
   search.total
 }
 
+pub table Index | title: Str {
+  lists         | "lists"
+  bit_rows      | "rows of bits"
+}
+
+// Returns the index that `count` joins. A single role needs only the list of cannibals.
+pub fn index_for(web: Web, plan: Plan) -> Index {
+  if plan.steps.size > 1 and dense.suits(web) { :bit_rows } else { :lists }
+}
+
 // Returns the number of occurrences, using all cores. A loose pattern can have more than 2^63.
 pub fn count(web: Web, plan: Plan) -> i128 {
   claim if shortcuts_are_safe(web, plan.steps) { result == ways(web, plan.steps, []) }
+
+  // It uses the index that `explain` names, and not the other.
+  claim (dense.count called) == (index_for(web, plan) is :bit_rows)
+  claim if index_for(web, plan) is :bit_rows { count_in_lists never called }
 
   if plan.steps.size == 1 {
     proof only_cannibals(web, plan.steps)
     return web.cannibals.size
   }
 
-  if dense.suits(web) { dense.count(web, plan) } else { count_in_lists(web, plan) }
+  match index_for(web, plan) {
+    :lists => count_in_lists(web, plan)
+    :bit_rows => dense.count(web, plan)
+  }
 }
 
 fn count_in_lists(web: Web, plan: Plan) -> i128 {
