@@ -77,6 +77,34 @@ pub inline fn remove(edit row: [Block], species: Species) {
   word_at(edit row, species / 64) &= ~bit_of(species)
 }
 
+spec fn is_occupied(row: [Block], at: Int) -> Bool {
+  0 <= at < row.size and any lane in 0..lanes { row[at][lane] != 0 }
+}
+
+// Each row has some species in this block.
+spec fn agree_at(rows: [[Block]], at: Int) -> Bool {
+  every row in rows { is_occupied(row, at) }
+}
+
+// Returns the species of one block that are in all of the rows. Every join goes through here.
+inline fn common_block(rows: [[Block]], at: Size) -> Block {
+  // A join has to leap over each block that any of its rows lacks.
+  proved require agree_at(rows, at)
+  claim every lane in 0..lanes {
+    every bit in 0..64 {
+      has_bit(result[lane], bit) == every row in rows { has_bit(row[at][lane], bit) }
+    }
+  }
+
+  var shared: Block = [u64.max_value(); lanes]
+  for row in rows {
+    block = row[at]
+    for lane in 0..lanes { shared[lane] &= block[lane] }
+  }
+
+  shared
+}
+
 pub inline fn keep_common(edit row: [Block], other: [Block]) {
   require row.size == other.size
   claim every species: Int {
@@ -84,7 +112,7 @@ pub inline fn keep_common(edit row: [Block], other: [Block]) {
   }
 
   spec before = row
-  for at, block in other {
+  for at in 0..other.size {
     invariant every number in 0..row.size {
       every lane in 0..lanes {
         row[number][lane]
@@ -96,7 +124,8 @@ pub inline fn keep_common(edit row: [Block], other: [Block]) {
       }
     }
 
-    for lane in 0..lanes { row[at][lane] &= block[lane] }
+    shared = common_block([row, other], at)
+    row[at] = shared
   }
 }
 
@@ -156,13 +185,13 @@ pub inline fn add_common(edit counts: Counts, first: [Block], second: [Block]) {
 
   spec before = total_of(counts)
   for at in 0..first.size {
-    (ours, theirs) = (first[at], second[at])
+    shared = common_block([first, second], at)
     for lane in 0..lanes {
       invariant total_of(counts)
         == before + common_below(first, second, block_size * at + 64 * lane)
 
       proof word_counts(first, second, at, lane, 64)
-      counts[lane] = counts[lane] +% u64((ours[lane] & theirs[lane]).count_ones())
+      counts[lane] = counts[lane] +% u64(shared[lane].count_ones())
     }
   }
 }
