@@ -11,6 +11,8 @@
    list holds only a bounded number of bytes while its lines wait their turn, however long the names.
 7. Triangles in a sparse web of a few million links take seconds.
 8. The index that `explain` names is the one that `count` uses.
+9. Every join is a leapfrog. In rows of bits, the iterators seek and agree a block of species at a time,
+   and README.md's dense counts are quicker that way than in lists.
 
 ## Other rules
 - A match may have more links than the sketch draws, so a chain `a -> b -> c` is counted even where

@@ -1,4 +1,5 @@
-// Sets of species with a bit for each, which are the rows of a dense web.
+// Sets of species with a bit for each, which are the rows of a dense web, and the leapfrog that
+// joins them. Its keys are the numbers of the blocks in which a row has any species.
 import masks
 import ./web { Species }
 
@@ -19,6 +20,10 @@ pub spec fn is_set(row: [Block], species: Int) -> Bool {
 
   0 <= species < block_size * row.size
     and has_bit(row[species / block_size][species / 64 % lanes], species % 64)
+}
+
+pub spec fn is_in_all(rows: [[Block]], species: Int) -> Bool {
+  every row in rows { is_set(row, species) }
 }
 
 // The number of species below a limit that are in both rows.
@@ -86,6 +91,37 @@ spec fn agree_at(rows: [[Block]], at: Int) -> Bool {
   every row in rows { is_occupied(row, at) }
 }
 
+// Returns the first block from `target` on in which a row has any species.
+inline fn seek(row: [Block], target: Size) -> Size? {
+  claim if result is some(found) { found >= target and is_occupied(row, found) }
+  claim every at in target..(result else row.size) { not is_occupied(row, at) }
+
+  for at in target..row.size {
+    if occupied_lanes(row[at]) != 0 { return at }
+  }
+
+  none
+}
+
+// Seeks the rows past one another until they agree, and returns the first block from `lowest` on in
+// which each has some species. Returns none once any of them runs out.
+inline fn next_common(rows: [[Block]], lowest: Size) -> Size? {
+  claim if result is some(found) { found >= lowest and agree_at(rows, found) }
+  claim every at: Int {
+    if at >= lowest and agree_at(rows, at) { result is some(found) and found <= at }
+  }
+
+  var target = lowest
+  loop {
+    invariant target >= lowest and every at in lowest..target { not agree_at(rows, at) }
+
+    proposed = try seek(rows[0], target)
+    target = proposed
+    for row in rows[1..] { target = try seek(row, target) }
+    if target == proposed { return target }
+  }
+}
+
 // Returns the species of one block that are in all of the rows. Every join goes through here.
 inline fn common_block(rows: [[Block]], at: Size) -> Block {
   // A join has to leap over each block that any of its rows lacks.
@@ -105,27 +141,21 @@ inline fn common_block(rows: [[Block]], at: Size) -> Block {
   shared
 }
 
-pub inline fn keep_common(edit row: [Block], other: [Block]) {
-  require row.size == other.size
-  claim every species: Int {
-    is_set(row, species) == (is_set(old row, species) and is_set(other, species))
-  }
+// Sets `joined` to the species that are in all of the rows.
+pub inline fn set_to_common(edit joined: [Block], rows: [[Block]]) {
+  require rows.size > 0
+  claim every species: Int { is_set(joined, species) == is_in_all(rows, species) }
 
-  spec before = row
-  for at in 0..other.size {
-    invariant every number in 0..row.size {
-      every lane in 0..lanes {
-        row[number][lane]
-          == if number < at {
-            before[number][lane] & other[number][lane]
-          } else {
-            before[number][lane]
-          }
-      }
+  proof common_species_agree(rows)
+  joined.fill(no_species)
+  var lowest: Size = 0
+  while next_common(rows, lowest) is some(at) {
+    invariant every species: Int {
+      is_set(joined, species) == (species < block_size * lowest and is_in_all(rows, species))
     }
 
-    shared = common_block([row, other], at)
-    row[at] = shared
+    joined[at] = common_block(rows, at)
+    lowest = at + 1
   }
 }
 
@@ -184,16 +214,28 @@ pub inline fn add_common(edit counts: Counts, first: [Block], second: [Block]) {
   claim total_of(counts) == total_of(old counts) + common(first, second)
 
   spec before = total_of(counts)
-  for at in 0..first.size {
-    shared = common_block([first, second], at)
+  rows = [first, second]
+  var lowest: Size = 0
+  loop {
+    invariant lowest <= first.size
+      and total_of(counts) == before + common_below(first, second, block_size * lowest)
+
+    at = next_common(rows, lowest) else break
+    proof leap_loses_none(first, second, block_size * lowest, block_size * at)
+    shared = common_block(rows, at)
     for lane in 0..lanes {
       invariant total_of(counts)
         == before + common_below(first, second, block_size * at + 64 * lane)
 
       proof word_counts(first, second, at, lane, 64)
+      prove shared[lane] == first[at][lane] & second[at][lane]
       counts[lane] = counts[lane] +% u64(shared[lane].count_ones())
     }
+
+    lowest = at + 1
   }
+
+  proof leap_loses_none(first, second, block_size * lowest, block_size * first.size)
 }
 
 pub inline fn sum_of(counts: Counts) -> u64 {
@@ -203,6 +245,24 @@ pub inline fn sum_of(counts: Counts) -> u64 {
   var total: u64 = 0
   for lane in 0..lanes { total = total +% counts[lane] }
   total
+}
+
+proof fn common_species_agree(rows: [[Block]]) {
+  claim every species: Int {
+    if is_in_all(rows, species) { agree_at(rows, species / block_size) }
+  }
+}
+
+proof fn leap_loses_none(first: [Block], second: [Block], from: Int, to: Int) {
+  require from <= to,
+    every species in from..to { not agree_at([first, second], species / block_size) }
+  decreases to - from
+  claim common_below(first, second, to) == common_below(first, second, from)
+
+  if from < to {
+    leap_loses_none(first, second, from, to - 1)
+    prove not agree_at([first, second], (to - 1) / block_size)
+  }
 }
 
 proof fn word_counts(first: [Block], second: [Block], at: Int, lane: Int, bits: Int) {

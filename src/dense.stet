@@ -1,8 +1,7 @@
 // Counts in a dense web, where a row is quicker to join as a bit for each species than as a list.
 //
-// It follows the same plan as search.stet, and binds one species at a time. But a seek in such a
-// row takes no search, so a step's iterators move together, a block of species at a time, and agree
-// where all of them have a bit.
+// It follows the same plan as search.stet, and binds one species at a time. A step's iterators
+// leapfrog here too, but they seek and agree a block of species at a time.
 part proofs/dense
 
 import parallel
@@ -366,18 +365,20 @@ inline fn Search.join(self, depth: Depth, known: Depth, edit common: [Block]) {
   claim is_join(common, web, step, @bound, known)
 
   this = @matrix.steps[depth]
-  common.copy_from(@matrix.eligible[depth])
+
+  // The first row leads the leapfrog, so the eligible species, which are many, come last.
+  var rows = List<[Block]>()
   for at, source in this.sources {
     invariant every species: Species {
-      is_set(common, species)
-        == (is_eligible(web, step, species)
-          and in_known_rows(web, step.sources[..at], @bound, known, species))
+      bit_rows.is_in_all(rows, species)
+        == in_known_rows(web, step.sources[..at], @bound, known, species)
     }
 
-    if source is :neighbors(of, side) and of < known {
-      bit_rows.keep_common(edit common, @matrix.row(@bound[of], side))
-    }
+    if source is :neighbors(of, side) and of < known { rows.push(@matrix.row(@bound[of], side)) }
   }
+
+  rows.push(@matrix.eligible[depth])
+  bit_rows.set_to_common(edit common, rows)
 
   spec linked = common
   for at, earlier in this.distinct_from {
@@ -396,7 +397,7 @@ inline fn Search.join(self, depth: Depth, known: Depth, edit common: [Block]) {
   }
 }
 
-// A join has the species that are in all of its step's rows, as a leapfrog's does.
+// A join has the species that are in all of its step's rows.
 spec fn is_join(row: [Block], web: Web, step: Step, bound: [Species], known: Depth) -> Bool {
   row.size == width_of(web) and every species: Species {
     is_set(row, species)

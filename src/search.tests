@@ -195,6 +195,15 @@ test "rows of several blocks count the same as lists, in the planner's order" {
   }
 }
 
+test "rows with empty blocks between their species count the same as lists" (seed: u16) {
+  // Each of five blocks has a few species with links.
+  links = generate.links(15, 60, seed)
+  web = web_of(2500, links.map(link => (170 * Int(link.prey), 170 * Int(link.predator))))
+  sketch = Sketch.parse(larger_patterns[Int(seed) % larger_patterns.size])
+  order = planner.best_order(web, sketch)
+  expect_counts(web, Plan.new(sketch, order), plain_search.matches(web, sketch, order).size)
+}
+
 test "species that share a cell of a sieve aren't taken for each other" {
   far = 1 << 15
   web = web_of(2 * far, [(0, 1), (0, 2), (1, 2 + far), (0, 3), (1, 3), (1 + far, 2)])
