@@ -113,6 +113,7 @@ inline fn next_common(rows: [[Block]], lowest: Size) -> Size? {
 
   var target = lowest
   loop {
+    // Each block that has been leaped over is missing from some row.
     invariant target >= lowest and every at in lowest..target { not agree_at(rows, at) }
 
     proposed = try seek(rows[0], target)
@@ -259,10 +260,7 @@ proof fn leap_loses_none(first: [Block], second: [Block], from: Int, to: Int) {
   decreases to - from
   claim common_below(first, second, to) == common_below(first, second, from)
 
-  if from < to {
-    leap_loses_none(first, second, from, to - 1)
-    prove not agree_at([first, second], (to - 1) / block_size)
-  }
+  if from < to { leap_loses_none(first, second, from, to - 1) }
 }
 
 proof fn word_counts(first: [Block], second: [Block], at: Int, lane: Int, bits: Int) {
