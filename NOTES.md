@@ -1,5 +1,12 @@
 # Notes
 
+## Open questions
+- **Should a large web that's only just dense be counted in lists?** The choice of index is as the
+  owner asked, but lists can be quicker there. With 20,000 species and 4 million generated links,
+  diamonds take 24 s in rows of bits and 15 s in lists, and cycles of three 1.0 s and 0.2 s.
+- **Should an invisible letter be refused in a role's name?** Unicode calls the four Hangul fillers,
+  such as U+3164, letters and not marks. So they're accepted, and `b` with one after it isn't `b`.
+
 ## Rules that must always hold
 1. My count is the one that trying every combination of species would give.
 2. The order of the variables and the number of threads change how long I wait, never the count.
