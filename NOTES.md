@@ -1,11 +1,7 @@
 # Notes
 
 ## Open questions
-- **Should a large web that's only just dense be counted in lists?** The choice of index is as the
-  owner asked, but lists can be quicker there. With 20,000 species and 4 million generated links,
-  diamonds take 24 s in rows of bits and 15 s in lists, and cycles of three 1.0 s and 0.2 s.
-- **Should an invisible letter be refused in a role's name?** Unicode calls the four Hangul fillers,
-  such as U+3164, letters and not marks. So they're accepted, and `b` with one after it isn't `b`.
+None.
 
 ## Rules that must always hold
 1. My count is the one that trying every combination of species would give.
@@ -20,11 +16,20 @@
 8. The index that `explain` names is the one that `count` uses.
 9. Every join is a leapfrog. In rows of bits, the iterators seek and agree a block of species at a time,
    and README.md's dense counts are quicker that way than in lists.
+10. Crossing out a link, or adding `--induced`, only ever takes occurrences away, and no listed match
+    has a link that's crossed out.
+11. Each count in a census is what `count --induced` gives for its sketch. A census of README.md's web of
+    5 million links takes seconds, and so does each of its counts alone.
 
 ## Other rules
-- A match may have more links than the sketch draws, so a chain `a -> b -> c` is counted even where
-  c also eats a.
-- An occurrence is a set of links, so the same species can hold two, if those use different links.
+- A match may have more links than the sketch draws, unless they're crossed out. So a chain
+  `a -> b -> c` is counted even where c also eats a, but not with `--induced`.
+- An occurrence is the set of links that the plain arrows land on, so the same species can hold two, if
+  those use different links. It counts once if any way to fill the roles with it obeys the crossed arrows.
+- `a </- a` and `a </> a` mean the same as `a -/> a`.
+- A role's first mention may be at a crossed arrow, and that still sets its column in a list.
+- A role that has no plain arrow is only reported if the sketch has no other mistake. If there are
+  several, it's the first that was mentioned.
 - An arrow goes from the prey to its predator, in webs and in sketches.
 - Beside its iterators, a thread may hold for each step a sieve of up to 256 KB, or about two bits for
   each species and 1,024 candidates, as those don't grow with the matches.
@@ -35,9 +40,9 @@
   refused. So is a byte-order mark at the start of any line but the first.
 - A link that's repeated in a web counts once, and so does an arrow that's repeated in a sketch.
 - A link from a species to itself only matches an arrow from a role to itself.
-- A sketch may be in unconnected pieces, but every role needs an arrow.
+- A sketch may be in unconnected pieces, but every role needs a plain arrow.
 - In a role's name, a mark that can't be seen is one that Unicode calls default-ignorable. Zero-width
-  joiners are refused there too, and the digits are 0 to 9 alone.
+  joiners and the four Hangul fillers are refused there too, and the digits are 0 to 9 alone.
 - `--order` has to spell each role with the same characters as the sketch does.
 - Finding the symmetries may take minutes or more for a sketch of over 20 roles, if it has many
   exchangeable roles, and also parts that look alike but differ. `explain` waits for that too. The
@@ -46,7 +51,9 @@
   a species is shown in. The occurrences are the same. The number of threads changes neither.
 - A web in a pipe is read in growing rounds, so a bad line far into it is refused only once its round
   has come, which is at most about 8 MB more.
-- `explain` gives rough estimates, which tend to be low for tight patterns.
+- `explain` gives rough estimates, which tend to be low for tight patterns. They go by the plain arrows
+  alone, and so do the planner's order and the choice of index.
+- A web of more than 2,000 species that's only just dense is counted in lists, whatever the sketch.
 - For a sketch of one role, `explain` says `count joins: lists` in any web, since that count only reads
   the list of cannibals.
 - `generate` makes exactly the number of links asked for, and a seed always gives the same web. A
