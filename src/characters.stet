@@ -11,6 +11,11 @@ pub fn is_mark(c: Char) -> Bool {
 
 pub fn is_visible_mark(c: Char) -> Bool { is_mark(c) and not unicode.is_default_ignorable(c) }
 
+// The four Hangul fillers are the only such letters.
+pub fn is_invisible_letter(c: Char) -> Bool {
+  unicode.is_letter(c) and unicode.is_default_ignorable(c)
+}
+
 // Returns whether a name begins or ends with something that leaves no mark. A joiner or a variation
 // selector at the end doesn't count, as it belongs to the letter before it.
 pub fn has_invisible_end(name: Str) -> Bool {

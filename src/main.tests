@@ -185,5 +185,7 @@ test "a name that only looks like another doesn't make a second role" with scena
       == refused(1, "sketch, line 2, column 1: this name was typed with other characters earlier")
     expect run_command("count sea 'a -> b\nb\u{fe0f} -> c'")
       == refused(1, "sketch, line 2, column 2: a role's name can't have an invisible mark")
+    expect run_command("count - 'a -> b\nb\u{3164} -> c'", input: "krill -> cod\ncod -> seal\n")
+      == refused(1, "sketch, line 2, column 2: a role's name can't have an invisible letter")
   })
 }

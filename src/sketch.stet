@@ -162,11 +162,16 @@ fn read_role(edit roles: List<Role>, edit scanner: scan.Scanner) -> RoleId {
 
 fn read_name(edit scanner: scan.Scanner) -> Text {
   start = scanner.offset()
-  if scanner.eat_chars_while(can_begin_name).is_empty() {
-    fail scanner.error("expected a role's name")
+  has_begun = not scanner.eat_chars_while(can_begin_name).is_empty()
+  if has_begun {
+    _ = scanner.eat_chars_while(c => can_begin_name(c) or characters.is_visible_mark(c))
   }
 
-  _ = scanner.eat_chars_while(c => can_begin_name(c) or characters.is_visible_mark(c))
+  if scanner.peek() is some(next) and characters.is_invisible_letter(next) {
+    fail scanner.error("a role's name can't have an invisible letter")
+  }
+
+  if not has_begun { fail scanner.error("expected a role's name") }
   if scanner.peek() is some(next) and characters.is_mark(next) {
     fail scanner.error("a role's name can't have an invisible mark")
   }
@@ -174,7 +179,9 @@ fn read_name(edit scanner: scan.Scanner) -> Text {
   scanner.text_since(start)
 }
 
-fn can_begin_name(c: Char) -> Bool { unicode.is_letter(c) or c.is_digit() or c == '_' }
+fn can_begin_name(c: Char) -> Bool {
+  (unicode.is_letter(c) and not characters.is_invisible_letter(c)) or c.is_digit() or c == '_'
+}
 
 fn read_arrow(edit scanner: scan.Scanner) -> Arrow {
   if scanner.eat("->") { return :right }

@@ -85,6 +85,14 @@ test "each combining mark may follow a name's first character, unless it can't b
   }
 }
 
+test "a Hangul filler is refused anywhere in a name, but not in a comment" {
+  filler = each("\u{115f}", "\u{1160}", "\u{3164}", "\u{ffa0}")
+  (before, after) = (each("", "b", "e\u{301}", "\u{1100}"), each("", "c", "\u{1161}"))
+  expect refusal("a -> {before}{filler}{after}")
+    == "1:{6 + before.char_count()} a role's name can't have an invisible letter"
+  expect refusal("a -> b # {filler}") == "accepted"
+}
+
 // The spellings in each row are canonically equivalent, and no others are.
 const spellings: List<List<Text>> = [
   ["e"],
