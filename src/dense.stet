@@ -19,10 +19,16 @@ const blocks_per_share = 8192
 // Hubs tend to be named early, so a part takes first species from all over, this far apart.
 const stride = 128
 
-// Returns whether at least one in 128 of the possible links is there. The rows of bits then take
-// at most about four times the memory of the lists.
+// Returns whether enough of the possible links are there. At one in 128, the rows of bits take
+// about four times the memory of the lists. At about one in 80, they become quicker in a large web.
 pub fn suits(web: Web) -> Bool {
-  web.link_count() > 0 and web.species_count / 128 <= web.link_count() / web.species_count
+  fewest_each = if web.species_count <= 2000 {
+    web.species_count / 128
+  } else {
+    web.species_count / 80
+  }
+
+  web.link_count() > 0 and fewest_each <= web.link_count() / web.species_count
 }
 
 // Returns how many blocks a row has.

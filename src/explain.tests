@@ -49,6 +49,22 @@ test "the index depends on how dense the web is, and on whether there are two ro
   expect describe(web_of(species_count, links), sketch, plan).lines()[4] == "count joins: {index}"
 }
 
+test "a web of more than 2,000 species has to be denser to be counted in bits" {
+  (species_count, links_each, index) = each(
+    (2000, 14, "lists"),
+    (2000, 15, "rows of bits"),
+    (2001, 24, "lists"),
+    (2001, 25, "rows of bits"),
+  )
+
+  web = web_of(species_count, List.filled_by(species_count * links_each, at => {
+    (at / links_each, (at / links_each + 1 + at % links_each) % species_count)
+  }))
+
+  sketch = Sketch.parse("a -> b")
+  expect describe(web, sketch, Plan.new(sketch, [0, 1])).lines()[4] == "count joins: {index}"
+}
+
 expect amount_text(F64(1234567).ln()) == "1,234,567"
 expect amount_text(-3.0) == "0"
 expect amount_text(1000.0) == "10^434"

@@ -43,6 +43,10 @@ awk 'BEGIN { for (i = 0; i < 1200; i++) for (j = i + 1; j < 1200; j++) print i, 
 expect_count $((1200 * 1199 * 1198 / 6)) dense "$triangle"
 expect_count $((1200 * 1199 * 1198 * 1197 / 24)) dense "$diamond"
 
+# A large web that's only just dense is counted in lists.
+motifs generate --species 20000 --links 4000000 | motifs explain - "$diamond" > explained
+grep -qx 'count joins: lists' explained
+
 # One plant has 300,000 grazers, and each of those is eaten by the next. Joining two arrows at a
 # time would meet 45 billion pairs of grazers.
 awk 'BEGIN { for (i = 1; i <= 300000; i++) printf "plant -> g%d\ng%d -> g%d\n", i, i, i + 1 }' > hub
