@@ -82,6 +82,27 @@ pub inline fn remove(edit row: [Block], species: Species) {
   word_at(edit row, species / 64) &= ~bit_of(species)
 }
 
+pub inline fn remove_all(edit row: [Block], others: [Block]) {
+  require row.size == others.size
+  claim every species: Int {
+    is_set(row, species) == (is_set(old row, species) and not is_set(others, species))
+  }
+
+  for at in 0..row.size { row[at] = without(row[at], others[at]) }
+}
+
+inline fn without(block: Block, others: Block) -> Block {
+  claim every lane in 0..lanes {
+    every bit in 0..64 {
+      has_bit(result[lane], bit) == (has_bit(block[lane], bit) and not has_bit(others[lane], bit))
+    }
+  }
+
+  var left = block
+  for lane in 0..lanes { left[lane] &= ~others[lane] }
+  left
+}
+
 spec fn is_occupied(row: [Block], at: Int) -> Bool {
   0 <= at < row.size and any lane in 0..lanes { row[at][lane] != 0 }
 }

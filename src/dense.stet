@@ -42,7 +42,9 @@ type Matrix {
   rows: List<List<Block>>,
   // For each step, the species that pass the tests that don't depend on other steps.
   eligible: List<List<Block>>,
+  cannibals: List<Block>,
 }
+  claim has_just(@cannibals, @web.cannibals)
   claim plan.is_well_formed(@steps) and @width == width_of(@web)
   claim @rows.size == 2 and every side: Side { has_rows(@rows[Int(side)], @web, side) }
   claim @eligible.size == @steps.size
@@ -84,12 +86,15 @@ spec fn is_eligible(web: Web, step: Step, species: Species) -> Bool {
 fn Matrix.new(web: Web, plan: Plan) -> Matrix {
   claim identical(result.web, web) and identical(result.steps, plan.steps)
 
+  var cannibals = List.filled(width_of(web), no_species)
+  bit_rows.set_to(edit cannibals, web.cannibals)
   Matrix {
     web,
     steps: plan.steps,
     width: width_of(web),
     rows: [rows_for(web, :prey), rows_for(web, :predators)],
     eligible: plan.steps.map(step => eligible_for(web, step)),
+    cannibals,
   }
 }
 
@@ -175,7 +180,8 @@ fn count_part(matrix: Matrix, counted_from: Depth, lowest: Size, share: Share) -
     }
 
     proof first_step(web, steps, Species(first), seconds.0, seconds.1)
-    if bit_rows.has(matrix.eligible[0], Species(first)) {
+    if bit_rows.has(matrix.eligible[0], Species(first))
+        and matches.meets_absences(matrix.web, matrix.steps[0], [], Species(first)) {
       search.bound[0] = Species(first)
       total += search.count_from(1, edit cursors[..width], edit cursors[width..])
     }
@@ -230,7 +236,9 @@ simd fn Search.count_from(
   matrix = @matrix
   width = matrix.width
   @join(depth, depth, edit common)
-  proof joined_fit(web, steps, @bound, depth, common)
+  spec joined = common
+  @cross_out(depth, edit common)
+  proof joined_fit(web, steps, @bound, depth, joined, common)
   if depth == @counted_from {
     found = count_common(common, common)
     proof if @is_sound() { counted(web, steps, start, common, common) }
@@ -357,7 +365,7 @@ inline fn Search.only_tie(self, depth: Depth, earlier: Depth) -> Side? {
     step.sources.has(:neighbors(earlier, :prey)),
     step.sources.has(:neighbors(earlier, :predators)),
   )
-  if step.above == earlier or is_prey == is_predator { return none }
+  if step.above == earlier or is_prey == is_predator or step.checks_absences() { return none }
   if is_prey { :prey } else { :predators }
 }
 
@@ -400,6 +408,29 @@ inline fn Search.join(self, depth: Depth, known: Depth, edit common: [Block]) {
 
   if this.above is some(lower) {
     bit_rows.keep_range(edit common, Int(@bound[lower]) + 1, block_size * common.size)
+  }
+}
+
+// Takes the species that have a link that's crossed out from a step's join.
+inline fn Search.cross_out(self, depth: Depth, edit common: [Block]) {
+  spec web = @matrix.web
+  spec start = @bound[..depth]
+  proved require 0 <= depth < @matrix.steps.size and @bound.size == @matrix.steps.size
+  proved require is_partial_match(web, @matrix.steps, start)
+  claim every species: Species {
+    is_set(common, species)
+      == (is_set(old common, species)
+        and matches.has_absences(web, @matrix.steps[depth], start, species))
+  }
+
+  step = @matrix.steps[depth]
+  for exclusion in step.excluded {
+    row = match exclusion {
+      :neighbors(of, side) => @matrix.row(@bound[..depth][of], side)
+      :cannibals => @matrix.cannibals[..]
+    }
+
+    bit_rows.remove_all(edit common, row)
   }
 }
 

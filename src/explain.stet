@@ -45,6 +45,14 @@ fn conditions(step: Step, names: [Text]) -> List<Text> {
     lines.push("is not {step.distinct_from.map(depth => names[depth]).join(" or ")}")
   }
 
+  for exclusion in step.excluded {
+    lines.push(match exclusion {
+      :neighbors(depth, :prey) => "isn't eaten by {names[depth]}"
+      :neighbors(depth, :predators) => "doesn't eat {names[depth]}"
+      :cannibals => "is no cannibal"
+    })
+  }
+
   if step.above is some(depth) {
     lines.push("is first named later in the web than {names[depth]}, to break a symmetry")
   }

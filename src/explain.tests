@@ -28,6 +28,25 @@ test "each step says what it joins, what it rules out and what it expects to fin
     """
 }
 
+test "an absent link is checked at the step that binds the later of its roles" {
+  sketch = Sketch.parse("a -> b -> c").induced()
+  text = describe(web_of(3, [(0, 1), (1, 2)]), sketch, Plan.new(sketch, [1, 0, 2]))
+  expect text.lines()[6..].filter(line => not line.contains("estimated")).join("\n") == """
+    1. b is among the species with prey and the species with predators
+       has at least 1 prey
+       has at least 1 predator
+
+    2. a is among the prey of b
+       doesn't eat b
+
+    3. c is among the predators of b
+       is not a
+       isn't eaten by b
+       doesn't eat a
+       isn't eaten by a
+    """
+}
+
 test "the far end of a loop is among the species that are met twice" {
   web = web_of(5, [(0, 1), (0, 2), (1, 3), (2, 3), (2, 4)])
   sketch = Sketch.parse("a -> b -> d, a -> c -> d")

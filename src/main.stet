@@ -25,6 +25,7 @@ data Query {
   web: cli.FileOrDash,  // the web's file, or - for standard input
   sketch: Text,         // the pattern, in quotes
   order: Text?,         // bind the roles in this order, as in b,a,c
+  induced: Bool,        // allow no link between two roles that the sketch doesn't draw
 }
 
 data Recipe {
@@ -74,10 +75,11 @@ fn run(command: Command) {
 
 // The web is read last, so that a slip in the command line is reported at once.
 fn prepare(query: Query, keeps_names: Bool = false) -> Job {
-  sketch = Sketch.parse(query.sketch) catch e {
+  drawn = Sketch.parse(query.sketch) catch e {
     fail Failure.bad_input("sketch, line {e.line}, column {e.column}: {e.message}")
   }
 
+  sketch = if query.induced { drawn.induced() } else { drawn }
   var given_order: List<RoleId>? = none
   if query.order is some(names) {
     given_order = sketch.parse_order(names) else fail bad_order(sketch)

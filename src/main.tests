@@ -189,3 +189,31 @@ test "a name that only looks like another doesn't make a second role" with scena
       == refused(1, "sketch, line 2, column 2: a role's name can't have an invisible letter")
   })
 }
+
+test "an induced chain has no further link, but may have a cannibal" with scenarios {
+  web = """
+    krill -> cod
+    krill -> seal
+    cod -> seal
+    cod -> cod
+    seal -> orca
+    orca -> shark
+    shark -> orca
+    """
+
+  with_tool(() => {
+    expect run_command("count - 'a -> b -> c' --induced", input: web) == printed("2\n")
+    expect run_command("list - a->b->c --induced --order a,b,c", input: web)
+      == printed("a\tb\tc\nkrill\tseal\torca\ncod\tseal\torca\n")
+    expect run_command("explain sea a->b --induced --order a,b").stdout
+      .contains("isn't eaten by a\n")
+  })
+}
+
+test "a generated web has fewer induced chains than chains" with scenarios {
+  with_tool(() => {
+    web = run_command("generate --species 100 --links 1500").stdout
+    expect run_command("count - a->b->c", input: web) == printed("17597\n")
+    expect run_command("count - a->b->c --induced", input: web) == printed("8110\n")
+  })
+}

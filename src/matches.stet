@@ -4,7 +4,7 @@
 part proofs/matches, proofs/ways
 
 import ./leapfrog
-import ./plan { Source, Step }
+import ./plan { Exclusion, Source, Step }
 import ./sketch { RoleId, Route, Sketch }
 import ./web { Side, Species, Web }
 
@@ -16,6 +16,58 @@ pub spec fn fits(web: Web, step: Step, bound: [Species], species: Species) -> Bo
     and not bound.has(species)
     and species >= lowest_for(step, bound)
     and every source in step.sources { has_link(web, source, bound, species) }
+    and has_absences(web, step, bound, species)
+}
+
+// The links that a step needs to be absent are.
+pub spec fn has_absences(web: Web, step: Step, bound: [Species], species: Species) -> Bool {
+  opaque
+
+  claim result or step.checks_absences()
+
+  is_in_none(web, step.excluded, bound, species)
+}
+
+pub inline fn meets_absences(web: Web, step: Step, bound: [Species], species: Species) -> Bool {
+  claim result == has_absences(web, step, bound, species)
+
+  not step.checks_absences() or avoids(web, step.excluded, bound, species)
+}
+
+pub spec fn is_in_none(
+  web: Web,
+  excluded: [Exclusion],
+  bound: [Species],
+  species: Species,
+) -> Bool {
+  every exclusion in excluded { not excluded_by(web, exclusion, bound).has(species) }
+}
+
+pub fn avoids(web: Web, excluded: [Exclusion], bound: [Species], species: Species) -> Bool {
+  claim result == is_in_none(web, excluded, bound, species)
+
+  for exclusion in excluded {
+    if leapfrog.has(excluded_keys(web, exclusion, bound), species) { return false }
+  }
+
+  true
+}
+
+pub spec fn excluded_by(web: Web, exclusion: Exclusion, bound: [Species]) -> [Species] {
+  match exclusion {
+    :neighbors(of, side) => if 0 <= of < bound.size { web.row(bound[of], side) } else { [] }
+    :cannibals => web.cannibals
+  }
+}
+
+pub inline fn excluded_keys(web: Web, exclusion: Exclusion, bound: [Species]) -> [Species] {
+  from web
+  claim result == excluded_by(web, exclusion, bound) and leapfrog.is_ascending(result)
+
+  match exclusion {
+    :neighbors(of, side) => web.neighbors_of(bound[of], side)
+    :cannibals => web.cannibals
+  }
 }
 
 pub spec fn lowest_for(step: Step, bound: [Species]) -> Int {

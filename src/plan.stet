@@ -14,6 +14,9 @@ pub type Source =
   | met_twice(of: Depth, Route)  // those that two or more routes lead to from an earlier species
   | cannibals
 
+// A sorted list that a step's species mustn't be in, because a link is crossed out.
+pub type Exclusion = neighbors(of: Depth, side: Side) | cannibals
+
 pub data Step {
   role: RoleId,
   // The lists that are joined. There's at least one.
@@ -26,7 +29,10 @@ pub data Step {
   min_degrees: List<(Side, Int)>,
   // The fewest species that its rows need in common, as later roles may have to be in them all too.
   min_common: Int,
+  excluded: List<Exclusion>,
 }
+
+pub inline fn Step.checks_absences(self) -> Bool { not @excluded.is_empty() }
 
 pub type Plan { pub readonly steps: List<Step> }
   claim is_well_formed(@steps)
@@ -34,7 +40,7 @@ pub type Plan { pub readonly steps: List<Step> }
 // What a search relies on, whatever the sketch was.
 pub spec fn is_well_formed(steps: [Step]) -> Bool {
   steps.size > 0
-    and (steps.size > 1 or steps[0].sources.has(:cannibals))
+    and (steps.size > 1 or (steps[0].sources.has(:cannibals) and not steps[0].checks_absences()))
     and steps[steps.size - 1].min_degrees.is_empty()
     and point_back(bounds_of(steps))
     and every depth, step in steps { step.is_well_formed(bounds_of(steps), depth) }
@@ -139,6 +145,8 @@ pub fn Plan.counted_from(self) -> Depth {
     and second.sources == first.sources
     and second.distinct_from == first.distinct_from
     and first.min_degrees.is_empty()
+    and not first.checks_absences()
+    and not second.checks_absences()
   if is_pair { last - 1 } else { last }
 }
 
@@ -152,6 +160,8 @@ pub spec fn ends_in_pair(steps: [Step]) -> Bool {
     and second.sources == first.sources
     and second.distinct_from == first.distinct_from
     and first.min_degrees.is_empty()
+    and not first.checks_absences()
+    and not second.checks_absences()
 }
 
 // Returns the step that binds each role.
@@ -227,7 +237,28 @@ fn step_at(sketch: Sketch, order: [RoleId], bounds: [Depth?], depth: Depth) -> S
 
   min_common =
     order[depth..].count(other => has_links_of(sketch.roles[other], role, order[..depth]))
-  Step { role: order[depth], sources, above: bounds[depth], distinct_from, min_degrees, min_common }
+  Step {
+    role: order[depth],
+    sources,
+    above: bounds[depth],
+    distinct_from,
+    min_degrees,
+    min_common,
+    excluded: exclusions_at(sketch, order, depth),
+  }
+}
+
+// A link that's crossed out is checked as soon as both of its roles are bound.
+fn exclusions_at(sketch: Sketch, order: [RoleId], depth: Depth) -> List<Exclusion> {
+  id = order[depth]
+  var excluded = List<Exclusion>()
+  for earlier, other in order[..depth] {
+    if sketch.crosses_out(other, id) { excluded.push(:neighbors(earlier, :predators)) }
+    if sketch.crosses_out(id, other) { excluded.push(:neighbors(earlier, :prey)) }
+  }
+
+  if sketch.crosses_out(id, id) { excluded.push(:cannibals) }
+  excluded
 }
 
 // Returns whether a role has each arrow that a model has with some bound roles.

@@ -240,13 +240,14 @@ fn Search.bind_first<E>(edit self, visit: fn([Species]) fails E) {
 
 inline fn Search.try_first<E>(edit self, species: Species, visit: fn([Species]) fails E) {
   proved require @is_ready(0) and @has_begun(species) and @part.first <= species < @part.end
-  proved require fits(@web, @steps[0], [], species)
+  proved require is_linked(@web, @steps[0], [], species)
   claim if succeeds {
     @is_ready(0) and @keeps(old self, 0) and @has_begun(species + 1)
   }
 
   proof first_is_tried(self, species)
   if not matches.meets_degrees(@web, @steps[0], species) { return }
+  if not matches.meets_absences(@web, @steps[0], [], species) { return }
   @bound[0] = species
   @bind(1, visit)
 }
@@ -268,6 +269,7 @@ inline fn Search.try_species<E>(
   proof species_is_tried(self, depth, species)
   if step.distinct_from.any(earlier => @bound[earlier] == species) { return }
   if not matches.meets_degrees(@web, step, species) { return }
+  if not matches.meets_absences(@web, step, @bound[..depth], species) { return }
   spec before = self
   @bound[depth] = species
   spec middle = self
@@ -466,7 +468,7 @@ inline fn Search.count_candidates(edit self, depth: Depth, lowest: Species) -> I
   spec start = @bound[..depth]
   is_sieved = @open(depth)
   proof if @is_sound() { candidates_fit(self, depth) }
-  if @cursors[depth] is [keys] {
+  if @cursors[depth] is [keys] and not @steps[depth].checks_absences() {
     rest = leapfrog.keys_from(keys, lowest)
     proof if @is_sound() { one_list_counts(self, depth, rest) }
     return rest.size - count_taken(rest, @steps[depth].distinct_from, @bound)
@@ -483,7 +485,9 @@ inline fn Search.count_candidates(edit self, depth: Depth, lowest: Species) -> I
       matches.none_fit(@web, @steps[depth], start, untried, species)
     }
 
-    found += Int(@is_distinct(depth, species))
+    is_fitting = @is_distinct(depth, species)
+      and matches.meets_absences(@web, @steps[depth], @bound[..depth], species)
+    found += Int(is_fitting)
     untried = species + 1
   }
 

@@ -14,6 +14,10 @@ fn each_match<E>(web: Web, plan: Plan, visit: fn([Species]) fails E) {
   }
 }
 
+fn has_link(web: Web, prey: Species, predator: Species) -> Bool {
+  web.neighbors_of(prey, :predators).has(predator) or (prey == predator and web.cannibals.has(prey))
+}
+
 // Returns the links that each listed match uses, with a match that's listed twice there twice.
 fn listed(web: Web, sketch: Sketch, plan: Plan) -> List<Arrows> {
   var found = List<Arrows>()
@@ -23,6 +27,7 @@ fn listed(web: Web, sketch: Sketch, plan: Plan) -> List<Arrows> {
     for id, role in sketch.roles {
       for prey in role.prey { used.push((Int(species[prey]), Int(species[id]))) }
       if role.is_cannibal { used.push((Int(species[id]), Int(species[id]))) }
+      for prey in role.crossed_prey { expect not has_link(web, species[prey], species[id]) }
     }
 
     found.push(used.sorted())
@@ -43,10 +48,13 @@ fn expect_brute_force_in_every_order(
   species_count: Int,
   links: [(Int, Int)],
   pattern: [(Int, Int)],
+  is_induced: Bool = false,
 ) {
   web = web_of(species_count, links)
-  sketch = Sketch.parse(drawing(pattern))
-  expected = brute_force.occurrences(species_count, links, pattern)
+  drawn = Sketch.parse(drawing(pattern))
+  sketch = if is_induced { drawn.induced() } else { drawn }
+  absent = if is_induced { brute_force.undrawn(pattern) } else { Arrows() }
+  expected = brute_force.occurrences(species_count, links, pattern, absent)
   for order in arrangements(sketch.roles.size, sketch.roles.size) {
     plan = Plan.new(sketch, order)
     expect listed(web, sketch, plan) == expected
@@ -79,19 +87,37 @@ test "patterns of up to 4 roles agree with brute force, in every order" (
   expect_brute_force_in_every_order(6, random_links(6, F64(density) / 10.0, seed), pattern)
 }
 
-test "symmetric patterns of 4 and 5 roles agree with brute force, in every order" {
-  patterns: List<Arrows> = [
-    [(0, 2), (0, 3), (1, 2), (1, 3)],
-    [(0, 1), (0, 2), (1, 3), (2, 3)],
-    [(0, 1), (2, 3)],
-    [(0, 1), (1, 2), (2, 3), (3, 4), (4, 0)],
-    [(0, 1), (0, 2), (0, 3), (0, 4)],
-    [(0, 1), (1, 2), (0, 2), (0, 3), (3, 4), (0, 4)],
-    [(0, 1), (1, 0), (2, 3), (3, 2), (4, 4)],
-  ]
+const symmetric_patterns: List<Arrows> = [
+  [(0, 2), (0, 3), (1, 2), (1, 3)],
+  [(0, 1), (0, 2), (1, 3), (2, 3)],
+  [(0, 1), (2, 3)],
+  [(0, 1), (1, 2), (2, 3), (3, 4), (4, 0)],
+  [(0, 1), (0, 2), (0, 3), (0, 4)],
+  [(0, 1), (1, 2), (0, 2), (0, 3), (3, 4), (0, 4)],
+  [(0, 1), (1, 0), (2, 3), (3, 2), (4, 4)],
+]
 
-  at = each(0..patterns.size)
-  expect_brute_force_in_every_order(7, random_links(7, 0.5, at), patterns[at])
+test "symmetric patterns of 4 and 5 roles agree with brute force, in every order" {
+  at = each(0..symmetric_patterns.size)
+  expect_brute_force_in_every_order(7, random_links(7, 0.5, at), symmetric_patterns[at])
+}
+
+test "every induced pattern of up to 3 roles agrees with brute force, in every order" {
+  for bits in 1..512 {
+    pattern = arrows_of_bits(3, u64(bits))
+    expect_brute_force_in_every_order(7, links_around(pattern, bits), pattern, is_induced: true)
+  }
+}
+
+test "induced patterns of 4 and 5 roles agree with brute force, in every order" {
+  pattern = symmetric_patterns[each(0..symmetric_patterns.size)]
+  expect_brute_force_in_every_order(7, links_around(pattern, each(1, 2)), pattern, is_induced: true)
+}
+
+// Returns links among 7 species, which are random apart from one induced copy of a pattern.
+fn links_around(pattern: [(Int, Int)], seed: Int) -> Arrows {
+  absent = brute_force.undrawn(pattern)
+  random_links(7, 0.4, seed).filter(link => not absent.has(link)) + pattern
 }
 
 test "a web with fewer species than roles has no match" {
@@ -177,6 +203,32 @@ test "on larger webs, it lists just what the plain search does, in the same orde
     each_match(web, plan, species => found.push(order.map(role => species[role])))
     expect found == plain_search.matches(web, sketch, order)
     expect_counts(web, plan, found.size)
+  }
+}
+
+test "on larger webs, the induced matches are the plain search's that have no further link" {
+  // The last web's species are spread over three blocks.
+  (species_count, link_count, gap) = each((200, 900, 1), (20, 150, 1), (20, 150, 60))
+  links = generate.links(species_count, link_count, 1)
+  web = web_of(
+    gap * species_count,
+    links.map(link => (gap * Int(link.prey), gap * Int(link.predator))),
+  )
+  for at, text in larger_patterns + ["a -> b -> c", "a <- b -> c"] {
+    sketch = Sketch.parse(text)
+    orders = arrangements(sketch.roles.size, sketch.roles.size)
+    for order in [planner.best_order(web, sketch), orders[5 * at % orders.size]] {
+      expected = plain_search.matches(web, sketch, order).filter(bound => {
+        bound.sum(prey => bound.count(other => other != prey and has_link(web, prey, other)))
+          == sketch.roles.sum(role => role.prey.size)
+      })
+
+      plan = Plan.new(sketch.induced(), order)
+      var found = List<List<Species>>()
+      each_match(web, plan, species => found.push(order.map(role => species[role])))
+      expect found == expected
+      expect_counts(web, plan, expected.size)
+    }
   }
 }
 

@@ -14,6 +14,8 @@ pub data Role {
   prey: List<RoleId> = [],
   predators: List<RoleId> = [],
   is_cannibal: Bool = false,
+  // The roles that it mustn't eat, which include itself if it mustn't be a cannibal.
+  crossed_prey: List<RoleId> = [],
 }
 
 pub fn Role.neighbors(self, side: Side) -> [RoleId] {
@@ -26,6 +28,7 @@ pub fn Role.neighbors(self, side: Side) -> [RoleId] {
 // The roles are in the order of their first mention. There's at least one, and each has an arrow.
 pub type Sketch { pub readonly roles: List<Role> }
   claim are_consistent(@roles) and could_be_whole(@roles)
+  claim have_no_clash(@roles)
 
 // Each arrow between two roles is recorded once at each of its ends.
 spec fn are_consistent(roles: [Role]) -> Bool {
@@ -43,6 +46,42 @@ spec fn are_consistent(roles: [Role]) -> Bool {
 
 spec fn could_be_whole(roles: [Role]) -> Bool {
   roles.size > 1 or (roles.size == 1 and roles[0].is_cannibal)
+}
+
+// No link is both drawn and crossed out.
+spec fn have_no_clash(roles: [Role]) -> Bool {
+  every id, role in roles {
+    every other in role.crossed_prey {
+      0 <= other < roles.size
+        and not role.prey.has(other)
+        and not (other == id and role.is_cannibal)
+    }
+  }
+}
+
+fn is_drawn(roles: [Role], prey: RoleId, predator: RoleId) -> Bool {
+  if prey == predator { roles[predator].is_cannibal } else { roles[predator].prey.has(prey) }
+}
+
+pub fn Sketch.draws(self, prey: RoleId, predator: RoleId) -> Bool {
+  is_drawn(@roles, prey, predator)
+}
+
+pub fn Sketch.crosses_out(self, prey: RoleId, predator: RoleId) -> Bool {
+  @roles[predator].crossed_prey.has(prey)
+}
+
+// Crosses out every link between two different roles that isn't drawn.
+pub fn Sketch.induced(self) -> Sketch {
+  ids = List.filled_by(@roles.size, id => id)
+  Sketch {
+    roles: List.filled_by(@roles.size, id => Role {
+      ..@roles[id],
+      crossed_prey: ids.filter(
+        prey => @crosses_out(prey, id) or (prey != id and not @draws(prey, id))
+      ),
+    }),
+  }
 }
 
 // A way from one role to another: to a neighbor on the first side, and on to one of its own.

@@ -17,10 +17,24 @@ spec fn has_candidates(
   }
 }
 
-proof fn joined_fit(web: Web, steps: [Step], bound: [Species], depth: Depth, row: [Block]) {
+proof fn joined_fit(
+  web: Web,
+  steps: [Step],
+  bound: [Species],
+  depth: Depth,
+  joined: [Block],
+  row: [Block],
+) {
   require plan.is_well_formed(steps), 0 <= depth < steps.size, bound.size == steps.size
   require is_partial_match(web, steps, bound[..depth]),
-    is_join(row, web, steps[depth], bound, depth)
+    is_join(joined, web, steps[depth], bound, depth)
+  require row.size == joined.size,
+    every species: Species {
+      is_set(row, species)
+        == (is_set(joined, species)
+          and matches.has_absences(web, steps[depth], bound[..depth], species))
+    }
+
   claim has_candidates(row, web, steps, bound[..depth], 0, web.species_count)
 
   (step, start) = (steps[depth], bound[..depth])
@@ -99,6 +113,7 @@ proof fn common_are_fitting(
 
 spec fn is_only_tie(step: Step, earlier: Depth, side: Side) -> Bool {
   step.above != earlier
+    and not step.checks_absences()
     and step.sources.has(:neighbors(earlier, side))
     and not step.sources.has(:neighbors(earlier, side.opposite()))
 }
