@@ -432,6 +432,15 @@ inline fn Search.cross_out(self, depth: Depth, edit common: [Block]) {
 
     bit_rows.remove_all(edit common, row)
   }
+
+  exchanger = step.exchanger else return
+  candidates = copy common[..]
+  var members = Members.of(candidates)
+  while members.next() is some(species) {
+    if not exchanger.allows(@matrix.web, @bound[..depth], species) {
+      bit_rows.remove(edit common, species)
+    }
+  }
 }
 
 // A join has the species that are in all of its step's rows.

@@ -1,4 +1,5 @@
 // Describes a plan to the person who drew the sketch.
+import ./crossings
 import ./estimate { Estimator }
 import ./plan { Plan, Source, Step }
 import ./search
@@ -57,7 +58,25 @@ fn conditions(step: Step, names: [Text]) -> List<Text> {
     lines.push("is first named later in the web than {names[depth]}, to break a symmetry")
   }
 
+  if step.exchanger is some(exchanger) {
+    arrows = unchecked_arrows(exchanger.sketch).join(", ")
+    lines.push("makes a match that obeys {arrows}, as it is or with its roles exchanged")
+  }
+
   lines
+}
+
+// Returns the crossed arrows that no exclusion checks.
+fn unchecked_arrows(sketch: Sketch) -> List<Text> {
+  firm_prey = crossings.firm_prey(sketch)
+  var arrows = List<Text>()
+  for id, role in sketch.roles {
+    for prey in role.crossed_prey {
+      if not firm_prey[id].has(prey) { arrows.push("{sketch.roles[prey].name} -/> {role.name}") }
+    }
+  }
+
+  arrows
 }
 
 fn log_matches_after_each_step(web: Web, sketch: Sketch, plan: Plan) -> List<F64> {

@@ -47,6 +47,14 @@ test "an absent link is checked at the step that binds the later of its roles" {
     """
 }
 
+test "a crossed arrow that an exchange of roles would move is checked on the whole match" {
+  sketch = Sketch.parse("a <- food -> b, a -/> b, food -/> food")
+  text = describe(web_of(3, [(0, 1), (0, 2)]), sketch, Plan.new(sketch, [1, 0, 2]))
+  [_, first, _, last] = text.split_text("\n\n").list() else panic("there are three steps")
+  expect first.contains("\n   is no cannibal\n")
+  expect last.contains("obeys a -/> b, as it is or with its roles exchanged\n")
+}
+
 test "the far end of a loop is among the species that are met twice" {
   web = web_of(5, [(0, 1), (0, 2), (1, 3), (2, 3), (2, 4)])
   sketch = Sketch.parse("a -> b -> d, a -> c -> d")

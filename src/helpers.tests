@@ -23,8 +23,8 @@ pub fn arrows_of_bits(count: Int, bits: u64) -> List<(Int, Int)> {
 }
 
 // Writes the arrows as a sketch, in which node 0 is the role r0.
-pub fn drawing(arrows: [(Int, Int)]) -> Text {
-  arrows.map(((from, to)) => "r{from} -> r{to}").join(", ")
+pub fn drawing(arrows: [(Int, Int)], symbol: Str = "->") -> Text {
+  arrows.map(((from, to)) => "r{from} {symbol} r{to}").join(", ")
 }
 
 pub fn web_of_links(species_count: Size, links: [Link]) -> Web {

@@ -217,3 +217,56 @@ test "a generated web has fewer induced chains than chains" with scenarios {
     expect run_command("count - a->b->c --induced", input: web) == printed("8110\n")
   })
 }
+
+test "a listed match has no link that's crossed out" with scenarios {
+  web = """
+    krill -> cod
+    krill -> seal
+    cod -> seal
+    cod -> orca
+    cod -> squid
+    squid -> squid
+    cod -> louse
+    louse -> krill
+    louse -> seal
+    """
+
+  with_tool(() => {
+    expect run_command("list - 'a -> b -> c </> a, c -/> c'", input: web)
+      == printed("a\tb\tc\nkrill\tcod\torca\n")
+  })
+}
+
+test "an occurrence counts once if any way to fill its roles obeys, and is listed that way"
+    with scenarios {
+  web = "krill -> cod\nkrill -> seal\ncod -> seal\n"
+  larger = """
+    krill -> cod
+    krill -> seal
+    krill -> squid
+    krill -> tern
+    cod -> seal
+    cod -> squid
+    squid -> cod
+    """
+
+  with_tool(() => {
+    expect run_command("count - 'a <- food -> b, a -/> b'", input: larger) == printed("6\n")
+    expect run_command("list - 'a <- food -> b </- a' --order b,food,a", input: web)
+      == printed("a\tfood\tb\nseal\tkrill\tcod\n")
+  })
+}
+
+test "a crossed arrow can't contradict a plain one, stand alone or be in a web" with scenarios {
+  web = "krill -> cod\ncod -> seal\n"
+  with_tool(() => {
+    expect run_command("count - 'a <-> b\nb -> c\nb -/> a'", input: web)
+      == refused(1, "sketch, line 3, column 3: a link can't be both drawn and crossed out")
+    expect run_command("count - 'a -> b\nb -/> c'", input: web)
+      == refused(1, "sketch, line 2, column 7: this role needs an arrow that isn't crossed")
+    for arrow in ["-/>", "</-", "</>"] {
+      expect run_command("count - a->b", input: "{web}seal {arrow} krill\n")
+        == refused(1, "web, line 3: expected a link, such as grass -> rabbit")
+    }
+  })
+}

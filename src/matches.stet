@@ -3,7 +3,9 @@
 // `bound` always has the species of the first few steps.
 part proofs/matches, proofs/ways
 
+import ./crossings { can_obey }
 import ./leapfrog
+import ./occurrences { by_role }
 import ./plan { Exclusion, Source, Step }
 import ./sketch { RoleId, Route, Sketch }
 import ./web { Side, Species, Web }
@@ -26,12 +28,19 @@ pub spec fn has_absences(web: Web, step: Step, bound: [Species], species: Specie
   claim result or step.checks_absences()
 
   is_in_none(web, step.excluded, bound, species)
+    and if step.exchanger is some(exchanger) {
+      can_obey(web, exchanger.sketch, by_role(bound + [species], exchanger.order))
+    } else {
+      true
+    }
 }
 
 pub inline fn meets_absences(web: Web, step: Step, bound: [Species], species: Species) -> Bool {
   claim result == has_absences(web, step, bound, species)
 
-  not step.checks_absences() or avoids(web, step.excluded, bound, species)
+  if not step.checks_absences() { return true }
+  if not avoids(web, step.excluded, bound, species) { return false }
+  if step.exchanger is some(exchanger) { exchanger.allows(web, bound, species) } else { true }
 }
 
 pub spec fn is_in_none(

@@ -34,6 +34,15 @@ pub spec fn rearranged(filling: [Species], images: [RoleId]) -> [Species] {
   images.map(image => filling.get(image) else 0)
 }
 
+// The filling that has these species, when the roles are taken in this order.
+pub spec fn by_role(bound: [Species], order: [RoleId]) -> [Species] {
+  opaque
+
+  claim result.size == order.size
+
+  rearranged(bound, undone(order))
+}
+
 // A symmetry takes the role at one position to a later one's, while those before it stay put.
 pub spec fn exchanges(
   sketch: Sketch,

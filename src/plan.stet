@@ -1,4 +1,6 @@
 // Turns a sketch and an order for its roles into the steps of a search, one for each role.
+import ./crossings
+import ./exchanger { Exchanger }
 import ./occurrences
 import ./sketch { Role, RoleId, Route, Sketch }
 import ./symmetry { point_back }
@@ -29,10 +31,15 @@ pub data Step {
   min_degrees: List<(Side, Int)>,
   // The fewest species that its rows need in common, as later roles may have to be in them all too.
   min_common: Int,
+  // A firm crossed arrow is checked by an exclusion. If any isn't firm, the last step checks them
+  // all.
   excluded: List<Exclusion>,
+  exchanger: Exchanger?,
 }
 
-pub inline fn Step.checks_absences(self) -> Bool { not @excluded.is_empty() }
+pub inline fn Step.checks_absences(self) -> Bool {
+  not @excluded.is_empty() or @exchanger is not none
+}
 
 pub type Plan { pub readonly steps: List<Step> }
   claim is_well_formed(@steps)
@@ -126,7 +133,8 @@ pub fn Plan.new(sketch: Sketch, order: [RoleId]) -> Plan {
   // The symmetries' proofs have their own word for an order.
   proof symmetry.order_is_shuffle(sketch, order)
   bounds = symmetry.lower_bounds(sketch, order)
-  steps = List.filled_by(order.size, depth => step_at(sketch, order, bounds, depth))
+  firm_prey = crossings.firm_prey(sketch)
+  steps = List.filled_by(order.size, depth => step_at(sketch, order, bounds, firm_prey, depth))
 
   // Each step keeps the bound that it was given.
   prove bounds_of(steps) == bounds
@@ -171,7 +179,13 @@ pub fn Plan.depths_of_roles(self) -> List<Depth> {
   depths
 }
 
-fn step_at(sketch: Sketch, order: [RoleId], bounds: [Depth?], depth: Depth) -> Step {
+fn step_at(
+  sketch: Sketch,
+  order: [RoleId],
+  bounds: [Depth?],
+  firm_prey: [List<RoleId>],
+  depth: Depth,
+) -> Step {
   proved require sketch.is_order(order) and point_back(bounds)
   claim result.follows(sketch, order, depth) and result.is_well_formed(bounds, depth)
   claim result.above == bounds[depth]
@@ -244,20 +258,26 @@ fn step_at(sketch: Sketch, order: [RoleId], bounds: [Depth?], depth: Depth) -> S
     distinct_from,
     min_degrees,
     min_common,
-    excluded: exclusions_at(sketch, order, depth),
+    excluded: exclusions_at(firm_prey, order, depth),
+    exchanger: if depth == order.size - 1 { exchanger_for(sketch, order, firm_prey) } else { none },
   }
 }
 
-// A link that's crossed out is checked as soon as both of its roles are bound.
-fn exclusions_at(sketch: Sketch, order: [RoleId], depth: Depth) -> List<Exclusion> {
+fn exchanger_for(sketch: Sketch, order: [RoleId], firm_prey: [List<RoleId>]) -> Exchanger? {
+  are_all_firm = every id, role in sketch.roles { firm_prey[id] == role.crossed_prey }
+  if are_all_firm { none } else { Exchanger.new(sketch, order, firm_prey) }
+}
+
+// A firm crossed arrow is checked as soon as both of its roles are bound.
+fn exclusions_at(firm_prey: [List<RoleId>], order: [RoleId], depth: Depth) -> List<Exclusion> {
   id = order[depth]
   var excluded = List<Exclusion>()
   for earlier, other in order[..depth] {
-    if sketch.crosses_out(other, id) { excluded.push(:neighbors(earlier, :predators)) }
-    if sketch.crosses_out(id, other) { excluded.push(:neighbors(earlier, :prey)) }
+    if firm_prey[id].has(other) { excluded.push(:neighbors(earlier, :predators)) }
+    if firm_prey[other].has(id) { excluded.push(:neighbors(earlier, :prey)) }
   }
 
-  if sketch.crosses_out(id, id) { excluded.push(:cannibals) }
+  if firm_prey[id].has(id) { excluded.push(:cannibals) }
   excluded
 }
 

@@ -71,8 +71,16 @@ pub fn Searcher.parts(self) -> List<Part> {
 }
 
 // Calls `visit` with the species of each occurrence in a part, in the order of the plan's steps.
+// The roles are filled in a way that obeys the crossed arrows.
 pub fn Searcher.each_match<E>(self, part: Part, visit: fn([Species]) fails E) {
-  _ = @search(part, counted_from: none, visit)
+  last = @steps[@steps.size - 1]
+  _ = @search(part, counted_from: none, bound => {
+    if last.exchanger is some(exchanger) {
+      visit(exchanger.obeying(@web, bound))
+    } else {
+      visit(bound)
+    }
+  })
 }
 
 // Visits a part's matches, or if there's a step to count from, only counts them. Returns how many

@@ -48,12 +48,13 @@ fn expect_brute_force_in_every_order(
   species_count: Int,
   links: [(Int, Int)],
   pattern: [(Int, Int)],
+  crossed: Arrows = [],
   is_induced: Bool = false,
 ) {
   web = web_of(species_count, links)
-  drawn = Sketch.parse(drawing(pattern))
+  drawn = Sketch.parse("{drawing(pattern)}, {drawing(crossed, "-/>")}")
   sketch = if is_induced { drawn.induced() } else { drawn }
-  absent = if is_induced { brute_force.undrawn(pattern) } else { Arrows() }
+  absent = if is_induced { crossed + brute_force.undrawn(pattern) } else { crossed }
   expected = brute_force.occurrences(species_count, links, pattern, absent)
   for order in arrangements(sketch.roles.size, sketch.roles.size) {
     plan = Plan.new(sketch, order)
@@ -112,6 +113,37 @@ test "every induced pattern of up to 3 roles agrees with brute force, in every o
 test "induced patterns of 4 and 5 roles agree with brute force, in every order" {
   pattern = symmetric_patterns[each(0..symmetric_patterns.size)]
   expect_brute_force_in_every_order(7, links_around(pattern, each(1, 2)), pattern, is_induced: true)
+}
+
+// Returns up to `most` arrows among a pattern's roles that it doesn't draw.
+fn random_crossed(pattern: [(Int, Int)], most: Int, seed: Int) -> Arrows {
+  loops = brute_force.roles_of(pattern).map(role => (role, role))
+  var free = brute_force.undrawn(pattern) + loops.filter(arrow => not pattern.has(arrow))
+  var rng = random.new(seed)
+  rng.shuffle(edit free)
+  free.first_items(most)
+}
+
+test "every pattern of up to 3 roles agrees with brute force when some links are crossed out" {
+  most = each(1, 2, 3)
+  for bits in 1..512 {
+    pattern = arrows_of_bits(3, u64(bits))
+    crossed = random_crossed(pattern, most, bits)
+    expect_brute_force_in_every_order(6, random_links(6, 0.6, bits), pattern, crossed)
+  }
+}
+
+test "symmetric patterns agree with brute force when some links are crossed out" {
+  (at, most) = (each(0..symmetric_patterns.size), each(1, 2, 4, 7))
+  (pattern, seed) = (symmetric_patterns[at], 8 * at + most)
+  crossed = random_crossed(pattern, most, seed)
+  expect_brute_force_in_every_order(
+    7,
+    links_around(pattern, seed),
+    pattern,
+    crossed,
+    is_induced: most == 7,
+  )
 }
 
 // Returns links among 7 species, which are random apart from one induced copy of a pattern.
@@ -229,6 +261,17 @@ test "on larger webs, the induced matches are the plain search's that have no fu
       expect found == expected
       expect_counts(web, plan, expected.size)
     }
+  }
+}
+
+test "competitors count unless each eats the other, also around hubs and over several blocks" {
+  links = generate.links(40, 700, 1).map(link => (30 * Int(link.prey), 30 * Int(link.predator)))
+  web = web_of(1200, links)
+  for order in arrangements(3, 3) {
+    all = count(web, Plan.new(Sketch.parse("a <- food -> b"), order))
+    mutual = count(web, Plan.new(Sketch.parse("a <- food -> b <-> a"), order))
+    expect mutual > 0
+    expect_counts(web, Plan.new(Sketch.parse("a <- food -> b </- a"), order), Int(all - mutual))
   }
 }
 

@@ -25,7 +25,10 @@ pub fn Role.neighbors(self, side: Side) -> [RoleId] {
   }
 }
 
-// The roles are in the order of their first mention. There's at least one, and each has an arrow.
+fn Role.has_plain_arrow(self) -> Bool { @is_cannibal or @prey.size > 0 or @predators.size > 0 }
+
+// The roles are in the order of their first mention. There's at least one, and each has a plain
+// arrow.
 pub type Sketch { pub readonly roles: List<Role> }
   claim are_consistent(@roles) and could_be_whole(@roles)
   claim have_no_clash(@roles)
@@ -124,25 +127,39 @@ pub fn Sketch.is_order(self, order: [RoleId]) -> Bool {
     and every at, role in order { 0 <= role < order.size and not order[..at].has(role) }
 }
 
-type Arrow = right | left | both
+// They're tried in this order, so `<->` has to come before `<-`.
+table Arrow     | symbol: Str | points_right: Bool | points_left: Bool | is_crossed: Bool {
+  right         | "->"        | true               | false             | false
+  both          | "<->"       | true               | true              | false
+  left          | "<-"        | false              | true              | false
+  crossed_right | "-/>"       | true               | false             | true
+  crossed_both  | "</>"       | true               | true              | true
+  crossed_left  | "</-"       | false              | true              | true
+}
 
 const blank = ascii_set(" \t\r")
 const separators = ascii_set(" \t\r\n,;")
 
 // Reads chains of roles and arrows, with a comma, a semicolon or a line break between them.
 pub fn Sketch.parse(text: Str) -> Sketch {
-  var roles = List<Role>(), scanner = scan.new(text)
+  var roles = List<Role>(), first_mentions = List<Size>(), scanner = scan.new(text)
   loop {
     scanner.skip_while(separators)
     if scanner.is_at_end() { break }
     if scanner.eat("#") {
       _ = scanner.eat_chars_while(c => not characters.is_line_break(c))
     } else {
-      read_chain(edit roles, edit scanner)
+      read_chain(edit roles, edit first_mentions, edit scanner)
     }
   }
 
   if roles.is_empty() { fail scanner.error("expected a pattern, such as a -> b") }
+
+  // Otherwise `a -> b -/> c` could be misread as "nothing eats b".
+  if roles.find_where(role => not role.has_plain_arrow()) is some(id) {
+    fail scanner.error_at(first_mentions[id], "this role needs an arrow that isn't crossed")
+  }
+
   Sketch { roles }
 }
 
@@ -160,23 +177,31 @@ pub fn Sketch.parse_order(self, text: Str) -> List<RoleId>? {
 
 fn find_role(roles: [Role], name: Str) -> RoleId? { roles.find_where(role => role.name == name) }
 
-fn read_chain(edit roles: List<Role>, edit scanner: scan.Scanner) {
+fn read_chain(edit roles: List<Role>, edit first_mentions: List<Size>, edit scanner: scan.Scanner) {
   proved require are_consistent(roles)
-  claim if succeeds { are_consistent(roles) and could_be_whole(roles) }
+  claim if succeeds { are_consistent(roles) }
 
-  var left = read_role(edit roles, edit scanner)
+  var left = read_role(edit roles, edit first_mentions, edit scanner)
   loop {
+    start = scanner.offset()
     arrow = read_arrow(edit scanner)
-    right = read_role(edit roles, edit scanner)
-    if arrow is :right | :both { add_arrow(edit roles, left, right) }
-    if arrow is :left | :both { add_arrow(edit roles, right, left) }
+    right = read_role(edit roles, edit first_mentions, edit scanner)
+    if (arrow.points_right and not add_arrow(edit roles, left, right, arrow.is_crossed))
+        or (arrow.points_left and not add_arrow(edit roles, right, left, arrow.is_crossed)) {
+      fail scanner.error_at(start, "a link can't be both drawn and crossed out")
+    }
+
     if scanner.peek_byte() is none | some(',' | ';' | '\n' | '#') { return }
     left = right
   }
 }
 
 // Reads a name and the blanks around it, and adds the role if it's new.
-fn read_role(edit roles: List<Role>, edit scanner: scan.Scanner) -> RoleId {
+fn read_role(
+  edit roles: List<Role>,
+  edit first_mentions: List<Size>,
+  edit scanner: scan.Scanner,
+) -> RoleId {
   proved require are_consistent(roles)
   claim if succeeds {
     are_consistent(roles) and 0 <= result < roles.size and roles.size >= old roles.size
@@ -196,6 +221,7 @@ fn read_role(edit roles: List<Role>, edit scanner: scan.Scanner) -> RoleId {
   }
 
   roles.push(Role { name })
+  first_mentions.push(start)
   roles.size - 1
 }
 
@@ -223,20 +249,29 @@ fn can_begin_name(c: Char) -> Bool {
 }
 
 fn read_arrow(edit scanner: scan.Scanner) -> Arrow {
-  if scanner.eat("->") { return :right }
-  if scanner.eat("<->") { return :both }
-  if scanner.eat("<-") { return :left }
-  fail scanner.error("expected an arrow: ->, <- or <->")
+  for arrow in Arrow.all {
+    if scanner.eat(arrow.symbol) { return arrow }
+  }
+
+  fail scanner.error("expected an arrow: ->, <- or <->, or a crossed one: -/>, </- or </>")
 }
 
-fn add_arrow(edit roles: List<Role>, prey: RoleId, predator: RoleId) {
+// Returns false if the link would be both drawn and crossed out.
+fn add_arrow(edit roles: List<Role>, prey: RoleId, predator: RoleId, is_crossed: Bool) -> Bool {
   proved require are_consistent(roles)
-  claim are_consistent(roles) and could_be_whole(roles) and roles.size == old roles.size
+  claim are_consistent(roles) and roles.size == old roles.size
 
-  if prey == predator {
+  if is_crossed {
+    if is_drawn(roles, prey, predator) { return false }
+    roles[predator].crossed_prey.push_unique(prey)
+  } else if roles[predator].crossed_prey.has(prey) {
+    return false
+  } else if prey == predator {
     roles[prey].is_cannibal = true
   } else {
     roles[predator].prey.push_unique(prey)
     roles[prey].predators.push_unique(predator)
   }
+
+  true
 }

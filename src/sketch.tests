@@ -27,18 +27,49 @@ fn refusal(text: Str) -> Text {
 }
 
 test "a mistake is refused, with its place" {
+  no_arrow = "expected an arrow: ->, <- or <->, or a crossed one: -/>, </- or </>"
+  for arrow in ["-/->", "/>", "</", "-/ >"] { expect refusal("a {arrow} b") == "1:3 {no_arrow}" }
+  expect refusal("a <-/> b") == "1:5 expected a role's name"
+  expect refusal("a </-> b") == "1:6 expected a role's name"
   expect refusal("") == "1:1 expected a pattern, such as a -> b"
   expect refusal("# a -> b") == "1:9 expected a pattern, such as a -> b"
-  expect refusal("a -> b, c") == "1:10 expected an arrow: ->, <- or <->"
+  expect refusal("a -> b, c") == "1:10 {no_arrow}"
   expect refusal("a -> b\nb ->\nc") == "2:5 expected a role's name"
-  expect refusal("a -> top predator") == "1:10 expected an arrow: ->, <- or <->"
-  expect refusal("a --> b") == "1:3 expected an arrow: ->, <- or <->"
-  expect refusal("a→b -> c") == "1:2 expected an arrow: ->, <- or <->"
+  expect refusal("a -> top predator") == "1:10 {no_arrow}"
+  expect refusal("a --> b") == "1:3 {no_arrow}"
+  expect refusal("a→b -> c") == "1:2 {no_arrow}"
   expect refusal("-> b") == "1:1 expected a role's name"
 }
 
+test "crossed arrows may be chained and repeated, and may come first" {
+  drawing = each("a -> b -> c </> a, c -/> c", "a</-b->c</>c-/>a-/>c</-a->b")
+  roles = Sketch.parse("{drawing}, b -/> a").roles
+  expect roles.map(role => role.crossed_prey.sorted()) == [[1, 2], [], [0, 2]]
+  expect roles.map(role => Role { ..role, crossed_prey: [] }) == Sketch.parse("a -> b -> c").roles
+}
+
+test "a link that's both drawn and crossed out is refused at the later arrow" {
+  (plain, crossed, other) = (each("->", "<-", "<->"), each("-/>", "</-", "</>"), each("a", "b"))
+  are_opposite = other == "b" and (plain, crossed) is ("->", "</-") | ("<-", "-/>")
+  expected = if are_opposite {
+    "accepted"
+  } else {
+    "2:4 a link can't be both drawn and crossed out"
+  }
+
+  expect refusal("a {plain} {other}\na  {crossed} {other}") == expected
+  expect refusal("a {crossed} {other}\na  {plain} {other}") == expected
+}
+
+test "a role with no plain arrow is refused at its first mention" {
+  message = "this role needs an arrow that isn't crossed"
+  expect refusal("a -/> a") == "1:1 {message}"
+  expect refusal("a </> b") == "1:1 {message}"
+  expect refusal("ä -> b -/>  c\nc -/> ä") == "1:13 {message}"
+}
+
 test "a damaged sketch is refused, or else every role has an arrow" (position: u8, byte: u8) {
-  var bytes = copy "a -> b <- c; c <-> d # note\nd -> d, a -> d".bytes
+  var bytes = copy "a -> b <- c; c <-> d # note\nd -> d, a -> d </> b -/> a".bytes
   bytes[Int(position) % bytes.size] = byte
   sketch = Sketch.parse(bytes.utf8_lossy()) catch _ { return }
   expect sketch.roles.all(role => role.is_cannibal or role.prey.size + role.predators.size > 0)

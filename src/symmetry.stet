@@ -20,7 +20,7 @@ pub fn lower_bounds(sketch: Sketch, order: [RoleId]) -> List<Int?> {
   claim occurrences.are_right_bounds(sketch, order, result) and point_back(result)
 
   // In colorings[i], the first i roles of the order stay put.
-  var colorings: List<Coloring> = [refined(sketch, sketch.roles.map(role => Int(role.is_cannibal)))]
+  var colorings: List<Coloring> = [colors_of_roles(sketch)]
   var bounds = List<Int?>()
   for position, role in order {
     invariant colorings.size == position + 1
@@ -33,6 +33,11 @@ pub fn lower_bounds(sketch: Sketch, order: [RoleId]) -> List<Int?> {
   }
 
   bounds
+}
+
+// Returns a color for each role, which every symmetry keeps.
+pub fn colors_of_roles(sketch: Sketch) -> List<Int> {
+  refined(sketch, sketch.roles.map(role => Int(role.is_cannibal)))
 }
 
 pub spec fn point_back(bounds: [Int?]) -> Bool {

@@ -72,6 +72,16 @@ pub inline fn Web.rows(self, side: Side) -> read Rows {
 
 pub spec fn Web.row(self, species: Int, side: Side) -> [Species] { @rows(side).row(species) }
 
+pub spec fn Web.is_link(self, prey: Species, predator: Species) -> Bool {
+  if prey == predator { @cannibals.has(prey) } else { @row(predator, :prey).has(prey) }
+}
+
+pub fn Web.has_link(self, prey: Species, predator: Species) -> Bool {
+  claim result == @is_link(prey, predator)
+
+  leapfrog.has(if prey == predator { @cannibals[..] } else { @neighbors_of(predator, :prey) }, prey)
+}
+
 // Each link is in both directions' rows. The loader is only tested to see to that.
 pub spec fn Web.is_mirrored(self) -> Bool {
   opaque
