@@ -2,6 +2,7 @@
 import cli
 import io
 import system
+import ./census
 import ./explain
 import ./generate
 import ./listing
@@ -19,6 +20,7 @@ type Command =
   | count(Query)      // print how often the pattern occurs
   | list(Query)       // print each occurrence, with a column for each role
   | explain(Query)    // print the plan for a search, without running it
+  | census(Survey)    // print the induced counts of the 13 connected patterns of three species
   | generate(Recipe)  // make up a web
 
 data Query {
@@ -26,6 +28,10 @@ data Query {
   sketch: Text,         // the pattern, in quotes
   order: Text?,         // bind the roles in this order, as in b,a,c
   induced: Bool,        // allow no link between two roles that the sketch doesn't draw
+}
+
+data Survey {
+  web: cli.FileOrDash,  // the web's file, or - for standard input
 }
 
 data Recipe {
@@ -36,6 +42,7 @@ data Recipe {
 
 Command is cli.Cli
 Recipe is cli.Cli
+Survey is cli.Cli { web as "WEB" }
 Query is cli.Cli { web as "WEB", sketch as "SKETCH", order as "--order ROLES" }
 
 // A Text is the message for the user.
@@ -66,6 +73,7 @@ fn run(command: Command) {
     :count(query) => print_count(prepare(query))
     :list(query) => print_matches(prepare(query, keeps_names: true))
     :explain(query) => print_plan(prepare(query))
+    :census(survey) => print_census(load(survey.web, keeps_names: false))
     :generate(recipe) => print_web(recipe)
   } catch io.Error(e) {
     if e.reason is :closed { fail Failure.reader_left }
@@ -122,6 +130,13 @@ fn print_matches(job: Job) {
 
 fn print_plan(job: Job) {
   io.with_stdout(add => add(explain.describe(job.loaded.web, job.sketch, job.plan)))
+}
+
+fn print_census(loaded: NamedWeb) {
+  counts = census.counts(loaded.web)
+  io.with_stdout(add => {
+    for at, text in census.sketches { add("{counts[at]}\t{text}\n") }
+  })
 }
 
 fn print_web(recipe: Recipe) {

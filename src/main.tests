@@ -270,3 +270,64 @@ test "a crossed arrow can't contradict a plain one, stand alone or be in a web" 
     }
   })
 }
+
+test "a census has the induced count of each connected pattern of three species" with scenarios {
+  web = """
+    algae -> krill
+    algae -> copepod
+    copepod -> krill
+    krill -> cod
+    krill -> squid
+    krill -> seal
+    copepod -> cod
+    cod -> cod
+    cod -> squid
+    squid -> cod
+    cod -> seal
+    squid -> seal
+    seal -> orca
+    seal -> shark
+    shark -> orca
+    orca -> shark
+    squid -> shark
+    shark -> squid
+    """
+
+  expected = """
+    12\ta -> b -> c
+    4\ta -> b -> c, a -> c
+    0\ta -> b -> c -> a
+    0\ta <- b -> c
+    0\ta -> b <- c
+    0\ta <-> b -> c
+    2\ta <-> b <- c
+    2\ta <-> b <-> c
+    1\ta <-> b, a -> c <- b
+    2\ta <-> b, a <- c -> b
+    1\ta <-> b, a -> c -> b
+    0\ta <-> b <-> c, a -> c
+    0\ta <-> b <-> c <-> a
+    """
+
+  with_tool(() => {
+    expect run_command("census -", input: web) == printed("{expected}\n")
+    var zeros = ""
+    for line in expected.lines() {
+      (count, some(text)) = line.cut('\t') else panic("each line has a tab")
+      expect run_command("count - '{text}' --induced", input: web) == printed("{count}\n")
+      zeros.add("0\t{text}\n")
+    }
+
+    expect run_command("census -", input: "") == printed(zeros)
+  })
+}
+
+test "a census refuses a bad web as a count does" with scenarios {
+  with_tool(() => {
+    expect run_command("census -", input: "x -> y\nx y\n")
+      == refused(1, "web, line 2: expected a link, such as grass -> rabbit")
+    expect run_command("census x") == refused(2, "\"x\": no such file or folder")
+    expect run_command("census").exit_code == 2
+    expect run_command("census sea a->b").exit_code == 2
+  })
+}
