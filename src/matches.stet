@@ -35,6 +35,11 @@ pub spec fn has_absences(web: Web, step: Step, bound: [Species], species: Specie
     }
 }
 
+// A species has no other role, but a link that's crossed out keeps it from a step.
+pub spec fn is_lost(web: Web, step: Step, bound: [Species], species: Species) -> Bool {
+  not bound.has(species) and not has_absences(web, step, bound, species)
+}
+
 pub inline fn meets_absences(web: Web, step: Step, bound: [Species], species: Species) -> Bool {
   claim result == has_absences(web, step, bound, species)
 

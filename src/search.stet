@@ -4,6 +4,7 @@ part proofs/search
 import parallel
 import ./dense
 import ./leapfrog { Cursor, are_ascending, is_ascending, is_common }
+import ./losses
 import ./matches {
   fits, fitting_below, is_partial_match, lowest_for, rank, shortcuts_are_safe, ways, ways_below,
   ways_with,
@@ -465,7 +466,7 @@ inline fn Search.is_distinct(self, depth: Depth, species: Species) -> Bool {
 }
 
 // Returns how many species a step could take. With one source it needn't visit them, as all of that
-// list's will do, apart from those that have another role.
+// list's will do, apart from those that have another role or a link that's crossed out.
 inline fn Search.count_candidates(edit self, depth: Depth, lowest: Species) -> Int {
   proved require @is_starting(depth, lowest) and @counted_from == depth
   claim @is_ready(depth) and @keeps(old self, depth) and @total == old @total
@@ -476,10 +477,12 @@ inline fn Search.count_candidates(edit self, depth: Depth, lowest: Species) -> I
   spec start = @bound[..depth]
   is_sieved = @open(depth)
   proof if @is_sound() { candidates_fit(self, depth) }
-  if @cursors[depth] is [keys] and not @steps[depth].checks_absences() {
+  if @cursors[depth] is [keys] {
     rest = leapfrog.keys_from(keys, lowest)
     proof if @is_sound() { one_list_counts(self, depth, rest) }
-    return rest.size - count_taken(rest, @steps[depth].distinct_from, @bound)
+    free = rest.size - count_taken(rest, @steps[depth].distinct_from, @bound)
+    if not @steps[depth].checks_absences() { return free }
+    return free - losses.count(@web, @steps[depth], @bound[..depth], rest)
   }
 
   var found = 0, untried = lowest

@@ -52,12 +52,18 @@ grep -qx 'count joins: lists' explained
 awk 'BEGIN { for (i = 1; i <= 300000; i++) printf "plant -> g%d\ng%d -> g%d\n", i, i, i + 1 }' > hub
 expect_count 299999 hub "$triangle" --order a,b,c
 expect_count 44999850000 hub 'a <- plant -> b'
+expect_count $((44999850000 - 299999)) hub 'a <- plant -> b' --induced
 
 # README.md's web is the same to the byte, and has the count that it shows. A separate program, which
 # intersected sets of names, got that count too.
 motifs generate --species 1000000 --links 5000000 > huge
 [ "$(cksum < huge)" = '331786147 90975954' ] || { echo "the default seed's web has changed"; exit 1; }
 expect_count 621061 huge 'prey -> small -> big, prey -> big'
+
+# Its census takes seconds, and so does each of its counts alone.
+motifs census huge > census
+[ "$(wc -l < census)" -eq 13 ]
+while read -r counted sketch; do expect_count "$counted" huge "$sketch" --induced; done < census
 
 # That web gets a plant that 100,000 species eat, and a hunter that eats as many. Two triangles that
 # share a side are still tight, but a plan that paired the plant's grazers would take hours.
