@@ -433,11 +433,11 @@ inline fn Search.cross_out(self, depth: Depth, edit common: [Block]) {
     bit_rows.remove_all(edit common, row)
   }
 
-  exchanger = step.exchanger else return
+  recheck = step.recheck else return
   candidates = copy common[..]
   var members = Members.of(candidates)
   while members.next() is some(species) {
-    if not exchanger.allows(@matrix.web, @bound[..depth], species) {
+    if not matches.meets_recheck(@matrix.web, recheck, @bound[..depth], species) {
       bit_rows.remove(edit common, species)
     }
   }

@@ -45,19 +45,20 @@ fn turns_for(sketch: Sketch, firm_prey: [List<RoleId>]) -> List<RoleId> {
   }
 }
 
-// Returns whether a match can obey the crossed arrows, given its last species and those before it.
-pub fn Exchanger.allows(self, web: Web, start: [Species], last: Species) -> Bool {
-  filling = @positions.map(at => if at == start.size { last } else { start[at] })
-  @is_obeyed(web, filling) or @find_images(web, filling) is not none
+// Returns whether a match can obey the crossed arrows.
+pub fn Exchanger.allows(self, web: Web, bound: [Species]) -> Bool {
+  @find_images(web, @filling_of(bound)) is not none
 }
 
 // Returns a match that it allows, with its roles filled in a way that obeys the crossed arrows.
 pub fn Exchanger.obeying(self, web: Web, bound: [Species]) -> List<Species> {
-  filling = @positions.map(at => bound[at])
+  filling = @filling_of(bound)
   if @is_obeyed(web, filling) { return bound }
   images = @find_images(web, filling) else panic("the match was allowed")
   @order.map(id => filling[images[id]])
 }
+
+fn Exchanger.filling_of(self, bound: [Species]) -> List<Species> { @positions.map(at => bound[at]) }
 
 fn Exchanger.is_obeyed(self, web: Web, filling: [Species]) -> Bool {
   for id, role in @sketch.roles {

@@ -58,8 +58,8 @@ fn conditions(step: Step, names: [Text]) -> List<Text> {
     lines.push("is first named later in the web than {names[depth]}, to break a symmetry")
   }
 
-  if step.exchanger is some(exchanger) {
-    arrows = unchecked_arrows(exchanger.sketch).join(", ")
+  if step.recheck is some(recheck) {
+    arrows = unchecked_arrows(recheck.exchanger.sketch).join(", ")
     lines.push("makes a match that obeys {arrows}, as it is or with its roles exchanged")
   }
 

@@ -9,7 +9,8 @@ pub fn count(web: Web, step: Step, bound: [Species], keys: [Species]) -> Int {
   proved require is_ascending(keys)
   claim result == keys.count(key => is_lost(web, step, bound, key))
 
-  suspects = suspect_lists(step) else return keys.count(key => loses(web, step, bound, key))
+  suspects =
+    suspect_lists(web, step, bound) else return keys.count(key => loses(web, step, bound, key))
   var lost = 0
   for at, exclusion in suspects {
     var cursors: [Cursor; 2] = [matches.excluded_keys(web, exclusion, bound), keys]
@@ -26,8 +27,9 @@ pub fn count(web: Web, step: Step, bound: [Species], keys: [Species]) -> Int {
 }
 
 // Returns some lists that have every species that's lost, or none if any species may be.
-fn suspect_lists(step: Step) -> List<Exclusion>? {
-  if step.exchanger is none { step.excluded } else { none }
+fn suspect_lists(web: Web, step: Step, bound: [Species]) -> List<Exclusion>? {
+  recheck = step.recheck else return step.excluded
+  if matches.obeys_so_far(web, recheck, bound) { step.excluded + recheck.last } else { none }
 }
 
 fn loses(web: Web, step: Step, bound: [Species], species: Species) -> Bool {

@@ -6,7 +6,7 @@ part proofs/matches, proofs/ways
 import ./crossings { can_obey }
 import ./leapfrog
 import ./occurrences { by_role }
-import ./plan { Exclusion, Source, Step }
+import ./plan { Exclusion, Recheck, Source, Step }
 import ./sketch { RoleId, Route, Sketch }
 import ./web { Side, Species, Web }
 
@@ -28,11 +28,45 @@ pub spec fn has_absences(web: Web, step: Step, bound: [Species], species: Specie
   claim result or step.checks_absences()
 
   is_in_none(web, step.excluded, bound, species)
-    and if step.exchanger is some(exchanger) {
-      can_obey(web, exchanger.sketch, by_role(bound + [species], exchanger.order))
+    and if step.recheck is some(recheck) {
+      passes_recheck(web, recheck, bound, species)
     } else {
       true
     }
+}
+
+pub spec fn passes_recheck(web: Web, recheck: Recheck, bound: [Species], species: Species) -> Bool {
+  opaque
+
+  exchanger = recheck.exchanger
+  (has_obeyed(web, recheck, bound) and is_in_none(web, recheck.last, bound, species))
+    or can_obey(web, exchanger.sketch, by_role(bound + [species], exchanger.order))
+}
+
+pub fn meets_recheck(web: Web, recheck: Recheck, bound: [Species], species: Species) -> Bool {
+  claim result == passes_recheck(web, recheck, bound, species)
+
+  (obeys_so_far(web, recheck, bound) and avoids(web, recheck.last, bound, species))
+    or recheck.exchanger.allows(web, bound + [species])
+}
+
+// The species before the last obey the crossed arrows among their roles.
+pub spec fn has_obeyed(web: Web, recheck: Recheck, bound: [Species]) -> Bool {
+  opaque
+
+  every depth, excluded in recheck.earlier {
+    depth < bound.size and is_in_none(web, excluded, bound[..depth], bound[depth])
+  }
+}
+
+pub fn obeys_so_far(web: Web, recheck: Recheck, bound: [Species]) -> Bool {
+  claim result == has_obeyed(web, recheck, bound)
+
+  for depth, excluded in recheck.earlier {
+    if not avoids(web, excluded, bound[..depth], bound[depth]) { return false }
+  }
+
+  true
 }
 
 // A species has no other role, but a link that's crossed out keeps it from a step.
@@ -45,7 +79,7 @@ pub inline fn meets_absences(web: Web, step: Step, bound: [Species], species: Sp
 
   if not step.checks_absences() { return true }
   if not avoids(web, step.excluded, bound, species) { return false }
-  if step.exchanger is some(exchanger) { exchanger.allows(web, bound, species) } else { true }
+  if step.recheck is some(recheck) { meets_recheck(web, recheck, bound, species) } else { true }
 }
 
 pub spec fn is_in_none(

@@ -34,11 +34,15 @@ pub data Step {
   // A firm crossed arrow is checked by an exclusion. If any isn't firm, the last step checks them
   // all.
   excluded: List<Exclusion>,
-  exchanger: Exchanger?,
+  recheck: Recheck?,
 }
 
+// A check of a whole match. Most obey the crossed arrows just as they were found, which is quick to
+// see from the lists that each step's species would have to avoid. The exchanger decides the rest.
+pub data Recheck { earlier: List<List<Exclusion>>, last: List<Exclusion>, exchanger: Exchanger }
+
 pub inline fn Step.checks_absences(self) -> Bool {
-  not @excluded.is_empty() or @exchanger is not none
+  not @excluded.is_empty() or @recheck is not none
 }
 
 pub type Plan { pub readonly steps: List<Step> }
@@ -259,25 +263,30 @@ fn step_at(
     min_degrees,
     min_common,
     excluded: exclusions_at(firm_prey, order, depth),
-    exchanger: if depth == order.size - 1 { exchanger_for(sketch, order, firm_prey) } else { none },
+    recheck: if depth == order.size - 1 { recheck_for(sketch, order, firm_prey) } else { none },
   }
 }
 
-fn exchanger_for(sketch: Sketch, order: [RoleId], firm_prey: [List<RoleId>]) -> Exchanger? {
-  are_all_firm = every id, role in sketch.roles { firm_prey[id] == role.crossed_prey }
-  if are_all_firm { none } else { Exchanger.new(sketch, order, firm_prey) }
+fn recheck_for(sketch: Sketch, order: [RoleId], firm_prey: [List<RoleId>]) -> Recheck? {
+  crossed_prey = sketch.roles.map(role => role.crossed_prey)
+  if firm_prey == crossed_prey { return none }
+  Recheck {
+    earlier: List.filled_by(order.size - 1, depth => exclusions_at(crossed_prey, order, depth)),
+    last: exclusions_at(crossed_prey, order, order.size - 1),
+    exchanger: Exchanger.new(sketch, order, firm_prey),
+  }
 }
 
-// A firm crossed arrow is checked as soon as both of its roles are bound.
-fn exclusions_at(firm_prey: [List<RoleId>], order: [RoleId], depth: Depth) -> List<Exclusion> {
+// Returns the exclusions for the crossed arrows whose later role is the one at this depth.
+fn exclusions_at(crossed_prey: [List<RoleId>], order: [RoleId], depth: Depth) -> List<Exclusion> {
   id = order[depth]
   var excluded = List<Exclusion>()
   for earlier, other in order[..depth] {
-    if firm_prey[id].has(other) { excluded.push(:neighbors(earlier, :predators)) }
-    if firm_prey[other].has(id) { excluded.push(:neighbors(earlier, :prey)) }
+    if crossed_prey[id].has(other) { excluded.push(:neighbors(earlier, :predators)) }
+    if crossed_prey[other].has(id) { excluded.push(:neighbors(earlier, :prey)) }
   }
 
-  if firm_prey[id].has(id) { excluded.push(:cannibals) }
+  if crossed_prey[id].has(id) { excluded.push(:cannibals) }
   excluded
 }
 

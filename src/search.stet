@@ -76,8 +76,8 @@ pub fn Searcher.parts(self) -> List<Part> {
 pub fn Searcher.each_match<E>(self, part: Part, visit: fn([Species]) fails E) {
   last = @steps[@steps.size - 1]
   _ = @search(part, counted_from: none, bound => {
-    if last.exchanger is some(exchanger) {
-      visit(exchanger.obeying(@web, bound))
+    if last.recheck is some(recheck) {
+      visit(recheck.exchanger.obeying(@web, bound))
     } else {
       visit(bound)
     }

@@ -53,6 +53,7 @@ awk 'BEGIN { for (i = 1; i <= 300000; i++) printf "plant -> g%d\ng%d -> g%d\n", 
 expect_count 299999 hub "$triangle" --order a,b,c
 expect_count 44999850000 hub 'a <- plant -> b'
 expect_count $((44999850000 - 299999)) hub 'a <- plant -> b' --induced
+expect_count 44999850000 hub 'a <- plant -> b, a -/> b'
 
 # README.md's web is the same to the byte, and has the count that it shows. A separate program, which
 # intersected sets of names, got that count too.
