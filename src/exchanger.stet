@@ -15,12 +15,40 @@ pub type Exchanger {
   colors: List<Int>,
   // The order in which the roles are given their images.
   turns: List<RoleId>,
+  // For each role, the last twin before it. Two twins' images are only tried in ascending order.
+  twins: List<RoleId?>,
 }
 
 pub fn Exchanger.new(sketch: Sketch, order: [RoleId], firm_prey: [List<RoleId>]) -> Exchanger {
   positions = List.filled_by(order.size, id => order.find(id) else panic("an order has each role"))
   turns = turns_for(sketch, firm_prey)
-  Exchanger { sketch, order, positions, colors: symmetry.colors_of_roles(sketch), turns }
+  twins = List.filled_by(order.size, id => twin_before(sketch, id))
+  Exchanger { sketch, order, positions, colors: symmetry.colors_of_roles(sketch), turns, twins }
+}
+
+fn twin_before(sketch: Sketch, id: RoleId) -> RoleId? {
+  for other in reverse 0..id {
+    if are_twins(sketch, other, id) { return other }
+  }
+
+  none
+}
+
+// Returns whether exchanging just these two roles keeps every arrow, plain or crossed.
+fn are_twins(sketch: Sketch, first: RoleId, second: RoleId) -> Bool {
+  for prey in 0..sketch.roles.size {
+    for predator in 0..sketch.roles.size {
+      (from, to) = (swapped(prey, first, second), swapped(predator, first, second))
+      if sketch.draws(from, to) != sketch.draws(prey, predator) { return false }
+      if sketch.crosses_out(from, to) != sketch.crosses_out(prey, predator) { return false }
+    }
+  }
+
+  true
+}
+
+fn swapped(id: RoleId, first: RoleId, second: RoleId) -> RoleId {
+  if id == first { second } else if id == second { first } else { id }
 }
 
 // To meet a dead end early, the roles with a crossed arrow that isn't firm go first. Then come
@@ -120,6 +148,7 @@ fn Exchanger.suits(
 ) -> Bool {
   (from, to) = (images[prey], images[predator])
   (from == to) == (prey == predator)
+    and (@twins[predator] != prey or from < to)
     and @sketch.draws(from, to) == @sketch.draws(prey, predator)
     and not (@sketch.crosses_out(prey, predator) and web.has_link(filling[from], filling[to]))
 }
