@@ -63,6 +63,17 @@ for pause in [0, 3]:
     order = ["--order", "soil,plant,a,b"]
     expect_flat("list", "hub", "soil -> plant, a <- plant -> b", math.comb(5000, 2), order, pause)
 
+# Nor do absent links keep anything. A chain in a ring only goes forward, and no grazer eats another.
+expect_flat("count", "sparse", "a -> b -> c -> d -> e -/> a", 20_000 * 9**4)
+expect_flat("count", "dense", "a -> b -> c -> d -> e -/> a", 500 * 30**4)
+expect_flat("list", "hub", "a <- plant -> b", math.comb(5000, 2), ["--induced"])
+
+# Any two competitors in this ring have one link, so most matches need their roles exchanged.
+write_web("rivals", ring(1000, 160))
+for verb in ["count", "list"]:
+    order = ["--order", "food,a,b"]
+    expect_flat(verb, "rivals", "a <- food -> b, a -/> b", 1000 * math.comb(160, 2), order)
+
 # Long names, such as lineages or DNA barcodes, mustn't make the waiting lines take more.
 write_web("barcodes", [("ACGT" * 250, "ACGT" * 250 + str(grazer)) for grazer in range(2000)])
 expect_flat("list", "barcodes", "a <- plant -> b", math.comb(2000, 2))

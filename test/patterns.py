@@ -3,6 +3,7 @@
 
 The patterns are made up, with 5 to 7 roles, and most have a symmetry. The sparse web has more species
 than a sieve has cells, and hubs that are shared among threads. The dense one is counted in bits.
+Each pattern is tried as it is, with some crossed arrows, and with those and --induced.
 """
 import collections
 import itertools
@@ -37,7 +38,8 @@ def make_pattern(size):
 
 
 def make_web(patterns, species, links, hubs, hub_links, copies):
-    """Returns random links, with copies of each pattern, of which some have a hub or lack a link."""
+    """Returns random links, with copies of each pattern, of which some have a hub, lack a link or
+    have further links."""
     web = {(rng.randrange(species), rng.randrange(species)) for _ in range(links)}
     for hub in range(hubs):
         web |= {(hub, other)[::rng.choice([1, -1])] for other in rng.sample(range(species), hub_links)}
@@ -46,6 +48,11 @@ def make_web(patterns, species, links, hubs, hub_links, copies):
         if rng.random() < 0.5:
             filling[rng.randrange(7)] = rng.randrange(hubs)
         web |= {(filling[a], filling[b]) for a, b in arrows if rng.random() < 0.95}
+        web |= {(rng.choice(filling), rng.choice(filling)) for _ in range(rng.choice([0, 0, 8]))}
+
+    # Those may all have further links by chance, so one copy has species of its own.
+    for first, arrows in zip(itertools.count(species, 7), patterns):
+        web |= {(first + a, first + b) for a, b in arrows}
     return web
 
 
@@ -53,8 +60,12 @@ def used_links(arrows, filling):
     return tuple(sorted((filling[a], filling[b]) for a, b in arrows))
 
 
-def occurrences(web, arrows, size):
-    """Returns each set of links that the arrows land on, with a different species in each role."""
+def obeys(web, crossed, filling):
+    return web.isdisjoint(used_links(crossed, filling))
+
+
+def all_fillings(web, arrows, size):
+    """Returns each way to give the roles different species, so that the arrows land on links."""
     prey, predators = collections.defaultdict(set), collections.defaultdict(set)
     for eaten, eater in web:
         prey[eater].add(eaten)
@@ -69,8 +80,7 @@ def occurrences(web, arrows, size):
             for species in set.intersection(*(rows[filling[other]] for rows, other in ties))
             if species not in filling
         ]
-    found = {used_links(arrows, filling) for filling in fillings}
-    return sorted(links for links in found if web.issuperset(links))
+    return [filling for filling in fillings if web.issuperset(used_links(arrows, filling))]
 
 
 def make_order(arrows, size, wants_loop):
@@ -99,18 +109,30 @@ def check(name, web, patterns):
         file.writelines(f"{a} -> {b}\n" for a, b in rng.sample(sorted(web), len(web)))
     for arrows in patterns:
         size = max(map(max, arrows)) + 1
-        sketch = ", ".join(f"r{a} -> r{b}" for a, b in arrows)
-        expected = occurrences(web, arrows, size)
-        assert expected, f"{name} should have a copy of {sketch}"
-        for order in [[], make_order(arrows, size, False), make_order(arrows, size, True)]:
-            job = [name, sketch, *order]
-            assert int(motifs("count", *job)) == len(expected), f"count {job} is wrong"
-            header, *lines = (line.split("\t") for line in motifs("list", *job).splitlines())
-            roles = [int(role[1:]) for role in header]
-            listed = [used_links(arrows, dict(zip(roles, map(int, line)))) for line in lines]
-            assert sorted(listed) == expected, f"list {job} is wrong"
+        fillings = all_fillings(web, arrows, size)
+        orders = [[], make_order(arrows, size, False), make_order(arrows, size, True)]
+        undrawn = [pair for pair in itertools.product(range(size), repeat=2) if pair not in arrows]
+        some = rng.sample(undrawn, 3)
+        for crossed, options in [([], []), (some, []), (some, ["--induced"])]:
+            absent = crossed + [(a, b) for a, b in undrawn if options and a != b]
+            chains = [f"r{a} -> r{b}" for a, b in arrows] + [f"r{a} -/> r{b}" for a, b in crossed]
+            sketch = ", ".join(chains)
+            expected = sorted({used_links(arrows, f) for f in fillings if obeys(web, absent, f)})
+            assert expected, f"{name} should have a copy of {sketch}"
+            for order in orders:
+                check_job([name, sketch, *order, *options], web, arrows, absent, expected)
+
+
+def check_job(job, web, arrows, absent, expected):
+    assert int(motifs("count", *job)) == len(expected), f"count {job} is wrong"
+    header, *lines = (line.split("\t") for line in motifs("list", *job).splitlines())
+    roles = [int(role[1:]) for role in header]
+    listed = [dict(zip(roles, map(int, line))) for line in lines]
+    assert sorted(used_links(arrows, f) for f in listed) == expected, f"list {job} is wrong"
+    assert all(obeys(web, absent, f) for f in listed), f"list {job} has a link that's crossed out"
 
 
 patterns = [make_pattern(5 + number % 3) for number in range(30)]
 check("sparse", make_web(patterns, 12_000, 15_000, hubs=3, hub_links=300, copies=12), patterns)
 check("dense", make_web(patterns[:12], 600, 3000, hubs=1, hub_links=30, copies=12), patterns[:12])
+assert "count joins: rows of bits" in motifs("explain", "dense", "a -> b")
