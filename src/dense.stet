@@ -424,7 +424,14 @@ inline fn Search.cross_out(self, depth: Depth, edit common: [Block]) {
   }
 
   step = @matrix.steps[depth]
-  for exclusion in step.excluded {
+  spec joined = common
+  for at, exclusion in step.excluded {
+    invariant every species: Species {
+      is_set(common, species)
+        == (is_set(joined, species)
+          and matches.is_in_none(web, step.excluded[..at], start, species))
+    }
+
     row = match exclusion {
       :neighbors(of, side) => @matrix.row(@bound[..depth][of], side)
       :cannibals => @matrix.cannibals[..]
@@ -437,6 +444,13 @@ inline fn Search.cross_out(self, depth: Depth, edit common: [Block]) {
   candidates = copy common[..]
   var members = Members.of(candidates)
   while members.next() is some(species) {
+    invariant members.row == candidates
+    invariant every other: Species {
+      is_set(common, other)
+        == (is_set(candidates, other)
+          and (other >= members.from or matches.passes_recheck(web, recheck, start, other)))
+    }
+
     if not matches.meets_recheck(@matrix.web, recheck, @bound[..depth], species) {
       bit_rows.remove(edit common, species)
     }

@@ -1,4 +1,3 @@
-import ./crossings
 import ./helpers { drawing, web_of }
 
 fn exchanger_for(text: Str) -> Exchanger {

@@ -1,7 +1,7 @@
 // Counts the candidates that a last step loses to its absent links, without visiting the others. A
 // hub has far too many pairs of neighbors to visit, and few of them are linked.
 import ./leapfrog { Cursor, is_ascending }
-import ./matches { is_lost }
+import ./matches { is_in_none, is_lost }
 import ./plan { Exclusion, Step }
 import ./web { Species, Web }
 
@@ -12,22 +12,81 @@ pub fn count(web: Web, step: Step, bound: [Species], keys: [Species]) -> Int {
   suspects =
     suspect_lists(web, step, bound) else return keys.count(key => loses(web, step, bound, key))
   var lost = 0
-  for at, exclusion in suspects {
-    var cursors: [Cursor; 2] = [matches.excluded_keys(web, exclusion, bound), keys]
-    var untried: Species = 0
-    while leapfrog.next_common(edit cursors, untried) is some(species) {
-      // A species that's in several of the lists is counted at the first.
-      is_new = matches.avoids(web, suspects[..at], bound, species)
-      lost += Int(is_new and loses(web, step, bound, species))
-      untried = species + 1
-    }
+  for at in 0..suspects.size {
+    invariant lost == lost_in(web, step, bound, keys, suspects[..at])
+
+    lost += count_in_last(web, step, bound, keys, suspects[..at + 1])
   }
 
+  proof count_same(
+    keys,
+    key => is_lost(web, step, bound, key),
+    key => is_lost_in(web, step, bound, suspects, key),
+  )
+  lost
+}
+
+// Returns how many lost keys are in the last of some lists, and in none of the others.
+fn count_in_last(
+  web: Web,
+  step: Step,
+  bound: [Species],
+  keys: [Species],
+  lists: [Exclusion],
+) -> Int {
+  proved require is_ascending(keys) and lists.size > 0
+  claim result
+    == lost_in(web, step, bound, keys, lists)
+      - lost_in(web, step, bound, keys, lists[..lists.size - 1])
+
+  others = lists[..lists.size - 1]
+  last = matches.excluded_keys(web, lists[lists.size - 1], bound)
+  spec wanted = keys.filter(
+    key => is_lost_in(web, step, bound, lists, key)
+      and not is_lost_in(web, step, bound, others, key)
+  )
+  prove is_ascending(wanted)
+  prove every key: Species {
+    wanted.has(key)
+      == (last.has(key)
+        and keys.has(key)
+        and is_in_none(web, others, bound, key)
+        and is_lost(web, step, bound, key))
+  }
+
+  var cursors: [Cursor; 2] = [last, keys]
+  var lost = 0, untried: Species = 0
+  loop {
+    invariant leapfrog.are_ascending(cursors) and lost == count_below(wanted, untried)
+    invariant every key: Species {
+      if key >= untried {
+        leapfrog.is_common(cursors, key) == (last.has(key) and keys.has(key))
+      }
+    }
+
+    species = leapfrog.next_common(edit cursors, untried) else break
+    proof one_more_key(wanted, untried, species)
+    lost += Int(matches.avoids(web, others, bound, species) and loses(web, step, bound, species))
+    untried = species + 1
+  }
+
+  prove lost == wanted.size
+  proof counts_differ(
+    keys,
+    key => is_lost_in(web, step, bound, lists, key),
+    key => is_lost_in(web, step, bound, others, key),
+  )
   lost
 }
 
 // Returns some lists that have every species that's lost, or none if any species may be.
 fn suspect_lists(web: Web, step: Step, bound: [Species]) -> List<Exclusion>? {
+  claim if result is some(lists) {
+    every key: Species {
+      not (is_lost(web, step, bound, key) and is_in_none(web, lists, bound, key))
+    }
+  }
+
   recheck = step.recheck else return step.excluded
   if matches.obeys_so_far(web, recheck, bound) { step.excluded + recheck.last } else { none }
 }
@@ -36,4 +95,39 @@ fn loses(web: Web, step: Step, bound: [Species], species: Species) -> Bool {
   claim result == is_lost(web, step, bound, species)
 
   not bound.has(species) and not matches.meets_absences(web, step, bound, species)
+}
+
+spec fn is_lost_in(
+  web: Web,
+  step: Step,
+  bound: [Species],
+  lists: [Exclusion],
+  key: Species,
+) -> Bool {
+  is_lost(web, step, bound, key) and not is_in_none(web, lists, bound, key)
+}
+
+// How many of the keys are lost, and are in any of some lists.
+spec fn lost_in(
+  web: Web,
+  step: Step,
+  bound: [Species],
+  keys: [Species],
+  lists: [Exclusion],
+) -> Int {
+  keys.count(key => is_lost_in(web, step, bound, lists, key))
+}
+
+spec fn count_below(keys: [Species], limit: Int) -> Int { keys.count(key => key < limit) }
+
+proof fn one_more_key(keys: [Species], from: Int, next: Species) {
+  require is_ascending(keys), from <= next, every key in keys { key < from or key >= next }
+  claim count_below(keys, next + 1) == count_below(keys, from) + Int(keys.has(next))
+
+  if keys.size > 0 { one_more_key(keys[..keys.size - 1], from, next) }
+}
+
+proof fn counts_differ(keys: [Species], wide: fn(Species) -> Bool, narrow: fn(Species) -> Bool) {
+  require every key in keys { wide(key) or not narrow(key) }
+  claim keys.count(key => wide(key) and not narrow(key)) == keys.count(wide) - keys.count(narrow)
 }

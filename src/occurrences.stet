@@ -131,7 +131,7 @@ spec fn joined(first: [RoleId], second: [RoleId]) -> [RoleId] {
   first.map(role => second.get(role) else 0)
 }
 
-spec fn undone(images: [RoleId]) -> [RoleId] {
+pub spec fn undone(images: [RoleId]) -> [RoleId] {
   range_list(0, images.size).map(role => images.find(role) else 0)
 }
 
@@ -148,7 +148,7 @@ proof fn joined_is_symmetry(sketch: Sketch, first: [RoleId], second: [RoleId]) {
   }
 }
 
-proof fn undone_is_symmetry(sketch: Sketch, images: [RoleId]) {
+pub proof fn undone_is_symmetry(sketch: Sketch, images: [RoleId]) {
   require is_symmetry(sketch, images)
 
   spec back = undone(images)
@@ -162,6 +162,26 @@ proof fn undone_is_symmetry(sketch: Sketch, images: [RoleId]) {
   }
 
   prove every role in 0..images.size { back[images[role]] == role }
+}
+
+pub proof fn by_role_undoes_order(bound: [Species], order: [RoleId]) {
+  require is_shuffle(order, bound.size)
+  claim every at, role in order { by_role(bound, order)[role] == bound[at] }
+  claim rearranged(by_role(bound, order), order) == bound
+
+  prove every at, role in order { undone(order)[role] == at }
+}
+
+pub proof fn order_undoes_by_role(filling: [Species], order: [RoleId]) {
+  require is_shuffle(order, filling.size)
+  claim by_role(rearranged(filling, order), order) == filling
+
+  by_role_undoes_order(rearranged(filling, order), order)
+  prove every role in 0..order.size {
+    by_role(rearranged(filling, order), order)[role] == filling[role]
+  } by {
+    prove order.has(role)
+  }
 }
 
 // The last bound is enough, because a chain of them leads down to each of the others.

@@ -1,5 +1,5 @@
 // Turns a sketch and an order for its roles into the steps of a search, one for each role.
-import ./crossings
+import ./crossings { are_firm }
 import ./exchanger { Exchanger }
 import ./occurrences
 import ./sketch { Role, RoleId, Route, Sketch }
@@ -190,7 +190,8 @@ fn step_at(
   firm_prey: [List<RoleId>],
   depth: Depth,
 ) -> Step {
-  proved require sketch.is_order(order) and point_back(bounds)
+  proved require sketch.is_order(order) and point_back(bounds) and are_firm(sketch, firm_prey)
+  claim order.size > 1 or not result.checks_absences()
   claim result.follows(sketch, order, depth) and result.is_well_formed(bounds, depth)
   claim result.above == bounds[depth]
   claim depth < order.size - 1 or result.min_degrees.is_empty()
@@ -268,7 +269,11 @@ fn step_at(
 }
 
 fn recheck_for(sketch: Sketch, order: [RoleId], firm_prey: [List<RoleId>]) -> Recheck? {
+  proved require sketch.is_order(order) and are_firm(sketch, firm_prey)
+  claim order.size > 1 or result is none
+
   crossed_prey = sketch.roles.map(role => role.crossed_prey)
+  prove if order.size == 1 { crossed_prey[0].is_empty() and firm_prey[0].is_empty() }
   if firm_prey == crossed_prey { return none }
   Recheck {
     earlier: List.filled_by(order.size - 1, depth => exclusions_at(crossed_prey, order, depth)),

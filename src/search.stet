@@ -255,6 +255,7 @@ inline fn Search.try_first<E>(edit self, species: Species, visit: fn([Species]) 
   }
 
   proof first_is_tried(self, species)
+  proof matches.first_fits(@web, @steps, species)
   if not matches.meets_degrees(@web, @steps[0], species) { return }
   if not matches.meets_absences(@web, @steps[0], [], species) { return }
   @bound[0] = species

@@ -66,11 +66,24 @@ fn is_drawn(roles: [Role], prey: RoleId, predator: RoleId) -> Bool {
   if prey == predator { roles[predator].is_cannibal } else { roles[predator].prey.has(prey) }
 }
 
+pub spec fn Sketch.has_arrow(self, prey: Int, predator: Int) -> Bool {
+  role = @roles.get(predator) else return false
+  if prey == predator { role.is_cannibal } else { role.prey.has(prey) }
+}
+
+pub spec fn Sketch.has_cross(self, prey: Int, predator: Int) -> Bool {
+  0 <= predator < @roles.size and @roles[predator].crossed_prey.has(prey)
+}
+
 pub fn Sketch.draws(self, prey: RoleId, predator: RoleId) -> Bool {
+  claim result == @has_arrow(prey, predator)
+
   is_drawn(@roles, prey, predator)
 }
 
 pub fn Sketch.crosses_out(self, prey: RoleId, predator: RoleId) -> Bool {
+  claim result == @has_cross(prey, predator)
+
   @roles[predator].crossed_prey.has(prey)
 }
 
@@ -178,8 +191,8 @@ pub fn Sketch.parse_order(self, text: Str) -> List<RoleId>? {
 fn find_role(roles: [Role], name: Str) -> RoleId? { roles.find_where(role => role.name == name) }
 
 fn read_chain(edit roles: List<Role>, edit first_mentions: List<Size>, edit scanner: scan.Scanner) {
-  proved require are_consistent(roles)
-  claim if succeeds { are_consistent(roles) }
+  proved require are_consistent(roles) and have_no_clash(roles)
+  claim if succeeds { are_consistent(roles) and have_no_clash(roles) }
 
   var left = read_role(edit roles, edit first_mentions, edit scanner)
   loop {
@@ -202,9 +215,12 @@ fn read_role(
   edit first_mentions: List<Size>,
   edit scanner: scan.Scanner,
 ) -> RoleId {
-  proved require are_consistent(roles)
+  proved require are_consistent(roles) and have_no_clash(roles)
   claim if succeeds {
-    are_consistent(roles) and 0 <= result < roles.size and roles.size >= old roles.size
+    are_consistent(roles)
+      and have_no_clash(roles)
+      and 0 <= result < roles.size
+      and roles.size >= old roles.size
   }
 
   scanner.skip_while(blank)
@@ -258,8 +274,9 @@ fn read_arrow(edit scanner: scan.Scanner) -> Arrow {
 
 // Returns false if the link would be both drawn and crossed out.
 fn add_arrow(edit roles: List<Role>, prey: RoleId, predator: RoleId, is_crossed: Bool) -> Bool {
-  proved require are_consistent(roles)
-  claim are_consistent(roles) and roles.size == old roles.size
+  proved require are_consistent(roles) and have_no_clash(roles)
+  proved require 0 <= prey < roles.size
+  claim are_consistent(roles) and have_no_clash(roles) and roles.size == old roles.size
 
   if is_crossed {
     if is_drawn(roles, prey, predator) { return false }

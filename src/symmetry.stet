@@ -37,6 +37,8 @@ pub fn lower_bounds(sketch: Sketch, order: [RoleId]) -> List<Int?> {
 
 // Returns a color for each role, which every symmetry keeps.
 pub fn colors_of_roles(sketch: Sketch) -> List<Int> {
+  claim result == own_colors(sketch)
+
   refined(sketch, sketch.roles.map(role => Int(role.is_cannibal)))
 }
 

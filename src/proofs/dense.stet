@@ -263,7 +263,7 @@ spec fn begun(web: Web, steps: [Step], first: Int, cut: Int) -> Int {
 
 proof fn first_step(web: Web, steps: [Step], first: Species, low: Int, high: Int) {
   require plan.is_well_formed(steps), steps.size >= 2, 0 <= low <= high <= web.species_count
-  claim if is_eligible(web, steps[0], first) {
+  claim if is_eligible(web, steps[0], first) and matches.has_absences(web, steps[0], [], first) {
     is_partial_match(web, steps, [first])
       and begun(web, steps, first, low) == ways_below(web, steps, [first], low)
       and begun(web, steps, first, high) == ways_below(web, steps, [first], high)

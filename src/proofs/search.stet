@@ -321,6 +321,8 @@ proof fn only_cannibals(web: Web, steps: [Step]) {
   claim ways(web, steps, []) == web.cannibals.size
 
   matches.fitting_in_list(web, steps[0], [], web.cannibals, [])
+  matches.last_step(web, steps, [], web.species_count)
+  count_range(web.cannibals, key => matches.is_lost(web, steps[0], [], key))
 }
 
 proof fn first_share(web: Web, steps: [Step], lists: [List<Species>], first: Int, count: Int) {
@@ -439,10 +441,12 @@ proof fn species_is_tried(search: Search, depth: Depth, species: Species) {
 
   require 1 <= depth < steps.size, search.is_inside(depth), search.is_linked(depth, species)
 
-  claim fits(web, steps[depth], start, species) == differs(steps[depth], search.bound, species)
+  claim fits(web, steps[depth], start, species)
+    == (differs(steps[depth], search.bound, species)
+      and matches.has_absences(web, steps[depth], start, species))
   claim every earlier in steps[depth].distinct_from { 0 <= earlier < depth }
   claim if search.is_sound()
-      and not (differs(steps[depth], search.bound, species)
+      and not (fits(web, steps[depth], start, species)
         and matches.has_degrees(web, steps[depth], species)) {
     ways_below(web, steps, start, species + 1) == ways_below(web, steps, start, species)
   }
@@ -619,7 +623,8 @@ proof fn pass_over_unjoined(search: Search, depth: Depth, from: Int, to: Int) {
   }
 }
 
-// Among the last two steps, a join's species fit unless they have another role.
+// Among the last two steps, a join's species fit unless they have another role or a link that's
+// crossed out.
 proof fn candidates_fit(search: Search, depth: Depth) {
   spec web = search.web
   spec step = search.steps[depth]
@@ -635,7 +640,8 @@ proof fn candidates_fit(search: Search, depth: Depth) {
     fits(web, step, start, species)
       == (search.is_candidate(depth, species)
         and species >= search.lowest(depth)
-        and differs(step, search.bound, species))
+        and differs(step, search.bound, species)
+        and matches.has_absences(web, step, start, species))
   } by {
     matches.fits_by_parts(web, search.steps, start, species)
   }
@@ -656,7 +662,9 @@ proof fn one_list_counts(search: Search, depth: Depth, keys: [Species]) {
   }
 
   claim fitting_below(search.web, step, start, search.web.species_count)
-    == keys.size - step.distinct_from.count(earlier => keys.has(bound.get(earlier) else 0))
+    == keys.size
+      - step.distinct_from.count(earlier => keys.has(bound.get(earlier) else 0))
+      - keys.count(key => matches.is_lost(search.web, step, start, key))
 
   candidates_fit(search, depth)
 

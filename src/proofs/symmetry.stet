@@ -104,20 +104,18 @@ spec fn after_pinning(sketch: Sketch, colors: [Int], role: Int) -> [Int] {
   after_rounds(sketch, marked, sketch.roles.size + 1)
 }
 
+// The colors when no role is pinned.
+pub spec fn own_colors(sketch: Sketch) -> [Int] {
+  after_rounds(sketch, sketch.roles.map(role => Int(role.is_cannibal)), sketch.roles.size + 1)
+}
+
 spec fn coloring_at(sketch: Sketch, order: [RoleId], position: Int) -> [Int] {
   opaque
 
   decreases position
   claim result.size == sketch.roles.size and every color in result { 0 <= color <= result.size }
 
-  if position <= 0 {
-    return after_rounds(
-      sketch,
-      sketch.roles.map(role => Int(role.is_cannibal)),
-      sketch.roles.size + 1,
-    )
-  }
-
+  if position <= 0 { return own_colors(sketch) }
   after_pinning(sketch, coloring_at(sketch, order, position - 1), order.get(position - 1) else 0)
 }
 
@@ -289,6 +287,14 @@ proof fn pinning_keeps_related(
   )
 }
 
+pub proof fn keeps_own_colors(sketch: Sketch, images: [RoleId]) {
+  require is_symmetry(sketch, images)
+  claim relates(images, own_colors(sketch), own_colors(sketch))
+
+  first = sketch.roles.map(role => Int(role.is_cannibal))
+  rounds_keep_related(sketch, images, first, first, sketch.roles.size + 1)
+}
+
 proof fn keeps_colors(sketch: Sketch, order: [RoleId], images: [RoleId], position: Int) {
   require is_symmetry(sketch, images),
     is_shuffle(order, sketch.roles.size),
@@ -298,8 +304,7 @@ proof fn keeps_colors(sketch: Sketch, order: [RoleId], images: [RoleId], positio
   claim relates(images, coloring_at(sketch, order, position), coloring_at(sketch, order, position))
 
   if position == 0 {
-    first = sketch.roles.map(role => Int(role.is_cannibal))
-    rounds_keep_related(sketch, images, first, first, sketch.roles.size + 1)
+    keeps_own_colors(sketch, images)
   } else {
     keeps_colors(sketch, order, images, position - 1)
     before = coloring_at(sketch, order, position - 1)

@@ -9,6 +9,7 @@ pub proof fn fits_by_parts(web: Web, steps: [Step], bound: [Species], species: S
   claim fits(web, step, bound, species)
     == (species < web.species_count
       and species >= lowest_for(step, bound)
+      and has_absences(web, step, bound, species)
       and (every source in step.sources { has_link(web, source, bound, species) })
       and every earlier in step.distinct_from {
         0 <= earlier < bound.size and bound[earlier] != species
@@ -192,6 +193,7 @@ pub proof fn first_fits(web: Web, steps: [Step], first: Species) {
     and is_partial_match(web, steps, [first]) == fits(web, steps[0], [], first)
   claim fits(web, steps[0], [], first)
     == (first < web.species_count
+      and has_absences(web, steps[0], [], first)
       and (not steps[0].sources.has(:cannibals) or web.cannibals.has(first)))
 }
 
@@ -230,19 +232,24 @@ proof fn fitting_below_in_list(
     taken.all_distinct(key => key),
     0 <= limit <= web.species_count
   require every species: Species {
-    fits(web, step, bound, species) == (keys.has(species) and not taken.has(species))
+    fits(web, step, bound, species)
+      == (keys.has(species) and not taken.has(species) and not is_lost(web, step, bound, species))
   }
+
+  require every species in taken { bound.has(species) }
 
   decreases limit
   claim fitting_below(web, step, bound, limit)
-    == shared_below(keys, keys, limit) - shared_below(taken, keys, limit)
+    == shared_below(keys, keys, limit)
+      - shared_below(taken, keys, limit)
+      - keys.count(key => key < limit and is_lost(web, step, bound, key))
 
   if limit > 0 {
     fitting_below_in_list(web, step, bound, keys, taken, limit - 1)
   }
 }
 
-// A step takes all the keys of one list, apart from those that are taken.
+// A step takes all the keys of one list, apart from those that are taken or lost.
 pub proof fn fitting_in_list(
   web: Web,
   step: Step,
@@ -254,11 +261,16 @@ pub proof fn fitting_in_list(
     taken.all_distinct(key => key),
     every key in keys { key < web.species_count }
   require every species: Species {
-    fits(web, step, bound, species) == (keys.has(species) and not taken.has(species))
+    fits(web, step, bound, species)
+      == (keys.has(species) and not taken.has(species) and not is_lost(web, step, bound, species))
   }
 
+  require every species in taken { bound.has(species) }
+
   claim fitting_below(web, step, bound, web.species_count)
-    == keys.size - taken.count(key => keys.has(key))
+    == keys.size
+      - taken.count(key => keys.has(key))
+      - keys.count(key => is_lost(web, step, bound, key))
 
   fitting_below_in_list(web, step, bound, keys, taken, web.species_count)
   prove shared_below(keys, keys, web.species_count) == keys.size
