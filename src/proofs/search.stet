@@ -669,6 +669,12 @@ proof fn one_list_counts(search: Search, depth: Depth, keys: [Species]) {
   candidates_fit(search, depth)
 
   taken = step.distinct_from.map(earlier => bound.get(earlier) else 0)
+  prove every species in keys {
+    if differs(step, bound, species) { not start.has(species) }
+  } by {
+    matches.has_no_role(search.web, search.steps, start, species)
+  }
+
   matches.fitting_in_list(search.web, step, start, keys, taken)
 }
 

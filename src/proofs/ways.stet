@@ -18,12 +18,26 @@ pub proof fn fits_by_parts(web: Web, steps: [Step], bound: [Species], species: S
   if species >= lowest_for(step, bound)
       and (every source in step.sources { has_link(web, source, bound, species) })
       and every earlier in step.distinct_from { bound[earlier] != species } {
-    prove every earlier in 0..bound.size { bound[earlier] != species } by {
-      if step.is_linked_to(earlier) {} else if step.above is some(next)
-          and next != earlier
-          and not step.distinct_from.has(earlier) {
-        chain_rises(web, steps, bound, next, earlier)
-      }
+    has_no_role(web, steps, bound, species)
+  }
+}
+
+pub proof fn has_no_role(web: Web, steps: [Step], bound: [Species], species: Species) {
+  require plan.is_well_formed(steps), bound.size < steps.size, is_partial_match(web, steps, bound)
+
+  spec step = steps[bound.size]
+
+  require species >= lowest_for(step, bound),
+    every source in step.sources { has_link(web, source, bound, species) }
+  require every earlier in step.distinct_from { bound.get(earlier) != species }
+
+  claim not bound.has(species)
+
+  prove every earlier in 0..bound.size { bound[earlier] != species } by {
+    if step.is_linked_to(earlier) {} else if step.above is some(next)
+        and next != earlier
+        and not step.distinct_from.has(earlier) {
+      chain_rises(web, steps, bound, next, earlier)
     }
   }
 }
