@@ -1,7 +1,9 @@
-// What a count has to be, said without a plan or a search. None of this is compiled. The two claims
-// to read are `count_is_right` and `each_occurrence_is_one_answer`.
+// What a count has to be, said without a plan or a search. None of this is compiled. The claims to
+// read are `count_is_right`, `each_occurrence_is_one_answer`, `listed_match_obeys` and
+// `crossing_out_only_takes_away`.
+import ./crossings { can_obey, is_obeying_form, obeys }
 import ./matches { fits, is_partial_match, ways, ways_below, ways_with }
-import ./occurrences { are_right_bounds, is_symmetry, passes, rearranged }
+import ./occurrences { are_right_bounds, by_role, is_symmetry, passes, rearranged }
 import ./plan { Depth, Plan, Step }
 import ./search
 import ./sketch { RoleId, Sketch }
@@ -11,13 +13,14 @@ import ./web { Species, Web }
 // The roles are filled in `order`, and `bounds` says which earlier species each has to be above.
 pub data Question { web: Web, sketch: Sketch, order: List<RoleId>, bounds: List<Depth?> }
 
-// No species fills two roles, each arrow lands on a link, and the bounds that break symmetries
-// hold.
+// No species fills two roles, each arrow lands on a link, the bounds that break symmetries hold,
+// and some way to fill the roles with those links obeys the crossed arrows.
 pub spec fn Question.is_answered_by(self, filled: [Species]) -> Bool {
   opaque
 
   @sketch.is_order(@order)
     and filled.size == @order.size
+    and can_obey(@web, @sketch, by_role(filled, @order))
     and (every at, species in filled {
       species < @web.species_count and not filled[..at].has(species)
     })
@@ -91,14 +94,17 @@ pub spec fn Question.accepts(self, filling: [Species]) -> Bool {
 }
 
 // Each occurrence is one answer. Of the fillings that the symmetries turn into one another, one is
-// accepted and no other, and nothing is accepted that isn't in the web.
+// accepted and no other, if any of them obeys the crossed arrows. Nothing else is accepted.
 pub proof fn each_occurrence_is_one_answer(question: Question, filling: [Species]) {
   spec sketch = question.sketch
 
   require sketch.is_order(question.order), are_right_bounds(sketch, question.order, question.bounds)
 
-  claim if question.accepts(filling) { is_in_web(question.web, sketch, filling) }
-  claim if is_in_web(question.web, sketch, filling) {
+  claim if question.accepts(filling) {
+    is_in_web(question.web, sketch, filling) and can_obey(question.web, sketch, filling)
+  }
+
+  claim if is_in_web(question.web, sketch, filling) and obeys(question.web, sketch, filling) {
     any images: List<RoleId> {
       is_symmetry(sketch, images) and question.accepts(rearranged(filling, images))
     }
@@ -115,7 +121,7 @@ pub proof fn each_occurrence_is_one_answer(question: Question, filling: [Species
     occurrences.only_one_passes(sketch, question.order, question.bounds, filling, images)
   }
 
-  if is_in_web(question.web, sketch, filling) {
+  if is_in_web(question.web, sketch, filling) and obeys(question.web, sketch, filling) {
     occurrences.one_passes(sketch, question.order, question.bounds, filling)
     prove every images: List<RoleId> {
       if is_symmetry(sketch, images)
@@ -124,8 +130,137 @@ pub proof fn each_occurrence_is_one_answer(question: Question, filling: [Species
       }
     } by {
       stays_in_web(question.web, sketch, filling, images)
+      can_go_back(question.web, sketch, filling, images)
+      accepts_what_passes(question, rearranged(filling, images))
     }
   }
+
+  accepts_what_passes(question, filling)
+}
+
+// What `Searcher.each_match` makes of a match is the same occurrence, with no link that's crossed
+// out.
+pub proof fn listed_match_obeys(
+  web: Web,
+  sketch: Sketch,
+  order: List<RoleId>,
+  found: List<Species>,
+) {
+  require web.is_mirrored(), sketch.is_order(order)
+  claim if Plan.new(sketch, order) returns made and matches.is_match(web, made.steps, found) {
+    if made.steps[made.steps.size - 1].recheck is some(recheck) {
+      if recheck.exchanger.obeying(web, found) returns shown {
+        is_obeying_form(web, sketch, by_role(found, order), by_role(shown, order))
+      }
+    } else {
+      obeys(web, sketch, by_role(found, order))
+    }
+  }
+
+  if Plan.new(sketch, order) returns made and matches.is_match(web, made.steps, found) {
+    symmetry.order_is_shuffle(sketch, order)
+    matches.species_differ(web, made.steps, found)
+    matches.match_can_obey(web, made.steps, sketch, order, found)
+  }
+}
+
+// Crossing out more links, as `--induced` does, makes no new answer, and so never raises the count.
+pub proof fn crossing_out_only_takes_away(before: Question, after: Question) {
+  require after.narrows(before)
+  claim every filled: List<Species> {
+    if after.is_answered_by(filled) { before.is_answered_by(filled) }
+  } by {
+    was_an_answer(before, after, filled)
+  }
+
+  claim after.count([]) <= before.count([])
+
+  count_falls(before, after, [])
+}
+
+pub spec fn Question.narrows(self, other: Question) -> Bool {
+  identical(@web, other.web)
+    and @order == other.order
+    and @sketch.crosses_out_more(other.sketch)
+    and are_right_bounds(@sketch, @order, @bounds)
+    and are_right_bounds(other.sketch, @order, other.bounds)
+}
+
+proof fn same_symmetries(before: Sketch, after: Sketch, images: [RoleId]) {
+  require after.crosses_out_more(before)
+  claim is_symmetry(before, images) == is_symmetry(after, images)
+}
+
+proof fn same_exchanges(before: Sketch, after: Sketch, order: [RoleId], earlier: Int, later: Int) {
+  require after.crosses_out_more(before)
+  claim occurrences.can_exchange(before, order, earlier, later)
+    == occurrences.can_exchange(after, order, earlier, later)
+
+  prove every images: List<RoleId> {
+    is_symmetry(before, images) == is_symmetry(after, images)
+  } by {
+    same_symmetries(before, after, images)
+  }
+}
+
+proof fn could_obey(web: Web, before: Sketch, after: Sketch, filling: [Species]) {
+  require after.crosses_out_more(before), can_obey(web, after, filling)
+  claim can_obey(web, before, filling)
+
+  prove every images: List<RoleId> {
+    if is_symmetry(after, images) and obeys(web, after, rearranged(filling, images)) {
+      is_symmetry(before, images) and obeys(web, before, rearranged(filling, images))
+    }
+  } by {
+    same_symmetries(before, after, images)
+  }
+}
+
+proof fn was_an_answer(before: Question, after: Question, filled: [Species]) {
+  require after.narrows(before), after.is_answered_by(filled)
+  claim before.is_answered_by(filled)
+
+  prove every at, bound in before.bounds { after.bounds[at] == bound } by {
+    same_exchanges(before.sketch, after.sketch, after.order, bound else 0, at)
+    same_exchanges(before.sketch, after.sketch, after.order, after.bounds[at] else 0, at)
+  }
+
+  prove before.bounds == after.bounds
+
+  could_obey(after.web, before.sketch, after.sketch, by_role(filled, after.order))
+}
+
+proof fn count_falls(before: Question, after: Question, start: [Species]) {
+  require after.narrows(before)
+  decreases (after.order.size - start.size, 1, 0)
+  claim after.count(start) <= before.count(start)
+
+  if start.size < after.order.size {
+    count_below_falls(before, after, start, after.web.species_count)
+  } else if after.is_answered_by(start) {
+    was_an_answer(before, after, start)
+  }
+}
+
+proof fn count_below_falls(before: Question, after: Question, start: [Species], limit: Int) {
+  require after.narrows(before),
+    start.size < after.order.size,
+    0 <= limit <= after.web.species_count
+  decreases (after.order.size - start.size, 0, limit)
+  claim after.count_below(start, limit) <= before.count_below(start, limit)
+
+  if limit > 0 {
+    count_below_falls(before, after, start, limit - 1)
+    count_falls(before, after, start + [Species(limit - 1)])
+  }
+}
+
+proof fn can_go_back(web: Web, sketch: Sketch, filling: [Species], images: [RoleId]) {
+  require obeys(web, sketch, filling), is_symmetry(sketch, images)
+  claim can_obey(web, sketch, rearranged(filling, images))
+
+  occurrences.undone_is_symmetry(sketch, images)
+  prove rearranged(rearranged(filling, images), occurrences.undone(images)) == filling
 }
 
 proof fn stays_in_web(web: Web, sketch: Sketch, filling: [Species], images: [RoleId]) {
@@ -140,13 +275,16 @@ proof fn accepts_what_passes(question: Question, filling: [Species]) {
   require sketch.is_order(order), are_right_bounds(sketch, order, question.bounds)
 
   claim question.accepts(filling)
-    == (is_in_web(question.web, sketch, filling) and passes(filling, order, question.bounds))
+    == (is_in_web(question.web, sketch, filling)
+      and can_obey(question.web, sketch, filling)
+      and passes(filling, order, question.bounds))
 
   symmetry.order_is_shuffle(sketch, order)
   filled = rearranged(filling, order)
   unfold question.is_answered_by(filled)
   unfold is_in_web(question.web, sketch, filling)
   if filling.size == order.size {
+    occurrences.order_undoes_by_role(filling, order)
     prove every at, role in order {
       filled[at] == filling[role] and filled[at] == occurrences.species_at(filling, order, at)
     }
@@ -176,7 +314,10 @@ spec fn place_of(order: [RoleId], role: Int) -> Int {
 }
 
 pub spec fn Question.is_asked_by(self, steps: [Step]) -> Bool {
-  @web.is_mirrored() and plan.follows(steps, @sketch, @order) and plan.bounds_of(steps) == @bounds
+  @web.is_mirrored()
+    and plan.follows(steps, @sketch, @order)
+    and plan.checks_crosses(steps, @sketch, @order)
+    and plan.bounds_of(steps) == @bounds
 }
 
 // A plan matches just the answers.
@@ -185,6 +326,21 @@ pub proof fn matches_are_answers(question: Question, steps: [Step], filled: [Spe
   claim matches.is_match(question.web, steps, filled) == question.is_answered_by(filled)
 
   if matches.is_match(question.web, steps, filled) { match_is_answer(question, steps, filled) }
+  if question.is_answered_by(filled) { answer_is_match(question, steps, filled) }
+}
+
+proof fn answer_is_match(question: Question, steps: [Step], filled: [Species]) {
+  require question.is_asked_by(steps), question.is_answered_by(filled)
+  claim matches.is_match(question.web, steps, filled)
+
+  (web, sketch, order) = (question.web, question.sketch, question.order)
+  symmetry.order_is_shuffle(sketch, order)
+  prove matches.is_filled(sketch, order, filled)
+  prove every depth, step in steps {
+    matches.has_absences(web, step, filled[..depth], filled[depth])
+  } by {
+    matches.obeying_gets_past(web, step, sketch, order, filled, depth)
+  }
 }
 
 proof fn match_is_answer(question: Question, steps: [Step], filled: [Species]) {
@@ -192,6 +348,9 @@ proof fn match_is_answer(question: Question, steps: [Step], filled: [Species]) {
   claim question.is_answered_by(filled)
 
   (web, sketch, order) = (question.web, question.sketch, question.order)
+  symmetry.order_is_shuffle(sketch, order)
+  matches.species_differ(web, steps, filled)
+  matches.match_can_obey(web, steps, sketch, order, filled)
 
   prove every eater in 0..order.size {
     every eaten in 0..order.size {

@@ -1,9 +1,9 @@
 // What a plan's steps match, in the terms that the searches' claims use.
 //
 // `bound` always has the species of the first few steps.
-part proofs/matches, proofs/ways
+part proofs/absences, proofs/matches, proofs/ways
 
-import ./crossings { can_obey }
+import ./crossings { can_obey, obeys }
 import ./leapfrog
 import ./occurrences { by_role }
 import ./plan { Exclusion, Recheck, Source, Step }

@@ -1,5 +1,5 @@
 // Turns a sketch and an order for its roles into the steps of a search, one for each role.
-import ./crossings { are_firm }
+import ./crossings { are_firm, is_firm }
 import ./exchanger { Exchanger }
 import ./occurrences
 import ./sketch { Role, RoleId, Route, Sketch }
@@ -129,9 +129,69 @@ pub spec fn shares_links(sketch: Sketch, id: RoleId, model: Role, bound: [RoleId
   }
 }
 
+// The steps exclude only firm arrows. Either those are all of the crossed ones, or there's a
+// recheck.
+pub spec fn checks_crosses(steps: [Step], sketch: Sketch, order: [RoleId]) -> Bool {
+  opaque
+
+  (every depth, step in steps { step.checks_only_crosses(sketch, order, depth) })
+    and ((steps.last() is some(last) and last.recheck is not none)
+      or every depth, step in steps { covers(step.excluded, sketch, order, depth) })
+}
+
+pub spec fn Step.checks_only_crosses(self, sketch: Sketch, order: [RoleId], depth: Depth) -> Bool {
+  opaque
+
+  (every exclusion in @excluded { is_for_firm(exclusion, sketch, order, depth) })
+    and if @recheck is some(recheck) {
+      depth == order.size - 1 and recheck.is_for(sketch, order)
+    } else {
+      true
+    }
+}
+
+pub spec fn is_for_firm(
+  exclusion: Exclusion,
+  sketch: Sketch,
+  order: [RoleId],
+  depth: Depth,
+) -> Bool {
+  id = order.get(depth) else return false
+  match exclusion {
+    :neighbors(of, :predators) => 0 <= of < depth and is_firm(sketch, order[of], id)
+    :neighbors(of, :prey) => 0 <= of < depth and is_firm(sketch, id, order[of])
+    :cannibals => is_firm(sketch, id, id)
+  }
+}
+
+// There's an exclusion for each crossed arrow whose later role is the one at this depth.
+pub spec fn covers(excluded: [Exclusion], sketch: Sketch, order: [RoleId], depth: Depth) -> Bool {
+  opaque
+
+  id = order.get(depth) else return false
+  (not sketch.has_cross(id, id) or excluded.has(:cannibals)) and every earlier in 0..depth {
+    (not sketch.has_cross(order[earlier], id) or excluded.has(:neighbors(earlier, :predators)))
+      and (not sketch.has_cross(id, order[earlier]) or excluded.has(:neighbors(earlier, :prey)))
+  }
+}
+
+pub spec fn Recheck.is_for(self, sketch: Sketch, order: [RoleId]) -> Bool {
+  identical(@exchanger.sketch, sketch)
+    and @exchanger.order == order
+    and @earlier.size == order.size - 1
+    and (every depth, excluded in @earlier { covers(excluded, sketch, order, depth) })
+    and covers(@last, sketch, order, order.size - 1)
+}
+
+spec fn are_all_crossed(sketch: Sketch, prey: [List<RoleId>]) -> Bool {
+  prey.size == sketch.roles.size
+    and every id, role in sketch.roles { prey[id] == role.crossed_prey }
+}
+
 pub fn Plan.new(sketch: Sketch, order: [RoleId]) -> Plan {
   require sketch.is_order(order)
   claim follows(result.steps, sketch, order)
+  claim checks_crosses(result.steps, sketch, order)
   claim occurrences.are_right_bounds(sketch, order, bounds_of(result.steps))
 
   // The symmetries' proofs have their own word for an order.
@@ -192,6 +252,13 @@ fn step_at(
 ) -> Step {
   proved require sketch.is_order(order) and point_back(bounds) and are_firm(sketch, firm_prey)
   claim order.size > 1 or not result.checks_absences()
+  claim result.checks_only_crosses(sketch, order, depth)
+  claim if are_all_crossed(sketch, firm_prey) {
+    covers(result.excluded, sketch, order, depth)
+  } else {
+    depth < order.size - 1 or result.recheck is not none
+  }
+
   claim result.follows(sketch, order, depth) and result.is_well_formed(bounds, depth)
   claim result.above == bounds[depth]
   claim depth < order.size - 1 or result.min_degrees.is_empty()
@@ -263,7 +330,7 @@ fn step_at(
     distinct_from,
     min_degrees,
     min_common,
-    excluded: exclusions_at(firm_prey, order, depth),
+    excluded: exclusions_at(sketch, firm_prey, order, depth),
     recheck: if depth == order.size - 1 { recheck_for(sketch, order, firm_prey) } else { none },
   }
 }
@@ -271,22 +338,51 @@ fn step_at(
 fn recheck_for(sketch: Sketch, order: [RoleId], firm_prey: [List<RoleId>]) -> Recheck? {
   proved require sketch.is_order(order) and are_firm(sketch, firm_prey)
   claim order.size > 1 or result is none
+  claim if result is some(recheck) {
+    recheck.is_for(sketch, order)
+  } else {
+    are_all_crossed(sketch, firm_prey)
+  }
 
   crossed_prey = sketch.roles.map(role => role.crossed_prey)
   prove if order.size == 1 { crossed_prey[0].is_empty() and firm_prey[0].is_empty() }
   if firm_prey == crossed_prey { return none }
   Recheck {
-    earlier: List.filled_by(order.size - 1, depth => exclusions_at(crossed_prey, order, depth)),
-    last: exclusions_at(crossed_prey, order, order.size - 1),
+    earlier: List.filled_by(
+      order.size - 1,
+      depth => exclusions_at(sketch, crossed_prey, order, depth),
+    ),
+    last: exclusions_at(sketch, crossed_prey, order, order.size - 1),
     exchanger: Exchanger.new(sketch, order, firm_prey),
   }
 }
 
 // Returns the exclusions for the crossed arrows whose later role is the one at this depth.
-fn exclusions_at(crossed_prey: [List<RoleId>], order: [RoleId], depth: Depth) -> List<Exclusion> {
+fn exclusions_at(
+  sketch: Sketch,
+  crossed_prey: [List<RoleId>],
+  order: [RoleId],
+  depth: Depth,
+) -> List<Exclusion> {
+  claim if are_all_crossed(sketch, crossed_prey) { covers(result, sketch, order, depth) }
+  claim if are_firm(sketch, crossed_prey) {
+    every exclusion in result { is_for_firm(exclusion, sketch, order, depth) }
+  }
+
   id = order[depth]
   var excluded = List<Exclusion>()
   for earlier, other in order[..depth] {
+    invariant if are_firm(sketch, crossed_prey) {
+      every exclusion in excluded { is_for_firm(exclusion, sketch, order, depth) }
+    }
+
+    invariant if are_all_crossed(sketch, crossed_prey) {
+      every done in 0..earlier {
+        (not sketch.has_cross(order[done], id) or excluded.has(:neighbors(done, :predators)))
+          and (not sketch.has_cross(id, order[done]) or excluded.has(:neighbors(done, :prey)))
+      }
+    }
+
     if crossed_prey[id].has(other) { excluded.push(:neighbors(earlier, :predators)) }
     if crossed_prey[other].has(id) { excluded.push(:neighbors(earlier, :prey)) }
   }

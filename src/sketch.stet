@@ -87,17 +87,53 @@ pub fn Sketch.crosses_out(self, prey: RoleId, predator: RoleId) -> Bool {
   @roles[predator].crossed_prey.has(prey)
 }
 
+// It has just the other's plain arrows, and at least its crossed ones.
+pub spec fn Sketch.crosses_out_more(self, other: Sketch) -> Bool {
+  @roles.size == other.roles.size and every id, role in other.roles {
+    @roles[id].prey == role.prey
+      and @roles[id].is_cannibal == role.is_cannibal
+      and every prey in role.crossed_prey { @has_cross(prey, id) }
+  }
+}
+
 // Crosses out every link between two different roles that isn't drawn.
 pub fn Sketch.induced(self) -> Sketch {
-  ids = List.filled_by(@roles.size, id => id)
+  claim result.crosses_out_more(self)
+  claim every predator in 0..@roles.size {
+    every prey in 0..@roles.size {
+      result.has_cross(prey, predator)
+        == (@has_cross(prey, predator) or (prey != predator and not @has_arrow(prey, predator)))
+    }
+  }
+
   Sketch {
     roles: List.filled_by(@roles.size, id => Role {
       ..@roles[id],
-      crossed_prey: ids.filter(
-        prey => @crosses_out(prey, id) or (prey != id and not @draws(prey, id))
-      ),
+      crossed_prey: @induced_prey(id),
     }),
   }
+}
+
+fn Sketch.induced_prey(self, id: RoleId) -> List<RoleId> {
+  proved require 0 <= id < @roles.size
+  claim every prey: Int {
+    result.has(prey)
+      == (@has_cross(prey, id)
+        or (0 <= prey < @roles.size and prey != id and not @has_arrow(prey, id)))
+  }
+
+  var crossed = List<RoleId>()
+  for prey in 0..@roles.size {
+    invariant every done: Int {
+      crossed.has(done)
+        == (0 <= done < prey
+          and (@has_cross(done, id) or (done != id and not @has_arrow(done, id))))
+    }
+
+    if @crosses_out(prey, id) or (prey != id and not @draws(prey, id)) { crossed.push(prey) }
+  }
+
+  crossed
 }
 
 // A way from one role to another: to a neighbor on the first side, and on to one of its own.
