@@ -131,11 +131,8 @@ pub proof fn each_occurrence_is_one_answer(question: Question, filling: [Species
     } by {
       stays_in_web(question.web, sketch, filling, images)
       can_go_back(question.web, sketch, filling, images)
-      accepts_what_passes(question, rearranged(filling, images))
     }
   }
-
-  accepts_what_passes(question, filling)
 }
 
 // What `Searcher.each_match` makes of a match is the same occurrence, with no link that's crossed
@@ -158,8 +155,6 @@ pub proof fn listed_match_obeys(
   }
 
   if Plan.new(sketch, order) returns made and matches.is_match(web, made.steps, found) {
-    symmetry.order_is_shuffle(sketch, order)
-    matches.species_differ(web, made.steps, found)
     matches.match_can_obey(web, made.steps, sketch, order, found)
   }
 }
@@ -186,34 +181,15 @@ pub spec fn Question.narrows(self, other: Question) -> Bool {
     and are_right_bounds(other.sketch, @order, other.bounds)
 }
 
-proof fn same_symmetries(before: Sketch, after: Sketch, images: [RoleId]) {
-  require after.crosses_out_more(before)
-  claim is_symmetry(before, images) == is_symmetry(after, images)
-}
-
 proof fn same_exchanges(before: Sketch, after: Sketch, order: [RoleId], earlier: Int, later: Int) {
   require after.crosses_out_more(before)
   claim occurrences.can_exchange(before, order, earlier, later)
     == occurrences.can_exchange(after, order, earlier, later)
-
-  prove every images: List<RoleId> {
-    is_symmetry(before, images) == is_symmetry(after, images)
-  } by {
-    same_symmetries(before, after, images)
-  }
 }
 
 proof fn could_obey(web: Web, before: Sketch, after: Sketch, filling: [Species]) {
   require after.crosses_out_more(before), can_obey(web, after, filling)
   claim can_obey(web, before, filling)
-
-  prove every images: List<RoleId> {
-    if is_symmetry(after, images) and obeys(web, after, rearranged(filling, images)) {
-      is_symmetry(before, images) and obeys(web, before, rearranged(filling, images))
-    }
-  } by {
-    same_symmetries(before, after, images)
-  }
 }
 
 proof fn was_an_answer(before: Question, after: Question, filled: [Species]) {
@@ -221,10 +197,10 @@ proof fn was_an_answer(before: Question, after: Question, filled: [Species]) {
   claim before.is_answered_by(filled)
 
   prove every at, bound in before.bounds { after.bounds[at] == bound } by {
-    same_exchanges(before.sketch, after.sketch, after.order, bound else 0, at)
     same_exchanges(before.sketch, after.sketch, after.order, after.bounds[at] else 0, at)
   }
 
+  // Crossed arrows don't change the symmetries, so the same filling stands for each occurrence.
   prove before.bounds == after.bounds
 
   could_obey(after.web, before.sketch, after.sketch, by_role(filled, after.order))
@@ -260,7 +236,6 @@ proof fn can_go_back(web: Web, sketch: Sketch, filling: [Species], images: [Role
   claim can_obey(web, sketch, rearranged(filling, images))
 
   occurrences.undone_is_symmetry(sketch, images)
-  prove rearranged(rearranged(filling, images), occurrences.undone(images)) == filling
 }
 
 proof fn stays_in_web(web: Web, sketch: Sketch, filling: [Species], images: [RoleId]) {
@@ -348,7 +323,6 @@ proof fn match_is_answer(question: Question, steps: [Step], filled: [Species]) {
   claim question.is_answered_by(filled)
 
   (web, sketch, order) = (question.web, question.sketch, question.order)
-  symmetry.order_is_shuffle(sketch, order)
   matches.species_differ(web, steps, filled)
   matches.match_can_obey(web, steps, sketch, order, filled)
 

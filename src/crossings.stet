@@ -79,9 +79,10 @@ pub proof fn firm_is_obeyed(
     }
   } by {
     occurrences.undone_is_symmetry(sketch, images)
-    (back, shown) = (occurrences.undone(images), rearranged(filling, images))
+
+    // In the way that obeys, those two species have roles with a crossed arrow between them.
+    back = occurrences.undone(images)
     prove sketch.has_cross(back[prey], back[predator])
-    prove shown[back[prey]] == filling[prey] and shown[back[predator]] == filling[predator]
   }
 }
 
@@ -135,8 +136,6 @@ fn firm_prey_of(sketch: Sketch, colors: [Int], allowed: Set<PairKind>, id: RoleI
 
   var firm = List<RoleId>()
   for prey in sketch.roles[id].crossed_prey {
-    invariant every done in firm { is_firm(sketch, done, id) }
-
     kind = kind_of(sketch, colors, prey, id)
     if allowed.has(kind) { continue }
     prove every images: List<RoleId> {
@@ -149,7 +148,6 @@ fn firm_prey_of(sketch: Sketch, colors: [Int], allowed: Set<PairKind>, id: RoleI
       prove has_allowed(allowed, sketch, colors, images[id], colors.size)
     }
 
-    prove is_firm(sketch, prey, id)
     firm.push(prey)
   }
 
@@ -164,8 +162,6 @@ fn allowed_kinds(sketch: Sketch, colors: [Int]) -> Set<PairKind> {
 
   var kinds = Set<PairKind>()
   for predator in 0..colors.size {
-    invariant every done in 0..predator { has_allowed(kinds, sketch, colors, done, colors.size) }
-
     for prey in 0..colors.size {
       invariant every done in 0..predator { has_allowed(kinds, sketch, colors, done, colors.size) }
       invariant has_allowed(kinds, sketch, colors, predator, prey)

@@ -444,7 +444,6 @@ inline fn Search.cross_out(self, depth: Depth, edit common: [Block]) {
   candidates = copy common[..]
   var members = Members.of(candidates)
   while members.next() is some(species) {
-    invariant members.row == candidates
     invariant every other: Species {
       is_set(common, other)
         == (is_set(candidates, other)

@@ -34,8 +34,6 @@ pub fn Exchanger.new(sketch: Sketch, order: [RoleId], firm_prey: [List<RoleId>])
   positions = List.filled_by(order.size, id => order.find(id) else panic("an order has each role"))
   turns = turns_for(sketch, firm_prey)
   if not sketch.is_order(turns) { panic("each role has one turn") }
-  proof symmetry.order_is_shuffle(sketch, order)
-  proof symmetry.order_is_shuffle(sketch, turns)
   twins = List.filled_by(order.size, id => twin_before(sketch, id))
   Exchanger { sketch, order, positions, colors: symmetry.colors_of_roles(sketch), turns, twins }
 }
@@ -47,7 +45,6 @@ fn twin_before(sketch: Sketch, id: RoleId) -> RoleId? {
   for other in reverse 0..id {
     var images = List.filled_by(sketch.roles.size, role => role)
     images.swap(other, id)
-    prove images == swapped(range_list(0, sketch.roles.size), other, id)
     if keeps_all_arrows(sketch, images) { return other }
   }
 
@@ -59,13 +56,7 @@ fn keeps_all_arrows(sketch: Sketch, images: [RoleId]) -> Bool {
   claim if result { keeps_all(sketch, images) }
 
   for prey, from in images {
-    invariant every done in 0..prey {
-      every other in 0..images.size { keeps_pair(sketch, images, done, other) }
-    }
-
     for predator, to in images {
-      invariant every done in 0..predator { keeps_pair(sketch, images, prey, done) }
-
       if sketch.draws(from, to) != sketch.draws(prey, predator) { return false }
       if sketch.crosses_out(from, to) != sketch.crosses_out(prey, predator) { return false }
     }
@@ -161,7 +152,6 @@ fn Exchanger.find_images(self, web: Web, filling: [Species]) -> List<RoleId>? {
   var images = List.filled(filling.size, 0)
   proof obeying_is_found(self, web, filling)
   if not @complete(web, filling, edit images, 0) { return none }
-  proof suited_are_good(self, web, filling, images)
   proof good_obeys(web, @sketch, filling, images)
   images
 }
@@ -185,9 +175,7 @@ fn Exchanger.complete(
 
   spec before = images
   id = @turns.get(turn) else return true
-  prove not done.has(id)
   for image, color in @colors {
-    invariant agree_on(images, before, done)
     invariant every wanted: List<RoleId> {
       if @is_wanted(web, filling, wanted) and agree_on(wanted, before, done) { wanted[id] >= image }
     }
@@ -195,16 +183,6 @@ fn Exchanger.complete(
     if color != @colors[id] { continue }
     images[id] = image
     prove agree_on(images, before, done)
-    prove every wanted: List<RoleId> {
-      if @is_wanted(web, filling, wanted)
-          and agree_on(wanted, before, done)
-          and wanted[id] == image {
-        agree_on(wanted, images, @turns[..turn + 1])
-          and @are_suited(web, filling, images, @turns[..turn + 1])
-      }
-    } by {
-      start_is_suited(self, web, filling, wanted, images, turn + 1)
-    }
 
     if @suits_earlier(web, filling, images, turn)
         and @complete(web, filling, edit images, turn + 1) {

@@ -18,11 +18,6 @@ pub fn count(web: Web, step: Step, bound: [Species], keys: [Species]) -> Int {
     lost += count_in_last(web, step, bound, keys, suspects[..at + 1])
   }
 
-  proof count_same(
-    keys,
-    key => is_lost(web, step, bound, key),
-    key => is_lost_in(web, step, bound, suspects, key),
-  )
   lost
 }
 

@@ -168,20 +168,11 @@ pub proof fn by_role_undoes_order(bound: [Species], order: [RoleId]) {
   require is_shuffle(order, bound.size)
   claim every at, role in order { by_role(bound, order)[role] == bound[at] }
   claim rearranged(by_role(bound, order), order) == bound
-
-  prove every at, role in order { undone(order)[role] == at }
 }
 
 pub proof fn order_undoes_by_role(filling: [Species], order: [RoleId]) {
   require is_shuffle(order, filling.size)
   claim by_role(rearranged(filling, order), order) == filling
-
-  by_role_undoes_order(rearranged(filling, order), order)
-  prove every role in 0..order.size {
-    by_role(rearranged(filling, order), order)[role] == filling[role]
-  } by {
-    prove order.has(role)
-  }
 }
 
 // The last bound is enough, because a chain of them leads down to each of the others.

@@ -345,7 +345,6 @@ fn recheck_for(sketch: Sketch, order: [RoleId], firm_prey: [List<RoleId>]) -> Re
   }
 
   crossed_prey = sketch.roles.map(role => role.crossed_prey)
-  prove if order.size == 1 { crossed_prey[0].is_empty() and firm_prey[0].is_empty() }
   if firm_prey == crossed_prey { return none }
   Recheck {
     earlier: List.filled_by(
@@ -372,10 +371,6 @@ fn exclusions_at(
   id = order[depth]
   var excluded = List<Exclusion>()
   for earlier, other in order[..depth] {
-    invariant if are_firm(sketch, crossed_prey) {
-      every exclusion in excluded { is_for_firm(exclusion, sketch, order, depth) }
-    }
-
     invariant if are_all_crossed(sketch, crossed_prey) {
       every done in 0..earlier {
         (not sketch.has_cross(order[done], id) or excluded.has(:neighbors(done, :predators)))

@@ -21,11 +21,6 @@ spec fn obeys_at(web: Web, sketch: Sketch, order: [RoleId], filled: [Species], d
   }
 }
 
-proof fn both_ways(web: Web, prey: Species, predator: Species) {
-  require web.is_mirrored()
-  claim web.row(prey, :predators).has(predator) == web.row(predator, :prey).has(prey)
-}
-
 proof fn covered_are_obeyed(
   web: Web,
   sketch: Sketch,
@@ -38,12 +33,6 @@ proof fn covered_are_obeyed(
   require plan.covers(excluded, sketch, order, depth),
     is_in_none(web, excluded, filled[..depth], filled[depth])
   claim obeys_at(web, sketch, order, filled, depth)
-
-  prove every other in 0..depth {
-    not (sketch.has_cross(order[other], order[depth]) and web.is_link(filled[other], filled[depth]))
-  } by {
-    both_ways(web, filled[other], filled[depth])
-  }
 }
 
 proof fn obeys_at_each_depth(web: Web, sketch: Sketch, order: [RoleId], filled: [Species]) {
@@ -51,7 +40,6 @@ proof fn obeys_at_each_depth(web: Web, sketch: Sketch, order: [RoleId], filled: 
     every depth in 0..order.size { obeys_at(web, sketch, order, filled, depth) }
   claim obeys(web, sketch, by_role(filled, order))
 
-  occurrences.by_role_undoes_order(filled, order)
   filling = by_role(filled, order)
   prove every predator in 0..order.size {
     every prey in 0..order.size {
@@ -59,7 +47,6 @@ proof fn obeys_at_each_depth(web: Web, sketch: Sketch, order: [RoleId], filled: 
     }
   } by {
     (from, to) = (order.find(prey) else 0, order.find(predator) else 0)
-    prove order[from] == prey and order[to] == predator
     prove obeys_at(web, sketch, order, filled, from) and obeys_at(web, sketch, order, filled, to)
   }
 }
@@ -85,14 +72,8 @@ pub proof fn match_can_obey(
   prove every depth, step in steps { has_absences(web, step, filled[..depth], filled[depth]) }
   prove steps[last].checks_only_crosses(sketch, order, last)
   if steps[last].recheck is some(recheck) {
-    prove recheck.is_for(sketch, order)
-    prove passes_recheck(web, recheck, filled[..last], filled[last])
     if not can_obey(web, sketch, by_role(filled, order)) {
-      prove filled[..last] + [filled[last]] == filled
-      prove has_obeyed(web, recheck, filled[..last])
-        and is_in_none(web, recheck.last, filled[..last], filled[last])
       prove every depth in 0..order.size { obeys_at(web, sketch, order, filled, depth) } by {
-        prove filled[..last][..depth] == filled[..depth]
         covered_are_obeyed(
           web,
           sketch,
@@ -112,7 +93,6 @@ pub proof fn match_can_obey(
     }
 
     obeys_at_each_depth(web, sketch, order, filled)
-    crossings.obeying_is_enough(web, sketch, by_role(filled, order))
   }
 }
 
@@ -134,7 +114,6 @@ pub proof fn obeying_gets_past(
   prove every exclusion in step.excluded {
     not excluded_by(web, exclusion, filled[..depth]).has(filled[depth])
   } by {
-    prove plan.is_for_firm(exclusion, sketch, order, depth)
     (from, to) = match exclusion {
       :neighbors(of, :predators) => (of, depth)
       :neighbors(of, :prey) => (depth, of)
@@ -142,11 +121,5 @@ pub proof fn obeying_gets_past(
     }
 
     crossings.firm_is_obeyed(web, sketch, by_role(filled, order), order[from], order[to])
-    both_ways(web, filled[from], filled[to])
-  }
-
-  if step.recheck is some(recheck) {
-    prove filled[..depth] + [filled[depth]] == filled
-    prove passes_recheck(web, recheck, filled[..depth], filled[depth])
   }
 }

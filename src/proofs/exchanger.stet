@@ -108,69 +108,11 @@ spec fn agree_on(first: [RoleId], second: [RoleId], roles: [RoleId]) -> Bool {
     and every id in roles { 0 <= id < first.size and first[id] == second[id] }
 }
 
-proof fn start_is_suited(
-  exchanger: Exchanger,
-  web: Web,
-  filling: [Species],
-  wanted: [RoleId],
-  images: [RoleId],
-  count: Int,
-) {
-  require 0 <= count <= exchanger.turns.size, exchanger.is_wanted(web, filling, wanted)
-  require agree_on(wanted, images, exchanger.turns[..count])
-  claim exchanger.are_suited(web, filling, images, exchanger.turns[..count])
-
-  roles = exchanger.turns[..count]
-  prove exchanger.are_suited(web, filling, wanted, exchanger.turns)
-  prove every prey in roles {
-    every predator in roles { exchanger.is_suited(web, filling, images, prey, predator) }
-  } by {
-    prove exchanger.turns.has(prey) and exchanger.turns.has(predator)
-    prove exchanger.is_suited(web, filling, wanted, prey, predator)
-  }
-}
-
-proof fn suited_are_good(exchanger: Exchanger, web: Web, filling: [Species], images: [RoleId]) {
-  require images.size == exchanger.turns.size,
-    exchanger.are_suited(web, filling, images, exchanger.turns)
-  claim is_good(web, exchanger.sketch, filling, images)
-
-  prove every prey in 0..images.size {
-    every predator in 0..images.size { exchanger.is_suited(web, filling, images, prey, predator) }
-  } by {
-    prove exchanger.turns.has(prey) and exchanger.turns.has(predator)
-  }
-}
-
 proof fn good_obeys(web: Web, sketch: Sketch, filling: [Species], images: [RoleId]) {
   require filling.size == sketch.roles.size, is_good(web, sketch, filling, images)
   claim is_symmetry(sketch, images) and obeys(web, sketch, rearranged(filling, images))
 
-  unfold is_good(web, sketch, filling, images)
-  prove every id, image in images { is_good_pair(web, sketch, filling, id, id, image, image) }
-  prove every image in images { 0 <= image < images.size }
-  prove images.all_distinct(image => image)
   pigeonhole_in_range(images, image => image, 0, images.size)
-  prove is_shuffle(images, images.size)
-  prove every prey in 0..images.size {
-    every predator in 0..images.size {
-      sketch.has_arrow(images[prey], images[predator]) == sketch.has_arrow(prey, predator)
-    }
-  }
-}
-
-proof fn obeying_is_good(web: Web, sketch: Sketch, filling: [Species], images: [RoleId]) {
-  require filling.size == sketch.roles.size
-  require is_symmetry(sketch, images), obeys(web, sketch, rearranged(filling, images))
-  claim is_good(web, sketch, filling, images)
-
-  unfold is_symmetry(sketch, images)
-  unfold obeys(web, sketch, rearranged(filling, images))
-  prove every prey in 0..images.size {
-    every predator in 0..images.size {
-      is_good_pair(web, sketch, filling, prey, predator, images[prey], images[predator])
-    }
-  }
 }
 
 // The first few images, as the digits of one number.
@@ -207,10 +149,6 @@ proof fn swap_is_good(
   claim is_good(web, sketch, filling, swapped(images, twin, id))
 
   (swap, after) = (swapped(range_list(0, sketch.roles.size), twin, id), swapped(images, twin, id))
-  prove 0 <= twin < id < images.size == sketch.roles.size and keeps_all(sketch, swap)
-  prove every role in 0..images.size {
-    0 <= swap[role] < images.size and after[role] == images[swap[role]]
-  }
 
   prove every prey in 0..images.size {
     every predator in 0..images.size {
@@ -218,7 +156,6 @@ proof fn swap_is_good(
     }
   } by {
     (from, to) = (swap[prey], swap[predator])
-    prove keeps_pair(sketch, swap, prey, predator)
     prove is_good_pair(web, sketch, filling, from, to, images[from], images[to])
   }
 }
@@ -233,27 +170,19 @@ proof fn sort_twins(exchanger: Exchanger, web: Web, filling: [Species], images: 
   claim exchanger.has_wanted(web, filling)
 
   good_obeys(web, sketch, filling, images)
-  prove is_shuffle(images, sketch.roles.size)
   prove every twin in 0..images.size {
     every id in 0..images.size {
       exchanger.is_suited(web, filling, images, twin, id) or exchanger.has_wanted(web, filling)
     }
   } by {
-    prove is_good_pair(web, sketch, filling, twin, id, images[twin], images[id])
     if exchanger.twins[id] == twin and images[twin] >= images[id] {
-      prove is_twin_before(sketch, twin, id)
-      prove twin < id
       swap_lowers(images, twin, id, images.size)
       swap_is_good(web, sketch, filling, images, twin, id)
       sort_twins(exchanger, web, filling, swapped(images, twin, id))
     }
   }
 
-  if not exchanger.has_wanted(web, filling) {
-    symmetry.keeps_own_colors(sketch, images)
-    prove exchanger.are_suited(web, filling, images, exchanger.turns)
-    prove exchanger.is_wanted(web, filling, images)
-  }
+  if not exchanger.has_wanted(web, filling) { symmetry.keeps_own_colors(sketch, images) }
 }
 
 proof fn obeying_is_found(exchanger: Exchanger, web: Web, filling: [Species]) {
@@ -268,7 +197,6 @@ proof fn obeying_is_found(exchanger: Exchanger, web: Web, filling: [Species]) {
       exchanger.has_wanted(web, filling)
     }
   } by {
-    obeying_is_good(web, sketch, filling, images)
     sort_twins(exchanger, web, filling, images)
   }
 }

@@ -322,7 +322,6 @@ proof fn only_cannibals(web: Web, steps: [Step]) {
 
   matches.fitting_in_list(web, steps[0], [], web.cannibals, [])
   matches.last_step(web, steps, [], web.species_count)
-  count_range(web.cannibals, key => matches.is_lost(web, steps[0], [], key))
 }
 
 proof fn first_share(web: Web, steps: [Step], lists: [List<Species>], first: Int, count: Int) {
