@@ -25,6 +25,16 @@ echo 1 | diff - out
 expect_exit 0 "$PROGRAM" list - 'prey -> small -> big, prey -> big' < web
 printf 'prey\tsmall\tbig\nkrill\tcod\tseal\n' | diff - out
 
+# README.md's examples of absent links.
+expect_exit 0 "$PROGRAM" list web 'a -> b -> c </> a'
+printf 'a\tb\tc\nkrill\tseal\torca\ncod\tseal\torca\n' | diff - out
+
+expect_exit 0 "$PROGRAM" list web 'a <- food -> b, a -/> b'
+printf 'a\tfood\tb\nseal\tkrill\tcod\n' | diff - out
+
+expect_exit 0 "$PROGRAM" census web
+[ "$(cut -f 1 out | tr '\n' ' ')" = '2 1 0 0 0 0 0 0 0 0 0 0 0 ' ]
+
 expect_exit 1 "$PROGRAM" count web 'a -> '
 expect_text err 'column 6'
 
