@@ -30,6 +30,8 @@ None.
 - A role's first mention may be at a crossed arrow, and that still sets its column in a list.
 - A role that has no plain arrow is only reported if the sketch has no other mistake. If there are
   several, it's the first that was mentioned.
+- `explain` shows an absent link at the step that binds the later of its roles. If exchanging roles might
+  move it to a link that's allowed, it's shown at the last step, which checks the whole match.
 - An arrow goes from the prey to its predator, in webs and in sketches.
 - Beside its iterators, a thread may hold for each step a sieve of up to 256 KB, or about two bits for
   each species and 1,024 candidates, as those don't grow with the matches.
