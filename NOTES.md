@@ -20,12 +20,23 @@ None.
     has a link that's crossed out.
 11. Each count in a census is what `count --induced` gives for its sketch. A census of README.md's web of
     5 million links takes seconds, and so does each of its counts alone.
+12. A pin only ever takes occurrences away, and each listed line has the pinned species in that role's
+    column.
+13. A pin that can't be understood, or whose species isn't in the web, is refused. It never looks like a
+    count of 0.
+14. In the planner's order, the chains `a -> b -> c -> d -> e` with `s500000` as `c` take little longer
+    than loading README.md's web of 5 million links.
 
 ## Other rules
 - A match may have more links than the sketch draws, unless they're crossed out. So a chain
   `a -> b -> c` is counted even where c also eats a, but not with `--induced`.
 - An occurrence is the set of links that the plain arrows land on, so the same species can hold two, if
-  those use different links. It counts once if any way to fill the roles with it obeys the crossed arrows.
+  those use different links. It counts once if any way to fill the roles with it obeys the crossed arrows
+  and the pins, all at once. So in `a <- food -> b`, pinning `a` keeps just what pinning `b` does.
+- Two roles may be pinned to one species. That gives 0, since no species fills two roles.
+- A role that's pinned twice is refused even if both pins name the same species.
+- The first pin with a mistake in its form or its role is reported before the web is read.
+- The planner binds the pinned roles first. `--order` may put them anywhere.
 - `a </- a` and `a </> a` mean the same as `a -/> a`.
 - A role's first mention may be at a crossed arrow, and that still sets its column in a list.
 - A role that has no plain arrow is only reported if the sketch has no other mistake. If there are
@@ -45,7 +56,7 @@ None.
 - A sketch may be in unconnected pieces, but every role needs a plain arrow.
 - In a role's name, a mark that can't be seen is one that Unicode calls default-ignorable. Zero-width
   joiners and the four Hangul fillers are refused there too, and the digits are 0 to 9 alone.
-- `--order` has to spell each role with the same characters as the sketch does.
+- `--order` and `--pin` have to spell each role with the same characters as the sketch does.
 - Finding the symmetries may take minutes or more for a sketch of over 20 roles, if it has many
   exchangeable roles, and also parts that look alike but differ. `explain` waits for that too. The
   owner accepts this limit.
@@ -54,7 +65,7 @@ None.
 - A web in a pipe is read in growing rounds, so a bad line far into it is refused only once its round
   has come, which is at most about 8 MB more.
 - `explain` gives rough estimates, which tend to be low for tight patterns. They go by the plain arrows
-  alone, and so do the planner's order and the choice of index.
+  and the pins alone, and so does the planner's order. Neither pins nor crossed arrows change the index.
 - A web of more than 2,000 species that's only just dense is counted in lists, whatever the sketch.
 - For a sketch of one role, `explain` says `count joins: lists` in any web, since that count only reads
   the list of cannibals.
