@@ -29,7 +29,7 @@ pub fn lower_bounds(sketch: Sketch, order: [RoleId]) -> List<Int?> {
       and every at, bound in bounds { is_right_bound(sketch, order, at, bound) }
 
     bounds.push(last_exchangeable(sketch, order, colorings, position))
-    colorings.push(pinned(sketch, colorings[position], role))
+    colorings.push(singled_out(sketch, colorings[position], role))
   }
 
   bounds
@@ -64,7 +64,7 @@ fn last_exchangeable(sketch: Sketch, order: [RoleId], colorings: [Coloring], lat
     proof exchange_keeps_colors(sketch, order, earlier, later)
     if colors[order[earlier]] != colors[role] { continue }
     wanted = Exchange { order, earlier, later }
-    if has_symmetry(sketch, wanted, colorings[earlier + 1], pinned(sketch, colors, role)) {
+    if has_symmetry(sketch, wanted, colorings[earlier + 1], singled_out(sketch, colors, role)) {
       return earlier
     }
   }
@@ -109,7 +109,7 @@ fn has_symmetry(sketch: Sketch, wanted: Exchange, from: Coloring, to: Coloring) 
     return false
   }
 
-  narrower = pinned(sketch, from, role)
+  narrower = singled_out(sketch, from, role)
   for image, color in to {
     invariant every images: List<RoleId> {
       if wanted.is_met_by(sketch, images) and relates(images, from, to) { images[role] >= image }
@@ -117,14 +117,14 @@ fn has_symmetry(sketch: Sketch, wanted: Exchange, from: Coloring, to: Coloring) 
 
     prove every images: List<RoleId> {
       if wanted.is_met_by(sketch, images) and relates(images, from, to) and images[role] == image {
-        relates(images, narrower, after_pinning(sketch, to, image))
+        relates(images, narrower, after_singling_out(sketch, to, image))
       }
     } by {
-      pinning_keeps_related(sketch, images, from, to, role)
+      singling_out_keeps_related(sketch, images, from, to, role)
     }
 
     if color == from[role]
-        and has_symmetry(sketch, wanted, narrower, pinned(sketch, copy to, image)) {
+        and has_symmetry(sketch, wanted, narrower, singled_out(sketch, copy to, image)) {
       return true
     }
   }
@@ -193,9 +193,9 @@ fn is_like(role: Role, image: Role, images: [RoleId]) -> Bool {
 }
 
 // Gives one role a color of its own, above all the others.
-fn pinned(sketch: Sketch, take colors: Coloring, role: RoleId) -> Coloring {
+fn singled_out(sketch: Sketch, take colors: Coloring, role: RoleId) -> Coloring {
   proved require colors.size == sketch.roles.size
-  claim result == after_pinning(sketch, old colors, role)
+  claim result == after_singling_out(sketch, old colors, role)
 
   colors[role] = colors.size
   refined(sketch, colors)

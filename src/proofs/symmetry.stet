@@ -1,5 +1,5 @@
 // Why the search for a symmetry misses none: whatever symmetry relates two colorings still relates
-// them after each is pinned and refined.
+// them after each has a role singled out, and is refined.
 part of symmetry
 
 // Each role's image has the color in `to` that the role has in `from`.
@@ -94,7 +94,7 @@ spec fn after_rounds(sketch: Sketch, colors: [Int], rounds: Int) -> [Int] {
   }
 }
 
-spec fn after_pinning(sketch: Sketch, colors: [Int], role: Int) -> [Int] {
+spec fn after_singling_out(sketch: Sketch, colors: [Int], role: Int) -> [Int] {
   marked = if 0 <= role < colors.size {
     colors.with_item_at(role, sketch.roles.size)
   } else {
@@ -104,7 +104,7 @@ spec fn after_pinning(sketch: Sketch, colors: [Int], role: Int) -> [Int] {
   after_rounds(sketch, marked, sketch.roles.size + 1)
 }
 
-// The colors when no role is pinned.
+// The colors when no role is singled out.
 pub spec fn own_colors(sketch: Sketch) -> [Int] {
   after_rounds(sketch, sketch.roles.map(role => Int(role.is_cannibal)), sketch.roles.size + 1)
 }
@@ -116,7 +116,11 @@ spec fn coloring_at(sketch: Sketch, order: [RoleId], position: Int) -> [Int] {
   claim result.size == sketch.roles.size and every color in result { 0 <= color <= result.size }
 
   if position <= 0 { return own_colors(sketch) }
-  after_pinning(sketch, coloring_at(sketch, order, position - 1), order.get(position - 1) else 0)
+  after_singling_out(
+    sketch,
+    coloring_at(sketch, order, position - 1),
+    order.get(position - 1) else 0,
+  )
 }
 
 proof fn stays_settled(sketch: Sketch, colors: [Int], rounds: Int) {
@@ -267,7 +271,7 @@ proof fn rounds_keep_related(
   }
 }
 
-proof fn pinning_keeps_related(
+proof fn singling_out_keeps_related(
   sketch: Sketch,
   images: [RoleId],
   from: [Int],
@@ -275,7 +279,11 @@ proof fn pinning_keeps_related(
   role: Int,
 ) {
   require is_symmetry(sketch, images), relates(images, from, to), 0 <= role < images.size
-  claim relates(images, after_pinning(sketch, from, role), after_pinning(sketch, to, images[role]))
+  claim relates(
+    images,
+    after_singling_out(sketch, from, role),
+    after_singling_out(sketch, to, images[role]),
+  )
 
   count = sketch.roles.size
   rounds_keep_related(
@@ -308,7 +316,7 @@ proof fn keeps_colors(sketch: Sketch, order: [RoleId], images: [RoleId], positio
   } else {
     keeps_colors(sketch, order, images, position - 1)
     before = coloring_at(sketch, order, position - 1)
-    pinning_keeps_related(sketch, images, before, before, order[position - 1])
+    singling_out_keeps_related(sketch, images, before, before, order[position - 1])
   }
 }
 
@@ -322,12 +330,12 @@ proof fn exchange_keeps_colors(sketch: Sketch, order: [RoleId], earlier: Int, la
         and relates(
           images,
           coloring_at(sketch, order, earlier + 1),
-          after_pinning(sketch, colors, order[later]),
+          after_singling_out(sketch, colors, order[later]),
         )
     }
   } by {
     keeps_colors(sketch, order, images, earlier)
-    pinning_keeps_related(sketch, images, colors, colors, order[earlier])
+    singling_out_keeps_related(sketch, images, colors, colors, order[earlier])
   }
 }
 
