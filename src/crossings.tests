@@ -15,3 +15,9 @@ test "all that --induced crosses out is firm" {
   sketch = Sketch.parse(each("a <- food -> b", "a -> b, c -> d", "a -> b -> c -> a")).induced()
   expect firm_prey(sketch) == sketch.roles.map(role => role.crossed_prey)
 }
+
+test "a pin makes a crossed arrow firm, if its roles can no longer be exchanged" {
+  (pinned, firm) = each((0, 1), (1, 0), (2, 1))
+  sketch = Sketch.parse("a <- food -> b, a -/> b").with_pin(pinned, 0)
+  expect firm_prey(sketch).sum(prey => prey.size) == firm
+}

@@ -38,24 +38,25 @@ pub fn Exchanger.new(sketch: Sketch, order: [RoleId], firm_prey: [List<RoleId>])
   Exchanger { sketch, order, positions, colors: symmetry.colors_of_roles(sketch), turns, twins }
 }
 
-// Two roles are twins if exchanging just them keeps every arrow, plain or crossed.
+// Two roles are twins if exchanging just them keeps every pin and every arrow, plain or crossed.
 fn twin_before(sketch: Sketch, id: RoleId) -> RoleId? {
   claim is_twin_before(sketch, result, id)
 
   for other in reverse 0..id {
     var images = List.filled_by(sketch.roles.size, role => role)
     images.swap(other, id)
-    if keeps_all_arrows(sketch, images) { return other }
+    if keeps_pins_and_arrows(sketch, images) { return other }
   }
 
   none
 }
 
-fn keeps_all_arrows(sketch: Sketch, images: [RoleId]) -> Bool {
+fn keeps_pins_and_arrows(sketch: Sketch, images: [RoleId]) -> Bool {
   proved require images.size == sketch.roles.size
   claim if result { keeps_all(sketch, images) }
 
   for prey, from in images {
+    if sketch.roles[from].pin != sketch.roles[prey].pin { return false }
     for predator, to in images {
       if sketch.draws(from, to) != sketch.draws(prey, predator) { return false }
       if sketch.crosses_out(from, to) != sketch.crosses_out(prey, predator) { return false }
@@ -232,6 +233,7 @@ fn Exchanger.suits(
   (eaten, eater) = (filling[from], filling[to])
   (@twins[predator] != prey or from < to)
     and (from == to) == (prey == predator)
+    and @sketch.roles[from].pin == @sketch.roles[prey].pin
     and @sketch.draws(from, to) == @sketch.draws(prey, predator)
     and not (@sketch.crosses_out(prey, predator) and web.has_link(eaten, eater))
 }

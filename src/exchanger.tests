@@ -1,7 +1,8 @@
 import ./helpers { drawing, web_of }
 
-fn exchanger_for(text: Str) -> Exchanger {
-  sketch = Sketch.parse(text)
+fn exchanger_for(text: Str) -> Exchanger { exchanger_of(Sketch.parse(text)) }
+
+fn exchanger_of(sketch: Sketch) -> Exchanger {
   Exchanger.new(sketch, List.filled_by(sketch.roles.size, id => id), crossings.firm_prey(sketch))
 }
 
@@ -33,4 +34,12 @@ test "roles that only look alike aren't exchanged" {
   web = web_of(9, rings[..] + [(0, 0), (1, 1), (2, 2)])
   expect not exchanger_for("{drawing(rings)}, r0 -/> r0").allows(web, first_species(9))
   expect exchanger_for("{drawing(rings)}, r3 -/> r3").allows(web, first_species(9))
+}
+
+test "a pinned role keeps its species while the others are exchanged" {
+  // r2 and r3 would be twins, and r1 has to be a leaf that no other eats.
+  sketch = Sketch.parse("{drawing(star(3))}, r1 -/> r2, r1 -/> r3")
+  web = web_of(4, star(3) + [(1, 2), (2, 1)])
+  expect exchanger_of(sketch.with_pin(2, 2)).obeying(web, first_species(4)) == [0, 3, 2, 1]
+  expect not exchanger_of(sketch.with_pin(3, 3)).allows(web, first_species(4))
 }

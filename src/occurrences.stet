@@ -5,13 +5,14 @@
 import ./sketch { RoleId, Sketch }
 import ./web { Species }
 
-// Taking each role to its image keeps all of the arrows, and adds none.
+// Taking each role to its image keeps all of the arrows and pins, and adds none.
 pub spec fn is_symmetry(sketch: Sketch, images: [RoleId]) -> Bool {
   opaque
 
   is_shuffle(images, sketch.roles.size)
     and (every id, role in sketch.roles {
       sketch.roles[images[id]].is_cannibal == role.is_cannibal
+        and sketch.roles[images[id]].pin == role.pin
     })
     and every eater in 0..images.size {
       every eaten in 0..images.size {

@@ -2,7 +2,7 @@
 import scan
 import unicode
 import ./characters
-import ./web { Side }
+import ./web { Side, Species }
 
 // A role's position in its sketch.
 pub type RoleId = Int
@@ -16,6 +16,8 @@ pub data Role {
   is_cannibal: Bool = false,
   // The roles that it mustn't eat, which include itself if it mustn't be a cannibal.
   crossed_prey: List<RoleId> = [],
+  // The only species that may fill it.
+  pin: Species? = none,
 }
 
 pub fn Role.neighbors(self, side: Side) -> [RoleId] {
@@ -87,11 +89,27 @@ pub fn Sketch.crosses_out(self, prey: RoleId, predator: RoleId) -> Bool {
   @roles[predator].crossed_prey.has(prey)
 }
 
-// It has just the other's plain arrows, and at least its crossed ones.
+pub spec fn Sketch.pin_of(self, id: Int) -> Species? {
+  if 0 <= id < @roles.size { @roles[id].pin } else { none }
+}
+
+// Lets only one species fill a role.
+pub fn Sketch.with_pin(self, id: RoleId, species: Species) -> Sketch {
+  claim result.roles.size == @roles.size and every at, role in @roles {
+    result.roles[at] == if at == id { Role { ..role, pin: species } } else { role }
+  }
+
+  var roles = copy @roles
+  roles[id].pin = species
+  Sketch { roles }
+}
+
+// It has just the other's plain arrows and pins, and at least its crossed arrows.
 pub spec fn Sketch.crosses_out_more(self, other: Sketch) -> Bool {
   @roles.size == other.roles.size and every id, role in other.roles {
     @roles[id].prey == role.prey
       and @roles[id].is_cannibal == role.is_cannibal
+      and @roles[id].pin == role.pin
       and every prey in role.crossed_prey { @has_cross(prey, id) }
   }
 }

@@ -4,6 +4,9 @@
 // (2007), each role in turn must have a lower-numbered species than all the roles that it can be
 // exchanged with while the earlier ones stay put. Just one way of filling an occurrence's roles
 // passes those tests. The symmetries are never listed, as a star of 20 arrows has 20! of them.
+//
+// A symmetry has to keep the pins too. Otherwise the one way that passes might have a pinned
+// species in another role, and its occurrence would be lost.
 part proofs/symmetry
 
 import ./occurrences { can_exchange, exchanges, is_right_bound, is_shuffle, is_symmetry }
@@ -39,7 +42,12 @@ pub fn lower_bounds(sketch: Sketch, order: [RoleId]) -> List<Int?> {
 pub fn colors_of_roles(sketch: Sketch) -> List<Int> {
   claim result == own_colors(sketch)
 
-  refined(sketch, sketch.roles.map(role => Int(role.is_cannibal)))
+  refined(sketch, sketch.roles.map(role => first_color(role)))
+}
+
+// Tells roles apart by what they ask of their own species.
+fn first_color(role: Role) -> Int {
+  Int(role.is_cannibal) + if role.pin is some(species) { 2 * (Int(species) + 1) } else { 0 }
 }
 
 pub spec fn point_back(bounds: [Int?]) -> Bool {
@@ -188,6 +196,7 @@ fn is_like(role: Role, image: Role, images: [RoleId]) -> Bool {
   claim result == has_same_prey(role, image, images)
 
   image.is_cannibal == role.is_cannibal
+    and image.pin == role.pin
     and image.prey.size == role.prey.size
     and role.prey.all(prey => images.get(prey) is some(its_image) and image.prey.has(its_image))
 }

@@ -17,6 +17,17 @@ test "roles that only look alike aren't exchanged" {
     == [none, 0, 0, none, 3, 3, 3, 3, 3, 0, 9, 9]
 }
 
+test "a pinned role isn't exchanged, but the others still are" {
+  star = Sketch.parse("a -> b, a -> c, a -> d")
+  expect lower_bounds(star.with_pin(2, 0), [0, 1, 2, 3]) == [none, none, none, 1]
+  expect lower_bounds(star.with_pin(0, 0), [0, 1, 2, 3]) == [none, none, 1, 2]
+  expect lower_bounds(star.with_pin(1, 4).with_pin(3, 5), [0, 1, 2, 3]) == [none, none, none, none]
+
+  // A ring can't turn once any of its roles is held.
+  ring = Sketch.parse("a -> b -> c -> a")
+  expect lower_bounds(ring.with_pin(each(0..3), 7), [0, 1, 2]) == [none, none, none]
+}
+
 test "a star with 40! symmetries is quick" {
   bounds = bounds_as_drawn(drawing(List.filled_by(40, leaf => (0, leaf + 1))))
   expect bounds == List.filled_by(41, at => if at < 2 { none } else { some(at - 1) })

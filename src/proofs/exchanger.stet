@@ -1,7 +1,7 @@
 // Why an exchanger finds a way to obey the crossed arrows just when there is one.
 part of exchanger
 
-// Some images keep every arrow, plain or crossed.
+// Some images keep every pin and every arrow, plain or crossed.
 spec fn keeps_all(sketch: Sketch, images: [RoleId]) -> Bool {
   opaque
 
@@ -13,6 +13,7 @@ spec fn keeps_all(sketch: Sketch, images: [RoleId]) -> Bool {
 spec fn keeps_pair(sketch: Sketch, images: [RoleId], prey: Int, predator: Int) -> Bool {
   0 <= prey < images.size
     and 0 <= predator < images.size
+    and sketch.pin_of(images[prey]) == sketch.pin_of(prey)
     and sketch.has_arrow(images[prey], images[predator]) == sketch.has_arrow(prey, predator)
     and sketch.has_cross(images[prey], images[predator]) == sketch.has_cross(prey, predator)
 }
@@ -30,7 +31,7 @@ spec fn is_twin_before(sketch: Sketch, twin: RoleId?, id: RoleId) -> Bool {
     and keeps_all(sketch, swapped(range_list(0, sketch.roles.size), other, id))
 }
 
-// Two roles' images have just their arrow, and lack their link if it's crossed out.
+// Two roles' images have just their pins and their arrow, and lack their link if it's crossed out.
 spec fn is_good_pair(
   web: Web,
   sketch: Sketch,
@@ -45,6 +46,7 @@ spec fn is_good_pair(
   0 <= from < filling.size
     and 0 <= to < filling.size
     and (from == to) == (prey == predator)
+    and sketch.pin_of(from) == sketch.pin_of(prey)
     and sketch.has_arrow(from, to) == sketch.has_arrow(prey, predator)
     and not (sketch.has_cross(prey, predator) and web.is_link(filling[from], filling[to]))
 }

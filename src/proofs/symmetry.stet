@@ -106,7 +106,7 @@ spec fn after_singling_out(sketch: Sketch, colors: [Int], role: Int) -> [Int] {
 
 // The colors when no role is singled out.
 pub spec fn own_colors(sketch: Sketch) -> [Int] {
-  after_rounds(sketch, sketch.roles.map(role => Int(role.is_cannibal)), sketch.roles.size + 1)
+  after_rounds(sketch, sketch.roles.map(role => first_color(role)), sketch.roles.size + 1)
 }
 
 spec fn coloring_at(sketch: Sketch, order: [RoleId], position: Int) -> [Int] {
@@ -299,7 +299,7 @@ pub proof fn keeps_own_colors(sketch: Sketch, images: [RoleId]) {
   require is_symmetry(sketch, images)
   claim relates(images, own_colors(sketch), own_colors(sketch))
 
-  first = sketch.roles.map(role => Int(role.is_cannibal))
+  first = sketch.roles.map(role => first_color(role))
   rounds_keep_related(sketch, images, first, first, sketch.roles.size + 1)
 }
 
@@ -351,6 +351,7 @@ proof fn only_way(sketch: Sketch, images: [RoleId], paired: [RoleId], from: [Int
 
 spec fn has_same_prey(role: Role, image: Role, images: [RoleId]) -> Bool {
   image.is_cannibal == role.is_cannibal
+    and image.pin == role.pin
     and image.prey.size == role.prey.size
     and every prey in role.prey {
       images.get(prey) is some(its_image) and image.prey.has(its_image)
