@@ -13,8 +13,9 @@ import ./web { Species, Web }
 // The roles are filled in `order`, and `bounds` says which earlier species each has to be above.
 pub data Question { web: Web, sketch: Sketch, order: List<RoleId>, bounds: List<Depth?> }
 
-// No species fills two roles, each arrow lands on a link, the bounds that break symmetries hold,
-// and some way to fill the roles with those links obeys the crossed arrows.
+// No species fills two roles, each arrow lands on a link, each pinned role has its species, the
+// bounds that break symmetries hold, and some way to fill the roles with those links and those pins
+// obeys the crossed arrows.
 pub spec fn Question.is_answered_by(self, filled: [Species]) -> Bool {
   opaque
 
@@ -26,6 +27,9 @@ pub spec fn Question.is_answered_by(self, filled: [Species]) -> Bool {
     })
     and (every at, role in @order {
       if @sketch.roles[role].is_cannibal { @web.cannibals.has(filled[at]) }
+    })
+    and (every at, role in @order {
+      if @sketch.roles[role].pin is some(pinned) { filled[at] == pinned }
     })
     and (every eater, role in @order {
       every eaten, other in @order {
@@ -75,8 +79,8 @@ pub proof fn count_is_right(web: Web, sketch: Sketch, order: List<RoleId>) {
   }
 }
 
-// A species for each role, whatever the order: no species fills two, and each arrow lands on a
-// link.
+// A species for each role, whatever the order: no species fills two, each pinned role has its own,
+// and each arrow lands on a link.
 pub spec fn is_in_web(web: Web, sketch: Sketch, filling: [Species]) -> Bool {
   opaque
 
@@ -85,6 +89,7 @@ pub spec fn is_in_web(web: Web, sketch: Sketch, filling: [Species]) -> Bool {
     and every id, role in sketch.roles {
       filling[id] < web.species_count
         and (not role.is_cannibal or web.cannibals.has(filling[id]))
+        and (role.pin is none or role.pin == filling[id])
         and every prey in role.prey { web.row(filling[id], :prey).has(filling.get(prey) else 0) }
     }
 }

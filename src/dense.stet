@@ -78,9 +78,7 @@ spec fn has_eligible(row: [Block], web: Web, step: Step) -> Bool {
 }
 
 spec fn is_eligible(web: Web, step: Step, species: Species) -> Bool {
-  species < web.species_count
-    and (not step.sources.has(:cannibals) or web.cannibals.has(species))
-    and matches.has_degrees(web, step, species)
+  matches.is_suitable(web, step, species) and matches.has_degrees(web, step, species)
 }
 
 fn Matrix.new(web: Web, plan: Plan) -> Matrix {
@@ -118,7 +116,7 @@ fn eligible_for(web: Web, step: Step) -> List<Block> {
   claim has_eligible(result, web, step)
 
   everyone = List.filled_by(web.species_count, number => Species(number))
-  candidates = if step.sources.has(:cannibals) { web.cannibals[..] } else { everyone[..] }
+  candidates = matches.shortlist(web, step) else everyone[..]
 
   var row = List.filled(width_of(web), no_species)
   bit_rows.set_to(edit row, candidates.filter(species => matches.meets_degrees(web, step, species)))

@@ -33,6 +33,7 @@ fn source_text(source: Source, names: [Text]) -> Text {
     :met_twice(depth, route) =>
       "the {route.second.name} of two or more {route.first.name} of {names[depth]}"
     :cannibals => "the cannibals"
+    :pin(_) => "its pinned species"
   }
 }
 

@@ -126,8 +126,39 @@ pub spec fn has_link(web: Web, source: Source, bound: [Species], species: Specie
   match source {
     :neighbors(of, side) => 0 <= of < bound.size and web.row(bound[of], side).has(species)
     :cannibals => web.cannibals.has(species)
+    :pin([pinned]) => species == pinned
     :species_with(_) | :met_twice(_, _) => true
   }
+}
+
+// A species is what a step asks for, as far as that doesn't depend on any other.
+pub spec fn is_suitable(web: Web, step: Step, species: Species) -> Bool {
+  species < web.species_count
+    and (not step.sources.has(:cannibals) or web.cannibals.has(species))
+    and (step.pin() is none or step.pin() == species)
+}
+
+// Returns the suitable species for a step that has a pin or needs a cannibal. For any other, they
+// all are.
+pub fn shortlist(web: Web, step: Step) -> [Species]? {
+  claim (result is none) == (step.pin() is none and not step.sources.has(:cannibals))
+  claim if result is some(keys) {
+    leapfrog.is_ascending(keys)
+      and every species: Species { keys.has(species) == is_suitable(web, step, species) }
+  }
+
+  needs_cannibal = step.sources.has(:cannibals)
+  if step.sources is [:pin(keys), ..] {
+    is_suited = if needs_cannibal {
+      leapfrog.has(web.cannibals, keys[0])
+    } else {
+      keys[0] < web.species_count
+    }
+
+    return if is_suited { keys[..] } else { keys[..0] }
+  }
+
+  if needs_cannibal { web.cannibals[..] } else { none }
 }
 
 pub spec fn is_partial_match(web: Web, steps: [Step], bound: [Species]) -> Bool {
@@ -225,7 +256,7 @@ pub spec fn is_proposed(web: Web, source: Source, bound: [Species], species: Spe
     :species_with(side) => web.row(species, side).size > 0
     :met_twice(of, route) => 0 <= of < bound.size
       and web.rows(route.second).times_met(web.row(bound[of], route.first), species) >= 2
-    :neighbors(_, _) | :cannibals => true
+    :neighbors(_, _) | :cannibals | :pin(_) => true
   }
 }
 

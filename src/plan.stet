@@ -4,7 +4,7 @@ import ./exchanger { Exchanger }
 import ./occurrences
 import ./sketch { Role, RoleId, Route, Sketch }
 import ./symmetry { point_back }
-import ./web { Side }
+import ./web { Side, Species }
 
 // A step's position in its plan.
 pub type Depth = Int
@@ -15,13 +15,14 @@ pub type Source =
   | species_with(Side)
   | met_twice(of: Depth, Route)  // those that two or more routes lead to from an earlier species
   | cannibals
+  | pin([Species; 1])  // a list of one, so that a cursor can borrow it
 
 // A sorted list that a step's species mustn't be in, because a link is crossed out.
 pub type Exclusion = neighbors(of: Depth, side: Side) | cannibals
 
 pub data Step {
   role: RoleId,
-  // The lists that are joined. There's at least one.
+  // The lists that are joined. There's at least one. A pin comes first, to lead the leapfrog.
   sources: List<Source>,
   // The step whose species has to have a lower number than this one's, to break a symmetry.
   above: Depth?,
@@ -45,6 +46,10 @@ pub inline fn Step.checks_absences(self) -> Bool {
   not @excluded.is_empty() or @recheck is not none
 }
 
+pub fn Step.pin(self) -> Species? {
+  if @sources is [:pin([species]), ..] { species } else { none }
+}
+
 pub type Plan { pub readonly steps: List<Step> }
   claim is_well_formed(@steps)
 
@@ -66,7 +71,8 @@ pub spec fn Step.is_well_formed(self, bounds: [Depth?], depth: Depth) -> Bool {
     match source {
       :neighbors(of, _) | :met_twice(of, _) => 0 <= of < depth
       :species_with(_) => not @min_degrees.is_empty()
-      :cannibals => depth > 0 or @sources.size == 1
+      :cannibals => true
+      :pin([species]) => @pin() == species
     }
   })
     and @distinct_from.all_distinct(earlier => earlier)
@@ -90,7 +96,8 @@ pub spec fn leads_down(bounds: [Depth?], upper: Int, lower: Int) -> Bool {
     and (next == lower or leads_down(bounds, next, lower))
 }
 
-// The steps ask for just the sketch's arrows, and their shortcuts come from its later roles.
+// The steps ask for just the sketch's arrows and pins, and their shortcuts come from its later
+// roles.
 pub spec fn follows(steps: [Step], sketch: Sketch, order: [RoleId]) -> Bool {
   sketch.is_order(order)
     and steps.size == order.size
@@ -108,12 +115,14 @@ pub spec fn Step.follows(self, sketch: Sketch, order: [RoleId], depth: Depth) ->
         and @sources.has(:neighbors(earlier, :prey)) == role.predators.has(order[earlier])
     })
     and @sources.has(:cannibals) == role.is_cannibal
+    and @pin() == role.pin
     and (every source in @sources {
       match source {
         :neighbors(of, _) => 0 <= of < depth
         :species_with(side) => role.neighbors(side).size > 0
         :met_twice(of, route) => 0 <= of < depth and sketch.has_two_ways(order[of], route, @role)
         :cannibals => true
+        :pin([species]) => role.pin == species
       }
     })
     and (every (side, fewest) in @min_degrees { fewest <= role.neighbors(side).size })
@@ -265,8 +274,14 @@ fn step_at(
 
   role = sketch.roles[order[depth]]
   var sources = List<Source>(), distinct_from = List<Depth>()
+  if role.pin is some(species) { sources.push(:pin([species])) }
   for earlier, other in order[..depth] {
-    invariant every source in sources { source is :neighbors(of, _) and 0 <= of < earlier }
+    invariant every source in sources {
+      (source is :neighbors(of, _) and 0 <= of < earlier)
+        or (source is :pin([species]) and role.pin == species)
+    }
+
+    invariant role.pin is none or sources is [:pin(_), ..]
     invariant every done in 0..earlier {
       sources.has(:neighbors(done, :predators)) == role.prey.has(order[done])
         and sources.has(:neighbors(done, :prey)) == role.predators.has(order[done])

@@ -124,8 +124,9 @@ pub fn count(web: Web, plan: Plan) -> i128 {
   claim if index_for(web, plan) is :bit_rows { count_in_lists never called }
 
   if plan.steps.size == 1 {
-    proof only_cannibals(web, plan.steps)
-    return web.cannibals.size
+    cannibals = matches.shortlist(web, plan.steps[0]) else panic("a single role is a cannibal")
+    proof only_cannibals(web, plan.steps, cannibals)
+    return cannibals.size
   }
 
   match index_for(web, plan) {
@@ -217,19 +218,20 @@ fn Search.bind_first<E>(edit self, visit: fn([Species]) fails E) {
 
   spec before = self
   part = @part
-  if @steps[0].sources is [:cannibals] {
-    cannibals = leapfrog.keys_from(@web.cannibals, Species(part.first))
+  (web, steps) = (@web, @steps)
+  if matches.shortlist(web, steps[0]) is some(shortlist) {
+    firsts = leapfrog.keys_from(shortlist, Species(part.first))
     spec var from = part.first
-    for at, species in cannibals {
+    for at, species in firsts {
       invariant @is_ready(0)
         and @keeps(before, 0)
         and @has_begun(from)
         and part.first <= from <= part.end
       invariant every other: Species {
-        if other >= from and @web.cannibals.has(other) { cannibals[at..].has(other) }
+        if other >= from and shortlist.has(other) { firsts[at..].has(other) }
       }
 
-      invariant every other in cannibals[at..] { other >= from }
+      invariant every other in firsts[at..] { other >= from }
 
       if species >= part.end { break }
       @try_first(species, visit)
@@ -238,8 +240,6 @@ fn Search.bind_first<E>(edit self, visit: fn([Species]) fails E) {
 
     proof pass_over_firsts(self, from, part.end)
   } else {
-    prove not @steps[0].sources.has(:cannibals)
-
     for number in part.first..part.end {
       proof matches.first_fits(@web, @steps, Species(number))
       @try_first(Species(number), visit)
@@ -573,7 +573,7 @@ inline fn point_at_lists(
   sources: [Source],
   bound: [Species],
 ) {
-  from web, species_with
+  from web, species_with, sources
   proved require cursors.size == sources.size
   claim are_lists(cursors, web, species_with, sources, bound)
 
@@ -586,13 +586,14 @@ inline fn keys_of(
   source: Source,
   bound: [Species],
 ) -> Cursor {
-  from web, species_with
+  from web, species_with, source
   claim source is not :met_twice(_, _) and result == list_of(web, species_with, source, bound)
 
   match source {
     :neighbors(depth, side) => web.neighbors_of(bound[depth], side)
     :species_with(side) => species_with[Int(side)]
     :cannibals => web.cannibals
+    :pin(keys) => if keys[0] < web.species_count { keys[..] } else { keys[..0] }
     :met_twice(_, _) => panic("such a step has no other source, and isn't among the last two")
   }
 }

@@ -18,19 +18,28 @@ fn has_link(web: Web, prey: Species, predator: Species) -> Bool {
   web.neighbors_of(prey, :predators).has(predator) or (prey == predator and web.cannibals.has(prey))
 }
 
+// Returns the links that a sketch's plain arrows land on.
+fn links_of(sketch: Sketch, species: [Species]) -> Arrows {
+  var used = Arrows()
+  for id, role in sketch.roles {
+    for prey in role.prey { used.push((Int(species[prey]), Int(species[id]))) }
+    if role.is_cannibal { used.push((Int(species[id]), Int(species[id]))) }
+  }
+
+  used.sorted()
+}
+
 // Returns the links that each listed match uses, with a match that's listed twice there twice.
 fn listed(web: Web, sketch: Sketch, plan: Plan) -> List<Arrows> {
   var found = List<Arrows>()
   each_match(web, plan, species => {
     expect Set.of(species).size == species.size
-    var used = Arrows()
     for id, role in sketch.roles {
-      for prey in role.prey { used.push((Int(species[prey]), Int(species[id]))) }
-      if role.is_cannibal { used.push((Int(species[id]), Int(species[id]))) }
+      if role.pin is some(pinned) { expect species[id] == pinned }
       for prey in role.crossed_prey { expect not has_link(web, species[prey], species[id]) }
     }
 
-    found.push(used.sorted())
+    found.push(links_of(sketch, species))
   })
 
   found.sorted()
@@ -50,12 +59,18 @@ fn expect_brute_force_in_every_order(
   pattern: [(Int, Int)],
   crossed: Arrows = [],
   is_induced: Bool = false,
+  pins: [(Int, Int)] = [],
 ) {
   web = web_of(species_count, links)
-  drawn = Sketch.parse("{drawing(pattern)}, {drawing(crossed, "-/>")}")
+  var drawn = Sketch.parse("{drawing(pattern)}, {drawing(crossed, "-/>")}")
+  for (role, species) in pins {
+    id = drawn.roles.find_where(it => it.name == "r{role}") else panic("the pattern has the role")
+    drawn = drawn.with_pin(id, Species(species))
+  }
+
   sketch = if is_induced { drawn.induced() } else { drawn }
   absent = if is_induced { crossed + brute_force.undrawn(pattern) } else { crossed }
-  expected = brute_force.occurrences(species_count, links, pattern, absent)
+  expected = brute_force.occurrences(species_count, links, pattern, absent, pins)
   for order in arrangements(sketch.roles.size, sketch.roles.size) {
     plan = Plan.new(sketch, order)
     expect listed(web, sketch, plan) == expected
@@ -150,6 +165,49 @@ test "symmetric patterns agree with brute force when some links are crossed out"
 fn links_around(pattern: [(Int, Int)], seed: Int) -> Arrows {
   absent = brute_force.undrawn(pattern)
   random_links(7, 0.4, seed).filter(link => not absent.has(link)) + pattern
+}
+
+// Pins some of a pattern's roles, each to any species, so two may have the same one.
+fn random_pins(pattern: [(Int, Int)], most: Int, species_count: Int, seed: Int) -> Arrows {
+  var rng = random.new(seed), roles = brute_force.roles_of(pattern)
+  rng.shuffle(edit roles)
+  roles.first_items(most).map(role => (role, rng.below(species_count)))
+}
+
+test "every pattern of up to 3 roles agrees with brute force when some roles are pinned" {
+  (most_pins, most_crossed) = each((1, 0), (1, 1), (2, 0), (2, 1), (3, 0))
+  for bits in 1..512 {
+    pattern = arrows_of_bits(3, u64(bits))
+    expect_brute_force_in_every_order(
+      5,
+      random_links(5, 0.75, bits),
+      pattern,
+      random_crossed(pattern, most_crossed, bits),
+      pins: random_pins(pattern, most_pins, 5, bits),
+    )
+  }
+}
+
+test "symmetric patterns agree with brute force when roles that could be exchanged are pinned" {
+  (at, most_pins) = (each(0..symmetric_patterns.size), each(1, 2))
+  (most_crossed, is_induced) = each((0, false), (2, false), (1, true))
+  (pattern, seed) = (symmetric_patterns[at], 8 * at + 3 * most_pins + most_crossed)
+
+  // The web has a copy of the pattern in which each role has the species with its own number.
+  pins = random_pins(pattern, most_pins, 7, seed).map(((role, _)) => (role, role))
+  crossed = random_crossed(pattern, most_crossed, seed)
+  links = if is_induced {
+    links_around(pattern, seed)
+  } else {
+    random_links(7, 0.6, seed) + pattern
+  }
+
+  expect_brute_force_in_every_order(7, links, pattern, crossed, is_induced, pins)
+}
+
+test "a pin that's beyond the web's species has no match" {
+  pattern = each([(0, 0)][..], [(0, 1)][..], [(0, 1), (1, 2)][..])
+  expect_brute_force_in_every_order(3, random_links(3, 1.0, 0), pattern, pins: [(0, each(3, 600))])
 }
 
 test "a web with fewer species than roles has no match" {
@@ -259,6 +317,36 @@ test "on larger webs, the induced matches are the plain search's that have no fu
       var found = List<List<Species>>()
       each_match(web, plan, species => found.push(order.map(role => species[role])))
       expect found == expected
+      expect_counts(web, plan, expected.size)
+    }
+  }
+}
+
+test "on larger webs, a pin keeps the occurrences that have a way to put its species in its role" {
+  // The second web's species are spread over three blocks.
+  (species_count, link_count, gap) = each((200, 900, 1), (20, 150, 60))
+  links = generate.links(species_count, link_count, 1)
+  web = web_of(
+    gap * species_count,
+    links.map(link => (gap * Int(link.prey), gap * Int(link.predator))),
+  )
+  for at, text in larger_patterns {
+    sketch = Sketch.parse(text)
+    orders = arrangements(sketch.roles.size, sketch.roles.size)
+    all = plain_search.matches(web, sketch, orders[0])
+    for id in 0..sketch.roles.size {
+      pinned = all.get(all.size / 2).map(filling => filling[id]) else 0
+      var expected = Set<Arrows>()
+      for filling in all.filter(it => it.has(pinned)) {
+        used = links_of(sketch, filling)
+        ways = orders.map(order => order.map(role => filling[role]))
+        if ways.any(way => way[id] == pinned and links_of(sketch, way) == used) {
+          expected.add(used)
+        }
+      }
+
+      plan = Plan.new(sketch.with_pin(id, pinned), orders[(5 * at + 7 * id) % orders.size])
+      expect listed(web, sketch.with_pin(id, pinned), plan) == expected.keys().sorted()
       expect_counts(web, plan, expected.size)
     }
   }

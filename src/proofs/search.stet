@@ -39,6 +39,7 @@ spec fn list_of(web: Web, lists: [List<Species>], source: Source, bound: [Specie
     :neighbors(of, side) => if 0 <= of < bound.size { web.row(bound[of], side) } else { [] }
     :species_with(side) => if lists.size > Int(side) { lists[Int(side)] } else { [] }
     :cannibals => web.cannibals
+    :pin([species]) => if species < web.species_count { [species] } else { [] }
     :met_twice(_, _) => []
   }
 }
@@ -316,11 +317,15 @@ proof fn step_is_well_formed(steps: [Step], depth: Depth) {
   claim every earlier in step.distinct_from { 0 <= earlier < depth }
 }
 
-proof fn only_cannibals(web: Web, steps: [Step]) {
-  require plan.is_well_formed(steps), steps.size == 1
-  claim ways(web, steps, []) == web.cannibals.size
+proof fn only_cannibals(web: Web, steps: [Step], keys: [Species]) {
+  require plan.is_well_formed(steps), steps.size == 1, is_ascending(keys)
+  require every species: Species {
+    keys.has(species) == matches.is_suitable(web, steps[0], species)
+  }
 
-  matches.fitting_in_list(web, steps[0], [], web.cannibals, [])
+  claim ways(web, steps, []) == keys.size
+
+  matches.fitting_in_list(web, steps[0], [], keys, [])
   matches.last_step(web, steps, [], web.species_count)
 }
 
@@ -373,9 +378,8 @@ proof fn pass_over_firsts(search: Search, from: Int, to: Int) {
   require search.is_ready(0),
     search.has_begun(from),
     search.part.first <= from <= to <= search.part.end
-  require steps[0].sources.has(:cannibals)
   require every species: Species {
-    if from <= species < to { not web.cannibals.has(species) }
+    if from <= species < to { not matches.is_suitable(web, steps[0], species) }
   }
 
   decreases to - from

@@ -206,9 +206,7 @@ pub proof fn first_fits(web: Web, steps: [Step], first: Species) {
   claim is_partial_match(web, steps, [])
     and is_partial_match(web, steps, [first]) == fits(web, steps[0], [], first)
   claim fits(web, steps[0], [], first)
-    == (first < web.species_count
-      and has_absences(web, steps[0], [], first)
-      and (not steps[0].sources.has(:cannibals) or web.cannibals.has(first)))
+    == (is_suitable(web, steps[0], first) and has_absences(web, steps[0], [], first))
 }
 
 pub proof fn rank_of_longer(web: Web, steps: [Step], bound: [Species], species: Species) {
