@@ -5,7 +5,7 @@
 // and some of its links for the role's arrows, and for each arrow, the chance that its two chosen
 // ends meet, which is one over the number of links. So hubs get their due weight, which an average
 // degree would hide. Real webs have more triangles than shuffled ones, so tight patterns are
-// underestimated.
+// underestimated. A pinned role has just its own species to choose from.
 //
 // Every amount is a natural logarithm, since a loose pattern's can be too large for a float.
 import parallel
@@ -24,14 +24,16 @@ const sieved_per_seek = 4.0
 data Degrees { prey: Int, predators: Int, is_cannibal: Bool = false }
 
 pub type Estimator {
+  web: read Web,
   sketch: read Sketch,
   log_links: F64,
   // In a dense web, a join takes the same time whatever its rows have.
   log_dense_join: F64?,
   // How many species have each combination of degrees.
   census: Map<Degrees, Int>,
-  // The answers of `log_ways`, by what the role needs and how many prey and predators are chosen.
-  known_ways: Map<(Degrees, Int, Int), F64> = Map(),
+  // The answers of `log_ways`, by what the role needs, its pin, and how many prey and predators are
+  // chosen.
+  known_ways: Map<(Degrees, Species?, Int, Int), F64> = Map(),
 }
 
 // What binding one more role does, for each partial match that the search has before it.
@@ -39,6 +41,7 @@ pub data Growth { log_matches: F64, log_seeks: F64 }
 
 pub fn Estimator.new(web: Web, sketch: Sketch) -> Estimator {
   Estimator {
+    web,
     sketch,
     log_links: F64(max(web.link_count(), 1)).ln(),
     log_dense_join: if dense.suits(web) { F64(dense.width_of(web) + 1).ln() } else { none },
@@ -67,6 +70,11 @@ fn census_of(web: Web) -> Map<Degrees, Int> {
 
   census.retain((_, count) => count > 0)
   census
+}
+
+fn census_of_one(web: Web, species: Species) -> Map<Degrees, Int> {
+  degrees = Degrees { ..degrees_of(web, species), is_cannibal: web.has_link(species, species) }
+  Map.of_pairs([(degrees, 1)])
 }
 
 fn count_degrees(web: Web, first: Int, end: Int) -> Map<Degrees, Int> {
@@ -189,11 +197,22 @@ fn Estimator.log_ways(edit self, role: Role, prey: Int, predators: Int) -> F64 {
     is_cannibal: role.is_cannibal,
   }
 
-  if @known_ways.get((needed, prey, predators)) is some(known) { return known }
+  key = (needed, role.pin, prey, predators)
+  if @known_ways.get(key) is some(known) { return known }
 
+  answer = match role.pin {
+    some(species) => log_ways_among(census_of_one(@web, species), needed, prey, predators)
+    none => log_ways_among(@census, needed, prey, predators)
+  }
+
+  @known_ways[key] = answer
+  answer
+}
+
+fn log_ways_among(census: Map<Degrees, Int>, needed: Degrees, prey: Int, predators: Int) -> F64 {
   // Logarithms are slow, so only a term that's too large for a plain sum is added as one.
   var plain_total = 0.0, log_total: F64? = none
-  for degrees, species_count in @census {
+  for degrees, species_count in census {
     if not degrees.meets(needed) { continue }
     ways = F64(species_count) * choices(degrees.prey, prey) * choices(degrees.predators, predators)
     if ways < 1e290 {
@@ -208,9 +227,7 @@ fn Estimator.log_ways(edit self, role: Role, prey: Int, predators: Int) -> F64 {
   }
 
   log_plain = max(plain_total, 0.5).ln()
-  answer = if log_total is some(large) { log_add(large, log_plain) } else { log_plain }
-  @known_ways[(needed, prey, predators)] = answer
-  answer
+  if log_total is some(large) { log_add(large, log_plain) } else { log_plain }
 }
 
 fn Degrees.meets(self, needed: Degrees) -> Bool {

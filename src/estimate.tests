@@ -4,8 +4,9 @@ import ./helpers { drawing, web_of, web_of_links }
 // Species 0 has four predators, and species 1 has two.
 const links: List<(Int, Int)> = [(0, 1), (0, 2), (0, 3), (0, 4), (1, 2), (1, 5), (5, 5)]
 
-fn estimated_matches(text: Str, order: [RoleId]) -> Text {
-  sketch = Sketch.parse(text)
+fn estimated_matches(text: Str, order: [RoleId], first_pin: Species? = none) -> Text {
+  var sketch = Sketch.parse(text)
+  if first_pin is some(species) { sketch = sketch.with_pin(0, species) }
   web = web_of(6, links)
   var estimator = Estimator.new(web, sketch), is_bound = List.filled(sketch.roles.size, false)
   var log_matches = 0.0
@@ -24,6 +25,14 @@ test "the estimate is exact where the degrees decide the answer" {
   expect estimated_matches("a -> b, a -> c", [2, 1, 0]) == "14.000"
   expect estimated_matches("a -> b -> c", [1, 0, 2]) == "2.000"
   expect estimated_matches("a -> b -> b", [0, 1]) == "1.000"
+}
+
+test "a pinned role has its own species' degrees" {
+  expect estimated_matches("a -> b", [0], first_pin: 0) == "1.000"
+  expect estimated_matches("a -> b", [0, 1], first_pin: 0) == "4.000"
+  expect estimated_matches("a -> b", [1, 0], first_pin: 1) == "2.000"
+  expect estimated_matches("a -> b, a -> c", [0, 1, 2], first_pin: 0) == "12.000"
+  expect estimated_matches("a -> a <- b", [0, 1], first_pin: 5) == "1.000"
 }
 
 expect log_add(F64(2).ln(), F64(3).ln()).exp().to_fixed(6) == "5.000000"

@@ -26,11 +26,15 @@ pub fn best_order(web: Web, sketch: Sketch) -> List<RoleId> {
   loops = loops_of(sketch)
   var estimator = Estimator.new(web, sketch)
   var by_size = List.filled(role_count + 1, Cheapest())
+
+  // The pinned roles go first. They leave at most one partial match, and narrow the later joins.
+  pinned = List.filled_by(role_count, id => id).filter(id => sketch.roles[id].pin is not none)
+  is_pinned = sketch.roles.map(role => role.pin is not none)
   var drafts: List<Draft> = [
-    Draft { order: [], is_bound: List.filled(role_count, false), log_matches: 0.0, log_seeks: 0.0 },
+    Draft { order: pinned, is_bound: is_pinned, log_matches: 0.0, log_seeks: 0.0 },
   ]
 
-  for size in 1..=role_count {
+  for size in pinned.size + 1..role_count + 1 {
     for draft in drafts {
       for role in next_roles(sketch, draft.is_bound) {
         growth = estimator.growth(draft.is_bound, role, newest: draft.order.last())
@@ -107,8 +111,12 @@ fn count_bound_neighbors(role: Role, is_bound: [Bool]) -> Int {
 // Returns the unbound roles that are linked to two or more bound ones, or failing that to one, or
 // else all of them. Any other would pair each partial match with each of its candidates. The
 // estimates can't be left to decide that, as they give two hubs thousands of links to one another.
+//
+// While only pinned roles are bound there's nothing to pair, and a rare role may be a better start
+// than a pinned hub's neighbors.
 fn next_roles(sketch: Sketch, is_bound: [Bool]) -> List<RoleId> {
   unbound = List.filled_by(is_bound.size, id => id).filter(id => not is_bound[id])
+  if every id, role in sketch.roles { is_bound[id] == (role.pin is not none) } { return unbound }
   for fewest in [2, 1] {
     linked = unbound.filter(id => count_bound_neighbors(sketch.roles[id], is_bound) >= fewest)
     if not linked.is_empty() { return linked }

@@ -1,9 +1,11 @@
 import ./generate
 import ./helpers { drawing, web_of, web_of_links }
 import ./plan { Plan }
+import ./web { Species }
 
-fn order_for(web: Web, text: Str) -> Text {
-  sketch = Sketch.parse(text)
+fn order_for(web: Web, text: Str, pins: [(RoleId, Int)] = []) -> Text {
+  var sketch = Sketch.parse(text)
+  for (id, species) in pins { sketch = sketch.with_pin(id, Species(species)) }
   best_order(web, sketch).map(role => sketch.roles[role].name).join("")
 }
 
@@ -24,14 +26,37 @@ test "it starts from a rare role" {
   expect order_for(web_of(500, ring + [(7, 7)]), "a -> b -> c -> c") == "cba"
 }
 
+test "it starts from the pinned roles, and goes on from their rows" {
+  web = web_of(500, List.filled_by(1000, at => (at / 2, (at / 2 + 1 + at % 2) % 500)))
+  chain = "a -> b -> c -> d -> e"
+  expect order_for(web, chain, [(0, 7)]) == "abcde"
+  expect order_for(web, chain, [(4, 7)]) == "edcba"
+  expect order_for(web, chain, [(2, 7)]).first_bytes(2) is "cb" | "cd"
+  expect order_for(web, chain, [(4, 12), (0, 7)]).first_bytes(3) is "aeb" | "aed"
+  expect order_for(web, "a -> b", [(0, 7), (1, 8)]) == "ab"
+}
+
+test "after a pinned hub, it goes on from a rare role" {
+  ring = List.filled_by(6000, at => (at / 3, (at / 3 + 1 + at % 3) % 2000))
+  web = web_of(2001, ring + List.filled_by(2000, at => (2000, at)) + [(7, 7)])
+  expect order_for(web, "a -> b -> c -> d -> d", [(0, 2000)]) == "adcb"
+}
+
 type Node = Int where 0 <= it < 7
 
 test "an order has each role once" (
   first: (Node, Node),
   more: List<(Node, Node)>,
   links: List<(Node, Node)>,
+  pins: [Node?; 7],
 ) {
-  sketch = Sketch.parse(drawing(([first] + more).map(((from, to)) => (Int(from), Int(to)))))
+  var sketch = Sketch.parse(drawing(([first] + more).map(((from, to)) => (Int(from), Int(to)))))
+  if each(false, true) {
+    for id, pin in pins[..sketch.roles.size] {
+      if pin is some(species) { sketch = sketch.with_pin(id, Species(species)) }
+    }
+  }
+
   web = web_of(7, links.map(((from, to)) => (Int(from), Int(to))))
   expect best_order(web, sketch).sorted() == List.filled_by(sketch.roles.size, role => role)
 }
