@@ -7,6 +7,7 @@ import ./explain
 import ./generate
 import ./listing
 import ./names { TooManySpecies }
+import ./pins { BadPin }
 import ./plan { Plan }
 import ./planner
 import ./reading
@@ -28,6 +29,7 @@ data Query {
   sketch: Text,         // the pattern, in quotes
   order: Text?,         // bind the roles in this order, as in b,a,c
   induced: Bool,        // allow no link between two roles that the sketch doesn't draw
+  pin: List<Text>,      // keep just the occurrences with that species in that role; may be repeated
 }
 
 data Survey {
@@ -43,7 +45,10 @@ data Recipe {
 Command is cli.Cli
 Recipe is cli.Cli
 Survey is cli.Cli { web as "WEB" }
-Query is cli.Cli { web as "WEB", sketch as "SKETCH", order as "--order ROLES" }
+
+Query is cli.Cli {
+  web as "WEB", sketch as "SKETCH", order as "--order ROLES", pin as "--pin ROLE=SPECIES"
+}
 
 // A Text is the message for the user.
 type Failure = bad_input(Text) | unreadable(Text) | unwritten(Text) | reader_left
@@ -87,13 +92,15 @@ fn prepare(query: Query, keeps_names: Bool = false) -> Job {
     fail Failure.bad_input("sketch, line {e.line}, column {e.column}: {e.message}")
   }
 
-  sketch = if query.induced { drawn.induced() } else { drawn }
+  unpinned = if query.induced { drawn.induced() } else { drawn }
   var given_order: List<RoleId>? = none
   if query.order is some(names) {
-    given_order = sketch.parse_order(names) else fail bad_order(sketch)
+    given_order = unpinned.parse_order(names) else fail bad_order(unpinned)
   }
 
-  loaded = load(query.web, keeps_names)
+  given_pins = pins.parse(query.pin, unpinned) catch e { fail bad_pin(e) }
+  loaded = load(query.web, keeps_names or not given_pins.is_empty())
+  sketch = pins.apply(given_pins, unpinned, loaded.names) catch e { fail bad_pin(e) }
   order = given_order else planner.best_order(loaded.web, sketch)
   Job { plan: Plan.new(sketch, order), loaded, sketch }
 }
@@ -101,6 +108,8 @@ fn prepare(query: Query, keeps_names: Bool = false) -> Job {
 fn bad_order(sketch: Sketch) -> Failure {
   :bad_input("--order has to name each role once, as in {role_names(sketch, ",")}")
 }
+
+fn bad_pin(bad: BadPin) -> Failure { :bad_input("--pin '{bad.text}': {bad.problem.message}") }
 
 fn role_names(sketch: Sketch, separator: Str) -> Text {
   sketch.roles.map(role => role.name).join(separator)

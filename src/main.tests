@@ -329,5 +329,103 @@ test "a census refuses a bad web as a count does" with scenarios {
     expect run_command("census x") == refused(2, "\"x\": no such file or folder")
     expect run_command("census").exit_code == 2
     expect run_command("census sea a->b").exit_code == 2
+    expect run_command("census sea --pin a=seal").exit_code == 2
+  })
+}
+
+const arctic = """
+  algae -> krill
+  algae -> copepod
+  copepod -> krill
+  krill -> Arctic cod
+  copepod -> Arctic cod
+  krill -> seal
+  Arctic cod -> seal
+  Arctic cod -> Arctic cod
+  Arctic cod -> tern
+  seal -> orca
+  """
+
+test "a pin keeps the occurrences that have its species in its role" with scenarios {
+  with_tool(() => {
+    expect run_command("count - 'a -> b -> c' --pin 'b=Arctic cod'", input: arctic)
+      == printed("4\n")
+    expect run_command(
+      "count - 'a -> b -> c' --pin 'b=Arctic cod' --induced --order c,a,b",
+      input: arctic,
+    ) == printed("3\n")
+    expect run_command(
+      "list - 'a -> b -> c -> d, a -/> c' --pin ' d = orca ' --pin 'b=Arctic cod'",
+      input: arctic,
+    ) == printed("a\tb\tc\td\ncopepod\tArctic cod\tseal\torca\n")
+    expect run_command("count sea 'a -> a' --pin 'a=Arctic cod'") == printed("1\n")
+  })
+}
+
+test "a pinned species' name may have an =, a comma or blanks inside it" with scenarios {
+  web = "algae -> larva L=3\nworm -> worm\nworm -> larva L=3\nalgae -> larva L\n"
+  with_tool(() => {
+    expect run_command(
+      "list - 'prey -> hunter, prey -/> prey' --pin 'hunter=larva L=3'",
+      input: web,
+    ) == printed("prey\thunter\nalgae\tlarva L=3\n")
+    expect run_command("list - a->ü --pin='ü=\tGadus  L., 1758'", input: "x -> Gadus  L., 1758")
+      == printed("a\tü\nx\tGadus  L., 1758\n")
+  })
+}
+
+test "either of two exchangeable roles may be pinned, and the list has the species there"
+    with scenarios {
+  with_tool(() => {
+    expect run_command("list sea a<-food->b --pin a=seal")
+      == printed("a\tfood\tb\nseal\tkrill\tArctic cod\nseal\tkrill\twhale\n")
+    expect run_command("list sea a<-food->b --pin b=seal")
+      == printed("a\tfood\tb\nArctic cod\tkrill\tseal\nwhale\tkrill\tseal\n")
+
+    // The seal eats the cod, so that pair only obeys the crossed arrow with the seal as a.
+    expect run_command("count sea a<-food->b,a-/>b --pin a=seal") == printed("2\n")
+    expect run_command("count sea a<-food->b,a-/>b --pin b=seal") == printed("1\n")
+  })
+}
+
+test "a species that never fills its role gives no occurrence" with scenarios {
+  with_tool(() => {
+    expect run_command("count - 'a -> b -> c' --pin b=orca", input: arctic) == printed("0\n")
+    expect run_command("list - 'a -> b -> c' --pin b=orca", input: arctic) == printed("a\tb\tc\n")
+    expect run_command("count sea a->a --pin a=seal") == printed("0\n")
+    expect run_command("count sea a<-food->b --pin a=seal --pin b=seal") == printed("0\n")
+    expect run_command("count - a->b --pin a=worm", input: "worm -> worm") == printed("0\n")
+  })
+}
+
+test "a bad pin is refused and quoted, and nothing is printed" with scenarios {
+  malformed = "expected a role, an = and a species, as in hunter=cod"
+  (pin, problem) = each(
+    ("b", malformed[..]),
+    ("", malformed[..]),
+    (" =seal", malformed[..]),
+    ("b= ", malformed[..]),
+    ("hunter=seal", "the sketch has no such role"),
+    ("B=seal", "the sketch has no such role"),
+    ("b=arctic cod", "the web has no such species"),
+    ("b=Arctic", "the web has no such species"),
+    ("b=seal\u{a0}", "the web has no such species"),
+    ("b==seal", "the web has no such species"),
+  )
+
+  with_tool(() => {
+    for verb in ["count", "list", "explain"] {
+      expect run_command("{verb} - 'a -> b -> c' --pin a=krill --pin '{pin}'", input: arctic)
+        == refused(1, "--pin '{pin}': {problem}")
+    }
+  })
+}
+
+test "a role can't be pinned twice, and that's said before the web is read" with scenarios {
+  with_tool(() => {
+    expect run_command("count - 'a -> b -> c' --pin b=krill --pin b=seal", input: arctic)
+      == refused(1, "--pin 'b=seal': that role is already pinned")
+    expect run_command("count missing a->b --pin b=seal --pin ' b=seal'")
+      == refused(1, "--pin ' b=seal': that role is already pinned")
   })
 }

@@ -24,6 +24,15 @@ pub inline fn NameList.name(self, number: Int) -> [u8] {
   @bytes[start..end - 1]
 }
 
+// It reads every name in turn, which takes a small part of the time that loading them did.
+pub fn NameList.find(self, name: [u8]) -> Species? {
+  for number in 0..@count() {
+    if @name(number) == name { return Species(number) }
+  }
+
+  none
+}
+
 pub inline fn NameList.push(edit self, name: [u8]) {
   @bytes.extend(name)
   @bytes.push(terminator)

@@ -242,6 +242,8 @@ pub fn Sketch.parse_order(self, text: Str) -> List<RoleId>? {
   if order.size == @roles.size { order } else { none }
 }
 
+pub fn Sketch.role_named(self, name: Str) -> RoleId? { find_role(@roles, name) }
+
 fn find_role(roles: [Role], name: Str) -> RoleId? { roles.find_where(role => role.name == name) }
 
 fn read_chain(edit roles: List<Role>, edit first_mentions: List<Size>, edit scanner: scan.Scanner) {

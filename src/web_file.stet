@@ -123,7 +123,7 @@ pub fn Loader.add(edit self, take scans: List<Scan>) {
   @batches.append(batches)
 }
 
-// Only a list needs the names, so the others free them before the index is built.
+// Only a list or a pin needs the names, so other jobs free them before the index is built.
 pub fn Loader.finish(take self, keeps_names: Bool) -> NamedWeb {
   species_count = @table.names.count()
   names = names_of(take @table, keeps_names)
