@@ -1,12 +1,14 @@
 // Describes a plan to the person who drew the sketch.
 import ./crossings
 import ./estimate { Estimator }
+import ./names { NameList }
 import ./plan { Plan, Source, Step }
 import ./search
 import ./sketch { RoleId, Sketch }
 import ./web { Web }
 
-pub fn describe(web: Web, sketch: Sketch, plan: Plan) -> Text {
+// Only a plan that has a pin needs the species' names.
+pub fn describe(web: Web, sketch: Sketch, plan: Plan, species: NameList = NameList.new()) -> Text {
   names = plan.steps.map(step => sketch.roles[step.role].name)
   var text = "species: {web.species_count.with_commas()}\n"
   text.add("links: {(web.link_count() + web.cannibals.size).with_commas()}\n")
@@ -16,8 +18,7 @@ pub fn describe(web: Web, sketch: Sketch, plan: Plan) -> Text {
 
   estimates = log_matches_after_each_step(web, sketch, plan)
   for depth, step in plan.steps {
-    sources = step.sources.map(source => source_text(source, names))
-    text.add("\n{depth + 1}. {names[depth]} is among {sources.join(" and ")}\n")
+    text.add("\n{depth + 1}. {names[depth]} is {candidates_text(step, names, species)}\n")
     for condition in conditions(step, names) { text.add("   {condition}\n") }
     kind = if depth + 1 < plan.steps.size { "partial matches" } else { "matches" }
     text.add("   estimated {kind}: {amount_text(estimates[depth])}\n")
@@ -26,14 +27,21 @@ pub fn describe(web: Web, sketch: Sketch, plan: Plan) -> Text {
   text
 }
 
-fn source_text(source: Source, names: [Text]) -> Text {
+fn candidates_text(step: Step, names: [Text], species: NameList) -> Text {
+  lists = step.sources.filter_map(source => list_text(source, names)).join(" and ")
+  pin = step.pin() else return "among {lists}"
+  pinned = "pinned to {species.name(pin).utf8_lossy()}"
+  if lists.is_empty() { pinned } else { "{pinned}, and is among {lists}" }
+}
+
+fn list_text(source: Source, names: [Text]) -> Text? {
   match source {
     :neighbors(depth, side) => "the {side.name} of {names[depth]}"
     :species_with(side) => "the species with {side.name}"
     :met_twice(depth, route) =>
       "the {route.second.name} of two or more {route.first.name} of {names[depth]}"
     :cannibals => "the cannibals"
-    :pin(_) => "its pinned species"
+    :pin(_) => none
   }
 }
 

@@ -138,7 +138,9 @@ fn print_matches(job: Job) {
 }
 
 fn print_plan(job: Job) {
-  io.with_stdout(add => add(explain.describe(job.loaded.web, job.sketch, job.plan)))
+  io.with_stdout(
+    add => add(explain.describe(job.loaded.web, job.sketch, job.plan, job.loaded.names))
+  )
 }
 
 fn print_census(loaded: NamedWeb) {

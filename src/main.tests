@@ -429,3 +429,33 @@ test "a role can't be pinned twice, and that's said before the web is read" with
       == refused(1, "--pin ' b=seal': that role is already pinned")
   })
 }
+
+test "explain names each pinned species at its role's step" with scenarios {
+  expected = """
+    species: 5
+    links: 6
+    cannibals: 1
+    order: a,b,c
+    count joins: rows of bits
+
+    1. a is pinned to Arctic cod
+       has at least 1 predator
+       estimated partial matches: 1
+
+    2. b is among the predators of a
+       has at least 1 predator
+       estimated partial matches: 1
+
+    3. c is pinned to orca, and is among the predators of b
+       is not a
+       estimated matches: 0
+
+    """
+
+  with_tool(() => {
+    expect run_command("explain sea a->b->c --pin c=orca --pin 'a=Arctic cod' --order a,b,c")
+      == printed(expected)
+    expect run_command("explain sea a->b->c --pin c=orca").stdout
+      .contains("\n1. c is pinned to orca\n")
+  })
+}
