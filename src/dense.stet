@@ -16,6 +16,9 @@ import ./web { Side, Species, Web }
 // The second step is divided into shares whose rows take about this much of a core's cache.
 const blocks_per_share = 8192
 
+// If the first step is pinned, only the shares can keep the threads busy.
+const shares_after_pin = 64
+
 // Hubs tend to be named early, so a part takes first species from all over, this far apart.
 const stride = 128
 
@@ -137,7 +140,13 @@ pub fn count(web: Web, plan: Plan) -> i128 {
 
   matrix = Matrix.new(web, plan)
   counted_from = plan.counted_from()
-  shares = if counted_from > 1 { max(matrix.rows[0].size / blocks_per_share, 2) } else { 1 }
+  fewest_shares = if plan.steps[0].pin() is none { 2 } else { shares_after_pin }
+  shares = if counted_from > 1 {
+    max(matrix.rows[0].size / blocks_per_share, fewest_shares)
+  } else {
+    1
+  }
+
   totals = parallel.filled_by(stride * shares, number => {
     count_part(matrix, counted_from, number % stride, Share {
       number: number / stride,

@@ -29,7 +29,7 @@ data Query {
   sketch: Text,         // the pattern, in quotes
   order: Text?,         // bind the roles in this order, as in b,a,c
   induced: Bool,        // allow no link between two roles that the sketch doesn't draw
-  pin: List<Text>,      // keep just the occurrences with that species in that role; may be repeated
+  pin: List<Text>,      // keep just the occurrences with that species in that role
 }
 
 data Survey {

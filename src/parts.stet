@@ -40,7 +40,7 @@ pub spec fn edge(web: Web, number: Int, count: Int) -> Int {
 }
 
 // The matches whose first species is in `first..end`, and whose second is in a share of its step's
-// first source. Only a hub is shared, as it may have most of the work by itself.
+// first source. Only a hub or a pin is shared, as it may have most of the work by itself.
 pub data Part { first: Int, end: Int, share: Share = Share {} }
 
 pub fn Part.is_within(self, web: Web, most_shares: Int) -> Bool {
@@ -90,6 +90,31 @@ pub fn split(web: Web, most_shares: Int) -> List<Part> {
     first = end
   }
 
+  parts
+}
+
+// Returns parts for a search that has just one first species, so that its shares have all the work.
+pub fn around(web: Web, first: Species, shares: Int) -> List<Part> {
+  require first < web.species_count, shares >= 1
+  claim reach(result, web.species_count, 0, 1)
+    and every part in result { part.is_within(web, shares) }
+
+  end = Int(first) + 1
+  var parts = List<Part>()
+  if first > 0 { parts.push(Part { first: 0, end: first }) }
+  for number in 0..shares {
+    invariant if number < shares {
+      reach(parts, first, number, shares)
+    } else {
+      reach(parts, end, 0, 1)
+    }
+
+    invariant every part in parts { part.is_within(web, shares) }
+
+    parts.push(Part { first, end, share: Share { number, count: shares } })
+  }
+
+  if end < web.species_count { parts.push(Part { first: end, end: web.species_count }) }
   parts
 }
 

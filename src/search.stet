@@ -68,7 +68,10 @@ pub fn Searcher.parts(self) -> List<Part> {
     else => parts.wanted_parts
   }
 
-  parts.split(@web, most_shares)
+  match @steps[0].pin() {
+    some(species) if species < @web.species_count => parts.around(@web, species, most_shares)
+    else => parts.split(@web, most_shares)
+  }
 }
 
 // Calls `visit` with the species of each occurrence in a part, in the order of the plan's steps.

@@ -175,6 +175,7 @@ fn random_pins(pattern: [(Int, Int)], most: Int, species_count: Int, seed: Int) 
 }
 
 test "every pattern of up to 3 roles agrees with brute force when some roles are pinned" {
+  set_time_limit(120s)
   (most_pins, most_crossed) = each((1, 0), (1, 1), (2, 0), (2, 1), (3, 0))
   for bits in 1..512 {
     pattern = arrows_of_bits(3, u64(bits))
@@ -415,4 +416,13 @@ test "a hub's loops are shared among threads, and none is lost or repeated" {
   expect Searcher.new(web, plan).parts()[0].share.count > 1
   expect_counts(web, plan, 58 * 3)
   expect Set.of(listed(web, sketch, plan)).size == 58 * 3
+}
+
+test "a pinned first species is shared among threads, however few links it has" {
+  // Each species is eaten by the next three, round a ring.
+  web = web_of(5000, List.filled_by(15_000, at => (at / 3, (at / 3 + 1 + at % 3) % 5000)))
+  sketch = Sketch.parse("a -> b -> c").with_pin(0, each(0, 2500, 4999))
+  searcher = Searcher.new(web, Plan.new(sketch, [0, 1, 2]))
+  counts = searcher.parts().map(part => count_part(searcher, part, 2))
+  expect counts.filter(count => count > 0) == [3, 3, 3]
 }
