@@ -43,6 +43,9 @@ awk 'BEGIN { for (i = 0; i < 1200; i++) for (j = i + 1; j < 1200; j++) print i, 
 expect_count $((1200 * 1199 * 1198 / 6)) dense "$triangle"
 expect_count $((1200 * 1199 * 1198 * 1197 / 24)) dense "$diamond"
 
+# A diamond's middle roles can be exchanged. The other middle is above or below the pinned one.
+expect_count $((600 * 599 * 598 / 2 + 599 * 600 * 599 / 2)) dense "$diamond" --pin c=600
+
 # A large web that's only just dense is counted in lists.
 motifs generate --species 20000 --links 4000000 | motifs explain - "$diamond" > explained
 grep -qx 'count joins: lists' explained
@@ -54,12 +57,21 @@ expect_count 299999 hub "$triangle" --order a,b,c
 expect_count 44999850000 hub 'a <- plant -> b'
 expect_count $((44999850000 - 299999)) hub 'a <- plant -> b' --induced
 expect_count 44999850000 hub 'a <- plant -> b, a -/> b'
+expect_count 299999 hub 'a <- plant -> b' --pin b=g150000
+expect_count 299999 hub "$triangle" --pin a=plant
 
 # README.md's web is the same to the byte, and has the count that it shows. A separate program, which
 # intersected sets of names, got that count too.
 motifs generate --species 1000000 --links 5000000 > huge
 [ "$(cksum < huge)" = '331786147 90975954' ] || { echo "the default seed's web has changed"; exit 1; }
 expect_count 621061 huge 'prey -> small -> big, prey -> big'
+
+# A pinned search starts from its pin. There are far too many chains of 12 to try them all.
+expect_count 14 huge 'a -> b -> c -> d -> e' --pin c=s500000
+[ "$(motifs list huge 'a -> b -> c -> d -> e' --pin c=s500000 | cut -f 3 | grep -cx s500000)" -eq 14 ]
+long='a -> b -> c -> d -> e -> f -> g -> h -> i -> j -> k -> l'
+from_pin=$(motifs count huge "$long" --pin h=s500000 --order h,i,j,k,l,g,f,e,d,c,b,a)
+expect_count "$from_pin" huge "$long" --pin h=s500000
 
 # Its census takes seconds, and so does each of its counts alone.
 motifs census huge > census
@@ -87,6 +99,11 @@ motifs list made "$diamond" --order b,a,d,c | sort > going_round
 sort ends_first | cmp - going_round
 expect_count $(($(wc -l < ends_first) - 1)) made "$diamond"
 
+motifs list made "$triangle" --pin a=s0 > pinned
+awk -F '\t' 'NR == 1 || $1 == "s0"' listed | sort > filtered
+sort pinned | cmp - filtered
+
 export STET_CORES=1
+motifs list made "$triangle" --pin a=s0 | cmp - pinned
 motifs list made "$triangle" | cmp - listed
 expect_count $((occurrences)) made "$triangle" --order c,a,b

@@ -68,6 +68,10 @@ expect_flat("count", "sparse", "a -> b -> c -> d -> e -/> a", 20_000 * 9**4)
 expect_flat("count", "dense", "a -> b -> c -> d -> e -/> a", 500 * 30**4)
 expect_flat("list", "hub", "a <- plant -> b", math.comb(5000, 2), ["--induced"])
 
+# Nor does a pin, though it leaves just one first species.
+expect_flat("count", "dense", "a -> b -> c -> d -> e -> f", 30**5, ["--pin", "a=s7"])
+expect_flat("list", "hub", "soil -> plant, a <- plant -> b", math.comb(5000, 2), ["--pin", "soil=s0"])
+
 # Any two competitors in this ring have one link, so most matches need their roles exchanged.
 write_web("rivals", ring(1000, 160))
 for verb in ["count", "list"]:

@@ -3,7 +3,8 @@
 
 The patterns are made up, with 5 to 7 roles, and most have a symmetry. The sparse web has more species
 than a sieve has cells, and hubs that are shared among threads. The dense one is counted in bits.
-Each pattern is tried as it is, with some crossed arrows, and with those and --induced.
+Each pattern is tried as it is, with some crossed arrows, and with those and --induced. Each of
+those is tried with some pins too.
 """
 import collections
 import itertools
@@ -12,6 +13,7 @@ import random
 import subprocess
 
 rng = random.Random(1)
+pin_rng = random.Random(2)
 
 
 def motifs(*args):
@@ -62,6 +64,16 @@ def used_links(arrows, filling):
 
 def obeys(web, crossed, filling):
     return web.isdisjoint(used_links(crossed, filling))
+
+
+def has_pins(filling, pins):
+    return all(filling[role] == species for role, species in pins.items())
+
+
+def make_pins(fillings):
+    """Returns up to three of one filling's roles, with their species."""
+    filling = pin_rng.choice(fillings)
+    return dict(pin_rng.sample(list(enumerate(filling)), pin_rng.choice([1, 1, 2, 3])))
 
 
 def all_fillings(web, arrows, size):
@@ -117,19 +129,24 @@ def check(name, web, patterns):
             absent = crossed + [(a, b) for a, b in undrawn if options and a != b]
             chains = [f"r{a} -> r{b}" for a, b in arrows] + [f"r{a} -/> r{b}" for a, b in crossed]
             sketch = ", ".join(chains)
-            expected = sorted({used_links(arrows, f) for f in fillings if obeys(web, absent, f)})
-            assert expected, f"{name} should have a copy of {sketch}"
-            for order in orders:
-                check_job([name, sketch, *order, *options], web, arrows, absent, expected)
+            obeying = sorted(f for f in fillings if obeys(web, absent, f))
+            assert obeying, f"{name} should have a copy of {sketch}"
+            for pins in [{}, make_pins(obeying)]:
+                expected = sorted({used_links(arrows, f) for f in obeying if has_pins(f, pins)})
+                pinning = [f"--pin=r{role}={species}" for role, species in pins.items()]
+                for order in orders:
+                    job = [name, sketch, *order, *options, *pinning]
+                    check_job(job, web, arrows, absent, pins, expected)
 
 
-def check_job(job, web, arrows, absent, expected):
+def check_job(job, web, arrows, absent, pins, expected):
     assert int(motifs("count", *job)) == len(expected), f"count {job} is wrong"
     header, *lines = (line.split("\t") for line in motifs("list", *job).splitlines())
     roles = [int(role[1:]) for role in header]
     listed = [dict(zip(roles, map(int, line))) for line in lines]
     assert sorted(used_links(arrows, f) for f in listed) == expected, f"list {job} is wrong"
     assert all(obeys(web, absent, f) for f in listed), f"list {job} has a link that's crossed out"
+    assert all(has_pins(f, pins) for f in listed), f"list {job} has another species in a pinned role"
 
 
 patterns = [make_pattern(5 + number % 3) for number in range(30)]

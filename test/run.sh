@@ -35,6 +35,17 @@ printf 'a\tfood\tb\nseal\tkrill\tcod\n' | diff - out
 expect_exit 0 "$PROGRAM" census web
 [ "$(cut -f 1 out | tr '\n' ' ')" = '2 1 0 0 0 0 0 0 0 0 0 0 0 ' ]
 
+# README.md's examples of pins.
+expect_exit 0 "$PROGRAM" list web 'prey -> middle -> hunter' --pin middle=seal
+printf 'prey\tmiddle\thunter\nkrill\tseal\torca\ncod\tseal\torca\n' | diff - out
+
+expect_exit 0 "$PROGRAM" list web 'a <- food -> b' --pin a=seal
+printf 'a\tfood\tb\nseal\tkrill\tcod\n' | diff - out
+
+expect_exit 1 "$PROGRAM" list web 'a -> b' --pin 'b=Seal'
+expect_text err 'b=Seal'
+[ ! -s out ]
+
 expect_exit 1 "$PROGRAM" count web 'a -> '
 expect_text err 'column 6'
 
