@@ -1,6 +1,8 @@
 // What a count has to be, said without a plan or a search. None of this is compiled. The claims to
-// read are `count_is_right`, `each_occurrence_is_one_answer`, `listed_match_obeys` and
-// `crossing_out_only_takes_away`.
+// read are `count_is_right`, `each_occurrence_is_one_answer`, `listed_match_obeys`,
+// `listed_match_has_pins`, `crossing_out_only_takes_away` and `pinning_only_takes_away`.
+part proofs/pins
+
 import ./crossings { can_obey, is_obeying_form, obeys }
 import ./matches { fits, is_partial_match, ways, ways_below, ways_with }
 import ./occurrences { are_right_bounds, by_role, is_symmetry, passes, rearranged }
@@ -161,6 +163,103 @@ pub proof fn listed_match_obeys(
 
   if Plan.new(sketch, order) returns made and matches.is_match(web, made.steps, found) {
     matches.match_can_obey(web, made.steps, sketch, order, found)
+  }
+}
+
+// What `Searcher.each_match` makes of a match has each pinned species in its role.
+pub proof fn listed_match_has_pins(
+  web: Web,
+  sketch: Sketch,
+  order: List<RoleId>,
+  found: List<Species>,
+) {
+  require web.is_mirrored(), sketch.is_order(order)
+  claim if Plan.new(sketch, order) returns made and matches.is_match(web, made.steps, found) {
+    if made.steps[made.steps.size - 1].recheck is some(recheck) {
+      if recheck.exchanger.obeying(web, found) returns shown {
+        sketch.has_pins_in(by_role(shown, order))
+      }
+    } else {
+      sketch.has_pins_in(by_role(found, order))
+    }
+  }
+
+  if Plan.new(sketch, order) returns made and matches.is_match(web, made.steps, found) {
+    question = Question { web, sketch, order, bounds: plan.bounds_of(made.steps) }
+    match_is_answer(question, made.steps, found)
+    symmetry.order_is_shuffle(sketch, order)
+    occurrences.by_role_undoes_order(found, order)
+    accepts_what_passes(question, by_role(found, order))
+    prove sketch.has_pins_in(by_role(found, order))
+    matches.match_can_obey(web, made.steps, sketch, order, found)
+    if made.steps[made.steps.size - 1].recheck is some(recheck)
+        and recheck.exchanger.obeying(web, found) returns shown {
+      form_keeps_pins(web, sketch, by_role(found, order), by_role(shown, order))
+    }
+  }
+}
+
+// More pins keep just the occurrences that have a way to obey them, each once, whatever the two
+// orders are. An occurrence is meant as it was before, though fewer roles can now be exchanged.
+pub proof fn pinning_only_takes_away(before: Question, after: Question, filling: [Species]) {
+  spec web = before.web
+
+  require after.pins_more(before)
+
+  // Each answer has the pins, and was an occurrence before.
+  claim if after.accepts(filling) {
+    after.sketch.has_pins_in(filling) and before.has_occurrence(filling)
+  } by {
+    was_an_occurrence(before, after, filling)
+  }
+
+  // No two answers were the same occurrence.
+  claim every images: List<RoleId> {
+    if is_symmetry(before.sketch, images)
+        and after.accepts(filling)
+        and after.accepts(rearranged(filling, images)) {
+      rearranged(filling, images) == filling
+    }
+  } by {
+    accepts_what_passes(after, filling)
+    accepts_what_passes(after, rearranged(filling, images))
+    symmetries_keep_pins(web, before.sketch, after.sketch, filling, images)
+    each_occurrence_is_one_answer(after, filling)
+  }
+
+  // None is lost, if one way to fill its roles obeys both the crossed arrows and the pins.
+  claim if is_in_web(web, before.sketch, filling)
+      and obeys(web, before.sketch, filling)
+      and after.sketch.has_pins_in(filling) {
+    any images: List<RoleId> {
+      is_symmetry(before.sketch, images) and after.accepts(rearranged(filling, images))
+    }
+  } by {
+    pins_change_no_arrow(web, before.sketch, after.sketch, filling)
+    each_occurrence_is_one_answer(after, filling)
+    prove every images: List<RoleId> {
+      if is_symmetry(after.sketch, images) { is_symmetry(before.sketch, images) }
+    } by {
+      symmetries_keep_pins(web, before.sketch, after.sketch, filling, images)
+    }
+  }
+}
+
+pub spec fn Question.pins_more(self, other: Question) -> Bool {
+  identical(@web, other.web)
+    and @sketch.pins_more(other.sketch)
+    and @sketch.is_order(@order)
+    and other.sketch.is_order(other.order)
+    and are_right_bounds(@sketch, @order, @bounds)
+    and are_right_bounds(other.sketch, other.order, other.bounds)
+}
+
+// It accepts some way to fill the roles with the same links.
+pub spec fn Question.has_occurrence(self, filling: [Species]) -> Bool {
+  opaque
+
+  any images: List<RoleId> {
+    is_symmetry(@sketch, images) and @accepts(rearranged(filling, images))
   }
 }
 

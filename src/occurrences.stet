@@ -128,7 +128,7 @@ pub spec fn can_pass(sketch: Sketch, order: [RoleId], bounds: [Int?], filling: [
 }
 
 // First one symmetry, and then the other.
-spec fn joined(first: [RoleId], second: [RoleId]) -> [RoleId] {
+pub spec fn joined(first: [RoleId], second: [RoleId]) -> [RoleId] {
   first.map(role => second.get(role) else 0)
 }
 
@@ -136,7 +136,7 @@ pub spec fn undone(images: [RoleId]) -> [RoleId] {
   range_list(0, images.size).map(role => images.find(role) else 0)
 }
 
-proof fn joined_is_symmetry(sketch: Sketch, first: [RoleId], second: [RoleId]) {
+pub proof fn joined_is_symmetry(sketch: Sketch, first: [RoleId], second: [RoleId]) {
   require is_symmetry(sketch, first), is_symmetry(sketch, second)
 
   spec both = joined(first, second)

@@ -93,8 +93,24 @@ pub spec fn Sketch.pin_of(self, id: Int) -> Species? {
   if 0 <= id < @roles.size { @roles[id].pin } else { none }
 }
 
+// Each pinned role has its species.
+pub spec fn Sketch.has_pins_in(self, filling: [Species]) -> Bool {
+  every id, role in @roles { role.pin is none or role.pin == filling.get(id) }
+}
+
+// It has just the other's arrows, plain and crossed, and at least its pins.
+pub spec fn Sketch.pins_more(self, other: Sketch) -> Bool {
+  @roles.size == other.roles.size and every id, role in other.roles {
+    @roles[id].prey == role.prey
+      and @roles[id].is_cannibal == role.is_cannibal
+      and @roles[id].crossed_prey == role.crossed_prey
+      and (role.pin is none or @roles[id].pin == role.pin)
+  }
+}
+
 // Lets only one species fill a role.
 pub fn Sketch.with_pin(self, id: RoleId, species: Species) -> Sketch {
+  claim if @pin_of(id) is none { result.pins_more(self) }
   claim result.roles.size == @roles.size and every at, role in @roles {
     result.roles[at] == if at == id { Role { ..role, pin: species } } else { role }
   }
