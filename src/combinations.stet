@@ -190,7 +190,6 @@ pub proof fn listed_match_has_pins(
     symmetry.order_is_shuffle(sketch, order)
     occurrences.by_role_undoes_order(found, order)
     accepts_what_passes(question, by_role(found, order))
-    prove sketch.has_pins_in(by_role(found, order))
     matches.match_can_obey(web, made.steps, sketch, order, found)
     if made.steps[made.steps.size - 1].recheck is some(recheck)
         and recheck.exchanger.obeying(web, found) returns shown {
@@ -221,7 +220,6 @@ pub proof fn pinning_only_takes_away(before: Question, after: Question, filling:
       rearranged(filling, images) == filling
     }
   } by {
-    accepts_what_passes(after, filling)
     accepts_what_passes(after, rearranged(filling, images))
     symmetries_keep_pins(web, before.sketch, after.sketch, filling, images)
     each_occurrence_is_one_answer(after, filling)
@@ -235,13 +233,7 @@ pub proof fn pinning_only_takes_away(before: Question, after: Question, filling:
       is_symmetry(before.sketch, images) and after.accepts(rearranged(filling, images))
     }
   } by {
-    pins_change_no_arrow(web, before.sketch, after.sketch, filling)
     each_occurrence_is_one_answer(after, filling)
-    prove every images: List<RoleId> {
-      if is_symmetry(after.sketch, images) { is_symmetry(before.sketch, images) }
-    } by {
-      symmetries_keep_pins(web, before.sketch, after.sketch, filling, images)
-    }
   }
 }
 

@@ -109,8 +109,6 @@ pub fn around(web: Web, first: Species, shares: Int) -> List<Part> {
       reach(parts, end, 0, 1)
     }
 
-    invariant every part in parts { part.is_within(web, shares) }
-
     parts.push(Part { first, end, share: Share { number, count: shares } })
   }
 

@@ -6,13 +6,6 @@ proof fn form_keeps_pins(web: Web, sketch: Sketch, found: [Species], shown: [Spe
   claim sketch.has_pins_in(shown)
 }
 
-proof fn pins_change_no_arrow(web: Web, before: Sketch, after: Sketch, filling: [Species]) {
-  require after.pins_more(before)
-  claim obeys(web, after, filling) == obeys(web, before, filling)
-  claim is_in_web(web, after, filling)
-    == (is_in_web(web, before, filling) and after.has_pins_in(filling))
-}
-
 // The symmetries that are left are those that keep each pinned species in its role.
 proof fn symmetries_keep_pins(
   web: Web,
@@ -43,14 +36,11 @@ proof fn was_an_occurrence(before: Question, after: Question, filling: [Species]
   claim after.sketch.has_pins_in(filling) and before.has_occurrence(filling)
 
   accepts_what_passes(after, filling)
-  pins_change_no_arrow(web, before.sketch, after.sketch, filling)
   prove every images: List<RoleId> {
     if is_symmetry(after.sketch, images) and obeys(web, after.sketch, rearranged(filling, images)) {
       before.has_occurrence(filling)
     }
   } by {
-    symmetries_keep_pins(web, before.sketch, after.sketch, filling, images)
-    pins_change_no_arrow(web, before.sketch, after.sketch, rearranged(filling, images))
     obeying_form_is_found(before, filling, images)
   }
 }
