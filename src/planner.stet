@@ -112,17 +112,23 @@ fn count_bound_neighbors(role: Role, is_bound: [Bool]) -> Int {
 // else all of them. Any other would pair each partial match with each of its candidates. The
 // estimates can't be left to decide that, as they give two hubs thousands of links to one another.
 //
-// While only pinned roles are bound there's nothing to pair, and a rare role may be a better start
-// than a pinned hub's neighbors.
+// While only pinned roles are bound there's nothing to pair, so it adds the roles that few species
+// tend to fill. Those may be a better start than a pinned hub's neighbors.
 fn next_roles(sketch: Sketch, is_bound: [Bool]) -> List<RoleId> {
   unbound = List.filled_by(is_bound.size, id => id).filter(id => not is_bound[id])
-  if every id, role in sketch.roles { is_bound[id] == (role.pin is not none) } { return unbound }
+  is_starting = unbound.size == sketch.roles.count(role => role.pin is none)
   for fewest in [2, 1] {
     linked = unbound.filter(id => count_bound_neighbors(sketch.roles[id], is_bound) >= fewest)
-    if not linked.is_empty() { return linked }
+    if linked.is_empty() { continue }
+    return unbound.filter(id => linked.has(id) or (is_starting and is_rare(sketch.roles[id])))
   }
 
   unbound
+}
+
+// Few species eat their own kind, or a species that eats them.
+fn is_rare(role: Role) -> Bool {
+  role.is_cannibal or role.prey.any(other => role.predators.has(other))
 }
 
 fn Draft.extended(self, roles: [RoleId], growth: Growth) -> Draft {

@@ -40,6 +40,15 @@ test "after a pinned hub, it goes on from a rare role" {
   ring = List.filled_by(6000, at => (at / 3, (at / 3 + 1 + at % 3) % 2000))
   web = web_of(2001, ring + List.filled_by(2000, at => (2000, at)) + [(7, 7)])
   expect order_for(web, "a -> b -> c -> d -> d", [(0, 2000)]) == "adcb"
+  expect order_for(web, "a -> b -> c -> d -> e <-> f", [(0, 2000)]).first_bytes(3) is "aef" | "afe"
+}
+
+test "between two hubs, it doesn't follow a pin with a role that any species could fill" {
+  // The estimates give the plant thousands of links to the hunter, and so far too many triangles.
+  ring = List.filled_by(6000, at => (at / 3, (at / 3 + 1 + at % 3) % 2000))
+  hubs = List.filled_by(2000, at => if at % 2 == 0 { (2000, at) } else { (at, 2001) })
+  order = order_for(web_of(2002, ring + hubs), "a -> b -> c, a -> c, b -> d", [(0, 2000)])
+  expect order.first_bytes(2) is "ab" | "ac"
 }
 
 type Node = Int where 0 <= it < 7
