@@ -147,6 +147,24 @@ test "a character that can't be seen doesn't make a second cod" with scenarios {
   })
 }
 
+test "nor does a joiner or a variation selector at the end of a name" with scenarios {
+  message = "a name begins or ends with an invisible character, like a no-break space"
+  with_tool(() => {
+    web = "algae -> krill\nkrill -> cod\u{200d}\ncod -> seal\n"
+    expect run_command("count - a->b->c", input: web) == refused(1, "web, line 2: {message}")
+    expect run_command("census -", input: "# a wood\nnut -> 🐿\n🐿\u{fe0f} -> owl\n")
+      == refused(1, "web, line 3: {message}")
+  })
+}
+
+test "a name may have a non-joiner inside it, and end with an accent" with scenarios {
+  dogfish = "\u{633}\u{6af}\u{200c}\u{645}\u{627}\u{647}\u{6cc}"
+  with_tool(() => {
+    expect run_command("list - a->b->c", input: "krill -> {dogfish}\n{dogfish} -> cafe\u{301}\n")
+      == printed("a\tb\tc\nkrill\t{dogfish}\tcafe\u{301}\n")
+  })
+}
+
 test "a stray comma or semicolon doesn't make a second cod" with scenarios {
   message = "a name can't begin or end with a comma or a semicolon"
   with_tool(() => {
