@@ -48,7 +48,7 @@ fn checked(name: [u8]) -> Text {
   text = name.utf8() else fail Problem.not_utf8
   if text.char_list().any(c => c.is_unsafe_to_print()) { fail Problem.control }
   letters = unicode.graphemes(text).map(letter => letter.char_list()[0])
-  for c in [letters[0], letters[letters.size - 1]] {
+  for c in [letters[0], letters[letters.size - 1], text.char_list().reversed()[0]] {
     if c.is_space() or unicode.is_default_ignorable(c) { fail Problem.invisible }
   }
 

@@ -57,26 +57,49 @@ test "however its lines end, a web is refused or else has all of its links" {
   expect links == ["a>b", "b>c"]
 }
 
-test "nothing invisible beside a name makes it another species" {
-  ranges = unicode.property_ranges(each("White_Space", "Default_Ignorable_Code_Point"))
-    else panic("Unicode has both")
+fn characters_with(property: Str) -> List<Char> {
+  ranges = unicode.property_ranges(property) else panic("Unicode has that property")
+  var found = List<Char>()
   for range in ranges.chunks(2) {
     for code in range[0]..=range[1] {
-      c = Char.of(u32(code)) else panic("no surrogate has either property")
-      for name in ["{c}cod", "cod {c}", "cod{c}"] {
-        // A joiner or a variation selector is part of the letter before it, and may change its
-        // shape.
-        if unicode.grapheme_count(name) == 3 { continue }
-        loaded = load("cod -> {name}") catch _ { continue }
-        expect loaded.web.species_count == 1
-      }
+      found.push(Char.of(u32(code)) else panic("no surrogate has it"))
+    }
+  }
+
+  found
+}
+
+// They end with a letter, an accent, a virama, an emoji, a flag, a Hangul consonant, and a sign
+// that joins whatever follows it.
+const stems: List<Text> = ["cod", "cafe\u{301}", "മീന്", "🐿", "🏴", "\u{1100}", "cod\u{600}"]
+
+test "nothing invisible beside a name makes it another species" {
+  stem = stems[each(0..stems.size)]
+  for c in characters_with(each("White_Space", "Default_Ignorable_Code_Point")) {
+    for name in ["{c}{stem}", "{stem} {c}", "{stem}{c}"] {
+      loaded = load("{stem} -> {name}") catch _ { continue }
+      expect loaded.web.species_count == 1
     }
   }
 }
 
-test "a name may have such a character inside it, or as part of its last letter" {
-  name = each("Gadus\u{a0}morhua", "🐿\u{fe0f}", "മീന്\u{200d}")
+test "a default-ignorable character is refused at either end of either name, with its line" {
+  stem = stems[each(0..stems.size)]
+  for c in characters_with("Default_Ignorable_Code_Point") {
+    for line in ["{c}{stem} -> a", "{stem}{c} -> a", "a -> {c}{stem}", "a -> {stem}{c}"] {
+      expect load("a -> {stem}\n{line}\na b") fails BadLine { number: 2, .. }
+    }
+  }
+}
+
+test "a name may have such a character inside it" {
+  name =
+    each("Gadus\u{a0}morhua", "🐿\u{fe0f} sp.", "മീന്\u{200d}കൊത്തി", "🐻\u{200d}❄", "a\u{34f}\u{301}")
   expect links_in("{name} -> {name}") == ["{name}>{name}"]
+}
+
+test "an accent doesn't make up for an invisible character before it" {
+  expect load("a -> cod\u{a0}\u{301}") fails BadLine { number: 1, problem: :invisible }
 }
 
 type Number = Int where 0 <= it < 20
