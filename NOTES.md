@@ -26,6 +26,8 @@ None.
     count of 0.
 14. In the planner's order, the chains `a -> b -> c -> d -> e` with `s500000` as `c` take little longer
     than loading README.md's web of 5 million links.
+15. A species' name that begins or ends with a character that can't be seen is always refused, in any
+    script and after an emoji too. That's a default-ignorable one, or a blank such as a no-break space.
 
 ## Other rules
 - A match may have more links than the sketch draws, unless they're crossed out. So a chain
@@ -49,8 +51,8 @@ None.
 - A load needn't check that the index's two directions agree.
 - Species' names are compared byte for byte once the blanks around them are gone. So `Cod` isn't
   `cod`, and `ä` as one character isn't `a` with a combining mark.
-- A name that begins or ends with something else that can't be seen, such as a no-break space, is
-  refused. So is a byte-order mark at the start of any line but the first.
+- A byte-order mark at the start of any line but the first is refused, as an invisible character. So
+  is a name that ends with an accent on an invisible character.
 - A link that's repeated in a web counts once, and so does an arrow that's repeated in a sketch.
 - A link from a species to itself only matches an arrow from a role to itself.
 - A sketch may be in unconnected pieces, but every role needs a plain arrow.

@@ -16,12 +16,15 @@ pub fn is_invisible_letter(c: Char) -> Bool {
   unicode.is_letter(c) and unicode.is_default_ignorable(c)
 }
 
-// Returns whether a name begins or ends with something that leaves no mark. A joiner or a variation
-// selector at the end doesn't count, as it belongs to the letter before it.
+// Returns whether a name begins or ends with something that leaves no mark. At the end, that's
+// its last character, or the one that its last accents are on.
 pub fn has_invisible_end(name: Str) -> Bool {
   require not name.is_empty()
 
-  is_invisible_at(name, 0) or is_invisible_at(name, unicode.grapheme_start(name, name.size - 1))
+  var chars = name.chars
+  last = chars.next_back() else panic("the name isn't empty")
+  starts = [0, unicode.grapheme_start(name, name.size - 1), name.size - last.utf8_size()]
+  starts.any(at => is_invisible_at(name, at))
 }
 
 fn is_invisible_at(text: Str, at: Size) -> Bool {
