@@ -477,3 +477,36 @@ test "explain names each pinned species at its role's step" with scenarios {
       .contains("\n1. c is pinned to orca\n")
   })
 }
+
+test "explain expects no match where no species can fill the first step" with scenarios {
+  web = "krill -> cod\ncod -> seal\n"
+  with_tool(() => {
+    expect run_command("explain - a->a", input: web) == printed("""
+      species: 3
+      links: 2
+      cannibals: 0
+      order: a
+      count joins: lists
+
+      1. a is among the cannibals
+         estimated matches: 0
+
+      """)
+
+    expect run_command("explain - a->b --pin a=seal --order a,b", input: web) == printed("""
+      species: 3
+      links: 2
+      cannibals: 0
+      order: a,b
+      count joins: rows of bits
+
+      1. a is pinned to seal
+         has at least 1 predator
+         estimated partial matches: 0
+
+      2. b is among the predators of a
+         estimated matches: 0
+
+      """)
+  })
+}
