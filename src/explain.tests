@@ -1,4 +1,5 @@
-import ./helpers { web_of }
+import ./helpers { arrangements, arrows_of_bits, drawing, web_of }
+import ./web { Species }
 
 test "each step says what it joins, what it rules out and what it expects to find" {
   web = web_of(5, [(0, 1), (0, 2), (0, 3), (0, 4), (4, 4)])
@@ -90,6 +91,48 @@ test "a web of more than 2,000 species has to be denser to be counted in bits" {
 
   sketch = Sketch.parse("a -> b")
   expect describe(web, sketch, Plan.new(sketch, [0, 1])).lines()[4] == "count joins: {index}"
+}
+
+// Goes by the links alone, and by nothing that depends on another role's species.
+fn could_fill(links: [(Int, Int)], species: Int, sketch: Sketch, id: RoleId) -> Bool {
+  role = sketch.roles[id]
+  is_cannibal = links.has((species, species))
+  (role.pin is none or role.pin == Species(species))
+    and links.count(((from, to)) => from != species and to == species) >= role.prey.size
+    and links.count(((from, to)) => from == species and to != species) >= role.predators.size
+    and if is_cannibal { not role.crossed_prey.has(id) } else { not role.is_cannibal }
+}
+
+type Node = Int where 0 <= it < 3
+
+test "from a role that no species can fill, every estimate is 0, and otherwise the first isn't" (
+  first: (Node, Node),
+  more: List<(Node, Node)>,
+  link_bits: u16,
+  pin: u8,
+) {
+  pattern = ([first] + more.first_items(3)).map(((from, to)) => (Int(from), Int(to)))
+  has_cross = each(false, true) and not pattern.has((pattern[0].0, pattern[0].0))
+  crossed = if has_cross { "r{first.0} -/> r{first.0}" } else { "" }
+  var sketch = Sketch.parse("{drawing(pattern)}, {crossed}")
+  (species_count, is_pinned) = each((0, false), (2, false), (4, false), (4, true))
+  if is_pinned {
+    sketch = sketch.with_pin(Int(pin) / 4 % sketch.roles.size, pin % 4)
+  }
+
+  links = arrows_of_bits(species_count, link_bits)
+  var names = NameList.new()
+  for species in 0..species_count { names.push("s{species}") }
+  for order in arrangements(sketch.roles.size, sketch.roles.size) {
+    text = describe(web_of(species_count, links), sketch, Plan.new(sketch, order), names)
+    estimates = text.lines().filter(line => line.contains("estimated"))
+    var is_possible = true
+    for depth, id in order {
+      is_possible = is_possible
+        and any one in 0..species_count { could_fill(links, one, sketch, id) }
+      if depth == 0 or not is_possible { expect estimates[depth].ends_with(": 0") != is_possible }
+    }
+  }
 }
 
 expect amount_text(F64(1234567).ln()) == "1,234,567"
