@@ -68,6 +68,9 @@ None.
   has come, which is at most about 8 MB more.
 - `explain` gives rough estimates, which tend to be low for tight patterns. They go by the plain arrows
   and the pins alone, and so does the planner's order. Neither pins nor crossed arrows change the index.
+- If no species can fill a role, `explain` estimates 0 from that role's step on, even if it isn't the first.
+  That goes by the role's pin, how many prey and predators it needs, and whether it has to be a cannibal
+  or mustn't be one.
 - A web of more than 2,000 species that's only just dense is counted in lists, whatever the sketch.
 - For a sketch of one role, `explain` says `count joins: lists` in any web, since that count only reads
   the list of cannibals.

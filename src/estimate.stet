@@ -188,15 +188,23 @@ fn bound_neighbors(role: Role, is_bound: [Bool]) -> (Int, Int) {
   (role.prey.count(other => is_bound[other]), role.predators.count(other => is_bound[other]))
 }
 
+// Returns whether any species has the degrees for a role, and is a cannibal or not as it has to be.
+pub fn Estimator.can_fill(self, id: RoleId) -> Bool {
+  role = @sketch.roles[id]
+  census = if role.pin is some(species) { census_of_one(@web, species) } else { @census }
+  census.any((degrees, _) => {
+    degrees.meets(needs_of(role)) and not (degrees.is_cannibal and role.crossed_prey.has(id))
+  })
+}
+
+fn needs_of(role: Role) -> Degrees {
+  Degrees { prey: role.prey.size, predators: role.predators.size, is_cannibal: role.is_cannibal }
+}
+
 // Returns the number of ways to choose a species that could fill the role, and then so many of its
 // prey and predators in order. None at all is taken as a half, to keep the logarithms finite.
 fn Estimator.log_ways(edit self, role: Role, prey: Int, predators: Int) -> F64 {
-  needed = Degrees {
-    prey: role.prey.size,
-    predators: role.predators.size,
-    is_cannibal: role.is_cannibal,
-  }
-
+  needed = needs_of(role)
   key = (needed, role.pin, prey, predators)
   if @known_ways.get(key) is some(known) { return known }
 

@@ -96,6 +96,7 @@ fn log_matches_after_each_step(web: Web, sketch: Sketch, plan: Plan) -> List<F64
   var lowest_of = List.filled(plan.steps.size, 1)
   var go_betweens = List<RoleId>()
   for step in plan.steps {
+    if not estimator.can_fill(step.role) { log_matches = -F64.infinity() }
     log_matches += estimator.growth(is_bound, step.role).log_matches
     is_bound[step.role] = true
 
