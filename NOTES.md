@@ -19,7 +19,8 @@ None.
 10. Crossing out a link, or adding `--induced`, only ever takes occurrences away, and no listed match
     has a link that's crossed out.
 11. Each count in a census is what `count --induced` gives for its sketch. A census of README.md's web of
-    5 million links takes seconds, and so does each of its counts alone.
+    5 million links takes seconds, and so does each of its counts alone. That holds with a hub like
+    detritus too, however the web's lines are ordered.
 12. A pin only ever takes occurrences away, and each listed line has the pinned species in that role's
     column.
 13. A pin that can't be understood, or whose species isn't in the web, is refused. It never looks like a
@@ -48,6 +49,8 @@ None.
 - An arrow goes from the prey to its predator, in webs and in sketches.
 - Beside its iterators, a thread may hold for each step a sieve of up to 256 KB, or about two bits for
   each species and 1,024 candidates, as those don't grow with the matches.
+- The index also lists the mutual partners of each hub, which is a species whose prey times its predators
+  outnumber the web's links.
 - A load needn't check that the index's two directions agree.
 - Species' names are compared byte for byte once the blanks around them are gone. So `Cod` isn't
   `cod`, and `ä` as one character isn't `a` with a combining mark.

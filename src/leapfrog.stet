@@ -95,6 +95,33 @@ pub inline fn next_common(edit cursors: [Cursor], lowest: Species) -> Species? {
   target
 }
 
+// Returns the keys that are in both lists.
+pub fn common_keys(first: [Species], second: [Species]) -> List<Species> {
+  proved require is_ascending(first) and is_ascending(second)
+  claim is_ascending(result)
+  claim every key: Species { result.has(key) == (first.has(key) and second.has(key)) }
+
+  var cursors: [Cursor; 2] = [first, second]
+  var found = List<Species>(), untried: Species = 0
+  while next_common(edit cursors, untried) is some(next) {
+    invariant are_ascending(cursors) and is_ascending(found)
+    invariant every key: Species {
+      found.has(key) == (key < untried and first.has(key) and second.has(key))
+    }
+
+    invariant every key: Species {
+      if key >= untried {
+        is_common(cursors, key) == (first.has(key) and second.has(key))
+      }
+    }
+
+    found.push(next)
+    untried = next + 1
+  }
+
+  found
+}
+
 pub spec fn is_ascending(keys: [Species]) -> Bool {
   every later in 0..keys.size {
     every earlier in 0..later { keys[earlier] < keys[later] }

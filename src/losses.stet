@@ -9,16 +9,31 @@ pub fn count(web: Web, step: Step, bound: [Species], keys: [Species]) -> Int {
   proved require is_ascending(keys)
   claim result == keys.count(key => is_lost(web, step, bound, key))
 
-  suspects =
+  var suspects =
     suspect_lists(web, step, bound) else return keys.count(key => loses(web, step, bound, key))
-  var lost = 0
-  for at in 0..suspects.size {
+  var lost = 0, done = 0
+
+  // A link that has to be one-way loses a hub's mutual partners, which are too many to visit.
+  if step.sources is [:neighbors(of, side)]
+      and step.excluded.has(:neighbors(of, side.opposite()))
+      and web.mutuals_of(bound[of]) is some(mutuals)
+      and keys.first() is some(lowest) {
+    way_back = Exclusion.neighbors(of, side.opposite())
+    suspects = [way_back] + suspects.filter(it => it != way_back)
+    (lost, done) = (count_unbound(leapfrog.keys_from(mutuals, lowest), bound), 1)
+  }
+
+  for at in done..suspects.size {
     invariant lost == lost_in(web, step, bound, keys, suspects[..at])
 
     lost += count_in_last(web, step, bound, keys, suspects[..at + 1])
   }
 
   lost
+}
+
+fn count_unbound(keys: [Species], bound: [Species]) -> Int {
+  keys.size - bound.count(species => leapfrog.has(keys, species))
 }
 
 // Returns how many lost keys are in the last of some lists, and in none of the others.

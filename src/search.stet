@@ -469,8 +469,8 @@ inline fn Search.is_distinct(self, depth: Depth, species: Species) -> Bool {
   @steps[depth].distinct_from.all(earlier => @bound[earlier] != species)
 }
 
-// Returns how many species a step could take. With one source it needn't visit them, as all of that
-// list's will do, apart from those that have another role or a link that's crossed out.
+// Returns how many species a step could take. If one list has its candidates it needn't visit them,
+// as all will do, apart from those that have another role or a link that's crossed out.
 inline fn Search.count_candidates(edit self, depth: Depth, lowest: Species) -> Int {
   proved require @is_starting(depth, lowest) and @counted_from == depth
   claim @is_ready(depth) and @keeps(old self, depth) and @total == old @total
@@ -481,7 +481,7 @@ inline fn Search.count_candidates(edit self, depth: Depth, lowest: Species) -> I
   spec start = @bound[..depth]
   is_sieved = @open(depth)
   proof if @is_sound() { candidates_fit(self, depth) }
-  if @cursors[depth] is [keys] {
+  if @only_list(depth) is some(keys) {
     rest = leapfrog.keys_from(keys, lowest)
     proof if @is_sound() { one_list_counts(self, depth, rest) }
     free = rest.size - count_taken(rest, @steps[depth].distinct_from, @bound)
@@ -511,6 +511,13 @@ inline fn Search.count_candidates(edit self, depth: Depth, lowest: Species) -> I
   }
 
   found
+}
+
+// Returns the candidates of a step that was just opened, if it takes no join to find them.
+inline fn Search.only_list(self, depth: Depth) -> [Species]? {
+  if @cursors[depth] is [keys] { return keys }
+  [:neighbors(of, :predators), :neighbors(other, :prey)] = @steps[depth].sources else return none
+  if of == other { @web.mutuals_of(@bound[of]) } else { none }
 }
 
 // Returns how many of some steps' species are among the keys.

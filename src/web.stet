@@ -1,7 +1,8 @@
 // A food web, with its links sorted in both directions.
 //
 // Each direction is a trie of two levels: the species that have any neighbor on that side, and
-// below each of them, those neighbors. Every level is in ascending order, without repeats.
+// below each of them, those neighbors. Every level is in ascending order, without repeats. A hub
+// also has a list of its mutual partners.
 import ./batch { Batch }
 import ./leapfrog { is_ascending }
 import ./rows { Rows }
@@ -27,10 +28,21 @@ pub type Web {
   pub readonly cannibals: List<Species>,
   prey: Rows,
   predators: Rows,
+  // For each hub, the species that are in both of its rows.
+  mutuals: Map<Species, List<Species>>,
 }
   claim @species_count <= Species.max_value()
   claim @prey.species_count() == @species_count and @predators.species_count() == @species_count
   claim is_ascending(@cannibals) and every species in @cannibals { species < @species_count }
+  claim every hub, keys in @mutuals { are_mutual(keys, @prey, @predators, hub) }
+
+spec fn are_mutual(keys: [Species], prey: Rows, predators: Rows, species: Species) -> Bool {
+  opaque
+
+  is_ascending(keys) and every key: Species {
+    keys.has(key) == (prey.row(species).has(key) and predators.row(species).has(key))
+  }
+}
 
 // In each batch, an entry's row is the prey, and its neighbor the predator. The links may come in
 // any order, and one that's repeated counts once.
@@ -42,7 +54,41 @@ pub fn Web.of_batches(species_count: Size, take batches: List<Batch>) -> Web {
     and (every at in 1..self_linked.size { self_linked[at - 1] < self_linked[at] })
     and self_linked.all(species => species < species_count)
   if not is_sound { panic("the web's index is out of order") }
-  Web { species_count, cannibals: self_linked, prey: backward, predators: forward }
+  mutuals = mutuals_of_hubs(backward, forward)
+  Web { species_count, cannibals: self_linked, prey: backward, predators: forward, mutuals }
+}
+
+// A search may need what a species' two rows have in common once for each of its neighbors. For a
+// hub, joining them that often would take longer than reading the whole web.
+inline fn is_hub(prey: Rows, predators: Rows, species: Species) -> Bool {
+  u64(prey.degree(species)) * u64(predators.degree(species)) > prey.neighbors.size
+}
+
+fn mutuals_of_hubs(prey: Rows, predators: Rows) -> Map<Species, List<Species>> {
+  claim every hub, keys in result { are_mutual(keys, prey, predators, hub) }
+
+  var mutuals = Map<Species, List<Species>>()
+  for number in 0..prey.starts.count() - 1 {
+    species = Species(number)
+    if is_hub(prey, predators, species) {
+      mutuals[species] = leapfrog.common_keys(prey.of(species), predators.of(species))
+    }
+  }
+
+  mutuals
+}
+
+// Returns the species that both eat a hub and are eaten by it, or none if it's no hub.
+pub inline fn Web.mutuals_of(self, species: Species) -> [Species]? {
+  claim if result is some(keys) {
+    is_ascending(keys) and every key: Species {
+      keys.has(key) == (@row(species, :prey).has(key) and @row(species, :predators).has(key))
+    }
+  }
+
+  if not is_hub(@prey, @predators, species) { return none }
+  keys = try @mutuals.get(species)
+  keys[..]
 }
 
 // Returns the number of links between two different species.

@@ -1,5 +1,5 @@
 import ./generate
-import ./helpers { web_of_links }
+import ./helpers { web_of, web_of_links }
 
 // With so few species, generated links are often repeated, mutual or cannibal.
 type Few = u32 where it < 6
@@ -22,6 +22,13 @@ test "both directions hold just the given links, in order and once each" (pairs:
     expect web.species_with(side)
       == everyone.filter(species => not web.neighbors_of(species, side).is_empty())
   }
+}
+
+test "a hub's mutual partners are kept, and no other species' are" {
+  pairs = [(0, 1), (0, 2), (0, 3), (2, 0), (3, 0), (4, 0), (0, 0), (1, 2), (2, 1)]
+  web = web_of(5, pairs)
+  expect web.mutuals_of(0) is some(keys) and keys == [2, 3]
+  for species in 1..5 { expect web.mutuals_of(Species(species)) is none }
 }
 
 test "a web may be empty" {
