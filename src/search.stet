@@ -18,7 +18,7 @@ import ./sketch { Route }
 import ./web { Side, Species, Web }
 
 // A sieve reads a whole list, and a leapfrog doesn't. So it's used only on a list that's at most
-// this many times as long as the one that it was made from.
+// this many times as long as each of the others in its join.
 const sieve_ratio = 16
 
 // How many candidates ahead a search fetches a row. It fetches the row's place twice as early.
@@ -550,7 +550,10 @@ inline fn Search.open(edit self, depth: Depth) -> Bool {
   proof lists_are_opened(before, depth, whole, @cursors[depth])
   [:neighbors(of, _), :neighbors(_, _), ..] = step.sources else return false
   @offer(depth, of, first, 1, proof_only(depth))
-  @sieves[depth].is_ready and @cursors[depth][1].size <= sieve_ratio * first.size
+  second = @cursors[depth][1]
+  @sieves[depth].is_ready
+    and second.size <= sieve_ratio * first.size
+    and @cursors[depth][2..].all(keys => second.size <= sieve_ratio * keys.size)
 }
 
 // Offers a step's sieve its first source, which is the row of an earlier step's species.

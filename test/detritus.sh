@@ -3,7 +3,7 @@
 set -eu
 
 # Each of these takes seconds, so a minute allows for a slow machine but not for a bad search.
-motifs() { timeout 60 "$PROGRAM" "$@"; }
+motifs() { timeout "${limit:-60}" "$PROGRAM" "$@"; }
 
 expect_count() {
   expected=$1
@@ -22,3 +22,9 @@ printf '%s\n' 14990757 4659827 2 271723315 405048738415 6 89999090119 4999898656
   51344 0 > expected
 cut -f 1 census | diff expected -
 while read -r counted sketch; do expect_count "$counted" all "$sketch" --induced; done < census
+
+# Here no species both feeds it and eats it. This order joins its two rows with a short one, for each
+# of its prey, and takes little longer than the load unless it reads through the long ones.
+(cat huge; seq 0 7 999999 | sed 's/.*/detritus -> s&/'; seq 3 7 999999 | sed 's/.*/s& -> detritus/') > apart
+triangle='a <-> b, a -> c -> b'
+(limit=20; expect_count "$(motifs count apart "$triangle" --order a,b,c)" apart "$triangle" --order b,c,a)
