@@ -23,6 +23,13 @@ printf '%s\n' 14990757 4659827 2 271723315 405048738415 6 89999090119 4999898656
 cut -f 1 census | diff expected -
 while read -r counted sketch; do expect_count "$counted" all "$sketch" --induced; done < census
 
+# Of a loop's four rotations, a search keeps the one that begins with the species that's named first.
+loop='a -> b -> c -> d -> a'
+expect_count 1703331 all "$loop"
+(head -n 1000000 huge; echo 'detritus -> s0'; cat all) > halfway
+expect_count 1703331 halfway "$loop"
+[ "$(motifs list halfway "$loop" | wc -l)" -eq 1703332 ]
+
 # Here no species both feeds it and eats it. This order joins its two rows with a short one, for each
 # of its prey, and takes little longer than the load unless it reads through the long ones.
 (cat huge; seq 0 7 999999 | sed 's/.*/detritus -> s&/'; seq 3 7 999999 | sed 's/.*/s& -> detritus/') > apart
