@@ -14,6 +14,7 @@ import subprocess
 SIZE = 200_000
 HUB = SIZE
 SECONDS = 20
+LOOP = "a -> b -> c -> d -> a"
 
 # The hub's prey, and its predators.
 HUBS = {
@@ -82,6 +83,16 @@ def census_of(links):
     return {shape: count // 6 for shape, count in counts.items()}
 
 
+def count_loops(others, prey, predators):
+    """Follows each chain of three among the other species, and closes it by the hub or a fourth."""
+    eaters = collections.defaultdict(set)
+    for a, b in others:
+        eaters[a].add(b)
+    chains = [(a, b, c) for a, b in set(others) for c in eaters[b] if c != a]
+    without_hub = sum(d != b and a in eaters[d] for a, b, c in chains for d in eaters[c]) // 4
+    return without_hub + sum(a in predators and c in prey for a, _, c in chains)
+
+
 def linked_orders(sketch):
     """Returns each order in which every role has an arrow to an earlier one."""
     arrows = arrows_of(sketch)
@@ -100,11 +111,15 @@ rng = random.Random(1)
 others = [(a, (a + rng.choice([-2, -1, 1, 2, 3])) % SIZE) for a in rng.choices(range(SIZE), k=SIZE // 2)]
 for name, (prey, predators) in HUBS.items():
     hub_links = [(a, HUB) for a in prey] + [(HUB, b) for b in predators]
-    links = {*others, *hub_links}
-    census = census_of(links)
+    census, loops = census_of({*others, *hub_links}), count_loops(others, prey, predators)
     for place in [0, SIZE // 2, SIZE]:
         web = f"{name}{place}"
         write_web(web, others, hub_links, place)
+        expect_count(loops, web, LOOP)
+
+        # Any other order is a rotation of one of these.
+        for order in ["a,b,c,d", "a,b,d,c", "a,d,b,c", "a,d,c,b"]:
+            expect_count(loops, web, LOOP, "--order", order)
         for line in motifs("census", web).splitlines():
             count, sketch = line.split("\t")
             assert int(count) == census.get(shape_of(arrows_of(sketch), "abc"), 0), f"{web}: {line}"
