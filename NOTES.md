@@ -29,6 +29,8 @@ None.
     than loading README.md's web of 5 million links.
 15. A species' name that begins or ends with a character that can't be seen is always refused, in any
     script and after an emoji too. That's a default-ignorable one, or a blank such as a no-break space.
+16. With a hub like detritus, the loop `a -> b -> c -> d -> a` takes seconds, however the web's lines are
+    ordered.
 
 ## Other rules
 - A match may have more links than the sketch draws, unless they're crossed out. So a chain

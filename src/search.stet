@@ -2,6 +2,7 @@
 part proofs/search
 
 import parallel
+import ./backlinks
 import ./dense
 import ./leapfrog { Cursor, are_ascending, is_ascending, is_common }
 import ./losses
@@ -681,6 +682,11 @@ inline fn Search.bind_from_row<E>(
       return
     }
 
+    if backlinks.may_be_quicker(end - start, fixed.size)
+        and @bind_backlinked(depth, keys[start..end], fixed, its_side, visit) {
+      return
+    }
+
     @offer(depth + 1, owner, fixed, end - start, proof_only(depth))
     joined_side = its_side
     if @sieves[depth + 1].is_ready { longest_sieved = sieve_ratio * fixed.size }
@@ -704,6 +710,21 @@ inline fn Search.bind_from_row<E>(
       proof sieve_says_no(self, depth, joined_side, keys[at])
     }
   }
+}
+
+// Binds a step to just those of its candidates whose row on one side meets the next step's fixed
+// row. Returns false and does nothing if finding those would take too long.
+simd fn Search.bind_backlinked<E>(
+  edit self,
+  depth: Depth,
+  keys: [Species],
+  fixed: [Species],
+  side: Side,
+  visit: fn([Species]) fails E,
+) -> Bool {
+  found = backlinks.among(@web, keys, fixed, side.opposite(), @bound[..depth]) else return false
+  for species in found { @try_species(depth, species, visit) }
+  true
 }
 
 // Returns where a row's candidates for a step start and end.

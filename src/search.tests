@@ -312,6 +312,23 @@ test "on larger webs, it lists just what the plain search does, in the same orde
   }
 }
 
+test "around a hub, a loop of four is listed just as by the plain search" {
+  // Each species is eaten by the next and by the hub, and two in three eat the hub.
+  (size, hub) = (120, each(0, 60, 119))
+  links = List.filled_by(size, at => (at, (at + 1) % size))
+    + List.filled_by(size, at => (at, hub))
+    + List.filled_by(size, at => (hub, at)).filter(((_, eater)) => eater % 3 != 0)
+  web = web_of(size, links)
+  sketch = Sketch.parse(each("a -> b -> c -> d -> a", "a -> b -> c -> d, a -> d"))
+  for order in [[0, 1, 2, 3], [0, 3, 1, 2], [2, 1, 3, 0], [1, 0, 3, 2]] {
+    plan = Plan.new(sketch, order)
+    var found = List<List<Species>>()
+    each_match(web, plan, species => found.push(order[..].map(role => species[role])))
+    expect found.size > 0 and found == plain_search.matches(web, sketch, order)
+    expect_counts(web, plan, found.size)
+  }
+}
+
 test "on larger webs, the induced matches are the plain search's that have no further link" {
   // The last web's species are spread over three blocks.
   (species_count, link_count, gap) = each((200, 900, 1), (20, 150, 1), (20, 150, 60))
