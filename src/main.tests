@@ -510,3 +510,31 @@ test "explain expects no match where no species can fill the first step" with sc
       """)
   })
 }
+
+test "a small web with detritus has its census, its loops and a pinned count" with scenarios {
+  web = """
+    algae -> worm
+    algae -> crab
+    worm -> crab
+    worm -> cod
+    crab -> cod
+    cod -> seal
+    cod -> tern
+    crab -> tern
+    detritus -> worm
+    detritus -> crab
+    algae -> detritus
+    worm -> detritus
+    crab -> detritus
+    cod -> detritus
+    seal -> detritus
+    tern -> detritus
+    """
+
+  with_tool(() => {
+    counts = run_command("census -", input: web).stdout.lines().map(line => line.cut('\t').0)
+    expect counts.join(" ") == "7 5 0 1 4 0 3 0 0 2 3 1 0"
+    expect run_command("count - a->b->c->d->a", input: web) == printed("6\n")
+    expect run_command("count - x<-a->y,x<-b->y,a->e --pin a=crab", input: web) == printed("1\n")
+  })
+}

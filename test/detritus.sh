@@ -35,3 +35,8 @@ expect_count 1703331 halfway "$loop"
 (cat huge; seq 0 7 999999 | sed 's/.*/detritus -> s&/'; seq 3 7 999999 | sed 's/.*/s& -> detritus/') > apart
 triangle='a <-> b, a -> c -> b'
 (limit=20; expect_count "$(motifs count apart "$triangle" --order a,b,c)" apart "$triangle" --order b,c,a)
+
+# A pinned hub's neighbors have to wait until last, or the rest is searched again for each of them.
+seq 5 10 999999 | sed 's/.*/s& -> human/' | cat huge eaters - > hubs
+expect_count 31314 huge 'a -> b, c -> d -> e -> c' --pin a=s0
+expect_count 266144379458 hubs 'x <- a -> y, x <- b -> y, a -> e' --pin a=detritus
