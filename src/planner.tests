@@ -51,6 +51,34 @@ test "between two hubs, it doesn't follow a pin with a role that any species cou
   expect order.first_bytes(2) is "ab" | "ac"
 }
 
+const tight_patterns: List<Text> = [
+  "a -> b -> c, a -> c",
+  "a -> b -> c -> a",
+  "a -> b -> c -> d -> a",
+  "a -> b -> d, a -> c -> d",
+  "a -> c <- b, a -> d <- b",
+]
+
+test "a pinned hub's loose neighbor comes after a tight pattern, which it would multiply" {
+  // A plant and a hunter have thousands of neighbors each, and none in common.
+  (size, gap) = (12_000, each(2, 8))
+  (plant, hunter) = (size, size + 1)
+  links = generate.links(size, 2 * size, 1).map(link => (Int(link.prey), Int(link.predator)))
+    + List.filled_by(size / gap, at => (plant, gap * at))
+    + List.filled_by(size / 2, at => (2 * at + 1, hunter))
+  web = web_of(size + 2, links)
+  for pattern in tight_patterns {
+    // The pinned role is one of the pattern's, or else in a piece of its own.
+    for pinned in Sketch.parse(pattern).roles.map(role => role.name) + ["p"] {
+      for (arrow, hub) in [("->", plant), ("<-", hunter)] {
+        text = "{pinned} {arrow} z, {pattern}"
+        estimator = Estimator.new(web, Sketch.parse(text).with_pin(0, Species(hub)))
+        if estimator.can_fill(0) { expect order_for(web, text, [(0, hub)]).ends_with("z") }
+      }
+    }
+  }
+}
+
 type Node = Int where 0 <= it < 7
 
 test "an order has each role once" (
