@@ -30,13 +30,14 @@ pub fn best_order(web: Web, sketch: Sketch) -> List<RoleId> {
   // The pinned roles go first. They leave at most one partial match, and narrow the later joins.
   pinned = List.filled_by(role_count, id => id).filter(id => sketch.roles[id].pin is not none)
   is_pinned = sketch.roles.map(role => role.pin is not none)
+  is_free = free_roles(sketch, pinned)
   var drafts: List<Draft> = [
     Draft { order: pinned, is_bound: is_pinned, log_matches: 0.0, log_seeks: 0.0 },
   ]
 
   for size in pinned.size + 1..role_count + 1 {
     for draft in drafts {
-      for role in next_roles(sketch, draft.is_bound) {
+      for role in next_roles(sketch, draft.is_bound, is_free) {
         growth = estimator.growth(draft.is_bound, role, newest: draft.order.last())
         keep_if_cheapest(edit by_size[size], draft.extended([role], growth))
 
@@ -114,16 +115,43 @@ fn count_bound_neighbors(role: Role, is_bound: [Bool]) -> Int {
 //
 // While only pinned roles are bound there's nothing to pair, so it adds the roles that few species
 // tend to fill. Those may be a better start than a pinned hub's neighbors.
-fn next_roles(sketch: Sketch, is_bound: [Bool]) -> List<RoleId> {
+//
+// A pin's neighbors can wait, since they're the same for every partial match. So if they're the
+// only linked roles, it adds the pieces that have no pin, which needn't then be searched once for
+// each.
+fn next_roles(sketch: Sketch, is_bound: [Bool], is_free: [Bool]) -> List<RoleId> {
   unbound = List.filled_by(is_bound.size, id => id).filter(id => not is_bound[id])
   is_starting = unbound.size == sketch.roles.count(role => role.pin is none)
+  is_between_pieces = unbound.all(id => {
+    linked_roles(sketch, id)
+      .all(other => not is_bound[other] or sketch.roles[other].pin is not none)
+  })
+
   for fewest in [2, 1] {
     linked = unbound.filter(id => count_bound_neighbors(sketch.roles[id], is_bound) >= fewest)
     if linked.is_empty() { continue }
-    return unbound.filter(id => linked.has(id) or (is_starting and is_rare(sketch.roles[id])))
+    return unbound.filter(id => {
+      linked.has(id)
+        or (is_starting and is_rare(sketch.roles[id]))
+        or (is_between_pieces and is_free[id])
+    })
   }
 
   unbound
+}
+
+fn linked_roles(sketch: Sketch, id: RoleId) -> List<RoleId> {
+  sketch.roles[id].prey + sketch.roles[id].predators
+}
+
+// Returns whether each role is in a piece of the sketch that has no pin.
+fn free_roles(sketch: Sketch, pinned: [RoleId]) -> List<Bool> {
+  var is_free = List.filled(sketch.roles.size, true), waiting = copy pinned
+  while waiting.pop() is some(id) {
+    if replace(edit is_free[id], false) { waiting.append(linked_roles(sketch, id)) }
+  }
+
+  is_free
 }
 
 // Few species eat their own kind, or a species that eats them.

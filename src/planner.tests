@@ -79,6 +79,13 @@ test "a pinned hub's loose neighbor comes after a tight pattern, which it would 
   }
 }
 
+test "a piece with no pin may come before the neighbors of a pin" {
+  ring = List.filled_by(6000, at => (at / 3, (at / 3 + 1 + at % 3) % 2000))
+  web = web_of(2001, ring + List.filled_by(2000, at => (2000, at)))
+  expect order_for(web, "a -> b, c -> d -> e -> c", [(0, 2000)]).ends_with("b")
+  expect order_for(web, "a -> b, c -> d -> e -> c, f <-> g", [(0, 2000)]).ends_with("b")
+}
+
 type Node = Int where 0 <= it < 7
 
 test "an order has each role once" (
