@@ -5,7 +5,8 @@
 // and some of its links for the role's arrows, and for each arrow, the chance that its two chosen
 // ends meet, which is one over the number of links. So hubs get their due weight, which an average
 // degree would hide. Real webs have more triangles than shuffled ones, so tight patterns are
-// underestimated. A pinned role has just its own species to choose from.
+// underestimated. A pinned role has just its own species to choose from, and a role that's linked
+// to a pinned hub has just that hub's neighbors.
 //
 // Every amount is a natural logarithm, since a loose pattern's can be too large for a float.
 import parallel
@@ -20,20 +21,29 @@ const seeks_per_open = 8.0
 // Keys that are read in a row, to sieve or mark them, take much less time than seeks.
 const sieved_per_seek = 4.0
 
+// The model could link a species with this many neighbors to another hub hundreds of times over.
+const hub_degree = 1000
+
+// A pinned hub, and the side of a role that it's on.
+data Tie { hub: Species, side: Side }
+
 // The degrees of a species, or the least that a role needs.
 data Degrees { prey: Int, predators: Int, is_cannibal: Bool = false }
 
 pub type Estimator {
   web: read Web,
   sketch: read Sketch,
+  has_pin: Bool,
   log_links: F64,
   // In a dense web, a join takes the same time whatever its rows have.
   log_dense_join: F64?,
   // How many species have each combination of degrees.
   census: Map<Degrees, Int>,
-  // The answers of `log_ways`, by what the role needs, its pin, and how many prey and predators are
-  // chosen.
-  known_ways: Map<(Degrees, Species?, Int, Int), F64> = Map(),
+  // The same for the species that have a tie, without its link.
+  tied: Map<Tie, Map<Degrees, Int>> = Map(),
+  // The answers of `log_ways`, by what the role needs, its pin, its tie, and how many prey and
+  // predators are chosen.
+  known_ways: Map<(Degrees, Species?, Tie?, Int, Int), F64> = Map(),
 }
 
 // What binding one more role does, for each partial match that the search has before it.
@@ -43,6 +53,7 @@ pub fn Estimator.new(web: Web, sketch: Sketch) -> Estimator {
   Estimator {
     web,
     sketch,
+    has_pin: sketch.roles.any(role => role.pin is not none),
     log_links: F64(max(web.link_count(), 1)).ln(),
     log_dense_join: if dense.suits(web) { F64(dense.width_of(web) + 1).ln() } else { none },
     census: census_of(web),
@@ -73,8 +84,26 @@ fn census_of(web: Web) -> Map<Degrees, Int> {
 }
 
 fn census_of_one(web: Web, species: Species) -> Map<Degrees, Int> {
-  degrees = Degrees { ..degrees_of(web, species), is_cannibal: web.has_link(species, species) }
-  Map.of_pairs([(degrees, 1)])
+  Map.of_pairs([(full_degrees_of(web, species), 1)])
+}
+
+fn census_of_tied(web: Web, tie: Tie) -> Map<Degrees, Int> {
+  var census = Map<Degrees, Int>()
+  for species in tie.row(web) {
+    census.increment(full_degrees_of(web, species).without(tie.side))
+  }
+
+  census
+}
+
+fn Tie.row(self, web: Web) -> [Species] {
+  from web
+
+  web.neighbors_of(@hub, @side.opposite())
+}
+
+fn full_degrees_of(web: Web, species: Species) -> Degrees {
+  Degrees { ..degrees_of(web, species), is_cannibal: web.has_link(species, species) }
 }
 
 fn count_degrees(web: Web, first: Int, end: Int) -> Map<Degrees, Int> {
@@ -133,8 +162,11 @@ pub fn Estimator.growth(edit self, is_bound: [Bool], id: RoleId, newest: RoleId?
     shortest.exp()
   }
 
+  // Between hubs, the model can give a join more species than its shortest list has. A pin's
+  // neighbors would then seem cheaper to bind before all those matches than to count after them.
+  log_shuffled = log_ways + log_lengths.sum() - lists * @log_links
   Growth {
-    log_matches: log_ways + log_lengths.sum() - lists * @log_links,
+    log_matches: if @has_pin { min(log_shuffled, shortest) } else { log_shuffled },
     log_seeks: @log_dense_join else (max(lists, 1.0) * (seeks_per_open + visits)).ln(),
   }
 }
@@ -205,16 +237,40 @@ fn needs_of(role: Role) -> Degrees {
 // prey and predators in order. None at all is taken as a half, to keep the logarithms finite.
 fn Estimator.log_ways(edit self, role: Role, prey: Int, predators: Int) -> F64 {
   needed = needs_of(role)
-  key = (needed, role.pin, prey, predators)
+  tie = @tie_of(role, prey, predators)
+  key = (needed, role.pin, tie, prey, predators)
   if @known_ways.get(key) is some(known) { return known }
 
-  answer = match role.pin {
-    some(species) => log_ways_among(census_of_one(@web, species), needed, prey, predators)
-    none => log_ways_among(@census, needed, prey, predators)
+  answer = match (role.pin, tie) {
+    (some(species), _) => log_ways_among(census_of_one(@web, species), needed, prey, predators)
+    (none, some(known)) => @log_tied_ways(known, needed, Degrees { prey, predators })
+    (none, none) => log_ways_among(@census, needed, prey, predators)
   }
 
   @known_ways[key] = answer
   answer
+}
+
+// Returns the pinned hub with the shortest row that one of a role's chosen links could be with.
+fn Estimator.tie_of(self, role: Role, prey: Int, predators: Int) -> Tie? {
+  var ties = List<Tie>()
+  for (side, chosen) in [(Side.prey, prey), (Side.predators, predators)] {
+    for other in role.neighbors(side) {
+      if chosen > 0 and @sketch.roles[other].pin is some(hub) { ties.push(Tie { hub, side }) }
+    }
+  }
+
+  ties.retain(tie => tie.row(@web).size >= hub_degree)
+  ties.min_by(tie => tie.row(@web).size)
+}
+
+// Takes the hub's links for a sample of the web's, so the chance that one is the hub's cancels out.
+fn Estimator.log_tied_ways(edit self, tie: Tie, needed: Degrees, chosen: Degrees) -> F64 {
+  if not @tied.has(tie) { @tied[tie] = census_of_tied(@web, tie) }
+  Degrees { prey, predators, .. } = chosen.without(tie.side)
+  log_ways_among(@tied[tie], needed.without(tie.side), prey, predators)
+    + @log_links
+    - F64(tie.row(@web).size).ln()
 }
 
 fn log_ways_among(census: Map<Degrees, Int>, needed: Degrees, prey: Int, predators: Int) -> F64 {
@@ -236,6 +292,13 @@ fn log_ways_among(census: Map<Degrees, Int>, needed: Degrees, prey: Int, predato
 
   log_plain = max(plain_total, 0.5).ln()
   if log_total is some(large) { log_add(large, log_plain) } else { log_plain }
+}
+
+fn Degrees.without(self, side: Side) -> Degrees {
+  match side {
+    :prey => Degrees { ..self, prey: @prey - 1 }
+    :predators => Degrees { ..self, predators: @predators - 1 }
+  }
 }
 
 fn Degrees.meets(self, needed: Degrees) -> Bool {

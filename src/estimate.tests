@@ -35,6 +35,22 @@ test "a pinned role has its own species' degrees" {
   expect estimated_matches("a -> a <- b", [0, 1], first_pin: 5) == "1.000"
 }
 
+test "a pinned hub's neighbors have their own degrees, and not another hub's" {
+  // Species 0 has 1,000 predators, and half of those have one more prey. Species 1 eats 3,000
+  // others.
+  web = web_of(
+    5002,
+    List.filled_by(1000, at => (0, 2 + at))
+      + List.filled_by(500, at => (1002 + at, 2 + at))
+      + List.filled_by(3000, at => (2002 + at, 1)),
+  )
+  sketch = Sketch.parse("a -> b <- c").with_pin(0, 0)
+  var estimator = Estimator.new(web, sketch)
+  for bound in [[0, 1][..], [0, 1, 2][..]] {
+    expect estimator.log_matches_of([false; 3], bound).exp().to_fixed(3) == "500.000"
+  }
+}
+
 expect log_add(F64(2).ln(), F64(3).ln()).exp().to_fixed(6) == "5.000000"
 expect log_add(5000.0, 1.0) == 5000.0
 
