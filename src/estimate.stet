@@ -176,19 +176,29 @@ pub fn Estimator.growth(edit self, is_bound: [Bool], id: RoleId, newest: RoleId?
 pub fn Estimator.loop_growth(
   edit self,
   is_bound: [Bool],
+  from: RoleId,
   id: RoleId,
   first: RoleId,
   second: RoleId,
 ) -> Growth {
-  log_rows = @log_matches_of(is_bound, [first])
-  log_keys = @log_matches_of(is_bound, [first, id])
+  // The first step reads the whole route, whichever other roles the go-betweens are linked to.
+  var on_route = copy is_bound
+  for side in Side.all {
+    for other in @sketch.roles[first].neighbors(side) + @sketch.roles[second].neighbors(side) {
+      if other != from { on_route[other] = false }
+    }
+  }
+
+  log_rows = @log_matches_of(on_route, [first])
+  log_keys = @log_matches_of(on_route, [first, id])
+  log_loops = @log_matches_of(on_route, [first, id, second])
   log_matches = @log_matches_of(is_bound, [first, id, second])
   log_everyone = @log_matches_of(is_bound, [id])
   if @log_dense_join is some(log_join) {
     return Growth { log_matches, log_seeks: log_everyone + log_join }
   }
 
-  log_candidates = min(min(log_keys, log_matches) - F64(2).ln(), log_everyone)
+  log_candidates = min(min(log_keys, log_loops) - F64(2).ln(), log_everyone)
 
   var with_both = copy is_bound
   with_both[id] = true

@@ -51,6 +51,15 @@ test "a pinned hub's neighbors have their own degrees, and not another hub's" {
   }
 }
 
+test "a loop is no quicker to find because a go-between is linked to another bound role" {
+  web = web_of_links(2000, generate.links(2000, 10_000, 1))
+  sketch = Sketch.parse("a -> b -> d, a -> c -> d, e -> {each("b", "c")}")
+  var estimator = Estimator.new(web, sketch)
+  alone = estimator.loop_growth([true, false, false, false, false], 0, 2, 1, 3)
+  linked = estimator.loop_growth([true, false, false, false, true], 0, 2, 1, 3)
+  expect linked.log_seeks >= alone.log_seeks and linked.log_matches < alone.log_matches
+}
+
 expect log_add(F64(2).ln(), F64(3).ln()).exp().to_fixed(6) == "5.000000"
 expect log_add(5000.0, 1.0) == 5000.0
 

@@ -49,10 +49,10 @@ pub fn best_order(web: Web, sketch: Sketch) -> List<RoleId> {
         }
       }
 
-      for Loop { to, first, second, .. } in loops.filter(
+      for Loop { from, to, first, second } in loops.filter(
         it => it.is_ready(sketch, draft.is_bound)
       ) {
-        growth = estimator.loop_growth(draft.is_bound, to, first, second)
+        growth = estimator.loop_growth(draft.is_bound, from, to, first, second)
         keep_if_cheapest(edit by_size[size + 2], draft.extended([to, first, second], growth))
       }
     }

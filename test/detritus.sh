@@ -40,3 +40,7 @@ triangle='a <-> b, a -> c -> b'
 seq 5 10 999999 | sed 's/.*/s& -> human/' | cat huge eaters - > hubs
 expect_count 31314 huge 'a -> b, c -> d -> e -> c' --pin a=s0
 expect_count 266144379458 hubs 'x <- a -> y, x <- b -> y, a -> e' --pin a=detritus
+
+# Nor is the loop from f to b searched again for each prey of e.
+loops='a -> c, a -> e, b -> a, c -> d, c -> e, d -> b, f -> d, f -> g, g -> b'
+(limit=20; expect_count 0 huge "$loops" --pin f=s0 --pin e=s999999)
