@@ -19,6 +19,11 @@ pub fn among(
   bound: [Species],
 ) -> List<Species>? {
   proved require is_ascending(keys)
+  claim if result is some(found) {
+    is_ascending(found) and every key: Species {
+      found.has(key) == (keys.has(key) and leads_to(web, ahead, side, bound, key))
+    }
+  }
 
   // The hub itself is often ahead, but it can't fill a second role.
   var links_left = keys.size / keys_per_link - ahead.size
@@ -28,7 +33,11 @@ pub fn among(
   }
 
   var found = List<Species>()
-  for species in ahead {
+  for at, species in ahead {
+    invariant every key: Species {
+      found.has(key) == (keys.has(key) and leads_to(web, ahead[..at], side, bound, key))
+    }
+
     if not bound.has(species) {
       found.append(leapfrog.common_keys(web.neighbors_of(species, side), keys))
     }
@@ -41,4 +50,14 @@ pub fn among(
 
 pub inline fn may_be_quicker(key_count: Int, ahead_count: Int) -> Bool {
   key_count > keys_per_link * ahead_count
+}
+
+pub spec fn leads_to(
+  web: Web,
+  ahead: [Species],
+  side: Side,
+  bound: [Species],
+  key: Species,
+) -> Bool {
+  any species in ahead { not bound.has(species) and web.row(species, side).has(key) }
 }

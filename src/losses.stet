@@ -6,7 +6,8 @@ import ./plan { Exclusion, Step }
 import ./web { Species, Web }
 
 pub fn count(web: Web, step: Step, bound: [Species], keys: [Species]) -> Int {
-  proved require is_ascending(keys)
+  proved require is_ascending(keys) and is_end_of_row(keys, web, step, bound)
+  proved require bound.all_distinct(species => species)
   claim result == keys.count(key => is_lost(web, step, bound, key))
 
   var suspects =
@@ -20,7 +21,9 @@ pub fn count(web: Web, step: Step, bound: [Species], keys: [Species]) -> Int {
       and keys.first() is some(lowest) {
     way_back = Exclusion.neighbors(of, side.opposite())
     suspects = [way_back] + suspects.filter(it => it != way_back)
-    (lost, done) = (count_unbound(leapfrog.keys_from(mutuals, lowest), bound), 1)
+    shared = leapfrog.keys_from(mutuals, lowest)
+    (lost, done) = (count_unbound(shared, bound), 1)
+    proof first_list_loses(web, step, bound, keys, suspects[..1], shared)
   }
 
   for at in done..suspects.size {
@@ -33,6 +36,10 @@ pub fn count(web: Web, step: Step, bound: [Species], keys: [Species]) -> Int {
 }
 
 fn count_unbound(keys: [Species], bound: [Species]) -> Int {
+  proved require is_ascending(keys) and bound.all_distinct(species => species)
+  claim result == keys.count(key => not bound.has(key))
+
+  proof overlap_is_mutual(keys, bound)
   keys.size - bound.count(species => leapfrog.has(keys, species))
 }
 
@@ -107,6 +114,17 @@ fn loses(web: Web, step: Step, bound: [Species], species: Species) -> Bool {
   not bound.has(species) and not matches.meets_absences(web, step, bound, species)
 }
 
+// If a step has just one row, the keys are all of that from some species on.
+pub spec fn is_end_of_row(keys: [Species], web: Web, step: Step, bound: [Species]) -> Bool {
+  if step.sources is [:neighbors(of, side)] and keys.first() is some(lowest) {
+    0 <= of < bound.size and every key: Species {
+      keys.has(key) == (key >= lowest and web.row(bound[of], side).has(key))
+    }
+  } else {
+    true
+  }
+}
+
 spec fn is_lost_in(
   web: Web,
   step: Step,
@@ -140,4 +158,37 @@ proof fn one_more_key(keys: [Species], from: Int, next: Species) {
 proof fn counts_differ(keys: [Species], wide: fn(Species) -> Bool, narrow: fn(Species) -> Bool) {
   require every key in keys { wide(key) or not narrow(key) }
   claim keys.count(key => wide(key) and not narrow(key)) == keys.count(wide) - keys.count(narrow)
+}
+
+// Each key that's in an excluded list is lost, unless it has another role.
+proof fn first_list_loses(
+  web: Web,
+  step: Step,
+  bound: [Species],
+  keys: [Species],
+  lists: [Exclusion],
+  shared: [Species],
+) {
+  require is_ascending(keys), is_ascending(shared), lists.size == 1, step.excluded.has(lists[0])
+  require every key: Species {
+    shared.has(key) == (keys.has(key) and matches.excluded_by(web, lists[0], bound).has(key))
+  }
+
+  claim lost_in(web, step, bound, keys, lists) == shared.count(key => not bound.has(key))
+
+  lost = keys.filter(key => is_lost_in(web, step, bound, lists, key))
+  unbound = shared.filter(key => not bound.has(key))
+  prove is_ascending(lost) and is_ascending(unbound)
+  prove every key: Species { lost.has(key) == unbound.has(key) }
+  overlap_is_mutual(lost, unbound)
+}
+
+proof fn overlap_is_mutual(first: [Species], second: [Species]) {
+  require first.all_distinct(key => key), second.all_distinct(key => key)
+  claim first.count(key => second.has(key)) == second.count(key => first.has(key))
+
+  ours = first.filter(key => second.has(key))
+  theirs = second.filter(key => first.has(key))
+  pigeonhole(ours, key => key, theirs)
+  pigeonhole(theirs, key => key, ours)
 }

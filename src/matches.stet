@@ -224,11 +224,12 @@ pub spec fn fitting_below(web: Web, step: Step, bound: [Species], limit: Int) ->
     + Int(limit <= web.species_count and fits(web, step, bound, Species(limit - 1)))
 }
 
-// Every match passes the tests by which a search passes over candidates.
+// Every match passes the tests by which a search passes over candidates, and any link can be
+// followed back.
 pub spec fn shortcuts_are_safe(web: Web, steps: [Step]) -> Bool {
   opaque
 
-  every filled: List<Species> {
+  web.is_mirrored() and every filled: List<Species> {
     if is_match(web, steps, filled) {
       every depth, step in steps { passes_shortcuts(web, step, filled[..depth], filled[depth]) }
     }

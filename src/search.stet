@@ -487,6 +487,7 @@ inline fn Search.count_candidates(edit self, depth: Depth, lowest: Species) -> I
     proof if @is_sound() { one_list_counts(self, depth, rest) }
     free = rest.size - count_taken(rest, @steps[depth].distinct_from, @bound)
     if not @steps[depth].checks_absences() { return free }
+    proof matches.species_differ(@web, @steps, start)
     return free - losses.count(@web, @steps[depth], @bound[..depth], rest)
   }
 
@@ -516,6 +517,13 @@ inline fn Search.count_candidates(edit self, depth: Depth, lowest: Species) -> I
 
 // Returns the candidates of a step that was just opened, if it takes no join to find them.
 inline fn Search.only_list(self, depth: Depth) -> [Species]? {
+  proved require 1 <= depth < @steps.size and @is_ready(depth) and @is_joining(depth, 0, false)
+  proved require depth > 1 or @part.share.count == 1
+  claim if result is some(keys) {
+    is_ascending(keys)
+      and every species: Species { keys.has(species) == @is_candidate(depth, species) }
+  }
+
   if @cursors[depth] is [keys] { return keys }
   [:neighbors(of, :predators), :neighbors(other, :prey)] = @steps[depth].sources else return none
   if of == other { @web.mutuals_of(@bound[of]) } else { none }
@@ -722,8 +730,35 @@ simd fn Search.bind_backlinked<E>(
   side: Side,
   visit: fn([Species]) fails E,
 ) -> Bool {
+  proved require 1 <= depth < @steps.size and @is_ready(depth) and @is_at(depth, @low(depth))
+  proved require @fixed_row(depth, side) == fixed
+    and has_useful(keys, @web, @steps, @bound[..depth], @low(depth), @high(depth))
+    and every species in keys { @is_linked(depth, species) }
+  claim if succeeds {
+    if result {
+      @is_ready(depth) and @keeps(old self, depth) and @is_done(depth)
+    } else {
+      identical(self, old self)
+    }
+  }
+
+  spec before = self
+  spec start = @bound[..depth]
+  spec low = @low(depth)
+  spec high = @high(depth)
   found = backlinks.among(@web, keys, fixed, side.opposite(), @bound[..depth]) else return false
-  for species in found { @try_species(depth, species, visit) }
+  proof if @is_sound() {
+    backlinked_are_useful(self, depth, side, keys, fixed, found)
+    list_begins(@web, @steps, start, found, low, high)
+  }
+
+  for at, species in found {
+    invariant @is_ready(depth) and @keeps(before, depth) and @is_at(depth, mark(found, at, high))
+
+    proof if @is_sound() { list_goes_on(@web, @steps, start, found, low, high, at) }
+    @try_species(depth, species, visit)
+  }
+
   true
 }
 

@@ -814,6 +814,62 @@ proof fn useful_has_common(search: Search, depth: Depth, side: Side, species: Sp
   }
 }
 
+// A species that leads to a match has a link back from the next step's, which is in the fixed row.
+proof fn useful_is_backlinked(search: Search, depth: Depth, side: Side, species: Species) {
+  spec web = search.web
+  spec steps = search.steps
+  spec start = search.start(depth)
+
+  require 1 <= depth < steps.size, search.is_inside(depth), search.is_sound()
+
+  claim if search.fixed_row(depth, side) is some(fixed)
+      and ways_with(web, steps, start, species) > 0 {
+    backlinks.leads_to(web, fixed, side.opposite(), start, species)
+  }
+
+  if search.fixed_row(depth, side) is some(fixed) and ways_with(web, steps, start, species) > 0 {
+    (longer, sources) = (start + [species], steps[depth + 1].sources)
+    next = matches.useful_next(web, steps, longer)
+    prove fits(web, steps[depth + 1], longer, next)
+    prove matches.has_link(web, sources[0], longer, next)
+    prove matches.has_link(web, sources[sources.size - 1], longer, next)
+    prove fixed.has(next) and not start.has(next) and web.row(species, side).has(next)
+    prove web.is_mirrored()
+    prove web.row(next, side.opposite()).has(species)
+  }
+}
+
+proof fn backlinked_are_useful(
+  search: Search,
+  depth: Depth,
+  side: Side,
+  keys: [Species],
+  fixed: [Species],
+  found: [Species],
+) {
+  spec web = search.web
+  spec start = search.start(depth)
+  spec low = search.low(depth)
+  spec high = search.high(depth)
+
+  require 1 <= depth < search.steps.size, search.is_inside(depth), search.is_sound()
+  require search.fixed_row(depth, side) == fixed,
+    has_useful(keys, web, search.steps, start, low, high)
+  require is_ascending(found),
+    every key: Species {
+      found.has(key)
+        == (keys.has(key) and backlinks.leads_to(web, fixed, side.opposite(), start, key))
+    }
+
+  claim has_useful(found, web, search.steps, start, low, high)
+
+  prove every number in low..high {
+    found.has(Species(number)) or ways_with(web, search.steps, start, number) == 0
+  } by {
+    useful_is_backlinked(search, depth, side, Species(number))
+  }
+}
+
 proof fn fixed_row_is_short(search: Search, depth: Depth, side: Side, low: Int, high: Int) {
   require 1 <= depth < search.steps.size,
     search.is_inside(depth),

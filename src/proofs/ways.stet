@@ -125,6 +125,18 @@ pub proof fn useful_start_passes(web: Web, steps: [Step], bound: [Species]) {
   }
 }
 
+// Returns a species that can take the next step, if the start leads to any match.
+pub spec fn useful_next(web: Web, steps: [Step], bound: [Species]) -> Species {
+  opaque
+
+  claim if bound.size < steps.size and ways(web, steps, bound) > 0 {
+    fits(web, steps[bound.size], bound, result)
+  }
+
+  number = useful_below(web, steps, bound, web.species_count)
+  if 0 <= number < web.species_count { Species(number) } else { 0 }
+}
+
 // Each species that can take the last step makes one match.
 pub proof fn last_step(web: Web, steps: [Step], bound: [Species], limit: Int) {
   require bound.size == steps.size - 1
