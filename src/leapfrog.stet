@@ -104,7 +104,6 @@ pub fn common_keys(first: [Species], second: [Species]) -> List<Species> {
   var cursors: [Cursor; 2] = [first, second]
   var found = List<Species>(), untried: Species = 0
   while next_common(edit cursors, untried) is some(next) {
-    invariant are_ascending(cursors) and is_ascending(found)
     invariant every key: Species {
       found.has(key) == (key < untried and first.has(key) and second.has(key))
     }

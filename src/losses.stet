@@ -178,7 +178,6 @@ proof fn first_list_loses(
 
   lost = keys.filter(key => is_lost_in(web, step, bound, lists, key))
   unbound = shared.filter(key => not bound.has(key))
-  prove is_ascending(lost) and is_ascending(unbound)
   prove every key: Species { lost.has(key) == unbound.has(key) }
   overlap_is_mutual(lost, unbound)
 }

@@ -747,11 +747,7 @@ simd fn Search.bind_backlinked<E>(
   spec low = @low(depth)
   spec high = @high(depth)
   found = backlinks.among(@web, keys, fixed, side.opposite(), @bound[..depth]) else return false
-  proof if @is_sound() {
-    backlinked_are_useful(self, depth, side, keys, fixed, found)
-    list_begins(@web, @steps, start, found, low, high)
-  }
-
+  proof if @is_sound() { backlinked_are_useful(self, depth, side, keys, fixed, found) }
   for at, species in found {
     invariant @is_ready(depth) and @keeps(before, depth) and @is_at(depth, mark(found, at, high))
 

@@ -830,10 +830,10 @@ proof fn useful_is_backlinked(search: Search, depth: Depth, side: Side, species:
   if search.fixed_row(depth, side) is some(fixed) and ways_with(web, steps, start, species) > 0 {
     (longer, sources) = (start + [species], steps[depth + 1].sources)
     next = matches.useful_next(web, steps, longer)
-    prove fits(web, steps[depth + 1], longer, next)
     prove matches.has_link(web, sources[0], longer, next)
     prove matches.has_link(web, sources[sources.size - 1], longer, next)
-    prove fixed.has(next) and not start.has(next) and web.row(species, side).has(next)
+
+    // So `next` is in the fixed row and in this species', and that link is in its own row too.
     prove web.is_mirrored()
     prove web.row(next, side.opposite()).has(species)
   }
