@@ -9,6 +9,9 @@ import ./web { Side, Species, Web }
 // keeps the answer to two bits for each of them.
 const keys_per_link = 16
 
+// A shorter row is read too quickly for it to pay to look.
+const fewest_keys = 256
+
 // Returns the keys that are on one side of any unbound species among `ahead`, or none if it would
 // be as quick to try them all.
 pub fn among(
@@ -49,7 +52,7 @@ pub fn among(
 }
 
 pub inline fn may_be_quicker(key_count: Int, ahead_count: Int) -> Bool {
-  key_count > keys_per_link * ahead_count
+  key_count >= fewest_keys and key_count > keys_per_link * ahead_count
 }
 
 pub spec fn leads_to(

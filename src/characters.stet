@@ -23,8 +23,9 @@ pub fn has_invisible_end(name: Str) -> Bool {
 
   var chars = name.chars
   last = chars.next_back() else panic("the name isn't empty")
-  starts = [0, unicode.grapheme_start(name, name.size - 1), name.size - last.utf8_size()]
-  starts.any(at => is_invisible_at(name, at))
+  is_invisible_at(name, 0)
+    or is_invisible_at(name, name.size - last.utf8_size())
+    or is_invisible_at(name, unicode.grapheme_start(name, name.size - 1))
 }
 
 fn is_invisible_at(text: Str, at: Size) -> Bool {

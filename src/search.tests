@@ -314,7 +314,7 @@ test "on larger webs, it lists just what the plain search does, in the same orde
 
 test "around a hub, a loop of four is listed just as by the plain search" {
   // Each species is eaten by the next and by the hub, and two in three eat the hub.
-  (size, hub) = (120, each(0, 60, 119))
+  (size, hub) = (420, each(0, 210, 419))
   links = List.filled_by(size, at => (at, (at + 1) % size))
     + List.filled_by(size, at => (at, hub))
     + List.filled_by(size, at => (hub, at)).filter(((_, eater)) => eater % 3 != 0)

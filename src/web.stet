@@ -58,20 +58,31 @@ pub fn Web.of_batches(species_count: Size, take batches: List<Batch>) -> Web {
   Web { species_count, cannibals: self_linked, prey: backward, predators: forward, mutuals }
 }
 
+// Hubs are looked for in groups of this many species, most of which have too few links for one.
+const group_size = 64
+
 // A search may need what a species' two rows have in common once for each of its neighbors. For a
 // hub, joining them that often would take longer than reading the whole web.
-inline fn is_hub(prey: Rows, predators: Rows, species: Species) -> Bool {
-  u64(prey.degree(species)) * u64(predators.degree(species)) > prey.neighbors.size
+//
+// Returns whether the species in `first..end` would be a hub if they were one.
+inline fn make_hub(prey: Rows, predators: Rows, first: Int, end: Int) -> Bool {
+  prey_count = prey.starts.at(end) - prey.starts.at(first)
+  predator_count = predators.starts.at(end) - predators.starts.at(first)
+  i128(prey_count) * predator_count > prey.neighbors.size
 }
 
 fn mutuals_of_hubs(prey: Rows, predators: Rows) -> Map<Species, List<Species>> {
   claim every hub, keys in result { are_mutual(keys, prey, predators, hub) }
 
+  species_count = prey.starts.count() - 1
   var mutuals = Map<Species, List<Species>>()
-  for number in 0..prey.starts.count() - 1 {
-    species = Species(number)
-    if is_hub(prey, predators, species) {
-      mutuals[species] = leapfrog.common_keys(prey.of(species), predators.of(species))
+  for first in 0..species_count by group_size {
+    end = min(first + group_size, species_count)
+    if not make_hub(prey, predators, first, end) { continue }
+    for number in first..end {
+      if not make_hub(prey, predators, number, number + 1) { continue }
+      hub = Species(number)
+      mutuals[hub] = leapfrog.common_keys(prey.of(hub), predators.of(hub))
     }
   }
 
@@ -79,14 +90,14 @@ fn mutuals_of_hubs(prey: Rows, predators: Rows) -> Map<Species, List<Species>> {
 }
 
 // Returns the species that both eat a hub and are eaten by it, or none if it's no hub.
-pub inline fn Web.mutuals_of(self, species: Species) -> [Species]? {
+pub fn Web.mutuals_of(self, species: Species) -> [Species]? {
   claim if result is some(keys) {
     is_ascending(keys) and every key: Species {
       keys.has(key) == (@row(species, :prey).has(key) and @row(species, :predators).has(key))
     }
   }
 
-  if not is_hub(@prey, @predators, species) { return none }
+  if not make_hub(@prey, @predators, species, Int(species) + 1) { return none }
   keys = try @mutuals.get(species)
   keys[..]
 }
