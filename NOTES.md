@@ -1,7 +1,9 @@
 # Notes
 
 ## Open questions
-None.
+- The ticket on detritus asked README.md to say that `a -> b -> c -> d, a -> d` takes minutes in all.txt.
+  What mended the loop of four brought that to about 7 s too, so README.md gives the limit with that
+  time, and with webs and sketches that are still slow. Is that wording right?
 
 ## Rules that must always hold
 1. My count is the one that trying every combination of species would give.
@@ -31,6 +33,8 @@ None.
     script and after an emoji too. That's a default-ignorable one, or a blank such as a no-break space.
 16. With a hub like detritus, the loop `a -> b -> c -> d -> a` takes seconds, however the web's lines are
     ordered.
+17. A pinned hub's loose neighbors don't multiply the search for the rest. In README.md's web of 5 million
+    links, `a -> b, c -> d -> e -> c` with `s0` as `a` takes seconds.
 
 ## Other rules
 - A match may have more links than the sketch draws, unless they're crossed out. So a chain
@@ -41,7 +45,8 @@ None.
 - Two roles may be pinned to one species. That gives 0, since no species fills two roles.
 - A role that's pinned twice is refused even if both pins name the same species.
 - The first pin with a mistake in its form or its role is reported before the web is read.
-- The planner binds the pinned roles first. `--order` may put them anywhere.
+- The planner binds the pinned roles first, though their neighbors may come last. `--order` may put them
+  anywhere.
 - `a </- a` and `a </> a` mean the same as `a -/> a`.
 - A role's first mention may be at a crossed arrow, and that still sets its column in a list.
 - A role that has no plain arrow is only reported if the sketch has no other mistake. If there are
@@ -64,7 +69,7 @@ None.
 - In a role's name, a mark that can't be seen is one that Unicode calls default-ignorable. Zero-width
   joiners and the four Hangul fillers are refused there too, and the digits are 0 to 9 alone.
 - `--order` and `--pin` have to spell each role with the same characters as the sketch does.
-- Finding the symmetries may take minutes or more for a sketch of over 20 roles, if it has many
+- Finding the symmetries may take minutes or more for a sketch of about 20 roles or more, if it has many
   exchangeable roles, and also parts that look alike but differ. `explain` waits for that too. The
   owner accepts this limit.
 - The order of the roles can change the order of a list's lines, and which of two exchangeable roles

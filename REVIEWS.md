@@ -1,4 +1,6 @@
 # Reviews
+These are as they were written. The slow pins, the slow census and loop of four, and the unseen ends of
+names have since been mended. README.md gives the limits that remain.
 
 ## 2027-01-07, after `--pin`
 No wrong count, wrong list or panic turned up. There's one bug, of time.
