@@ -65,7 +65,7 @@ const group_size = 64
 // hub, joining them that often would take longer than reading the whole web.
 //
 // Returns whether the species in `first..end` would be a hub if they were one.
-inline fn make_hub(prey: Rows, predators: Rows, first: Int, end: Int) -> Bool {
+inline fn amount_to_hub(prey: Rows, predators: Rows, first: Int, end: Int) -> Bool {
   prey_count = prey.starts.at(end) - prey.starts.at(first)
   predator_count = predators.starts.at(end) - predators.starts.at(first)
   i128(prey_count) * predator_count > prey.neighbors.size
@@ -78,9 +78,9 @@ fn mutuals_of_hubs(prey: Rows, predators: Rows) -> Map<Species, List<Species>> {
   var mutuals = Map<Species, List<Species>>()
   for first in 0..species_count by group_size {
     end = min(first + group_size, species_count)
-    if not make_hub(prey, predators, first, end) { continue }
+    if not amount_to_hub(prey, predators, first, end) { continue }
     for number in first..end {
-      if not make_hub(prey, predators, number, number + 1) { continue }
+      if not amount_to_hub(prey, predators, number, number + 1) { continue }
       hub = Species(number)
       mutuals[hub] = leapfrog.common_keys(prey.of(hub), predators.of(hub))
     }
@@ -97,7 +97,7 @@ pub fn Web.mutuals_of(self, species: Species) -> [Species]? {
     }
   }
 
-  if not make_hub(@prey, @predators, species, Int(species) + 1) { return none }
+  if not amount_to_hub(@prey, @predators, species, Int(species) + 1) { return none }
   keys = try @mutuals.get(species)
   keys[..]
 }

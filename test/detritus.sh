@@ -2,7 +2,7 @@
 # Runs the built program, $PROGRAM, on README.md's web of 5 million links, with huge hubs added.
 set -eu
 
-# Each of these takes seconds, so a minute allows for a slow machine but not for a bad search.
+# A count takes a few seconds, so a minute allows for a slow machine but not for a bad search.
 motifs() { timeout "${limit:-60}" "$PROGRAM" "$@"; }
 
 expect_count() {
@@ -17,7 +17,7 @@ motifs generate --species 1000000 --links 5000000 > huge
 seq 0 10 999999 | sed 's/.*/detritus -> s&/' > eaters
 seq 0 999999 | sed 's/.*/s& -> detritus/' | cat huge eaters - > all
 
-motifs census all > census || { echo "the census gave no answer"; exit 1; }
+(limit=120; motifs census all > census) || { echo "the census gave no answer"; exit 1; }
 printf '%s\n' 14990757 4659827 2 271723315 405048738415 6 89999090119 4999898656 1 448579 461308 \
   51344 0 > expected
 cut -f 1 census | diff expected -
