@@ -55,6 +55,8 @@ test "bad input is refused, and nothing is printed" with scenarios {
         == refused(1, "--order has to name each role once, as in a,b")
     }
 
+    expect run_command("count sea 'a -> b -> c' --order c,a")
+      == refused(1, "--order has to name each role once, as in a,b,c")
     expect run_command("count x a->b") == refused(2, "\"x\": no such file or folder")
     expect run_command("count sea").exit_code == 2
   })
@@ -345,6 +347,8 @@ test "a census refuses a bad web as a count does" with scenarios {
     expect run_command("census -", input: "x -> y\nx y\n")
       == refused(1, "web, line 2: expected a link, such as grass -> rabbit")
     expect run_command("census x") == refused(2, "\"x\": no such file or folder")
+    expect run_command("census missing.txt")
+      == refused(2, "\"missing.txt\": no such file or folder")
     expect run_command("census").exit_code == 2
     expect run_command("census sea a->b").exit_code == 2
     expect run_command("census sea --pin a=seal").exit_code == 2
@@ -536,5 +540,70 @@ test "a small web with detritus has its census, its loops and a pinned count" wi
     expect counts.join(" ") == "7 5 0 1 4 0 3 0 0 2 3 1 0"
     expect run_command("count - a->b->c->d->a", input: web) == printed("6\n")
     expect run_command("count - x<-a->y,x<-b->y,a->e --pin a=crab", input: web) == printed("1\n")
+  })
+}
+
+test "a ring with detritus has its loops of four and its induced pairs of foods" with scenarios {
+  // Every species of the ring feeds the detritus, and every other one eats it.
+  var web = ""
+  for at in 0..400 {
+    web.add("s{at} -> s{(at + 1) % 400}\ns{at} -> detritus\n")
+    if at % 2 == 0 { web.add("detritus -> s{at}\n") }
+  }
+
+  with_tool(() => {
+    write_file("ring.txt", web)
+    expect run_command("count ring.txt 'a -> b -> c -> d -> a'") == printed("200\n")
+    expect run_command("count ring.txt 'a -> b <- c' --induced") == printed("19900\n")
+  })
+}
+
+test "a pinned role keeps its column when a crossed arrow rules out the other way" with scenarios {
+  web = "krill -> cod\nkrill -> seal\nkrill -> whale\ncod -> seal\nseal -> orca\n"
+  with_tool(() => {
+    expect run_command("list - 'a <- food -> b, a -/> b' --pin b=seal", input: web)
+      == printed("a\tfood\tb\nwhale\tkrill\tseal\n")
+    expect run_command("count - 'a <- food -> b' --pin a=seal --pin b=seal", input: web)
+      == printed("0\n")
+  })
+}
+
+test "a sketch may be in pieces, and comments, repeats and cannibals add no link" with scenarios {
+  web = "\u{feff}# a sea\r\n\r\nkrill -> cod\r\nkrill -> seal\r\nkrill -> whale\r\n"
+    + "cod -> seal\r\nseal -> orca\r\nkrill->cod\r\ncod -> cod"
+  with_tool(() => {
+    expect run_command(
+      "count - 'a -> b; c -> d  # two links with no species in common'",
+      input: web,
+    ) == printed("3\n")
+  })
+}
+
+test "explain expects matches until the step that no species can fill" with scenarios {
+  expected = """
+    species: 3
+    links: 2
+    cannibals: 0
+    order: a,b,c
+    count joins: rows of bits
+
+    1. a is among the species with predators
+       has at least 1 predator
+       estimated partial matches: 2
+
+    2. b is among the predators of a
+       has at least 1 predator
+       estimated partial matches: 1
+
+    3. c is among the predators of b and the cannibals
+       is not a
+       estimated matches: 0
+
+    """
+
+  web = "krill -> cod\ncod -> seal\n"
+  with_tool(() => {
+    expect run_command("explain - 'a -> b -> c -> c' --order a,b,c", input: web)
+      == printed(expected)
   })
 }
