@@ -14,7 +14,7 @@ pub fn count(web: Web, step: Step, bound: [Species], keys: [Species]) -> Int {
     suspect_lists(web, step, bound) else return keys.count(key => loses(web, step, bound, key))
   var lost = 0, done = 0
 
-  // A link that has to be one-way loses a hub's mutual partners, which are too many to visit.
+  // A link that has to be one-way loses a junction's mutual partners, which are too many to visit.
   if step.sources is [:neighbors(of, side)]
       and step.excluded.has(:neighbors(of, side.opposite()))
       and web.mutuals_of(bound[of]) is some(mutuals)

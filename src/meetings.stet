@@ -106,7 +106,7 @@ pub inline fn Meetings.find(
     before_row(at)
     var (first, last) = span_below(rows, owner, end)
 
-    // One hub often has most of the keys. It's left for last, and then needs no marks of its own.
+    // The longest row often has most of the keys. It's left for last, and then needs no marks.
     if last - first > max(longest.1 - longest.0, long_row) {
       (first, last) = replace(edit longest, (first, last))
     }
@@ -178,37 +178,38 @@ inline fn Meetings.gather(
   }
 }
 
-// Marks the keys that are still waiting, meets the hub's, and erases the first marks.
+// Marks the keys that are still waiting, meets those of the longest row, and erases the first
+// marks.
 inline fn Meetings.finish(
   edit self,
-  hub: [Species],
+  longest: [Species],
   lowest: Species,
   waiting: Int,
   has_all_keys: Bool,
   limit: ProofOnly<Int>,
 ) {
-  proved require @is_gathering(waiting, has_all_keys, lowest, limit) and is_ascending(hub)
+  proved require @is_gathering(waiting, has_all_keys, lowest, limit) and is_ascending(longest)
   claim @is_giving()
   claim every key: Species {
     if @has_found(key) { lowest <= key < limit }
   }
 
   claim every key: Species {
-    if (old self).times(key, waiting) + Int(hub.has(key)) >= 2 { @has_found(key) }
+    if (old self).times(key, waiting) + Int(longest.has(key)) >= 2 { @has_found(key) }
   }
 
   @mark(waiting)
   spec marked = self
-  if has_all_keys and hub.size > keys_per_seek * waiting {
+  if has_all_keys and longest.size > keys_per_seek * waiting {
     for at in 0..waiting {
       invariant every key: Species {
-        @has_found(key) == (marked.has_found(key) or (hub.has(key) and @keys[..at].has(key)))
+        @has_found(key) == (marked.has_found(key) or (longest.has(key) and @keys[..at].has(key)))
       }
 
-      if leapfrog.has(hub, @keys[at]) { @meet_again(@keys[at]) }
+      if leapfrog.has(longest, @keys[at]) { @meet_again(@keys[at]) }
     }
   } else {
-    @look_up(hub, lowest)
+    @look_up(longest, lowest)
   }
 
   if has_all_keys { erase(edit @once, @keys[..waiting]) } else { @once.fill(0) }

@@ -5,8 +5,8 @@ test "it finds just the species that two rows have, in order, call after call" (
   // The last has more than a batch of them.
   (species_count, row_size) = each((5, 3), (3000, 3), (300, 40), (3000, 1500))
   var rng = random.new(seed)
-  hub = List.filled_by(each(0, 2 * species_count), _ => (2, rng.below(species_count)))
-  links = List.filled_by(5 * row_size, at => (at % 5, rng.below(species_count))) + hub
+  long_row_links = List.filled_by(each(0, 2 * species_count), _ => (2, rng.below(species_count)))
+  links = List.filled_by(5 * row_size, at => (at % 5, rng.below(species_count))) + long_row_links
   web = web_of(species_count, links)
   var meetings = Meetings.new(species_count)
   for round in 0..4 {

@@ -167,18 +167,18 @@ fn links_around(pattern: [(Int, Int)], seed: Int) -> Arrows {
   random_links(7, 0.4, seed).filter(link => not absent.has(link)) + pattern
 }
 
-// Returns a few random links among 7 species, and many to and from the hub, which is species 3.
-fn links_with_hub(seed: Int) -> Arrows {
-  at_hub = random_links(7, 0.8, seed).filter(((from, to)) => from == 3 or to == 3)
-  random_links(7, 0.15, seed + 1) + at_hub
+// Returns a few random links among 7 species, and many to and from species 3.
+fn links_with_junction(seed: Int) -> Arrows {
+  at_junction = random_links(7, 0.8, seed).filter(((from, to)) => from == 3 or to == 3)
+  random_links(7, 0.15, seed + 1) + at_junction
 }
 
-test "every pattern of 3 roles agrees with brute force around a hub with mutual partners" {
+test "every pattern of 3 roles agrees with brute force around a junction" {
   (most_crossed, is_induced) = each((0, false), (2, false), (0, true))
   for bits in 1..512 {
     pattern = arrows_of_bits(3, u64(bits))
     crossed = random_crossed(pattern, most_crossed, bits)
-    expect_brute_force_in_every_order(7, links_with_hub(bits), pattern, crossed, is_induced)
+    expect_brute_force_in_every_order(7, links_with_junction(bits), pattern, crossed, is_induced)
   }
 }
 

@@ -1,8 +1,12 @@
 // A food web, with its links sorted in both directions.
 //
 // Each direction is a trie of two levels: the species that have any neighbor on that side, and
-// below each of them, those neighbors. Every level is in ascending order, without repeats. A hub
-// also has a list of its mutual partners.
+// below each of them, those neighbors. Every level is in ascending order, without repeats.
+//
+// A hub is any species with very many neighbors. A junction is one with so many on both sides that
+// its prey times its predators outnumber the web's links. The web also lists each junction's mutual
+// partners, which both eat it and are eaten by it. A search may need those once for each of its
+// neighbors, and joining its two rows that often would take longer than reading the whole web.
 import ./batch { Batch }
 import ./leapfrog { is_ascending }
 import ./rows { Rows }
@@ -28,13 +32,13 @@ pub type Web {
   pub readonly cannibals: List<Species>,
   prey: Rows,
   predators: Rows,
-  // For each hub, the species that are in both of its rows.
+  // For each junction, the species that are in both of its rows.
   mutuals: Map<Species, List<Species>>,
 }
   claim @species_count <= Species.max_value()
   claim @prey.species_count() == @species_count and @predators.species_count() == @species_count
   claim is_ascending(@cannibals) and every species in @cannibals { species < @species_count }
-  claim every hub, keys in @mutuals { are_mutual(keys, @prey, @predators, hub) }
+  claim every junction, keys in @mutuals { are_mutual(keys, @prey, @predators, junction) }
 
 spec fn are_mutual(keys: [Species], prey: Rows, predators: Rows, species: Species) -> Bool {
   opaque
@@ -54,42 +58,40 @@ pub fn Web.of_batches(species_count: Size, take batches: List<Batch>) -> Web {
     and (every at in 1..self_linked.size { self_linked[at - 1] < self_linked[at] })
     and self_linked.all(species => species < species_count)
   if not is_sound { panic("the web's index is out of order") }
-  mutuals = mutuals_of_hubs(backward, forward)
+  mutuals = mutuals_of_junctions(backward, forward)
   Web { species_count, cannibals: self_linked, prey: backward, predators: forward, mutuals }
 }
 
-// Hubs are looked for in groups of this many species, most of which have too few links for one.
+// Junctions are looked for in groups of this many species, most of which have too few links for
+// one.
 const group_size = 64
 
-// A search may need what a species' two rows have in common once for each of its neighbors. For a
-// hub, joining them that often would take longer than reading the whole web.
-//
-// Returns whether the species in `first..end` would be a hub if they were one.
-inline fn amount_to_hub(prey: Rows, predators: Rows, first: Int, end: Int) -> Bool {
+// Returns whether the species in `first..end` would be a junction if they were one species.
+inline fn amount_to_junction(prey: Rows, predators: Rows, first: Int, end: Int) -> Bool {
   prey_count = prey.starts.at(end) - prey.starts.at(first)
   predator_count = predators.starts.at(end) - predators.starts.at(first)
   i128(prey_count) * predator_count > prey.neighbors.size
 }
 
-fn mutuals_of_hubs(prey: Rows, predators: Rows) -> Map<Species, List<Species>> {
-  claim every hub, keys in result { are_mutual(keys, prey, predators, hub) }
+fn mutuals_of_junctions(prey: Rows, predators: Rows) -> Map<Species, List<Species>> {
+  claim every junction, keys in result { are_mutual(keys, prey, predators, junction) }
 
   species_count = prey.starts.count() - 1
   var mutuals = Map<Species, List<Species>>()
   for first in 0..species_count by group_size {
     end = min(first + group_size, species_count)
-    if not amount_to_hub(prey, predators, first, end) { continue }
+    if not amount_to_junction(prey, predators, first, end) { continue }
     for number in first..end {
-      if not amount_to_hub(prey, predators, number, number + 1) { continue }
-      hub = Species(number)
-      mutuals[hub] = leapfrog.common_keys(prey.of(hub), predators.of(hub))
+      if not amount_to_junction(prey, predators, number, number + 1) { continue }
+      junction = Species(number)
+      mutuals[junction] = leapfrog.common_keys(prey.of(junction), predators.of(junction))
     }
   }
 
   mutuals
 }
 
-// Returns the species that both eat a hub and are eaten by it, or none if it's no hub.
+// Returns a junction's mutual partners, or none if the species is no junction.
 pub fn Web.mutuals_of(self, species: Species) -> [Species]? {
   claim if result is some(keys) {
     is_ascending(keys) and every key: Species {
@@ -97,7 +99,7 @@ pub fn Web.mutuals_of(self, species: Species) -> [Species]? {
     }
   }
 
-  if not amount_to_hub(@prey, @predators, species, Int(species) + 1) { return none }
+  if not amount_to_junction(@prey, @predators, species, Int(species) + 1) { return none }
   keys = try @mutuals.get(species)
   keys[..]
 }

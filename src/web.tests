@@ -24,7 +24,7 @@ test "both directions hold just the given links, in order and once each" (pairs:
   }
 }
 
-test "a hub's mutual partners are kept, and no other species' are" {
+test "a junction's mutual partners are kept, and no other species' are" {
   pairs = [(0, 1), (0, 2), (0, 3), (2, 0), (3, 0), (4, 0), (0, 0), (1, 2), (2, 1)]
   web = web_of(5, pairs)
   expect web.mutuals_of(0) is some(keys) and keys == [2, 3]
