@@ -1,4 +1,4 @@
-"""Times builds of the program on TICKET.md's load, and checks that their answers agree.
+"""Times builds of the program on README.md's table of sketches, and checks that their answers agree.
 
     python3 bench/load.py FOLDER PROGRAM... [--scale N] [--runs N] [--only WORD]
 

@@ -254,11 +254,11 @@ simd fn Search.count_from(
 
   if depth == 1 { bit_rows.keep_range(edit common, @seconds.0, @seconds.1) }
 
-  if depth + 1 == @counted_from and @only_tie(depth + 1, depth) is some(side) {
+  if depth + 1 == @counted_from and @side_of_only_row(depth + 1, depth) is some(side) {
     edit fixed = later[..width]
     @join(depth + 1, depth, edit fixed)
     proof if @is_sound() {
-      tied_by_one_row(matrix, @bound, depth, side, common, fixed, low, high)
+      one_row_decides(matrix, @bound, depth, side, common, fixed, low, high)
     }
 
     rows = matrix.rows[Int(side)][..]
@@ -364,8 +364,8 @@ inline fn pairs_among(count: u32) -> u64 {
 }
 
 // Returns a side if all that a step asks about an earlier one is to be in its row on that side.
-inline fn Search.only_tie(self, depth: Depth, earlier: Depth) -> Side? {
-  claim if result is some(side) { is_only_tie(@matrix.steps[depth], earlier, side) }
+inline fn Search.side_of_only_row(self, depth: Depth, earlier: Depth) -> Side? {
+  claim if result is some(side) { asks_only_for_row(@matrix.steps[depth], earlier, side) }
 
   step = @matrix.steps[depth]
   (is_prey, is_predator) = (

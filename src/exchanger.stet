@@ -45,13 +45,13 @@ fn twin_before(sketch: Sketch, id: RoleId) -> RoleId? {
   for other in reverse 0..id {
     var images = List.filled_by(sketch.roles.size, role => role)
     images.swap(other, id)
-    if keeps_pins_and_arrows(sketch, images) { return other }
+    if keeps_pins_and_all_arrows(sketch, images) { return other }
   }
 
   none
 }
 
-fn keeps_pins_and_arrows(sketch: Sketch, images: [RoleId]) -> Bool {
+fn keeps_pins_and_all_arrows(sketch: Sketch, images: [RoleId]) -> Bool {
   proved require images.size == sketch.roles.size
   claim if result { keeps_all(sketch, images) }
 
@@ -67,7 +67,7 @@ fn keeps_pins_and_arrows(sketch: Sketch, images: [RoleId]) -> Bool {
 }
 
 // To meet a dead end early, the roles with a crossed arrow that isn't firm go first. Then come
-// those that are tied to an earlier one, and among them those with the most arrows.
+// those with an arrow to an earlier one, and among them those with the most arrows.
 fn turns_for(sketch: Sketch, firm_prey: [List<RoleId>]) -> List<RoleId> {
   var is_at_stake = List.filled(sketch.roles.size, false)
   for id, role in sketch.roles {

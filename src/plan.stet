@@ -371,33 +371,34 @@ fn recheck_for(sketch: Sketch, order: [RoleId], firm_prey: [List<RoleId>]) -> Re
   }
 }
 
-// Returns the exclusions for the crossed arrows whose later role is the one at this depth.
+// Returns the exclusions for some crossed arrows, if their later role is the one at this depth.
+// `checked_prey` has those arrows for each role, and they're either the firm ones or all of them.
 fn exclusions_at(
   sketch: Sketch,
-  crossed_prey: [List<RoleId>],
+  checked_prey: [List<RoleId>],
   order: [RoleId],
   depth: Depth,
 ) -> List<Exclusion> {
-  claim if are_all_crossed(sketch, crossed_prey) { covers(result, sketch, order, depth) }
-  claim if are_firm(sketch, crossed_prey) {
+  claim if are_all_crossed(sketch, checked_prey) { covers(result, sketch, order, depth) }
+  claim if are_firm(sketch, checked_prey) {
     every exclusion in result { is_for_firm(exclusion, sketch, order, depth) }
   }
 
   id = order[depth]
   var excluded = List<Exclusion>()
   for earlier, other in order[..depth] {
-    invariant if are_all_crossed(sketch, crossed_prey) {
+    invariant if are_all_crossed(sketch, checked_prey) {
       every done in 0..earlier {
         (not sketch.has_cross(order[done], id) or excluded.has(:neighbors(done, :predators)))
           and (not sketch.has_cross(id, order[done]) or excluded.has(:neighbors(done, :prey)))
       }
     }
 
-    if crossed_prey[id].has(other) { excluded.push(:neighbors(earlier, :predators)) }
-    if crossed_prey[other].has(id) { excluded.push(:neighbors(earlier, :prey)) }
+    if checked_prey[id].has(other) { excluded.push(:neighbors(earlier, :predators)) }
+    if checked_prey[other].has(id) { excluded.push(:neighbors(earlier, :prey)) }
   }
 
-  if crossed_prey[id].has(id) { excluded.push(:cannibals) }
+  if checked_prey[id].has(id) { excluded.push(:cannibals) }
   excluded
 }
 

@@ -42,9 +42,9 @@ pub fn best_order(web: Web, sketch: Sketch) -> List<RoleId> {
         keep_if_cheapest(edit by_size[size], draft.extended([role], growth))
 
         // The last two roles take just one join, if they choose from the same species.
-        if size + 1 == role_count and unbound_twin(sketch, draft.is_bound, role) is some(twin) {
-          log_matches = estimator.log_matches_of(draft.is_bound, [role, twin])
-          both = draft.extended([role, twin], Growth { ..growth, log_matches })
+        if size + 1 == role_count and second_of_pair(sketch, draft.is_bound, role) is some(second) {
+          log_matches = estimator.log_matches_of(draft.is_bound, [role, second])
+          both = draft.extended([role, second], Growth { ..growth, log_matches })
           keep_if_cheapest(edit by_size[role_count], both)
         }
       }
@@ -72,8 +72,8 @@ fn keep_if_cheapest(edit cheapest: Cheapest, take draft: Draft) {
   cheapest[key] = draft
 }
 
-// Returns another unbound role that has the same arrows as this one.
-fn unbound_twin(sketch: Sketch, is_bound: [Bool], id: RoleId) -> RoleId? {
+// Returns another unbound role with the same plain arrows, so that the two could be the last pair.
+fn second_of_pair(sketch: Sketch, is_bound: [Bool], id: RoleId) -> RoleId? {
   role = sketch.roles[id]
   for other_id, other in sketch.roles {
     if other_id == id or is_bound[other_id] or other.is_cannibal != role.is_cannibal { continue }

@@ -168,11 +168,11 @@ pub inline fn Rows.prefetch_row_end(self, species: Species) {
   @neighbors.prefetch(max(end - 32, start))
 }
 
-// A link from a species to itself is in neither direction's rows.
-pub data Index { forward: Rows, backward: Rows, self_linked: List<Species> }
+// Both directions of a web's index. A link from a species to itself is in neither one's rows.
+pub data Directions { forward: Rows, backward: Rows, self_linked: List<Species> }
 
 // The entries may come in any order, and one that's repeated counts once.
-pub fn index(species_count: Size, take batches: List<Batch>) -> Index {
+pub fn directions_of(species_count: Size, take batches: List<Batch>) -> Directions {
   layout = Layout.of(species_count)
   bounds = bucket_bounds(batches, species_count)
   var neighbors = List.filled(bounds[bounds.size - 1], Species(0))
@@ -200,7 +200,7 @@ pub fn index(species_count: Size, take batches: List<Batch>) -> Index {
 
   batches = []
   backward = Rows.checked(joined(ends.map(list => list[..]), back_bounds), back)
-  Index { forward, backward, self_linked }
+  Directions { forward, backward, self_linked }
 }
 
 // Returns where each bucket's entries would start if they were all in one list, and then its size.

@@ -24,7 +24,7 @@ test "the rows are the sorted pairs, though the web grew between batches" (seed:
     pairs.append(more)
   }
 
-  made = index(species_count, batches)
+  made = directions_of(species_count, batches)
   expect made.forward.starts.count() == species_count + 1
   expect made.forward.pairs() == plain_pairs(pairs)
   expect made.backward.pairs() == plain_pairs(pairs.map(((row, neighbor)) => (neighbor, row)))

@@ -178,12 +178,12 @@ fn is_wanted(sketch: Sketch, wanted: Exchange, images: [RoleId]) -> Bool {
   claim result == wanted.is_met_by(sketch, images)
 
   order = wanted.order
-  keeps_arrows(sketch, images)
+  keeps_pins_and_plain_arrows(sketch, images)
     and images[order[wanted.earlier]] == order[wanted.later]
     and every at in 0..wanted.earlier { images[order[at]] == order[at] }
 }
 
-fn keeps_arrows(sketch: Sketch, images: [RoleId]) -> Bool {
+fn keeps_pins_and_plain_arrows(sketch: Sketch, images: [RoleId]) -> Bool {
   claim result == is_symmetry(sketch, images)
 
   proof order_is_shuffle(sketch, images)

@@ -53,7 +53,7 @@ spec fn are_mutual(keys: [Species], prey: Rows, predators: Rows, species: Specie
 pub fn Web.of_batches(species_count: Size, take batches: List<Batch>) -> Web {
   require species_count <= Species.max_value()
 
-  rows.Index { forward, backward, self_linked } = rows.index(species_count, batches)
+  rows.Directions { forward, backward, self_linked } = rows.directions_of(species_count, batches)
   is_sound = [forward.starts.count(), backward.starts.count()] == [species_count + 1; 2]
     and (every at in 1..self_linked.size { self_linked[at - 1] < self_linked[at] })
     and self_linked.all(species => species < species_count)

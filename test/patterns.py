@@ -22,13 +22,13 @@ def motifs(*args):
 
 
 def make_pattern(size):
-    """Returns the arrows among roles 0..size. Each role from the third on is tied to two earlier
-    ones, or is the twin of one that is, so a search in that order stays small."""
+    """Returns the arrows among roles 0..size. Each role from the third on is linked to two earlier
+    ones, or copies the arrows of one that is, so a search in that order stays small."""
     arrows = {(0, 1)}
     for role in range(2, size):
         if role > 2 and rng.random() < 0.5:
-            twin = rng.randrange(2, role)
-            arrows |= {tuple(role if end == twin else end for end in a) for a in arrows if twin in a}
+            model = rng.randrange(2, role)
+            arrows |= {tuple(role if end == model else end for end in a) for a in arrows if model in a}
         else:
             for other in rng.sample(range(role), 2):
                 arrows.add(rng.choice([(other, role), (role, other)]))
@@ -84,12 +84,12 @@ def all_fillings(web, arrows, size):
         predators[eaten].add(eater)
     fillings = [(species,) for species in list(predators)]
     for role in range(1, size):
-        ties = [(predators, a) for a, b in arrows if a < b == role]
-        ties += [(prey, b) for a, b in arrows if b < a == role]
+        sources = [(predators, a) for a, b in arrows if a < b == role]
+        sources += [(prey, b) for a, b in arrows if b < a == role]
         fillings = [
             (*filling, species)
             for filling in fillings
-            for species in set.intersection(*(rows[filling[other]] for rows, other in ties))
+            for species in set.intersection(*(rows[filling[other]] for rows, other in sources))
             if species not in filling
         ]
     return [filling for filling in fillings if web.issuperset(used_links(arrows, filling))]
@@ -110,7 +110,7 @@ def make_order(arrows, size, wants_loop):
     loops = [pair for pair in itertools.permutations(range(size), 2) if is_loop(*pair)]
     order = list(rng.choice(loops)) if wants_loop and loops else [rng.randrange(size)]
     while len(order) < size:
-        # A role with the most ties comes next, as a loose order around a hub would take minutes.
+        # A role with the most arrows comes next, as a loose order around a hub would take minutes.
         rest = [role for role in range(size) if role not in order]
         order.append(max(rest, key=lambda r: sum((r, o) in linked for o in order) + rng.random()))
     return ["--order", ",".join(f"r{role}" for role in order)]

@@ -111,7 +111,7 @@ proof fn common_are_fitting(
   }
 }
 
-spec fn is_only_tie(step: Step, earlier: Depth, side: Side) -> Bool {
+spec fn asks_only_for_row(step: Step, earlier: Depth, side: Side) -> Bool {
   step.above != earlier
     and not step.checks_absences()
     and step.sources.has(:neighbors(earlier, side))
@@ -147,7 +147,7 @@ proof fn in_rows_gap(
 }
 
 // The counted step's candidates are those that the earlier steps leave, and that are in one row.
-proof fn tied_by_one_row(
+proof fn one_row_decides(
   matrix: Matrix,
   bound: [Species],
   depth: Depth,
@@ -163,7 +163,7 @@ proof fn tied_by_one_row(
   require 0 <= depth, plan.can_count_from(steps, depth + 1), bound.size == steps.size
   require is_partial_match(web, steps, bound[..depth]),
     has_candidates(owners, web, steps, bound[..depth], low, high)
-  require is_only_tie(steps[depth + 1], depth, side),
+  require asks_only_for_row(steps[depth + 1], depth, side),
     is_join(fixed, web, steps[depth + 1], bound, depth)
 
   claim every owner: Species {
@@ -179,14 +179,14 @@ proof fn tied_by_one_row(
       (is_set(fixed, species) and is_set(row, species))
         == fits(web, steps[depth + 1], start, species)
     } by {
-      fits_by_tie(web, steps, bound, depth, side, fixed, owner, species)
+      fits_by_row(web, steps, bound, depth, side, fixed, owner, species)
     }
 
     counted(web, steps, start, fixed, row)
   }
 }
 
-proof fn fits_by_tie(
+proof fn fits_by_row(
   web: Web,
   steps: [Step],
   bound: [Species],
@@ -205,7 +205,7 @@ proof fn fits_by_tie(
   spec step = steps[depth + 1]
 
   require is_partial_match(web, steps, start),
-    is_only_tie(step, depth, side),
+    asks_only_for_row(step, depth, side),
     is_join(fixed, web, step, bound, depth)
 
   claim fits(web, step, start, species)

@@ -186,7 +186,7 @@ spec fn is_set_up(
 }
 
 // A sieve that's ready lets all of its step's first source through.
-spec fn is_true(sieve: Sieve, web: Web, step: Step) -> Bool {
+spec fn lets_first_source_through(sieve: Sieve, web: Web, step: Step) -> Bool {
   if sieve.is_ready
       and sieve.owner is some(owner)
       and step.sources.first() is some(:neighbors(_, side)) {
@@ -206,7 +206,7 @@ spec fn Search.is_inside(self, depth: Depth) -> Bool {
     and @meetings.size == @steps.size
     and is_partial_match(@web, @steps, @start(depth))
     and (every at, step in @steps {
-      @cursors[at].size == step.sources.size and is_true(@sieves[at], @web, step)
+      @cursors[at].size == step.sources.size and lets_first_source_through(@sieves[at], @web, step)
     })
     and every at in depth + 1..@steps.size { @meetings[at].is_idle() }
 }
