@@ -5,7 +5,7 @@ part proofs/pins
 
 import ./crossings { can_obey, is_obeying_form, obeys }
 import ./matches { fits, is_partial_match, ways, ways_below, ways_with }
-import ./occurrences { are_right_bounds, by_role, is_symmetry, passes, rearranged }
+import ./occurrences { are_right_bounds, by_role, is_symmetry, passes, place_of, rearranged }
 import ./plan { Depth, Plan, Step }
 import ./search
 import ./sketch { RoleId, Sketch }
@@ -378,10 +378,6 @@ proof fn accepts_what_passes(question: Question, filling: [Species]) {
       }
     }
   }
-}
-
-spec fn place_of(order: [RoleId], role: Int) -> Int {
-  order.find_where(other => other == role) else 0
 }
 
 pub spec fn Question.is_asked_by(self, steps: [Step]) -> Bool {

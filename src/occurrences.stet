@@ -30,6 +30,11 @@ pub spec fn is_shuffle(roles: [RoleId], count: Int) -> Bool {
     }
 }
 
+// Where a shuffle has a role.
+pub spec fn place_of(roles: [RoleId], role: Int) -> Int {
+  roles.find_where(other => other == role) else 0
+}
+
 // Each role takes the species that its image had.
 pub spec fn rearranged(filling: [Species], images: [RoleId]) -> [Species] {
   images.map(image => filling.get(image) else 0)

@@ -9,7 +9,7 @@
 // species in another role, and its occurrence would be lost.
 part proofs/symmetry
 
-import ./occurrences { can_exchange, exchanges, is_right_bound, is_shuffle, is_symmetry }
+import ./occurrences { can_exchange, exchanges, is_right_bound, is_shuffle, is_symmetry, place_of }
 import ./sketch { Role, RoleId, Sketch }
 import ./web { Side }
 
@@ -290,6 +290,5 @@ fn colors_of(roles: [RoleId], colors: Coloring) -> List<Int> {
 fn in_order(colors: [Int]) -> List<Int> {
   claim result == sorted_colors(colors)
 
-  sorted = colors.sorted()
-  sorted
+  colors.sorted()
 }

@@ -244,7 +244,7 @@ proof fn rows_add_up(
   if limit > 0 {
     rows_add_up(web, steps, start, owners, fixed, rows, is_pair, low, high, limit - 1)
     owner = Species(limit - 1)
-    if is_set(owners, owner) {} else if low <= owner < high {
+    if not is_set(owners, owner) and low <= owner < high {
       pass_over_unset(web, steps, start, owners, low, high, limit - 1, limit)
     }
   }

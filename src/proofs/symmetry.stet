@@ -38,11 +38,7 @@ spec fn sorted_colors(colors: [Int]) -> List<Int> {
 
 proof fn has_source(images: [RoleId], count: Int, image: Int) {
   require is_shuffle(images, count), 0 <= image < count
-  claim 0 <= source_of(images, image) < count and images[source_of(images, image)] == image
-}
-
-spec fn source_of(images: [RoleId], image: Int) -> Int {
-  images.find_where(other => other == image) else 0
+  claim 0 <= place_of(images, image) < count and images[place_of(images, image)] == image
 }
 
 spec fn colors_among(roles: [RoleId], colors: [Int]) -> List<Int> {

@@ -34,7 +34,8 @@ pub proof fn has_no_role(web: Web, steps: [Step], bound: [Species], species: Spe
   claim not bound.has(species)
 
   prove every earlier in 0..bound.size { bound[earlier] != species } by {
-    if step.is_linked_to(earlier) {} else if step.above is some(next)
+    if not step.is_linked_to(earlier)
+        and step.above is some(next)
         and next != earlier
         and not step.distinct_from.has(earlier) {
       chain_rises(web, steps, bound, next, earlier)
@@ -194,7 +195,7 @@ pub proof fn counted_ways(web: Web, steps: [Step], bound: [Species]) {
     bound.size < steps.size - 1,
   )
 
-  if bound.size == steps.size - 1 {} else { pairs_below(web, steps, bound, web.species_count) }
+  if bound.size < steps.size - 1 { pairs_below(web, steps, bound, web.species_count) }
 }
 
 pub proof fn take_step(web: Web, steps: [Step], bound: [Species], species: Species) {
