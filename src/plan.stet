@@ -272,82 +272,139 @@ fn step_at(
   claim result.above == bounds[depth]
   claim depth < order.size - 1 or result.min_degrees.is_empty()
 
-  role = sketch.roles[order[depth]]
-  var sources = List<Source>(), distinct_from = List<Depth>()
-  if role.pin is some(species) { sources.push(:pin([species])) }
-  for earlier, other in order[..depth] {
-    invariant every source in sources {
-      (source is :neighbors(of, _) and 0 <= of < earlier)
-        or (source is :pin([species]) and role.pin == species)
-    }
-
-    invariant role.pin is none or sources is [:pin(_), ..]
-    invariant every done in 0..earlier {
-      sources.has(:neighbors(done, :predators)) == role.prey.has(order[done])
-        and sources.has(:neighbors(done, :prey)) == role.predators.has(order[done])
-    }
-
-    invariant distinct_from.all_distinct(it => it)
-    invariant every done in distinct_from {
-      0 <= done < earlier and not role.prey.has(order[done]) and not role.predators.has(order[done])
-    }
-
-    invariant every done in 0..earlier {
-      role.prey.has(order[done])
-        or role.predators.has(order[done])
-        or distinct_from.has(done)
-        or leads_down(bounds, depth, done)
-    }
-
-    if role.prey.has(other) { sources.push(:neighbors(earlier, :predators)) }
-    if role.predators.has(other) { sources.push(:neighbors(earlier, :prey)) }
-
-    // No species is its own neighbor, so two roles with an arrow between them can't share one.
-    is_linked = role.prey.has(other) or role.predators.has(other)
-    if not is_linked and not is_above(bounds, depth, earlier) { distinct_from.push(earlier) }
+  (role, before) = (sketch.roles[order[depth]], order[..depth])
+  open_sides = Side.all.filter(side => role.neighbors(side).any(other => not before.has(other)))
+  proof last_has_no_later_neighbor(sketch, order, depth)
+  Step {
+    role: order[depth],
+    sources: sources_for(sketch, order[depth], before, open_sides),
+    above: bounds[depth],
+    distinct_from: possible_repeats(role, before, bounds),
+    min_degrees: open_sides.map(side => (side, role.neighbors(side).size)),
+    min_common: order[depth..].count(other => has_links_of(sketch.roles[other], role, before)),
+    excluded: exclusions_at(sketch, firm_prey, order, depth),
+    recheck: if depth == order.size - 1 { recheck_for(sketch, order, firm_prey) } else { none },
   }
+}
 
-  if role.is_cannibal { sources.push(:cannibals) }
-  spec joined = sources
-  for earlier, other in reverse order[..depth] {
-    invariant sources == joined
-      or (joined.is_empty()
-        and sources is [:met_twice(of, route)]
-        and 0 <= of < depth
-        and sketch.has_two_ways(order[of], route, order[depth]))
-
-    if sources.is_empty() and sketch.double_route(other, order[depth]) is some(route) {
-      sources.push(:met_twice(earlier, route))
-    }
-  }
-
-  prove if depth == order.size - 1 {
+proof fn last_has_no_later_neighbor(sketch: Sketch, order: [RoleId], depth: Depth) {
+  require sketch.is_order(order), 0 <= depth < order.size
+  claim if depth == order.size - 1 {
     every side: Side {
-      every other in role.neighbors(side) { order[..depth].has(other) }
+      every other in sketch.roles[order[depth]].neighbors(side) { order[..depth].has(other) }
     }
   } by {
     prove every other in 0..order.size { other == order[depth] or order[..depth].has(other) }
   }
+}
 
-  // Each arrow to a later role calls for the first level of a trie. But those lists are long, so if
-  // there's any other source, it's quicker to look up the degree of each species that it gives.
-  open_sides =
-    Side.all.filter(side => role.neighbors(side).any(other => not order[..depth].has(other)))
-  if sources.is_empty() { sources = open_sides.map(side => Source.species_with(side)) }
-  min_degrees = open_sides.map(side => (side, role.neighbors(side).size))
+// Returns the lists that a role's step joins, given the roles that come before it. Those that the
+// sketch requires are enough, if there are any. The others only propose candidates, and are slower
+// to read.
+fn sources_for(sketch: Sketch, id: RoleId, before: [RoleId], open_sides: [Side]) -> List<Source> {
+  claim has_rows_for(result, sketch.roles[id], before)
 
-  min_common =
-    order[depth..].count(other => has_links_of(sketch.roles[other], role, order[..depth]))
-  Step {
-    role: order[depth],
-    sources,
-    above: bounds[depth],
-    distinct_from,
-    min_degrees,
-    min_common,
-    excluded: exclusions_at(sketch, firm_prey, order, depth),
-    recheck: if depth == order.size - 1 { recheck_for(sketch, order, firm_prey) } else { none },
+  required = required_sources(sketch.roles[id], before)
+  if not required.is_empty() { return required }
+  if met_twice_source(sketch, id, before) is some(source) { return [source] }
+
+  // Each arrow to a later role calls for the first level of a trie. Those lists are long, so a step
+  // with any other source looks up the degrees of the species that it gives instead.
+  open_sides.map(side => Source.species_with(side))
+}
+
+// Returns a list for a role's pin, and one for each of its arrows with a bound role or itself.
+fn required_sources(role: Role, before: [RoleId]) -> List<Source> {
+  claim has_rows_for(result, role, before) and result.has(:cannibals) == role.is_cannibal
+  claim role.pin is none or result is [:pin(_), ..]
+  claim every source in result {
+    match source {
+      :neighbors(of, _) => 0 <= of < before.size
+      :cannibals => true
+      :pin([species]) => role.pin == species
+      :species_with(_) | :met_twice(_, _) => false
+    }
   }
+
+  pin: List<Source> = if role.pin is some(species) { [:pin([species])] } else { [] }
+  cannibals: List<Source> = if role.is_cannibal { [:cannibals] } else { [] }
+  pin + row_sources(role, before) + cannibals
+}
+
+// The rows are in the order of their steps, so a search finds the oldest first and the newest last.
+fn row_sources(role: Role, before: [RoleId]) -> List<Source> {
+  claim has_rows_for(result, role, before)
+  claim every source in result { source is :neighbors(of, _) and 0 <= of < before.size }
+
+  var rows = List<Source>()
+  for earlier, other in before {
+    invariant has_rows_for(rows, role, before[..earlier])
+    invariant every source in rows { source is :neighbors(of, _) and 0 <= of < earlier }
+
+    if role.prey.has(other) { rows.push(:neighbors(earlier, :predators)) }
+    if role.predators.has(other) { rows.push(:neighbors(earlier, :prey)) }
+  }
+
+  rows
+}
+
+spec fn has_rows_for(sources: [Source], role: Role, before: [RoleId]) -> Bool {
+  every earlier, other in before {
+    sources.has(:neighbors(earlier, :predators)) == role.prey.has(other)
+      and sources.has(:neighbors(earlier, :prey)) == role.predators.has(other)
+  }
+}
+
+// Returns the species that are met twice from the latest bound role with two ways to this one.
+fn met_twice_source(sketch: Sketch, id: RoleId, before: [RoleId]) -> Source? {
+  claim if result is some(source) {
+    source is :met_twice(of, route)
+      and 0 <= of < before.size
+      and sketch.has_two_ways(before[of], route, id)
+  }
+
+  for earlier, other in reverse before {
+    if sketch.double_route(other, id) is some(route) { return :met_twice(earlier, route) }
+  }
+
+  none
+}
+
+// Returns the earlier steps whose species a role's step might take again. No species is its own
+// neighbor, or above itself, so an arrow or a chain of lower bounds rules out the others.
+fn possible_repeats(role: Role, before: [RoleId], bounds: [Depth?]) -> List<Depth> {
+  proved require point_back(bounds)
+  claim are_repeats_for(result, role, before, bounds, before.size)
+
+  var repeats = List<Depth>()
+  for earlier, other in before {
+    invariant are_repeats_for(repeats, role, before[..earlier], bounds, before.size)
+
+    is_linked = role.prey.has(other) or role.predators.has(other)
+    if not is_linked and not is_above(bounds, before.size, earlier) { repeats.push(earlier) }
+  }
+
+  repeats
+}
+
+spec fn are_repeats_for(
+  repeats: [Depth],
+  role: Role,
+  before: [RoleId],
+  bounds: [Depth?],
+  depth: Depth,
+) -> Bool {
+  repeats.all_distinct(earlier => earlier)
+    and (every earlier in repeats {
+      0 <= earlier < before.size
+        and not (role.prey.has(before[earlier]) or role.predators.has(before[earlier]))
+    })
+    and every earlier, other in before {
+      role.prey.has(other)
+        or role.predators.has(other)
+        or repeats.has(earlier)
+        or leads_down(bounds, depth, earlier)
+    }
 }
 
 fn recheck_for(sketch: Sketch, order: [RoleId], firm_prey: [List<RoleId>]) -> Recheck? {
