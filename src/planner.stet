@@ -30,14 +30,14 @@ pub fn best_order(web: Web, sketch: Sketch) -> List<RoleId> {
   // The pinned roles go first. They leave at most one partial match, and narrow the later joins.
   pinned = List.filled_by(role_count, id => id).filter(id => sketch.roles[id].pin is not none)
   is_pinned = sketch.roles.map(role => role.pin is not none)
-  is_free = free_roles(sketch, pinned)
+  is_in_pinned_piece = pieces_with(sketch, pinned)
   var drafts: List<Draft> = [
     Draft { order: pinned, is_bound: is_pinned, log_matches: 0.0, log_seeks: 0.0 },
   ]
 
   for size in pinned.size + 1..role_count + 1 {
     for draft in drafts {
-      for role in next_roles(sketch, draft.is_bound, is_free) {
+      for role in next_roles(sketch, draft.is_bound, is_in_pinned_piece) {
         growth = estimator.growth(draft.is_bound, role, newest: draft.order.last())
         keep_if_cheapest(edit by_size[size], draft.extended([role], growth))
 
@@ -109,54 +109,66 @@ fn count_bound_neighbors(role: Role, is_bound: [Bool]) -> Int {
     + role.predators.count(other => is_bound[other] and not role.prey.has(other))
 }
 
+// Returns the roles that are worth trying next, in the sketch's order.
+fn next_roles(sketch: Sketch, is_bound: [Bool], is_in_pinned_piece: [Bool]) -> List<RoleId> {
+  unbound = List.filled_by(is_bound.size, id => id).filter(id => not is_bound[id])
+  var roles = best_linked(sketch, is_bound, unbound)
+  if has_bound_only_pins(sketch, unbound) {
+    // There's no partial match to pair yet, so a rare role may beat a pinned hub's neighbors.
+    roles.append(unbound.filter(id => is_rare(sketch.roles[id])))
+  }
+
+  if leads_on_only_from_pins(sketch, is_bound, unbound) {
+    // A pin's neighbors can wait, or a piece with no pin would be searched once for each of them.
+    roles.append(unbound.filter(id => not is_in_pinned_piece[id]))
+  }
+
+  roles.sort()
+  roles.dedup()
+  roles
+}
+
 // Returns the unbound roles that are linked to two or more bound ones, or failing that to one, or
 // else all of them. Any other would pair each partial match with each of its candidates. The
 // estimates can't be left to decide that, as they give two hubs thousands of links to one another.
-//
-// While only pinned roles are bound there's nothing to pair, so it adds the roles that few species
-// tend to fill. Those may be a better start than a pinned hub's neighbors.
-//
-// A pin's neighbors can wait, since they're the same for every partial match. So if they're the
-// only linked roles, it adds the pieces that have no pin, which needn't then be searched once for
-// each.
-fn next_roles(sketch: Sketch, is_bound: [Bool], is_free: [Bool]) -> List<RoleId> {
-  unbound = List.filled_by(is_bound.size, id => id).filter(id => not is_bound[id])
-  is_starting = unbound.size == sketch.roles.count(role => role.pin is none)
-  is_between_pieces = unbound.all(id => {
-    linked_roles(sketch, id)
-      .all(other => not is_bound[other] or sketch.roles[other].pin is not none)
-  })
-
+fn best_linked(sketch: Sketch, is_bound: [Bool], unbound: [RoleId]) -> List<RoleId> {
   for fewest in [2, 1] {
     linked = unbound.filter(id => count_bound_neighbors(sketch.roles[id], is_bound) >= fewest)
-    if linked.is_empty() { continue }
-    return unbound.filter(id => {
-      linked.has(id)
-        or (is_starting and is_rare(sketch.roles[id]))
-        or (is_between_pieces and is_free[id])
-    })
+    if not linked.is_empty() { return linked }
   }
 
   unbound
 }
 
-fn linked_roles(sketch: Sketch, id: RoleId) -> List<RoleId> {
-  sketch.roles[id].prey + sketch.roles[id].predators
-}
-
-// Returns whether each role is in a piece of the sketch that has no pin.
-fn free_roles(sketch: Sketch, pinned: [RoleId]) -> List<Bool> {
-  var is_free = List.filled(sketch.roles.size, true), waiting = copy pinned
-  while waiting.pop() is some(id) {
-    if replace(edit is_free[id], false) { waiting.append(linked_roles(sketch, id)) }
-  }
-
-  is_free
+fn has_bound_only_pins(sketch: Sketch, unbound: [RoleId]) -> Bool {
+  unbound.size == sketch.roles.count(role => role.pin is none)
 }
 
 // Few species eat their own kind, or a species that eats them.
 fn is_rare(role: Role) -> Bool {
   role.is_cannibal or role.prey.any(other => role.predators.has(other))
+}
+
+// Returns whether each bound role that has an unbound neighbor is pinned.
+fn leads_on_only_from_pins(sketch: Sketch, is_bound: [Bool], unbound: [RoleId]) -> Bool {
+  unbound.all(id => {
+    linked_roles(sketch, id)
+      .all(other => not is_bound[other] or sketch.roles[other].pin is not none)
+  })
+}
+
+// Returns whether each role is in the same piece of the sketch as any of some roles.
+fn pieces_with(sketch: Sketch, roles: [RoleId]) -> List<Bool> {
+  var is_reached = List.filled(sketch.roles.size, false), waiting = copy roles
+  while waiting.pop() is some(id) {
+    if not replace(edit is_reached[id], true) { waiting.append(linked_roles(sketch, id)) }
+  }
+
+  is_reached
+}
+
+fn linked_roles(sketch: Sketch, id: RoleId) -> List<RoleId> {
+  sketch.roles[id].prey + sketch.roles[id].predators
 }
 
 fn Draft.extended(self, roles: [RoleId], growth: Growth) -> Draft {
