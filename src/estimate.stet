@@ -6,12 +6,11 @@
 // ends meet, which is one over the number of links. So hubs get their due weight, which an average
 // degree would hide. Real webs have more triangles than shuffled ones, so tight patterns are
 // underestimated. A pinned role has just its own species to choose from, and a role that's linked
-// to a pinned hub has just that hub's neighbors.
+// to a pin with a long row has just that row's.
 //
 // Every amount is a natural logarithm, since a loose pattern's can be too large for a float.
-import parallel
+import ./degrees { Chosen, Needs, Tally, log_add }
 import ./dense
-import ./parts { Share }
 import ./sketch { Role, RoleId, Sketch }
 import ./web { Side, Species, Web }
 
@@ -21,14 +20,18 @@ const seeks_per_open = 8.0
 // Keys that are read in a row, to sieve or mark them, take much less time than seeks.
 const sieved_per_seek = 4.0
 
-// The model could link a species with this many neighbors to another hub hundreds of times over.
-const hub_degree = 1000
+// The model could link a species with this many neighbors to a hub hundreds of times over. So a
+// pinned species' row is tallied by itself if it's this long.
+const shortest_tallied_row = 1000
 
-// A pinned hub, and the side of a role that it's on.
-data Tie { hub: Species, side: Side }
+// The neighbors of a pinned species, which have it on this side.
+data PinnedRow { pin: Species, side: Side }
 
-// The degrees of a species, or the least that a role needs.
-data Degrees { prey: Int, predators: Int, is_cannibal: Bool = false }
+// The species that the model lets a role choose from.
+type Pool = everyone | only(Species) | row(PinnedRow)
+
+// All that the number of ways to fill a role depends on.
+data Choice { pool: Pool, needs: Needs, chosen: Chosen }
 
 pub type Estimator {
   web: read Web,
@@ -37,13 +40,10 @@ pub type Estimator {
   log_links: F64,
   // In a dense web, a join takes the same time whatever its rows have.
   log_dense_join: F64?,
-  // How many species have each combination of degrees.
-  census: Map<Degrees, Int>,
-  // The same for the species that have a tie, without its link.
-  tied: Map<Tie, Map<Degrees, Int>> = Map(),
-  // The answers of `log_ways`, by what the role needs, its pin, its tie, and how many prey and
-  // predators are chosen.
-  known_ways: Map<(Degrees, Species?, Tie?, Int, Int), F64> = Map(),
+  web_tally: Tally,
+  // These two are filled in as they're needed.
+  row_tallies: Map<PinnedRow, Tally> = Map(),
+  known_ways: Map<Choice, F64> = Map(),
 }
 
 // What binding one more role does, for each partial match that the search has before it.
@@ -56,78 +56,8 @@ pub fn Estimator.new(web: Web, sketch: Sketch) -> Estimator {
     has_pin: sketch.roles.any(role => role.pin is not none),
     log_links: F64(max(web.link_count(), 1)).ln(),
     log_dense_join: if dense.suits(web) { F64(dense.width_of(web) + 1).ln() } else { none },
-    census: census_of(web),
+    web_tally: degrees.tally_of_web(web),
   }
-}
-
-// Most species have fewer prey and predators than this, and are counted without a Map.
-const few = 64
-
-fn census_of(web: Web) -> Map<Degrees, Int> {
-  part_count = min(web.species_count.ceil_div(10_000), 16)
-  var census = Map<Degrees, Int>()
-  for counts in parallel.filled_by(part_count, number => {
-    (first, end) = Share { number, count: part_count }.span(web.species_count)
-    count_degrees(web, first, end)
-  }) {
-    for degrees, count in counts { census.get_or_insert(degrees, 0) += count }
-  }
-
-  for species in web.cannibals {
-    degrees = degrees_of(web, species)
-    census[degrees] -= 1
-    census.increment(Degrees { ..degrees, is_cannibal: true })
-  }
-
-  census.retain((_, count) => count > 0)
-  census
-}
-
-fn census_of_one(web: Web, species: Species) -> Map<Degrees, Int> {
-  Map.of_pairs([(full_degrees_of(web, species), 1)])
-}
-
-fn census_of_tied(web: Web, tie: Tie) -> Map<Degrees, Int> {
-  var census = Map<Degrees, Int>()
-  for species in tie.row(web) {
-    census.increment(full_degrees_of(web, species).without(tie.side))
-  }
-
-  census
-}
-
-fn Tie.row(self, web: Web) -> [Species] {
-  from web
-
-  web.neighbors_of(@hub, @side.opposite())
-}
-
-fn full_degrees_of(web: Web, species: Species) -> Degrees {
-  Degrees { ..degrees_of(web, species), is_cannibal: web.has_link(species, species) }
-}
-
-fn count_degrees(web: Web, first: Int, end: Int) -> Map<Degrees, Int> {
-  var counts = Map<Degrees, Int>(), common = List.filled(few * few, u32(0))
-  for number in first..end {
-    degrees = degrees_of(web, Species(number))
-    if max(degrees.prey, degrees.predators) < few {
-      common[degrees.prey * few + degrees.predators] += 1
-    } else {
-      counts.increment(degrees)
-    }
-  }
-
-  for cell, count in common {
-    if count > 0 {
-      counts[Degrees { prey: cell / few, predators: cell % few }] = count
-    }
-  }
-
-  counts
-}
-
-inline fn degrees_of(web: Web, species: Species) -> Degrees {
-  Degrees { prey: web.rows(:prey).degree(species), predators: web.rows(:predators).degree(species) }
 }
 
 // Estimates the step that binds a role, once those that are marked in `is_bound` have been bound.
@@ -146,8 +76,7 @@ pub fn Estimator.growth(edit self, is_bound: [Bool], id: RoleId, newest: RoleId?
     }
   }
 
-  (prey, predators) = bound_neighbors(role, is_bound)
-  log_ways = @log_ways(role, prey, predators)
+  log_ways = @log_ways(role, links_to_bound(role, is_bound))
   lists = F64(log_lengths.size)
 
   // A join seeks about as often as its shortest list has keys, and further in a longer list. Or it
@@ -221,114 +150,68 @@ pub fn Estimator.log_matches_of(edit self, is_bound: [Bool], more: [RoleId]) -> 
 // Returns the expected number of neighbors that a bound role's species has left on one side.
 fn Estimator.log_length(edit self, is_bound: [Bool], id: RoleId, side: Side) -> F64 {
   role = @sketch.roles[id]
-  (prey, predators) = bound_neighbors(role, is_bound)
-  with_one_more = @log_ways(role, prey + Int(side == :prey), predators + Int(side == :predators))
-  with_one_more - @log_ways(role, prey, predators)
+  chosen = links_to_bound(role, is_bound)
+  @log_ways(role, chosen.with_one_more(side)) - @log_ways(role, chosen)
 }
 
-fn bound_neighbors(role: Role, is_bound: [Bool]) -> (Int, Int) {
-  (role.prey.count(other => is_bound[other]), role.predators.count(other => is_bound[other]))
+fn links_to_bound(role: Role, is_bound: [Bool]) -> Chosen {
+  Chosen {
+    prey: role.prey.count(other => is_bound[other]),
+    predators: role.predators.count(other => is_bound[other]),
+  }
 }
 
 // Returns whether any species has the degrees for a role, and is a cannibal or not as it has to be.
 pub fn Estimator.can_fill(self, id: RoleId) -> Bool {
   role = @sketch.roles[id]
-  census = if role.pin is some(species) { census_of_one(@web, species) } else { @census }
-  census.any((degrees, _) => {
-    degrees.meets(needs_of(role)) and not (degrees.is_cannibal and role.crossed_prey.has(id))
+  tally = if role.pin is some(species) { degrees.tally_of(@web, [species]) } else { @web_tally }
+  tally.any((has, _) => {
+    has.meets(Needs.of(role)) and not (has.is_cannibal and role.crossed_prey.has(id))
   })
 }
 
-fn needs_of(role: Role) -> Degrees {
-  Degrees { prey: role.prey.size, predators: role.predators.size, is_cannibal: role.is_cannibal }
-}
+// Returns the number of ways to choose a species that could fill the role, and some of its links.
+fn Estimator.log_ways(edit self, role: Role, chosen: Chosen) -> F64 {
+  choice = Choice { pool: @pool_for(role, chosen), needs: Needs.of(role), chosen }
+  if @known_ways.get(choice) is some(known) { return known }
 
-// Returns the number of ways to choose a species that could fill the role, and then so many of its
-// prey and predators in order. None at all is taken as a half, to keep the logarithms finite.
-fn Estimator.log_ways(edit self, role: Role, prey: Int, predators: Int) -> F64 {
-  needed = needs_of(role)
-  tie = @tie_of(role, prey, predators)
-  key = (needed, role.pin, tie, prey, predators)
-  if @known_ways.get(key) is some(known) { return known }
-
-  answer = match (role.pin, tie) {
-    (some(species), _) => log_ways_among(census_of_one(@web, species), needed, prey, predators)
-    (none, some(known)) => @log_tied_ways(known, needed, Degrees { prey, predators })
-    (none, none) => log_ways_among(@census, needed, prey, predators)
+  answer = match choice.pool {
+    :everyone => degrees.log_ways(@web_tally, choice.needs, chosen)
+    :only(species) => degrees.log_ways(degrees.tally_of(@web, [species]), choice.needs, chosen)
+    :row(row) => @log_ways_in_row(row, choice.needs, chosen)
   }
 
-  @known_ways[key] = answer
+  @known_ways[choice] = answer
   answer
 }
 
-// Returns the pinned hub with the shortest row that one of a role's chosen links could be with.
-fn Estimator.tie_of(self, role: Role, prey: Int, predators: Int) -> Tie? {
-  var ties = List<Tie>()
-  for (side, chosen) in [(Side.prey, prey), (Side.predators, predators)] {
+// Of the long pinned rows that one of a role's chosen links could be in, it takes the shortest.
+fn Estimator.pool_for(self, role: Role, chosen: Chosen) -> Pool {
+  if role.pin is some(species) { return :only(species) }
+  var rows = List<PinnedRow>()
+  for side in Side.all {
+    if chosen.on(side) == 0 { continue }
     for other in role.neighbors(side) {
-      if chosen > 0 and @sketch.roles[other].pin is some(hub) { ties.push(Tie { hub, side }) }
+      if @sketch.roles[other].pin is some(pin) { rows.push(PinnedRow { pin, side }) }
     }
   }
 
-  ties.retain(tie => tie.row(@web).size >= hub_degree)
-  ties.min_by(tie => tie.row(@web).size)
+  rows.retain(row => row.species(@web).size >= shortest_tallied_row)
+  shortest = rows.min_by(row => row.species(@web).size) else return :everyone
+  :row(shortest)
 }
 
-// Takes the hub's links for a sample of the web's, so the chance that one is the hub's cancels out.
-fn Estimator.log_tied_ways(edit self, tie: Tie, needed: Degrees, chosen: Degrees) -> F64 {
-  if not @tied.has(tie) { @tied[tie] = census_of_tied(@web, tie) }
-  Degrees { prey, predators, .. } = chosen.without(tie.side)
-  log_ways_among(@tied[tie], needed.without(tie.side), prey, predators)
+// Takes the row's links for a sample of the web's, so the chance that one is the pin's cancels out.
+fn Estimator.log_ways_in_row(edit self, row: PinnedRow, needs: Needs, chosen: Chosen) -> F64 {
+  members = row.species(@web)
+  if not @row_tallies.has(row) { @row_tallies[row] = degrees.tally_of(@web, members) }
+  degrees.log_ways(@row_tallies[row], needs, chosen, settled: row.side)
     + @log_links
-    - F64(tie.row(@web).size).ln()
+    - F64(members.size).ln()
 }
 
-fn log_ways_among(census: Map<Degrees, Int>, needed: Degrees, prey: Int, predators: Int) -> F64 {
-  // Logarithms are slow, so only a term that's too large for a plain sum is added as one.
-  var plain_total = 0.0, log_total: F64? = none
-  for degrees, species_count in census {
-    if not degrees.meets(needed) { continue }
-    ways = F64(species_count) * choices(degrees.prey, prey) * choices(degrees.predators, predators)
-    if ways < 1e290 {
-      plain_total += ways
-      continue
-    }
+fn PinnedRow.species(self, web: Web) -> [Species] {
+  from web
 
-    log_term = F64(species_count).ln()
-      + log_choices(degrees.prey, prey)
-      + log_choices(degrees.predators, predators)
-    log_total = if log_total is some(so_far) { log_add(so_far, log_term) } else { log_term }
-  }
-
-  log_plain = max(plain_total, 0.5).ln()
-  if log_total is some(large) { log_add(large, log_plain) } else { log_plain }
+  web.neighbors_of(@pin, @side.opposite())
 }
-
-fn Degrees.without(self, side: Side) -> Degrees {
-  match side {
-    :prey => Degrees { ..self, prey: @prey - 1 }
-    :predators => Degrees { ..self, predators: @predators - 1 }
-  }
-}
-
-fn Degrees.meets(self, needed: Degrees) -> Bool {
-  @prey >= needed.prey
-    and @predators >= needed.predators
-    and (@is_cannibal or not needed.is_cannibal)
-}
-
-// Returns the number of ways to choose `chosen` of `count` things in order.
-fn choices(count: Int, chosen: Int) -> F64 {
-  var product = 1.0
-  for taken in 0..chosen { product *= F64(count - taken) }
-  product
-}
-
-fn log_choices(count: Int, chosen: Int) -> F64 {
-  var total = 0.0
-  for taken in 0..chosen { total += F64(count - taken).ln() }
-  total
-}
-
-// Returns the logarithm of a sum, given those of its two terms.
-pub fn log_add(a: F64, b: F64) -> F64 { max(a, b) + (1.0 + (-(a - b).abs()).exp()).ln() }

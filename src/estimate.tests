@@ -60,29 +60,12 @@ test "a loop is no quicker to find because a go-between is linked to another bou
   expect linked.log_seeks >= alone.log_seeks and linked.log_matches < alone.log_matches
 }
 
-expect log_add(F64(2).ln(), F64(3).ln()).exp().to_fixed(6) == "5.000000"
-expect log_add(5000.0, 1.0) == 5000.0
-
-test "the census is what counting one species at a time gives" {
-  (species_count, link_count) = each((0, 0), (100, 5000), (25_000, 30_000))
-  made = if species_count == 0 { [] } else { generate.links(species_count, link_count, 1) }
-  web = web_of_links(species_count, made)
-  var expected = Map<Degrees, Int>()
-  for number in 0..species_count {
-    species = Species(number)
-    expected.increment(Degrees {
-      prey: web.neighbors_of(species, :prey).size,
-      predators: web.neighbors_of(species, :predators).size,
-      is_cannibal: web.cannibals.has(species),
-    })
-  }
-
-  expect census_of(web) == expected
-}
-
 test "an amount that's too large for a float is still estimated" {
   star = List.filled_by(200, leaf => (0, leaf + 1))
   sketch = Sketch.parse(drawing(star))
   var estimator = Estimator.new(web_of(201, star), sketch)
-  expect estimator.log_ways(sketch.roles[0], 0, 200).to_fixed(3) == "863.232"  // ln(200!)
+
+  // ln(200!)
+  expect estimator.log_ways(sketch.roles[0], Chosen { prey: 0, predators: 200 }).to_fixed(3)
+    == "863.232"
 }

@@ -3,7 +3,8 @@
 // What a step costs depends on which roles are bound before it, and much less on their order. So
 // this grows orders a role or a loop at a time, and keeps only the cheapest for each set of roles.
 // A large sketch has too many sets, and then only the most promising are kept.
-import ./estimate { Estimator, Growth, log_add }
+import ./degrees { log_add }
+import ./estimate { Estimator, Growth }
 import ./sketch { Role, RoleId, Sketch }
 import ./web { Side, Web }
 
