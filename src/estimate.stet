@@ -64,40 +64,66 @@ pub fn Estimator.new(web: Web, sketch: Sketch) -> Estimator {
 // `newest` is the last of those.
 pub fn Estimator.growth(edit self, is_bound: [Bool], id: RoleId, newest: RoleId? = none) -> Growth {
   role = @sketch.roles[id]
+  join = @join_for(is_bound, role, newest)
+  Growth {
+    log_matches: @log_matches_in(join),
+    log_seeks: @log_dense_join else join.log_seeks(is_only_counted(join, role, is_bound)),
+  }
+}
 
-  // The expected length of each list that the step joins.
-  var log_lengths = List<F64>(), log_sieved = F64.infinity()
+// What a step is expected to join.
+data Join {
+  // The length of each row, and of the newest role's if that's one of them.
+  log_lengths: List<F64>,
+  log_newest_length: F64?,
+  // The ways to choose the step's species, and one of its links for each row.
+  log_ways: F64,
+}
+
+fn Estimator.join_for(edit self, is_bound: [Bool], role: Role, newest: RoleId?) -> Join {
+  var log_lengths = List<F64>(), log_newest_length: F64? = none
   for side in Side.all {
     for other in role.neighbors(side) {
       if not is_bound[other] { continue }
       log_length = @log_length(is_bound, other, side.opposite())
       log_lengths.push(log_length)
-      if other == newest { log_sieved = log_length }
+      if other == newest { log_newest_length = log_length }
     }
   }
 
-  log_ways = @log_ways(role, links_to_bound(role, is_bound))
-  lists = F64(log_lengths.size)
+  Join { log_lengths, log_newest_length, log_ways: @log_ways(role, links_to_bound(role, is_bound)) }
+}
 
-  // A join seeks about as often as its shortest list has keys, and further in a longer list. Or it
-  // sieves the newest role's row. A count doesn't visit a last step's only list.
-  shortest = log_lengths.min_by(it => it) else log_ways
-  visits = if log_lengths.size >= 2 {
-    longest = log_lengths.max_by(it => it) else shortest
-    min(shortest.exp() * (1.0 + longest - shortest), log_sieved.exp() / sieved_per_seek)
-  } else if lists == 1.0 and not role.is_cannibal and is_bound.count(it => not it) == 1 {
-    0.0
-  } else {
-    shortest.exp()
-  }
+// With no row to join, a step reads the list of all the species that could fill its role.
+fn Join.log_shortest(self) -> F64 { @log_lengths.min_by(it => it) else @log_ways }
+
+fn Estimator.log_matches_in(self, join: Join) -> F64 {
+  log_shuffled = join.log_ways + join.log_lengths.sum() - F64(join.log_lengths.size) * @log_links
 
   // Between hubs, the model can give a join more species than its shortest list has. A pin's
   // neighbors would then seem cheaper to bind before all those matches than to count after them.
-  log_shuffled = log_ways + log_lengths.sum() - lists * @log_links
-  Growth {
-    log_matches: if @has_pin { min(log_shuffled, shortest) } else { log_shuffled },
-    log_seeks: @log_dense_join else (max(lists, 1.0) * (seeks_per_open + visits)).ln(),
-  }
+  if @has_pin { min(log_shuffled, join.log_shortest()) } else { log_shuffled }
+}
+
+// A count doesn't visit a last step's only list.
+fn is_only_counted(join: Join, role: Role, is_bound: [Bool]) -> Bool {
+  join.log_lengths.size == 1 and not role.is_cannibal and is_bound.count(it => not it) == 1
+}
+
+fn Join.log_seeks(self, is_only_counted: Bool) -> F64 {
+  seeks_per_list = seeks_per_open + if is_only_counted { 0.0 } else { @seeks_to_visit() }
+  (F64(max(@log_lengths.size, 1)) * seeks_per_list).ln()
+}
+
+// A leapfrog seeks about as often as its shortest list has keys, and further in a longer list. It
+// may be quicker to sieve the newest role's row.
+fn Join.seeks_to_visit(self) -> F64 {
+  shortest = @log_shortest()
+  if @log_lengths.size < 2 { return shortest.exp() }
+  longest = @log_lengths.max_by(it => it) else shortest
+  by_leapfrog = shortest.exp() * (1.0 + longest - shortest)
+  newest = @log_newest_length else return by_leapfrog
+  min(by_leapfrog, newest.exp() / sieved_per_seek)
 }
 
 // Estimates three steps: one that binds a role to the species that are met twice from a bound role,
