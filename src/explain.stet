@@ -1,10 +1,10 @@
 // Describes a plan to the person who drew the sketch.
 import ./crossings
-import ./estimate { Estimator }
+import ./forecast
 import ./names { NameList }
 import ./plan { Plan, Source, Step }
 import ./search
-import ./sketch { RoleId, Sketch }
+import ./sketch { Sketch }
 import ./web { Web }
 
 // Only a plan that has a pin needs the species' names.
@@ -16,7 +16,7 @@ pub fn describe(web: Web, sketch: Sketch, plan: Plan, species: NameList = NameLi
   text.add("order: {names.join(",")}\n")
   text.add("count joins: {search.index_for(web, plan).title}\n")
 
-  estimates = log_matches_after_each_step(web, sketch, plan)
+  estimates = forecast.log_matches_after_each_step(web, sketch, plan)
   for depth, step in plan.steps {
     text.add("\n{depth + 1}. {names[depth]} is {candidates_text(step, names, species)}\n")
     for condition in conditions(step, names) { text.add("   {condition}\n") }
@@ -86,38 +86,6 @@ fn unchecked_arrows(sketch: Sketch) -> List<Text> {
   }
 
   arrows
-}
-
-fn log_matches_after_each_step(web: Web, sketch: Sketch, plan: Plan) -> List<F64> {
-  var estimator = Estimator.new(web, sketch), is_bound = List.filled(sketch.roles.size, false)
-  var log_matches = 0.0, estimates = List<F64>()
-
-  // A step whose species has to be the lowest of n steps' leaves one match in n.
-  var lowest_of = List.filled(plan.steps.size, 1)
-  var go_betweens = List<RoleId>()
-  for step in plan.steps {
-    if not estimator.can_fill(step.role) { log_matches = -F64.infinity() }
-    log_matches += estimator.growth(is_bound, step.role).log_matches
-    is_bound[step.role] = true
-
-    // Such a step takes only species that its go-betweens can be bound for.
-    if step.sources is [:met_twice(of, route)] {
-      go_betweens = copy sketch.go_betweens(plan.steps[of].role, route, step.role)[..2]
-    }
-
-    go_betweens.retain(id => not is_bound[id])
-    log_kept = min(estimator.log_matches_of(is_bound, go_betweens), 0.0)
-
-    var below = step.above
-    while below is some(depth) {
-      lowest_of[depth] += 1
-      below = plan.steps[depth].above
-    }
-
-    estimates.push(log_matches + log_kept - lowest_of.sum(n => F64(n).ln()))
-  }
-
-  estimates
 }
 
 fn amount_text(log_amount: F64) -> Text {

@@ -1,4 +1,5 @@
 import ./helpers { arrangements, arrows_of_bits, drawing, web_of }
+import ./sketch { RoleId }
 import ./web { Species }
 
 test "each step says what it joins, what it rules out and what it expects to find" {
