@@ -13,7 +13,7 @@ import ./matches {
 import ./meetings { Meetings }
 import ./parts { Part, Share }
 import ./plan { Depth, Plan, Source, Step }
-import ./rows { Rows }
+import ./prefetch
 import ./sieve { Sieve }
 import ./sketch { Route }
 import ./web { Side, Species, Web }
@@ -21,9 +21,6 @@ import ./web { Side, Species, Web }
 // A sieve reads a whole list, and a leapfrog doesn't. So it's used only on a list that's at most
 // this many times as long as each of the others in its join.
 const sieve_ratio = 16
-
-// How many candidates ahead a search fetches a row. It fetches the row's place twice as early.
-const lead = 12
 
 // How many candidates a list holds for a last pair of steps.
 const most_paired = 1024
@@ -701,14 +698,14 @@ inline fn Search.bind_from_row<E>(
   }
 
   joined = web.rows(joined_side)
-  coming = start_fetching(edit @fetched, depth, joined, keys, start, end)
+  coming = prefetch.begin(edit @fetched, depth, joined, keys, start, end)
   for at in start..end {
     invariant @is_ready(depth)
       and @keeps(before, depth)
       and @is_at(depth, mark(row, at - start, high))
     invariant longest_sieved == -1 or @is_sieving_next(depth, joined_side)
 
-    look_ahead(joined, coming, at)
+    prefetch.row_ahead(joined, coming, at)
     proof list_goes_on(web, steps, before.bound[..depth], row, low, high, at - start)
     (first, last) = joined.span(keys[at])
     if last - first > longest_sieved
@@ -815,16 +812,14 @@ inline fn Search.bind_met_twice<E>(
     invariant @is_inside(depth) and @keeps(before, depth) and @is_at(depth, reached)
 
     if not @next_batch(depth, proof_only(reached)) { break }
-    for species in @meetings[depth].batch.first_items(2 * lead) { joined.starts.prefetch(species) }
-    for species in @meetings[depth].batch.first_items(2) { joined.prefetch_long_row(species) }
+    prefetch.begin_long_rows(joined, @meetings[depth].batch)
     spec given = @meetings[depth]
     for at in 0..@meetings[depth].batch.size {
       invariant @is_inside(depth) and @keeps(before, depth) and @is_at(depth, reached)
       invariant identical(@meetings[depth], given) and @has_met(depth, given.batch[at..], reached)
 
       batch = @meetings[depth].batch[..]
-      if batch.get(at + 2 * lead) is some(species) { joined.starts.prefetch(species) }
-      if batch.get(at + 2) is some(species) { joined.prefetch_long_row(species) }
+      prefetch.long_row_ahead(joined, batch, at)
       met = batch[at]
       proof meets_next(self, depth, given.batch[at..], reached)
       @try_species(depth, met, visit)
@@ -849,10 +844,9 @@ inline fn Search.find_met_twice(edit self, depth: Depth, of: Depth, route: Route
 
   prove from == max(lowest, @low(depth))
     and min(to, web.species_count) == @high(depth) >= @low(depth) >= 0
-  coming = start_fetching(edit @fetched, depth, rows, keys, start, end)
+  coming = prefetch.begin(edit @fetched, depth, rows, keys, start, end)
   @meetings[depth].find(rows, keys[start..end], from, to, at => {
-    if coming.get(start + at + 2 * lead) is some(species) { rows.starts.prefetch(species) }
-    if coming.get(start + at + lead) is some(species) { rows.prefetch_row_end(species) }
+    prefetch.row_end_ahead(rows, coming, start + at)
   })
 
   proof step_is_well_formed(@steps, depth)
@@ -871,33 +865,4 @@ inline fn Search.next_batch(edit self, depth: Depth, reached: ProofOnly<Int>) ->
   claim if not result { @is_ready(depth) and @is_done(depth) }
 
   @meetings[depth].next_batch()
-}
-
-// Prefetches the rows of the first few of keys[start..end], and returns the keys to look ahead in.
-// The first step takes species in order, so the second can look past its row, into the next ones.
-inline fn start_fetching(
-  edit fetched: Int,
-  depth: Depth,
-  rows: Rows,
-  keys: [Species],
-  start: Int,
-  end: Int,
-) -> [Species] {
-  from keys
-
-  coming = if depth == 1 { keys } else { keys[..end] }
-  if depth > 1 or start - fetched > 4 * lead {
-    for species in coming[start..].first_items(2 * lead) { rows.starts.prefetch(species) }
-    for species in coming[start..].first_items(lead) { rows.prefetch_row(species) }
-  } else {
-    for at in fetched..start { look_ahead(rows, coming, at) }
-  }
-
-  if depth == 1 { fetched = end }
-  coming
-}
-
-inline fn look_ahead(rows: Rows, keys: [Species], at: Int) {
-  if keys.get(at + 2 * lead) is some(species) { rows.starts.prefetch(species) }
-  if keys.get(at + lead) is some(species) { rows.prefetch_row(species) }
 }
