@@ -773,6 +773,39 @@ proof fn row_has_useful(search: Search, depth: Depth, of: Depth, side: Side, key
   claim every species in keys { search.is_linked(depth, species) }
 }
 
+// A step has yet to try any species, and needs to try just these.
+spec fn Search.is_before(self, depth: Depth, keys: [Species]) -> Bool {
+  1 <= depth < @steps.size
+    and @is_ready(depth)
+    and @is_at(depth, @low(depth))
+    and 0 <= @low(depth) <= @high(depth) <= @web.species_count
+    and is_ascending(keys)
+    and (every species in keys { @is_linked(depth, species) })
+    and if @is_sound() {
+      has_useful(keys, @web, @steps, @start(depth), @low(depth), @high(depth))
+    }
+}
+
+// It has been through the keys before one.
+spec fn Search.has_reached(self, before: Search, depth: Depth, keys: [Species], at: Int) -> Bool {
+  @is_ready(depth) and @keeps(before, depth) and @is_at(depth, mark(keys, at, before.high(depth)))
+}
+
+proof fn key_is_next(search: Search, depth: Depth, keys: [Species], at: Int) {
+  spec (web, steps, start) = (search.web, search.steps, search.start(depth))
+
+  require search.is_before(depth, keys), 0 <= at < keys.size
+
+  claim if search.is_sound() {
+    ways_below(web, steps, start, mark(keys, at + 1, search.high(depth)))
+      == ways_below(web, steps, start, keys[at] + 1)
+  }
+
+  if search.is_sound() {
+    list_goes_on(web, steps, start, keys, search.low(depth), search.high(depth), at)
+  }
+}
+
 // The next step joins a row that's already known with one of this step's species.
 spec fn Search.fixed_row(self, depth: Depth, side: Side) -> [Species]? {
   if 0 <= depth < @steps.size - 1
