@@ -10,29 +10,37 @@ pub fn count(web: Web, step: Step, bound: [Species], keys: [Species]) -> Int {
   proved require bound.all_distinct(species => species)
   claim result == keys.count(key => is_lost(web, step, bound, key))
 
-  var suspects =
+  suspects =
     suspect_lists(web, step, bound) else return keys.count(key => loses(web, step, bound, key))
-  var lost = 0, done = 0
+  (way_back, partners) = lost_partners(web, step, bound, keys)
+    else return count_in_lists(web, step, bound, keys, suspects, counted: [])
 
-  // A link that has to be one-way loses a junction's mutual partners, which are too many to visit.
-  if step.sources is [:neighbors(of, side)]
-      and step.excluded.has(:neighbors(of, side.opposite()))
-      and web.mutuals_of(bound[of]) is some(mutuals)
-      and keys.first() is some(lowest) {
-    way_back = Exclusion.neighbors(of, side.opposite())
-    suspects = [way_back] + suspects.filter(it => it != way_back)
-    shared = leapfrog.keys_from(mutuals, lowest)
-    (lost, done) = (count_unbound(shared, bound), 1)
-    proof first_list_loses(web, step, bound, keys, suspects[..1], shared)
+  // The partners are too many to visit, so they're counted all at once.
+  proof listed_keys_are_lost(web, step, bound, keys, partners)
+  others = suspects.filter(it => it != way_back)
+  count_unbound(partners, bound) + count_in_lists(web, step, bound, keys, others, counted: partners)
+}
+
+// A step that asks for a one-way link with a junction loses that junction's mutual partners.
+// Returns the exclusion that they break, and those of them that are among the keys.
+inline fn lost_partners(
+  web: Web,
+  step: Step,
+  bound: [Species],
+  keys: [Species],
+) -> (Exclusion, [Species])? {
+  from web
+  proved require is_ascending(keys) and is_end_of_row(keys, web, step, bound)
+  claim if result is some((way_back, partners)) {
+    step.excluded.has(way_back) and is_ascending(partners) and every key: Species {
+      partners.has(key) == (keys.has(key) and matches.excluded_by(web, way_back, bound).has(key))
+    }
   }
 
-  for at in done..suspects.size {
-    invariant lost == lost_in(web, step, bound, keys, suspects[..at])
-
-    lost += count_in_last(web, step, bound, keys, suspects[..at + 1])
-  }
-
-  lost
+  [:neighbors(of, side)] = step.sources else return none
+  way_back = Exclusion.neighbors(of, side.opposite())
+  if not step.excluded.has(way_back) { return none }
+  (way_back, leapfrog.keys_from(try web.mutuals_of(bound[of]), try keys.first()))
 }
 
 fn count_unbound(keys: [Species], bound: [Species]) -> Int {
@@ -43,30 +51,54 @@ fn count_unbound(keys: [Species], bound: [Species]) -> Int {
   keys.size - bound.count(species => leapfrog.has(keys, species))
 }
 
-// Returns how many lost keys are in the last of some lists, and in none of the others.
+// Returns how many lost keys are in any of some lists, apart from those that have been counted.
+inline fn count_in_lists(
+  web: Web,
+  step: Step,
+  bound: [Species],
+  keys: [Species],
+  lists: [Exclusion],
+  counted: [Species],
+) -> Int {
+  proved require is_ascending(keys) and is_ascending(counted)
+  claim result == lost_in(web, step, bound, keys, lists, counted)
+
+  var lost = 0
+  for at in 0..lists.size {
+    invariant lost == lost_in(web, step, bound, keys, lists[..at], counted)
+
+    lost += count_in_last(web, step, bound, keys, lists[..at + 1], counted)
+  }
+
+  lost
+}
+
+// Returns how many of those are in the last of the lists, and in none of the others.
 fn count_in_last(
   web: Web,
   step: Step,
   bound: [Species],
   keys: [Species],
   lists: [Exclusion],
+  counted: [Species],
 ) -> Int {
-  proved require is_ascending(keys) and lists.size > 0
+  proved require is_ascending(keys) and is_ascending(counted) and lists.size > 0
   claim result
-    == lost_in(web, step, bound, keys, lists)
-      - lost_in(web, step, bound, keys, lists[..lists.size - 1])
+    == lost_in(web, step, bound, keys, lists, counted)
+      - lost_in(web, step, bound, keys, lists[..lists.size - 1], counted)
 
   others = lists[..lists.size - 1]
   last = matches.excluded_keys(web, lists[lists.size - 1], bound)
   spec wanted = keys.filter(
-    key => is_lost_in(web, step, bound, lists, key)
-      and not is_lost_in(web, step, bound, others, key)
+    key => is_lost_in(web, step, bound, lists, counted, key)
+      and not is_lost_in(web, step, bound, others, counted, key)
   )
   prove is_ascending(wanted)
   prove every key: Species {
     wanted.has(key)
       == (last.has(key)
         and keys.has(key)
+        and not counted.has(key)
         and is_in_none(web, others, bound, key)
         and is_lost(web, step, bound, key))
   }
@@ -83,15 +115,16 @@ fn count_in_last(
 
     species = leapfrog.next_common(edit cursors, untried) else break
     proof one_more_key(wanted, untried, species)
-    lost += Int(matches.avoids(web, others, bound, species) and loses(web, step, bound, species))
+    is_new = not leapfrog.has(counted, species) and matches.avoids(web, others, bound, species)
+    lost += Int(is_new and loses(web, step, bound, species))
     untried = species + 1
   }
 
   prove lost == wanted.size
   proof counts_differ(
     keys,
-    key => is_lost_in(web, step, bound, lists, key),
-    key => is_lost_in(web, step, bound, others, key),
+    key => is_lost_in(web, step, bound, lists, counted, key),
+    key => is_lost_in(web, step, bound, others, counted, key),
   )
   lost
 }
@@ -130,20 +163,22 @@ spec fn is_lost_in(
   step: Step,
   bound: [Species],
   lists: [Exclusion],
+  counted: [Species],
   key: Species,
 ) -> Bool {
-  is_lost(web, step, bound, key) and not is_in_none(web, lists, bound, key)
+  is_lost(web, step, bound, key) and not is_in_none(web, lists, bound, key) and not counted.has(key)
 }
 
-// How many of the keys are lost, and are in any of some lists.
+// How many of the keys are lost, are in any of some lists, and haven't been counted.
 spec fn lost_in(
   web: Web,
   step: Step,
   bound: [Species],
   keys: [Species],
   lists: [Exclusion],
+  counted: [Species],
 ) -> Int {
-  keys.count(key => is_lost_in(web, step, bound, lists, key))
+  keys.count(key => is_lost_in(web, step, bound, lists, counted, key))
 }
 
 spec fn count_below(keys: [Species], limit: Int) -> Int { keys.count(key => key < limit) }
@@ -160,26 +195,34 @@ proof fn counts_differ(keys: [Species], wide: fn(Species) -> Bool, narrow: fn(Sp
   claim keys.count(key => wide(key) and not narrow(key)) == keys.count(wide) - keys.count(narrow)
 }
 
-// Each key that's in an excluded list is lost, unless it has another role.
-proof fn first_list_loses(
+// Keys that break an exclusion are lost, unless they have another role.
+proof fn listed_keys_are_lost(
   web: Web,
   step: Step,
   bound: [Species],
   keys: [Species],
-  lists: [Exclusion],
-  shared: [Species],
+  listed: [Species],
 ) {
-  require is_ascending(keys), is_ascending(shared), lists.size == 1, step.excluded.has(lists[0])
-  require every key: Species {
-    shared.has(key) == (keys.has(key) and matches.excluded_by(web, lists[0], bound).has(key))
+  require is_ascending(keys), is_ascending(listed)
+  require every key in listed {
+    keys.has(key) and not is_in_none(web, step.excluded, bound, key)
   }
 
-  claim lost_in(web, step, bound, keys, lists) == shared.count(key => not bound.has(key))
+  claim keys.count(key => is_lost(web, step, bound, key))
+    == listed.count(key => not bound.has(key))
+      + keys.count(key => is_lost(web, step, bound, key) and not listed.has(key))
 
-  lost = keys.filter(key => is_lost_in(web, step, bound, lists, key))
-  unbound = shared.filter(key => not bound.has(key))
+  lost = keys.filter(key => is_lost(web, step, bound, key) and listed.has(key))
+  unbound = listed.filter(key => not bound.has(key))
   prove every key: Species { lost.has(key) == unbound.has(key) }
   overlap_is_mutual(lost, unbound)
+  count_splits(keys, key => is_lost(web, step, bound, key), listed)
+}
+
+proof fn count_splits(keys: [Species], is_wanted: fn(Species) -> Bool, listed: [Species]) {
+  claim keys.count(is_wanted)
+    == keys.count(key => is_wanted(key) and listed.has(key))
+      + keys.count(key => is_wanted(key) and not listed.has(key))
 }
 
 proof fn overlap_is_mutual(first: [Species], second: [Species]) {

@@ -650,6 +650,26 @@ proof fn candidates_fit(search: Search, depth: Depth) {
   }
 }
 
+// The step that's counted has just been opened.
+spec fn Search.is_counting(self, depth: Depth, is_sieved: Bool) -> Bool {
+  1 <= depth < @steps.size
+    and @counted_from == depth
+    and @is_ready(depth)
+    and @is_joining(depth, 0, is_sieved)
+}
+
+spec fn Search.lists_candidates(self, depth: Depth, keys: [Species]) -> Bool {
+  is_ascending(keys)
+    and every species: Species { keys.has(species) == @is_candidate(depth, species) }
+}
+
+spec fn Search.is_count_of(self, depth: Depth, count: Int) -> Bool {
+  0 <= depth < @steps.size
+    and if @is_sound() {
+      count == fitting_below(@web, @steps[depth], @start(depth), @web.species_count)
+    }
+}
+
 proof fn one_list_counts(search: Search, depth: Depth, keys: [Species]) {
   spec step = search.steps[depth]
   spec start = search.start(depth)
