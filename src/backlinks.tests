@@ -1,9 +1,9 @@
-import ./helpers { web_of }
+import ./helpers { flipped, star, web_of }
 
 // Species 0 eats the next 199. Species 200 eats 7 and 3, and 201 eats 7, 150 and 200.
 fn sample() -> Web {
   others = [(7, 200), (3, 200), (7, 201), (150, 201), (200, 201)]
-  web_of(202, List.filled_by(199, at => (at + 1, 0)) + others)
+  web_of(202, flipped(star(199)) + others)
 }
 
 test "it finds the keys that the species ahead have links with, in order and once each" {

@@ -1,13 +1,11 @@
-import ./generate
-import ./helpers { web_of_links }
+import ./helpers { generated_web, web_of }
 
 expect log_add(F64(2).ln(), F64(3).ln()).exp().to_fixed(6) == "5.000000"
 expect log_add(5000.0, 1.0) == 5000.0
 
 test "a web's tally is what counting one species at a time gives" {
   (species_count, link_count) = each((0, 0), (100, 5000), (25_000, 30_000))
-  made = if species_count == 0 { [] } else { generate.links(species_count, link_count, 1) }
-  web = web_of_links(species_count, made)
+  web = if species_count == 0 { web_of(0, []) } else { generated_web(species_count, link_count) }
   var expected = Tally()
   for number in 0..species_count {
     species = Species(number)

@@ -1,5 +1,4 @@
-import ./generate
-import ./helpers { drawing, web_of, web_of_links }
+import ./helpers { drawing, flipped, generated_web, star, web_of }
 
 // Species 0 has four predators, and species 1 has two.
 const links: List<(Int, Int)> = [(0, 1), (0, 2), (0, 3), (0, 4), (1, 2), (1, 5), (5, 5)]
@@ -40,9 +39,9 @@ test "a pinned hub's neighbors have their own degrees, and not another hub's" {
   // others.
   web = web_of(
     5002,
-    List.filled_by(1000, at => (0, 2 + at))
+    star(1000, first: 2)
       + List.filled_by(500, at => (1002 + at, 2 + at))
-      + List.filled_by(3000, at => (2002 + at, 1)),
+      + flipped(star(3000, center: 1, first: 2002)),
   )
   sketch = Sketch.parse("a -> b <- c").with_pin(0, 0)
   var estimator = Estimator.new(web, sketch)
@@ -52,7 +51,7 @@ test "a pinned hub's neighbors have their own degrees, and not another hub's" {
 }
 
 test "a loop is no quicker to find because a go-between is linked to another bound role" {
-  web = web_of_links(2000, generate.links(2000, 10_000, 1))
+  web = generated_web(2000, 10_000)
   sketch = Sketch.parse("a -> b -> d, a -> c -> d, e -> {each("b", "c")}")
   var estimator = Estimator.new(web, sketch)
   alone = estimator.loop_growth([true, false, false, false, false], 0, 2, 1, 3)
@@ -61,9 +60,8 @@ test "a loop is no quicker to find because a go-between is linked to another bou
 }
 
 test "an amount that's too large for a float is still estimated" {
-  star = List.filled_by(200, leaf => (0, leaf + 1))
-  sketch = Sketch.parse(drawing(star))
-  var estimator = Estimator.new(web_of(201, star), sketch)
+  sketch = Sketch.parse(drawing(star(200)))
+  var estimator = Estimator.new(web_of(201, star(200)), sketch)
 
   // ln(200!)
   expect estimator.log_ways(sketch.roles[0], Chosen { prey: 0, predators: 200 }).to_fixed(3)

@@ -1,4 +1,4 @@
-import ./helpers { drawing, web_of }
+import ./helpers { drawing, star, web_of }
 
 fn exchanger_for(text: Str) -> Exchanger { exchanger_of(Sketch.parse(text)) }
 
@@ -7,8 +7,6 @@ fn exchanger_of(sketch: Sketch) -> Exchanger {
 }
 
 fn first_species(count: Int) -> List<Species> { List.filled_by(count, number => Species(number)) }
-
-fn star(leaves: Int) -> List<(Int, Int)> { List.filled_by(leaves, leaf => (0, leaf + 1)) }
 
 test "one crossed arrow in a star with 30! symmetries is quick" {
   exchanger = exchanger_for("{drawing(star(30))}, r29 -/> r30")
@@ -21,7 +19,7 @@ test "one crossed arrow in a star with 30! symmetries is quick" {
 
 test "the 12! orders of twins that all have crossed arrows aren't tried" {
   // No other leaf may eat r1, and each is eaten by the next, round a ring.
-  crossed = List.filled_by(12, at => (1, at + 2))
+  crossed = star(12, center: 1, first: 2)
   exchanger = exchanger_for("{drawing(star(13))}, {drawing(crossed, "-/>")}")
   links = star(13) + List.filled_by(12, at => (at + 1, at + 2))
   expect not exchanger.allows(web_of(14, links + [(13, 1)]), first_species(14))

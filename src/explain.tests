@@ -1,4 +1,4 @@
-import ./helpers { arrangements, arrows_of_bits, drawing, web_of }
+import ./helpers { arrangements, arrows_of_bits, drawing, ring, web_of }
 import ./sketch { RoleId }
 import ./web { Species }
 
@@ -72,7 +72,7 @@ test "the index depends on how dense the web is, and on whether there are two ro
     (0, 0, "a -> b", "lists"),
   )
 
-  links = List.filled_by(link_count, at => (at / 2, (at / 2 + 1 + at % 2) % species_count))
+  links = ring(species_count, 2)[..link_count]
   sketch = Sketch.parse(text)
   plan = Plan.new(sketch, List.filled_by(sketch.roles.size, id => id))
   expect describe(web_of(species_count, links), sketch, plan).lines()[4] == "count joins: {index}"
@@ -86,10 +86,7 @@ test "a web of more than 2,000 species has to be denser to be counted in bits" {
     (2001, 25, "rows of bits"),
   )
 
-  web = web_of(species_count, List.filled_by(species_count * links_each, at => {
-    (at / links_each, (at / links_each + 1 + at % links_each) % species_count)
-  }))
-
+  web = web_of(species_count, ring(species_count, links_each))
   sketch = Sketch.parse("a -> b")
   expect describe(web, sketch, Plan.new(sketch, [0, 1])).lines()[4] == "count joins: {index}"
 }

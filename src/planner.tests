@@ -1,5 +1,4 @@
-import ./generate
-import ./helpers { drawing, web_of, web_of_links }
+import ./helpers { drawing, flipped, generated_links, generated_web, ring, star, web_of }
 import ./plan { Plan }
 import ./web { Species }
 
@@ -17,17 +16,15 @@ test "the same sketch gets another order when the hubs are on the other side" {
 
   // Pairs of a hub's neighbors are many, so one of the two roles that they'd fill has to come last.
   expect order_for(web_of(304, links), bifan).last_bytes(1) is "x" | "y"
-  expect order_for(web_of(304, links.map(((from, to)) => (to, from))), bifan).last_bytes(1) is "a"
-    | "b"
+  expect order_for(web_of(304, flipped(links)), bifan).last_bytes(1) is "a" | "b"
 }
 
 test "it starts from a rare role" {
-  ring = List.filled_by(500, at => (at, (at + 1) % 500))
-  expect order_for(web_of(500, ring + [(7, 7)]), "a -> b -> c -> c") == "cba"
+  expect order_for(web_of(500, ring(500) + [(7, 7)]), "a -> b -> c -> c") == "cba"
 }
 
 test "it starts from the pinned roles, and goes on from their rows" {
-  web = web_of(500, List.filled_by(1000, at => (at / 2, (at / 2 + 1 + at % 2) % 500)))
+  web = web_of(500, ring(500, 2))
   chain = "a -> b -> c -> d -> e"
   expect order_for(web, chain, [(0, 7)]) == "abcde"
   expect order_for(web, chain, [(4, 7)]) == "edcba"
@@ -37,17 +34,15 @@ test "it starts from the pinned roles, and goes on from their rows" {
 }
 
 test "after a pinned hub, it goes on from a rare role" {
-  ring = List.filled_by(6000, at => (at / 3, (at / 3 + 1 + at % 3) % 2000))
-  web = web_of(2001, ring + List.filled_by(2000, at => (2000, at)) + [(7, 7)])
+  web = web_of(2001, ring(2000, 3) + star(2000, center: 2000, first: 0) + [(7, 7)])
   expect order_for(web, "a -> b -> c -> d -> d", [(0, 2000)]) == "adcb"
   expect order_for(web, "a -> b -> c -> d -> e <-> f", [(0, 2000)]).first_bytes(3) is "aef" | "afe"
 }
 
 test "between two hubs, it doesn't follow a pin with a role that any species could fill" {
   // The estimates give the plant thousands of links to the hunter, and so far too many triangles.
-  ring = List.filled_by(6000, at => (at / 3, (at / 3 + 1 + at % 3) % 2000))
-  hubs = List.filled_by(2000, at => if at % 2 == 0 { (2000, at) } else { (at, 2001) })
-  order = order_for(web_of(2002, ring + hubs), "a -> b -> c, a -> c, b -> d", [(0, 2000)])
+  hubs = star(1000, center: 2000, first: 0, gap: 2) + flipped(star(1000, center: 2001, gap: 2))
+  order = order_for(web_of(2002, ring(2000, 3) + hubs), "a -> b -> c, a -> c, b -> d", [(0, 2000)])
   expect order.first_bytes(2) is "ab" | "ac"
 }
 
@@ -63,9 +58,9 @@ test "a pinned hub's loose neighbor comes after a tight pattern, which it would 
   // A plant and a hunter have thousands of neighbors each, and none in common.
   (size, gap) = (12_000, each(2, 8))
   (plant, hunter) = (size, size + 1)
-  links = generate.links(size, 2 * size, 1).map(link => (Int(link.prey), Int(link.predator)))
-    + List.filled_by(size / gap, at => (plant, gap * at))
-    + List.filled_by(size / 2, at => (2 * at + 1, hunter))
+  links = generated_links(size, 2 * size)
+    + star(size / gap, center: plant, first: 0, gap: gap)
+    + flipped(star(size / 2, center: hunter, gap: 2))
   web = web_of(size + 2, links)
   for pattern in tight_patterns {
     // The pinned role is one of the pattern's, or else in a piece of its own.
@@ -80,8 +75,7 @@ test "a pinned hub's loose neighbor comes after a tight pattern, which it would 
 }
 
 test "a piece with no pin may come before the neighbors of a pin" {
-  ring = List.filled_by(6000, at => (at / 3, (at / 3 + 1 + at % 3) % 2000))
-  web = web_of(2001, ring + List.filled_by(2000, at => (2000, at)))
+  web = web_of(2001, ring(2000, 3) + star(2000, center: 2000, first: 0))
   expect order_for(web, "a -> b, c -> d -> e -> c", [(0, 2000)]).ends_with("b")
   expect order_for(web, "a -> b, c -> d -> e -> c, f <-> g", [(0, 2000)]).ends_with("b")
 }
@@ -106,22 +100,21 @@ test "an order has each role once" (
 }
 
 test "a sketch with too many sets of roles to keep is still planned" {
-  star = List.filled_by(70, leaf => (0, leaf + 1))
-  order = best_order(web_of(71, star), Sketch.parse(drawing(star)))
+  order = best_order(web_of(71, star(70)), Sketch.parse(drawing(star(70))))
   expect order.sorted() == List.filled_by(71, role => role)
 }
 
 test "it binds both ends of a diamond first, in a sparse web and a dense one" {
   (species_count, link_count) = each((2000, 10_000), (100, 3000))
-  web = web_of_links(species_count, generate.links(species_count, link_count, 1))
+  web = generated_web(species_count, link_count)
   expect order_for(web, "a -> b -> d, a -> c -> d") is "adbc" | "dabc"
 }
 
 test "around hubs, a pattern of triangles never gets an order that pairs a hub's neighbors" {
   size = 2000
-  ring = List.filled_by(size, at => (2 + at, 2 + (at + 1) % size))
-  (from_hub, to_hub) = (List.filled_by(size, at => (0, 2 + at)), each(0, 1))
-  web = web_of(size + 2, ring + from_hub + List.filled_by(size, at => (2 + at, to_hub)))
+  others = ring(size).map(((from, to)) => (2 + from, 2 + to))
+  hubs = star(size, first: 2) + flipped(star(size, center: each(0, 1), first: 2))
+  web = web_of(size + 2, others + hubs)
 
   // Two triangles that share a side, or four roles that are all linked, with arrows in any
   // direction.
@@ -140,7 +133,7 @@ test "around hubs, a pattern of triangles never gets an order that pairs a hub's
 
 test "two roles with the same arrows come last, where their pairs needn't be tried" {
   // Each of 2,000 grazers eats one plant, and one hunter eats them all, and the plant too.
-  links = List.filled_by(2000, at => (0, 2 + at)) + List.filled_by(2000, at => (2 + at, 1))
+  links = star(2000, first: 2) + flipped(star(2000, center: 1, first: 2))
   expect order_for(web_of(2002, links + [(0, 1)]), "a -> b -> d, a -> c -> d, a -> d") is "adbc"
     | "dabc"
 }

@@ -1,7 +1,9 @@
 import random
 import ./brute_force { Arrows }
-import ./helpers { arrangements, arrows_of_bits, drawing, web_of, web_of_links }
-import ./generate
+import ./helpers {
+  arrangements, arrows_of_bits, drawing, flipped, generated_links, generated_web, ring, star,
+  web_of,
+}
 import ./plain_search
 import ./planner
 import ./sketch { Sketch }
@@ -12,6 +14,13 @@ fn each_match<E>(web: Web, plan: Plan, visit: fn([Species]) fails E) {
   for part in searcher.parts() {
     searcher.each_match(part, bound => visit(plan.depths_of_roles().map(depth => bound[depth])))
   }
+}
+
+// Returns each occurrence's species, in the order of the plan's steps.
+fn matches_in_order(web: Web, plan: Plan) -> List<List<Species>> {
+  var found = List<List<Species>>()
+  each_match(web, plan, species => found.push(plan.steps.map(step => species[step.role])))
+  found
 }
 
 fn has_link(web: Web, prey: Species, predator: Species) -> Bool {
@@ -250,8 +259,7 @@ test "the search stops when its visitor fails" {
 test "a count that's split among threads misses no species and repeats none" {
   // Each species is eaten by the next two, round a ring, so each is at the bottom of one triangle.
   size = 8 * parts.wanted_parts + 1
-  links = List.filled_by(2 * size, at => (at / 2, (at / 2 + 1 + at % 2) % size))
-  web = web_of(size, links)
+  web = web_of(size, ring(size, 2))
   for order in arrangements(3, 3) {
     expect count(web, Plan.new(Sketch.parse("a -> b -> c, a -> c"), order)) == size
   }
@@ -288,11 +296,6 @@ const larger_patterns: List<Text> = [
   "a -> b -> c -> c, a -> c",
 ]
 
-// Has hubs, and rows of many sizes. A dense one has mutual predation and cannibals too.
-fn generated_web(species_count: Int, link_count: Int, seed: Int) -> Web {
-  web_of_links(species_count, generate.links(species_count, link_count, seed))
-}
-
 test "on larger webs, it lists just what the plain search does, in the same order" (
   seed: u16,
   order_number: u8,
@@ -305,8 +308,7 @@ test "on larger webs, it lists just what the plain search does, in the same orde
     order = orders[Int(order_number) % orders.size]
     plan = Plan.new(sketch, order)
 
-    var found = List<List<Species>>()
-    each_match(web, plan, species => found.push(order.map(role => species[role])))
+    found = matches_in_order(web, plan)
     expect found == plain_search.matches(web, sketch, order)
     expect_counts(web, plan, found.size)
   }
@@ -315,15 +317,14 @@ test "on larger webs, it lists just what the plain search does, in the same orde
 test "around a hub, a loop of four is listed just as by the plain search" {
   // Each species is eaten by the next and by the hub, and two in three eat the hub.
   (size, hub) = (420, each(0, 210, 419))
-  links = List.filled_by(size, at => (at, (at + 1) % size))
-    + List.filled_by(size, at => (at, hub))
-    + List.filled_by(size, at => (hub, at)).filter(((_, eater)) => eater % 3 != 0)
+  links = ring(size)
+    + flipped(star(size, center: hub, first: 0))
+    + star(size, center: hub, first: 0).filter(((_, eater)) => eater % 3 != 0)
   web = web_of(size, links)
   sketch = Sketch.parse(each("a -> b -> c -> d -> a", "a -> b -> c -> d, a -> d"))
   for order in [[0, 1, 2, 3], [0, 3, 1, 2], [2, 1, 3, 0], [1, 0, 3, 2]] {
     plan = Plan.new(sketch, order)
-    var found = List<List<Species>>()
-    each_match(web, plan, species => found.push(order[..].map(role => species[role])))
+    found = matches_in_order(web, plan)
     expect found.size > 0 and found == plain_search.matches(web, sketch, order)
     expect_counts(web, plan, found.size)
   }
@@ -332,11 +333,7 @@ test "around a hub, a loop of four is listed just as by the plain search" {
 test "on larger webs, the induced matches are the plain search's that have no further link" {
   // The last web's species are spread over three blocks.
   (species_count, link_count, gap) = each((200, 900, 1), (20, 150, 1), (20, 150, 60))
-  links = generate.links(species_count, link_count, 1)
-  web = web_of(
-    gap * species_count,
-    links.map(link => (gap * Int(link.prey), gap * Int(link.predator))),
-  )
+  web = generated_web(species_count, link_count, gap: gap)
   for at, text in larger_patterns + ["a -> b -> c", "a <- b -> c"] {
     sketch = Sketch.parse(text)
     orders = arrangements(sketch.roles.size, sketch.roles.size)
@@ -347,9 +344,7 @@ test "on larger webs, the induced matches are the plain search's that have no fu
       })
 
       plan = Plan.new(sketch.induced(), order)
-      var found = List<List<Species>>()
-      each_match(web, plan, species => found.push(order.map(role => species[role])))
-      expect found == expected
+      expect matches_in_order(web, plan) == expected
       expect_counts(web, plan, expected.size)
     }
   }
@@ -358,11 +353,7 @@ test "on larger webs, the induced matches are the plain search's that have no fu
 test "on larger webs, a pin keeps the occurrences that have a way to put its species in its role" {
   // The second web's species are spread over three blocks.
   (species_count, link_count, gap) = each((200, 900, 1), (20, 150, 60))
-  links = generate.links(species_count, link_count, 1)
-  web = web_of(
-    gap * species_count,
-    links.map(link => (gap * Int(link.prey), gap * Int(link.predator))),
-  )
+  web = generated_web(species_count, link_count, gap: gap)
   for at, text in larger_patterns {
     sketch = Sketch.parse(text)
     orders = arrangements(sketch.roles.size, sketch.roles.size)
@@ -386,8 +377,7 @@ test "on larger webs, a pin keeps the occurrences that have a way to put its spe
 }
 
 test "competitors count unless each eats the other, also around hubs and over several blocks" {
-  links = generate.links(40, 700, 1).map(link => (30 * Int(link.prey), 30 * Int(link.predator)))
-  web = web_of(1200, links)
+  web = generated_web(40, 700, gap: 30)
   for order in arrangements(3, 3) {
     all = count(web, Plan.new(Sketch.parse("a <- food -> b"), order))
     mutual = count(web, Plan.new(Sketch.parse("a <- food -> b <-> a"), order))
@@ -402,8 +392,8 @@ test "rows of several blocks count the same as lists, in the planner's order" {
   spots = [0, 1, 63, 64, 65, 255, 256, 257, 510, 511, 512, 513, 549, 550, 1024, 1099].filter(
     spot => spot < species_count
   )
-  links = generate.links(spots.size, 5 * spots.size, 1)
-  web = web_of(species_count, links.map(link => (spots[link.prey], spots[link.predator])))
+  links = generated_links(spots.size, 5 * spots.size)
+  web = web_of(species_count, links.map(((from, to)) => (spots[from], spots[to])))
   for text in larger_patterns {
     sketch = Sketch.parse(text)
     order = planner.best_order(web, sketch)
@@ -413,8 +403,7 @@ test "rows of several blocks count the same as lists, in the planner's order" {
 
 test "rows with empty blocks between their species count the same as lists" (seed: u16) {
   // Each of five blocks has a few species with links.
-  links = generate.links(15, 60, seed)
-  web = web_of(2500, links.map(link => (170 * Int(link.prey), 170 * Int(link.predator))))
+  web = web_of(2500, generated_links(15, 60, seed, gap: 170))
   sketch = Sketch.parse(larger_patterns[Int(seed) % larger_patterns.size])
   order = planner.best_order(web, sketch)
   expect_counts(web, Plan.new(sketch, order), plain_search.matches(web, sketch, order).size)
@@ -431,7 +420,7 @@ test "species that share a cell of a sieve aren't taken for each other" {
 test "a pair of roles with too many candidates to hold is still listed in full" {
   set_time_limit(120s)
   size = most_paired + 1
-  web = web_of(size + 2, List.filled_by(2 * size, at => (at % 2, 2 + at / 2)))
+  web = web_of(size + 2, star(size, first: 2) + star(size, center: 1, first: 2))
   searcher = Searcher.new(web, Plan.new(Sketch.parse("a -> x <- b, a -> y <- b"), [0, 2, 1, 3]))
   var found = 0
   searcher.each_match(Part { first: 0, end: size + 2 }, _ => { found += 1 })
@@ -440,8 +429,7 @@ test "a pair of roles with too many candidates to hold is still listed in full" 
 
 test "a hub's loops are shared among threads, and none is lost or repeated" {
   // The hub has 60 grazers, and each three in a row have a hunter.
-  links = List.filled_by(60, at => (0, 1 + at))
-    + List.filled_by(174, at => (1 + at / 3 + at % 3, 61 + at / 3))
+  links = star(60) + List.filled_by(174, at => (1 + at / 3 + at % 3, 61 + at / 3))
   web = web_of(119, links)
   sketch = Sketch.parse("a -> b -> d, a -> c -> d")
   plan = Plan.new(sketch, [0, 2, 1, 3])
@@ -451,8 +439,7 @@ test "a hub's loops are shared among threads, and none is lost or repeated" {
 }
 
 test "a pinned first species is shared among threads, however few links it has" {
-  // Each species is eaten by the next three, round a ring.
-  web = web_of(5000, List.filled_by(15_000, at => (at / 3, (at / 3 + 1 + at % 3) % 5000)))
+  web = web_of(5000, ring(5000, 3))
   sketch = Sketch.parse("a -> b -> c").with_pin(0, each(0, 2500, 4999))
   searcher = Searcher.new(web, Plan.new(sketch, [0, 1, 2]))
   counts = searcher.parts().map(part => count_part(searcher, part, 2))

@@ -1,5 +1,4 @@
-import unicode
-import ./helpers { line_endings }
+import ./helpers { characters_with, line_endings }
 
 test "an arrow goes from the prey to its predator" {
   expect Sketch.parse("fish -> seal").roles
@@ -85,18 +84,6 @@ test "however its lines end, a sketch is refused or else has all of its arrows" 
   }
 
   expect sketch.roles == Sketch.parse("a -> b -> c").roles
-}
-
-fn characters_with(property: Str) -> List<Char> {
-  ranges = unicode.property_ranges(property) else panic("Unicode has that property")
-  var found = List<Char>()
-  for range in ranges.chunks(2) {
-    for code in range[0]..=range[1] {
-      found.push(Char.of(u32(code)) else panic("no surrogate has that property"))
-    }
-  }
-
-  found
 }
 
 test "each combining mark may follow a name's first character, unless it can't be seen" {

@@ -1,4 +1,4 @@
-import ./helpers { arrangements, arrows_of_bits, drawing }
+import ./helpers { arrangements, arrows_of_bits, drawing, star }
 
 fn bounds_as_drawn(text: Str) -> List<Int?> {
   sketch = Sketch.parse(text)
@@ -29,7 +29,7 @@ test "a pinned role isn't exchanged, but the others still are" {
 }
 
 test "a star with 40! symmetries is quick" {
-  bounds = bounds_as_drawn(drawing(List.filled_by(40, leaf => (0, leaf + 1))))
+  bounds = bounds_as_drawn(drawing(star(40)))
   expect bounds == List.filled_by(41, at => if at < 2 { none } else { some(at - 1) })
 }
 

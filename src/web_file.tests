@@ -1,5 +1,4 @@
-import unicode
-import ./helpers { line_endings }
+import ./helpers { characters_with, line_endings }
 import ./plain_file { contents_of }
 
 fn load(text: [u8]) -> NamedWeb {
@@ -55,18 +54,6 @@ test "however its lines end, a web is refused or else has all of its links" {
   }
 
   expect links == ["a>b", "b>c"]
-}
-
-fn characters_with(property: Str) -> List<Char> {
-  ranges = unicode.property_ranges(property) else panic("Unicode has that property")
-  var found = List<Char>()
-  for range in ranges.chunks(2) {
-    for code in range[0]..=range[1] {
-      found.push(Char.of(u32(code)) else panic("no surrogate has it"))
-    }
-  }
-
-  found
 }
 
 // They end with a letter, an accent, a virama, an emoji, a flag, a Hangul consonant, and a sign
