@@ -62,6 +62,8 @@ fn expect_counts(web: Web, plan: Plan, expected: Int) {
   if web.species_count > 0 { expect dense.count(web, plan) == expected }
 }
 
+// --- Small webs, against brute force ---
+
 fn expect_brute_force_in_every_order(
   species_count: Int,
   links: [(Int, Int)],
@@ -87,10 +89,48 @@ fn expect_brute_force_in_every_order(
   }
 }
 
+const symmetric_patterns: List<Arrows> = [
+  [(0, 2), (0, 3), (1, 2), (1, 3)],
+  [(0, 1), (0, 2), (1, 3), (2, 3)],
+  [(0, 1), (2, 3)],
+  [(0, 1), (1, 2), (2, 3), (3, 4), (4, 0)],
+  [(0, 1), (0, 2), (0, 3), (0, 4)],
+  [(0, 1), (1, 2), (0, 2), (0, 3), (3, 4), (0, 4)],
+  [(0, 1), (1, 0), (2, 3), (3, 2), (4, 4)],
+]
+
 // Each possible link is there with the given chance.
 fn random_links(species_count: Int, chance: F64, seed: Int) -> Arrows {
   var rng = random.new(seed)
   arrows_of_bits(species_count, u64.max_value()).filter(_ => rng.chance(chance))
+}
+
+// Returns links among 7 species, which are random apart from one induced copy of a pattern.
+fn links_around(pattern: [(Int, Int)], seed: Int) -> Arrows {
+  absent = brute_force.undrawn(pattern)
+  random_links(7, 0.4, seed).filter(link => not absent.has(link)) + pattern
+}
+
+// Returns a few random links among 7 species, and many to and from species 3.
+fn links_with_junction(seed: Int) -> Arrows {
+  at_junction = random_links(7, 0.8, seed).filter(((from, to)) => from == 3 or to == 3)
+  random_links(7, 0.15, seed + 1) + at_junction
+}
+
+// Returns up to `most` arrows among a pattern's roles that it doesn't draw.
+fn random_crossed(pattern: [(Int, Int)], most: Int, seed: Int) -> Arrows {
+  loops = brute_force.roles_of(pattern).map(role => (role, role))
+  var free = brute_force.undrawn(pattern) + loops.filter(arrow => not pattern.has(arrow))
+  var rng = random.new(seed)
+  rng.shuffle(edit free)
+  free.first_items(most)
+}
+
+// Pins some of a pattern's roles, each to any species, so two may have the same one.
+fn random_pins(pattern: [(Int, Int)], most: Int, species_count: Int, seed: Int) -> Arrows {
+  var rng = random.new(seed), roles = brute_force.roles_of(pattern)
+  rng.shuffle(edit roles)
+  roles.first_items(most).map(role => (role, rng.below(species_count)))
 }
 
 test "every pattern of up to 3 roles agrees with brute force, in every order" {
@@ -112,19 +152,17 @@ test "patterns of up to 4 roles agree with brute force, in every order" (
   expect_brute_force_in_every_order(6, random_links(6, F64(density) / 10.0, seed), pattern)
 }
 
-const symmetric_patterns: List<Arrows> = [
-  [(0, 2), (0, 3), (1, 2), (1, 3)],
-  [(0, 1), (0, 2), (1, 3), (2, 3)],
-  [(0, 1), (2, 3)],
-  [(0, 1), (1, 2), (2, 3), (3, 4), (4, 0)],
-  [(0, 1), (0, 2), (0, 3), (0, 4)],
-  [(0, 1), (1, 2), (0, 2), (0, 3), (3, 4), (0, 4)],
-  [(0, 1), (1, 0), (2, 3), (3, 2), (4, 4)],
-]
-
 test "symmetric patterns of 4 and 5 roles agree with brute force, in every order" {
   at = each(0..symmetric_patterns.size)
   expect_brute_force_in_every_order(7, random_links(7, 0.5, at), symmetric_patterns[at])
+}
+
+test "a web with fewer species than roles has no match" {
+  species_count = each(0, 1, 2)
+  expect_brute_force_in_every_order(species_count, random_links(species_count, 1.0, 0), [
+    (0, 1),
+    (1, 2),
+  ])
 }
 
 test "every induced pattern of up to 3 roles agrees with brute force, in every order" {
@@ -137,15 +175,6 @@ test "every induced pattern of up to 3 roles agrees with brute force, in every o
 test "induced patterns of 4 and 5 roles agree with brute force, in every order" {
   pattern = symmetric_patterns[each(0..symmetric_patterns.size)]
   expect_brute_force_in_every_order(7, links_around(pattern, each(1, 2)), pattern, is_induced: true)
-}
-
-// Returns up to `most` arrows among a pattern's roles that it doesn't draw.
-fn random_crossed(pattern: [(Int, Int)], most: Int, seed: Int) -> Arrows {
-  loops = brute_force.roles_of(pattern).map(role => (role, role))
-  var free = brute_force.undrawn(pattern) + loops.filter(arrow => not pattern.has(arrow))
-  var rng = random.new(seed)
-  rng.shuffle(edit free)
-  free.first_items(most)
 }
 
 test "every pattern of up to 3 roles agrees with brute force when some links are crossed out" {
@@ -170,18 +199,6 @@ test "symmetric patterns agree with brute force when some links are crossed out"
   )
 }
 
-// Returns links among 7 species, which are random apart from one induced copy of a pattern.
-fn links_around(pattern: [(Int, Int)], seed: Int) -> Arrows {
-  absent = brute_force.undrawn(pattern)
-  random_links(7, 0.4, seed).filter(link => not absent.has(link)) + pattern
-}
-
-// Returns a few random links among 7 species, and many to and from species 3.
-fn links_with_junction(seed: Int) -> Arrows {
-  at_junction = random_links(7, 0.8, seed).filter(((from, to)) => from == 3 or to == 3)
-  random_links(7, 0.15, seed + 1) + at_junction
-}
-
 test "every pattern of 3 roles agrees with brute force around a junction" {
   (most_crossed, is_induced) = each((0, false), (2, false), (0, true))
   for bits in 1..512 {
@@ -189,13 +206,6 @@ test "every pattern of 3 roles agrees with brute force around a junction" {
     crossed = random_crossed(pattern, most_crossed, bits)
     expect_brute_force_in_every_order(7, links_with_junction(bits), pattern, crossed, is_induced)
   }
-}
-
-// Pins some of a pattern's roles, each to any species, so two may have the same one.
-fn random_pins(pattern: [(Int, Int)], most: Int, species_count: Int, seed: Int) -> Arrows {
-  var rng = random.new(seed), roles = brute_force.roles_of(pattern)
-  rng.shuffle(edit roles)
-  roles.first_items(most).map(role => (role, rng.below(species_count)))
 }
 
 test "every pattern of up to 3 roles agrees with brute force when some roles are pinned" {
@@ -235,54 +245,7 @@ test "a pin that's beyond the web's species has no match" {
   expect_brute_force_in_every_order(3, random_links(3, 1.0, 0), pattern, pins: [(0, each(3, 600))])
 }
 
-test "a web with fewer species than roles has no match" {
-  species_count = each(0, 1, 2)
-  expect_brute_force_in_every_order(species_count, random_links(species_count, 1.0, 0), [
-    (0, 1),
-    (1, 2),
-  ])
-}
-
-type Enough {}
-
-test "the search stops when its visitor fails" {
-  var visits = 0
-  plan = Plan.new(Sketch.parse("a -> b"), [0, 1])
-  expect each_match(web_of(5, random_links(5, 1.0, 0)), plan, _ => {
-    visits += 1
-    if visits == 3 { fail Enough {} }
-  }) fails Enough {}
-
-  expect visits == 3
-}
-
-test "a count that's split among threads misses no species and repeats none" {
-  // Each species is eaten by the next two, round a ring, so each is at the bottom of one triangle.
-  size = 8 * parts.wanted_parts + 1
-  web = web_of(size, ring(size, 2))
-  for order in arrangements(3, 3) {
-    expect count(web, Plan.new(Sketch.parse("a -> b -> c, a -> c"), order)) == size
-  }
-}
-
-test "a hub is shared among threads, between the parts that have small species" {
-  // Each species is eaten by the next and by the hub, which is in the middle of the numbers.
-  size = 12 * parts.wanted_parts
-  hub = size / 2
-  others = List.filled_by(size + 1, species => species).filter(species => species != hub)
-  links =
-    List.filled_by(size - 1, at => (others[at], others[at + 1])) + others.map(prey => (prey, hub))
-  web = web_of(size + 1, links)
-  expect parts.split(web, parts.wanted_parts)
-      .count(part => (part.first, part.end) == (hub, hub + 1))
-    > 100
-
-  for order in arrangements(3, 3) {
-    expect count(web, Plan.new(Sketch.parse("a -> b -> c, a -> c"), order)) == size - 1
-  }
-
-  expect count(web, Plan.new(Sketch.parse("a -> b <- c"), [1, 0, 2])) == size * (size - 1) / 2
-}
+// --- Larger webs, against the plain search ---
 
 const larger_patterns: List<Text> = [
   "a -> b -> c, a -> c",
@@ -310,22 +273,6 @@ test "on larger webs, it lists just what the plain search does, in the same orde
 
     found = matches_in_order(web, plan)
     expect found == plain_search.matches(web, sketch, order)
-    expect_counts(web, plan, found.size)
-  }
-}
-
-test "around a hub, a loop of four is listed just as by the plain search" {
-  // Each species is eaten by the next and by the hub, and two in three eat the hub.
-  (size, hub) = (420, each(0, 210, 419))
-  links = ring(size)
-    + flipped(star(size, center: hub, first: 0))
-    + star(size, center: hub, first: 0).filter(((_, eater)) => eater % 3 != 0)
-  web = web_of(size, links)
-  sketch = Sketch.parse(each("a -> b -> c -> d -> a", "a -> b -> c -> d, a -> d"))
-  for order in [[0, 1, 2, 3], [0, 3, 1, 2], [2, 1, 3, 0], [1, 0, 3, 2]] {
-    plan = Plan.new(sketch, order)
-    found = matches_in_order(web, plan)
-    expect found.size > 0 and found == plain_search.matches(web, sketch, order)
     expect_counts(web, plan, found.size)
   }
 }
@@ -386,6 +333,44 @@ test "competitors count unless each eats the other, also around hubs and over se
   }
 }
 
+// --- Shortcuts and their limits ---
+
+test "around a hub, a loop of four is listed just as by the plain search" {
+  // Each species is eaten by the next and by the hub, and two in three eat the hub.
+  (size, hub) = (420, each(0, 210, 419))
+  links = ring(size)
+    + flipped(star(size, center: hub, first: 0))
+    + star(size, center: hub, first: 0).filter(((_, eater)) => eater % 3 != 0)
+  web = web_of(size, links)
+  sketch = Sketch.parse(each("a -> b -> c -> d -> a", "a -> b -> c -> d, a -> d"))
+  for order in [[0, 1, 2, 3], [0, 3, 1, 2], [2, 1, 3, 0], [1, 0, 3, 2]] {
+    plan = Plan.new(sketch, order)
+    found = matches_in_order(web, plan)
+    expect found.size > 0 and found == plain_search.matches(web, sketch, order)
+    expect_counts(web, plan, found.size)
+  }
+}
+
+test "species that share a cell of a sieve aren't taken for each other" {
+  far = 1 << 15
+  web = web_of(2 * far, [(0, 1), (0, 2), (1, 2 + far), (0, 3), (1, 3), (1 + far, 2)])
+  for order in arrangements(3, 3) {
+    expect count(web, Plan.new(Sketch.parse("a -> b -> c, a -> c"), order)) == 1
+  }
+}
+
+test "a pair of roles with too many candidates to hold is still listed in full" {
+  set_time_limit(120s)
+  size = most_paired + 1
+  web = web_of(size + 2, star(size, first: 2) + star(size, center: 1, first: 2))
+  searcher = Searcher.new(web, Plan.new(Sketch.parse("a -> x <- b, a -> y <- b"), [0, 2, 1, 3]))
+  var found = 0
+  searcher.each_match(Part { first: 0, end: size + 2 }, _ => { found += 1 })
+  expect found == size * (size - 1) / 2
+}
+
+// --- Rows of bits ---
+
 test "rows of several blocks count the same as lists, in the planner's order" {
   // The links are among a few species, on both sides of where blocks and words end.
   species_count = each(512, 513, 1100)
@@ -409,22 +394,34 @@ test "rows with empty blocks between their species count the same as lists" (see
   expect_counts(web, Plan.new(sketch, order), plain_search.matches(web, sketch, order).size)
 }
 
-test "species that share a cell of a sieve aren't taken for each other" {
-  far = 1 << 15
-  web = web_of(2 * far, [(0, 1), (0, 2), (1, 2 + far), (0, 3), (1, 3), (1 + far, 2)])
+// --- Dividing and stopping the work ---
+
+test "a count that's split among threads misses no species and repeats none" {
+  // Each species is eaten by the next two, round a ring, so each is at the bottom of one triangle.
+  size = 8 * parts.wanted_parts + 1
+  web = web_of(size, ring(size, 2))
   for order in arrangements(3, 3) {
-    expect count(web, Plan.new(Sketch.parse("a -> b -> c, a -> c"), order)) == 1
+    expect count(web, Plan.new(Sketch.parse("a -> b -> c, a -> c"), order)) == size
   }
 }
 
-test "a pair of roles with too many candidates to hold is still listed in full" {
-  set_time_limit(120s)
-  size = most_paired + 1
-  web = web_of(size + 2, star(size, first: 2) + star(size, center: 1, first: 2))
-  searcher = Searcher.new(web, Plan.new(Sketch.parse("a -> x <- b, a -> y <- b"), [0, 2, 1, 3]))
-  var found = 0
-  searcher.each_match(Part { first: 0, end: size + 2 }, _ => { found += 1 })
-  expect found == size * (size - 1) / 2
+test "a hub is shared among threads, between the parts that have small species" {
+  // Each species is eaten by the next and by the hub, which is in the middle of the numbers.
+  size = 12 * parts.wanted_parts
+  hub = size / 2
+  others = List.filled_by(size + 1, species => species).filter(species => species != hub)
+  links =
+    List.filled_by(size - 1, at => (others[at], others[at + 1])) + others.map(prey => (prey, hub))
+  web = web_of(size + 1, links)
+  expect parts.split(web, parts.wanted_parts)
+      .count(part => (part.first, part.end) == (hub, hub + 1))
+    > 100
+
+  for order in arrangements(3, 3) {
+    expect count(web, Plan.new(Sketch.parse("a -> b -> c, a -> c"), order)) == size - 1
+  }
+
+  expect count(web, Plan.new(Sketch.parse("a -> b <- c"), [1, 0, 2])) == size * (size - 1) / 2
 }
 
 test "a hub's loops are shared among threads, and none is lost or repeated" {
@@ -444,4 +441,17 @@ test "a pinned first species is shared among threads, however few links it has" 
   searcher = Searcher.new(web, Plan.new(sketch, [0, 1, 2]))
   counts = searcher.parts().map(part => count_part(searcher, part, 2))
   expect counts.filter(count => count > 0) == [3, 3, 3]
+}
+
+type Enough {}
+
+test "the search stops when its visitor fails" {
+  var visits = 0
+  plan = Plan.new(Sketch.parse("a -> b"), [0, 1])
+  expect each_match(web_of(5, random_links(5, 1.0, 0)), plan, _ => {
+    visits += 1
+    if visits == 3 { fail Enough {} }
+  }) fails Enough {}
+
+  expect visits == 3
 }

@@ -1,5 +1,12 @@
 import ./helpers { characters_with, line_endings }
 
+fn refusal(text: Str) -> Text {
+  _ = Sketch.parse(text) catch e { return "{e.line}:{e.column} {e.message}" }
+  "accepted"
+}
+
+// --- Arrows ---
+
 test "an arrow goes from the prey to its predator" {
   expect Sketch.parse("fish -> seal").roles
     == [Role { name: "fish", predators: [1] }, Role { name: "seal", prey: [0] }]
@@ -20,10 +27,14 @@ test "there are many ways to draw one pattern" {
 expect Sketch.parse("a <-> b").roles == Sketch.parse("a -> b -> a").roles
 expect Sketch.parse("räv_2 -> räv_2").roles == [Role { name: "räv_2", is_cannibal: true }]
 
-fn refusal(text: Str) -> Text {
-  _ = Sketch.parse(text) catch e { return "{e.line}:{e.column} {e.message}" }
-  "accepted"
+test "crossed arrows may be chained and repeated, and may come first" {
+  drawing = each("a -> b -> c </> a, c -/> c", "a</-b->c</>c-/>a-/>c</-a->b")
+  roles = Sketch.parse("{drawing}, b -/> a").roles
+  expect roles.map(role => role.crossed_prey.sorted()) == [[1, 2], [], [0, 2]]
+  expect roles.map(role => Role { ..role, crossed_prey: [] }) == Sketch.parse("a -> b -> c").roles
 }
+
+// --- Mistakes ---
 
 test "a mistake is refused, with its place" {
   no_arrow = "expected an arrow: ->, <- or <->, or a crossed one: -/>, </- or </>"
@@ -38,13 +49,6 @@ test "a mistake is refused, with its place" {
   expect refusal("a --> b") == "1:3 {no_arrow}"
   expect refusal("a→b -> c") == "1:2 {no_arrow}"
   expect refusal("-> b") == "1:1 expected a role's name"
-}
-
-test "crossed arrows may be chained and repeated, and may come first" {
-  drawing = each("a -> b -> c </> a, c -/> c", "a</-b->c</>c-/>a-/>c</-a->b")
-  roles = Sketch.parse("{drawing}, b -/> a").roles
-  expect roles.map(role => role.crossed_prey.sorted()) == [[1, 2], [], [0, 2]]
-  expect roles.map(role => Role { ..role, crossed_prey: [] }) == Sketch.parse("a -> b -> c").roles
 }
 
 test "a link that's both drawn and crossed out is refused at the later arrow" {
@@ -85,6 +89,8 @@ test "however its lines end, a sketch is refused or else has all of its arrows" 
 
   expect sketch.roles == Sketch.parse("a -> b -> c").roles
 }
+
+// --- Roles' names ---
 
 test "each combining mark may follow a name's first character, unless it can't be seen" {
   invisible = Set.of(characters_with("Default_Ignorable_Code_Point"))

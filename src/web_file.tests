@@ -13,6 +13,10 @@ fn links_in(text: [u8]) -> List<Text> {
   found.links.map(((prey, predator)) => "{found.names[prey]}>{found.names[predator]}").sorted()
 }
 
+type NameSize = Int where 1 <= it <= 70
+
+// --- Good lines ---
+
 test "names may have spaces, and comments, blank lines and repeats are passed over" {
   expect links_in(
     "# Svalbard\r\n\r\n Arctic cod\t->  ringed seal \r\n # a -> b\r\nräv->räv\nräv -> räv"
@@ -21,6 +25,26 @@ test "names may have spaces, and comments, blank lines and repeats are passed ov
 
 expect links_in("").is_empty()
 expect links_in("blue-green algae -> Cod\nblue-green algae -> cod").size == 2
+
+type Number = Int where 0 <= it < 20
+
+// These are of many lengths, and each begins with all of the shorter ones.
+fn name_of(number: Number) -> Text { "n".repeat(number + 1) }
+
+test "the links that are written are the links that are read" (pairs: List<(Number, Number)>) {
+  text = pairs.map(((prey, predator)) => "{name_of(prey)} -> {name_of(predator)}\n").join("")
+  expected = Set.of(pairs.map(((prey, predator)) => "{name_of(prey)}>{name_of(predator)}"))
+  expect links_in(text) == expected.keys().sorted()
+}
+
+test "no link is lost between groups" {
+  full = names.group_size / 2
+  size = each(full - 1, full, full + 1, 6 * full)
+  links = List.filled_by(size, at => "{at}>{at + 1}")
+  expect links_in(links.join("\n").replace(">", "->")) == links.sorted()
+}
+
+// --- Bad lines ---
 
 test "a bad line is refused, with its number" {
   expect load("a -> b\n\n# c\na b") fails BadLine { number: 4, problem: :no_arrow }
@@ -56,6 +80,20 @@ test "however its lines end, a web is refused or else has all of its links" {
   expect links == ["a>b", "b>c"]
 }
 
+test "a damaged line is loaded or else refused by its number" (position: u8, byte: u8) {
+  var bytes = copy "# note\nsea grass -> turtle".bytes
+  bytes[Int(position) % bytes.size] = byte
+  loaded = load(bytes) catch e {
+    BadLine(bad) = e else panic("one line has few species")
+    expect 1 <= bad.number <= 1 + bytes.count(each_byte => each_byte == '\n')
+    return
+  }
+
+  expect loaded.web.link_count() <= 1
+}
+
+// --- The ends of a name ---
+
 // They end with a letter, an accent, a virama, an emoji, a flag, a Hangul consonant, and a sign
 // that joins whatever follows it.
 const stems: List<Text> = ["cod", "cafe\u{301}", "മീന്", "🐿", "🏴", "\u{1100}", "cod\u{600}"]
@@ -89,35 +127,29 @@ test "an accent doesn't make up for an invisible character before it" {
   expect load("a -> cod\u{a0}\u{301}") fails BadLine { number: 1, problem: :invisible }
 }
 
-type Number = Int where 0 <= it < 20
-
-// These are of many lengths, and each begins with all of the shorter ones.
-fn name_of(number: Number) -> Text { "n".repeat(number + 1) }
-
-test "the links that are written are the links that are read" (pairs: List<(Number, Number)>) {
-  text = pairs.map(((prey, predator)) => "{name_of(prey)} -> {name_of(predator)}\n").join("")
-  expected = Set.of(pairs.map(((prey, predator)) => "{name_of(prey)}>{name_of(predator)}"))
-  expect links_in(text) == expected.keys().sorted()
-}
-
-test "no link is lost between groups" {
-  full = names.group_size / 2
-  size = each(full - 1, full, full + 1, 6 * full)
-  links = List.filled_by(size, at => "{at}>{at + 1}")
-  expect links_in(links.join("\n").replace(">", "->")) == links.sorted()
-}
-
-test "a damaged line is loaded or else refused by its number" (position: u8, byte: u8) {
-  var bytes = copy "# note\nsea grass -> turtle".bytes
-  bytes[Int(position) % bytes.size] = byte
-  loaded = load(bytes) catch e {
-    BadLine(bad) = e else panic("one line has few species")
-    expect 1 <= bad.number <= 1 + bytes.count(each_byte => each_byte == '\n')
-    return
+test "a comma or a semicolon is refused at either end of a name, and kept inside it" (
+  size: NameSize,
+  position: u8,
+) {
+  (letter, mark) = (each("n", "ä"), each(",", ";"))
+  before = each(0, size, Int(position) % size)
+  name = letter.repeat(before) + mark + letter.repeat(size - before)
+  for (prey, predator) in [(name[..], "cod"), ("cod", name[..])] {
+    for line in ["{prey} -> {predator}", "{prey}->{predator}\r", " {prey}\t->  {predator} "] {
+      // A line is read in another way near the end of a text.
+      for rest in ["", "\n" + "#".repeat(140)] {
+        text = "# krill, cod;\n{line}{rest}"
+        if 0 < before < size {
+          expect links_in(text) == ["{prey}>{predator}"]
+        } else {
+          expect links_in(text) fails BadLine { number: 2, .. }
+        }
+      }
+    }
   }
-
-  expect loaded.web.link_count() <= 1
 }
+
+// --- Against the plain reader ---
 
 // The quick way to read a line isn't used near the end of a text, so this adds a long comment.
 fn expect_read_the_plain_way(lines: [u8]) {
@@ -141,8 +173,6 @@ test "every line of up to 5 tricky pieces is read the plain way" {
   }
 }
 
-type NameSize = Int where 1 <= it <= 70
-
 test "names of any size, with one byte damaged or none, are read the plain way" (
   prey: NameSize,
   predator: NameSize,
@@ -154,28 +184,6 @@ test "names of any size, with one byte damaged or none, are read the plain way" 
   expect_read_the_plain_way(bytes)
   bytes[Int(position) % line.size] = byte
   expect_read_the_plain_way(bytes)
-}
-
-test "a comma or a semicolon is refused at either end of a name, and kept inside it" (
-  size: NameSize,
-  position: u8,
-) {
-  (letter, mark) = (each("n", "ä"), each(",", ";"))
-  before = each(0, size, Int(position) % size)
-  name = letter.repeat(before) + mark + letter.repeat(size - before)
-  for (prey, predator) in [(name[..], "cod"), ("cod", name[..])] {
-    for line in ["{prey} -> {predator}", "{prey}->{predator}\r", " {prey}\t->  {predator} "] {
-      // A line is read in another way near the end of a text.
-      for rest in ["", "\n" + "#".repeat(140)] {
-        text = "# krill, cod;\n{line}{rest}"
-        if 0 < before < size {
-          expect links_in(text) == ["{prey}>{predator}"]
-        } else {
-          expect links_in(text) fails BadLine { number: 2, .. }
-        }
-      }
-    }
-  }
 }
 
 test "each byte is ordinary or not, as the plain way has it" {
