@@ -1,19 +1,10 @@
 #!/bin/sh
 # Runs the built program, $PROGRAM, on README.md's web of 5 million links, with huge hubs added.
 set -eu
-
-# A count takes a few seconds, so a minute allows for a slow machine but not for a bad search.
-motifs() { timeout "${limit:-60}" "$PROGRAM" "$@"; }
-
-expect_count() {
-  expected=$1
-  shift
-  actual=$(motifs count "$@") || actual='no answer'
-  [ "$actual" = "$expected" ] || { echo "count $*: expected $expected, but got $actual"; exit 1; }
-}
+. "$(dirname "$0")/helpers.sh"
 
 # Every species feeds the detritus, and one in ten eats it.
-motifs generate --species 1000000 --links 5000000 > huge
+readme_web > huge
 seq 0 10 999999 | sed 's/.*/detritus -> s&/' > eaters
 seq 0 999999 | sed 's/.*/s& -> detritus/' | cat huge eaters - > all
 
@@ -21,7 +12,7 @@ seq 0 999999 | sed 's/.*/s& -> detritus/' | cat huge eaters - > all
 printf '%s\n' 14990757 4659827 2 271723315 405048738415 6 89999090119 4999898656 1 448579 461308 \
   51344 0 > expected
 cut -f 1 census | diff expected -
-while read -r counted sketch; do expect_count "$counted" all "$sketch" --induced; done < census
+expect_induced_counts all < census
 
 # Of a loop's four rotations, a search keeps the one that begins with the species that's named first.
 loop='a -> b -> c -> d -> a'

@@ -6,10 +6,10 @@ web. Each run takes well under a second, where one that paired the hub's neighbo
 """
 import collections
 import itertools
-import os
 import random
 import re
-import subprocess
+
+from helpers import expect_count, motifs, write_web
 
 SIZE = 200_000
 HUB = SIZE
@@ -25,17 +25,11 @@ HUBS = {
 }
 
 
-def motifs(*args):
-    command = [os.environ["PROGRAM"], *args]
-    return subprocess.run(command, stdout=subprocess.PIPE, text=True, check=True, timeout=SECONDS).stdout
-
-
-def write_web(name, others, hub_links, place):
+def write_with_hub(name, others, hub_links, place):
     """Names every other species in order, and the hub after `place` of them."""
     named = [(species, species) for species in range(SIZE)]
     named.insert(place, (HUB, HUB))
-    with open(name, "w") as file:
-        file.writelines(f"{a} -> {b}\n" for a, b in itertools.chain(named, others, hub_links))
+    write_web(name, itertools.chain(named, others, hub_links))
 
 
 def shape_of(links, three):
@@ -103,10 +97,6 @@ def linked_orders(sketch):
     ]
 
 
-def expect_count(expected, *job):
-    assert int(motifs("count", *job)) == expected, f"count {job} should be {expected}"
-
-
 rng = random.Random(1)
 others = [(a, (a + rng.choice([-2, -1, 1, 2, 3])) % SIZE) for a in rng.choices(range(SIZE), k=SIZE // 2)]
 for name, (prey, predators) in HUBS.items():
@@ -114,16 +104,16 @@ for name, (prey, predators) in HUBS.items():
     census, loops = census_of({*others, *hub_links}), count_loops(others, prey, predators)
     for place in [0, SIZE // 2, SIZE]:
         web = f"{name}{place}"
-        write_web(web, others, hub_links, place)
-        expect_count(loops, web, LOOP)
+        write_with_hub(web, others, hub_links, place)
+        expect_count(loops, web, LOOP, seconds=SECONDS)
 
         # Any other order is a rotation of one of these.
         for order in ["a,b,c,d", "a,b,d,c", "a,d,b,c", "a,d,c,b"]:
-            expect_count(loops, web, LOOP, "--order", order)
-        for line in motifs("census", web).splitlines():
+            expect_count(loops, web, LOOP, "--order", order, seconds=SECONDS)
+        for line in motifs("census", web, seconds=SECONDS).splitlines():
             count, sketch = line.split("\t")
             assert int(count) == census.get(shape_of(arrows_of(sketch), "abc"), 0), f"{web}: {line}"
 
             # In another web, the planner might choose any of these.
             for order in linked_orders(sketch) if place == SIZE // 2 else []:
-                expect_count(int(count), web, sketch, "--induced", "--order", order)
+                expect_count(int(count), web, sketch, "--induced", "--order", order, seconds=SECONDS)

@@ -1,16 +1,7 @@
 #!/bin/sh
 # Runs the built program, $PROGRAM, on webs of millions of links, with real threads.
 set -eu
-
-# Each of these takes a few seconds, so a minute allows for a slow machine but not for a bad plan.
-motifs() { timeout 60 "$PROGRAM" "$@"; }
-
-expect_count() {
-  expected=$1
-  shift
-  actual=$(motifs count "$@")
-  [ "$actual" = "$expected" ] || { echo "count $*: expected $expected, but got $actual"; exit 1; }
-}
+. "$(dirname "$0")/helpers.sh"
 
 triangle='a -> b -> c, a -> c'
 diamond='a -> b -> d, a -> c -> d'
@@ -62,7 +53,7 @@ expect_count 299999 hub "$triangle" --pin a=plant
 
 # README.md's web is the same to the byte, and has the count that it shows. A separate program, which
 # intersected sets of names, got that count too.
-motifs generate --species 1000000 --links 5000000 > huge
+readme_web > huge
 [ "$(cksum < huge)" = '331786147 90975954' ] || { echo "the default seed's web has changed"; exit 1; }
 expect_count 621061 huge 'prey -> small -> big, prey -> big'
 
@@ -76,7 +67,7 @@ expect_count "$from_pin" huge "$long" --pin h=s500000
 # Its census takes seconds, and so does each of its counts alone.
 motifs census huge > census
 [ "$(wc -l < census)" -eq 13 ]
-while read -r counted sketch; do expect_count "$counted" huge "$sketch" --induced; done < census
+expect_induced_counts huge < census
 
 # That web gets a plant that 100,000 species eat, and a hunter that eats as many. Two triangles that
 # share a side are still tight, but a plan that paired the plant's grazers would take hours.

@@ -8,6 +8,8 @@ import os
 import subprocess
 import time
 
+from helpers import command, write_web
+
 # Each run with short names finds at least 12 million matches, so keeping even 4 bytes of each would
 # take 48 MB.
 ALLOWED_MB = 24
@@ -16,26 +18,21 @@ ALLOWED_MB = 24
 os.environ["STET_CORES"] = "4"
 
 
-def write_web(name, links):
-    with open(name, "w") as web:
-        web.writelines(f"s{prey} -> s{predator}\n" for prey, predator in links)
-
-
 def ring(size, predators):
     return ((prey, (prey + k) % size) for prey in range(size) for k in range(1, predators + 1))
 
 
 def run(verb, web, sketch, options=(), pause=0):
     """Returns the number of matches, and the peak in MB. Nothing is read for `pause` seconds."""
-    command = [os.environ["PROGRAM"], verb, web, sketch, *options]
-    process = subprocess.Popen(command, stdout=subprocess.PIPE)
+    words = command(verb, web, sketch, *options)
+    process = subprocess.Popen(words, stdout=subprocess.PIPE)
     time.sleep(pause)
     if verb == "count":
         matches = int(process.stdout.read())
     else:
         matches = sum(chunk.count(b"\n") for chunk in iter(process.stdout.read1, b"")) - 1
     _, status, usage = os.wait4(process.pid, 0)
-    assert status == 0, f"{command} ended with status {status}"
+    assert status == 0, f"{words} ended with status {status}"
     return matches, usage.ru_maxrss / 1024
 
 
@@ -48,9 +45,9 @@ def expect_flat(verb, web, sketch, expected, options=(), pause=0):
     assert peak <= indexes + ALLOWED_MB, f"{job}: its memory grew"
 
 
-write_web("sparse", ring(20_000, 9))
-write_web("dense", ring(500, 30))
-write_web("hub", [(0, 1)] + [(1, grazer) for grazer in range(2, 5002)])
+write_web("sparse", ring(20_000, 9), prefix="s")
+write_web("dense", ring(500, 30), prefix="s")
+write_web("hub", [(0, 1)] + [(1, grazer) for grazer in range(2, 5002)], prefix="s")
 
 # A count visits every way to fill all of these roles but the last.
 expect_flat("count", "sparse", "a -> b -> c -> d -> e", 20_000 * 9**4)
@@ -73,11 +70,11 @@ expect_flat("count", "dense", "a -> b -> c -> d -> e -> f", 30**5, ["--pin", "a=
 expect_flat("list", "hub", "soil -> plant, a <- plant -> b", math.comb(5000, 2), ["--pin", "soil=s0"])
 
 # Any two competitors in this ring have one link, so most matches need their roles exchanged.
-write_web("rivals", ring(1000, 160))
+write_web("rivals", ring(1000, 160), prefix="s")
 for verb in ["count", "list"]:
     order = ["--order", "food,a,b"]
     expect_flat(verb, "rivals", "a <- food -> b, a -/> b", 1000 * math.comb(160, 2), order)
 
 # Long names, such as lineages or DNA barcodes, mustn't make the waiting lines take more.
-write_web("barcodes", [("ACGT" * 250, "ACGT" * 250 + str(grazer)) for grazer in range(2000)])
+write_web("barcodes", [("ACGT" * 250, "ACGT" * 250 + str(grazer)) for grazer in range(2000)], prefix="s")
 expect_flat("list", "barcodes", "a <- plant -> b", math.comb(2000, 2))

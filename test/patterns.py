@@ -8,17 +8,12 @@ those is tried with some pins too.
 """
 import collections
 import itertools
-import os
 import random
-import subprocess
+
+from helpers import expect_count, motifs, write_web
 
 rng = random.Random(1)
 pin_rng = random.Random(2)
-
-
-def motifs(*args):
-    command = [os.environ["PROGRAM"], *args]
-    return subprocess.run(command, stdout=subprocess.PIPE, text=True, check=True).stdout
 
 
 def make_pattern(size):
@@ -117,8 +112,7 @@ def make_order(arrows, size, wants_loop):
 
 
 def check(name, web, patterns):
-    with open(name, "w") as file:
-        file.writelines(f"{a} -> {b}\n" for a, b in rng.sample(sorted(web), len(web)))
+    write_web(name, rng.sample(sorted(web), len(web)))
     for arrows in patterns:
         size = max(map(max, arrows)) + 1
         fillings = all_fillings(web, arrows, size)
@@ -140,7 +134,7 @@ def check(name, web, patterns):
 
 
 def check_job(job, web, arrows, absent, pins, expected):
-    assert int(motifs("count", *job)) == len(expected), f"count {job} is wrong"
+    expect_count(len(expected), *job)
     header, *lines = (line.split("\t") for line in motifs("list", *job).splitlines())
     roles = [int(role[1:]) for role in header]
     listed = [dict(zip(roles, map(int, line))) for line in lines]
