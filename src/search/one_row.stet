@@ -5,7 +5,7 @@ part of search
 // How a step goes through the candidates in its row. The last three are for a next step that joins
 // each candidate's row with a fixed row, which is that of a species that's already bound.
 type Shortcut =
-  // No later step reads the candidates' rows, so there's nothing to save.
+  // No later role has an arrow with this one, so there's no join to save.
   | try_each
   // Each is tried, while the coming ones' rows on this side are fetched.
   | fetch_ahead(Side)
@@ -42,7 +42,7 @@ inline fn Search.bind_from_row<E>(
   }
 }
 
-// Takes the shortcut that saves most, of those that apply, and gets the sieve ready if it's that.
+// Returns the first shortcut that applies. If that's the sieve, it's ready.
 inline fn Search.choose_shortcut(edit self, depth: Depth, candidates: [Species]) -> Shortcut {
   proved require @is_before(depth, candidates)
   claim @is_ready(depth) and @keeps(old self, depth) and @is_before(depth, candidates)
