@@ -65,6 +65,7 @@ inline fn count_in_lists(
 
   var lost = 0
   for at in 0..lists.size {
+    // A key that's in several lists is counted at the first of them.
     invariant lost == lost_in(web, step, bound, keys, lists[..at], counted)
 
     lost += count_in_last(web, step, bound, keys, lists[..at + 1], counted)

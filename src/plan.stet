@@ -338,7 +338,6 @@ fn row_sources(role: Role, before: [RoleId]) -> List<Source> {
 
   var rows = List<Source>()
   for earlier, other in before {
-    invariant has_rows_for(rows, role, before[..earlier])
     invariant every source in rows { source is :neighbors(of, _) and 0 <= of < earlier }
 
     if role.prey.has(other) { rows.push(:neighbors(earlier, :predators)) }
@@ -378,8 +377,6 @@ fn possible_repeats(role: Role, before: [RoleId], bounds: [Depth?]) -> List<Dept
 
   var repeats = List<Depth>()
   for earlier, other in before {
-    invariant are_repeats_for(repeats, role, before[..earlier], bounds, before.size)
-
     is_linked = role.prey.has(other) or role.predators.has(other)
     if not is_linked and not is_above(bounds, before.size, earlier) { repeats.push(earlier) }
   }

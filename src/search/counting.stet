@@ -62,7 +62,6 @@ inline fn Search.count_in_join(edit self, depth: Depth, lowest: Species, is_siev
   spec start = @bound[..depth]
   proof if @is_sound() { candidates_fit(self, depth) }
   var found = 0, untried = lowest
-  proof if @is_sound() { matches.none_fit(@web, @steps[depth], start, 0, lowest) }
   loop {
     invariant @is_joining(depth, untried, is_sieved) and lowest <= untried <= @web.species_count
     invariant if @is_sound() { found == fitting_below(@web, @steps[depth], start, untried) }

@@ -158,7 +158,6 @@ inline fn Search.bind_sieving<E>(
   coming = prefetch.begin(edit @fetched, depth, rows, keys, start, end)
   for at in start..end {
     invariant @has_reached(before, depth, keys[start..end], at - start)
-    invariant @is_sieving_next(depth, side)
 
     prefetch.row_ahead(rows, coming, at)
     proof key_is_next(before, depth, keys[start..end], at - start)
